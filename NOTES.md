@@ -1,0 +1,18 @@
+# Notes
+
+## Open questions about the spec
+- **What if a call's frame is larger than the spare?** A frame has to be contiguous, so "at most one segment" can't hold for it. A segment that fits replaces the spare, and is kept in its turn.
+- **Is there one spare for each task, or for each boundary?** For each boundary. With one for each task, a repeated call that crosses two boundaries would allocate every time.
+- **How long is a long sleep?** Under pressure any sleeper may be packed, the longest asleep first, since the alternative is to refuse a push. The runtime can also name a length, and have everyone packed who has slept that long.
+- **Is such a request "pressure"?** Yes, if it finds anyone to pack. Spares have to go before any sleeper is packed, so it takes every task's spares.
+
+## Rules that must always hold
+1. Each of my frames is one run of bytes, and only I change them, through any pushing, popping, packing and waking.
+2. Calling across the same boundary again and again allocates at most one segment, unless pressure takes the spare or a frame is too large for it.
+3. No sleeper is packed while any task has a spare.
+4. A running task is never packed.
+5. A packed task holds no unused room.
+6. No memory is lost: when every task has finished, the region is one free block again.
+7. A push is refused only if no free block can hold its frame once every spare is reclaimed and every sleeper packed. A refusal changes no frame.
+
+## Other rules
