@@ -1,0 +1,184 @@
+// One task's frames, in linked segments of the region.
+//
+//     segment:  | header | frame | frame | ... | unused |
+//     frame:    | the caller's bytes | padding | their count, in four bytes |
+//
+// A segment's header holds the Segment below it, as it was when the stack left it. When a segment's
+// last frame is popped it becomes a spare, and its header then links it to the next spare. So each
+// boundary that has been crossed keeps its own spare, and no segment in use is ever empty.
+
+import ./region { Block, ByteCount, Region, word }
+
+pub const header_size = 16
+const trailer_size = 4
+
+// The fields of a spare's header.
+const next_spare_field = 0
+const spare_end_field = 4
+
+// A segment is known by where its frames start. That's after its header, so it's never 0.
+const no_segment: u32 = 0
+
+// A frame's address, relative to its task. The offset is the stack's depth when it was pushed, so
+// it doesn't depend on where the segments are.
+pub data Frame { offset: u32, size: u32 }
+
+// The frames fill start..top of the region, and have room up to end. The first is at offset `base`.
+type Segment { start: u32 = no_segment, top: u32 = 0, end: u32 = 0, base: u32 = 0 }
+
+pub type Chain { current: Segment = Segment {}, spare: u32 = no_segment }
+
+// What a task holds of the region. The byte counts include the segments' headers.
+pub data Usage { segments: Int = 0, segment_bytes: Int = 0, spares: Int = 0, spare_bytes: Int = 0 }
+
+// The room that a frame of this size takes.
+pub fn footprint(size: Size) -> Int { (size + trailer_size + word - 1) / word * word }
+
+// The sum of the frames' footprints.
+pub fn Chain.depth(self) -> Int { Int(@current.base) + @current.used() }
+
+pub fn Chain.has_room(self, needed: Int) -> Bool { Int(@current.top) + needed <= @current.end }
+
+pub fn Chain.has_spare(self) -> Bool { @spare != no_segment }
+
+pub inline fn Chain.push(edit self, edit bytes: [u8], size: Size) -> Frame {
+  require @has_room(footprint(size))
+
+  frame = Frame { offset: u32(@depth()), size: u32(size) }
+  top = Int(@current.top) + footprint(size)
+  @current.top = u32(top)
+  bytes.store_le32(top - trailer_size, frame.size)
+  frame
+}
+
+// Returns whether that left a new spare.
+pub inline fn Chain.pop(edit self, edit bytes: [u8]) -> Bool {
+  if @current.start == no_segment { panic("the task has no frame to pop") }
+
+  top = Int(@current.top) - footprint(@top_size(bytes))
+  if top > @current.start {
+    @current.top = u32(top)
+    return false
+  }
+
+  header = @current.header()
+  below = @current.below(bytes)
+  bytes.store_le32(header + next_spare_field, @spare)
+  bytes.store_le32(header + spare_end_field, @current.end)
+  @spare = @current.start
+  @current = below
+  true
+}
+
+pub fn Chain.top(self, bytes: [u8]) -> Frame? {
+  if @current.start == no_segment { return none }
+  size = @top_size(bytes)
+  Frame { offset: u32(@depth() - footprint(size)), size }
+}
+
+fn Chain.top_size(self, bytes: [u8]) -> u32 { bytes.load_le32(Int(@current.top) - trailer_size) }
+
+// Returns where a frame is in the region, or none if there's no such frame.
+pub inline fn Chain.locate(self, bytes: [u8], frame: Frame) -> Int? {
+  var segment = @current
+  while frame.offset < segment.base { segment = segment.below(bytes) }
+
+  at = Int(segment.start) + frame.offset - segment.base
+  end = at + footprint(frame.size)
+  if end <= segment.top and bytes.load_le32(end - trailer_size) == frame.size { at } else { none }
+}
+
+// Crosses into the nearest spare, if there is one with that much room.
+pub fn Chain.enter_spare(edit self, edit bytes: [u8], needed: Int) -> Bool {
+  if not @has_spare() { return false }
+  block = spare_block(bytes, @spare)
+  if block.size - header_size < needed { return false }
+  @spare = next_spare(bytes, @spare)
+  @enter(edit bytes, block)
+  true
+}
+
+// Makes a block the top segment. The caller has to push a frame next.
+pub fn Chain.enter(edit self, edit bytes: [u8], block: Block) {
+  @current.store(edit bytes, block.at)
+  start = u32(block.at + header_size)
+  @current = Segment { start, top: start, end: u32(block.at + block.size), base: u32(@depth()) }
+}
+
+pub fn Chain.free_nearest_spare(edit self, edit memory: Region) {
+  require @has_spare()
+
+  block = spare_block(memory.bytes, @spare)
+  @spare = next_spare(memory.bytes, @spare)
+  memory.free(block)
+}
+
+// Returns how many there were.
+pub fn Chain.free_spares(edit self, edit memory: Region) -> Int {
+  var count = 0
+  while @has_spare() {
+    @free_nearest_spare(edit memory)
+    count += 1
+  }
+
+  count
+}
+
+// Discards every frame.
+pub fn Chain.free_segments(edit self, edit memory: Region) {
+  while @current.start != no_segment {
+    block = @current.block()
+    @current = @current.below(memory.bytes)
+    memory.free(block)
+  }
+}
+
+pub fn Chain.usage(self, bytes: [u8]) -> Usage {
+  var usage = Usage {}, segment = @current, spare = @spare
+  while segment.start != no_segment {
+    usage.segments += 1
+    usage.segment_bytes += segment.block().size
+    segment = segment.below(bytes)
+  }
+
+  while spare != no_segment {
+    usage.spares += 1
+    usage.spare_bytes += spare_block(bytes, spare).size
+    spare = next_spare(bytes, spare)
+  }
+
+  usage
+}
+
+fn Segment.used(self) -> Int { Int(@top) - @start }
+
+fn Segment.header(self) -> Int { Int(@start) - header_size }
+
+fn Segment.block(self) -> Block { Block { at: @header(), size: Int(@end) - @header() } }
+
+fn Segment.below(self, bytes: [u8]) -> Segment {
+  header = bytes[@header()..@start]
+  Segment {
+    start: header.load_le32(0),
+    top: header.load_le32(4),
+    end: header.load_le32(8),
+    base: header.load_le32(12),
+  }
+}
+
+fn Segment.store(self, edit bytes: [u8], at: Size) {
+  edit header = bytes[at..at + header_size]
+  header.store_le32(0, @start)
+  header.store_le32(4, @top)
+  header.store_le32(8, @end)
+  header.store_le32(12, @base)
+}
+
+fn spare_block(bytes: [u8], spare: u32) -> Block {
+  at = Int(spare) - header_size
+  Block { at, size: Int(bytes.load_le32(at + spare_end_field)) - at }
+}
+
+fn next_spare(bytes: [u8], spare: u32) -> u32 {
+  bytes.load_le32(Int(spare) - header_size + next_spare_field)
+}

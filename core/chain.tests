@@ -1,0 +1,74 @@
+test footprint {
+  0  => 8
+  4  => 8
+  5  => 16
+  60 => 64
+  64 => 72
+}
+
+// A chain and its region. Each frame is filled with its own size.
+type Rig { memory: Region, chain: Chain = Chain {}, frames: List<Frame> = [] }
+
+// Every new segment has room for 64 bytes.
+fn Rig.push(edit self, size: u8) {
+  needed = footprint(size)
+  if not @chain.has_room(needed) and not @chain.enter_spare(edit @memory.bytes, needed) {
+    block = @memory.allocate(header_size + 64) else panic("no room")
+    @chain.enter(edit @memory.bytes, block)
+  }
+
+  frame = @chain.push(edit @memory.bytes, size)
+  at = @chain.locate(@memory.bytes, frame) else panic("a new frame is missing")
+  @memory.bytes[at..at + size].fill(size)
+  @frames.push(frame)
+}
+
+fn Rig.pop(edit self) -> Bool {
+  expect @chain.top(@memory.bytes) == @frames.pop()
+  @chain.pop(edit @memory.bytes)
+}
+
+fn Rig.is_intact(self) -> Bool {
+  @frames.all(frame => {
+    at = @chain.locate(@memory.bytes, frame) else return false
+    @memory.bytes[at..at + frame.size].all(byte => byte == frame.size)
+  })
+}
+
+fn rig_with(region_size: Int, sizes: [u8]) -> Rig {
+  var rig = Rig { memory: Region.new(region_size) }
+  for size in sizes { rig.push(size) }
+  rig
+}
+
+test "offsets skip the room that's left at a segment's end" {
+  rig = rig_with(1024, [20, 0, 44, 60])
+  expect rig.frames.map(frame => frame.offset) == [0, 24, 32, 80]
+  expect rig.chain.usage(rig.memory.bytes) == Usage { segments: 3, segment_bytes: 240 }
+  expect rig.is_intact()
+}
+
+test "each segment that's left becomes a spare, and is used again" {
+  var rig = rig_with(240, [20, 21, 59, 60])
+  expect [rig.pop(), rig.pop(), rig.pop()] == [true, true, false]
+  expect rig.chain.usage(rig.memory.bytes).spares == 2
+  rig.push(50)
+  rig.push(51)
+  expect rig.is_intact() and not rig.chain.has_spare()
+}
+
+test "an address that isn't a frame's finds nothing" {
+  var rig = rig_with(1024, [20, 60, 30])
+  _ = rig.pop()
+  (offset, size) = each((88, 30), (0, 19), (0, 84), (8, 20), (0xffff_ffff, 0xffff_ffff))
+  expect rig.chain.locate(rig.memory.bytes, Frame { offset: u32(offset), size: u32(size) }) is none
+}
+
+test "freeing a chain returns all that it held" {
+  var rig = rig_with(1024, [40, 41, 42, 43])
+  for _ in 0..2 { _ = rig.pop() }
+  expect rig.chain.free_spares(edit rig.memory) == 2
+  expect rig.is_intact()
+  rig.chain.free_segments(edit rig.memory)
+  expect rig.memory.free_bytes == 1024 and rig.chain.top(rig.memory.bytes) is none
+}
