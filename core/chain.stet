@@ -34,6 +34,8 @@ pub data Usage { segments: Int = 0, segment_bytes: Int = 0, spares: Int = 0, spa
 // The room that a frame of this size takes.
 pub fn footprint(size: Size) -> Int { (size + trailer_size + word - 1) / word * word }
 
+pub fn Chain.new() -> Chain { Chain {} }
+
 // The sum of the frames' footprints.
 pub fn Chain.depth(self) -> Int { Int(@current.base) + @current.used() }
 

@@ -1,0 +1,48 @@
+import stacks { OutOfMemory, Stacks }
+import ./helpers { pattern, push_marked }
+
+test "tasks that push in turn keep their own frames, at the same addresses" {
+  var pool = Stacks.new(1 << 16)
+  (ann, bo) = (pool.spawn(), pool.spawn())
+  sizes = [0, 1, 100, 508, 509, 5000, 3]
+  for size in sizes {
+    expect push_marked(edit pool, ann, size, 1) == push_marked(edit pool, bo, size, 2)
+  }
+
+  for size in reverse sizes {
+    for (task, salt) in [(ann, 1), (bo, 2)] {
+      frame = pool.top(task) else panic("a frame is missing")
+      expect pool.bytes(task, frame) == pattern(size, salt)
+      pool.pop(task)
+    }
+  }
+
+  expect pool.top(ann) is none and pool.depth(ann) == 0
+}
+
+test "one frame can fill the region, and a refusal leaves it alone" {
+  var pool = Stacks.new(120)
+  task = pool.spawn()
+  expect pool.push(task, 101) fails OutOfMemory { frame_size: 101, free_bytes: 120 }
+  frame = push_marked(edit pool, task, 100, 1)
+  expect pool.push(task, each(0, 1 << 32, 1 << 56)) fails OutOfMemory { free_bytes: 0, .. }
+  expect pool.top(task) == frame and pool.bytes(task, frame) == pattern(100, 1)
+}
+
+test "an empty region refuses every frame" {
+  var pool = Stacks.new(0)
+  expect pool.push(pool.spawn(), 0) fails OutOfMemory { .. }
+}
+
+expect "{OutOfMemory { frame_size: 90, free_bytes: 16 }}"
+  == "no room for a frame of 90 bytes (16 bytes are free in all)"
+
+test "finishing frees a task's frames and spares" {
+  var pool = Stacks.new(4096)
+  task = pool.spawn()
+  for _ in 0..4 { _ = pool.push(task, 400) }
+  pool.pop(task)
+  pool.finish(task)
+  expect pool.free_bytes() == 4096
+  expect pool.spawn() != task
+}

@@ -1,0 +1,54 @@
+import runtime
+import sim
+import stacks { Frame, Stacks, Task }
+import tasks
+
+// Gives `misuse` a task with one frame, and returns the message of the panic that follows.
+fn panic_message(misuse: concurrent fn(edit Stacks, Task, Frame) fails stacks.OutOfMemory) -> Text {
+  sim.allow_panics(1)
+  tasks.isolated(() => {
+    var pool = Stacks.new(4096)
+    task = pool.spawn()
+    frame = pool.push(task, 8)
+    misuse(edit pool, task, frame)
+  }) catch tasks.StopReport(_) {
+    return runtime.last_stop()?.message else "no details"
+  }
+
+  "no panic"
+}
+
+type Call = read | push | pop | finish
+
+test "a finished task's handle can't reach the task that takes its slot" {
+  call = each(Call.all)
+  message = panic_message((edit pool, gone, frame) => {
+    pool.finish(gone)
+    _ = pool.push(pool.spawn(), 8)
+    match call {
+      :read => _ = pool.bytes(gone, frame)
+      :push => _ = pool.push(gone, 8)
+      :pop => pool.pop(gone)
+      :finish => pool.finish(gone)
+    }
+  })
+
+  expect message.contains("the task has finished")
+}
+
+test "a frame that was popped can't be read" {
+  message = panic_message((edit pool, task, frame) => {
+    pool.pop(task)
+    _ = pool.bytes(task, frame)
+  })
+
+  expect message.contains("the task has no such frame")
+}
+
+test "an empty stack can't be popped" {
+  message = panic_message((edit pool, task, _) => {
+    for _ in 0..2 { pool.pop(task) }
+  })
+
+  expect message.contains("the task has no frame to pop")
+}
