@@ -16,3 +16,6 @@
 7. A push is refused only if no free block can hold its frame once every spare is reclaimed and every sleeper packed. A refusal changes no frame.
 
 ## Other rules
+- Spares are reclaimed a task at a time, starting with the task that first left one since it was last reclaimed.
+- A frame that couldn't fit in the empty region is refused at once, and no other task is disturbed.
+- When there's nothing left to reclaim, a push accepts a smaller segment than usual, if its frame fits.

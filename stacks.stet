@@ -6,6 +6,7 @@ pub module
 
 import hint
 import ./core/chain { Chain, header_size }
+import ./core/queue { Queue }
 import ./core/region { Block, Region }
 
 pub type ByteCount = region.ByteCount
@@ -29,7 +30,7 @@ OutOfMemory is Shown {
 }
 
 // Totals since the Stacks was made.
-pub data Counts { segments_allocated: Int = 0 }
+pub data Counts { segments_allocated: Int = 0, spares_reclaimed: Int = 0 }
 
 // The generation counts the tasks that have finished in this slot.
 type Slot { stack: Chain = Chain.new(), generation: u32 = 0 }
@@ -39,6 +40,9 @@ pub unique type Stacks {
   memory: Region,
   slots: List<Slot> = [],
   vacant: List<u32> = [],
+  // Every task that has a spare. One that goes back into its spares stays listed, so that crossing
+  // a boundary again doesn't have to change the queue.
+  spare_holders: Queue = Queue.new(),
   pub readonly counts: Counts = Counts {},
 }
 
@@ -52,6 +56,7 @@ pub fn Stacks.spawn(edit self) -> Task {
 
 fn Stacks.add_slot(edit self) -> u32 {
   @slots.push(Slot {})
+  @spare_holders.add_slot()
   u32(@slots.size - 1)
 }
 
@@ -61,6 +66,7 @@ pub fn Stacks.finish(edit self, task: Task) {
   _ = slot.stack.free_spares(edit @memory)
   slot.stack.free_segments(edit @memory)
   slot = Slot { generation: task.generation + 1 }
+  @spare_holders.remove(task.index)
 
   // A slot is retired at its last generation, since starting over would revive old handles.
   if slot.generation < u32.max_value() { @vacant.push(task.index) }
@@ -76,7 +82,7 @@ pub inline fn Stacks.push(edit self, task: Task, size: Size) -> Frame fails OutO
 // Removes the top frame.
 pub inline fn Stacks.pop(edit self, task: Task) {
   index = @index_of(task)
-  _ = @slots[index].stack.pop(edit @memory.bytes)
+  if @slots[index].stack.pop(edit @memory.bytes) { @spare_holders.add(index) }
 }
 
 // Lends a frame's bytes, to read or to change. It takes a step for each segment above the frame's.
@@ -125,6 +131,19 @@ fn Stacks.cross_boundary(edit self, index: u32, size: Size) fails OutOfMemory {
 
 fn Stacks.allocate_segment(edit self, needed: Int) -> Block? {
   least = header_size + needed
+  if least > @memory.bytes.size { return none }  // Disturbing other tasks couldn't help.
+
   usual = header_size + max(needed, segment_room)
-  @memory.allocate(usual) else @memory.allocate_between(least, usual)
+  loop {
+    if @memory.allocate(usual) is some(block) { return block }
+    if not @reclaim_next_spares() { return @memory.allocate_between(least, usual) }
+  }
+}
+
+// Frees one task's spares. Returns false if no task has any.
+fn Stacks.reclaim_next_spares(edit self) -> Bool {
+  index = @spare_holders.first() else return false
+  @spare_holders.remove(index)
+  @counts.spares_reclaimed += @slots[index].stack.free_spares(edit @memory)
+  true
 }

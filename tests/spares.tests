@@ -1,4 +1,4 @@
-import stacks { Stacks }
+import stacks { OutOfMemory, Stacks }
 import ./helpers { call }
 
 test "repeated calls across one boundary allocate one segment, whatever their sizes" {
@@ -26,4 +26,31 @@ test "a frame that's too large for the spare replaces it once" {
   }
 
   expect pool.counts.segments_allocated == 3 and pool.usage(task).spares == 1
+}
+
+test "pressure takes only the spares that it needs, oldest first" {
+  var pool = Stacks.new(3 * 528)
+  holders = [pool.spawn(), pool.spawn(), pool.spawn()]
+  for task in holders { call(edit pool, task, [508]) }
+  _ = pool.push(pool.spawn(), 508)
+  expect holders.map(task => pool.usage(task).spares) == [0, 1, 1]
+  expect pool.counts.spares_reclaimed == 1
+}
+
+test "a spare that's in use again isn't reclaimed until it's left again" {
+  var pool = Stacks.new(528)
+  (ann, bo) = (pool.spawn(), pool.spawn())
+  call(edit pool, ann, [508])
+  _ = pool.push(ann, 508)
+  expect pool.push(bo, 508) fails OutOfMemory { .. }
+  pool.pop(ann)
+  expect pool.push(bo, 508) succeeds
+}
+
+test "a frame larger than the region costs other tasks nothing" {
+  var pool = Stacks.new(4096)
+  holder = pool.spawn()
+  call(edit pool, holder, [508])
+  expect pool.push(pool.spawn(), 4096) fails OutOfMemory { .. }
+  expect pool.counts.spares_reclaimed == 0
 }
