@@ -135,6 +135,45 @@ pub fn Chain.free_segments(edit self, edit memory: Region) {
   }
 }
 
+// Gives up all unused room, and keeps every frame at its offset. The frames move to one exact-sized
+// block if the region has one, and otherwise each segment is cut down where it lies, so packing
+// works in a full region. Either way the result is an ordinary chain, with nothing to unpack.
+pub fn Chain.pack(edit self, edit memory: Region) {
+  require not @has_spare()
+
+  // A stack that's empty, or is one exact block already, has nothing to gain.
+  if @current.base == 0 and @current.top == @current.end { return }
+
+  if memory.allocate(header_size + @depth()) is some(block) {
+    @move_to(edit memory, block)
+  } else {
+    @trim(edit memory)
+  }
+}
+
+fn Chain.move_to(edit self, edit memory: Region, block: Block) {
+  var source = replace(edit @current, Segment {})
+  @enter(edit memory.bytes, block)
+  @current.top = @current.end
+  while source.start != no_segment {
+    memory.bytes.copy_items(source.start, Int(@current.start) + source.base, source.used())
+    emptied = source.block()
+    source = source.below(memory.bytes)
+    memory.free(emptied)
+  }
+}
+
+fn Chain.trim(edit self, edit memory: Region) {
+  @current.trim(edit memory)
+  var above = @current
+  while above.base > 0 {
+    var segment = above.below(memory.bytes)
+    segment.trim(edit memory)
+    segment.store(edit memory.bytes, above.header())
+    above = segment
+  }
+}
+
 pub fn Chain.usage(self, bytes: [u8]) -> Usage {
   var usage = Usage {}, segment = @current, spare = @spare
   while segment.start != no_segment {
@@ -157,6 +196,11 @@ fn Segment.used(self) -> Int { Int(@top) - @start }
 fn Segment.header(self) -> Int { Int(@start) - header_size }
 
 fn Segment.block(self) -> Block { Block { at: @header(), size: Int(@end) - @header() } }
+
+fn Segment.trim(edit self, edit memory: Region) {
+  if @top < @end { memory.free(Block { at: @top, size: Int(@end) - @top }) }
+  @end = @top
+}
 
 fn Segment.below(self, bytes: [u8]) -> Segment {
   header = bytes[@header()..@start]

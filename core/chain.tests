@@ -72,3 +72,31 @@ test "freeing a chain returns all that it held" {
   rig.chain.free_segments(edit rig.memory)
   expect rig.memory.free_bytes == 1024 and rig.chain.top(rig.memory.bytes) is none
 }
+
+test "packing moves the frames to one exact block" {
+  var rig = rig_with(1024, [20, 0, 44, 60])
+  rig.chain.pack(edit rig.memory)
+  expect rig.chain.usage(rig.memory.bytes) == Usage { segments: 1, segment_bytes: 16 + 144 }
+  expect rig.is_intact() and rig.memory.free_bytes == 1024 - 160
+}
+
+test "packing in a full region cuts each segment down where it lies" {
+  var rig = rig_with(240, [20, 0, 44, 60])
+  rig.chain.pack(edit rig.memory)
+  expect rig.chain.usage(rig.memory.bytes) == Usage { segments: 3, segment_bytes: 3 * 16 + 144 }
+  expect rig.is_intact() and rig.memory.free_bytes == 48
+}
+
+test "a packed chain pops like any other" {
+  size = each(240, 1024)
+  var rig = rig_with(size, [20, 0, 44, 60])
+  while not rig.frames.is_empty() {
+    rig.chain.pack(edit rig.memory)
+    _ = rig.pop()
+    _ = rig.chain.free_spares(edit rig.memory)
+    expect rig.is_intact()
+  }
+
+  rig.chain.pack(edit rig.memory)
+  expect rig.memory.allocate(size) is not none
+}
