@@ -1,6 +1,10 @@
 // Segmented stacks for a great many coroutines, all in one byte region.
 //
-// Misuse panics: a task that has finished, a frame that isn't there, or a pop from an empty stack.
+// When the region has no block for a new segment, spares are reclaimed first, and then sleepers are
+// packed, starting with the one that has slept longest.
+//
+// Misuse panics: a task that has finished or is in the wrong state, a frame that isn't there, or a
+// pop from an empty stack.
 
 pub module
 
@@ -20,6 +24,9 @@ pub type Task { index: u32, generation: u32 }
 
 pub Task is Equal
 
+// A task counts as running from `spawn` or `wake` until `sleep`. A packed task is still asleep.
+pub type State = running | sleeping | packed
+
 // No free block could hold the frame. There may be more free bytes than that, in smaller pieces.
 pub data OutOfMemory { frame_size: Int, free_bytes: Int }
 
@@ -30,10 +37,15 @@ OutOfMemory is Shown {
 }
 
 // Totals since the Stacks was made.
-pub data Counts { segments_allocated: Int = 0, spares_reclaimed: Int = 0 }
+pub data Counts { segments_allocated: Int = 0, spares_reclaimed: Int = 0, sleepers_packed: Int = 0 }
 
 // The generation counts the tasks that have finished in this slot.
-type Slot { stack: Chain = Chain.new(), generation: u32 = 0 }
+type Slot {
+  stack: Chain = Chain.new(),
+  generation: u32 = 0,
+  state: State = :running,
+  slept_at: Int = 0,
+}
 
 // It's unique so that the region is never copied by accident.
 pub unique type Stacks {
@@ -43,6 +55,9 @@ pub unique type Stacks {
   // Every task that has a spare. One that goes back into its spares stays listed, so that crossing
   // a boundary again doesn't have to change the queue.
   spare_holders: Queue = Queue.new(),
+  // The sleepers that aren't packed, in the order that they fell asleep.
+  sleepers: Queue = Queue.new(),
+  now: Int = 0,
   pub readonly counts: Counts = Counts {},
 }
 
@@ -57,40 +72,83 @@ pub fn Stacks.spawn(edit self) -> Task {
 fn Stacks.add_slot(edit self) -> u32 {
   @slots.push(Slot {})
   @spare_holders.add_slot()
+  @sleepers.add_slot()
   u32(@slots.size - 1)
 }
 
-// Ends a task and frees all that it holds, including any frames that weren't popped.
+// Ends a task in any state, and frees all that it holds, including frames that weren't popped.
 pub fn Stacks.finish(edit self, task: Task) {
   edit slot = @slots[@index_of(task)]
   _ = slot.stack.free_spares(edit @memory)
   slot.stack.free_segments(edit @memory)
   slot = Slot { generation: task.generation + 1 }
   @spare_holders.remove(task.index)
+  @sleepers.remove(task.index)
 
   // A slot is retired at its last generation, since starting over would revive old handles.
   if slot.generation < u32.max_value() { @vacant.push(task.index) }
 }
 
-// Adds a frame of `size` contiguous bytes. As on a machine's stack, they aren't cleared.
+// Adds a frame of `size` contiguous bytes to a running task. As on a machine's stack, they aren't
+// cleared, so they may hold what another task left there.
 pub inline fn Stacks.push(edit self, task: Task, size: Size) -> Frame fails OutOfMemory {
-  index = @index_of(task)
+  index = @index_of_running(task)
   if not @slots[index].stack.has_room(footprint(size)) { @cross_boundary(index, size) }
   @slots[index].stack.push(edit @memory.bytes, size)
 }
 
-// Removes the top frame.
+// Removes a running task's top frame.
 pub inline fn Stacks.pop(edit self, task: Task) {
-  index = @index_of(task)
+  index = @index_of_running(task)
   if @slots[index].stack.pop(edit @memory.bytes) { @spare_holders.add(index) }
 }
 
-// Lends a frame's bytes, to read or to change. It takes a step for each segment above the frame's.
+// Lends a frame's bytes, to read or to change, whatever its task's state. It takes a step for each
+// segment above the frame's.
 pub inline fn Stacks.bytes(self, task: Task, frame: Frame) -> edit [u8] {
   at = @slots[@index_of(task)].stack.locate(@memory.bytes, frame)
     else panic("the task has no such frame")
   @memory.bytes[at..at + frame.size]
 }
+
+// Suspends a running task, which lets it be packed.
+pub fn Stacks.sleep(edit self, task: Task) {
+  edit slot = @slots[@index_of_running(task)]
+  slot.state = :sleeping
+  slot.slept_at = @now
+  @sleepers.add(task.index)
+}
+
+// Resumes a sleeper. A packed one runs on its packed frames, so waking never needs memory.
+pub fn Stacks.wake(edit self, task: Task) {
+  edit slot = @slots[@index_of(task)]
+  if slot.state is :running { panic("the task isn't asleep") }
+  slot.state = :running
+  @sleepers.remove(task.index)
+}
+
+// Moves on the clock that `pack_long_sleepers` goes by. A tick is any unit that you choose.
+pub fn Stacks.advance_clock(edit self, ticks: Int) {
+  require ticks >= 0
+
+  @now += ticks
+}
+
+// Packs every task that has slept for at least this many ticks, and returns how many it packed.
+// Calling it when the runtime is idle saves later pushes the work. It counts as pressure, so if
+// there's anyone to pack, every spare is reclaimed first.
+pub fn Stacks.pack_long_sleepers(edit self, ticks: Int) -> Int {
+  var count = 0
+  while @sleepers.first() is some(index) and @now - @slots[index].slept_at >= ticks {
+    if @reclaim_next_spares() { continue }
+    @pack(index)
+    count += 1
+  }
+
+  count
+}
+
+pub fn Stacks.state(self, task: Task) -> State { @slots[@index_of(task)].state }
 
 // Returns none if the stack is empty.
 pub fn Stacks.top(self, task: Task) -> Frame? { @slots[@index_of(task)].stack.top(@memory.bytes) }
@@ -110,6 +168,11 @@ pub fn footprint(size: Size) -> Int { chain.footprint(size) }
 
 fn Stacks.index_of(self, task: Task) -> u32 {
   if @slots[task.index].generation != task.generation { panic("the task has finished") }
+  task.index
+}
+
+fn Stacks.index_of_running(self, task: Task) -> u32 {
+  if @state(task) is not :running { panic("the task is asleep") }
   task.index
 }
 
@@ -136,7 +199,9 @@ fn Stacks.allocate_segment(edit self, needed: Int) -> Block? {
   usual = header_size + max(needed, segment_room)
   loop {
     if @memory.allocate(usual) is some(block) { return block }
-    if not @reclaim_next_spares() { return @memory.allocate_between(least, usual) }
+    if @reclaim_next_spares() { continue }
+    sleeper = @sleepers.first() else return @memory.allocate_between(least, usual)
+    @pack(sleeper)
   }
 }
 
@@ -146,4 +211,15 @@ fn Stacks.reclaim_next_spares(edit self) -> Bool {
   @spare_holders.remove(index)
   @counts.spares_reclaimed += @slots[index].stack.free_spares(edit @memory)
   true
+}
+
+fn Stacks.pack(edit self, index: u32) {
+  proved require @spare_holders.first() is none
+  require @slots[index].state is :sleeping
+
+  edit slot = @slots[index]
+  slot.stack.pack(edit @memory)
+  slot.state = :packed
+  @sleepers.remove(index)
+  @counts.sleepers_packed += 1
 }

@@ -52,3 +52,22 @@ test "an empty stack can't be popped" {
 
   expect message.contains("the task has no frame to pop")
 }
+
+test "a sleeper can't push, pop or sleep again" {
+  (call, is_packed) = (each(0..3), each(true, false))
+  message = panic_message((edit pool, task, _) => {
+    pool.sleep(task)
+    if is_packed { _ = pool.pack_long_sleepers(0) }
+    match call {
+      0 => _ = pool.push(task, 8)
+      1 => pool.pop(task)
+      else => pool.sleep(task)
+    }
+  })
+
+  expect message.contains("the task is asleep")
+}
+
+test "a running task can't be woken" {
+  expect panic_message((edit pool, task, _) => pool.wake(task)).contains("the task isn't asleep")
+}
