@@ -22,3 +22,5 @@
 - Pressure stops as soon as there's a block for the segment. A block over 1 KiB that's less than a 64th too large may be overlooked until there's nothing left to reclaim or pack.
 - A task that sleeps keeps its spares until pressure takes them.
 - A refused push doesn't undo the reclaiming and packing that it caused.
+- Pressure makes room for a usual segment or for the frame, whichever is larger. A segment gets more than that only if it's free already.
+- A kind's starting size moves a quarter of the way up to a task's greatest depth, or an eighth of the way down. It learns when a task finishes, and, upward only, when one sleeps after reaching a new depth. A task that never pushed teaches nothing.

@@ -12,12 +12,13 @@ import hint
 import ./core/chain { Chain, header_size }
 import ./core/queue { Queue }
 import ./core/region { Block, Region }
+import ./core/sizing { Sizing }
 
 pub type ByteCount = region.ByteCount
 pub type Frame = chain.Frame
+pub type Kind = sizing.Kind
+pub type Options = sizing.Options
 pub type Usage = chain.Usage
-
-const segment_room = 512
 
 // Refers to a task until it finishes. Use it only with the Stacks that it came from.
 pub type Task { index: u32, generation: u32 }
@@ -39,17 +40,20 @@ OutOfMemory is Shown {
 // Totals since the Stacks was made.
 pub data Counts { segments_allocated: Int = 0, spares_reclaimed: Int = 0, sleepers_packed: Int = 0 }
 
-// The generation counts the tasks that have finished in this slot.
 type Slot {
   stack: Chain = Chain.new(),
-  generation: u32 = 0,
+  generation: u32 = 0,  // How many tasks have finished in this slot.
   state: State = :running,
+  kind: Kind = 0,
+  peak: u32 = 0,           // The task's greatest depth.
+  reported_peak: u32 = 0,  // Its peak when it last slept, so that each peak is learned from once.
   slept_at: Int = 0,
 }
 
 // It's unique so that the region is never copied by accident.
 pub unique type Stacks {
   memory: Region,
+  sizes: Sizing,
   slots: List<Slot> = [],
   vacant: List<u32> = [],
   // Every task that has a spare. One that goes back into its spares stays listed, so that crossing
@@ -61,11 +65,14 @@ pub unique type Stacks {
   pub readonly counts: Counts = Counts {},
 }
 
-pub fn Stacks.new(region_size: ByteCount) -> Stacks { Stacks { memory: Region.new(region_size) } }
+pub fn Stacks.new(region_size: ByteCount, options: Options = Options {}) -> Stacks {
+  Stacks { memory: Region.new(region_size), sizes: Sizing.new(options) }
+}
 
 // Starts a task with an empty stack. It takes nothing from the region until its first push.
-pub fn Stacks.spawn(edit self) -> Task {
+pub fn Stacks.spawn(edit self, kind: Kind = 0) -> Task {
   index = @vacant.pop() else { @add_slot() }
+  @slots[index].kind = kind
   Task { index, generation: @slots[index].generation }
 }
 
@@ -79,6 +86,7 @@ fn Stacks.add_slot(edit self) -> u32 {
 // Ends a task in any state, and frees all that it holds, including frames that weren't popped.
 pub fn Stacks.finish(edit self, task: Task) {
   edit slot = @slots[@index_of(task)]
+  if slot.peak > 0 { @sizes.learn(slot.kind, slot.peak) }
   _ = slot.stack.free_spares(edit @memory)
   slot.stack.free_segments(edit @memory)
   slot = Slot { generation: task.generation + 1 }
@@ -94,7 +102,10 @@ pub fn Stacks.finish(edit self, task: Task) {
 pub inline fn Stacks.push(edit self, task: Task, size: Size) -> Frame fails OutOfMemory {
   index = @index_of_running(task)
   if not @slots[index].stack.has_room(footprint(size)) { @cross_boundary(index, size) }
-  @slots[index].stack.push(edit @memory.bytes, size)
+  edit slot = @slots[index]
+  frame = slot.stack.push(edit @memory.bytes, size)
+  slot.peak = max(slot.peak, u32(frame.offset + footprint(size)))
+  frame
 }
 
 // Removes a running task's top frame.
@@ -117,6 +128,12 @@ pub fn Stacks.sleep(edit self, task: Task) {
   slot.state = :sleeping
   slot.slept_at = @now
   @sleepers.add(task.index)
+
+  // Without this, a kind whose tasks never finish would never be learned.
+  if slot.peak > slot.reported_peak {
+    @sizes.learn_at_least(slot.kind, slot.peak)
+    slot.reported_peak = slot.peak
+  }
 }
 
 // Resumes a sleeper. A packed one runs on its packed frames, so waking never needs memory.
@@ -160,6 +177,10 @@ pub fn Stacks.usage(self, task: Task) -> Usage {
   @slots[@index_of(task)].stack.usage(@memory.bytes)
 }
 
+// The room that this kind's next first segment gets, unless memory is short or its frame needs
+// more.
+pub fn Stacks.starting_room(self, kind: Kind) -> Int { @sizes.starting_room(kind) }
+
 // The bytes that no task holds, even as a spare.
 pub fn Stacks.free_bytes(self) -> Int { @memory.free_bytes }
 
@@ -181,22 +202,30 @@ fn Stacks.cross_boundary(edit self, index: u32, size: Size) fails OutOfMemory {
   hint.no_inline()  // This keeps each inlined push small.
 
   needed = footprint(size)
-  edit stack = @slots[index].stack
-  if stack.enter_spare(edit @memory.bytes, needed) { return }
+  if @slots[index].stack.enter_spare(edit @memory.bytes, needed) { return }
+  wanted = max(needed, @wanted_room(@slots[index]))
 
   // The new segment takes the small spare's place, so the later spares stay at their boundaries.
+  edit stack = @slots[index].stack
   if stack.has_spare() { stack.free_nearest_spare(edit @memory) }
-  block = @allocate_segment(needed)
+  block = @allocate_segment(needed, wanted)
     else fail OutOfMemory { frame_size: size, free_bytes: @free_bytes() }
   @slots[index].stack.enter(edit @memory.bytes, block)
   @counts.segments_allocated += 1
 }
 
-fn Stacks.allocate_segment(edit self, needed: Int) -> Block? {
+fn Stacks.wanted_room(self, slot: Slot) -> Int {
+  is_first = slot.stack.depth() == 0 and not slot.stack.has_spare()
+  if is_first { @sizes.starting_room(slot.kind) } else { @sizes.later_room(slot.stack.depth()) }
+}
+
+fn Stacks.allocate_segment(edit self, needed: Int, wanted: Int) -> Block? {
   least = header_size + needed
   if least > @memory.bytes.size { return none }  // Disturbing other tasks couldn't help.
+  if @memory.allocate(header_size + wanted) is some(block) { return block }
 
-  usual = header_size + max(needed, segment_room)
+  // Other tasks aren't made to pay for more room than a usual segment has.
+  usual = header_size + max(needed, min(wanted, @sizes.usual_room()))
   loop {
     if @memory.allocate(usual) is some(block) { return block }
     if @reclaim_next_spares() { continue }

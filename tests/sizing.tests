@@ -1,0 +1,74 @@
+import stacks { Kind, Options, Stacks, Usage }
+import ./helpers { call }
+
+// Runs a task to its end, and returns how many segments it allocated.
+fn run(edit pool: Stacks, kind: Kind, sizes: [Int]) -> Int {
+  before = pool.counts.segments_allocated
+  task = pool.spawn(kind)
+  call(edit pool, task, sizes)
+  pool.finish(task)
+  pool.counts.segments_allocated - before
+}
+
+test "each kind learns the size that its tasks need" {
+  var pool = Stacks.new(1 << 16)
+  expect run(edit pool, 1, [300, 300, 300]) == 3
+  for _ in 0..30 {
+    _ = run(edit pool, 1, [300, 300, 300])
+    _ = run(edit pool, 2, [20])
+  }
+
+  expect [pool.starting_room(1), pool.starting_room(2), pool.starting_room(3)] == [912, 24, 128]
+  expect run(edit pool, 1, [300, 300, 300]) == 1
+}
+
+test "one very deep task has a small effect, which wears off" {
+  var pool = Stacks.new(1 << 20)
+  _ = run(edit pool, 1, [1_000_000])
+  expect pool.starting_room(1) == 1120
+  for _ in 0..50 { _ = run(edit pool, 1, [124]) }
+  expect pool.starting_room(1) == 128
+}
+
+test "a task that only sleeps teaches once, and never lowers the size" {
+  var pool = Stacks.new(1 << 16)
+  for size in [524, 4] {
+    task = pool.spawn(1)
+    _ = pool.push(task, size)
+    for _ in 0..10 {
+      pool.sleep(task)
+      pool.wake(task)
+    }
+
+    expect pool.starting_room(1) == 232
+  }
+}
+
+test "a task that never ran teaches nothing" {
+  var pool = Stacks.new(0)
+  _ = run(edit pool, 1, [])
+  expect pool.starting_room(1) == 128
+}
+
+test "the options are rounded up to whole words" {
+  var pool = Stacks.new(4096, Options { initial_room: 9, segment_room: 33 })
+  task = pool.spawn()
+  for _ in 0..7 { _ = pool.push(task, 4) }
+  expect pool.usage(task) == Usage { segments: 2, segment_bytes: 16 + 16 + 16 + 40 }
+}
+
+test "a deep stack has few segments" {
+  var pool = Stacks.new(2 << 20)
+  task = pool.spawn()
+  while pool.depth(task) < 1 << 20 { _ = pool.push(task, 60) }
+  expect pool.usage(task).segments < 40
+}
+
+test "nobody is packed to give a task a large starting size" {
+  var pool = Stacks.new(4096 + 16 + 528, Options { initial_room: 4096 })
+  sleeper = pool.spawn()
+  _ = pool.push(sleeper, 8)
+  pool.sleep(sleeper)
+  _ = pool.push(pool.spawn(), 8)
+  expect pool.state(sleeper) is :sleeping
+}
