@@ -103,7 +103,7 @@ pub inline fn Stacks.push(edit self, task: Task, size: Size) -> Frame fails OutO
   index = @index_of_running(task)
   if not @slots[index].stack.has_room(footprint(size)) { @cross_boundary(index, size) }
   edit slot = @slots[index]
-  frame = slot.stack.push(edit @memory.bytes, size)
+  frame = slot.stack.push(edit @memory, size)
   slot.peak = max(slot.peak, u32(frame.offset + footprint(size)))
   frame
 }
@@ -111,14 +111,13 @@ pub inline fn Stacks.push(edit self, task: Task, size: Size) -> Frame fails OutO
 // Removes a running task's top frame.
 pub inline fn Stacks.pop(edit self, task: Task) {
   index = @index_of_running(task)
-  if @slots[index].stack.pop(edit @memory.bytes) { @spare_holders.add(index) }
+  if @slots[index].stack.pop(edit @memory) { @spare_holders.add(index) }
 }
 
 // Lends a frame's bytes, to read or to change, whatever its task's state. It takes a step for each
 // segment above the frame's.
 pub inline fn Stacks.bytes(self, task: Task, frame: Frame) -> edit [u8] {
-  at = @slots[@index_of(task)].stack.locate(@memory.bytes, frame)
-    else panic("the task has no such frame")
+  at = @slots[@index_of(task)].stack.locate(@memory, frame) else panic("the task has no such frame")
   @memory.bytes[at..at + frame.size]
 }
 
@@ -168,14 +167,12 @@ pub fn Stacks.pack_long_sleepers(edit self, ticks: Int) -> Int {
 pub fn Stacks.state(self, task: Task) -> State { @slots[@index_of(task)].state }
 
 // Returns none if the stack is empty.
-pub fn Stacks.top(self, task: Task) -> Frame? { @slots[@index_of(task)].stack.top(@memory.bytes) }
+pub fn Stacks.top(self, task: Task) -> Frame? { @slots[@index_of(task)].stack.top(@memory) }
 
 // The sum of the footprints of the task's frames, which is the offset that its next one will have.
 pub fn Stacks.depth(self, task: Task) -> Int { @slots[@index_of(task)].stack.depth() }
 
-pub fn Stacks.usage(self, task: Task) -> Usage {
-  @slots[@index_of(task)].stack.usage(@memory.bytes)
-}
+pub fn Stacks.usage(self, task: Task) -> Usage { @slots[@index_of(task)].stack.usage(@memory) }
 
 // The room that this kind's next first segment gets, unless memory is short or its frame needs
 // more.
@@ -202,7 +199,7 @@ fn Stacks.cross_boundary(edit self, index: u32, size: Size) fails OutOfMemory {
   hint.no_inline()  // This keeps each inlined push small.
 
   needed = footprint(size)
-  if @slots[index].stack.enter_spare(edit @memory.bytes, needed) { return }
+  if @slots[index].stack.enter_spare(edit @memory, needed) { return }
   wanted = max(needed, @wanted_room(@slots[index]))
 
   // The new segment takes the small spare's place, so the later spares stay at their boundaries.
@@ -210,7 +207,7 @@ fn Stacks.cross_boundary(edit self, index: u32, size: Size) fails OutOfMemory {
   if stack.has_spare() { stack.free_nearest_spare(edit @memory) }
   block = @allocate_segment(needed, wanted)
     else fail OutOfMemory { frame_size: size, free_bytes: @free_bytes() }
-  @slots[index].stack.enter(edit @memory.bytes, block)
+  @slots[index].stack.enter(edit @memory, block)
   @counts.segments_allocated += 1
 }
 

@@ -43,66 +43,72 @@ pub fn Chain.has_room(self, needed: Int) -> Bool { Int(@current.top) + needed <=
 
 pub fn Chain.has_spare(self) -> Bool { @spare != no_segment }
 
-pub inline fn Chain.push(edit self, edit bytes: [u8], size: Size) -> Frame {
+pub inline fn Chain.push(edit self, edit memory: Region, size: Size) -> Frame {
   require @has_room(footprint(size))
 
   frame = Frame { offset: u32(@depth()), size: u32(size) }
   top = Int(@current.top) + footprint(size)
   @current.top = u32(top)
-  bytes.store_le32(top - trailer_size, frame.size)
+  memory.bytes.store_le32(top - trailer_size, frame.size)
   frame
 }
 
 // Returns whether that left a new spare.
-pub inline fn Chain.pop(edit self, edit bytes: [u8]) -> Bool {
+pub inline fn Chain.pop(edit self, edit memory: Region) -> Bool {
   if @current.start == no_segment { panic("the task has no frame to pop") }
 
-  top = Int(@current.top) - footprint(@top_size(bytes))
+  top = Int(@current.top) - footprint(@top_size(memory))
   if top > @current.start {
     @current.top = u32(top)
     return false
   }
 
   header = @current.header()
-  below = @current.below(bytes)
-  bytes.store_le32(header + next_spare_field, @spare)
-  bytes.store_le32(header + spare_end_field, @current.end)
+  below = @current.below(memory)
+  memory.bytes.store_le32(header + next_spare_field, @spare)
+  memory.bytes.store_le32(header + spare_end_field, @current.end)
   @spare = @current.start
   @current = below
   true
 }
 
-pub fn Chain.top(self, bytes: [u8]) -> Frame? {
+pub fn Chain.top(self, memory: Region) -> Frame? {
   if @current.start == no_segment { return none }
-  size = @top_size(bytes)
+  size = @top_size(memory)
   Frame { offset: u32(@depth() - footprint(size)), size }
 }
 
-fn Chain.top_size(self, bytes: [u8]) -> u32 { bytes.load_le32(Int(@current.top) - trailer_size) }
+fn Chain.top_size(self, memory: Region) -> u32 {
+  memory.bytes.load_le32(Int(@current.top) - trailer_size)
+}
 
 // Returns where a frame is in the region, or none if there's no such frame.
-pub inline fn Chain.locate(self, bytes: [u8], frame: Frame) -> Int? {
+pub inline fn Chain.locate(self, memory: Region, frame: Frame) -> Int? {
   var segment = @current
-  while frame.offset < segment.base { segment = segment.below(bytes) }
+  while frame.offset < segment.base { segment = segment.below(memory) }
 
   at = Int(segment.start) + frame.offset - segment.base
   end = at + footprint(frame.size)
-  if end <= segment.top and bytes.load_le32(end - trailer_size) == frame.size { at } else { none }
+  if end <= segment.top and memory.bytes.load_le32(end - trailer_size) == frame.size {
+    at
+  } else {
+    none
+  }
 }
 
 // Crosses into the nearest spare, if there is one with that much room.
-pub fn Chain.enter_spare(edit self, edit bytes: [u8], needed: Int) -> Bool {
+pub fn Chain.enter_spare(edit self, edit memory: Region, needed: Int) -> Bool {
   if not @has_spare() { return false }
-  block = spare_block(bytes, @spare)
+  block = spare_block(memory, @spare)
   if block.size - header_size < needed { return false }
-  @spare = next_spare(bytes, @spare)
-  @enter(edit bytes, block)
+  @spare = next_spare(memory, @spare)
+  @enter(edit memory, block)
   true
 }
 
 // Makes a block the top segment. The caller has to push a frame next.
-pub fn Chain.enter(edit self, edit bytes: [u8], block: Block) {
-  @current.store(edit bytes, block.at)
+pub fn Chain.enter(edit self, edit memory: Region, block: Block) {
+  @current.store(edit memory, block.at)
   start = u32(block.at + header_size)
   @current = Segment { start, top: start, end: u32(block.at + block.size), base: u32(@depth()) }
 }
@@ -110,8 +116,8 @@ pub fn Chain.enter(edit self, edit bytes: [u8], block: Block) {
 pub fn Chain.free_nearest_spare(edit self, edit memory: Region) {
   require @has_spare()
 
-  block = spare_block(memory.bytes, @spare)
-  @spare = next_spare(memory.bytes, @spare)
+  block = spare_block(memory, @spare)
+  @spare = next_spare(memory, @spare)
   memory.free(block)
 }
 
@@ -130,7 +136,7 @@ pub fn Chain.free_spares(edit self, edit memory: Region) -> Int {
 pub fn Chain.free_segments(edit self, edit memory: Region) {
   while @current.start != no_segment {
     block = @current.block()
-    @current = @current.below(memory.bytes)
+    @current = @current.below(memory)
     memory.free(block)
   }
 }
@@ -153,12 +159,12 @@ pub fn Chain.pack(edit self, edit memory: Region) {
 
 fn Chain.move_to(edit self, edit memory: Region, block: Block) {
   var source = replace(edit @current, Segment {})
-  @enter(edit memory.bytes, block)
+  @enter(edit memory, block)
   @current.top = @current.end
   while source.start != no_segment {
     memory.bytes.copy_items(source.start, Int(@current.start) + source.base, source.used())
     emptied = source.block()
-    source = source.below(memory.bytes)
+    source = source.below(memory)
     memory.free(emptied)
   }
 }
@@ -167,25 +173,25 @@ fn Chain.trim(edit self, edit memory: Region) {
   @current.trim(edit memory)
   var above = @current
   while above.base > 0 {
-    var segment = above.below(memory.bytes)
+    var segment = above.below(memory)
     segment.trim(edit memory)
-    segment.store(edit memory.bytes, above.header())
+    segment.store(edit memory, above.header())
     above = segment
   }
 }
 
-pub fn Chain.usage(self, bytes: [u8]) -> Usage {
+pub fn Chain.usage(self, memory: Region) -> Usage {
   var usage = Usage {}, segment = @current, spare = @spare
   while segment.start != no_segment {
     usage.segments += 1
     usage.segment_bytes += segment.block().size
-    segment = segment.below(bytes)
+    segment = segment.below(memory)
   }
 
   while spare != no_segment {
     usage.spares += 1
-    usage.spare_bytes += spare_block(bytes, spare).size
-    spare = next_spare(bytes, spare)
+    usage.spare_bytes += spare_block(memory, spare).size
+    spare = next_spare(memory, spare)
   }
 
   usage
@@ -202,8 +208,8 @@ fn Segment.trim(edit self, edit memory: Region) {
   @end = @top
 }
 
-fn Segment.below(self, bytes: [u8]) -> Segment {
-  header = bytes[@header()..@start]
+fn Segment.below(self, memory: Region) -> Segment {
+  header = memory.bytes[@header()..@start]
   Segment {
     start: header.load_le32(0),
     top: header.load_le32(4),
@@ -212,19 +218,19 @@ fn Segment.below(self, bytes: [u8]) -> Segment {
   }
 }
 
-fn Segment.store(self, edit bytes: [u8], at: Size) {
-  edit header = bytes[at..at + header_size]
+fn Segment.store(self, edit memory: Region, at: Size) {
+  edit header = memory.bytes[at..at + header_size]
   header.store_le32(0, @start)
   header.store_le32(4, @top)
   header.store_le32(8, @end)
   header.store_le32(12, @base)
 }
 
-fn spare_block(bytes: [u8], spare: u32) -> Block {
+fn spare_block(memory: Region, spare: u32) -> Block {
   at = Int(spare) - header_size
-  Block { at, size: Int(bytes.load_le32(at + spare_end_field)) - at }
+  Block { at, size: Int(memory.bytes.load_le32(at + spare_end_field)) - at }
 }
 
-fn next_spare(bytes: [u8], spare: u32) -> u32 {
-  bytes.load_le32(Int(spare) - header_size + next_spare_field)
+fn next_spare(memory: Region, spare: u32) -> u32 {
+  memory.bytes.load_le32(Int(spare) - header_size + next_spare_field)
 }

@@ -12,25 +12,25 @@ type Rig { memory: Region, chain: Chain = Chain {}, frames: List<Frame> = [] }
 // Every new segment has room for 64 bytes.
 fn Rig.push(edit self, size: u8) {
   needed = footprint(size)
-  if not @chain.has_room(needed) and not @chain.enter_spare(edit @memory.bytes, needed) {
+  if not @chain.has_room(needed) and not @chain.enter_spare(edit @memory, needed) {
     block = @memory.allocate(header_size + 64) else panic("no room")
-    @chain.enter(edit @memory.bytes, block)
+    @chain.enter(edit @memory, block)
   }
 
-  frame = @chain.push(edit @memory.bytes, size)
-  at = @chain.locate(@memory.bytes, frame) else panic("a new frame is missing")
+  frame = @chain.push(edit @memory, size)
+  at = @chain.locate(@memory, frame) else panic("a new frame is missing")
   @memory.bytes[at..at + size].fill(size)
   @frames.push(frame)
 }
 
 fn Rig.pop(edit self) -> Bool {
-  expect @chain.top(@memory.bytes) == @frames.pop()
-  @chain.pop(edit @memory.bytes)
+  expect @chain.top(@memory) == @frames.pop()
+  @chain.pop(edit @memory)
 }
 
 fn Rig.is_intact(self) -> Bool {
   @frames.all(frame => {
-    at = @chain.locate(@memory.bytes, frame) else return false
+    at = @chain.locate(@memory, frame) else return false
     @memory.bytes[at..at + frame.size].all(byte => byte == frame.size)
   })
 }
@@ -44,14 +44,14 @@ fn rig_with(region_size: Int, sizes: [u8]) -> Rig {
 test "offsets skip the room that's left at a segment's end" {
   rig = rig_with(1024, [20, 0, 44, 60])
   expect rig.frames.map(frame => frame.offset) == [0, 24, 32, 80]
-  expect rig.chain.usage(rig.memory.bytes) == Usage { segments: 3, segment_bytes: 240 }
+  expect rig.chain.usage(rig.memory) == Usage { segments: 3, segment_bytes: 240 }
   expect rig.is_intact()
 }
 
 test "each segment that's left becomes a spare, and is used again" {
   var rig = rig_with(240, [20, 21, 59, 60])
   expect [rig.pop(), rig.pop(), rig.pop()] == [true, true, false]
-  expect rig.chain.usage(rig.memory.bytes).spares == 2
+  expect rig.chain.usage(rig.memory).spares == 2
   rig.push(50)
   rig.push(51)
   expect rig.is_intact() and not rig.chain.has_spare()
@@ -61,7 +61,7 @@ test "an address that isn't a frame's finds nothing" {
   var rig = rig_with(1024, [20, 60, 30])
   _ = rig.pop()
   (offset, size) = each((88, 30), (0, 19), (0, 84), (8, 20), (0xffff_ffff, 0xffff_ffff))
-  expect rig.chain.locate(rig.memory.bytes, Frame { offset: u32(offset), size: u32(size) }) is none
+  expect rig.chain.locate(rig.memory, Frame { offset: u32(offset), size: u32(size) }) is none
 }
 
 test "freeing a chain returns all that it held" {
@@ -70,20 +70,20 @@ test "freeing a chain returns all that it held" {
   expect rig.chain.free_spares(edit rig.memory) == 2
   expect rig.is_intact()
   rig.chain.free_segments(edit rig.memory)
-  expect rig.memory.free_bytes == 1024 and rig.chain.top(rig.memory.bytes) is none
+  expect rig.memory.free_bytes == 1024 and rig.chain.top(rig.memory) is none
 }
 
 test "packing moves the frames to one exact block" {
   var rig = rig_with(1024, [20, 0, 44, 60])
   rig.chain.pack(edit rig.memory)
-  expect rig.chain.usage(rig.memory.bytes) == Usage { segments: 1, segment_bytes: 16 + 144 }
+  expect rig.chain.usage(rig.memory) == Usage { segments: 1, segment_bytes: 16 + 144 }
   expect rig.is_intact() and rig.memory.free_bytes == 1024 - 160
 }
 
 test "packing in a full region cuts each segment down where it lies" {
   var rig = rig_with(240, [20, 0, 44, 60])
   rig.chain.pack(edit rig.memory)
-  expect rig.chain.usage(rig.memory.bytes) == Usage { segments: 3, segment_bytes: 3 * 16 + 144 }
+  expect rig.chain.usage(rig.memory) == Usage { segments: 3, segment_bytes: 3 * 16 + 144 }
   expect rig.is_intact() and rig.memory.free_bytes == 48
 }
 
