@@ -1,0 +1,63 @@
+// Times pushes and pops, and then a hundred thousand tasks in a roomy region and in tight ones.
+
+import stacks { Stacks }
+import ./crowd { Crowd }
+
+const task_count = 100_000
+const call_count = 50_000_000
+
+fn report(name: Str, start: MonotonicTime, count: Int) {
+  nanoseconds = (Clock.monotonic() - start).float_seconds() * 1e9 / F64(count)
+  Console.print("{name.pad_end(52)}{nanoseconds.to_fixed(1).pad_start(8)} ns")
+}
+
+// The first segment has room for 128 bytes, so the first frame's size decides whether calls cross.
+fn time_calls(name: Str, first_frame: Size, depth: Int) {
+  var pool = Stacks.new(1 << 20)
+  task = pool.spawn()
+  _ = pool.push(task, first_frame)
+  start = Clock.monotonic()
+  for round in 0..call_count / depth {
+    for _ in 0..depth { _ = pool.push(task, 16 + round % 32) }
+    for _ in 0..depth { pool.pop(task) }
+  }
+
+  report(name, start, call_count)
+}
+
+fn time_crowd(mebibytes: Int) {
+  Console.print("\n{task_count.with_commas()} tasks in {mebibytes} MiB")
+  var tasks = Crowd.new(mebibytes << 20), start = Clock.monotonic()
+  for _ in 0..task_count { tasks.add() }
+  report("  spawn, push and fill its frames, sleep", start, task_count)
+
+  start = Clock.monotonic()
+  for _ in 0..20 * task_count { tasks.run_one() }
+  report("  wake at random, check and change frames, sleep", start, 20 * task_count)
+
+  var slowest = 0s
+  for _ in 0..20 * task_count {
+    start = Clock.monotonic()
+    tasks.run_one()
+    slowest = max(slowest, Clock.monotonic() - start)
+  }
+
+  Console.print("  the slowest such turn took {slowest}, and {tasks.refusals} pushes were refused")
+  Console.print("  {tasks.pool.counts}")
+
+  start = Clock.monotonic()
+  packed = tasks.pool.pack_long_sleepers(0)
+  if packed > 0 { report("  pack a sleeper", start, packed) }
+  held = (mebibytes << 20) - tasks.pool.free_bytes()
+  Console.print(
+    "  packed, a task holds {held / task_count} bytes for a depth of {tasks.mean_depth()}"
+  )
+  tasks.finish_all()
+}
+
+fn main() {
+  time_calls("push and pop, inside a segment", 8, 1)
+  time_calls("push and pop, across a boundary", 124, 1)
+  time_calls("push and pop, recursing 1,000 deep", 8, 1000)
+  for mebibytes in [128, 44, 42] { time_crowd(mebibytes) }
+}
