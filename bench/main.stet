@@ -12,17 +12,29 @@ fn report(name: Str, start: MonotonicTime, count: Int) {
 }
 
 // The first segment has room for 128 bytes, so the first frame's size decides whether calls cross.
-fn time_calls(name: Str, first_frame: Size, depth: Int) {
+fn time_calls(name: Str, first_frame: Size) {
   var pool = Stacks.new(1 << 20)
   task = pool.spawn()
   _ = pool.push(task, first_frame)
+  start = Clock.monotonic()
+  for round in 0..call_count {
+    _ = pool.push(task, 16 + round % 32)
+    pool.pop(task)
+  }
+
+  report(name, start, call_count)
+}
+
+fn time_recursion(depth: Int) {
+  var pool = Stacks.new(1 << 20)
+  task = pool.spawn()
   start = Clock.monotonic()
   for round in 0..call_count / depth {
     for _ in 0..depth { _ = pool.push(task, 16 + round % 32) }
     for _ in 0..depth { pool.pop(task) }
   }
 
-  report(name, start, call_count)
+  report("push and pop, recursing {depth.with_commas()} deep", start, call_count)
 }
 
 fn time_crowd(mebibytes: Int) {
@@ -47,7 +59,7 @@ fn time_crowd(mebibytes: Int) {
 
   start = Clock.monotonic()
   packed = tasks.pool.pack_long_sleepers(0)
-  if packed > 0 { report("  pack a sleeper", start, packed) }
+  if packed >= 1000 { report("  pack a sleeper", start, packed) }
   held = (mebibytes << 20) - tasks.pool.free_bytes()
   Console.print(
     "  packed, a task holds {held / task_count} bytes for a depth of {tasks.mean_depth()}"
@@ -56,8 +68,8 @@ fn time_crowd(mebibytes: Int) {
 }
 
 fn main() {
-  time_calls("push and pop, inside a segment", 8, 1)
-  time_calls("push and pop, across a boundary", 124, 1)
-  time_calls("push and pop, recursing 1,000 deep", 8, 1000)
+  time_calls("push and pop, inside a segment", 8)
+  time_calls("push and pop, across a boundary", 124)
+  time_recursion(1000)
   for mebibytes in [128, 44, 42] { time_crowd(mebibytes) }
 }
