@@ -100,6 +100,8 @@ pub fn Stacks.finish(edit self, task: Task) {
 // Adds a frame of `size` contiguous bytes to a running task. As on a machine's stack, they aren't
 // cleared, so they may hold what another task left there.
 pub inline fn Stacks.push(edit self, task: Task, size: Size) -> Frame fails OutOfMemory {
+  claim never allocates
+
   index = @index_of_running(task)
   if not @slots[index].stack.has_room(footprint(size)) { @cross_boundary(index, size) }
   edit slot = @slots[index]
@@ -110,6 +112,9 @@ pub inline fn Stacks.push(edit self, task: Task, size: Size) -> Frame fails OutO
 
 // Removes a running task's top frame.
 pub inline fn Stacks.pop(edit self, task: Task) {
+  claim never allocates
+  claim @free_bytes() == (old self).free_bytes()  // An emptied segment is kept.
+
   index = @index_of_running(task)
   if @slots[index].stack.pop(edit @memory) { @spare_holders.add(index) }
 }
@@ -137,6 +142,9 @@ pub fn Stacks.sleep(edit self, task: Task) {
 
 // Resumes a sleeper. A packed one runs on its packed frames, so waking never needs memory.
 pub fn Stacks.wake(edit self, task: Task) {
+  claim never allocates
+  claim identical(@memory, old @memory)
+
   edit slot = @slots[@index_of(task)]
   if slot.state is :running { panic("the task isn't asleep") }
   slot.state = :running
@@ -154,6 +162,8 @@ pub fn Stacks.advance_clock(edit self, ticks: Int) {
 // Calling it when the runtime is idle saves later pushes the work. It counts as pressure, so if
 // there's anyone to pack, every spare is reclaimed first.
 pub fn Stacks.pack_long_sleepers(edit self, ticks: Int) -> Int {
+  claim never allocates
+
   var count = 0
   while @sleepers.first() is some(index) and @now - @slots[index].slept_at >= ticks {
     if @reclaim_next_spares() { continue }
