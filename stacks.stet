@@ -8,7 +8,6 @@
 
 pub module
 
-import hint
 import ./core/chain { Chain, header_size }
 import ./core/queue { Queue }
 import ./core/region { Block, Region }
@@ -206,8 +205,6 @@ fn Stacks.index_of_running(self, task: Task) -> u32 {
 
 // Gives the task a new top segment, with room for a frame of this size.
 fn Stacks.cross_boundary(edit self, index: u32, size: Size) fails OutOfMemory {
-  hint.no_inline()  // This keeps each inlined push small.
-
   needed = footprint(size)
   if @slots[index].stack.enter_spare(edit @memory, needed) { return }
   wanted = max(needed, @wanted_room(@slots[index]))
