@@ -17,7 +17,7 @@
 
 ## Other rules
 - Spares are reclaimed a task at a time, starting with the task that first left one since it was last reclaimed.
-- A frame that couldn't fit in the empty region is refused at once, and no other task is disturbed.
+- A frame that couldn't fit in the empty region is refused at once, and no task is disturbed.
 - When there's nothing left to reclaim or pack, a push accepts a smaller segment than usual, if its frame fits.
 - Pressure stops as soon as there's a block for the segment. A block over 1 KiB that's less than a 64th too large may be overlooked until there's nothing left to reclaim or pack.
 - A task that sleeps keeps its spares until pressure takes them.

@@ -207,15 +207,21 @@ fn Stacks.index_of_running(self, task: Task) -> u32 {
 fn Stacks.cross_boundary(edit self, index: u32, size: Size) fails OutOfMemory {
   needed = footprint(size)
   if @slots[index].stack.enter_spare(edit @memory, needed) { return }
+
+  // Nobody's spares are given up for a frame that could never fit.
+  if header_size + needed > @memory.bytes.size { fail @refusal(size) }
   wanted = max(needed, @wanted_room(@slots[index]))
 
   // The new segment takes the small spare's place, so the later spares stay at their boundaries.
   edit stack = @slots[index].stack
   if stack.has_spare() { stack.free_nearest_spare(edit @memory) }
-  block = @allocate_segment(needed, wanted)
-    else fail OutOfMemory { frame_size: size, free_bytes: @free_bytes() }
+  block = @allocate_segment(needed, wanted) else fail @refusal(size)
   @slots[index].stack.enter(edit @memory, block)
   @counts.segments_allocated += 1
+}
+
+fn Stacks.refusal(self, frame_size: Size) -> OutOfMemory {
+  OutOfMemory { frame_size, free_bytes: @free_bytes() }
 }
 
 fn Stacks.wanted_room(self, slot: Slot) -> Int {
@@ -225,7 +231,6 @@ fn Stacks.wanted_room(self, slot: Slot) -> Int {
 
 fn Stacks.allocate_segment(edit self, needed: Int, wanted: Int) -> Block? {
   least = header_size + needed
-  if least > @memory.bytes.size { return none }  // Disturbing other tasks couldn't help.
   if @memory.allocate(header_size + wanted) is some(block) { return block }
 
   // Other tasks aren't made to pay for more room than a usual segment has.

@@ -54,3 +54,11 @@ test "a frame larger than the region costs other tasks nothing" {
   expect pool.push(pool.spawn(), 4096) fails OutOfMemory { .. }
   expect pool.counts.spares_reclaimed == 0
 }
+
+test "a frame larger than the region doesn't cost a task its own spare" {
+  var pool = Stacks.new(4096)
+  task = pool.spawn()
+  call(edit pool, task, [508])
+  expect pool.push(task, 4096) fails OutOfMemory { .. }
+  expect pool.usage(task).spares == 1
+}
