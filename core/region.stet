@@ -24,6 +24,9 @@ const no_block: u32 = 0xffff_ffff
 const group_count = 24
 const class_count = group_count * 64
 
+// The bytes whose edges share one u64.
+const stretch = 64 * word
+
 pub data Block { at: Int, size: Int }
 
 pub type Region {
@@ -32,6 +35,8 @@ pub type Region {
   // A bit for each word, set if it's the first or last of a free block. It's kept outside the
   // region, so that no frame's contents can pass for a free neighbor.
   edges: List<u64>,
+  // Scratch space for `compact`: the total size of the free blocks that end before each stretch.
+  free_before: List<u32>,
   heads: List<u32>,
   filled_classes: [u64; group_count] = [0; group_count],
   filled_groups: u64 = 0,
@@ -43,6 +48,7 @@ pub fn Region.new(size: ByteCount) -> Region {
   var region = Region {
     bytes: List.filled(words * word, u8(0)),
     edges: List.filled(words / 64 + 1, u64(0)),
+    free_before: List.filled(words / 64 + 1, u32(0)),
     heads: List.filled(class_count, no_block),
   }
 
@@ -99,6 +105,67 @@ pub fn Region.free(edit self, block: Block) {
 
   @add_free(start, end - start)
   @free_bytes += block.size
+}
+
+// Slides the blocks in use to the front, which leaves one free block. Before anything moves,
+// `repoint` has to lower each address that's stored anywhere by its `shift_of`.
+pub fn Region.compact(edit self, repoint: fn(edit Region)) {
+  @measure_shifts()
+  repoint(edit self)
+
+  var gap = @next_free(0), end = gap
+  while gap < @bytes.size {
+    used = gap + @size_at(gap)
+    gap = @next_free(used)
+    @bytes.copy_items(used, end, gap - used)
+    end += gap - used
+  }
+
+  @edges.fill(0)
+  @heads.fill(no_block)
+  @filled_classes.fill(0)
+  @filled_groups = 0
+  if @free_bytes > 0 { @add_free(end, @free_bytes) }
+}
+
+// How far the block in use at this address is about to move. It's only for use inside `compact`.
+pub fn Region.shift_of(self, at: Size) -> Int {
+  first = at / stretch * stretch
+  var shift = Int(@free_before[at / stretch]), cursor = Int(at)
+  while cursor > first {
+    edges = @edges[at / stretch] & (bit((cursor - first) / word) - 1)
+    if edges == 0 { break }
+    end = first + edges.bit_width() * word
+    shift += @size_at(end - 4)
+    cursor = end - @size_at(end - 4)
+  }
+
+  shift
+}
+
+fn Region.measure_shifts(edit self) {
+  var total = 0, gap = @next_free(0)
+  for index in 0..@free_before.size {
+    while gap < @bytes.size and gap + @size_at(gap) <= index * stretch {
+      total += @size_at(gap)
+      gap = @next_free(gap + @size_at(gap))
+    }
+
+    @free_before[index] = u32(total)
+  }
+}
+
+// Returns the next free block's address, or the region's size. `from` mustn't be inside one.
+fn Region.next_free(self, from: Size) -> Int {
+  var index = from / stretch
+  var edges = @edges[index] & ~(bit(from / word % 64) - 1)
+  while edges == 0 {
+    index += 1
+    if index == @edges.size { return @bytes.size }
+    edges = @edges[index]
+  }
+
+  index * stretch + edges.trailing_zeros() * word
 }
 
 // Each size below 1 KiB has a class of its own. From there on, each doubling has 64.
@@ -166,10 +233,10 @@ fn Region.remove_free(edit self, at: Size, size: ByteCount) {
 
 fn Region.size_at(self, at: Int) -> Int { @bytes.load_le32(at) }
 
-fn Region.is_edge(self, at: Size) -> Bool { (@edges[at / word / 64] & bit(at / word % 64)) != 0 }
+fn Region.is_edge(self, at: Size) -> Bool { (@edges[at / stretch] & bit(at / word % 64)) != 0 }
 
 fn Region.set_edge(edit self, at: Size, is_edge: Bool) {
-  edit bits = @edges[at / word / 64]
+  edit bits = @edges[at / stretch]
   mask = bit(at / word % 64)
   bits = if is_edge { bits | mask } else { bits & ~mask }
 }
