@@ -5,6 +5,7 @@
 - **Is there one spare for each task, or for each boundary?** For each boundary. With one for each task, a repeated call that crosses two boundaries would allocate every time.
 - **How long is a long sleep?** Under pressure any sleeper may be packed, the longest asleep first, since the alternative is to refuse a push. The runtime can also name a length, and have everyone packed who has slept that long.
 - **Is such a request "pressure"?** Yes, if it finds anyone to pack. Spares have to go before any sleeper is packed, so it takes every task's spares.
+- **May a running task's segments move?** Yes, when the region is compacted to avoid refusing a push. That isn't packing: the task keeps its segments, their room and its frames' addresses.
 
 ## Rules that must always hold
 1. Each of my frames is one run of bytes, and only I change them, through any pushing, popping, packing and waking.
@@ -13,12 +14,12 @@
 4. A running task is never packed.
 5. A packed task holds no unused room.
 6. No memory is lost: when every task has finished, the region is one free block again.
-7. A push is refused only if no free block can hold its frame once every spare is reclaimed and every sleeper packed. A refusal changes no frame.
+7. A push is refused only if the region is really full: with every spare reclaimed and every sleeper packed, its frame would leave less than a 32nd free. A refusal changes no frame.
 
 ## Other rules
 - Spares are reclaimed a task at a time, starting with the task that first left one since it was last reclaimed.
 - A frame that couldn't fit in the empty region is refused at once, and no task is disturbed.
-- When there's nothing left to reclaim or pack, a push accepts a smaller segment than usual, if its frame fits.
+- When there's nothing left to reclaim or pack, a push accepts a smaller segment than usual, if its frame fits. The region is compacted only if there isn't one.
 - Pressure stops as soon as there's a block for the segment. A block over 1 KiB that's less than a 64th too large may be overlooked until there's nothing left to reclaim or pack.
 - A task that sleeps keeps its spares until pressure takes them.
 - A refused push doesn't undo the reclaiming and packing that it caused.

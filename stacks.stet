@@ -1,7 +1,8 @@
 // Segmented stacks for a great many coroutines, all in one byte region.
 //
 // When the region has no block for a new segment, spares are reclaimed first, and then sleepers are
-// packed, starting with the one that has slept longest.
+// packed, starting with the one that has slept longest. If the free bytes are then still too
+// scattered for the frame, the region is compacted.
 //
 // Misuse panics: a task that has finished or is in the wrong state, a frame that isn't there, or a
 // pop from an empty stack.
@@ -19,6 +20,10 @@ pub type Kind = sizing.Kind
 pub type Options = sizing.Options
 pub type Usage = chain.Usage
 
+// Compacting copies the whole region, so it's only done if it leaves one byte in this many free.
+// Otherwise a region that's nearly full could be compacted at every push.
+const compaction_ratio = 32
+
 // Refers to a task until it finishes. Use it only with the Stacks that it came from.
 pub type Task { index: u32, generation: u32 }
 
@@ -27,7 +32,7 @@ pub Task is Equal
 // A task counts as running from `spawn` or `wake` until `sleep`. A packed task is still asleep.
 pub type State = running | sleeping | packed
 
-// No free block could hold the frame. There may be more free bytes than that, in smaller pieces.
+// No free block could hold the frame, and it would have left less than a 32nd of the region free.
 pub data OutOfMemory { frame_size: Int, free_bytes: Int }
 
 OutOfMemory is Shown {
@@ -238,9 +243,17 @@ fn Stacks.allocate_segment(edit self, needed: Int, wanted: Int) -> Block? {
   loop {
     if @memory.allocate(usual) is some(block) { return block }
     if @reclaim_next_spares() { continue }
-    sleeper = @sleepers.first() else return @memory.allocate_between(least, usual)
+    sleeper = @sleepers.first() else break
     @pack(sleeper)
   }
+
+  if @memory.allocate_between(least, usual) is some(block) { return block }
+  if (@free_bytes() - least) * compaction_ratio < @memory.bytes.size { return none }
+  @memory.compact((edit memory) => {
+    for edit slot in @slots { slot.stack.repoint(edit memory) }
+  })
+
+  @memory.allocate_between(least, usual)
 }
 
 // Frees one task's spares. Returns false if no task has any.

@@ -71,5 +71,5 @@ fn main() {
   time_calls("push and pop, inside a segment", 8)
   time_calls("push and pop, across a boundary", 124)
   time_recursion(1000)
-  for mebibytes in [128, 44, 42] { time_crowd(mebibytes) }
+  for mebibytes in [128, 44, 40] { time_crowd(mebibytes) }
 }

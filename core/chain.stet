@@ -180,6 +180,20 @@ fn Chain.trim(edit self, edit memory: Region) {
   }
 }
 
+// Points the links at where `Region.compact` is about to put the segments.
+pub fn Chain.repoint(edit self, edit memory: Region) {
+  require not @has_spare()
+
+  if @current.start == no_segment { return }
+  var above = @current
+  @current = above.shifted(memory)
+  while above.base > 0 {
+    segment = above.below(memory)
+    segment.shifted(memory).store(edit memory, above.header())
+    above = segment
+  }
+}
+
 pub fn Chain.usage(self, memory: Region) -> Usage {
   var usage = Usage {}, segment = @current, spare = @spare
   while segment.start != no_segment {
@@ -206,6 +220,11 @@ fn Segment.block(self) -> Block { Block { at: @header(), size: Int(@end) - @head
 fn Segment.trim(edit self, edit memory: Region) {
   if @top < @end { memory.free(Block { at: @top, size: Int(@end) - @top }) }
   @end = @top
+}
+
+fn Segment.shifted(self, memory: Region) -> Segment {
+  shift = u32(memory.shift_of(@header()))
+  Segment { start: @start - shift, top: @top - shift, end: @end - shift, base: @base }
 }
 
 fn Segment.below(self, memory: Region) -> Segment {

@@ -11,12 +11,17 @@ data Unmet { what: Text }
 
 // The tasks' frames take about 35 MiB, and their segments would take far more unpacked.
 fn many_tasks() {
-  region_size = 46 << 20
+  region_size = 42 << 20
   var tasks = Crowd.new(region_size)
   for _ in 0..100_000 { tasks.add() }
   for _ in 0..500_000 { tasks.run_one() }
   confirm(tasks.refusals == 0, "no push is refused")
   confirm(tasks.pool.counts.sleepers_packed > 100_000, "there was pressure")
+
+  // By now the free bytes are in small pieces.
+  greedy = tasks.pool.spawn()
+  _ = tasks.pool.push(greedy, 1 << 20)
+  tasks.pool.finish(greedy)
 
   tasks.finish_all()
   _ = tasks.pool.push(tasks.pool.spawn(), region_size - 20)

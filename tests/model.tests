@@ -53,6 +53,7 @@ fn World.check_refusal(edit self, size: Int) {
   }
 
   expect @pool.free_bytes() < gaps * (16 + room_for(size))
+  expect (@pool.free_bytes() - 16 - room_for(size)) * 32 < @region_size
   @refusals += 1
 }
 

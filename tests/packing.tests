@@ -100,3 +100,18 @@ test "packing by age takes every spare first, but none if there's nobody to pack
   expect pool.pack_long_sleepers(1) == 0 and pool.counts.spares_reclaimed == 0
   expect pool.pack_long_sleepers(0) == 1 and pool.free_bytes() == 4096
 }
+
+test "a frame gets free bytes that were scattered, unless it would leave under a 32nd free" {
+  var pool = Stacks.new(8 * busy_bytes)
+  all = List.filled_by(8, _ => spawn_busy(edit pool))
+  for index in [0, 2, 4, 6] { pool.finish(all[index]) }
+
+  greedy = pool.spawn()
+  largest = 4 * busy_bytes - 8 * busy_bytes / 32 - 20
+  expect pool.push(greedy, largest + 1) fails OutOfMemory { .. }
+  _ = push_marked(edit pool, greedy, largest, 2)
+  for index in [1, 3, 5, 7] {
+    expect pool.usage(all[index]) == Usage { segments: 2, segment_bytes: busy_bytes }
+    unwind_busy(edit pool, all[index])
+  }
+}
