@@ -37,6 +37,33 @@ fn time_recursion(depth: Int) {
   report("push and pop, recursing {depth.with_commas()} deep", start, call_count)
 }
 
+// Both tasks are running, so each call is for another task than the last.
+fn time_turns() {
+  var pool = Stacks.new(1 << 20)
+  pair = [pool.spawn(), pool.spawn()]
+  for task in pair { _ = pool.push(task, 8) }
+  start = Clock.monotonic()
+  for round in 0..call_count / 2 {
+    for task in pair { _ = pool.push(task, 16 + round % 32) }
+    for task in pair { pool.pop(task) }
+  }
+
+  report("push and pop, for two tasks in turn", start, call_count)
+}
+
+fn time_tiny_pools() {
+  count = 500_000
+  start = Clock.monotonic()
+  for round in 0..count {
+    var pool = Stacks.new(4096)
+    task = pool.spawn()
+    _ = pool.push(task, 16 + round % 32)
+    pool.finish(task)
+  }
+
+  report("make a pool of 4 KiB, and run one task", start, count)
+}
+
 fn time_crowd(mebibytes: Int) {
   Console.print("\n{task_count.with_commas()} tasks in {mebibytes} MiB")
   var tasks = Crowd.new(mebibytes << 20), start = Clock.monotonic()
@@ -71,5 +98,7 @@ fn main() {
   time_calls("push and pop, inside a segment", 8)
   time_calls("push and pop, across a boundary", 124)
   time_recursion(1000)
+  time_turns()
+  time_tiny_pools()
   for mebibytes in [128, 44, 40] { time_crowd(mebibytes) }
 }
