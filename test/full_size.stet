@@ -1,7 +1,8 @@
 // Runs a hundred thousand tasks under pressure, and uses the far end of the largest region.
 
-import stacks { Stacks }
+import stacks { Counts, Stacks }
 import ../bench/crowd { Crowd }
+import ../bench/server { Server }
 
 fn confirm(is_true: Bool, what: Str) {
   if not is_true { fail Unmet { what } }
@@ -27,6 +28,17 @@ fn many_tasks() {
   _ = tasks.pool.push(tasks.pool.spawn(), region_size - 20)
 }
 
+// The plain version is too slow for this size, so the numbers are from before any tuning. Under
+// pressure they depend on where every segment was put.
+fn server_load(mebibytes: Int, free_bytes: Int, counts: Counts) {
+  var server = Server.new(mebibytes << 20, 100_000)
+  server.run(2_000_000)
+  confirm(server.refusals == 0, "no push is refused")
+  confirm(server.checksum == 1_344_484_185_187, "the frames hold what was written")
+  confirm(server.pool.free_bytes() == free_bytes, "the same bytes are free")
+  confirm(server.pool.counts == counts, "the same work was done")
+}
+
 fn largest_region() {
   region_size = (1 << 32) - 8
   var pool = Stacks.new(region_size)
@@ -50,5 +62,17 @@ fn largest_region() {
 
 fn main() {
   many_tasks()
+  server_load(256, 214_885_968, Counts {
+    segments_allocated: 1_465_516,
+    spares_reclaimed: 1_148_850,
+    sleepers_packed: 204_322,
+  })
+
+  server_load(44, 2_079_872, Counts {
+    segments_allocated: 3_063_930,
+    spares_reclaimed: 2_755_134,
+    sleepers_packed: 283_165,
+  })
+
   largest_region()
 }

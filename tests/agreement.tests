@@ -1,0 +1,184 @@
+// Makes the same calls on a Stacks and on the plain version, and expects the same answers.
+
+import random
+import stacks { Frame, Options, OutOfMemory, Stacks, Task }
+import ./plain { PlainStacks }
+
+const kind_count = 3
+
+data Marked { frame: Frame, mark: u8 }
+data Member { task: Task, id: Int, frames: List<Marked> = [] }
+
+type Pair { fast: Stacks, plain: PlainStacks, rng: random.Rng, members: List<Member> = [] }
+
+fn Pair.new(seed: u32, region_size: Int, options: Options, task_count: Int) -> Pair {
+  var pair = Pair {
+    fast: Stacks.new(region_size, options),
+    plain: PlainStacks.new(region_size, options),
+    rng: random.new(seed),
+  }
+
+  for _ in 0..task_count {
+    member = pair.spawn()
+    pair.members.push(member)
+  }
+
+  pair
+}
+
+fn Pair.spawn(edit self) -> Member {
+  kind = u32(@rng.below(kind_count))
+  Member { task: @fast.spawn(kind), id: @plain.spawn(kind) }
+}
+
+fn Pair.replace(edit self, who: Int) {
+  @fast.finish(@members[who].task)
+  @plain.finish(@members[who].id)
+  @members[who] = @spawn()
+}
+
+fn Pair.push(edit self, who: Int, size: Int) {
+  edit member = @members[who]
+  frame = @plain.push(member.id, size) catch OutOfMemory(refusal) {
+    _ = @fast.push(member.task, size) catch OutOfMemory(actual) {
+      expect actual == refusal
+      return
+    }
+
+    panic("only the plain version refused")
+  }
+
+  expect @fast.push(member.task, size) == frame
+  mark = u8(@rng.below(256))
+  @fast.bytes(member.task, frame).fill(mark)
+  member.frames.push(Marked { frame, mark })
+}
+
+fn Pair.pop(edit self, who: Int) {
+  edit member = @members[who]
+  marked = member.frames.pop() else return
+  expect is_intact(@fast, member.task, marked)
+  @fast.pop(member.task)
+  @plain.pop(member.id)
+}
+
+fn is_intact(pool: Stacks, task: Task, marked: Marked) -> Bool {
+  pool.bytes(task, marked.frame) == List.filled(marked.frame.size, marked.mark)
+}
+
+fn Pair.sleep(edit self, who: Int) {
+  @fast.sleep(@members[who].task)
+  @plain.sleep(@members[who].id)
+}
+
+fn Pair.ensure_awake(edit self, who: Int) {
+  if @plain.state(@members[who].id) is :running { return }
+  @fast.wake(@members[who].task)
+  @plain.wake(@members[who].id)
+}
+
+fn Pair.tick(edit self, ticks: Int, age: Int) {
+  @fast.advance_clock(ticks)
+  @plain.advance_clock(ticks)
+  expect @fast.pack_long_sleepers(age) == @plain.pack_long_sleepers(age)
+}
+
+fn Pair.compare(self, who: Int) {
+  Member { task, id, frames } = @members[who]
+  expect @fast.state(task) == @plain.state(id) and @fast.usage(task) == @plain.usage(id)
+  expect @fast.top(task) == @plain.top(id) and @fast.depth(task) == @plain.depth(id)
+  expect @fast.counts == @plain.counts and @fast.free_bytes() == @plain.free_bytes()
+  if frames.first() is some(bottom) { expect is_intact(@fast, task, bottom) }
+}
+
+fn Pair.compare_all(self) {
+  for who, member in @members {
+    @compare(who)
+    expect member.frames.all(marked => is_intact(@fast, member.task, marked))
+  }
+
+  for kind in 0..kind_count {
+    expect @fast.starting_room(u32(kind)) == @plain.starting_room(u32(kind))
+  }
+}
+
+// One task makes a run of calls of any sort, and is often left running.
+fn Pair.wander(edit self) {
+  who = @rng.below(@members.size)
+  largest = [12, 100, 100, 300][@rng.below(4)]
+  for _ in 0..1 + @rng.below(12) {
+    @ensure_awake(who)
+    match @rng.below(100) {
+      0..=1 => @replace(who)
+      2..=3 => @replace(@rng.below(@members.size))
+      4..=7 => @tick(@rng.below(3), @rng.below(5) - 1)
+      8..=19 => @sleep(who)
+      20..=24 => @push(who, @rng.below(2500))
+      25 => {
+        for _ in 0..@rng.below(100) { @push(who, @rng.below(20)) }
+      }
+      26..=27 => {
+        for _ in 0..@rng.below(100) { @pop(who) }
+      }
+      28..=64 => @pop(who)
+      else => @push(who, @rng.below(largest))
+    }
+
+    @compare(who)
+  }
+
+  @compare_all()
+}
+
+// A turn of the ticket's server, in which the first few tasks are the busy ones.
+fn Pair.serve(edit self) {
+  who = @rng.below(if @rng.chance(0.9) { 5 } else { @members.size })
+  @ensure_awake(who)
+  depth = @members[who].frames.size
+  for _ in 0..2 {
+    for _ in 0..if @rng.chance(0.002) { 300 } else { @rng.between(3, 13) } {
+      @push(who, if @rng.chance(0.005) { @rng.between(1024, 8192) } else { @rng.between(16, 200) })
+    }
+
+    @compare(who)
+    while @members[who].frames.size > depth { @pop(who) }
+  }
+
+  if @rng.chance(0.02) { @replace(who) } else if @rng.chance(0.25) { @pop(who) }
+  while @members[who].frames.size <= who % 5 and @fast.free_bytes() > 1000 {
+    @push(who, @rng.between(16, 200))
+  }
+
+  @sleep(who)
+  @compare(who)
+}
+
+test "any calls get the plain version's answers" (seed: u32, size: u8, extra_tasks: u8) {
+  var pair = Pair.new(seed, 101 * Int(size), Options {}, 1 + extra_tasks % 8)
+  for _ in 0..40 { pair.wander() }
+}
+
+test "they do with any options" (seed: u32, options: Options) {
+  var pair = Pair.new(seed, 8192, options, 4)
+  for _ in 0..40 { pair.wander() }
+}
+
+test "they do with tiny segments" (seed: u32, room: u8) {
+  options = Options { initial_room: room % 32, max_learned_room: 64, segment_room: room / 4 }
+  var pair = Pair.new(seed, 8192, options, 3)
+  for _ in 0..40 { pair.wander() }
+}
+
+test "they do through a long run" {
+  var pair = Pair.new(1, each(6000, 20_000, 1 << 20), Options {}, 8)
+  for _ in 0..600 { pair.wander() }
+}
+
+test "a small server gets the plain version's answers, in a tight region or a roomy one" {
+  var pair = Pair.new(1, each(48_000, 1 << 20), Options {}, 80)
+  for _ in 0..30 {
+    for _ in 0..50 { pair.serve() }
+    pair.tick(1, 6)
+    pair.compare_all()
+  }
+}

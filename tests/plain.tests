@@ -1,0 +1,276 @@
+// The plain version of Stacks, which the fast one has to agree with in every answer. It has no
+// bytes, links or caches: a task is a list of segments, and the free blocks are one list that's
+// searched from end to end.
+
+import stacks { Counts, Frame, Options, OutOfMemory, State, Usage }
+
+const header = 16
+
+data Block { at: Int, size: Int }
+data Segment { block: Block, sizes: List<Int> = [] }
+
+data PlainTask {
+  kind: u32,
+  segments: List<Segment> = [],
+  spares: List<Block> = [],  // The nearest is last.
+  state: State = :running,
+  peak: Int = 0,
+  reported_peak: Int = 0,
+  slept_at: Int = 0,
+}
+
+// A task is known by its place in `tasks`, which is never used again.
+pub type PlainStacks {
+  size: Int,
+  options: Options,
+  free: List<Block>,  // The one that was last added or changed is last.
+  tasks: List<PlainTask> = [],
+  estimates: Map<u32, Int> = Map(),
+  spare_holders: List<Int> = [],
+  sleepers: List<Int> = [],
+  now: Int = 0,
+  pub readonly counts: Counts = Counts {},
+}
+
+fn room_for(size: Int) -> Int { (size + 4).round_up(8) }
+
+fn Segment.used(self) -> Int { header + @sizes.sum(size => room_for(size)) }
+
+fn PlainTask.depth(self) -> Int { @segments.sum(segment => segment.used() - header) }
+
+pub fn PlainStacks.new(region_size: Int, options: Options) -> PlainStacks {
+  size = region_size / 8 * 8
+  PlainStacks { size, options, free: if size > 0 { [Block { at: 0, size }] } else { [] } }
+}
+
+pub fn PlainStacks.spawn(edit self, kind: u32) -> Int {
+  @tasks.push(PlainTask { kind })
+  @tasks.size - 1
+}
+
+pub fn PlainStacks.finish(edit self, id: Int) {
+  if @tasks[id].peak > 0 { @learn(id) }
+  _ = @free_spares(id)
+  while @tasks[id].segments.pop() is some(segment) { @release(segment.block) }
+  @spare_holders.retain(other => other != id)
+  @sleepers.retain(other => other != id)
+}
+
+pub fn PlainStacks.push(edit self, id: Int, size: Int) -> Frame fails OutOfMemory {
+  offset = @depth(id)
+  last = @tasks[id].segments.last()
+  if not (last is some(top) and top.used() + room_for(size) <= top.block.size) {
+    block = @next_segment(id, header + room_for(size))
+      else fail OutOfMemory { frame_size: size, free_bytes: @free_bytes() }
+
+    @tasks[id].segments.push(Segment { block })
+  }
+
+  edit task = @tasks[id]
+  task.segments[task.segments.size - 1].sizes.push(size)
+  task.peak = max(task.peak, task.depth())
+  Frame { offset: u32(offset), size: u32(size) }
+}
+
+pub fn PlainStacks.pop(edit self, id: Int) {
+  edit task = @tasks[id]
+  var segment = task.segments.pop() else panic("there's no frame")
+  _ = segment.sizes.pop()
+  if segment.sizes.is_empty() {
+    task.spares.push(segment.block)
+    @spare_holders.push_unique(id)
+  } else {
+    task.segments.push(segment)
+  }
+}
+
+pub fn PlainStacks.sleep(edit self, id: Int) {
+  if @tasks[id].peak > @tasks[id].reported_peak and @sample(id) > @estimate(@tasks[id].kind) {
+    @learn(id)
+  }
+
+  edit task = @tasks[id]
+  (task.state, task.slept_at, task.reported_peak) = (:sleeping, @now, task.peak)
+  @sleepers.push(id)
+}
+
+pub fn PlainStacks.wake(edit self, id: Int) {
+  @tasks[id].state = :running
+  @sleepers.retain(other => other != id)
+}
+
+pub fn PlainStacks.advance_clock(edit self, ticks: Int) { @now += ticks }
+
+pub fn PlainStacks.pack_long_sleepers(edit self, ticks: Int) -> Int {
+  due = @sleepers.count(id => @now - @tasks[id].slept_at >= ticks)
+  for _ in 0..due {
+    while not @spare_holders.is_empty() { @reclaim_next() }
+    @pack_next()
+  }
+
+  due
+}
+
+pub fn PlainStacks.state(self, id: Int) -> State { @tasks[id].state }
+
+pub fn PlainStacks.depth(self, id: Int) -> Int { @tasks[id].depth() }
+
+pub fn PlainStacks.top(self, id: Int) -> Frame? {
+  size = try (try @tasks[id].segments.last()).sizes.last()
+  Frame { offset: u32(@depth(id) - room_for(size)), size: u32(size) }
+}
+
+pub fn PlainStacks.usage(self, id: Int) -> Usage {
+  PlainTask { segments, spares, .. } = @tasks[id]
+  Usage {
+    segments: segments.size,
+    segment_bytes: segments.sum(segment => segment.block.size),
+    spares: spares.size,
+    spare_bytes: spares.sum(block => block.size),
+  }
+}
+
+pub fn PlainStacks.starting_room(self, kind: u32) -> Int { @estimate(kind).round_up(8) }
+
+pub fn PlainStacks.free_bytes(self) -> Int { @free.sum(block => block.size) }
+
+fn PlainStacks.estimate(self, kind: u32) -> Int { @estimates.get(kind) else @options.initial_room }
+
+fn PlainStacks.sample(self, id: Int) -> Int { min(@tasks[id].peak, @options.max_learned_room) }
+
+fn PlainStacks.learn(edit self, id: Int) {
+  estimate = @estimate(@tasks[id].kind)
+  gap = @sample(id) - estimate
+  step = if gap > 0 { gap.ceil_div(4) } else { gap.floor_div(8) }
+  @estimates[@tasks[id].kind] = estimate + step
+}
+
+fn PlainStacks.next_segment(edit self, id: Int, least: Int) -> Block? {
+  edit task = @tasks[id]
+  if task.spares.last() is some(spare) and spare.size >= least { return task.spares.pop() }
+  if least > @size { return none }
+
+  usual_room = @options.segment_room.round_up(8)
+  room = if task.segments.is_empty() and task.spares.is_empty() {
+    @starting_room(task.kind)
+  } else {
+    max(usual_room, (task.depth() / 4).round_up(8))
+  }
+
+  if @tasks[id].spares.pop() is some(small) { @release(small) }
+  block =
+    try @find_room(least, max(least, header + room), max(least, header + min(room, usual_room)))
+  @counts.segments_allocated += 1
+  block
+}
+
+// The steps of the README's "When memory is short".
+fn PlainStacks.find_room(edit self, least: Int, wanted: Int, usual: Int) -> Block? {
+  if @allocate(wanted) is some(block) { return block }
+  loop {
+    if @allocate(usual) is some(block) { return block }
+    if not @spare_holders.is_empty() {
+      @reclaim_next()
+    } else if not @sleepers.is_empty() {
+      @pack_next()
+    } else {
+      break
+    }
+  }
+
+  if @allocate_between(least, usual) is some(block) { return block }
+  if (@free_bytes() - least) * 32 < @size { return none }
+  @compact()
+  @allocate_between(least, usual)
+}
+
+fn PlainStacks.reclaim_next(edit self) {
+  freed = @free_spares(@spare_holders.remove(0))
+  @counts.spares_reclaimed += freed
+}
+
+fn PlainStacks.free_spares(edit self, id: Int) -> Int {
+  spares = @tasks[id].spares.take()
+  for block in reverse spares { @release(block) }
+  spares.size
+}
+
+fn PlainStacks.pack_next(edit self) {
+  id = @sleepers.remove(0)
+  @tasks[id].state = :packed
+  @counts.sleepers_packed += 1
+  size = header + @depth(id)
+  if @usage(id).segment_bytes <= size { return }
+
+  var segments = @tasks[id].segments.take()
+  if @allocate(size) is some(block) {
+    for segment in reverse segments { @release(segment.block) }
+    segments = [Segment { block, sizes: segments.flat_map(segment => segment.sizes) }]
+  } else {
+    for edit segment in reverse segments {
+      Block { at, size: whole } = segment.block
+      segment.block.size = segment.used()
+      if whole > segment.used() {
+        @release(Block { at: at + segment.used(), size: whole - segment.used() })
+      }
+    }
+  }
+
+  @tasks[id].segments = segments
+}
+
+fn PlainStacks.compact(edit self) {
+  for edit task in @tasks {
+    for edit segment in task.segments {
+      at = segment.block.at
+      segment.block.at -= @free.sum(gap => if gap.at < at { gap.size } else { 0 })
+    }
+  }
+
+  @free = [Block { at: @size - @free_bytes(), size: @free_bytes() }]
+}
+
+// Sizes are in one class if they agree in their seven highest bits. This is the class's least.
+fn class_of(size: Int) -> Int {
+  var step = 1
+  while size / step >= 128 { step *= 2 }
+  size / step * step
+}
+
+fn PlainStacks.allocate(edit self, size: Int) -> Block? {
+  own = @free.find_last_where(block => class_of(block.size) == class_of(size))
+  if own is some(index) and @free[index].size >= size { return @carve(index, size) }
+
+  next = try @free.map(block => class_of(block.size)).filter(class => class > class_of(size)).min()
+  @carve(try @free.find_last_where(block => class_of(block.size) == next), size)
+}
+
+fn PlainStacks.allocate_between(edit self, least: Int, most: Int) -> Block? {
+  largest = try @free.map(block => class_of(block.size)).max()
+  index =
+    try @free.find_last_where(block => class_of(block.size) == largest and block.size >= least)
+  @carve(index, min(@free[index].size, most))
+}
+
+fn PlainStacks.carve(edit self, index: Int, size: Int) -> Block {
+  whole = @free.remove(index)
+  if whole.size > size {
+    @free.push(Block { at: whole.at + size, size: whole.size - size })
+  }
+
+  Block { at: whole.at, size }
+}
+
+fn PlainStacks.release(edit self, block: Block) {
+  var merged = block
+  while @free.find_where(gap => gap.touches(merged)) is some(index) {
+    gap = @free.remove(index)
+    merged = Block { at: min(gap.at, merged.at), size: gap.size + merged.size }
+  }
+
+  @free.push(merged)
+}
+
+fn Block.touches(self, other: Block) -> Bool {
+  @at + @size == other.at or other.at + other.size == @at
+}
