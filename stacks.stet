@@ -9,10 +9,11 @@
 
 pub module
 
-import ./core/chain { Chain, header_size }
+import ./core/chain { Chain, Span, header_size }
 import ./core/queue { Queue }
 import ./core/region { Block, Region }
 import ./core/sizing { Sizing }
+import ./core/window { Miss, Window, nobody }
 
 pub type ByteCount = region.ByteCount
 pub type Frame = chain.Frame
@@ -25,9 +26,18 @@ pub type Usage = chain.Usage
 const compaction_ratio = 32
 
 // Refers to a task until it finishes. Use it only with the Stacks that it came from.
-pub type Task { index: u32, generation: u32 }
+pub type Task { id: u64 }
 
 pub Task is Equal
+
+// A slot's index and generation share one number, so that the hot calls compare them at once.
+fn Task.new(index: u32, generation: u32) -> Task {
+  Task { id: (u64(generation) << 32) | u64(index) }
+}
+
+fn Task.index(self) -> u32 { u32(@id & 0xffff_ffff) }
+
+fn Task.generation(self) -> u32 { u32(@id >> 32) }
 
 // A task counts as running from `spawn` or `wake` until `sleep`. A packed task is still asleep.
 pub type State = running | sleeping | packed
@@ -49,15 +59,21 @@ type Slot {
   generation: u32 = 0,  // How many tasks have finished in this slot.
   state: State = :running,
   kind: Kind = 0,
-  peak: u32 = 0,           // The task's greatest depth.
-  reported_peak: u32 = 0,  // Its peak when it last slept, so that each peak is learned from once.
+  peak: u32 = 0,               // The task's greatest depth.
+  has_new_peak: Bool = false,  // Since it last slept, so that each peak is learned from once.
   slept_at: Int = 0,
+}
+
+fn Slot.reach(edit self, depth: u32) {
+  if depth > @peak { (@peak, @has_new_peak) = (depth, true) }
 }
 
 // It's unique so that the region is never copied by accident.
 pub unique type Stacks {
   memory: Region,
   sizes: Sizing,
+  // Its owner is always running, and has a slot that's out of date until the window is closed.
+  window: Window = Window.new(),
   slots: List<Slot> = [],
   vacant: List<u32> = [],
   // Every task that has a spare. One that goes back into its spares stays listed, so that crossing
@@ -77,7 +93,7 @@ pub fn Stacks.new(region_size: ByteCount, options: Options = Options {}) -> Stac
 pub fn Stacks.spawn(edit self, kind: Kind = 0) -> Task {
   index = @vacant.pop() else { @add_slot() }
   @slots[index].kind = kind
-  Task { index, generation: @slots[index].generation }
+  Task.new(index, @slots[index].generation)
 }
 
 fn Stacks.add_slot(edit self) -> u32 {
@@ -89,16 +105,17 @@ fn Stacks.add_slot(edit self) -> u32 {
 
 // Ends a task in any state, and frees all that it holds, including frames that weren't popped.
 pub fn Stacks.finish(edit self, task: Task) {
+  if @has_window(task) { @close_window() }
   edit slot = @slots[@index_of(task)]
   if slot.peak > 0 { @sizes.learn(slot.kind, slot.peak) }
   _ = slot.stack.free_spares(edit @memory)
   slot.stack.free_segments(edit @memory)
-  slot = Slot { generation: task.generation + 1 }
-  @spare_holders.remove(task.index)
-  @sleepers.remove(task.index)
+  slot = Slot { generation: task.generation() + 1 }
+  @spare_holders.remove(task.index())
+  @sleepers.remove(task.index())
 
   // A slot is retired at its last generation, since starting over would revive old handles.
-  if slot.generation < u32.max_value() { @vacant.push(task.index) }
+  if slot.generation < u32.max_value() { @vacant.push(task.index()) }
 }
 
 // Adds a frame of `size` contiguous bytes to a running task. As on a machine's stack, they aren't
@@ -106,53 +123,49 @@ pub fn Stacks.finish(edit self, task: Task) {
 pub inline fn Stacks.push(edit self, task: Task, size: Size) -> Frame fails OutOfMemory {
   claim never allocates
 
-  index = @index_of_running(task)
-  if not @slots[index].stack.has_room(footprint(size)) { @cross_boundary(index, size) }
-  edit slot = @slots[index]
-  frame = slot.stack.push(edit @memory, size)
-  slot.peak = max(slot.peak, u32(frame.offset + footprint(size)))
-  frame
+  @window.push(task.id, size, @memory) catch Miss(_) { @push_slowly(task, size) }
 }
 
 // Removes a running task's top frame.
 pub inline fn Stacks.pop(edit self, task: Task) {
   claim never allocates
-  claim @free_bytes() == (old self).free_bytes()  // An emptied segment is kept.
+  tested claim @free_bytes() == (old self).free_bytes()  // An emptied segment is kept.
 
-  index = @index_of_running(task)
-  if @slots[index].stack.pop(edit @memory) { @spare_holders.add(index) }
+  @window.pop(task.id) catch Miss(_) { @pop_slowly(task) }
 }
 
 // Lends a frame's bytes, to read or to change, whatever its task's state. It takes a step for each
-// segment above the frame's.
+// segment above the frame's, or for each frame if it's one of the newest few.
 pub inline fn Stacks.bytes(self, task: Task, frame: Frame) -> edit [u8] {
-  at = @slots[@index_of(task)].stack.locate(@memory, frame) else panic("the task has no such frame")
-  @memory.bytes[at..at + frame.size]
+  at = @window.locate_top(task.id, frame) catch Miss(_) { @locate(task, frame) }
+  @memory.bytes[at..Int(at) + frame.size]
 }
 
 // Suspends a running task, which lets it be packed.
 pub fn Stacks.sleep(edit self, task: Task) {
+  if @has_window(task) { @close_window() }
   edit slot = @slots[@index_of_running(task)]
   slot.state = :sleeping
   slot.slept_at = @now
-  @sleepers.add(task.index)
+  @sleepers.add(task.index())
 
   // Without this, a kind whose tasks never finish would never be learned.
-  if slot.peak > slot.reported_peak {
+  if slot.has_new_peak {
     @sizes.learn_at_least(slot.kind, slot.peak)
-    slot.reported_peak = slot.peak
+    slot.has_new_peak = false
   }
 }
 
 // Resumes a sleeper. A packed one runs on its packed frames, so waking never needs memory.
 pub fn Stacks.wake(edit self, task: Task) {
   claim never allocates
-  claim identical(@memory, old @memory)
+  tested claim identical(@memory, old @memory)
 
   edit slot = @slots[@index_of(task)]
   if slot.state is :running { panic("the task isn't asleep") }
   slot.state = :running
-  @sleepers.remove(task.index)
+  if @window.owner == nobody { @window.open(task.id, slot.stack, slot.peak) }
+  @sleepers.remove(task.index())
 }
 
 // Moves on the clock that `pack_long_sleepers` goes by. A tick is any unit that you choose.
@@ -181,12 +194,20 @@ pub fn Stacks.pack_long_sleepers(edit self, ticks: Int) -> Int {
 pub fn Stacks.state(self, task: Task) -> State { @slots[@index_of(task)].state }
 
 // Returns none if the stack is empty.
-pub fn Stacks.top(self, task: Task) -> Frame? { @slots[@index_of(task)].stack.top(@memory) }
+pub fn Stacks.top(self, task: Task) -> Frame? {
+  if @has_window(task) and @window.top() is some(frame) { return frame }
+  @slots[@index_of(task)].stack.top(@memory)
+}
 
 // The sum of the footprints of the task's frames, which is the offset that its next one will have.
-pub fn Stacks.depth(self, task: Task) -> Int { @slots[@index_of(task)].stack.depth() }
+pub fn Stacks.depth(self, task: Task) -> Int {
+  if @has_window(task) { @window.depth() } else { @slots[@index_of(task)].stack.depth() }
+}
 
-pub fn Stacks.usage(self, task: Task) -> Usage { @slots[@index_of(task)].stack.usage(@memory) }
+pub fn Stacks.usage(self, task: Task) -> Usage {
+  settled = @slots[@index_of(task)].stack.usage(@memory)
+  if @has_window(task) { @window.usage(settled) } else { settled }
+}
 
 // The room that this kind's next first segment gets, unless memory is short or its frame needs
 // more.
@@ -199,39 +220,109 @@ pub fn Stacks.free_bytes(self) -> Int { @memory.free_bytes }
 pub fn footprint(size: Size) -> Int { chain.footprint(size) }
 
 fn Stacks.index_of(self, task: Task) -> u32 {
-  if @slots[task.index].generation != task.generation { panic("the task has finished") }
-  task.index
+  if @slots[task.index()].generation != task.generation() { panic("the task has finished") }
+  task.index()
 }
 
 fn Stacks.index_of_running(self, task: Task) -> u32 {
   if @state(task) is not :running { panic("the task is asleep") }
-  task.index
+  task.index()
 }
 
-// Gives the task a new top segment, with room for a frame of this size.
-fn Stacks.cross_boundary(edit self, index: u32, size: Size) fails OutOfMemory {
-  needed = footprint(size)
-  if @slots[index].stack.enter_spare(edit @memory, needed) { return }
+fn Stacks.has_window(self, task: Task) -> Bool { task.id == @window.owner }
 
+fn Stacks.window_owner(self) -> Task { Task { id: @window.owner } }
+
+inline fn Stacks.close_window(edit self) {
+  edit slot = @slots[@window_owner().index()]
+  slot.reach(@window.peak)
+  @window.close(edit slot.stack, edit @memory)
+}
+
+// Gives a running task an empty window.
+fn Stacks.open_window(edit self, task: Task) {
+  if @window.owner != nobody { @close_window() }
+  slot = @slots[task.index()]
+  @window.open(task.id, slot.stack, slot.peak)
+}
+
+fn Stacks.push_slowly(edit self, task: Task, size: Size) -> Frame fails OutOfMemory {
+  if @has_window(task) and not @window.is_full() { return @push_on_new_segment(task, size) }
+
+  // Tasks that push in turn would waste their time taking the window from each other.
+  is_taken = not @has_window(task) and not @window.is_empty()
+  edit slot = @slots[@index_of_running(task)]
+  if is_taken and slot.stack.has_room(footprint(size)) {
+    frame = slot.stack.push(edit @memory, size)
+    slot.reach(u32(slot.stack.depth()))
+    return frame
+  }
+
+  @open_window(task)
+  @window.push(task.id, size, @memory) catch Miss(_) { @push_on_new_segment(task, size) }
+}
+
+// The task has the window, which isn't full, and the frame fits neither its segment nor its spare.
+fn Stacks.push_on_new_segment(edit self, task: Task, size: Size) -> Frame fails OutOfMemory {
   // Nobody's spares are given up for a frame that could never fit.
+  needed = footprint(size)
   if header_size + needed > @memory.bytes.size { fail @refusal(size) }
-  wanted = max(needed, @wanted_room(@slots[index]))
+  wanted = max(needed, @wanted_room(task))
 
   // The new segment takes the small spare's place, so the later spares stay at their boundaries.
-  edit stack = @slots[index].stack
-  if stack.has_spare() { stack.free_nearest_spare(edit @memory) }
-  block = @allocate_segment(needed, wanted) else fail @refusal(size)
-  @slots[index].stack.enter(edit @memory, block)
+  small = @window.nearest_spare()
+  if small.exists() {
+    @set_nearest_spare(small.next(@memory))
+    @memory.free(small.block())
+  }
+
+  segment = Span.of(@allocate_segment(needed, wanted) else fail @refusal(size))
   @counts.segments_allocated += 1
+  if not @has_window(task) { @open_window(task) }  // Pressure may have closed it.
+  segment.set_next(edit @memory, @window.nearest_spare())
+  @set_nearest_spare(segment)
+  frame = @window.push(task.id, size, @memory) catch Miss(_) { panic("a new segment is too small") }
+
+  // Popping this frame will leave a spare, so the task will have to join the holders then.
+  if not @spare_holders.has(task.index()) { @window.watch_top() }
+  frame
+}
+
+inline fn Stacks.set_nearest_spare(edit self, spare: Span) {
+  @window.set_nearest_spare(spare, edit @slots[@window_owner().index()].stack, edit @memory)
+}
+
+fn Stacks.pop_slowly(edit self, task: Task) {
+  if @has_window(task) {
+    if not @window.is_empty() {
+      @window.pop_watched()
+      @spare_holders.add(task.index())
+      return
+    }
+
+    @close_window()
+  }
+
+  index = @index_of_running(task)
+  if @slots[index].stack.pop(edit @memory) { @spare_holders.add(index) }
+}
+
+fn Stacks.locate(self, task: Task, frame: Frame) -> u32 {
+  if @has_window(task) and @window.locate(frame) is some(at) { return at }
+  u32(@slots[@index_of(task)].stack.locate(@memory, frame) else panic("the task has no such frame"))
 }
 
 fn Stacks.refusal(self, frame_size: Size) -> OutOfMemory {
   OutOfMemory { frame_size, free_bytes: @free_bytes() }
 }
 
-fn Stacks.wanted_room(self, slot: Slot) -> Int {
-  is_first = slot.stack.depth() == 0 and not slot.stack.has_spare()
-  if is_first { @sizes.starting_room(slot.kind) } else { @sizes.later_room(slot.stack.depth()) }
+fn Stacks.wanted_room(self, task: Task) -> Int {
+  is_first = @window.depth() == 0 and not @window.nearest_spare().exists()
+  if is_first {
+    @sizes.starting_room(@slots[task.index()].kind)
+  } else {
+    @sizes.later_room(@window.depth())
+  }
 }
 
 fn Stacks.allocate_segment(edit self, needed: Int, wanted: Int) -> Block? {
@@ -249,6 +340,8 @@ fn Stacks.allocate_segment(edit self, needed: Int, wanted: Int) -> Block? {
 
   if @memory.allocate_between(least, usual) is some(block) { return block }
   if (@free_bytes() - least) * compaction_ratio < @memory.bytes.size { return none }
+
+  if @window.owner != nobody { @close_window() }
   @memory.compact((edit memory) => {
     for edit slot in @slots { slot.stack.repoint(edit memory) }
   })
@@ -259,6 +352,7 @@ fn Stacks.allocate_segment(edit self, needed: Int, wanted: Int) -> Block? {
 // Frees one task's spares. Returns false if no task has any.
 fn Stacks.reclaim_next_spares(edit self) -> Bool {
   index = @spare_holders.first() else return false
+  if index == @window_owner().index() { @close_window() }
   @spare_holders.remove(index)
   @counts.spares_reclaimed += @slots[index].stack.free_spares(edit @memory)
   true

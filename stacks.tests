@@ -3,7 +3,7 @@ test "a slot is used again, until its generations run out" {
   pool.finish(pool.spawn())
   pool.slots[0].generation = u32.max_value() - 1
   last = pool.spawn()
-  expect last.index == 0
+  expect last.index() == 0
   pool.finish(last)
-  expect pool.spawn().index == 1
+  expect pool.spawn().index() == 1
 }

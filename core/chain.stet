@@ -4,17 +4,13 @@
 //     frame:    | the caller's bytes | padding | their count, in four bytes |
 //
 // A segment's header holds the Segment below it, as it was when the stack left it. When a segment's
-// last frame is popped it becomes a spare, and its header then links it to the next spare. So each
-// boundary that has been crossed keeps its own spare, and no segment in use is ever empty.
+// last frame is popped it becomes a spare, and its header then holds the next spare's Span. So
+// each boundary that has been crossed keeps its own spare, and no segment in use is ever empty.
 
 import ./region { Block, ByteCount, Region, word }
 
 pub const header_size = 16
 const trailer_size = 4
-
-// The fields of a spare's header.
-const next_spare_field = 0
-const spare_end_field = 4
 
 // A segment is known by where its frames start. That's after its header, so it's never 0.
 const no_segment: u32 = 0
@@ -24,15 +20,18 @@ const no_segment: u32 = 0
 pub data Frame { offset: u32, size: u32 }
 
 // The frames fill start..top of the region, and have room up to end. The first is at offset `base`.
-type Segment { start: u32 = no_segment, top: u32 = 0, end: u32 = 0, base: u32 = 0 }
+pub data Segment { start: u32 = no_segment, top: u32 = 0, end: u32 = 0, base: u32 = 0 }
 
-pub type Chain { current: Segment = Segment {}, spare: u32 = no_segment }
+// A segment's room for frames. The default stands for no segment, and has no room.
+pub data Span { start: u32 = no_segment, end: u32 = 0 }
+
+pub type Chain { pub readonly current: Segment = Segment {}, pub spare: Span = Span {} }
 
 // What a task holds of the region. The byte counts include the segments' headers.
 pub data Usage { segments: Int = 0, segment_bytes: Int = 0, spares: Int = 0, spare_bytes: Int = 0 }
 
 // The room that a frame of this size takes.
-pub fn footprint(size: Size) -> Int { (size + trailer_size + word - 1) / word * word }
+pub fn footprint(size: Size) -> Int { (size + trailer_size + word - 1) & -word }
 
 pub fn Chain.new() -> Chain { Chain {} }
 
@@ -41,16 +40,20 @@ pub fn Chain.depth(self) -> Int { Int(@current.base) + @current.used() }
 
 pub fn Chain.has_room(self, needed: Int) -> Bool { Int(@current.top) + needed <= @current.end }
 
-pub fn Chain.has_spare(self) -> Bool { @spare != no_segment }
+pub fn Chain.has_spare(self) -> Bool { @spare.exists() }
 
 pub inline fn Chain.push(edit self, edit memory: Region, size: Size) -> Frame {
   require @has_room(footprint(size))
 
   frame = Frame { offset: u32(@depth()), size: u32(size) }
-  top = Int(@current.top) + footprint(size)
-  @current.top = u32(top)
-  memory.bytes.store_le32(top - trailer_size, frame.size)
+  @end_frame(edit memory, u32(Int(@current.top) + footprint(size)), frame.size)
   frame
+}
+
+// Pushes a frame whose end has already been worked out.
+pub inline fn Chain.end_frame(edit self, edit memory: Region, top: u32, size: u32) {
+  @current.top = top
+  memory.bytes.store_le32(Int(top) - trailer_size, size)
 }
 
 // Returns whether that left a new spare.
@@ -63,12 +66,9 @@ pub inline fn Chain.pop(edit self, edit memory: Region) -> Bool {
     return false
   }
 
-  header = @current.header()
-  below = @current.below(memory)
-  memory.bytes.store_le32(header + next_spare_field, @spare)
-  memory.bytes.store_le32(header + spare_end_field, @current.end)
-  @spare = @current.start
-  @current = below
+  emptied = Span { start: @current.start, end: @current.end }
+  @current = @current.below(memory)
+  emptied.set_next(edit memory, replace(edit @spare, emptied))
   true
 }
 
@@ -96,36 +96,25 @@ pub inline fn Chain.locate(self, memory: Region, frame: Frame) -> Int? {
   }
 }
 
-// Crosses into the nearest spare, if there is one with that much room.
-pub fn Chain.enter_spare(edit self, edit memory: Region, needed: Int) -> Bool {
-  if not @has_spare() { return false }
-  block = spare_block(memory, @spare)
-  if block.size - header_size < needed { return false }
-  @spare = next_spare(memory, @spare)
-  @enter(edit memory, block)
-  true
-}
-
-// Makes a block the top segment. The caller has to push a frame next.
-pub fn Chain.enter(edit self, edit memory: Region, block: Block) {
-  @current.store(edit memory, block.at)
-  start = u32(block.at + header_size)
-  @current = Segment { start, top: start, end: u32(block.at + block.size), base: u32(@depth()) }
-}
-
-pub fn Chain.free_nearest_spare(edit self, edit memory: Region) {
+// Crosses into the nearest spare. The caller has to push a frame next.
+pub fn Chain.enter_spare(edit self, edit memory: Region) {
   require @has_spare()
 
-  block = spare_block(memory, @spare)
-  @spare = next_spare(memory, @spare)
-  memory.free(block)
+  spare = replace(edit @spare, @spare.next(memory))
+  @enter(edit memory, spare)
+}
+
+fn Chain.enter(edit self, edit memory: Region, span: Span) {
+  @current.store(edit memory, Int(span.start) - header_size)
+  @current = Segment { start: span.start, top: span.start, end: span.end, base: u32(@depth()) }
 }
 
 // Returns how many there were.
 pub fn Chain.free_spares(edit self, edit memory: Region) -> Int {
   var count = 0
   while @has_spare() {
-    @free_nearest_spare(edit memory)
+    spare = replace(edit @spare, @spare.next(memory))
+    memory.free(spare.block())
     count += 1
   }
 
@@ -159,7 +148,7 @@ pub fn Chain.pack(edit self, edit memory: Region) {
 
 fn Chain.move_to(edit self, edit memory: Region, block: Block) {
   var source = replace(edit @current, Segment {})
-  @enter(edit memory, block)
+  @enter(edit memory, Span.of(block))
   @current.top = @current.end
   while source.start != no_segment {
     memory.bytes.copy_items(source.start, Int(@current.start) + source.base, source.used())
@@ -202,10 +191,10 @@ pub fn Chain.usage(self, memory: Region) -> Usage {
     segment = segment.below(memory)
   }
 
-  while spare != no_segment {
+  while spare.exists() {
     usage.spares += 1
-    usage.spare_bytes += spare_block(memory, spare).size
-    spare = next_spare(memory, spare)
+    usage.spare_bytes += spare.block().size
+    spare = spare.next(memory)
   }
 
   usage
@@ -245,11 +234,24 @@ fn Segment.store(self, edit memory: Region, at: Size) {
   header.store_le32(12, @base)
 }
 
-fn spare_block(memory: Region, spare: u32) -> Block {
-  at = Int(spare) - header_size
-  Block { at, size: Int(memory.bytes.load_le32(at + spare_end_field)) - at }
+pub fn Span.of(block: Block) -> Span {
+  Span { start: u32(block.at + header_size), end: u32(block.at + block.size) }
 }
 
-fn next_spare(memory: Region, spare: u32) -> u32 {
-  memory.bytes.load_le32(Int(spare) - header_size + next_spare_field)
+pub fn Span.exists(self) -> Bool { @start != no_segment }
+
+pub fn Span.block(self) -> Block {
+  Block { at: Int(@start) - header_size, size: Int(@end) - @start + header_size }
+}
+
+// The spare after this one.
+pub inline fn Span.next(self, memory: Region) -> Span {
+  header = memory.bytes[Int(@start) - header_size..@start]
+  Span { start: header.load_le32(0), end: header.load_le32(4) }
+}
+
+pub inline fn Span.set_next(self, edit memory: Region, next: Span) {
+  edit header = memory.bytes[Int(@start) - header_size..@start]
+  header.store_le32(0, next.start)
+  header.store_le32(4, next.end)
 }

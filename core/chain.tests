@@ -11,10 +11,13 @@ type Rig { memory: Region, chain: Chain = Chain {}, frames: List<Frame> = [] }
 
 // Every new segment has room for 64 bytes.
 fn Rig.push(edit self, size: u8) {
-  needed = footprint(size)
-  if not @chain.has_room(needed) and not @chain.enter_spare(edit @memory, needed) {
-    block = @memory.allocate(header_size + 64) else panic("no room")
-    @chain.enter(edit @memory, block)
+  if not @chain.has_room(footprint(size)) {
+    if not @chain.has_spare() {
+      @chain.spare = Span.of(@memory.allocate(header_size + 64) else panic("no room"))
+      @chain.spare.set_next(edit @memory, Span {})
+    }
+
+    @chain.enter_spare(edit @memory)
   }
 
   frame = @chain.push(edit @memory, size)

@@ -16,11 +16,13 @@ pub fn Queue.first(self) -> u32? {
   if node == 0 { none } else { node - 1 }
 }
 
+pub fn Queue.has(self, index: u32) -> Bool { @links[index + 1].next != index + 1 }
+
 // An index that's in the queue already keeps its place.
 pub fn Queue.add(edit self, index: u32) {
-  node = index + 1
-  if @links[node].next != node { return }
+  if @has(index) { return }
 
+  node = index + 1
   last = replace(edit @links[0].previous, node)
   @links[last].next = node
   @links[node] = Link { previous: last, next: 0 }

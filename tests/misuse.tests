@@ -45,6 +45,22 @@ test "a frame that was popped can't be read" {
   expect message.contains("the task has no such frame")
 }
 
+test "an address that isn't a frame's can't be read, before or after a sleep" {
+  (offset, size) = each((0, 7), (0, 24), (8, 8), (16, 8), (48, 0), (0, 0xffff_ffff))
+  has_slept = each(false, true)
+  message = panic_message((edit pool, task, _) => {
+    _ = pool.push(task, 24)
+    if has_slept {
+      pool.sleep(task)
+      pool.wake(task)
+    }
+
+    _ = pool.bytes(task, Frame { offset: u32(offset), size: u32(size) })
+  })
+
+  expect message != "no panic"
+}
+
 test "an empty stack can't be popped" {
   message = panic_message((edit pool, task, _) => {
     for _ in 0..2 { pool.pop(task) }

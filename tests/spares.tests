@@ -47,6 +47,17 @@ test "a spare that's in use again isn't reclaimed until it's left again" {
   expect pool.push(bo, 508) succeeds
 }
 
+test "a task that goes back into its spare keeps its place among the holders" {
+  var pool = Stacks.new(2 * 528)
+  (ann, bo) = (pool.spawn(), pool.spawn())
+  call(edit pool, ann, [508])
+  _ = pool.push(ann, 508)
+  call(edit pool, bo, [508])
+  pool.pop(ann)
+  _ = pool.push(pool.spawn(), 508)
+  expect pool.usage(ann).spares == 0 and pool.usage(bo).spares == 1
+}
+
 test "a frame larger than the region costs other tasks nothing" {
   var pool = Stacks.new(4096)
   holder = pool.spawn()

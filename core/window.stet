@@ -1,0 +1,161 @@
+// The newest frames of the one task that's making calls.
+//
+// Most frames are popped before their task sleeps, so it's wasted work to record them in its Chain.
+// The window puts each frame's bytes just where the Chain would, in the top segment or a spare, but
+// keeps its size and place in a few small arrays. A pop then only lowers a count, even across a
+// boundary. The frames that are left when the window closes are *settled*: pushed on the Chain,
+// with no bytes moved. Until then the Chain takes the segments that they're in for spares.
+//
+// The three hot calls fail with Miss, rather than return none, because the compiler then keeps the
+// caller's slow path out of its loops.
+
+import ./chain { Chain, Frame, Span, Usage, footprint }
+import ./region { Region }
+
+const capacity = 63
+
+// The owner of a closed window.
+pub const nobody: u64 = 0xffff_ffff_ffff_ffff
+
+type Count = Int where 0 <= it <= capacity
+
+// How many boundaries lie between a frame and the Chain's top segment.
+type Level = u8 where it <= capacity
+
+// The window can't do this by itself. Nothing has changed.
+pub data Miss {}
+
+// The frames are numbered from 1, and 0 stands for the Chain beneath them.
+pub type Window {
+  pub readonly owner: u64 = nobody,
+  pub readonly peak: u32 = 0,  // The owner's greatest depth.
+  count: Count = 0,
+  floor: Count = 0,  // `pop` misses unless there are more frames than this.
+  // There's one more offset than there are frames, which is the stack's depth.
+  offsets: [u32; capacity + 2] = [0; capacity + 2],
+  // Frame 0's size and place are past any region, so no caller can reach bytes by naming it.
+  sizes: [u32; capacity + 1] = [u32.max_value(); capacity + 1],
+  places: [u32; capacity + 1] = [u32.max_value(); capacity + 1],
+  tops: [u32; capacity + 1] = [0; capacity + 1],
+  levels: [Level; capacity + 1] = [0; capacity + 1],
+  // The segment at each level, up to the nearest real spare.
+  spans: [Span; capacity + 3] = [Span {}; capacity + 3],
+}
+
+pub fn Window.new() -> Window { Window {} }
+
+pub fn Window.is_empty(self) -> Bool { @count == 0 }
+
+pub fn Window.is_full(self) -> Bool { @count == capacity }
+
+pub fn Window.depth(self) -> u32 { @offsets[@count + 1] }
+
+pub fn Window.nearest_spare(self) -> Span { @spans[@level() + 1] }
+
+fn Window.level(self) -> Int { @levels[@count] }
+
+pub inline fn Window.open(edit self, owner: u64, stack: Chain, peak: u32) {
+  require @owner == nobody
+
+  (@owner, @peak) = (owner, peak)
+  @offsets[1] = u32(stack.depth())
+  @tops[0] = stack.current.top
+  @spans[0].end = stack.current.end
+  @spans[1] = stack.spare
+}
+
+pub inline fn Window.close(edit self, edit stack: Chain, edit memory: Region) {
+  if @count > 0 { @settle(edit stack, edit memory) }
+  @owner = nobody
+}
+
+fn Window.settle(edit self, edit stack: Chain, edit memory: Region) {
+  for number in 1..=@count {
+    if @levels[number] != @levels[number - 1] { stack.enter_spare(edit memory) }
+    stack.end_frame(edit memory, @tops[number], @sizes[number])
+  }
+
+  (@count, @floor) = (0, 0)
+}
+
+// Misses if the window is another task's or is full, or if the frame needs a new segment.
+pub inline fn Window.push(edit self, owner: u64, size: Size, memory: Region) -> Frame fails Miss {
+  below = @count
+  if owner != @owner or below == capacity { fail Miss {} }
+
+  needed = footprint(size)
+  var place = @tops[below], level = Int(@levels[below])
+  if Int(place) + needed > @spans[level].end {
+    level += 1
+    spare = @spans[level]
+    if Int(spare.start) + needed > spare.end { fail Miss {} }
+    place = spare.start
+    @spans[level + 1] = spare.next(memory)
+  }
+
+  frame = Frame { offset: @offsets[below + 1], size: u32(size) }
+  depth = Int(frame.offset) + needed
+  if depth > @peak { @peak = u32(depth) }
+  @offsets[below + 2] = u32(depth)
+  @sizes[below + 1] = frame.size
+  @places[below + 1] = place
+  @tops[below + 1] = u32(Int(place) + needed)
+  @levels[below + 1] = u8(level)
+  @count = below + 1
+  frame
+}
+
+// Misses if the window is another task's or is empty, or if its top frame is watched.
+pub inline fn Window.pop(edit self, owner: u64) fails Miss {
+  if owner != @owner or @count <= @floor { fail Miss {} }
+  @count -= 1
+}
+
+// Makes `pop` miss when it comes to the top frame, in place of any frame that was watched before.
+pub fn Window.watch_top(edit self) { @floor = @count }
+
+pub fn Window.pop_watched(edit self) { (@count, @floor) = (@count - 1, 0) }
+
+// Returns where a frame is in the region. It misses unless that's the window's top frame.
+pub inline fn Window.locate_top(self, owner: u64, frame: Frame) -> u32 fails Miss {
+  if owner != @owner or @offsets[@count] != frame.offset or @sizes[@count] != frame.size {
+    fail Miss {}
+  }
+
+  @places[@count]
+}
+
+// Returns none if the frame isn't in the window.
+pub fn Window.locate(self, frame: Frame) -> u32? {
+  var number = @count
+  while number > 0 and @offsets[number] > frame.offset { number -= 1 }
+  if number > 0 and @frame(number) == frame { @places[number] } else { none }
+}
+
+pub fn Window.top(self) -> Frame? {
+  if @count > 0 { @frame(@count) } else { none }
+}
+
+fn Window.frame(self, number: Count) -> Frame {
+  Frame { offset: @offsets[number], size: @sizes[number] }
+}
+
+// Links in another segment, or none, as the nearest spare. The spares after it are those that it
+// links to.
+pub fn Window.set_nearest_spare(edit self, spare: Span, edit stack: Chain, edit memory: Region) {
+  level = @level()
+  @spans[level + 1] = spare
+  if level == 0 { stack.spare = spare } else { @spans[level].set_next(edit memory, spare) }
+}
+
+// Corrects the Chain's account, for the segments that it takes for spares.
+pub fn Window.usage(self, settled: Usage) -> Usage {
+  entered = @spans[1..@level() + 1]
+  bytes = entered.sum(span => Int(span.block().size))
+  Usage {
+    segments: settled.segments + entered.size,
+    segment_bytes: settled.segment_bytes + bytes,
+    spares: settled.spares - entered.size,
+    spare_bytes: settled.spare_bytes - bytes,
+  }
+}
