@@ -9,16 +9,17 @@
 
 pub module
 
-import ./core/chain { Chain, Span, header_size }
-import ./core/queue { Queue }
+import ./core/chain { Span, header_size }
 import ./core/region { Block, Region }
 import ./core/sizing { Sizing }
+import ./core/slots { Queue, Slot, first_slots }
 import ./core/window { Miss, Window, nobody }
 
 pub type ByteCount = region.ByteCount
 pub type Frame = chain.Frame
 pub type Kind = sizing.Kind
 pub type Options = sizing.Options
+pub type State = slots.State
 pub type Usage = chain.Usage
 
 // Compacting copies the whole region, so it's only done if it leaves one byte in this many free.
@@ -39,9 +40,6 @@ fn Task.index(self) -> u32 { u32(@id & 0xffff_ffff) }
 
 fn Task.generation(self) -> u32 { u32(@id >> 32) }
 
-// A task counts as running from `spawn` or `wake` until `sleep`. A packed task is still asleep.
-pub type State = running | sleeping | packed
-
 // No free block could hold the frame, and it would have left less than a 32nd of the region free.
 pub data OutOfMemory { frame_size: Int, free_bytes: Int }
 
@@ -54,33 +52,14 @@ OutOfMemory is Shown {
 // Totals since the Stacks was made.
 pub data Counts { segments_allocated: Int = 0, spares_reclaimed: Int = 0, sleepers_packed: Int = 0 }
 
-type Slot {
-  stack: Chain = Chain.new(),
-  generation: u32 = 0,  // How many tasks have finished in this slot.
-  state: State = :running,
-  kind: Kind = 0,
-  peak: u32 = 0,               // The task's greatest depth.
-  has_new_peak: Bool = false,  // Since it last slept, so that each peak is learned from once.
-  slept_at: Int = 0,
-}
-
-fn Slot.reach(edit self, depth: u32) {
-  if depth > @peak { (@peak, @has_new_peak) = (depth, true) }
-}
-
 // It's unique so that the region is never copied by accident.
 pub unique type Stacks {
   memory: Region,
   sizes: Sizing,
   // Its owner is always running, and has a slot that's out of date until the window is closed.
   window: Window = Window.new(),
-  slots: List<Slot> = [],
+  slots: List<Slot> = first_slots(),
   vacant: List<u32> = [],
-  // Every task that has a spare. One that goes back into its spares stays listed, so that crossing
-  // a boundary again doesn't have to change the queue.
-  spare_holders: Queue = Queue.new(),
-  // The sleepers that aren't packed, in the order that they fell asleep.
-  sleepers: Queue = Queue.new(),
   now: Int = 0,
   pub readonly counts: Counts = Counts {},
 }
@@ -97,10 +76,9 @@ pub fn Stacks.spawn(edit self, kind: Kind = 0) -> Task {
 }
 
 fn Stacks.add_slot(edit self) -> u32 {
-  @slots.push(Slot {})
-  @spare_holders.add_slot()
-  @sleepers.add_slot()
-  u32(@slots.size - 1)
+  index = u32(@slots.size)
+  @slots.push(Slot.new(index, 0))
+  index
 }
 
 // Ends a task in any state, and frees all that it holds, including frames that weren't popped.
@@ -110,12 +88,13 @@ pub fn Stacks.finish(edit self, task: Task) {
   if slot.peak > 0 { @sizes.learn(slot.kind, slot.peak) }
   _ = slot.stack.free_spares(edit @memory)
   slot.stack.free_segments(edit @memory)
-  slot = Slot { generation: task.generation() + 1 }
-  @spare_holders.remove(task.index())
-  @sleepers.remove(task.index())
+  Queue.spare_holders.remove(edit @slots, task.index())
+  Queue.sleepers.remove(edit @slots, task.index())
+  generation = task.generation() + 1
+  @slots[task.index()] = Slot.new(task.index(), generation)
 
   // A slot is retired at its last generation, since starting over would revive old handles.
-  if slot.generation < u32.max_value() { @vacant.push(task.index()) }
+  if generation < u32.max_value() { @vacant.push(task.index()) }
 }
 
 // Adds a frame of `size` contiguous bytes to a running task. As on a machine's stack, they aren't
@@ -147,13 +126,14 @@ pub fn Stacks.sleep(edit self, task: Task) {
   edit slot = @slots[@index_of_running(task)]
   slot.state = :sleeping
   slot.slept_at = @now
-  @sleepers.add(task.index())
 
   // Without this, a kind whose tasks never finish would never be learned.
   if slot.has_new_peak {
     @sizes.learn_at_least(slot.kind, slot.peak)
     slot.has_new_peak = false
   }
+
+  Queue.sleepers.add(edit @slots, task.index())
 }
 
 // Resumes a sleeper. A packed one runs on its packed frames, so waking never needs memory.
@@ -165,7 +145,7 @@ pub fn Stacks.wake(edit self, task: Task) {
   if slot.state is :running { panic("the task isn't asleep") }
   slot.state = :running
   if @window.owner == nobody { @window.open(task.id, slot.stack, slot.peak) }
-  @sleepers.remove(task.index())
+  Queue.sleepers.remove(edit @slots, task.index())
 }
 
 // Moves on the clock that `pack_long_sleepers` goes by. A tick is any unit that you choose.
@@ -182,7 +162,7 @@ pub fn Stacks.pack_long_sleepers(edit self, ticks: Int) -> Int {
   claim never allocates
 
   var count = 0
-  while @sleepers.first() is some(index) and @now - @slots[index].slept_at >= ticks {
+  while Queue.sleepers.first(@slots) is some(index) and @now - @slots[index].slept_at >= ticks {
     if @reclaim_next_spares() { continue }
     @pack(index)
     count += 1
@@ -284,7 +264,7 @@ fn Stacks.push_on_new_segment(edit self, task: Task, size: Size) -> Frame fails 
   frame = @window.push(task.id, size, @memory) catch Miss(_) { panic("a new segment is too small") }
 
   // Popping this frame will leave a spare, so the task will have to join the holders then.
-  if not @spare_holders.has(task.index()) { @window.watch_top() }
+  if not Queue.spare_holders.has(@slots, task.index()) { @window.watch_top() }
   frame
 }
 
@@ -296,7 +276,7 @@ fn Stacks.pop_slowly(edit self, task: Task) {
   if @has_window(task) {
     if not @window.is_empty() {
       @window.pop_watched()
-      @spare_holders.add(task.index())
+      Queue.spare_holders.add(edit @slots, task.index())
       return
     }
 
@@ -304,7 +284,7 @@ fn Stacks.pop_slowly(edit self, task: Task) {
   }
 
   index = @index_of_running(task)
-  if @slots[index].stack.pop(edit @memory) { @spare_holders.add(index) }
+  if @slots[index].stack.pop(edit @memory) { Queue.spare_holders.add(edit @slots, index) }
 }
 
 fn Stacks.locate(self, task: Task, frame: Frame) -> u32 {
@@ -334,7 +314,7 @@ fn Stacks.allocate_segment(edit self, needed: Int, wanted: Int) -> Block? {
   loop {
     if @memory.allocate(usual) is some(block) { return block }
     if @reclaim_next_spares() { continue }
-    sleeper = @sleepers.first() else break
+    sleeper = Queue.sleepers.first(@slots) else break
     @pack(sleeper)
   }
 
@@ -351,20 +331,20 @@ fn Stacks.allocate_segment(edit self, needed: Int, wanted: Int) -> Block? {
 
 // Frees one task's spares. Returns false if no task has any.
 fn Stacks.reclaim_next_spares(edit self) -> Bool {
-  index = @spare_holders.first() else return false
+  index = Queue.spare_holders.first(@slots) else return false
   if index == @window_owner().index() { @close_window() }
-  @spare_holders.remove(index)
+  Queue.spare_holders.remove(edit @slots, index)
   @counts.spares_reclaimed += @slots[index].stack.free_spares(edit @memory)
   true
 }
 
 fn Stacks.pack(edit self, index: u32) {
-  proved require @spare_holders.first() is none
+  proved require Queue.spare_holders.first(@slots) is none
   require @slots[index].state is :sleeping
 
   edit slot = @slots[index]
   slot.stack.pack(edit @memory)
   slot.state = :packed
-  @sleepers.remove(index)
+  Queue.sleepers.remove(edit @slots, index)
   @counts.sleepers_packed += 1
 }

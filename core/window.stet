@@ -14,8 +14,8 @@ import ./region { Region }
 
 const capacity = 63
 
-// The owner of a closed window.
-pub const nobody: u64 = 0xffff_ffff_ffff_ffff
+// The owner of a closed window. No task has this id, since none has the first slot.
+pub const nobody: u64 = 0
 
 type Count = Int where 0 <= it <= capacity
 
