@@ -144,6 +144,7 @@ pub fn Stacks.wake(edit self, task: Task) {
   edit slot = @slots[@index_of(task)]
   if slot.state is :running { panic("the task isn't asleep") }
   slot.state = :running
+  slot.stack.prefetch_to_run(@memory)
   if @window.owner == nobody { @window.open(task.id, slot.stack, slot.peak) }
   Queue.sleepers.remove(edit @slots, task.index())
 }
@@ -257,6 +258,7 @@ fn Stacks.push_on_new_segment(edit self, task: Task, size: Size) -> Frame fails 
   }
 
   segment = Span.of(@allocate_segment(needed, wanted) else fail @refusal(size))
+  segment.prefetch(@memory, 9)
   @counts.segments_allocated += 1
   if not @has_window(task) { @open_window(task) }  // Pressure may have closed it.
   segment.set_next(edit @memory, @window.nearest_spare())
@@ -334,6 +336,7 @@ fn Stacks.reclaim_next_spares(edit self) -> Bool {
   index = Queue.spare_holders.first(@slots) else return false
   if index == @window_owner().index() { @close_window() }
   Queue.spare_holders.remove(edit @slots, index)
+  Queue.spare_holders.look_ahead(@slots).stack.spare.prefetch_to_free(@memory)
   @counts.spares_reclaimed += @slots[index].stack.free_spares(edit @memory)
   true
 }
@@ -342,9 +345,10 @@ fn Stacks.pack(edit self, index: u32) {
   proved require Queue.spare_holders.first(@slots) is none
   require @slots[index].state is :sleeping
 
+  Queue.sleepers.remove(edit @slots, index)
+  Queue.sleepers.look_ahead(@slots).stack.prefetch_to_pack(@memory)
   edit slot = @slots[index]
   slot.stack.pack(edit @memory)
   slot.state = :packed
-  Queue.sleepers.remove(edit @slots, index)
   @counts.sleepers_packed += 1
 }

@@ -96,6 +96,18 @@ pub inline fn Chain.locate(self, memory: Region, frame: Frame) -> Int? {
   }
 }
 
+// Starts loading the frames that a task is likely to use as it wakes, and those that it will push.
+pub inline fn Chain.prefetch_to_run(self, memory: Region) {
+  memory.prefetch(@current.header(), 2)
+  memory.prefetch(Int(@current.top) - trailer_size, 2)
+  @spare.prefetch(memory, 4)
+}
+
+pub inline fn Chain.prefetch_to_pack(self, memory: Region) {
+  memory.prefetch(@current.header(), 7)
+  memory.prefetch_to_free(@current.header(), @current.end)
+}
+
 // Crosses into the nearest spare. The caller has to push a frame next.
 pub fn Chain.enter_spare(edit self, edit memory: Region) {
   require @has_spare()
@@ -114,6 +126,7 @@ pub fn Chain.free_spares(edit self, edit memory: Region) -> Int {
   var count = 0
   while @has_spare() {
     spare = replace(edit @spare, @spare.next(memory))
+    @spare.prefetch_to_free(memory)
     memory.free(spare.block())
     count += 1
   }
@@ -242,6 +255,14 @@ pub fn Span.exists(self) -> Bool { @start != no_segment }
 
 pub fn Span.block(self) -> Block {
   Block { at: Int(@start) - header_size, size: Int(@end) - @start + header_size }
+}
+
+pub inline fn Span.prefetch(self, memory: Region, lines: Size) {
+  memory.prefetch(Int(@start) - header_size, lines)
+}
+
+pub inline fn Span.prefetch_to_free(self, memory: Region) {
+  memory.prefetch_to_free(Int(@start) - header_size, @end)
 }
 
 // The spare after this one.

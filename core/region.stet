@@ -27,6 +27,8 @@ const class_count = group_count * 64
 // The bytes whose edges share one u64.
 const stretch = 64 * word
 
+const cache_line = 64
+
 pub data Block { at: Int, size: Int }
 
 pub type Region {
@@ -105,6 +107,18 @@ pub fn Region.free(edit self, block: Block) {
 
   @add_free(start, end - start)
   @free_bytes += block.size
+}
+
+// Starts loading some lines of the cache. It's only a hint, so any address will do.
+pub inline fn Region.prefetch(self, at: Int, lines: Size) {
+  for line in 0..lines { @bytes.prefetch(at + line * cache_line) }
+}
+
+// Starts loading what `free` will touch for the block at start..end.
+pub inline fn Region.prefetch_to_free(self, start: Int, end: Int) {
+  @bytes.prefetch(start)
+  @bytes.prefetch(end - 4)
+  @edges.prefetch(start / stretch)
 }
 
 // Slides the blocks in use to the front, which leaves one free block. Before anything moves,

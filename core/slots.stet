@@ -50,6 +50,14 @@ pub inline fn Queue.first(self, slots: [Slot]) -> u32? {
   if index == ends { none } else { index }
 }
 
+// Returns the first slot, or an unused one if there's none, and starts loading the second. A caller
+// that's working through the queue can then load what the first refers to, ahead of need.
+pub inline fn Queue.look_ahead(self, slots: [Slot]) -> read Slot {
+  first = slots[slots[ends].links[Int(self)].next]
+  slots.prefetch(first.links[Int(self)].next)
+  first
+}
+
 pub inline fn Queue.has(self, slots: [Slot], index: u32) -> Bool {
   slots[index].links[Int(self)].next != index
 }

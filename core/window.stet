@@ -90,7 +90,9 @@ pub inline fn Window.push(edit self, owner: u64, size: Size, memory: Region) -> 
     spare = @spans[level]
     if Int(spare.start) + needed > spare.end { fail Miss {} }
     place = spare.start
-    @spans[level + 1] = spare.next(memory)
+    next = spare.next(memory)
+    next.prefetch(memory, 4)
+    @spans[level + 1] = next
   }
 
   frame = Frame { offset: @offsets[below + 1], size: u32(size) }
