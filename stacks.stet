@@ -228,8 +228,13 @@ fn Stacks.open_window(edit self, task: Task) {
 }
 
 fn Stacks.push_slowly(edit self, task: Task, size: Size) -> Frame fails OutOfMemory {
-  if @has_window(task) and not @window.is_full() { return @push_on_new_segment(task, size) }
+  is_ready = @has_window(task) and not @window.is_full()
+  if not is_ready and @push_on_own_segments(task, size) is some(frame) { return frame }
+  @push_on_new_segment(task, size)
+}
 
+// Returns none if the frame needs a new segment, and then the task has an empty window.
+fn Stacks.push_on_own_segments(edit self, task: Task, size: Size) -> Frame? {
   // Tasks that push in turn would waste their time taking the window from each other.
   is_taken = not @has_window(task) and not @window.is_empty()
   edit slot = @slots[@index_of_running(task)]
@@ -240,14 +245,14 @@ fn Stacks.push_slowly(edit self, task: Task, size: Size) -> Frame fails OutOfMem
   }
 
   @open_window(task)
-  @window.push(task.id, size, @memory) catch Miss(_) { @push_on_new_segment(task, size) }
+  @window.push(task.id, size, @memory) catch Miss(_) { return none }
 }
 
 // The task has the window, which isn't full, and the frame fits neither its segment nor its spare.
-fn Stacks.push_on_new_segment(edit self, task: Task, size: Size) -> Frame fails OutOfMemory {
+inline fn Stacks.push_on_new_segment(edit self, task: Task, size: Size) -> Frame fails OutOfMemory {
   // Nobody's spares are given up for a frame that could never fit.
   needed = footprint(size)
-  if header_size + needed > @memory.bytes.size { fail @refusal(size) }
+  if header_size + needed > @memory.size { fail @refusal(size) }
   wanted = max(needed, @wanted_room(task))
 
   // The new segment takes the small spare's place, so the later spares stay at their boundaries.
@@ -257,7 +262,8 @@ fn Stacks.push_on_new_segment(edit self, task: Task, size: Size) -> Frame fails 
     @memory.free(small.block())
   }
 
-  segment = Span.of(@allocate_segment(needed, wanted) else fail @refusal(size))
+  block = @memory.allocate(header_size + wanted) else @allocate_under_pressure(needed, wanted)
+  segment = Span.of(block else fail @refusal(size))
   segment.prefetch(@memory, 9)
   @counts.segments_allocated += 1
   if not @has_window(task) { @open_window(task) }  // Pressure may have closed it.
@@ -307,10 +313,7 @@ fn Stacks.wanted_room(self, task: Task) -> Int {
   }
 }
 
-fn Stacks.allocate_segment(edit self, needed: Int, wanted: Int) -> Block? {
-  least = header_size + needed
-  if @memory.allocate(header_size + wanted) is some(block) { return block }
-
+fn Stacks.allocate_under_pressure(edit self, needed: Int, wanted: Int) -> Block? {
   // Other tasks aren't made to pay for more room than a usual segment has.
   usual = header_size + max(needed, min(wanted, @sizes.usual_room()))
   loop {
@@ -320,8 +323,9 @@ fn Stacks.allocate_segment(edit self, needed: Int, wanted: Int) -> Block? {
     @pack(sleeper)
   }
 
+  least = header_size + needed
   if @memory.allocate_between(least, usual) is some(block) { return block }
-  if (@free_bytes() - least) * compaction_ratio < @memory.bytes.size { return none }
+  if (@free_bytes() - least) * compaction_ratio < @memory.size { return none }
 
   if @window.owner != nobody { @close_window() }
   @memory.compact((edit memory) => {

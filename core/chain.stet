@@ -98,7 +98,7 @@ pub inline fn Chain.locate(self, memory: Region, frame: Frame) -> Int? {
 
 // Starts loading the frames that a task is likely to use as it wakes, and those that it will push.
 pub inline fn Chain.prefetch_to_run(self, memory: Region) {
-  memory.prefetch(@current.header(), 2)
+  memory.prefetch(@current.header(), 4)
   memory.prefetch(Int(@current.top) - trailer_size, 2)
   @spare.prefetch(memory, 4)
 }
@@ -217,10 +217,10 @@ fn Segment.used(self) -> Int { Int(@top) - @start }
 
 fn Segment.header(self) -> Int { Int(@start) - header_size }
 
-fn Segment.block(self) -> Block { Block { at: @header(), size: Int(@end) - @header() } }
+fn Segment.block(self) -> Block { Span { start: @start, end: @end }.block() }
 
 fn Segment.trim(edit self, edit memory: Region) {
-  if @top < @end { memory.free(Block { at: @top, size: Int(@end) - @top }) }
+  if @top < @end { memory.free(Block { at: @top, size: @end - @top }) }
   @end = @top
 }
 
@@ -248,13 +248,14 @@ fn Segment.store(self, edit memory: Region, at: Size) {
 }
 
 pub fn Span.of(block: Block) -> Span {
-  Span { start: u32(block.at + header_size), end: u32(block.at + block.size) }
+  Span { start: block.at + header_size, end: block.at + block.size }
 }
 
 pub fn Span.exists(self) -> Bool { @start != no_segment }
 
 pub fn Span.block(self) -> Block {
-  Block { at: Int(@start) - header_size, size: Int(@end) - @start + header_size }
+  at = @start - header_size
+  Block { at, size: @end - at }
 }
 
 pub inline fn Span.prefetch(self, memory: Region, lines: Size) {

@@ -7,6 +7,10 @@
 //     | size | next | previous | ... | size |
 //
 // A free block of one word has room only for its sizes, so it's in no list until it's merged.
+//
+// Each class's list is a ring, newest first, through a head that lies just past the region. So no
+// link is ever missing, which spares the branches that a processor couldn't predict. The first
+// block's `previous` isn't kept up, since that would make each allocation wait for a second block.
 
 // Every block's address and size is a multiple of this.
 pub const word = 8
@@ -16,58 +20,65 @@ pub const max_size = (1 << 32) - word
 
 pub type ByteCount = Int where 0 <= it <= max_size
 
+// A link counts in words, so that it can reach the heads of the largest region.
+type Node = u32
+
 const next_field = 4
 const previous_field = 8
-const no_block: u32 = 0xffff_ffff
+const links_end = 12
 
 // A group of 64 classes shares a bitmap, and 24 groups reach max_size.
 const group_count = 24
 const class_count = group_count * 64
+
+type Class = Int where 0 <= it < class_count
+
+// Each size below this has a class of its own. From there on, each doubling has 64.
+const exact_class_limit = 1024
 
 // The bytes whose edges share one u64.
 const stretch = 64 * word
 
 const cache_line = 64
 
-pub data Block { at: Int, size: Int }
+pub data Block { at: u32, size: u32 }
 
 pub type Region {
-  pub bytes: List<u8>,
+  pub bytes: List<u8>,  // The region, and then the heads.
+  pub readonly size: ByteCount,
   pub readonly free_bytes: Int = 0,
-  // A bit for each word, set if it's the first or last of a free block. It's kept outside the
+  // A bit for each word's address, set if a free block starts or ends there. Taking or freeing a
+  // block flips the bits at its two ends, whatever its neighbors are. They're kept outside the
   // region, so that no frame's contents can pass for a free neighbor.
   edges: List<u64>,
   // Scratch space for `compact`: the total size of the free blocks that end before each stretch.
   free_before: List<u32>,
-  heads: List<u32>,
   filled_classes: [u64; group_count] = [0; group_count],
   filled_groups: u64 = 0,
 }
 
 // Bytes after the last whole word aren't used.
-pub fn Region.new(size: ByteCount) -> Region {
-  words = size / word
+pub fn Region.new(limit: ByteCount) -> Region {
+  size = limit / word * word
   var region = Region {
-    bytes: List.filled(words * word, u8(0)),
-    edges: List.filled(words / 64 + 1, u64(0)),
-    free_before: List.filled(words / 64 + 1, u32(0)),
-    heads: List.filled(class_count, no_block),
+    bytes: List.filled(size + class_of(size) * word + links_end, u8(0)),
+    size,
+    edges: List.filled(size / stretch + 1, u64(0)),
+    free_before: List.filled(size / stretch + 1, u32(0)),
   }
 
-  if words > 0 { region.free(Block { at: 0, size: words * word }) }
+  region.reset(size)
   region
 }
 
 // Takes constant time, by looking only at the first block of the size's own class. So above 1 KiB
 // it can overlook a block that's less than a 64th larger than the size.
-pub fn Region.allocate(edit self, size: Int) -> Block? {
+pub inline fn Region.allocate(edit self, size: Int) -> Block? {
   require size > word, size % word == 0
 
-  if size > @free_bytes { return none }
-  class = class_of(size)
-  var at = @heads[class]
-  if at == no_block or @size_at(at) < size { at = @heads[try @filled_class_above(class)] }
-  @carve(at, size)
+  if size > @size { return none }
+  class = try @class_to_fit(size)
+  @take_first(class, size)
 }
 
 // Settles for as little as `least` bytes, from one of the largest free blocks. It overlooks
@@ -80,10 +91,15 @@ pub fn Region.allocate_between(edit self, least: Int, most: Int) -> Block? {
   class = group * 64 + @filled_classes[group].bit_width() - 1
   if class < class_of(least) { return none }
 
-  var at = @heads[class]
-  while at != no_block {
-    if @size_at(at) >= least { return @carve(at, min(@size_at(at), most)) }
-    at = @bytes.load_le32(Int(at) + next_field)
+  var node = @next(@head(class))
+  while node != @head(class) {
+    size = @size_at(address(node))
+    if size >= least {
+      @unlink(node * word, size)
+      return @carve(node * word, min(size, most))
+    }
+
+    node = @next(node)
   }
 
   none
@@ -94,14 +110,16 @@ pub fn Region.free(edit self, block: Block) {
   require block.size > 0, block.size % word == 0, block.at % word == 0
 
   var start = block.at, end = block.at + block.size
-  if start > 0 and @is_edge(start - word) {
-    start -= @size_at(start - 4)
-    @remove_free(start, block.at - start)
+  (joins_below, joins_above) = (@flip_edge(start), @flip_edge(end))
+  if joins_below {
+    size = @size_at(Int(start) - 4)
+    start -= size
+    if size > word { @unlink(start, size) }
   }
 
-  if @is_edge(end) {
+  if joins_above {
     size = @size_at(end)
-    @remove_free(end, size)
+    if size > word { @unlink(end, size) }
     end += size
   }
 
@@ -127,136 +145,178 @@ pub fn Region.compact(edit self, repoint: fn(edit Region)) {
   @measure_shifts()
   repoint(edit self)
 
-  var gap = @next_free(0), end = gap
-  while gap < @bytes.size {
-    used = gap + @size_at(gap)
-    gap = @next_free(used)
+  var gap = @next_edge(0), end = gap
+  while gap < @size {
+    used = @next_edge(gap + word)
+    gap = @next_edge(used + word)
     @bytes.copy_items(used, end, gap - used)
     end += gap - used
   }
 
   @edges.fill(0)
-  @heads.fill(no_block)
-  @filled_classes.fill(0)
-  @filled_groups = 0
-  if @free_bytes > 0 { @add_free(end, @free_bytes) }
+  @reset(@free_bytes)
 }
 
 // How far the block in use at this address is about to move. It's only for use inside `compact`.
 pub fn Region.shift_of(self, at: Size) -> Int {
-  first = at / stretch * stretch
-  var shift = Int(@free_before[at / stretch]), cursor = Int(at)
-  while cursor > first {
-    edges = @edges[at / stretch] & (bit((cursor - first) / word) - 1)
-    if edges == 0 { break }
-    end = first + edges.bit_width() * word
-    shift += @size_at(end - 4)
-    cursor = end - @size_at(end - 4)
+  var shift = Int(@free_before[at / stretch])
+  var edges = @edges[at / stretch] & ~bits_above(at / word % 64)
+
+  // Going down from a block in use, the edges are a free block's end, its start, and so on.
+  while edges != 0 {
+    end = edges.bit_width() - 1
+    shift += @size_at(at / stretch * stretch + end * word - 4)
+    edges ^= bit(end)
+    if edges != 0 { edges ^= bit(edges.bit_width() - 1) }
   }
 
   shift
 }
 
 fn Region.measure_shifts(edit self) {
-  var total = 0, gap = @next_free(0)
+  var total = 0, start = @next_edge(0), end = @next_edge(start + word)
   for index in 0..@free_before.size {
-    while gap < @bytes.size and gap + @size_at(gap) <= index * stretch {
-      total += @size_at(gap)
-      gap = @next_free(gap + @size_at(gap))
+    while start < @size and end < index * stretch {
+      total += end - start
+      start = @next_edge(end + word)
+      end = @next_edge(start + word)
     }
 
     @free_before[index] = u32(total)
   }
 }
 
-// Returns the next free block's address, or the region's size. `from` mustn't be inside one.
-fn Region.next_free(self, from: Size) -> Int {
+// Returns the first edge at or after this address, or else the region's size.
+fn Region.next_edge(self, from: Size) -> Int {
+  if from >= @size { return @size }
   var index = from / stretch
-  var edges = @edges[index] & ~(bit(from / word % 64) - 1)
+  var edges = @edges[index] & bits_from(from / word % 64)
   while edges == 0 {
     index += 1
-    if index == @edges.size { return @bytes.size }
+    if index == @edges.size { return @size }
     edges = @edges[index]
   }
 
   index * stretch + edges.trailing_zeros() * word
 }
 
-// Each size below 1 KiB has a class of its own. From there on, each doubling has 64.
-fn class_of(size: ByteCount) -> Int {
+// Starts over with one free block, of the region's last bytes. No edge may be set.
+fn Region.reset(edit self, free_bytes: ByteCount) {
+  for class in 0..=class_of(@size) { @set_next(@head(class), @head(class)) }
+  @filled_classes.fill(0)
+  (@filled_groups, @free_bytes) = (0, 0)
+  if free_bytes > 0 {
+    @free(Block { at: u32(@size - free_bytes), size: u32(free_bytes) })
+  }
+}
+
+inline fn class_of(size: ByteCount) -> Class {
   words = size / word
-  shift = max(u64(words).bit_width() - 7, 0)
+  if size < exact_class_limit { return words }
+  shift = u64(words).bit_width() - 7
   shift * 64 + (words >> shift)
 }
 
-fn Region.filled_class_above(self, class: Size) -> Int? {
-  near = bits_above(@filled_classes[class / 64], class % 64)
-  if near != 0 { return class / 64 * 64 + near.trailing_zeros() }
+// Returns the lowest class whose first block is large enough.
+inline fn Region.class_to_fit(self, size: ByteCount) -> Class? {
+  class = class_of(size)
+  var classes = @filled_classes[class / 64] & bits_from(class % 64)
+  if size > exact_class_limit and (classes & bit(class % 64)) != 0 {
+    if @size_at(address(@next(@head(class)))) < size { classes ^= bit(class % 64) }
+  }
 
-  groups = bits_above(@filled_groups, class / 64)
+  if classes != 0 { return class / 64 * 64 + classes.trailing_zeros() }
+  groups = @filled_groups & bits_above(class / 64)
   if groups == 0 { return none }
   group = groups.trailing_zeros()
   group * 64 + @filled_classes[group].trailing_zeros()
 }
 
-// Allocates the front of a free block.
-fn Region.carve(edit self, at: Size, size: Size) -> Block {
-  whole = @size_at(at)
-  @remove_free(at, whole)
-  if whole > size { @add_free(at + size, whole - size) }
-  @free_bytes -= size
-  Block { at, size }
+fn Region.take_first(edit self, class: Class, size: ByteCount) -> Block {
+  head = @head(class)
+  node = @next(head)
+  next = @next(node)
+  @set_next(head, next)
+  @unmark_if(class, next == head)
+
+  // The next request is likely to be for the same size.
+  @bytes.prefetch(address(next))
+  @edges.prefetch(address(next) / stretch)
+  @carve(node * word, size)
 }
 
-fn Region.add_free(edit self, at: Size, size: ByteCount) {
-  @bytes.store_le32(at, u32(size))
-  @bytes.store_le32(at + size - 4, u32(size))
-  @set_edge(at, true)
-  @set_edge(at + size - word, true)
-  if size == word { return }
+// Allocates the front of a free block that has been unlinked.
+inline fn Region.carve(edit self, at: u32, size: ByteCount) -> Block {
+  block = Block { at, size: u32(size) }
+  rest = @size_at(at) - block.size
+  _ = @flip_edge(block.at)
+  _ = @flip_edge(block.at + block.size)
+  if rest > 0 { @add_free(block.at + block.size, rest) }
+  @free_bytes -= size
+  block
+}
+
+inline fn Region.add_free(edit self, at: u32, size: u32) {
+  edit block = @bytes[at..Int(at) + size]
+  block.store_le32(block.size - 4, size)
+  block.store_le32(0, size)
+  if size <= word { return }
 
   class = class_of(size)
-  next = replace(edit @heads[class], u32(at))
-  @bytes.store_le32(at + next_field, next)
-  @bytes.store_le32(at + previous_field, no_block)
-  if next != no_block { @bytes.store_le32(Int(next) + previous_field, u32(at)) }
+  (head, node) = (@head(class), at / word)
+  next = @next(head)
+  @set_next(node, next)
+  @set_previous(next, node)
+  @set_next(head, node)
   @filled_classes[class / 64] |= bit(class % 64)
   @filled_groups |= bit(class / 64)
 }
 
-fn Region.remove_free(edit self, at: Size, size: ByteCount) {
-  @set_edge(at, false)
-  @set_edge(at + size - word, false)
-  if size == word { return }
-
-  next = @bytes.load_le32(at + next_field)
-  previous = @bytes.load_le32(at + previous_field)
-  if next != no_block { @bytes.store_le32(Int(next) + previous_field, previous) }
-  if previous != no_block {
-    @bytes.store_le32(Int(previous) + next_field, next)
-    return
-  }
-
+inline fn Region.unlink(edit self, at: u32, size: ByteCount) {
   class = class_of(size)
-  @heads[class] = next
-  if next == no_block {
-    @filled_classes[class / 64] &= ~bit(class % 64)
-    if @filled_classes[class / 64] == 0 { @filled_groups &= ~bit(class / 64) }
-  }
+  (head, node) = (@head(class), at / word)
+  (next, stored_previous) = (@next(node), @bytes.load_le32(Int(at) + previous_field))
+  previous = if @next(head) == node { head } else { stored_previous }
+  @set_next(previous, next)
+  @set_previous(next, previous)
+  @unmark_if(class, next == previous)
 }
 
-fn Region.size_at(self, at: Int) -> Int { @bytes.load_le32(at) }
+// Clears a filled class's bits if it has become empty, without a branch.
+inline fn Region.unmark_if(edit self, class: Class, is_empty: Bool) {
+  edit classes = @filled_classes[class / 64]
+  classes ^= u64(is_empty) << (class % 64)
+  @filled_groups ^= u64(classes == 0) << (class / 64)
+}
 
-fn Region.is_edge(self, at: Size) -> Bool { (@edges[at / stretch] & bit(at / word % 64)) != 0 }
+fn Region.head(self, class: Class) -> Node { u32(@size / word + class) }
 
-fn Region.set_edge(edit self, at: Size, is_edge: Bool) {
-  edit bits = @edges[at / stretch]
+fn address(node: Node) -> Int { Int(node) * word }
+
+fn Region.next(self, node: Node) -> Node { @bytes.load_le32(address(node) + next_field) }
+
+fn Region.set_next(edit self, node: Node, next: Node) {
+  @bytes.store_le32(address(node) + next_field, next)
+}
+
+fn Region.set_previous(edit self, node: Node, previous: Node) {
+  @bytes.store_le32(address(node) + previous_field, previous)
+}
+
+fn Region.size_at(self, at: Int) -> u32 { @bytes.load_le32(at) }
+
+// Returns whether the edge was set.
+inline fn Region.flip_edge(edit self, at: u32) -> Bool {
+  edit edges = @edges[at / stretch]
   mask = bit(at / word % 64)
-  bits = if is_edge { bits | mask } else { bits & ~mask }
+  edges ^= mask
+  (edges & mask) == 0
 }
 
 type BitIndex = Int where 0 <= it < 64
 
 fn bit(index: BitIndex) -> u64 { u64(1) << index }
 
-fn bits_above(bits: u64, index: BitIndex) -> u64 { bits & (~u64(1) <<% index) }
+fn bits_from(index: BitIndex) -> u64 { ~u64(0) <<% index }
+
+fn bits_above(index: BitIndex) -> u64 { ~u64(1) <<% index }

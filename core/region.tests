@@ -94,18 +94,18 @@ test "blocks stay apart and untouched, and are refused only if no gap fits" (see
   }
 
   for block in blocks { region.free(block) }
-  expect region.allocate(size) == Block { at: 0, size }
+  expect region.allocate(size) == Block { at: 0, size: u32(size) }
 }
 
 test "compacting keeps each block's bytes, and leaves one free block" (plan: List<(u8, Bool)>) {
   sizes = plan.map(((words, _)) => word * (2 + Int(words)))
   var region = Region.new(sizes.sum()), kept = List<Block>()
   blocks = sizes.map(size => region.must_allocate(size))
-  for at in 0..region.bytes.size { region.bytes[at] = u8(at % 251) }
+  for at in 0..region.size { region.bytes[at] = u8(at % 251) }
 
   // A block that's kept may lose its last word, to make the smallest kind of gap.
   for index, block in blocks {
-    size = if plan[index].1 { block.size - index % 2 * word } else { 0 }
+    size = if plan[index].1 { block.size - u32(index % 2 * word) } else { 0 }
     if size > 0 { kept.push(Block { at: block.at, size }) }
     if size < block.size {
       region.free(Block { at: block.at + size, size: block.size - size })
@@ -114,7 +114,7 @@ test "compacting keeps each block's bytes, and leaves one free block" (plan: Lis
 
   contents = kept.map(block => region.bytes[block.at..block.at + block.size].list())
   region.compact((edit moving) => {
-    for edit block in kept { block.at -= moving.shift_of(block.at) }
+    for edit block in kept { block.at -= u32(moving.shift_of(block.at)) }
   })
 
   var end = 0
@@ -123,8 +123,8 @@ test "compacting keeps each block's bytes, and leaves one free block" (plan: Lis
     end += block.size
   }
 
-  rest = region.bytes.size - end
+  rest = region.size - end
   if rest > word {
-    expect region.allocate(rest) == Block { at: end, size: rest }
+    expect region.allocate(rest) == Block { at: u32(end), size: u32(rest) }
   }
 }
