@@ -31,7 +31,7 @@ pub type Chain { pub readonly current: Segment = Segment {}, pub spare: Span = S
 pub data Usage { segments: Int = 0, segment_bytes: Int = 0, spares: Int = 0, spare_bytes: Int = 0 }
 
 // The room that a frame of this size takes.
-pub fn footprint(size: Size) -> Int { (size + trailer_size + word - 1) & -word }
+pub fn footprint(size: Size) -> Int { (size + trailer_size + word - 1) / word * word }
 
 pub fn Chain.new() -> Chain { Chain {} }
 

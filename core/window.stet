@@ -84,7 +84,7 @@ pub inline fn Window.push(edit self, owner: u64, size: Size, memory: Region) -> 
   if owner != @owner or below == capacity { fail Miss {} }
 
   needed = footprint(size)
-  var place = @tops[below], level = Int(@levels[below])
+  var place = @tops[below], level: Level = @levels[below]
   if Int(place) + needed > @spans[level].end {
     level += 1
     spare = @spans[level]
@@ -102,7 +102,7 @@ pub inline fn Window.push(edit self, owner: u64, size: Size, memory: Region) -> 
   @sizes[below + 1] = frame.size
   @places[below + 1] = place
   @tops[below + 1] = u32(Int(place) + needed)
-  @levels[below + 1] = u8(level)
+  @levels[below + 1] = level
   @count = below + 1
   frame
 }
