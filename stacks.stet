@@ -108,7 +108,7 @@ pub inline fn Stacks.push(edit self, task: Task, size: Size) -> Frame fails OutO
 // Removes a running task's top frame.
 pub inline fn Stacks.pop(edit self, task: Task) {
   claim never allocates
-  tested claim @free_bytes() == (old self).free_bytes()  // An emptied segment is kept.
+  claim @free_bytes() == (old self).free_bytes()  // An emptied segment is kept.
 
   @window.pop(task.id) catch Miss(_) { @pop_slowly(task) }
 }
@@ -139,7 +139,7 @@ pub fn Stacks.sleep(edit self, task: Task) {
 // Resumes a sleeper. A packed one runs on its packed frames, so waking never needs memory.
 pub fn Stacks.wake(edit self, task: Task) {
   claim never allocates
-  tested claim identical(@memory, old @memory)
+  claim identical(@memory, old @memory)
 
   edit slot = @slots[@index_of(task)]
   if slot.state is :running { panic("the task isn't asleep") }
