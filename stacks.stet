@@ -114,7 +114,7 @@ pub inline fn Stacks.pop(edit self, task: Task) {
 }
 
 // Lends a frame's bytes, to read or to change, whatever its task's state. It takes a step for each
-// segment above the frame's, or for each frame if it's one of the newest few.
+// segment above the frame's, or a binary search if the frame is one of the newest few.
 pub inline fn Stacks.bytes(self, task: Task, frame: Frame) -> edit [u8] {
   at = @window.locate_top(task.id, frame) catch Miss(_) { @locate(task, frame) }
   @memory.bytes[at..Int(at) + frame.size]

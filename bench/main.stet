@@ -51,6 +51,26 @@ fn time_turns() {
   report("push and pop, for two tasks in turn", start, call_count)
 }
 
+// A task reads its bottom frame from 50 calls deep.
+fn time_bottom_frame(name: Str, has_slept: Bool) {
+  var pool = Stacks.new(1 << 20), sum = 0
+  task = pool.spawn()
+  bottom = pool.push(task, 8)
+  if has_slept {
+    pool.sleep(task)
+    pool.wake(task)
+  }
+
+  for _ in 0..50 { _ = pool.push(task, 16) }
+  start = Clock.monotonic()
+  for round in 0..call_count {
+    pool.bytes(task, bottom)[round % 8] = u8(round % 3)
+    sum += pool.bytes(task, bottom)[0]
+  }
+
+  if sum > 0 { report(name, start, 2 * call_count) }
+}
+
 fn time_tiny_pools() {
   count = 500_000
   start = Clock.monotonic()
@@ -99,6 +119,8 @@ fn main() {
   time_calls("push and pop, across a boundary", 124)
   time_recursion(1000)
   time_turns()
+  time_bottom_frame("find a frame 50 down, from before a sleep", true)
+  time_bottom_frame("find a frame 50 down, with no sleep since", false)
   time_tiny_pools()
   for mebibytes in [128, 44, 40] { time_crowd(mebibytes) }
 }

@@ -129,9 +129,10 @@ pub inline fn Window.locate_top(self, owner: u64, frame: Frame) -> u32 fails Mis
 
 // Returns none if the frame isn't in the window.
 pub fn Window.locate(self, frame: Frame) -> u32? {
-  var number = @count
-  while number > 0 and @offsets[number] > frame.offset { number -= 1 }
-  if number > 0 and @frame(number) == frame { @places[number] } else { none }
+  if @count == 0 or frame.offset < @offsets[1] { return none }
+
+  number = @offsets[1..@count + 1].partition_point(offset => offset <= frame.offset)
+  if @frame(number) == frame { @places[number] } else { none }
 }
 
 pub fn Window.top(self) -> Frame? {
