@@ -56,6 +56,7 @@ test "the full search finds a block behind a smaller one of its class" {
   region.free(smaller)
   expect region.allocate_between(4112, 8000) is none
   expect region.allocate_between(4104, 8000) == larger
+  expect region.allocate(4096) == smaller
 }
 
 // The plain version: the widest gap between the blocks in use, which mustn't overlap.

@@ -46,7 +46,7 @@ test "a frame that was popped can't be read" {
 }
 
 test "an address that isn't a frame's can't be read, before or after a sleep" {
-  (offset, size) = each((0, 7), (0, 24), (8, 8), (16, 8), (48, 0), (0, 0xffff_ffff))
+  (offset, size) = each((0, 7), (0, 24), (8, 8), (16, 8), (48, 0), (0xffff_ffff, 0xffff_ffff))
   has_slept = each(false, true)
   message = panic_message((edit pool, task, _) => {
     _ = pool.push(task, 24)
@@ -56,6 +56,16 @@ test "an address that isn't a frame's can't be read, before or after a sleep" {
     }
 
     _ = pool.bytes(task, Frame { offset: u32(offset), size: u32(size) })
+  })
+
+  expect message.contains("the task has no such frame")
+}
+
+test "the largest frame size can't be read from a task that has just woken" {
+  message = panic_message((edit pool, task, _) => {
+    pool.sleep(task)
+    pool.wake(task)
+    _ = pool.bytes(task, Frame { offset: 0, size: 0xffff_ffff })
   })
 
   expect message != "no panic"
