@@ -52,18 +52,24 @@ A push that finds no block for a segment takes these steps, and stops as soon as
 Until step 1 takes the spare, repeated calls across a boundary allocate one segment. The exception is a frame that's too large for the spare, which gets a larger one. A usual segment takes any frame of up to 508 bytes.
 
 ## Costs
-A frame takes its size plus 4 bytes, rounded up to a multiple of 8, and a segment takes 16 more. Outside the region there are 64 bytes for each task, and tables of 2.3% of the region's size.
+A frame takes its size plus 4 bytes, rounded up to a multiple of 8, and a segment takes 16 more. Outside the region there are 64 bytes for each task, tables of 2.3% of the region's size, and 2 to 14 KiB for the pool.
 
-These times are from bench/main.stet, on a shared Xeon whose speed varies from run to run.
+Calls are quickest for one task at a time, within 63 frames of where it woke, since core/window.stet keeps track of those frames. These times are from bench/main.stet, on a shared EPYC whose speed varies from run to run.
 
 | Work | Time |
 |-|-|
-| A push and a pop, inside a segment | 3 to 7 ns |
-| A push and a pop, across a boundary | 8 to 18 ns |
-| Waking one of 100,000 tasks at random, filling and checking about three frames, and sleeping | 0.8 to 1.3 µs |
-| Packing a sleeper | 0.5 µs |
+| A push and a pop, inside a segment | 1.7 ns |
+| A push and a pop, across a boundary | 2.5 ns |
+| A push and a pop, for two running tasks in turn | 4 ns |
+| A push and a pop, recursing 1,000 deep | 6 ns |
+| Waking one of 100,000 tasks at random, filling and checking about three frames, and sleeping | 0.6 to 0.9 µs |
+| Packing a sleeper | 0.25 µs |
 
-Those tasks have 35 MiB of frames, and run in a region of 40 MiB with no push refused. In one that tight, the rare push that reaches step 4 takes about 25 ms. A frame larger than any free block can cause such a pause in a roomier region too.
+Those tasks have 35 MiB of frames, and run in a region of 40 MiB with no push refused. In one that tight, the rare push that reaches step 4 takes about 13 ms. A frame larger than any free block can cause such a pause in a roomier region too.
+
+bench/ticket.stet times a busy server: 100,000 tasks with 30 MiB of frames, and two million wakes of about 20 calls each. That takes 0.8 to 1.1 s, in a region of 44 MiB or of 256, and the process peaks at 55 or 174 MiB. A runtime can make it quicker in two ways.
+- Set `segment_room` to hold a usual chain of calls. With 2048, it takes 19% less time in the tight region. In the roomy one it takes 11% less time, and 15% more memory.
+- Call `cores.use_huge_pages()` in `main`. In the roomy region it then takes 9% less time, and 10% more memory.
 
 ## What's proved, and what's tested
 **Proved:**
@@ -72,6 +78,6 @@ Those tasks have 35 MiB of frames, and run in a region of 40 MiB with no push re
 - No sleeper is packed until the queue of tasks with spares is empty. That the queue has every such task is only tested.
 - A step of learning moves the estimate toward its sample, and never past it.
 
-**Checked on every call:** only a sleeping task is packed, and every access stays inside the region.
+**Checked on every call:** only a sleeping task is packed, and every access stays inside the region or the heads of its free lists, which follow it.
 
-**Only tested:** the rest of the rules in NOTES.md, including that frames keep their bytes, that a boundary allocates once, and that no memory is lost. tests/model.tests checks them after each of many random calls, against plain lists of frames. test/full_size.stet runs 100,000 tasks under pressure, and the largest region.
+**Only tested:** the rest of the rules in NOTES.md, including that frames keep their bytes, that a boundary allocates once, and that no memory is lost. tests/model.tests checks them after each of many random calls, against plain lists of frames. tests/agreement.tests compares every answer, including the counts and each refusal, with the plain version in tests/plain.tests. test/full_size.stet runs 100,000 tasks under pressure, the busy server, and the largest region.
