@@ -38,7 +38,7 @@ demo/main.stet does the same for a server's connections. Build it with `stet bui
 | `top`, `depth`, `state`, `usage` | Describe a task. |
 | `free_bytes()`, `starting_room(kind)`, `counts` | Describe the whole pool. |
 
-A `Frame` is an offset in its task and a size, so it stays valid when the bytes move, and you can store its two numbers in another frame. Like a stack pointer, a popped frame's address finds any later frame of the same size in its place.
+A `Frame` is an offset in its task and a size, so it stays valid when the bytes move, and you can store its two numbers in another frame. Like a stack pointer, a popped frame's address finds any later frame of the same size in its place. Any other address panics, whatever the frames hold.
 
 **A new frame isn't cleared,** and may hold another task's old bytes. Misuse panics, such as pushing on a sleeper or using a finished task. One `Stacks` serves one thread.
 
@@ -52,7 +52,7 @@ A push that finds no block for a segment takes these steps, and stops as soon as
 Until step 1 takes the spare, repeated calls across a boundary allocate one segment. The exception is a frame that's too large for the spare, which gets a larger one. A usual segment takes any frame of up to 508 bytes.
 
 ## Costs
-A frame takes its size plus 4 bytes, rounded up to a multiple of 8, and a segment takes 16 more. Outside the region there are 64 bytes for each task, tables of 2.3% of the region's size, and 2 to 14 KiB for the pool.
+A frame takes its size plus 4 bytes, rounded up to a multiple of 8, and a segment takes 16 more. Outside the region there are 64 bytes for each task, tables of 3.9% of the region's size, and 2 to 14 KiB for the pool.
 
 Calls are quickest for one task at a time, within 63 frames of where it woke, since core/window.stet keeps track of those frames. These times are from bench/main.stet, on a shared EPYC whose speed varies from run to run.
 

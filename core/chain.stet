@@ -52,6 +52,7 @@ pub inline fn Chain.push(edit self, edit memory: Region, size: Size) -> Frame {
 
 // Pushes a frame whose end has already been worked out.
 pub inline fn Chain.end_frame(edit self, edit memory: Region, top: u32, size: u32) {
+  memory.marks.mark_frame(@current.top, top)
   @current.top = top
   memory.bytes.store_le32(Int(top) - trailer_size, size)
 }
@@ -88,8 +89,11 @@ pub inline fn Chain.locate(self, memory: Region, frame: Frame) -> Int? {
   while frame.offset < segment.base { segment = segment.below(memory) }
 
   at = Int(segment.start) + frame.offset - segment.base
-  end = at + footprint(frame.size)
-  if end <= segment.top and memory.bytes.load_le32(end - trailer_size) == frame.size {
+  trailer = at + footprint(frame.size) - trailer_size
+  if frame.offset % word != 0 or trailer >= segment.top { return none }
+
+  // Without the mark, any four bytes of a frame could pass for a trailer.
+  if memory.marks.has(trailer) and memory.bytes.load_le32(trailer) == frame.size {
     at
   } else {
     none
@@ -100,11 +104,13 @@ pub inline fn Chain.locate(self, memory: Region, frame: Frame) -> Int? {
 pub inline fn Chain.prefetch_to_run(self, memory: Region) {
   memory.prefetch(@current.header(), 4)
   memory.prefetch(Int(@current.top) - trailer_size, 2)
+  memory.marks.prefetch(@current.start)
   @spare.prefetch(memory, 4)
 }
 
 pub inline fn Chain.prefetch_to_pack(self, memory: Region) {
   memory.prefetch(@current.header(), 7)
+  memory.marks.prefetch(@current.start)
   memory.prefetch_to_free(@current.header(), @current.end)
 }
 
@@ -164,7 +170,7 @@ fn Chain.move_to(edit self, edit memory: Region, block: Block) {
   @enter(edit memory, Span.of(block))
   @current.top = @current.end
   while source.start != no_segment {
-    memory.bytes.copy_items(source.start, Int(@current.start) + source.base, source.used())
+    memory.copy_words(source.start, Int(@current.start) + source.base, source.used())
     emptied = source.block()
     source = source.below(memory)
     memory.free(emptied)

@@ -12,6 +12,8 @@
 // link is ever missing, which spares the branches that a processor couldn't predict. The first
 // block's `previous` isn't kept up, since that would make each allocation wait for a second block.
 
+import ./marks { Marks }
+
 // Every block's address and size is a multiple of this.
 pub const word = 8
 
@@ -45,6 +47,7 @@ pub data Block { at: u32, size: u32 }
 
 pub type Region {
   pub bytes: List<u8>,  // The region, and then the heads.
+  pub marks: Marks,     // They move with the bytes.
   pub readonly size: ByteCount,
   pub readonly free_bytes: Int = 0,
   // A bit for each word's address, set if a free block starts or ends there. Taking or freeing a
@@ -62,6 +65,7 @@ pub fn Region.new(limit: ByteCount) -> Region {
   size = limit / word * word
   var region = Region {
     bytes: List.filled(size + class_of(size) * word + links_end, u8(0)),
+    marks: Marks.new(size),
     size,
     edges: List.filled(size / stretch + 1, u64(0)),
     free_before: List.filled(size / stretch + 1, u32(0)),
@@ -127,6 +131,12 @@ pub fn Region.free(edit self, block: Block) {
   @free_bytes += block.size
 }
 
+// The two runs may overlap if the copy is the lower.
+pub inline fn Region.copy_words(edit self, from: Size, to: Size, size: Size) {
+  @bytes.copy_items(from, to, size)
+  @marks.copy_run(from, to, size)
+}
+
 // Starts loading some lines of the cache. It's only a hint, so any address will do.
 pub inline fn Region.prefetch(self, at: Int, lines: Size) {
   for line in 0..lines { @bytes.prefetch(at + line * cache_line) }
@@ -149,7 +159,7 @@ pub fn Region.compact(edit self, repoint: fn(edit Region)) {
   while gap < @size {
     used = @next_edge(gap + word)
     gap = @next_edge(used + word)
-    @bytes.copy_items(used, end, gap - used)
+    @copy_words(used, end, gap - used)
     end += gap - used
   }
 

@@ -97,3 +97,45 @@ test "a sleeper can't push, pop or sleep again" {
 test "a running task can't be woken" {
   expect panic_message((edit pool, task, _) => pool.wake(task)).contains("the task isn't asleep")
 }
+
+test "a popped frame's address can't reach the frames that now lie across its place" {
+  is_packed = each(false, true)
+  message = panic_message((edit pool, _, _) => {
+    task = pool.spawn()
+    popped = pool.push(task, 24)
+    pool.sleep(task)
+    pool.wake(task)
+    pool.pop(task)
+    for size in [8, 60] { _ = pool.push(task, size) }
+    pool.sleep(task)
+    if is_packed { _ = pool.pack_long_sleepers(0) }
+    _ = pool.bytes(task, popped)
+  })
+
+  expect message.contains("the task has no such frame")
+}
+
+test "nothing that's written in a frame can pass for a frame" {
+  offset = each(0..64)
+  message = panic_message((edit pool, _, _) => {
+    task = pool.spawn()
+    frame = pool.push(task, 100)
+    pool.bytes(task, frame).store_le32(offset + 28, 24)
+    pool.sleep(task)
+    _ = pool.bytes(task, Frame { offset: u32(offset), size: 24 })
+  })
+
+  expect message.contains("the task has no such frame")
+}
+
+test "nor can an address that ends partway through a frame's last word" {
+  message = panic_message((edit pool, _, _) => {
+    task = pool.spawn()
+    frames = [pool.push(task, 100), pool.push(task, 8)]
+    pool.bytes(task, frames[0]).store_le32(96, 24)
+    pool.sleep(task)
+    _ = pool.bytes(task, Frame { offset: 68, size: 24 })
+  })
+
+  expect message.contains("the task has no such frame")
+}
