@@ -20,7 +20,10 @@ pub type Queue =
 // links to itself.
 const ends: u32 = 0
 
-type Link { previous: u32, next: u32 }
+type Link { previous: u32, next: u32, rank: ProofOnly<Rank> = proof_only(Rank { value: 0 }) }
+
+// Ranks rise along a queue, which is how a proof knows that its links form just one ring.
+spec data Rank { value: Int }
 
 pub type Slot {
   pub stack: Chain = Chain.new(),
@@ -46,6 +49,17 @@ pub fn Slot.reach(edit self, depth: u32) {
 }
 
 pub inline fn Queue.first(self, slots: [Slot]) -> u32? {
+  claim if @is_ring(slots) and result is some(index) { @lists(slots, index) }
+  claim if @is_ring(slots) and result is none {
+    every index in 0..slots.size { not @lists(slots, index) }
+  }
+
+  prove every index in 0..slots.size {
+    if @is_ring(slots) and @lists(slots, index) { @link(slots, ends).next != ends }
+  } by {
+    @has_a_first(slots, index)
+  }
+
   index = slots[ends].links[Int(self)].next
   if index == ends { none } else { index }
 }
@@ -64,18 +78,76 @@ pub inline fn Queue.has(self, slots: [Slot], index: u32) -> Bool {
 
 // A slot that's in the queue already keeps its place.
 pub inline fn Queue.add(self, edit slots: [Slot], index: u32) {
+  claim @changed_only_links(old slots, slots)
+  claim if @is_ring(old slots) and index != ends {
+    @is_ring(slots) and every other in 0..slots.size {
+      @lists(slots, other) == (other == index or @lists(old slots, other))
+    }
+  }
+
   if @has(slots, index) { return }
 
   last = replace(edit slots[ends].links[Int(self)].previous, index)
   slots[last].links[Int(self)].next = index
-  slots[index].links[Int(self)] = Link { previous: last, next: ends }
+  slots[index].links[Int(self)] = Link {
+    previous: last,
+    next: ends,
+    rank: proof_only(Rank { value: @link(slots, last).rank.value + 1 }),
+  }
 }
 
 // Does nothing if the slot isn't in the queue.
 pub inline fn Queue.remove(self, edit slots: [Slot], index: u32) {
+  claim @changed_only_links(old slots, slots)
+  claim if @is_ring(old slots) and index != ends {
+    @is_ring(slots) and every other in 0..slots.size {
+      @lists(slots, other) == (other != index and @lists(old slots, other))
+    }
+  }
+
   link = replace(edit slots[index].links[Int(self)], alone(index))
   slots[link.previous].links[Int(self)].next = link.next
   slots[link.next].links[Int(self)].previous = link.previous
 }
 
 fn alone(index: u32) -> Link { Link { previous: index, next: index } }
+
+pub spec fn Queue.lists(self, slots: [Slot], index: Int) -> Bool {
+  0 < index < slots.size and @link(slots, index).next != index
+}
+
+pub spec fn Queue.is_ring(self, slots: [Slot]) -> Bool {
+  slots.size > 0 and every index in 0..slots.size {
+    link = @link(slots, index)
+    link.next < slots.size
+      and @link(slots, link.next).previous == index
+      and link.previous < slots.size
+      and @link(slots, link.previous).next == index
+      and link.rank.value >= 0
+      and if @lists(slots, index) { @link(slots, link.previous).rank.value < link.rank.value }
+  }
+}
+
+spec fn Queue.link(self, slots: [Slot], index: Int) -> Link {
+  require 0 <= index < slots.size
+
+  slots[index].links[Int(self)]
+}
+
+// Nothing changed but this queue's links.
+pub spec fn Queue.changed_only_links(self, before: [Slot], after: [Slot]) -> Bool {
+  after.size == before.size and every index in 0..after.size {
+    identical(after[index], Slot { ..before[index], links: after[index].links })
+      and identical(after[index].links[1 - Int(self)], before[index].links[1 - Int(self)])
+  }
+}
+
+// Going back from any slot in the queue leads to its ends.
+proof fn Queue.has_a_first(self, slots: [Slot], index: Int) {
+  require @is_ring(slots), @lists(slots, index)
+  decreases @link(slots, index).rank.value
+  claim @link(slots, ends).next != ends
+
+  previous = @link(slots, index).previous
+  if previous != ends { @has_a_first(slots, previous) }
+}
