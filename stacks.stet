@@ -9,10 +9,12 @@
 
 pub module
 
+part proofs/stacks
+
 import ./core/chain { Span, header_size }
 import ./core/region { Block, Region }
 import ./core/sizing { Sizing }
-import ./core/slots { Queue, Slot, first_slots }
+import ./core/slots { Queue, Slot, first_slots, vacate }
 import ./core/window { Miss, Window, nobody }
 
 pub type ByteCount = region.ByteCount
@@ -27,7 +29,7 @@ pub type Usage = chain.Usage
 const compaction_ratio = 32
 
 // Refers to a task until it finishes. Use it only with the Stacks that it came from.
-pub type Task { id: u64 }
+pub type Task { id: u64 } where (id & 0xffff_ffff) != 0
 
 pub Task is Equal
 
@@ -36,7 +38,9 @@ fn Task.new(index: u32, generation: u32) -> Task {
   Task { id: (u64(generation) << 32) | u64(index) }
 }
 
-fn Task.index(self) -> u32 { u32(@id & 0xffff_ffff) }
+fn Task.index(self) -> u32 { index_in(@id) }
+
+fn index_in(id: u64) -> u32 { u32(id & 0xffff_ffff) }
 
 fn Task.generation(self) -> u32 { u32(@id >> 32) }
 
@@ -63,6 +67,11 @@ pub unique type Stacks {
   now: Int = 0,
   pub readonly counts: Counts = Counts {},
 }
+  claim queues_every_sleeper(@slots)
+  claim queues_every_spare(@slots, @window)
+  claim runs_owner(@slots, @window)
+  // Rules 3 and 4.
+  claim every method except [bytes] { @has_packed_fairly(old self) }
 
 pub fn Stacks.new(region_size: ByteCount, options: Options = Options {}) -> Stacks {
   Stacks { memory: Region.new(region_size), sizes: Sizing.new(options) }
@@ -88,10 +97,8 @@ pub fn Stacks.finish(edit self, task: Task) {
   if slot.peak > 0 { @sizes.learn(slot.kind, slot.peak) }
   _ = slot.stack.free_spares(edit @memory)
   slot.stack.free_segments(edit @memory)
-  Queue.spare_holders.remove(edit @slots, task.index())
-  Queue.sleepers.remove(edit @slots, task.index())
   generation = task.generation() + 1
-  @slots[task.index()] = Slot.new(task.index(), generation)
+  vacate(edit @slots, task.index(), generation)
 
   // A slot is retired at its last generation, since starting over would revive old handles.
   if generation < u32.max_value() { @vacant.push(task.index()) }
@@ -164,6 +171,8 @@ pub fn Stacks.pack_long_sleepers(edit self, ticks: Int) -> Int {
 
   var count = 0
   while Queue.sleepers.first(@slots) is some(index) and @now - @slots[index].slept_at >= ticks {
+    invariant @keeps_running_tasks(old self) and @has_packed_fairly(old self)
+
     if @reclaim_next_spares() { continue }
     @pack(index)
     count += 1
@@ -212,22 +221,32 @@ fn Stacks.index_of_running(self, task: Task) -> u32 {
 
 fn Stacks.has_window(self, task: Task) -> Bool { task.id == @window.owner }
 
-fn Stacks.window_owner(self) -> Task { Task { id: @window.owner } }
+fn Stacks.owner_index(self) -> u32 { index_in(@window.owner) }
 
 inline fn Stacks.close_window(edit self) {
-  edit slot = @slots[@window_owner().index()]
+  proved require @window.owner != nobody
+  claim @window.owner == nobody and @keeps_running_tasks(old self)
+  claim @keeps_states_and_spares(old self)
+
+  edit slot = @slots[@owner_index()]
   slot.reach(@window.peak)
   @window.close(edit slot.stack, edit @memory)
 }
 
 // Gives a running task an empty window.
 fn Stacks.open_window(edit self, task: Task) {
+  proved require @is_running(task)
+  claim @has_window(task) and @window.is_empty() and @keeps_running_tasks(old self)
+  claim @keeps_states_and_spares(old self)
+
   if @window.owner != nobody { @close_window() }
   slot = @slots[task.index()]
   @window.open(task.id, slot.stack, slot.peak)
 }
 
 fn Stacks.push_slowly(edit self, task: Task, size: Size) -> Frame fails OutOfMemory {
+  proved require if @has_window(task) and not @window.is_full() { @room(task) < footprint(size) }
+
   is_ready = @has_window(task) and not @window.is_full()
   if not is_ready and @push_on_own_segments(task, size) is some(frame) { return frame }
   @push_on_new_segment(task, size)
@@ -235,6 +254,8 @@ fn Stacks.push_slowly(edit self, task: Task, size: Size) -> Frame fails OutOfMem
 
 // Returns none if the frame needs a new segment, and then the task has an empty window.
 fn Stacks.push_on_own_segments(edit self, task: Task, size: Size) -> Frame? {
+  claim if result is none { @has_window(task) and @room(task) < footprint(size) }
+
   // Tasks that push in turn would waste their time taking the window from each other.
   is_taken = not @has_window(task) and not @window.is_empty()
   edit slot = @slots[@index_of_running(task)]
@@ -250,34 +271,32 @@ fn Stacks.push_on_own_segments(edit self, task: Task, size: Size) -> Frame? {
 
 // The task has the window, which isn't full, and the frame fits neither its segment nor its spare.
 inline fn Stacks.push_on_new_segment(edit self, task: Task, size: Size) -> Frame fails OutOfMemory {
+  proved require @has_window(task), @room(task) < footprint(size)
+
   // Nobody's spares are given up for a frame that could never fit.
   needed = footprint(size)
   if header_size + needed > @memory.size { fail @refusal(size) }
   wanted = max(needed, @wanted_room(task))
 
   // The new segment takes the small spare's place, so the later spares stay at their boundaries.
-  small = @window.nearest_spare()
-  if small.exists() {
-    @set_nearest_spare(small.next(@memory))
-    @memory.free(small.block())
-  }
+  @window.free_spare(edit @slots[task.index()].stack, edit @memory)
 
-  block = @memory.allocate(header_size + wanted) else @allocate_under_pressure(needed, wanted)
-  segment = Span.of(block else fail @refusal(size))
-  segment.prefetch(@memory, 9)
+  found = @memory.allocate(header_size + wanted) else @allocate_under_pressure(needed, wanted)
+  block = found else fail @refusal(size)
   @counts.segments_allocated += 1
   if not @has_window(task) { @open_window(task) }  // Pressure may have closed it.
-  segment.set_next(edit @memory, @window.nearest_spare())
-  @set_nearest_spare(segment)
-  frame = @window.push(task.id, size, @memory) catch Miss(_) { panic("a new segment is too small") }
+  @push_on_block(task, block, size)
+}
+
+inline fn Stacks.push_on_block(edit self, task: Task, block: Block, size: Size) -> Frame {
+  proved require @has_window(task), @room(task) < footprint(size)
+  claim @keeps_states_and_spares(old self)
+
+  frame = @window.push_on(block, size, edit @slots[task.index()].stack, edit @memory)
 
   // Popping this frame will leave a spare, so the task will have to join the holders then.
   if not Queue.spare_holders.has(@slots, task.index()) { @window.watch_top() }
   frame
-}
-
-inline fn Stacks.set_nearest_spare(edit self, spare: Span) {
-  @window.set_nearest_spare(spare, edit @slots[@window_owner().index()].stack, edit @memory)
 }
 
 fn Stacks.pop_slowly(edit self, task: Task) {
@@ -314,9 +333,13 @@ fn Stacks.wanted_room(self, task: Task) -> Int {
 }
 
 fn Stacks.allocate_under_pressure(edit self, needed: Int, wanted: Int) -> Block? {
+  claim @keeps_running_tasks(old self)
+
   // Other tasks aren't made to pay for more room than a usual segment has.
   usual = header_size + max(needed, min(wanted, @sizes.usual_room()))
   loop {
+    invariant @keeps_running_tasks(old self) and @has_packed_fairly(old self)
+
     if @memory.allocate(usual) is some(block) { return block }
     if @reclaim_next_spares() { continue }
     sleeper = Queue.sleepers.first(@slots) else break
@@ -328,17 +351,35 @@ fn Stacks.allocate_under_pressure(edit self, needed: Int, wanted: Int) -> Block?
   if (@free_bytes() - least) * compaction_ratio < @memory.size { return none }
 
   if @window.owner != nobody { @close_window() }
-  @memory.compact((edit memory) => {
-    for edit slot in @slots { slot.stack.repoint(edit memory) }
-  })
-
+  @compact()
   @memory.allocate_between(least, usual)
+}
+
+fn Stacks.compact(edit self) {
+  proved require @window.owner == nobody
+  claim @keeps_running_tasks(old self) and @keeps_states_and_spares(old self)
+
+  @memory.compact((edit memory) => repoint_all(edit @slots, edit memory))
+}
+
+fn repoint_all(edit slots: [Slot], edit memory: Region) {
+  claim only_moved(old slots, slots)
+
+  for index in 0..slots.size {
+    invariant only_moved(old slots, slots)
+
+    slots[index].stack.repoint(edit memory)
+  }
 }
 
 // Frees one task's spares. Returns false if no task has any.
 fn Stacks.reclaim_next_spares(edit self) -> Bool {
+  claim @keeps_running_tasks(old self)
+  claim if not result { @has_no_spares() and identical(self, old self) }
+  claim if (old self).has_no_spares() { @has_no_spares() }
+
   index = Queue.spare_holders.first(@slots) else return false
-  if index == @window_owner().index() { @close_window() }
+  if index == @owner_index() { @close_window() }
   Queue.spare_holders.remove(edit @slots, index)
   Queue.spare_holders.look_ahead(@slots).stack.spare.prefetch_to_free(@memory)
   @counts.spares_reclaimed += @slots[index].stack.free_spares(edit @memory)
@@ -346,8 +387,10 @@ fn Stacks.reclaim_next_spares(edit self) -> Bool {
 }
 
 fn Stacks.pack(edit self, index: u32) {
-  proved require Queue.spare_holders.first(@slots) is none
   require @slots[index].state is :sleeping
+  proved require @has_no_spares()                                          // Rule 3.
+  proved require index < @slots.size and @slots[index].state is :sleeping  // Rule 4.
+  claim @keeps_running_tasks(old self) and @has_no_spares()
 
   Queue.sleepers.remove(edit @slots, index)
   Queue.sleepers.look_ahead(@slots).stack.prefetch_to_pack(@memory)

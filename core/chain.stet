@@ -40,6 +40,9 @@ pub fn Chain.depth(self) -> Int { Int(@current.base) + @current.used() }
 
 pub fn Chain.has_room(self, needed: Int) -> Bool { Int(@current.top) + needed <= @current.end }
 
+// The unused bytes of the top segment.
+pub spec fn Chain.room(self) -> Int { @current.end - @current.top }
+
 pub fn Chain.has_spare(self) -> Bool { @spare.exists() }
 
 pub inline fn Chain.push(edit self, edit memory: Region, size: Size) -> Frame {
@@ -114,11 +117,11 @@ pub inline fn Chain.prefetch_to_pack(self, memory: Region) {
   memory.prefetch_to_free(@current.header(), @current.end)
 }
 
-// Crosses into the nearest spare. The caller has to push a frame next.
-pub fn Chain.enter_spare(edit self, edit memory: Region) {
+// Crosses into the nearest spare, which links to `next`. The caller has to push a frame next.
+pub fn Chain.enter_spare(edit self, edit memory: Region, next: Span) {
   require @has_spare()
 
-  spare = replace(edit @spare, @spare.next(memory))
+  spare = replace(edit @spare, next)
   @enter(edit memory, spare)
 }
 
@@ -129,6 +132,8 @@ fn Chain.enter(edit self, edit memory: Region, span: Span) {
 
 // Returns how many there were.
 pub fn Chain.free_spares(edit self, edit memory: Region) -> Int {
+  claim @spare == Span {} and @current == old @current
+
   var count = 0
   while @has_spare() {
     spare = replace(edit @spare, @spare.next(memory))
@@ -137,6 +142,7 @@ pub fn Chain.free_spares(edit self, edit memory: Region) -> Int {
     count += 1
   }
 
+  @spare = Span {}
   count
 }
 
@@ -191,6 +197,7 @@ fn Chain.trim(edit self, edit memory: Region) {
 // Points the links at where `Region.compact` is about to put the segments.
 pub fn Chain.repoint(edit self, edit memory: Region) {
   require not @has_spare()
+  claim @room() == (old self).room() and @spare == old @spare
 
   if @current.start == no_segment { return }
   var above = @current
@@ -279,6 +286,8 @@ pub inline fn Span.next(self, memory: Region) -> Span {
 }
 
 pub inline fn Span.set_next(self, edit memory: Region, next: Span) {
+  claim @next(memory) == next
+
   edit header = memory.bytes[Int(@start) - header_size..@start]
   header.store_le32(0, next.start)
   header.store_le32(4, next.end)

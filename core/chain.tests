@@ -17,7 +17,7 @@ fn Rig.push(edit self, size: u8) {
       @chain.spare.set_next(edit @memory, Span {})
     }
 
-    @chain.enter_spare(edit @memory)
+    @chain.enter_spare(edit @memory, @chain.spare.next(@memory))
   }
 
   frame = @chain.push(edit @memory, size)

@@ -44,6 +44,25 @@ pub fn Slot.new(index: u32, generation: u32) -> Slot {
 // The list of slots, before there's any task.
 pub fn first_slots() -> List<Slot> { [Slot.new(ends, 0)] }
 
+// Takes a slot out of both queues, and starts it afresh.
+pub inline fn vacate(edit slots: [Slot], index: u32, generation: u32) {
+  proved require index != ends, Queue.spare_holders.is_ring(slots), Queue.sleepers.is_ring(slots)
+  claim slots.size == old slots.size and identical(slots[index], Slot.new(index, generation))
+  claim Queue.spare_holders.is_ring(slots) and Queue.sleepers.is_ring(slots)
+  claim every other in 0..slots.size {
+    other == index
+      or (identical(slots[other], Slot { ..(old slots)[other], links: slots[other].links })
+        and Queue.spare_holders.lists(slots, other) == Queue.spare_holders.lists(old slots, other)
+        and Queue.sleepers.lists(slots, other) == Queue.sleepers.lists(old slots, other))
+  }
+
+  Queue.spare_holders.remove(edit slots, index)
+  prove Queue.sleepers.is_ring(slots)
+  Queue.sleepers.remove(edit slots, index)
+  prove Queue.spare_holders.is_ring(slots)
+  slots[index] = Slot.new(index, generation)
+}
+
 pub fn Slot.reach(edit self, depth: u32) {
   if depth > @peak { (@peak, @has_new_peak) = (depth, true) }
 }
@@ -117,6 +136,10 @@ pub spec fn Queue.lists(self, slots: [Slot], index: Int) -> Bool {
 }
 
 pub spec fn Queue.is_ring(self, slots: [Slot]) -> Bool {
+  opaque
+
+  claim if result { slots.size > 0 }
+
   slots.size > 0 and every index in 0..slots.size {
     link = @link(slots, index)
     link.next < slots.size
@@ -142,6 +165,21 @@ pub spec fn Queue.changed_only_links(self, before: [Slot], after: [Slot]) -> Boo
   }
 }
 
+// Slots can be added, and changed in other ways, without breaking a ring.
+pub proof fn Queue.stays_a_ring(self, before: [Slot], after: [Slot]) {
+  about @is_ring(before), @is_ring(after)
+  claim if @is_ring(before) and after.size >= before.size and every index in 0..after.size {
+    link = @link(after, index)
+    if index < before.size and (index == ends or @lists(before, index)) {
+      identical(link, @link(before, index))
+    } else {
+      link.next == index and link.previous == index and link.rank.value >= 0
+    }
+  } {
+    @is_ring(after)
+  }
+}
+
 // Going back from any slot in the queue leads to its ends.
 proof fn Queue.has_a_first(self, slots: [Slot], index: Int) {
   require @is_ring(slots), @lists(slots, index)
@@ -150,4 +188,8 @@ proof fn Queue.has_a_first(self, slots: [Slot], index: Int) {
 
   previous = @link(slots, index).previous
   if previous != ends { @has_a_first(slots, previous) }
+}
+
+pub spec fn Slot.has_all_but_stack_of(self, other: Slot) -> Bool {
+  identical(self, Slot { ..other, stack: @stack })
 }

@@ -10,7 +10,7 @@
 // caller's slow path out of its loops.
 
 import ./chain { Chain, Frame, Span, Usage, footprint }
-import ./region { Region }
+import ./region { Block, Region }
 
 const capacity = 63
 
@@ -41,6 +41,21 @@ pub type Window {
   // The segment at each level, up to the nearest real spare.
   spans: [Span; capacity + 3] = [Span {}; capacity + 3],
 }
+  claim @floor <= @count and @levels[0] == 0
+  claim @owner != nobody or @count == 0
+  // Each frame follows the one below it, or else starts the next segment.
+  claim every number in 1..=@count {
+    level = @levels[number]
+    needed = footprint(@sizes[number])
+    (level == @levels[number - 1] and @places[number] == @tops[number - 1]
+        or level == @levels[number - 1] + 1 and @places[number] == @spans[level].start)
+      and @tops[number] == @places[number] + needed
+      and @tops[number] <= @spans[level].end
+      and @offsets[number + 1] == @offsets[number] + needed
+  }
+  claim every upper in 0..=@count {
+    every lower in 0..upper { @levels[lower] <= @levels[upper] }
+  }
 
 pub fn Window.new() -> Window { Window {} }
 
@@ -54,6 +69,34 @@ pub fn Window.nearest_spare(self) -> Span { @spans[@level() + 1] }
 
 fn Window.level(self) -> Int { @levels[@count] }
 
+// The unused bytes of the segment that has the top frame.
+pub spec fn Window.room(self) -> Int { @spans[@level()].end - @tops[@count] }
+
+// Frame 0 stands for this Chain.
+pub spec fn Window.is_on(self, stack: Chain) -> Bool {
+  @offsets[1] == stack.depth()
+    and @tops[0] == stack.current.top
+    and @spans[0].end == stack.current.end
+    and @spans[1] == stack.spare
+}
+
+pub spec fn Window.has_base_of(self, other: Window) -> Bool {
+  @offsets[1] == other.offsets[1]
+    and @tops[0] == other.tops[0]
+    and @spans[0] == other.spans[0]
+    and @spans[1] == other.spans[1]
+}
+
+// A frame of this size needs no new segment.
+pub spec fn Window.fits(self, size: Size) -> Bool {
+  footprint(size) <= max(@room(), @nearest_spare().end - @nearest_spare().start)
+}
+
+// There's no spare, and `pop` will miss before it leaves one.
+pub spec fn Window.watches_for_spare(self) -> Bool {
+  @nearest_spare() == Span {} and @levels[@floor] == @level()
+}
+
 pub inline fn Window.open(edit self, owner: u64, stack: Chain, peak: u32) {
   require @owner == nobody
 
@@ -65,13 +108,26 @@ pub inline fn Window.open(edit self, owner: u64, stack: Chain, peak: u32) {
 }
 
 pub inline fn Window.close(edit self, edit stack: Chain, edit memory: Region) {
+  proved require @is_on(stack)
+  claim stack.spare == (old self).nearest_spare() and stack.room() == (old self).room()
+  claim @owner == nobody
+
   if @count > 0 { @settle(edit stack, edit memory) }
   @owner = nobody
 }
 
 fn Window.settle(edit self, edit stack: Chain, edit memory: Region) {
-  for number in 1..=@count {
-    if @levels[number] != @levels[number - 1] { stack.enter_spare(edit memory) }
+  proved require @is_on(stack)
+  claim stack.spare == (old self).nearest_spare() and stack.room() == (old self).room()
+  claim @count == 0
+
+  for number in 1..@count + 1 {
+    invariant stack.spare == @spans[@levels[number - 1] + 1]
+    invariant stack.current.end == @spans[@levels[number - 1]].end
+    invariant stack.current.top == @tops[number - 1]
+
+    level = @levels[number]
+    if level != @levels[number - 1] { stack.enter_spare(edit memory, @spans[level + 1]) }
     stack.end_frame(edit memory, @tops[number], @sizes[number])
   }
 
@@ -80,6 +136,15 @@ fn Window.settle(edit self, edit stack: Chain, edit memory: Region) {
 
 // Misses if the window is another task's or is full, or if the frame needs a new segment.
 pub inline fn Window.push(edit self, owner: u64, size: Size, memory: Region) -> Frame fails Miss {
+  proved require owner != nobody
+  claim succeeds == (owner == old @owner and not (old self).is_full() and (old self).fits(size))
+  claim if fails { identical(self, old self) }
+  claim @owner == old @owner and @has_base_of(old self)
+  claim if (old self).watches_for_spare() { @watches_for_spare() }
+  claim if succeeds and (old self).room() < footprint(size) {
+    @nearest_spare() == (old self).nearest_spare().next(memory)
+  }
+
   below = @count
   if owner != @owner or below == capacity { fail Miss {} }
 
@@ -143,9 +208,42 @@ fn Window.frame(self, number: Count) -> Frame {
   Frame { offset: @offsets[number], size: @sizes[number] }
 }
 
-// Links in another segment, or none, as the nearest spare. The spares after it are those that it
-// links to.
-pub fn Window.set_nearest_spare(edit self, spare: Span, edit stack: Chain, edit memory: Region) {
+// Frees the nearest spare, if there is one.
+pub inline fn Window.free_spare(edit self, edit stack: Chain, edit memory: Region) {
+  proved require @is_on(stack)
+  claim @is_on(stack) and @room() == (old self).room() and @owner == old @owner
+  claim if (old self).watches_for_spare() { @watches_for_spare() }
+
+  spare = @nearest_spare()
+  if not spare.exists() { return }
+  @set_nearest_spare(spare.next(memory), edit stack, edit memory)
+  memory.free(spare.block())
+}
+
+// Pushes a frame that doesn't fit the top segment on a new one, which goes under any spares.
+pub inline fn Window.push_on(
+  edit self,
+  block: Block,
+  size: Size,
+  edit stack: Chain,
+  edit memory: Region,
+) -> Frame {
+  proved require @owner != nobody, @is_on(stack), @room() < footprint(size)
+  claim @is_on(stack) and @owner == old @owner and @nearest_spare() == (old self).nearest_spare()
+
+  segment = Span.of(block)
+  segment.prefetch(memory, 9)
+  later = @nearest_spare()
+  @set_nearest_spare(segment, edit stack, edit memory)
+  segment.set_next(edit memory, later)
+  @push(@owner, size, memory) catch Miss(_) { panic("a new segment is too small") }
+}
+
+fn Window.set_nearest_spare(edit self, spare: Span, edit stack: Chain, edit memory: Region) {
+  claim @nearest_spare() == spare and @room() == (old self).room() and @owner == old @owner
+  claim if (old self).is_on(old stack) { @is_on(stack) }
+  claim stack.current == old stack.current
+
   level = @level()
   @spans[level + 1] = spare
   if level == 0 { stack.spare = spare } else { @spans[level].set_next(edit memory, spare) }
