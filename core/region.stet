@@ -12,7 +12,11 @@
 // link is ever missing, which spares the branches that a processor couldn't predict. The first
 // block's `previous` isn't kept up, since that would make each allocation wait for a second block.
 
+part proofs/region
+
 import ./marks { Marks }
+import ./proofs/gaps { Gap, Gaps }
+import ./proofs/rings { Rings }
 
 // Every block's address and size is a multiple of this.
 pub const word = 8
@@ -58,10 +62,16 @@ pub type Region {
   free_before: List<u32>,
   filled_classes: [u64; group_count] = [0; group_count],
   filled_groups: u64 = 0,
+  pub readonly gaps: ProofOnly<Gaps> = proof_only(Gaps.none_in(0)),
+  rings: ProofOnly<Rings> = proof_only(Rings.empty(0, 0)),
 }
 
 // Bytes after the last whole word aren't used.
 pub fn Region.new(limit: ByteCount) -> Region {
+  claim result.is_valid()
+    and result.size == limit / word * word
+    and result.free_bytes == result.size
+
   size = limit / word * word
   var region = Region {
     bytes: List.filled(size + class_of(size) * word + links_end, u8(0)),
@@ -79,6 +89,10 @@ pub fn Region.new(limit: ByteCount) -> Region {
 // it can overlook a block that's less than a 64th larger than the size.
 pub inline fn Region.allocate(edit self, size: Int) -> Block? {
   require size > word, size % word == 0
+  claim if result is none { identical(self, old self) }
+  claim if (old self).is_valid() and result is some(block) {
+    @is_valid() and block.size == size and @has_given(old self, block)
+  }
 
   if size > @size { return none }
   class = try @class_to_fit(size)
@@ -89,18 +103,32 @@ pub inline fn Region.allocate(edit self, size: Int) -> Block? {
 // nothing.
 pub fn Region.allocate_between(edit self, least: Int, most: Int) -> Block? {
   require word < least <= most, least % word == 0, most % word == 0
+  claim if result is none { identical(self, old self) }
+  claim if (old self).is_valid() and result is some(block) {
+    @is_valid()
+      and least <= block.size <= most
+      and block.size % word == 0
+      and @has_given(old self, block)
+  }
 
   if least > @free_bytes or @filled_groups == 0 { return none }
   group = @filled_groups.bit_width() - 1
   class = group * 64 + @filled_classes[group].bit_width() - 1
   if class < class_of(least) { return none }
 
+  proof @look_at_top_class()
+  proof @rings.look_around(@rings.first_head + class)
   var node = @next(@head(class))
   while node != @head(class) {
+    invariant identical(self, old self)
+    invariant if @is_valid() { @rings.link(node).class == class }
+
+    proof @rings.look_around(node)
+    proof @look_at_node(node)
     size = @size_at(address(node))
     if size >= least {
       @unlink(node * word, size)
-      return @carve(node * word, min(size, most))
+      return @carve(node * word, min(size, most), proof_only(old self))
     }
 
     node = @next(node)
@@ -112,23 +140,33 @@ pub fn Region.allocate_between(edit self, least: Int, most: Int) -> Block? {
 // Takes back a block, or any whole words of one, and merges it with its free neighbors.
 pub fn Region.free(edit self, block: Block) {
   require block.size > 0, block.size % word == 0, block.at % word == 0
+  claim if (old self).is_valid() and (old self).is_used(block.at, block.at + block.size) {
+    @is_valid() and @has_taken_back(old self, block)
+  }
 
+  spec is_sound = @is_valid() and @is_used(block.at, block.at + block.size)
+  proof if is_sound { @look_beside(block) }
   var start = block.at, end = block.at + block.size
   (joins_below, joins_above) = (@flip_edge(start), @flip_edge(end))
   if joins_below {
     size = @size_at(Int(start) - 4)
     start -= size
-    if size > word { @unlink(start, size) }
+    @unlist(start, size)
   }
 
+  prove if is_sound { @has_gathered(old self, block, start, end) }
   if joins_above {
+    prove if is_sound { @gaps.at(end) == (old @gaps).at(end) and @is_free(end) }
     size = @size_at(end)
-    if size > word { @unlink(end, size) }
+    prove if is_sound { @gaps.has(end, end + size) }
+    @unlist(end, size)
     end += size
   }
 
+  prove if is_sound { @has_gathered(old self, block, start, end) }
   @add_free(start, end - start)
   @free_bytes += block.size
+  proof if is_sound { @is_valid_after_free(old self, block, start, end) }
 }
 
 // The two runs may overlap if the copy is the lower.
@@ -212,12 +250,47 @@ fn Region.next_edge(self, from: Size) -> Int {
 
 // Starts over with one free block, of the region's last bytes. No edge may be set.
 fn Region.reset(edit self, free_bytes: ByteCount) {
-  for class in 0..=class_of(@size) { @set_next(@head(class), @head(class)) }
-  @filled_classes.fill(0)
-  (@filled_groups, @free_bytes) = (0, 0)
+  claim if (old self).has_tables()
+      and (every edges in old @edges { edges == 0 })
+      and free_bytes % word == 0 {
+    @is_valid() and @free_bytes == free_bytes and free_bytes <= @size and every at in 0..@size {
+      @is_free(at) == (at >= @size - free_bytes)
+        and (@is_free(at) or @bytes[at] == (old @bytes)[at])
+    }
+  }
+
+  @empty_lists()
   if free_bytes > 0 {
     @free(Block { at: u32(@size - free_bytes), size: u32(free_bytes) })
   }
+}
+
+fn Region.empty_lists(edit self) {
+  claim if (old self).has_tables() and (every edges in old @edges { edges == 0 }) {
+    @is_valid()
+      and @free_bytes == 0
+      and every at in 0..@size { not @is_free(at) and @bytes[at] == (old @bytes)[at] }
+  }
+
+  for class in 0..class_of(@size) + 1 {
+    invariant @bytes.size == old @bytes.size
+    invariant every at in 0..min(@size, @bytes.size) {
+      @size % word != 0 or @bytes[at] == (old @bytes)[at]
+    }
+
+    invariant every head in @size / word..@size / word + class {
+      field(@bytes, head * word + next_field) == head
+    }
+
+    @set_next(@head(class), @head(class))
+  }
+
+  @filled_classes.fill(0)
+  (@filled_groups, @free_bytes) = (0, 0)
+  @gaps = proof_only(Gaps.none_in(@size))
+  @rings = proof_only(Rings.empty(@size / word, class_for(@size) + 1))
+  proof @gaps.count_between(0, @size)
+  proof zero_has_no_bits()
 }
 
 inline fn class_of(size: ByteCount) -> Class {
@@ -229,6 +302,28 @@ inline fn class_of(size: ByteCount) -> Class {
 
 // Returns the lowest class whose first block is large enough.
 inline fn Region.class_to_fit(self, size: ByteCount) -> Class? {
+  claim if @is_valid() and word < size <= @size and size % word == 0 and result is some(class) {
+    is_filled(@rings, class)
+      and @gaps.at(@rings.link(@rings.first_head + class).next * word).size() >= size
+  }
+
+  class = try @filled_class_to_fit(size)
+  proof @rings.look_around(@rings.first_head + class)
+  spec first = @rings.link(@rings.first_head + class).next
+  proof @look_at_node(first)
+  proof classes_rise(@gaps.at(first * word).size(), size)
+  class
+}
+
+inline fn Region.filled_class_to_fit(self, size: ByteCount) -> Class? {
+  claim if result is some(class) and @is_listed() {
+    is_filled(@rings, class)
+      and class >= class_for(size)
+      and (class > class_for(size)
+        or size <= exact_class_limit
+        or @size_at(address(@next(@head(class)))) >= size)
+  }
+
   class = class_of(size)
   var classes = @filled_classes[class / 64] & bits_from(class % 64)
   if size > exact_class_limit and (classes & bit(class % 64)) != 0 {
@@ -243,59 +338,179 @@ inline fn Region.class_to_fit(self, size: ByteCount) -> Class? {
 }
 
 fn Region.take_first(edit self, class: Class, size: ByteCount) -> Block {
+  spec first = (old @rings).link(old @rings.first_head + class).next
+  claim if (old self).is_valid()
+      and is_filled(old @rings, class)
+      and 0 < size <= (old @gaps).at(first * word).size()
+      and size % word == 0 {
+    @is_valid() and result.size == size and @has_given(old self, result)
+  }
+
   head = @head(class)
+  proof @rings.look_around(head)
   node = @next(head)
+  proof @rings.look_around(node)
+  proof @look_at_node(node)
   next = @next(node)
   @set_next(head, next)
-  @unmark_if(class, next == head)
+  @forget(class, node, next == head, proof_only(old self))
 
   // The next request is likely to be for the same size.
   @bytes.prefetch(address(next))
   @edges.prefetch(address(next) / stretch)
-  @carve(node * word, size)
+  @carve(node * word, size, proof_only(old self))
 }
 
 // Allocates the front of a free block that has been unlinked.
-inline fn Region.carve(edit self, at: u32, size: ByteCount) -> Block {
+inline fn Region.carve(edit self, at: u32, size: ByteCount, before: ProofOnly<Region>) -> Block {
+  claim if (old self).can_carve(before, at, size) {
+    @is_valid() and result.size == size and @has_given(before, result)
+  }
+
+  spec is_sound = @can_carve(before, at, size)
+  proof before.gaps.look_at(at)
   block = Block { at, size: u32(size) }
   rest = @size_at(at) - block.size
   _ = @flip_edge(block.at)
   _ = @flip_edge(block.at + block.size)
   if rest > 0 { @add_free(block.at + block.size, rest) }
   @free_bytes -= size
+  proof if is_sound { @is_valid_after_carve(before, block) }
   block
 }
 
 inline fn Region.add_free(edit self, at: u32, size: u32) {
+  claim if (old self).can_add(at, size) {
+    @is_listed()
+      and identical(@gaps, (old @gaps).with_gap(at, at + size))
+      and @keeps_used_bytes(old self)
+  }
+
+  spec is_sound = @can_add(at, size)
   edit block = @bytes[at..Int(at) + size]
   block.store_le32(block.size - 4, size)
   block.store_le32(0, size)
+  @gaps = proof_only(@gaps.with_gap(at, at + size))
+  proof if is_sound { (old self).add_gap(@bytes, at, size) }
   if size <= word { return }
 
   class = class_of(size)
   (head, node) = (@head(class), at / word)
+  proof classes_rise(size, @size)
+  proof @rings.look_around(head)
+  spec unlinked = self
   next = @next(head)
+  prove if is_sound {
+    next == @rings.link(head).next and not @rings.has(node) and class == class_for(size)
+  }
+
+  @rings = proof_only(@rings.with_first(class, node))
   @set_next(node, next)
   @set_previous(next, node)
   @set_next(head, node)
+  prove if is_sound { stores_links(@bytes, @rings) }
+  @mark(class, proof_only(unlinked.rings))
+}
+
+// Takes a free block out of its list, if it's large enough to be in one.
+inline fn Region.unlist(edit self, at: u32, size: ByteCount) {
+  claim if (old self).is_listed() and (old @gaps).has(at, at + size) {
+    @has_unlisted(old self, at, at + size)
+  }
+
+  if size > word {
+    @unlink(at, size)
+  } else {
+    proof if @is_listed() and @gaps.has(at, at + size) {
+      forget_gap(@bytes, @gaps, @rings, at, at + size)
+    }
+
+    @gaps = proof_only(@gaps.without(at, at + size))
+  }
+}
+
+inline fn Region.unlink(edit self, at: u32, size: ByteCount) {
+  claim if (old self).is_listed() and (old @gaps).has(at, at + size) and size > word {
+    @has_unlisted(old self, at, at + size)
+  }
+
+  spec is_sound = @is_listed() and @gaps.has(at, at + size) and size > word
+  class = class_of(size)
+  (head, node) = (@head(class), at / word)
+  proof @gaps.look_at(at)
+  proof classes_rise(size, @size)
+  prove if is_sound { @rings.link(node).class == class }
+  proof @rings.look_around(node)
+  proof @rings.look_around(head)
+  (next, stored_previous) = (@next(node), @bytes.load_le32(Int(at) + previous_field))
+  previous = if @next(head) == node { head } else { stored_previous }
+  prove if is_sound {
+    next == @rings.link(node).next and previous == @rings.link(node).previous
+  }
+
+  @set_next(previous, next)
+  @set_previous(next, previous)
+  @forget(class, node, next == previous, proof_only(old self))
+}
+
+// Finishes taking a node out of its list, once its neighbors' links go around it.
+inline fn Region.forget(
+  edit self,
+  class: Class,
+  node: Node,
+  was_last: Bool,
+  before: ProofOnly<Region>,
+) {
+  claim if (old self).goes_around(before, class, node, was_last) {
+    @has_unlisted(before, node * word, before.gaps.at(node * word).end)
+  }
+
+  spec gap = @gaps.at(node * word)
+  proof before.look_at_node(node)
+  proof if @goes_around(before, class, node, was_last) {
+    forget_gap(@bytes, @gaps, @rings, gap.start, gap.end)
+  }
+
+  @gaps = proof_only(@gaps.without(gap.start, gap.end))
+  @rings = proof_only(@rings.without(node))
+  prove if (old self).goes_around(before, class, node, was_last) {
+    is_filled(before.rings, class)
+      and is_filled(@rings, class) != was_last
+      and fills_others_alike(@rings, before.rings, class)
+  } by {
+    before.fills_without(node)
+  }
+
+  @unmark_if(class, was_last, proof_only(before.rings))
+}
+
+// Sets the bits of a class that has been given a block.
+inline fn Region.mark(edit self, class: Class, before: ProofOnly<Rings>) {
+  claim if tracks_filled(old @filled_classes, old @filled_groups, before)
+      and is_filled(@rings, class)
+      and fills_others_alike(@rings, before, class) {
+    tracks_filled(@filled_classes, @filled_groups, @rings)
+  }
+
+  proof set_bit(@filled_classes[class / 64], class % 64)
+  proof set_bit(@filled_groups, class / 64)
   @filled_classes[class / 64] |= bit(class % 64)
   @filled_groups |= bit(class / 64)
 }
 
-inline fn Region.unlink(edit self, at: u32, size: ByteCount) {
-  class = class_of(size)
-  (head, node) = (@head(class), at / word)
-  (next, stored_previous) = (@next(node), @bytes.load_le32(Int(at) + previous_field))
-  previous = if @next(head) == node { head } else { stored_previous }
-  @set_next(previous, next)
-  @set_previous(next, previous)
-  @unmark_if(class, next == previous)
-}
-
 // Clears a filled class's bits if it has become empty, without a branch.
-inline fn Region.unmark_if(edit self, class: Class, is_empty: Bool) {
+inline fn Region.unmark_if(edit self, class: Class, is_empty: Bool, before: ProofOnly<Rings>) {
+  claim if tracks_filled(old @filled_classes, old @filled_groups, before)
+      and is_filled(before, class)
+      and is_filled(@rings, class) != is_empty
+      and fills_others_alike(@rings, before, class) {
+    tracks_filled(@filled_classes, @filled_groups, @rings)
+  }
+
   edit classes = @filled_classes[class / 64]
+  proof flip_bit_if(classes, class % 64, is_empty)
   classes ^= u64(is_empty) << (class % 64)
+  proof flip_bit_if(@filled_groups, class / 64, classes == 0)
   @filled_groups ^= u64(classes == 0) << (class / 64)
 }
 
@@ -306,18 +521,36 @@ fn address(node: Node) -> Int { Int(node) * word }
 fn Region.next(self, node: Node) -> Node { @bytes.load_le32(address(node) + next_field) }
 
 fn Region.set_next(edit self, node: Node, next: Node) {
+  claim if (old self).can_link(node) { @has_linked(old self, node * word + next_field, next) }
+
   @bytes.store_le32(address(node) + next_field, next)
+  proof if (old self).can_link(node) {
+    (old self).link_is_apart(@bytes, node, node * word + next_field)
+  }
 }
 
 fn Region.set_previous(edit self, node: Node, previous: Node) {
+  claim if (old self).can_link(node) {
+    @has_linked(old self, node * word + previous_field, previous)
+  }
+
   @bytes.store_le32(address(node) + previous_field, previous)
+  proof if (old self).can_link(node) {
+    (old self).link_is_apart(@bytes, node, node * word + previous_field)
+  }
 }
 
 fn Region.size_at(self, at: Int) -> u32 { @bytes.load_le32(at) }
 
 // Returns whether the edge was set.
 inline fn Region.flip_edge(edit self, at: u32) -> Bool {
+  claim result == has_edge(old @edges, at / word) and @edges.size == old @edges.size
+  claim every index in 0..@edges.size * 64 {
+    has_edge(@edges, index) == (has_edge(old @edges, index) != (index == at / word))
+  }
+
   edit edges = @edges[at / stretch]
+  proof flip_bit_if(edges, at / word % 64, true)
   mask = bit(at / word % 64)
   edges ^= mask
   (edges & mask) == 0
