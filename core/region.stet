@@ -12,7 +12,7 @@
 // link is ever missing, which spares the branches that a processor couldn't predict. The first
 // block's `previous` isn't kept up, since that would make each allocation wait for a second block.
 
-part proofs/region
+part proofs/region, proofs/compaction
 
 import ./marks { Marks }
 import ./proofs/gaps { Gap, Gaps }
@@ -111,17 +111,24 @@ pub fn Region.allocate_between(edit self, least: Int, most: Int) -> Block? {
       and @has_given(old self, block)
   }
 
+  claim if (old self).is_valid() and (old self).is_compact() and least <= old @free_bytes {
+    result is not none
+  }
+
+  proof @look_at_top_class()
+  proof classes_rise(least, @free_bytes)
+  proof if @is_valid() and @is_compact() and least <= @free_bytes { @look_at_only_gap() }
   if least > @free_bytes or @filled_groups == 0 { return none }
   group = @filled_groups.bit_width() - 1
   class = group * 64 + @filled_classes[group].bit_width() - 1
   if class < class_of(least) { return none }
 
-  proof @look_at_top_class()
   proof @rings.look_around(@rings.first_head + class)
   var node = @next(@head(class))
   while node != @head(class) {
     invariant identical(self, old self)
     invariant if @is_valid() { @rings.link(node).class == class }
+    invariant if @is_valid() and @is_compact() { node * word == @size - @free_bytes }
 
     proof @rings.look_around(node)
     proof @look_at_node(node)
@@ -171,6 +178,17 @@ pub fn Region.free(edit self, block: Block) {
 
 // The two runs may overlap if the copy is the lower.
 pub inline fn Region.copy_words(edit self, from: Size, to: Size, size: Size) {
+  claim if from % word == 0
+      and to % word == 0
+      and size % word == 0
+      and (to <= from or from + size <= to)
+      and max(from, to) + size <= old @size {
+    @has_written(old self, to, to + size) and every at in to..to + size {
+      @bytes[at] == (old @bytes)[at - to + from]
+        and @is_marked(at) == (old self).is_marked(at - to + from)
+    }
+  }
+
   @bytes.copy_items(from, to, size)
   @marks.copy_run(from, to, size)
 }
@@ -192,42 +210,111 @@ pub inline fn Region.prefetch_to_free(self, start: Int, end: Int) {
 pub fn Region.compact(edit self, repoint: fn(edit Region)) {
   @measure_shifts()
   repoint(edit self)
+  @slide()
+}
 
+fn Region.slide(edit self) {
+  claim if (old self).is_valid() { @is_valid() and @is_compact() and @has_slid(old self) }
+
+  spec before = self
   var gap = @next_edge(0), end = gap
+  proof @gaps.count_between(0, gap)
   while gap < @size {
-    used = @next_edge(gap + word)
-    gap = @next_edge(used + word)
-    @copy_words(used, end, gap - used)
-    end += gap - used
+    invariant if before.is_valid() { @has_slid_up_to(before, gap, end) }
+
+    (used, next_gap) = @used_run_after(gap)
+    spec earlier = self
+    @copy_words(used, end, next_gap - used)
+    proof if before.is_valid() { @slides_further(before, earlier, gap, used, next_gap, end) }
+    (gap, end) = (next_gap, end + next_gap - used)
   }
 
+  spec slid = self
   @edges.fill(0)
   @reset(@free_bytes)
+  prove if before.is_valid() { @has_slid(before) } by { @has_slid_all(before, slid) }
+}
+
+// Returns where the free block at this address ends, and where the next one starts. Either may be
+// the region's size.
+inline fn Region.used_run_after(self, gap: Size) -> (Int, Int) {
+  claim if @is_outlined() and @is_free(gap) and gap % word == 0 {
+    @has_runs(gap, result.0, result.1)
+  }
+
+  proof @gaps.is_even_in_word(gap)
+  used = @next_edge(gap + word)
+  proof @gaps.is_even_in_word(used)
+  (used, @next_edge(used + word))
 }
 
 // How far the block in use at this address is about to move. It's only for use inside `compact`.
 pub fn Region.shift_of(self, at: Size) -> Int {
+  claim if @is_valid() and @is_measured() and at < @size and at % word == 0 and not @is_free(at) {
+    result == @gaps.free_below(at)
+  }
+
+  spec is_sound =
+    @is_valid() and @is_measured() and at < @size and at % word == 0 and not @is_free(at)
+  spec first = at / stretch * stretch
+  spec var limit = at + word
   var shift = Int(@free_before[at / stretch])
   var edges = @edges[at / stretch] & ~bits_above(at / word % 64)
+  proof if is_sound { @start_going_down(at) }
 
   // Going down from a block in use, the edges are a free block's end, its start, and so on.
   while edges != 0 {
+    invariant if is_sound { @has_edges_below(edges, first, limit) }
+    invariant if is_sound {
+      shift + @gaps.ended_before(limit) == @gaps.ended_before(first) + @gaps.free_below(at)
+    }
+
     end = edges.bit_width() - 1
+    proof if is_sound { @pass_gap(edges, first, limit) }
     shift += @size_at(at / stretch * stretch + end * word - 4)
     edges ^= bit(end)
     if edges != 0 { edges ^= bit(edges.bit_width() - 1) }
+    spec limit = max(first, @gaps.at(first + end * word - 1).start)
   }
 
+  proof if is_sound { @reach_bottom(first, limit) }
   shift
 }
 
 fn Region.measure_shifts(edit self) {
-  var total = 0, start = @next_edge(0), end = @next_edge(start + word)
+  claim @free_before.size == old @free_before.size
+  claim if (old self).is_valid() { @is_measured() }
+
+  spec is_sound = @is_valid()
+  var total = 0, gap = @next_edge(0)
+  var (used, next_gap) = @used_run_after(gap)
+  proof @gaps.count_between(0, gap)
   for index in 0..@free_before.size {
-    while start < @size and end < index * stretch {
-      total += end - start
-      start = @next_edge(end + word)
-      end = @next_edge(start + word)
+    invariant @free_before.size == old @free_before.size
+    invariant if is_sound {
+      (old self).is_counting(index * stretch, total, gap, used, next_gap)
+    }
+
+    invariant if is_sound {
+      every done in 0..index { @free_before[done] == @gaps.ended_before(done * stretch) }
+    }
+
+    while gap < @size and used < index * stretch {
+      invariant if is_sound {
+        (old self).is_counting(index * stretch, total, gap, used, next_gap)
+      }
+
+      proof if is_sound {
+        (old self).count_further(index * stretch, gap, used, next_gap)
+      }
+
+      total += used - gap
+      gap = next_gap
+      (used, next_gap) = @used_run_after(gap)
+    }
+
+    proof if is_sound {
+      (old self).has_counted(index * stretch, total, gap, used, next_gap)
     }
 
     @free_before[index] = u32(total)
@@ -236,15 +323,43 @@ fn Region.measure_shifts(edit self) {
 
 // Returns the first edge at or after this address, or else the region's size.
 fn Region.next_edge(self, from: Size) -> Int {
+  claim if @is_outlined() and from % word == 0 {
+    min(from, @size) <= result <= @size
+      and result % word == 0
+      and (result == @size or @is_free(result) != @is_free(from - 1))
+      and every at in from..result { @is_free(at) == @is_free(from - 1) }
+  }
+
+  edge = @find_edge(from)
+  proof if @is_outlined() and from % word == 0 and from <= edge { @is_even_between(from, edge) }
+  edge
+}
+
+inline fn Region.find_edge(self, from: Size) -> Int {
+  claim if @has_tables() and from % word == 0 {
+    result % word == 0
+      and (result == @size or (from <= result and has_edge(@edges, result / word)))
+      and every index in from / word..result / word { not has_edge(@edges, index) }
+  }
+
   if from >= @size { return @size }
   var index = from / stretch
   var edges = @edges[index] & bits_from(from / word % 64)
+  proof keep_bits_from(@edges[index], from / word % 64)
   while edges == 0 {
+    invariant from / stretch <= index < @edges.size
+    invariant every other in from / word..index * 64 { not has_edge(@edges, other) }
+    invariant every k in 0..64 {
+      has_bit(edges, k) == (index * 64 + k >= from / word and has_bit(@edges[index], k))
+    }
+
+    prove every other in from / word..index * 64 + 64 { not has_edge(@edges, other) }
     index += 1
     if index == @edges.size { return @size }
     edges = @edges[index]
   }
 
+  proof has_end_bits(edges)
   index * stretch + edges.trailing_zeros() * word
 }
 

@@ -159,3 +159,25 @@ pub proof fn Gaps.count_freed(self, before: Gaps, start: Int, end: Int, limit: I
   unfold @free_below(limit)
   unfold before.free_below(limit)
 }
+
+// A word's bytes are all free, or all in use.
+pub proof fn Gaps.is_even_in_word(self, start: Int) {
+  claim if @is_valid() and start % 8 == 0 {
+    every at in start..start + 8 { @is_free(at) == @is_free(start) }
+  }
+
+  @look_at(start)
+  prove every at in start..start + 8 {
+    if @is_valid() and start % 8 == 0 and @is_free(at) { @is_free(start) }
+  } by {
+    @look_at(at)
+  }
+}
+
+// The total size of the free blocks that end before this address.
+pub spec fn Gaps.ended_before(self, at: Int) -> Int {
+  @free_below(if @is_free(at - 1) { @at(at - 1).start } else { at })
+}
+
+// Where the byte at this address is once the region has been compacted.
+pub spec fn Gaps.slid(self, at: Int) -> Int { at - @free_below(at) }
