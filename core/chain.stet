@@ -7,7 +7,14 @@
 // last frame is popped it becomes a spare, and its header then holds the next spare's Span. So
 // each boundary that has been crossed keeps its own spare, and no segment in use is ever empty.
 
-import ./region { Block, ByteCount, Region, word }
+part proofs/chain
+
+import ./proofs/holdings { Holding, Run, are_held, have_same_sizes, total_size, with_run }
+import ./proofs/layout {
+  Content, Layout, Spot, are_rising, are_stacked, contents, frame_covering, frames_survive,
+  have_trailers, header_survives, keeps_headers,
+}
+import ./region { Block, ByteCount, Region, field, word }
 
 pub const header_size = 16
 const trailer_size = 4
@@ -25,7 +32,11 @@ pub data Segment { start: u32 = no_segment, top: u32 = 0, end: u32 = 0, base: u3
 // A segment's room for frames. The default stands for no segment, and has no room.
 pub data Span { start: u32 = no_segment, end: u32 = 0 }
 
-pub type Chain { pub readonly current: Segment = Segment {}, pub spare: Span = Span {} }
+pub type Chain {
+  pub readonly current: Segment = Segment {},
+  pub readonly spare: Span = Span {},
+  pub readonly layout: ProofOnly<Layout> = proof_only(Layout {}),
+}
 
 // What a task holds of the region. The byte counts include the segments' headers.
 pub data Usage { segments: Int = 0, segment_bytes: Int = 0, spares: Int = 0, spare_bytes: Int = 0 }
@@ -43,10 +54,19 @@ pub fn Chain.has_room(self, needed: Int) -> Bool { Int(@current.top) + needed <=
 // The unused bytes of the top segment.
 pub spec fn Chain.room(self) -> Int { @current.end - @current.top }
 
+// The largest footprint that needs no new segment.
+pub spec fn Chain.reach(self) -> Int { max(@room(), @spare.end - @spare.start) }
+
 pub fn Chain.has_spare(self) -> Bool { @spare.exists() }
 
 pub inline fn Chain.push(edit self, edit memory: Region, size: Size) -> Frame {
   require @has_room(footprint(size))
+  claim @spare == old @spare and result.offset == (old self).depth() and result.size == size
+  claim if (old self).is_valid(old memory) {
+    @follows(memory, old self, old memory)
+      and @layout == (old @layout).with_frame(size)
+      and contents(old @layout.frames, memory.bytes) == (old self).contents(old memory)
+  }
 
   frame = Frame { offset: u32(@depth()), size: u32(size) }
   @end_frame(edit memory, u32(Int(@current.top) + footprint(size)), frame.size)
@@ -55,42 +75,133 @@ pub inline fn Chain.push(edit self, edit memory: Region, size: Size) -> Frame {
 
 // Pushes a frame whose end has already been worked out.
 pub inline fn Chain.end_frame(edit self, edit memory: Region, top: u32, size: u32) {
+  claim @spare == old @spare and @current == Segment { ..old @current, top }
+  claim if (old self).is_entered(old memory)
+      and top == old @current.top + footprint(size) <= old @current.end {
+    @follows(memory, old self, old memory)
+      and @layout == (old @layout).with_frame(size)
+      and contents(old @layout.frames, memory.bytes) == (old self).contents(old memory)
+      and differ_only_in(memory.bytes, old memory.bytes, top - trailer_size, top)
+  }
+
+  spec is_sound = @is_entered(memory) and top == @current.top + footprint(size) <= @current.end
+  spec level = @layout.count() - 1
+  prove if is_sound {
+    level >= 0 and @current.top % word == 0 and @layout.run(level).is_in_use(memory.gaps)
+  }
+
   memory.marks.mark_frame(@current.top, top)
   @current.top = top
   memory.bytes.store_le32(Int(top) - trailer_size, size)
+  @layout = proof_only(@layout.with_frame(size))
+  proof if is_sound {
+    survives_write(old @layout, level, old @current.top, top, old memory, memory)
+    (old @layout).can_push(size)
+    prove @layout.has_headers(memory.bytes)
+    prove @layout.frames[@layout.frames.size - 1].has_trailer(memory.bytes, memory.marks)
+  }
 }
 
 // Returns whether that left a new spare.
 pub inline fn Chain.pop(edit self, edit memory: Region) -> Bool {
+  claim result or @spare == old @spare
+  claim memory.free_bytes == old memory.free_bytes
+  claim if (old self).is_valid(old memory) {
+    @follows(memory, old self, old memory)
+      and old @layout.frames.size > 0
+      and @layout == (old @layout).without_frame()
+      and @contents(memory) == contents(@layout.frames, old memory.bytes)
+      and (old @layout.frames)[@layout.frames.size].footprint() <= @reach()
+  }
+
   if @current.start == no_segment { panic("the task has no frame to pop") }
 
+  spec is_sound = @is_valid(memory)
+  spec level = @layout.count() - 1
+  proof if is_sound { @layout.can_pop() }
+  proof @look_at(level, memory)
   top = Int(@current.top) - footprint(@top_size(memory))
+  @layout = proof_only(@layout.without_frame())
   if top > @current.start {
     @current.top = u32(top)
+    proof if is_sound {
+      @holding(memory).follows_itself()
+      prove @layout.has_headers(memory.bytes)
+    }
+
     return false
   }
 
+  prove if is_sound { @layout.count() == level }
   emptied = Span { start: @current.start, end: @current.end }
   @current = @current.below(memory)
   emptied.set_next(edit memory, replace(edit @spare, emptied))
+  proof if is_sound {
+    survives_write(@layout, level, emptied.run().header(), emptied.start, old memory, memory)
+    prove every other in 0..@layout.runs.size {
+      @layout.has_header(other, memory.bytes, @layout.runs[other].header())
+    } by {
+      (old self).look_at(other, old memory)
+    }
+  }
+
   true
 }
 
 pub fn Chain.top(self, memory: Region) -> Frame? {
+  claim if @is_valid(memory) {
+    (result is none) == (@layout.frames.size == 0)
+      and if result is some(frame) { names(frame, @layout.frames[@layout.frames.size - 1]) }
+  }
+
+  proof @look_at(@layout.count() - 1, memory)
   if @current.start == no_segment { return none }
+  proof if @is_valid(memory) { @layout.can_pop() }
   size = @top_size(memory)
   Frame { offset: u32(@depth() - footprint(size)), size }
 }
 
 fn Chain.top_size(self, memory: Region) -> u32 {
+  claim if @is_valid(memory) and @layout.count() > 0 {
+    @layout.frames.size > 0 and result == @layout.frames[@layout.frames.size - 1].size
+  }
+
+  proof if @is_valid(memory) and @layout.count() > 0 {
+    @layout.can_pop()
+    last = @layout.frames[@layout.frames.size - 1]
+    prove @layout.has_place_for(last) and last.has_trailer(memory.bytes, memory.marks)
+  }
+
   memory.bytes.load_le32(Int(@current.top) - trailer_size)
 }
 
 // Returns where a frame is in the region, or none if there's no such frame.
 pub inline fn Chain.locate(self, memory: Region, frame: Frame) -> Int? {
-  var segment = @current
-  while frame.offset < segment.base { segment = segment.below(memory) }
+  claim if @is_valid(memory) {
+    (result is not none)
+        == (any index in 0..@layout.frames.size { names(frame, @layout.frames[index]) })
+      and every index in 0..@layout.frames.size {
+        if names(frame, @layout.frames[index]) {
+          result is some(at) and at == @layout.frames[index].at
+        }
+      }
+  }
 
+  spec var level = @layout.count() - 1
+  var segment = @current
+  while frame.offset < segment.base {
+    invariant if @is_valid(memory) {
+      -1 <= level < @layout.count()
+        and segment.is_at(@layout, level)
+        and (level == @layout.count() - 1 or frame.offset < @layout.base(level + 1))
+    }
+
+    proof @look_at(level, memory)
+    segment = segment.below(memory)
+    spec level -= 1
+  }
+
+  proof if @is_valid(memory) { @finds_only_frames(memory, level, frame) }
   at = Int(segment.start) + frame.offset - segment.base
   trailer = at + footprint(frame.size) - trailer_size
   if frame.offset % word != 0 or trailer >= segment.top { return none }
@@ -120,9 +231,143 @@ pub inline fn Chain.prefetch_to_pack(self, memory: Region) {
 // Crosses into the nearest spare, which links to `next`. The caller has to push a frame next.
 pub fn Chain.enter_spare(edit self, edit memory: Region, next: Span) {
   require @has_spare()
+  spec span = old @spare
+  claim @spare == next and @current.top == span.start and @current.end == span.end
+  claim if (old self).is_valid(old memory)
+      and next.run() == (old @layout).run((old @layout).count() + 1) {
+    @is_entered(memory)
+      and @holding(memory).follows((old self).holding(old memory))
+      and @layout == Layout { ..old @layout, bases: old @layout.bases + [(old @layout).depth()] }
+      and differ_only_in(memory.bytes, old memory.bytes, span.run().header(), span.start)
+  }
 
+  spec is_sound = @is_valid(memory) and next.run() == @layout.run(@layout.count() + 1)
+  spec level = @layout.count()
   spare = replace(edit @spare, next)
   @enter(edit memory, spare)
+  @layout = proof_only(Layout { ..@layout, bases: @layout.bases + [@layout.depth()] })
+  proof if is_sound {
+    survives_write(old @layout, level, spare.run().header(), spare.start, old memory, memory)
+    prove are_rising(@layout.bases)
+    prove @layout.has_headers(memory.bytes)
+  }
+}
+
+// Links in a spare, after this many others. Unless there are none, the last of those is `previous`.
+pub inline fn Chain.add_spare(
+  edit self,
+  position: Size,
+  previous: Span,
+  spare: Span,
+  next: Span,
+  edit memory: Region,
+) {
+  spec runs = with_run(old @layout.runs, (old @layout).count() + position, spare.run())
+  claim @current == old @current and @spare == (if position == 0 { spare } else { old @spare })
+  claim spare.links_to(next, memory)
+  claim if (old self).can_add_spare(position, previous, spare, next, old memory) {
+    @is_valid(memory)
+      and @layout == (old @layout).with_runs(runs)
+      and @holding(memory).follows(@holding(old memory))
+      and keep_their_room(runs, runs.size, memory.bytes, old memory.bytes)
+  }
+
+  spec is_sound = @can_add_spare(position, previous, spare, next, memory)
+  spec level = @layout.count() + position
+  proof if is_sound { @holding(memory).can_add(level, spare.run()) }
+  @layout = proof_only(@layout.with_runs(with_run(@layout.runs, level, spare.run())))
+  prove if is_sound { @layout.is_ordered() }
+  @link(position, previous, spare, edit memory)
+  spec linked = memory
+  spare.set_next(edit memory, next)
+  proof if is_sound {
+    survives_write(@layout, level, spare.run().header(), spare.start, linked, memory)
+    @holding(memory).follows_through(@holding(linked), @holding(old memory))
+    prove every other in 0..@layout.runs.size {
+      @layout.has_header(other, memory.bytes, @layout.runs[other].header())
+    } by {
+      (old self).look_at(if other < level { other } else { other - 1 }, old memory)
+    }
+  }
+}
+
+// Frees the spare that has this many before it, and returns the one after it.
+pub inline fn Chain.free_spare(
+  edit self,
+  position: Size,
+  previous: Span,
+  spare: Span,
+  edit memory: Region,
+) -> Span {
+  spec level = (old @layout).count() + position
+  claim @current == old @current and @spare == (if position == 0 { result } else { old @spare })
+  claim if (old self).is_valid(old memory)
+      and (old self).has_spare_at(position, previous, spare)
+      and spare.exists() {
+    @keeps(memory, old self, old memory)
+      and @layout == (old @layout).without_run(level)
+      and result.run() == @layout.run(level)
+      and keep_their_room(@layout.runs, level, memory.bytes, old memory.bytes)
+  }
+
+  spec is_sound = @is_valid(memory) and @has_spare_at(position, previous, spare) and spare.exists()
+  spec freed = @layout.count() + position
+  proof @look_at(freed, memory)
+  next = spare.next(memory)
+  block = spare.block()
+  memory.free(block)
+  proof if is_sound {
+    @holding(old memory).free(freed, block, memory)
+    @layout.survives(freed, spare.run().header(), spare.end, old memory, memory)
+  }
+
+  @layout = proof_only(@layout.without_run(freed))
+  spec unlinked = memory
+  prove if is_sound {
+    @layout.is_ordered() and keep_their_room(@layout.runs, freed, memory.bytes, old memory.bytes)
+  }
+
+  @link(position, previous, next, edit memory)
+  proof if is_sound {
+    @holding(memory).follows_through(@holding(unlinked), (old self).holding(old memory))
+    prove every other in 0..@layout.runs.size {
+      @layout.has_header(other, memory.bytes, @layout.runs[other].header())
+    } by {
+      (old self).look_at(if other < freed { other } else { other + 1 }, old memory)
+    }
+  }
+
+  next
+}
+
+inline fn Chain.link(edit self, position: Size, previous: Span, spare: Span, edit memory: Region) {
+  spec level = if position == 0 { -1 } else { (old @layout).count() + position - 1 }
+  claim @spare == (if position == 0 { spare } else { old @spare })
+  claim if (old self).holding(old memory).is_valid()
+      and (old @layout).is_ordered()
+      and have_trailers(old @layout.frames, old memory)
+      and (position == 0
+        or (level < old @layout.runs.size and previous.run() == (old @layout).run(level))) {
+    @holding(memory).follows(@holding(old memory))
+      and have_trailers(@layout.frames, memory)
+      and @contents(memory) == @contents(old memory)
+      and keeps_headers(@layout.runs, level, memory.bytes, old memory.bytes)
+      and keep_their_room(@layout.runs, @layout.runs.size, memory.bytes, old memory.bytes)
+      and (position == 0 or previous.links_to(spare, memory))
+  }
+
+  spec is_sound =
+    @holding(memory).is_valid() and @layout.is_ordered() and have_trailers(@layout.frames, memory)
+  if position == 0 {
+    @spare = spare
+    proof if is_sound { @holding(memory).follows_itself() }
+  } else {
+    previous.set_next(edit memory, spare)
+    spec linked = @layout.count() + position - 1
+    proof if is_sound and linked < @layout.runs.size and previous.run() == @layout.run(linked) {
+      survives_write(@layout, linked, previous.run().header(), previous.start, old memory, memory)
+    }
+  }
 }
 
 fn Chain.enter(edit self, edit memory: Region, span: Span) {
@@ -133,26 +378,76 @@ fn Chain.enter(edit self, edit memory: Region, span: Span) {
 // Returns how many there were.
 pub fn Chain.free_spares(edit self, edit memory: Region) -> Int {
   claim @spare == Span {} and @current == old @current
+  claim result >= 0 and (result == 0) == not (old self).has_spare()
+  claim if (old self).is_valid(old memory) {
+    @keeps(memory, old self, old memory)
+      and @layout.runs.size == @layout.count()
+      and if (old self).is_tight() { @is_tight() }
+  }
 
+  spec is_sound = @is_valid(memory)
+  proof if is_sound { @holding(memory).follows_itself() }
   var count = 0
   while @has_spare() {
-    spare = replace(edit @spare, @spare.next(memory))
-    @spare.prefetch_to_free(memory)
-    memory.free(spare.block())
+    invariant @current == old @current and count >= 0
+    invariant if count == 0 { identical(self, old self) } else { (old self).has_spare() }
+    invariant if is_sound { @keeps(memory, old self, old memory) }
+
+    spec before = @holding(memory)
+    spare = @spare
+    spare.next(memory).prefetch_to_free(memory)
+    _ = @free_spare(0, Span {}, spare, edit memory)
+    proof if is_sound {
+      @holding(memory).follows_through(before, (old self).holding(old memory))
+    }
+
     count += 1
   }
 
+  proof @look_at(@layout.count(), memory)
   @spare = Span {}
   count
 }
 
 // Discards every frame.
 pub fn Chain.free_segments(edit self, edit memory: Region) {
+  claim if (old self).is_valid(old memory) and old @layout.runs.size == (old @layout).count() {
+    Holding { runs: [], memory }.follows((old self).holding(old memory))
+  }
+
+  spec is_sound = @is_valid(memory) and @layout.runs.size == @layout.count()
+  spec var runs = @layout.runs
+  proof if is_sound { @holding(memory).follows_itself() }
   while @current.start != no_segment {
+    invariant if is_sound {
+      (old self).has_lowest(runs.size, runs, old memory, memory)
+        and @current.is_at(old @layout, runs.size - 1)
+        and Holding { runs, memory }.follows((old self).holding(old memory))
+    }
+
+    spec before = Holding { runs, memory }
+    proof { (old self).look_at(runs.size - 1, old memory) }
+    proof if is_sound {
+      header_survives(memory, @current.header(), old memory, @current.header())
+    }
+
     block = @current.block()
     @current = @current.below(memory)
+    prove if is_sound {
+      runs[runs.size - 1].is_in_use(memory.gaps) and memory.is_used(block.at, block.at + block.size)
+    }
+
     memory.free(block)
+    proof if is_sound { before.free(runs.size - 1, block, memory) }
+    spec runs = if runs.size > 0 { runs.without(runs.size - 1) } else { runs }
+    proof if is_sound {
+      Holding { runs, memory }.follows_through(before, (old self).holding(old memory))
+    }
   }
+
+  proof { (old self).look_at(runs.size - 1, old memory) }
+  prove if is_sound { runs == [] }
+  @layout = proof_only(Layout {})
 }
 
 // Gives up all unused room, and keeps every frame at its offset. The frames move to one exact-sized
@@ -160,69 +455,277 @@ pub fn Chain.free_segments(edit self, edit memory: Region) {
 // works in a full region. Either way the result is an ordinary chain, with nothing to unpack.
 pub fn Chain.pack(edit self, edit memory: Region) {
   require not @has_spare()
+  claim @spare == old @spare
+  claim if (old self).is_valid(old memory) { @keeps(memory, old self, old memory) and @is_tight() }
+
+  spec is_sound = @is_valid(memory)
+  proof @look_at(@layout.count(), memory)
+  proof @look_at(@layout.count() - 1, memory)
+  proof if is_sound { @holding(memory).follows_itself() }
 
   // A stack that's empty, or is one exact block already, has nothing to gain.
   if @current.base == 0 and @current.top == @current.end { return }
 
   if memory.allocate(header_size + @depth()) is some(block) {
+    spec runs = with_run(@layout.runs, @layout.runs.size, Run.of(block))
+    spec before = Holding { runs, memory }
+    proof if is_sound {
+      @holding(old memory).allocate(block, memory)
+      @survives(old memory, memory)
+      prove runs[@layout.runs.size] == Run.of(block)
+      prove every level in 0..@layout.runs.size {
+        runs[level] == @layout.runs[level] and Run.of(block).is_apart(runs[level])
+      }
+
+      prove @can_move_to(Run.of(block), memory)
+    }
+
     @move_to(edit memory, block)
+    proof if is_sound {
+      @holding(memory).follows_through(before, (old self).holding(old memory))
+    }
   } else {
     @trim(edit memory)
   }
 }
 
 fn Chain.move_to(edit self, edit memory: Region, block: Block) {
+  claim if (old self).can_move_to(Run.of(block), old memory) {
+    @is_valid(memory)
+      and @is_tight()
+      and @contents(memory) == (old self).contents(old memory)
+      and @holding(memory).follows(Holding {
+        runs: with_run(old @layout.runs, old @layout.runs.size, Run.of(block)),
+        memory: old memory,
+      })
+  }
+
+  spec run = Run.of(block)
+  spec is_sound = @can_move_to(run, memory)
+  spec var runs = with_run(@layout.runs, @layout.count(), run)
   var source = replace(edit @current, Segment {})
   @enter(edit memory, Span.of(block))
   @current.top = @current.end
+  proof if is_sound { (old self).starts_moving(run, old memory, memory) }
   while source.start != no_segment {
+    invariant if is_sound {
+      (old self).is_moved_from(runs.size - 1, run, runs, old memory, memory)
+        and source.is_at(old @layout, runs.size - 2)
+    }
+
+    spec level = runs.size - 2
+    spec earlier = memory
+    proof { (old self).look_at(level, old memory) }
+    prove if is_sound {
+      level >= 0
+        and runs[level].is_apart(runs[level + 1])
+        and runs[level].is_kept(old memory, memory)
+        and (old @layout).base(level + 1) <= (old @layout).depth()
+    }
+
     memory.copy_words(source.start, Int(@current.start) + source.base, source.used())
+    spec copied = memory
+    proof if is_sound {
+      prove (old self).is_copied(level, run, earlier, copied)
+      Holding { runs, memory: earlier }.write(
+        level + 1,
+        run.start + source.base,
+        run.start + source.base + source.used(),
+        memory,
+      )
+      prove runs[level].is_kept(earlier, memory)
+      header_survives(memory, runs[level].header(), old memory, runs[level].header())
+    }
+
     emptied = source.block()
     source = source.below(memory)
+    prove if is_sound { memory.is_used(emptied.at, emptied.at + emptied.size) }
     memory.free(emptied)
+    proof if is_sound {
+      (old self).moves_further(level, run, runs, old memory, earlier, copied, emptied, memory)
+    }
+
+    spec runs = if level >= 0 { runs.without(level) } else { runs }
   }
+
+  proof { (old self).look_at(runs.size - 2, old memory) }
+  proof if is_sound { (old self).has_moved(run, runs, old memory, memory) }
+  @layout = proof_only(@layout.in_run(run))
 }
 
 fn Chain.trim(edit self, edit memory: Region) {
+  claim if (old self).is_valid(old memory) and old @layout.runs.size == (old @layout).count() > 0 {
+    @keeps(memory, old self, old memory) and @is_tight()
+  }
+
+  spec is_sound = @is_valid(memory) and @layout.runs.size == @layout.count() > 0
+  spec var level = @layout.count() - 1
+  proof @look_at(level, memory)
   @current.trim(edit memory)
+  proof if is_sound { survives_trim(@layout, level, old memory, memory) }
+  @layout = proof_only(@layout.trimmed(level))
+  prove if is_sound { @layout.has_headers(memory.bytes) }
+
   var above = @current
   while above.base > 0 {
-    var segment = above.below(memory)
-    segment.trim(edit memory)
-    segment.store(edit memory, above.header())
-    above = segment
+    invariant if is_sound {
+      @keeps(memory, old self, old memory)
+        and 0 <= level < @layout.count()
+        and @layout.runs.size == @layout.count()
+        and above.is_at(@layout, level)
+        and @layout.is_tight_from(level)
+    }
+
+    spec before = @holding(memory)
+    proof @look_at(level, memory)
+    above = @trim_below(above, proof_only(Level { value: level }), edit memory)
+    proof if is_sound {
+      @holding(memory).follows_through(before, (old self).holding(old memory))
+    }
+
+    spec level -= 1
   }
+
+  proof @look_at(level, memory)
+}
+
+// Trims the segment below this one, and returns it.
+inline fn Chain.trim_below(
+  edit self,
+  above: Segment,
+  level: ProofOnly<Level>,
+  edit memory: Region,
+) -> Segment {
+  claim if (old self).is_valid(old memory)
+      and 0 < level.value < (old @layout).count() == old @layout.runs.size
+      and above.is_at(old @layout, level.value) {
+    @keeps(memory, old self, old memory)
+      and @layout == (old @layout).trimmed(level.value - 1)
+      and result.is_at(@layout, level.value - 1)
+  }
+
+  spec is_sound = @is_valid(memory)
+    and 0 < level.value < @layout.count() == @layout.runs.size
+    and above.is_at(@layout, level.value)
+  proof @look_at(level.value, memory)
+  proof @look_at(level.value - 1, memory)
+  var segment = above.below(memory)
+  segment.trim(edit memory)
+  proof if is_sound { survives_trim(@layout, level.value - 1, old memory, memory) }
+  @layout = proof_only(@layout.trimmed(level.value - 1))
+  spec trimmed = memory
+  segment.store(edit memory, above.header())
+  proof if is_sound {
+    survives_write(@layout, level.value, above.start - header_size, above.start, trimmed, memory)
+    @holding(memory).follows_through(@holding(trimmed), (old self).holding(old memory))
+    prove every other in 0..@layout.runs.size {
+      @layout.has_header(other, memory.bytes, @layout.runs[other].header())
+    } by {
+      (old self).look_at(other, old memory)
+    }
+  }
+
+  segment
 }
 
 // Points the links at where `Region.compact` is about to put the segments.
 pub fn Chain.repoint(edit self, edit memory: Region) {
   require not @has_spare()
   claim @room() == (old self).room() and @spare == old @spare
+  claim if (old self).is_valid(old memory) and (old memory).is_measured() {
+    @is_repointed(old @layout, memory) and (old self).is_repointed_from(0, old memory, memory)
+  }
 
+  spec is_sound = @is_valid(memory) and memory.is_measured()
+  spec var level = @layout.count() - 1
+  proof @look_at(level, memory)
+  proof @look_at(level + 1, memory)
+  proof if is_sound { @holding(memory).follows_itself() }
+  @layout = proof_only(@layout.slid(memory.gaps))
   if @current.start == no_segment { return }
+
   var above = @current
   @current = above.shifted(memory)
   while above.base > 0 {
+    invariant if is_sound {
+      0 <= level < (old @layout).count()
+        and above.is_at(old @layout, level)
+        and (old self).is_repointed_from(level + 1, old memory, memory)
+    }
+
+    spec before = memory
+    proof { (old self).look_at(level, old memory) }
+    proof { (old self).look_at(level - 1, old memory) }
     segment = above.below(memory)
-    segment.shifted(memory).store(edit memory, above.header())
+    prove if is_sound { level > 0 and segment.is_at(old @layout, level - 1) }
+    shifted = segment.shifted(memory)
+    prove if is_sound { shifted.is_at(@layout, level - 1) }
+    shifted.store(edit memory, above.header())
+    proof if is_sound {
+      survives_write(old @layout, level, above.start - header_size, above.start, before, memory)
+      (old self).holding(memory)
+        .follows_through((old self).holding(before), (old self).holding(old memory))
+    }
+
     above = segment
+    spec level -= 1
   }
+
+  proof { (old self).look_at(level, old memory) }
 }
 
 pub fn Chain.usage(self, memory: Region) -> Usage {
+  claim if @is_valid(memory) {
+    result.segments == @layout.count()
+      and result.spares == @layout.runs.size - @layout.count()
+      and result.segment_bytes + result.spare_bytes == total_size(@layout.runs)
+      and if @is_tight() {
+        result.segment_bytes == header_size * result.segments + @depth() and result.spare_bytes == 0
+      }
+  }
+
+  spec is_sound = @is_valid(memory)
+  spec count = @layout.count()
   var usage = Usage {}, segment = @current, spare = @spare
   while segment.start != no_segment {
+    spec level = count - usage.segments
+
+    invariant usage.spares == 0 and usage.spare_bytes == 0
+    invariant if is_sound {
+      0 <= level <= count
+        and segment.is_at(@layout, level - 1)
+        and usage.segment_bytes == total_size(@layout.runs[level..count])
+        and if @is_tight() {
+          usage.segment_bytes
+            == header_size * usage.segments + @layout.depth() - @layout.base(level)
+        }
+    }
+
+    proof @look_at(count - usage.segments - 1, memory)
     usage.segments += 1
     usage.segment_bytes += segment.block().size
     segment = segment.below(memory)
   }
 
+  proof @look_at(count - usage.segments - 1, memory)
+  spec settled = usage
   while spare.exists() {
+    spec level = count + usage.spares
+
+    invariant usage.segments == settled.segments and usage.segment_bytes == settled.segment_bytes
+    invariant if is_sound {
+      count <= level <= @layout.runs.size
+        and spare.run() == @layout.run(level)
+        and usage.segment_bytes + usage.spare_bytes == total_size(@layout.runs[..level])
+    }
+
+    proof @look_at(count + usage.spares, memory)
     usage.spares += 1
     usage.spare_bytes += spare.block().size
     spare = spare.next(memory)
   }
 
+  proof @look_at(count + usage.spares, memory)
   usage
 }
 
@@ -238,11 +741,21 @@ fn Segment.trim(edit self, edit memory: Region) {
 }
 
 fn Segment.shifted(self, memory: Region) -> Segment {
+  spec run = Run { start: @start, end: @end }
+  claim result.base == @base
+    and result.top - result.start == @top - @start
+    and result.end - result.start == @end - @start
+  claim if memory.is_valid() and memory.is_measured() and run.is_in_use(memory.gaps) {
+    result.start == run.slid(memory.gaps).start
+  }
+
   shift = u32(memory.shift_of(@header()))
   Segment { start: @start - shift, top: @top - shift, end: @end - shift, base: @base }
 }
 
 fn Segment.below(self, memory: Region) -> Segment {
+  claim result.is_in_header(memory.bytes, @start - header_size)
+
   header = memory.bytes[@header()..@start]
   Segment {
     start: header.load_le32(0),
@@ -253,6 +766,8 @@ fn Segment.below(self, memory: Region) -> Segment {
 }
 
 fn Segment.store(self, edit memory: Region, at: Size) {
+  claim @is_in_header(memory.bytes, at) and memory.has_written(old memory, at, at + header_size)
+
   edit header = memory.bytes[at..at + header_size]
   header.store_le32(0, @start)
   header.store_le32(4, @top)
@@ -281,12 +796,14 @@ pub inline fn Span.prefetch_to_free(self, memory: Region) {
 
 // The spare after this one.
 pub inline fn Span.next(self, memory: Region) -> Span {
+  claim @links_to(result, memory)
+
   header = memory.bytes[Int(@start) - header_size..@start]
   Span { start: header.load_le32(0), end: header.load_le32(4) }
 }
 
 pub inline fn Span.set_next(self, edit memory: Region, next: Span) {
-  claim @next(memory) == next
+  claim @links_to(next, memory) and memory.has_written(old memory, @start - header_size, @start)
 
   edit header = memory.bytes[Int(@start) - header_size..@start]
   header.store_le32(0, next.start)

@@ -13,8 +13,8 @@ type Rig { memory: Region, chain: Chain = Chain {}, frames: List<Frame> = [] }
 fn Rig.push(edit self, size: u8) {
   if not @chain.has_room(footprint(size)) {
     if not @chain.has_spare() {
-      @chain.spare = Span.of(@memory.allocate(header_size + 64) else panic("no room"))
-      @chain.spare.set_next(edit @memory, Span {})
+      spare = Span.of(@memory.allocate(header_size + 64) else panic("no room"))
+      @chain.add_spare(0, Span {}, spare, Span {}, edit @memory)
     }
 
     @chain.enter_spare(edit @memory, @chain.spare.next(@memory))

@@ -142,7 +142,7 @@ pub inline fn Window.push(edit self, owner: u64, size: Size, memory: Region) -> 
   claim @owner == old @owner and @has_base_of(old self)
   claim if (old self).watches_for_spare() { @watches_for_spare() }
   claim if succeeds and (old self).room() < footprint(size) {
-    @nearest_spare() == (old self).nearest_spare().next(memory)
+    (old self).nearest_spare().links_to(@nearest_spare(), memory)
   }
 
   below = @count
@@ -216,8 +216,8 @@ pub inline fn Window.free_spare(edit self, edit stack: Chain, edit memory: Regio
 
   spare = @nearest_spare()
   if not spare.exists() { return }
-  @set_nearest_spare(spare.next(memory), edit stack, edit memory)
-  memory.free(spare.block())
+  level = @level()
+  @spans[level + 1] = stack.free_spare(level, @spans[level], spare, edit memory)
 }
 
 // Pushes a frame that doesn't fit the top segment on a new one, which goes under any spares.
@@ -233,20 +233,10 @@ pub inline fn Window.push_on(
 
   segment = Span.of(block)
   segment.prefetch(memory, 9)
-  later = @nearest_spare()
-  @set_nearest_spare(segment, edit stack, edit memory)
-  segment.set_next(edit memory, later)
-  @push(@owner, size, memory) catch Miss(_) { panic("a new segment is too small") }
-}
-
-fn Window.set_nearest_spare(edit self, spare: Span, edit stack: Chain, edit memory: Region) {
-  claim @nearest_spare() == spare and @room() == (old self).room() and @owner == old @owner
-  claim if (old self).is_on(old stack) { @is_on(stack) }
-  claim stack.current == old stack.current
-
   level = @level()
-  @spans[level + 1] = spare
-  if level == 0 { stack.spare = spare } else { @spans[level].set_next(edit memory, spare) }
+  stack.add_spare(level, @spans[level], segment, @nearest_spare(), edit memory)
+  @spans[level + 1] = segment
+  @push(@owner, size, memory) catch Miss(_) { panic("a new segment is too small") }
 }
 
 // Corrects the Chain's account, for the segments that it takes for spares.

@@ -181,3 +181,15 @@ pub spec fn Gaps.ended_before(self, at: Int) -> Int {
 
 // Where the byte at this address is once the region has been compacted.
 pub spec fn Gaps.slid(self, at: Int) -> Int { at - @free_below(at) }
+
+pub proof fn Gaps.counts_whole_words(self, at: Int) {
+  require @is_valid(), at >= 0, at % 8 == 0
+  decreases at
+  claim @free_below(at) % 8 == 0
+
+  if at > 0 {
+    @counts_whole_words(at - 8)
+    @is_even_in_word(at - 8)
+    @count_between(at - 8, at)
+  }
+}

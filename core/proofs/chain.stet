@@ -1,0 +1,443 @@
+// What a Chain always satisfies, and the lemmas that its proofs use. None of this is compiled.
+
+part of chain
+
+pub spec fn Chain.is_valid(self, memory: Region) -> Bool {
+  memory.is_valid() and @is_stored(memory)
+}
+
+pub spec fn Chain.is_stored(self, memory: Region) -> Bool {
+  @layout.is_stored(memory) and @has_layout() and @layout.is_filled()
+}
+
+// Like `is_valid`, but the top segment may be empty.
+pub spec fn Chain.is_entered(self, memory: Region) -> Bool {
+  memory.is_valid() and @layout.is_stored(memory) and @has_layout()
+}
+
+pub spec fn Chain.has_layout(self) -> Bool {
+  @current.is_at(@layout, @layout.count() - 1) and @spare.run() == @layout.run(@layout.count())
+}
+
+pub spec fn Chain.holding(self, memory: Region) -> Holding { @layout.holding(memory) }
+
+pub spec fn Chain.contents(self, memory: Region) -> [Content] {
+  contents(@layout.frames, memory.bytes)
+}
+
+// It's still valid, and has lost no memory and touched no other block.
+pub spec fn Chain.follows(self, memory: Region, before: Chain, earlier: Region) -> Bool {
+  @is_valid(memory) and @holding(memory).follows(before.holding(earlier))
+}
+
+// It also has the same frames, with the same bytes.
+pub spec fn Chain.keeps(self, memory: Region, before: Chain, earlier: Region) -> Bool {
+  @follows(memory, before, earlier) and @contents(memory) == before.contents(earlier)
+}
+
+// It has no spare, and no unused room.
+pub spec fn Chain.is_tight(self) -> Bool {
+  @layout.runs.size == @layout.count() and @layout.is_tight_from(0)
+}
+
+pub spec fn Span.run(self) -> Run { Run { start: @start, end: @end } }
+
+pub spec fn Segment.is_at(self, layout: Layout, level: Int) -> Bool {
+  @start == layout.run(level).start
+    and @end == layout.run(level).end
+    and @top == layout.top(level)
+    and @base == layout.base(level)
+}
+
+spec fn Segment.is_in_header(self, bytes: [u8], at: Int) -> Bool {
+  field(bytes, at) == @start
+    and field(bytes, at + 4) == @top
+    and field(bytes, at + 8) == @end
+    and field(bytes, at + 12) == @base
+}
+
+pub spec fn names(frame: Frame, spot: Spot) -> Bool {
+  frame.offset == spot.offset and frame.size == spot.size
+}
+
+// No byte has changed, other than these.
+pub spec fn differ_only_in(bytes: [u8], before: [u8], start: Int, end: Int) -> Bool {
+  bytes.size == before.size
+    and every at in 0..bytes.size { start <= at < end or bytes[at] == before[at] }
+}
+
+// No byte has changed in the lowest few segments and spares, other than in their headers.
+pub spec fn keep_their_room(runs: [Run], count: Int, bytes: [u8], before: [u8]) -> Bool {
+  bytes.size == before.size and every level in 0..min(count, runs.size) {
+    every at in max(runs[level].start, 0)..min(runs[level].end, bytes.size) {
+      bytes[at] == before[at]
+    }
+  }
+}
+
+// The spare with this many before it is `spare`, and `previous` is the one that links to it.
+pub spec fn Chain.has_spare_at(self, position: Int, previous: Span, spare: Span) -> Bool {
+  level = @layout.count() + position
+  0 <= position
+    and level <= @layout.runs.size
+    and spare.run() == @layout.run(level)
+    and (position == 0 or previous.run() == @layout.run(level - 1))
+}
+
+// What's known of the segment or spare at this level.
+pub proof fn Chain.look_at(self, level: Int, memory: Region) {
+  run = @layout.run(level)
+  claim if @is_entered(memory) and 0 <= level < @layout.runs.size {
+    run.is_in_use(memory.gaps)
+      and memory.is_used(run.header(), run.end)
+      and @layout.has_header(level, memory.bytes, run.header())
+  }
+
+  claim if @is_entered(memory) and 0 <= level < @layout.count() {
+    run.start <= @layout.top(level) <= run.end
+        and @layout.top(level) % word == 0
+        and @layout.base(level) % word == 0
+        and (@layout.base(level) > 0) == (level > 0)
+      or not @layout.is_filled()
+  }
+}
+
+// A chain isn't disturbed by a change that keeps its blocks.
+pub proof fn Chain.survives(self, before: Region, now: Region) {
+  require @is_stored(before), @holding(before).keeps_all_but(-1, now)
+  claim @is_stored(now) and @contents(now) == @contents(before)
+
+  @layout.survives(-1, 0, 0, before, now)
+  prove @layout.has_headers(now.bytes)
+}
+
+// A write to part of one block, outside its frames.
+proof fn survives_write(
+  layout: Layout,
+  level: Int,
+  start: Int,
+  end: Int,
+  before: Region,
+  now: Region,
+) {
+  require layout.holding(before).is_valid(),
+    layout.is_ordered(),
+    have_trailers(layout.frames, before)
+  require 0 <= level < layout.runs.size, now.has_written(before, start, end)
+  require layout.run(level).header() <= start <= end <= layout.run(level).end
+  require level >= layout.count() or end <= layout.run(level).start or start >= layout.top(level)
+  claim layout.holding(now).follows(layout.holding(before)) and have_trailers(layout.frames, now)
+  claim contents(layout.frames, now.bytes) == contents(layout.frames, before.bytes)
+  claim keeps_headers(
+    layout.runs,
+    if start >= layout.run(level).start { -1 } else { level },
+    now.bytes,
+    before.bytes,
+  )
+  claim if end <= layout.run(level).start {
+    keep_their_room(layout.runs, layout.runs.size, now.bytes, before.bytes)
+  }
+
+  layout.holding(before).write(level, start, end, now)
+  layout.survives(level, start, end, before, now)
+}
+
+// A trailer with its mark is a frame's, and each frame has one.
+proof fn Chain.finds_only_frames(self, memory: Region, level: Int, frame: Frame) {
+  layout = @layout
+  at = layout.run(level).start + frame.offset - layout.base(level)
+  trailer = at + footprint(frame.size) - trailer_size
+  is_found = frame.offset % word == 0
+    and trailer < layout.top(level)
+    and memory.is_marked(trailer)
+    and field(memory.bytes, trailer) == frame.size
+
+  require @is_valid(memory), -1 <= level < layout.count(), layout.base(level) <= frame.offset
+  require level == layout.count() - 1 or frame.offset < layout.base(level + 1)
+
+  claim every index in 0..layout.frames.size {
+    if names(frame, layout.frames[index]) { is_found and layout.frames[index].at == at }
+  }
+
+  claim if is_found {
+    any index in 0..layout.frames.size { names(frame, layout.frames[index]) }
+  }
+
+  prove every index in 0..layout.frames.size {
+    if names(frame, layout.frames[index]) { is_found and layout.frames[index].at == at }
+  } by {
+    spot = layout.frames[index]
+    prove layout.has_place_for(spot) and spot.level == level and spot.offset % word == 0
+    prove spot.has_trailer(memory.bytes, memory.marks)
+  }
+
+  if is_found {
+    offset = frame.offset + footprint(frame.size) - trailer_size
+    prove offset < layout.base(level + 1) <= layout.depth()
+    spot = layout.frames[frame_covering(layout.frames, offset, layout.frames.size)]
+    prove layout.has_place_for(spot) and spot.level == level and spot.offset % word == 0
+    prove spot.has_trailer(memory.bytes, memory.marks)
+    prove spot.at <= trailer < spot.end()
+    prove trailer == spot.end() - trailer_size
+    prove names(frame, spot)
+  }
+}
+
+// The lowest few segments are as they were, and are held along with any others in `runs`.
+spec fn Chain.has_lowest(self, count: Int, runs: [Run], before: Region, now: Region) -> Bool {
+  0 <= count <= min(runs.size, @layout.count()) and every level in 0..count {
+    runs[level] == @layout.run(level) and runs[level].is_kept(before, now)
+  }
+}
+
+// The segments from this level up have been moved to the run, and freed.
+spec fn Chain.is_moved_from(
+  self,
+  level: Int,
+  run: Run,
+  runs: [Run],
+  before: Region,
+  now: Region,
+) -> Bool {
+  @has_lowest(level, runs, before, now)
+    and runs.size == level + 1
+    and runs[level] == run
+    and Holding { runs, memory: now }.follows(Holding {
+      runs: with_run(@layout.runs, @layout.count(), run),
+      memory: before,
+    })
+    and Segment {}.is_in_header(now.bytes, run.header())
+    and every index in 0..@layout.frames.size {
+      frame = @layout.frames[index]
+      frame.level < level or frame.in_run(run).is_moved(now, frame, before)
+    }
+}
+
+proof fn Chain.starts_moving(self, run: Run, before: Region, now: Region) {
+  runs = with_run(@layout.runs, @layout.count(), run)
+
+  require @can_move_to(run, before), now.has_written(before, run.header(), run.start)
+  require Segment {}.is_in_header(now.bytes, run.header())
+
+  claim @is_moved_from(@layout.count(), run, runs, before, now)
+
+  @holding(before).can_add(@layout.count(), run)
+  Holding { runs, memory: before }.write(@layout.count(), run.header(), run.start, now)
+}
+
+spec fn Chain.can_move_to(self, run: Run, memory: Region) -> Bool {
+  @is_valid(memory)
+    and @layout.runs.size == @layout.count() > 0
+    and run.is_in_use(memory.gaps)
+    and run.is_apart_from_all(@layout.runs)
+    and run.end - run.start == @layout.depth()
+}
+
+// The segment at this level has been copied to the run, which is all that has changed.
+spec fn Chain.is_copied(self, level: Int, run: Run, earlier: Region, now: Region) -> Bool {
+  (start, end) = (run.start + @layout.base(level), run.start + @layout.base(level + 1))
+  run.start <= start <= end <= run.end
+    and now.has_written(earlier, start, end)
+    and every at in start..end {
+      now.copies(at, earlier, at - start + @layout.run(level).start)
+    }
+}
+
+proof fn Chain.moves_further(
+  self,
+  level: Int,
+  run: Run,
+  runs: [Run],
+  before: Region,
+  earlier: Region,
+  copied: Region,
+  block: Block,
+  now: Region,
+) {
+  (start, end) = (run.start + @layout.base(level), run.start + @layout.base(level + 1))
+
+  require @can_move_to(run, before),
+    level >= 0,
+    @is_moved_from(level + 1, run, runs, before, earlier)
+  require @is_copied(level, run, earlier, copied), Run.of(block) == @layout.run(level)
+  require now.is_valid(), now.has_taken_back(copied, block)
+
+  claim @is_moved_from(level, run, runs.without(level), before, now)
+
+  first = Holding { runs: with_run(@layout.runs, @layout.count(), run), memory: before }
+  (second, third) = (Holding { runs, memory: earlier }, Holding { runs, memory: copied })
+  second.write(level + 1, start, end, copied)
+  third.follows_through(second, first)
+  third.free(level, block, now)
+  Holding { runs: runs.without(level), memory: now }.follows_through(third, first)
+  prove run.is_kept(copied, now) and run.is_in_use(earlier.gaps)
+  prove @has_lowest(level, runs.without(level), before, now)
+  header_survives(now, run.header(), earlier, run.header())
+  prove every index in 0..@layout.frames.size {
+    frame = @layout.frames[index]
+    frame.level < level or frame.in_run(run).is_moved(now, frame, before)
+  } by {
+    spot = @layout.frames[index]
+    prove @layout.has_place_for(spot) and spot.in_run(run).end() <= run.end
+    if spot.level == level {
+      prove runs[level].is_kept(before, earlier) and spot.end() <= runs[level].end
+      prove spot.in_run(run).is_moved(copied, spot, earlier)
+      prove spot.in_run(run).is_moved(copied, spot, before)
+    } else {
+      prove spot.in_run(run).at >= end
+      prove spot.in_run(run).is_moved(copied, spot, before)
+    }
+  }
+}
+
+proof fn Chain.has_moved(self, run: Run, runs: [Run], before: Region, now: Region) {
+  after = @layout.in_run(run)
+
+  require @can_move_to(run, before), @is_moved_from(0, run, runs, before, now)
+
+  claim after.is_stored(now) and after.is_filled() and after.is_tight_from(0)
+  claim contents(after.frames, now.bytes) == @contents(before) and runs == after.runs
+
+  frames_survive(after.frames, now, @layout.frames, before)
+  prove @layout.depth() % word == 0 and @layout.depth() > 0
+  prove are_rising(after.bases)
+  prove are_stacked(after.frames)
+  prove every index in 0..after.frames.size { after.has_place_for(after.frames[index]) } by {
+    prove @layout.has_place_for(@layout.frames[index])
+  }
+
+  prove after.has_headers(now.bytes)
+}
+
+// Cutting a segment down to its frames disturbs nothing else.
+proof fn survives_trim(layout: Layout, level: Int, before: Region, now: Region) {
+  (after, top, end) = (layout.trimmed(level), layout.top(level), layout.run(level).end)
+
+  require before.is_valid(),
+    layout.is_stored(before),
+    layout.is_filled(),
+    0 <= level < layout.count()
+  require top < end or identical(now, before)
+  require top >= end
+    or (now.is_valid() and now.has_taken_back(before, Block { at: u32(top), size: u32(end - top) }))
+
+  claim after.holding(now).follows(layout.holding(before)) and after.is_ordered()
+  claim have_trailers(after.frames, now)
+    and contents(after.frames, now.bytes) == contents(layout.frames, before.bytes)
+  claim keeps_headers(after.runs, -1, now.bytes, before.bytes)
+
+  prove layout.run(level).start < top and top % word == 0
+  if top < end {
+    layout.holding(before).cut(level, Block { at: u32(top), size: u32(end - top) }, now)
+    layout.survives(level, top, end, before, now)
+  } else {
+    prove after.runs == layout.runs
+    layout.holding(before).follows_itself()
+  }
+}
+
+// The headers from this level up say where the segments are about to be, and the rest where they
+// are.
+spec fn Chain.is_repointed_from(self, level: Int, before: Region, now: Region) -> Bool {
+  now.has_tables_of(before)
+    and @holding(now).follows(@holding(before))
+    and have_trailers(@layout.frames, now)
+    and @contents(now) == @contents(before)
+    and every other in 0..@layout.runs.size {
+      at = @layout.runs[other].header()
+      if other < level {
+        @layout.has_header(other, now.bytes, at)
+      } else {
+        @layout.slid(before.gaps).has_header(other, now.bytes, at)
+      }
+    }
+}
+
+// It was `before`, and is now waiting for the region to slide.
+pub spec fn Chain.is_repointed(self, before: Layout, memory: Region) -> Bool {
+  @layout == before.slid(memory.gaps)
+    and @has_layout()
+    and before.runs.size == before.count()
+    and are_held(before.runs, memory.gaps)
+    and before.is_ordered()
+    and before.is_filled()
+    and have_trailers(before.frames, memory)
+    and every level in 0..before.runs.size {
+      @layout.has_header(level, memory.bytes, before.runs[level].header())
+    }
+}
+
+pub proof fn Chain.stays_repointed(self, layout: Layout, before: Region, now: Region) {
+  require @is_repointed(layout, before),
+    layout.holding(before).keeps_all_but(-1, now),
+    now.gaps == before.gaps
+  claim @is_repointed(layout, now)
+    and contents(layout.frames, now.bytes) == contents(layout.frames, before.bytes)
+
+  layout.survives(-1, 0, 0, before, now)
+}
+
+pub proof fn Chain.survives_sliding(self, layout: Layout, before: Region, now: Region) {
+  require before.is_valid(), @is_repointed(layout, before)
+  require now.is_valid(), now.is_compact(), now.has_slid(before)
+  claim @is_stored(now) and @contents(now) == contents(layout.frames, before.bytes)
+  claim total_size(@layout.runs) == total_size(layout.runs)
+
+  prove every level in 0..layout.runs.size {
+    @layout.runs[level].has_slid(layout.runs[level], before, now)
+  } by {
+    layout.runs[level].slides(before, now)
+  }
+
+  prove every a in 0..layout.runs.size {
+    every b in 0..layout.runs.size { a == b or @layout.runs[a].is_apart(@layout.runs[b]) }
+  } by {
+    layout.runs[a].stays_apart(layout.runs[b], before.gaps)
+  }
+
+  prove are_held(@layout.runs, now.gaps)
+  prove are_stacked(@layout.frames)
+  prove every index in 0..layout.frames.size {
+    @layout.has_place_for(@layout.frames[index])
+      and @layout.frames[index].is_moved(now, layout.frames[index], before)
+  } by {
+    frame = layout.frames[index]
+    prove layout.has_place_for(frame)
+      and frame.end() <= layout.top(frame.level) <= layout.run(frame.level).end
+    prove @layout.runs[frame.level].has_slid(layout.runs[frame.level], before, now)
+  }
+
+  prove @layout.is_ordered()
+
+  frames_survive(@layout.frames, now, layout.frames, before)
+  prove every level in 0..layout.runs.size {
+    @layout.has_header(level, now.bytes, @layout.runs[level].header())
+  } by {
+    prove @layout.runs[level].has_slid(layout.runs[level], before, now)
+    header_survives(now, @layout.runs[level].header(), before, layout.runs[level].header())
+  }
+
+  have_same_sizes(@layout.runs, layout.runs)
+}
+
+// An Int of any size, to pass to a function for its proof.
+spec data Level { value: Int }
+
+pub spec fn Span.links_to(self, next: Span, memory: Region) -> Bool {
+  field(memory.bytes, @start - header_size) == next.start
+    and field(memory.bytes, @start - header_size + 4) == next.end
+}
+
+pub spec fn Chain.can_add_spare(
+  self,
+  position: Int,
+  previous: Span,
+  spare: Span,
+  next: Span,
+  memory: Region,
+) -> Bool {
+  @is_valid(memory)
+    and @has_spare_at(position, previous, next)
+    and spare.run().is_in_use(memory.gaps)
+    and spare.run().is_apart_from_all(@layout.runs)
+}

@@ -1,0 +1,400 @@
+// A Chain as a proof sees it: plain lists of its segments and frames.
+
+import ../chain { header_size }
+import ../marks { Marks }
+import ../region { Region, field, word }
+import ./gaps { Gaps }
+import ./holdings { Holding, Run, are_held }
+
+// A frame, where it is in the region, and which of its task's segments that's in.
+pub spec data Spot { offset: Int, size: Int, at: Int, level: Int }
+
+pub spec fn Spot.footprint(self) -> Int { (@size + 4 + word - 1) / word * word }
+
+pub spec fn Spot.end(self) -> Int { @at + @footprint() }
+
+// A frame as its task sees it.
+pub spec data Content { offset: Int, bytes: List<u8> }
+
+pub spec fn Spot.content(self, bytes: [u8]) -> Content {
+  opaque
+
+  claim result.offset == @offset
+  claim if 0 <= @at <= @at + @size <= bytes.size { result.bytes.size == @size }
+
+  is_inside = 0 <= @at <= @at + @size <= bytes.size
+  Content { offset: @offset, bytes: if is_inside { bytes[@at..@at + @size] } else { [] } }
+}
+
+pub spec fn contents(frames: [Spot], bytes: [u8]) -> [Content] {
+  opaque
+
+  claim result.size == frames.size
+  claim every index in 0..frames.size { result[index] == frames[index].content(bytes) }
+
+  frames.map(frame => frame.content(bytes))
+}
+
+pub spec fn Spot.copies(self, bytes: [u8], other: Spot, before: [u8]) -> Bool {
+  @offset == other.offset
+    and @size == other.size
+    and @size >= 0
+    and 0 <= @at
+    and @at + @size <= bytes.size
+    and 0 <= other.at
+    and other.at + @size <= before.size
+    and every at in @at..@at + @size { bytes[at] == before[at - @at + other.at] }
+}
+
+pub proof fn have_same_contents(frames: [Spot], bytes: [u8], others: [Spot], before: [u8]) {
+  require frames.size == others.size
+  require every index in 0..frames.size { frames[index].copies(bytes, others[index], before) }
+  claim contents(frames, bytes) == contents(others, before)
+
+  prove every index in 0..frames.size {
+    frames[index].content(bytes) == others[index].content(before)
+  } by {
+    unfold frames[index].content(bytes)
+    unfold others[index].content(before)
+  }
+}
+
+// `runs` has the segments from the bottom up, and then the spares, nearest first. `bases` has each
+// segment's first offset, and then the stack's depth.
+pub spec data Layout { runs: List<Run> = [], bases: List<Int> = [0], frames: List<Spot> = [] }
+
+// How many segments there are, without the spares.
+pub spec fn Layout.count(self) -> Int { @bases.size - 1 }
+
+pub spec fn run_at(runs: [Run], level: Int) -> Run {
+  if 0 <= level < runs.size { runs[level] } else { Run {} }
+}
+
+pub spec fn Layout.run(self, level: Int) -> Run { run_at(@runs, level) }
+
+spec fn base_at(bases: [Int], level: Int) -> Int {
+  if 0 <= level < bases.size { bases[level] } else { 0 }
+}
+
+pub spec fn Layout.base(self, level: Int) -> Int { base_at(@bases, level) }
+
+pub spec fn Layout.top(self, level: Int) -> Int {
+  @run(level).start + @base(level + 1) - @base(level)
+}
+
+pub spec fn Layout.depth(self) -> Int { @base(@count()) }
+
+pub spec fn Layout.holding(self, memory: Region) -> Holding { Holding { runs: @runs, memory } }
+
+// Only the top segment may be empty, and only just before a push.
+pub spec fn are_rising(bases: [Int]) -> Bool {
+  opaque
+
+  claim if result { bases.size > 0 and bases[0] == 0 }
+
+  bases.size > 0 and bases[0] == 0 and every upper in 0..bases.size {
+    bases[upper] % word == 0 and every lower in 0..upper {
+      bases[lower] < bases[upper] or (lower == bases.size - 2 and bases[lower] == bases[upper])
+    }
+  }
+}
+
+pub spec fn depth_of(frames: [Spot], count: Int) -> Int {
+  if 0 < count <= frames.size {
+    frames[count - 1].offset + frames[count - 1].footprint()
+  } else {
+    0
+  }
+}
+
+// Each frame's offset is the depth of those below it.
+pub spec fn are_stacked(frames: [Spot]) -> Bool {
+  opaque
+
+  every upper in 0..frames.size {
+    frame = frames[upper]
+    frame.size >= 0
+      and frame.offset >= 0
+      and frame.offset % word == 0
+      and frame.offset == depth_of(frames, upper)
+      and every lower in 0..upper {
+        frames[lower].offset + frames[lower].footprint() <= frame.offset
+      }
+  }
+}
+
+pub spec fn Layout.has_place_for(self, frame: Spot) -> Bool {
+  0 <= frame.level < @count()
+    and frame.size >= 0
+    and @base(frame.level) <= frame.offset
+    and frame.offset + frame.footprint() <= @base(frame.level + 1)
+    and frame.at == @run(frame.level).start + frame.offset - @base(frame.level)
+}
+
+pub spec fn Layout.is_ordered(self) -> Bool {
+  are_rising(@bases)
+    and are_stacked(@frames)
+    and @count() <= @runs.size
+    and @depth() == depth_of(@frames, @frames.size)
+    and (every level in 0..@count() { @run(level).start <= @top(level) <= @run(level).end })
+    and every index in 0..@frames.size { @has_place_for(@frames[index]) }
+}
+
+// The header at this address is right for the segment or spare at this level.
+pub spec fn Layout.has_header(self, level: Int, bytes: [u8], at: Int) -> Bool {
+  if level < @count() {
+    field(bytes, at) == @run(level - 1).start
+      and field(bytes, at + 4) == @top(level - 1)
+      and field(bytes, at + 8) == @run(level - 1).end
+      and field(bytes, at + 12) == @base(level - 1)
+  } else {
+    field(bytes, at) == @run(level + 1).start and field(bytes, at + 4) == @run(level + 1).end
+  }
+}
+
+pub spec fn Layout.has_headers(self, bytes: [u8]) -> Bool {
+  opaque
+
+  every level in 0..@runs.size { @has_header(level, bytes, @runs[level].header()) }
+}
+
+pub spec fn Spot.has_trailer(self, bytes: [u8], marks: Marks) -> Bool {
+  opaque
+
+  field(bytes, @end() - 4) == @size
+    and every at in @at..@end() { marks.is_marked(at) == (at >= @end() - word) }
+}
+
+pub spec fn have_trailers(frames: [Spot], memory: Region) -> Bool {
+  every index in 0..frames.size { frames[index].has_trailer(memory.bytes, memory.marks) }
+}
+
+pub spec fn Layout.is_stored(self, memory: Region) -> Bool {
+  are_held(@runs, memory.gaps)
+    and @is_ordered()
+    and @has_headers(memory.bytes)
+    and have_trailers(@frames, memory)
+}
+
+// The frame has been copied whole, with its trailer and marks, or has stayed as it was.
+pub spec fn Spot.is_moved(self, now: Region, other: Spot, before: Region) -> Bool {
+  @offset == other.offset
+    and @size == other.size
+    and @size >= 0
+    and every at in @at..@end() { now.copies(at, before, at - @at + other.at) }
+}
+
+pub proof fn frames_survive(frames: [Spot], now: Region, others: [Spot], before: Region) {
+  require frames.size == others.size, have_trailers(others, before)
+  require every index in 0..frames.size { frames[index].is_moved(now, others[index], before) }
+  claim have_trailers(frames, now) and contents(frames, now.bytes) == contents(others, before.bytes)
+
+  prove every index in 0..frames.size {
+    frames[index].has_trailer(now.bytes, now.marks)
+      and frames[index].copies(now.bytes, others[index], before.bytes)
+  } by {
+    frames[index].survives(now, others[index], before)
+  }
+
+  have_same_contents(frames, now.bytes, others, before.bytes)
+}
+
+proof fn Spot.survives(self, now: Region, other: Spot, before: Region) {
+  require @is_moved(now, other, before), other.has_trailer(before.bytes, before.marks)
+  claim @has_trailer(now.bytes, now.marks) and @copies(now.bytes, other, before.bytes)
+
+  prove now.copies(@at, before, other.at)
+
+  field_survives(now, @end() - 4, before, other.end() - 4)
+}
+
+pub proof fn field_survives(now: Region, at: Int, before: Region, from: Int) {
+  require every other in at..at + 4 { now.copies(other, before, other - at + from) }
+  claim field(now.bytes, at) == field(before.bytes, from)
+  claim at + 4 <= now.bytes.size and from + 4 <= before.bytes.size
+
+  prove now.copies(at, before, from) and now.copies(at + 1, before, from + 1)
+  prove now.copies(at + 2, before, from + 2) and now.copies(at + 3, before, from + 3)
+}
+
+pub spec fn has_same_header(bytes: [u8], at: Int, before: [u8], from: Int) -> Bool {
+  field(bytes, at) == field(before, from)
+    and field(bytes, at + 4) == field(before, from + 4)
+    and field(bytes, at + 8) == field(before, from + 8)
+    and field(bytes, at + 12) == field(before, from + 12)
+}
+
+pub proof fn header_survives(now: Region, at: Int, before: Region, from: Int) {
+  require every other in at..at + header_size { now.copies(other, before, other - at + from) }
+  claim has_same_header(now.bytes, at, before.bytes, from)
+
+  field_survives(now, at, before, from)
+  field_survives(now, at + 4, before, from + 4)
+  field_survives(now, at + 8, before, from + 8)
+  field_survives(now, at + 12, before, from + 12)
+}
+
+// The headers have the same bytes, except perhaps the one at this level.
+pub spec fn keeps_headers(runs: [Run], except: Int, bytes: [u8], before: [u8]) -> Bool {
+  every level in 0..runs.size {
+    level == except or has_same_header(bytes, runs[level].header(), before, runs[level].header())
+  }
+}
+
+// Nothing has happened to the blocks, but perhaps to start..end of the one at this level.
+pub spec fn Layout.is_kept_but(
+  self,
+  level: Int,
+  start: Int,
+  end: Int,
+  before: Region,
+  now: Region,
+) -> Bool {
+  @holding(before).keeps_all_but(level, now)
+    and if 0 <= level < @runs.size {
+      every at in @runs[level].header()..@runs[level].end {
+        start <= at < end or now.copies(at, before, at)
+      }
+    }
+}
+
+// The frames survive a change that's outside them, and so does each header that it's outside.
+pub proof fn Layout.survives(self, level: Int, start: Int, end: Int, before: Region, now: Region) {
+  require @is_ordered(), have_trailers(@frames, before), are_held(@runs, before.gaps)
+  require @is_kept_but(level, start, end, before, now)
+  require not 0 <= level < @count() or end <= @run(level).start or start >= @top(level)
+  claim have_trailers(@frames, now)
+    and contents(@frames, now.bytes) == contents(@frames, before.bytes)
+  claim keeps_headers(
+    @runs,
+    if start >= @run(level).start { -1 } else { level },
+    now.bytes,
+    before.bytes,
+  )
+
+  prove every index in 0..@frames.size { @frames[index].is_moved(now, @frames[index], before) } by {
+    prove @has_place_for(@frames[index])
+    prove @frames[index].end() <= @top(@frames[index].level) <= @run(@frames[index].level).end
+  }
+
+  frames_survive(@frames, now, @frames, before)
+  prove every other in 0..@runs.size {
+    (other == level and start < @run(level).start)
+      or has_same_header(now.bytes, @runs[other].header(), before.bytes, @runs[other].header())
+  } by {
+    header_survives(now, @runs[other].header(), before, @runs[other].header())
+  }
+}
+
+// Returns the index of the frame that covers this offset, among the lowest few.
+pub spec fn frame_covering(frames: [Spot], offset: Int, count: Int) -> Int {
+  opaque
+
+  decreases count
+  claim if are_stacked(frames) and 0 <= offset < depth_of(frames, count) {
+    0 <= result < count
+      and frames[result].offset <= offset < frames[result].offset + frames[result].footprint()
+  }
+
+  if 0 < count <= frames.size and offset < frames[count - 1].offset {
+    frame_covering(frames, offset, count - 1)
+  } else {
+    count - 1
+  }
+}
+
+pub spec fn Layout.with_frame(self, size: Int) -> Layout {
+  frame = Spot { offset: @depth(), size, at: @top(@count() - 1), level: @count() - 1 }
+  Layout {
+    runs: @runs,
+    bases: with_depth(@bases, @depth() + frame.footprint()),
+    frames: @frames + [frame],
+  }
+}
+
+spec fn with_depth(bases: [Int], depth: Int) -> [Int] {
+  if bases.size > 0 { bases.with_item_at(bases.size - 1, depth) } else { bases }
+}
+
+pub proof fn Layout.can_push(self, size: Int) {
+  after = @with_frame(size)
+
+  require @is_ordered(), size >= 0, @count() > 0, after.top(@count() - 1) <= @run(@count() - 1).end
+
+  claim after.is_ordered()
+
+  prove are_rising(after.bases)
+  prove are_stacked(after.frames)
+}
+
+pub spec fn Layout.without_frame(self) -> Layout {
+  if @frames.size == 0 or @bases.size == 0 { return self }
+  depth = @frames[@frames.size - 1].offset
+  bases = if depth > @base(@count() - 1) { with_depth(@bases, depth) } else { @bases[..@count()] }
+  Layout { runs: @runs, bases, frames: @frames[..@frames.size - 1] }
+}
+
+// No segment is empty.
+pub spec fn Layout.is_filled(self) -> Bool { @count() == 0 or @base(@count() - 1) < @depth() }
+
+pub proof fn Layout.can_pop(self) {
+  require @is_ordered(), @is_filled(), @count() > 0
+  claim @frames.size > 0 and @frames[@frames.size - 1].level == @count() - 1
+  claim @without_frame().is_ordered() and @without_frame().is_filled()
+
+  after = @without_frame()
+  prove @frames.size > 0
+  last = @frames[@frames.size - 1]
+  prove @has_place_for(last) and last.level == @count() - 1
+  prove are_rising(after.bases)
+  prove are_stacked(after.frames)
+  prove every index in 0..after.frames.size { after.has_place_for(after.frames[index]) } by {
+    prove @has_place_for(@frames[index])
+      and @frames[index].offset + @frames[index].footprint() <= last.offset
+  }
+}
+
+pub spec fn Layout.with_runs(self, runs: [Run]) -> Layout { Layout { ..self, runs } }
+
+// The segments from this level up have no unused room.
+pub spec fn Layout.is_tight_from(self, level: Int) -> Bool {
+  every other in level..@count() { @top(other) == @run(other).end }
+}
+
+pub spec fn Layout.trimmed(self, level: Int) -> Layout {
+  if not 0 <= level < @runs.size { return self }
+  @with_runs(@runs.with_item_at(level, Run { start: @run(level).start, end: @top(level) }))
+}
+
+pub spec fn Layout.without_run(self, level: Int) -> Layout {
+  if 0 <= level < @runs.size { @with_runs(@runs.without(level)) } else { self }
+}
+
+pub spec fn Spot.in_run(self, run: Run) -> Spot {
+  Spot { ..self, at: run.start + @offset, level: 0 }
+}
+
+// All the frames in one segment.
+pub spec fn Layout.in_run(self, run: Run) -> Layout {
+  Layout { runs: [run], bases: [0, @depth()], frames: @frames.map(frame => frame.in_run(run)) }
+}
+
+// Where everything is once the region has been compacted.
+pub spec fn Layout.slid(self, gaps: Gaps) -> Layout {
+  opaque
+
+  claim result.bases == @bases
+    and result.runs.size == @runs.size
+    and result.frames.size == @frames.size
+  claim every level in 0..@runs.size { result.runs[level] == @runs[level].slid(gaps) }
+  claim every index in 0..@frames.size {
+    frame = @frames[index]
+    result.frames[index] == Spot { ..frame, at: frame.at - @run(frame.level).shift(gaps) }
+  }
+
+  Layout {
+    runs: @runs.map(run => run.slid(gaps)),
+    bases: @bases,
+    frames: @frames.map(frame => Spot { ..frame, at: frame.at - @run(frame.level).shift(gaps) }),
+  }
+}
