@@ -62,6 +62,11 @@ pub fn Chain.has_spare(self) -> Bool { @spare.exists() }
 pub inline fn Chain.push(edit self, edit memory: Region, size: Size) -> Frame {
   require @has_room(footprint(size))
   claim @spare == old @spare and result.offset == (old self).depth() and result.size == size
+  claim memory.free_bytes == old memory.free_bytes
+  claim if (old self).is_valid(old memory) {
+    adds_frame(@contents(memory), (old self).contents(old memory), result)
+  }
+
   claim if (old self).is_valid(old memory) {
     @follows(memory, old self, old memory)
       and @layout == (old @layout).with_frame(size)
@@ -75,6 +80,7 @@ pub inline fn Chain.push(edit self, edit memory: Region, size: Size) -> Frame {
 
 // Pushes a frame whose end has already been worked out.
 pub inline fn Chain.end_frame(edit self, edit memory: Region, top: u32, size: u32) {
+  claim memory.free_bytes == old memory.free_bytes
   claim @spare == old @spare and @current == Segment { ..old @current, top }
   claim if (old self).is_entered(old memory)
       and top == old @current.top + footprint(size) <= old @current.end {
@@ -105,6 +111,10 @@ pub inline fn Chain.end_frame(edit self, edit memory: Region, top: u32, size: u3
 // Returns whether that left a new spare.
 pub inline fn Chain.pop(edit self, edit memory: Region) -> Bool {
   claim result or @spare == old @spare
+  claim if (old self).is_valid(old memory) {
+    drops_frame(@contents(memory), (old self).contents(old memory), @reach())
+  }
+
   claim memory.free_bytes == old memory.free_bytes
   claim if (old self).is_valid(old memory) {
     @follows(memory, old self, old memory)
@@ -118,7 +128,11 @@ pub inline fn Chain.pop(edit self, edit memory: Region) -> Bool {
 
   spec is_sound = @is_valid(memory)
   spec level = @layout.count() - 1
-  proof if is_sound { @layout.can_pop() }
+  proof if is_sound {
+    @layout.can_pop()
+    prove @layout.has_place_for(@layout.frames[@layout.frames.size - 1])
+  }
+
   proof @look_at(level, memory)
   top = Int(@current.top) - footprint(@top_size(memory))
   @layout = proof_only(@layout.without_frame())
@@ -232,6 +246,7 @@ pub inline fn Chain.prefetch_to_pack(self, memory: Region) {
 pub fn Chain.enter_spare(edit self, edit memory: Region, next: Span) {
   require @has_spare()
   spec span = old @spare
+  claim memory.free_bytes == old memory.free_bytes
   claim @spare == next and @current.top == span.start and @current.end == span.end
   claim if (old self).is_valid(old memory)
       and next.run() == (old @layout).run((old @layout).count() + 1) {
@@ -264,7 +279,7 @@ pub inline fn Chain.add_spare(
 ) {
   spec runs = with_run(old @layout.runs, (old @layout).count() + position, spare.run())
   claim @current == old @current and @spare == (if position == 0 { spare } else { old @spare })
-  claim spare.links_to(next, memory)
+  claim spare.links_to(next, memory) and memory.free_bytes == old memory.free_bytes
   claim if (old self).can_add_spare(position, previous, spare, next, old memory) {
     @is_valid(memory)
       and @layout == (old @layout).with_runs(runs)

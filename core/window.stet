@@ -9,7 +9,14 @@
 // The three hot calls fail with Miss, rather than return none, because the compiler then keeps the
 // caller's slow path out of its loops.
 
-import ./chain { Chain, Frame, Span, Usage, footprint }
+part proofs/window
+
+import ./chain {
+  Chain, Frame, Span, Usage, adds_frame, differ_only_in, drops_frame, footprint, keep_their_room,
+  names,
+}
+import ./proofs/holdings { Holding, Run, with_run }
+import ./proofs/layout { Content, Layout, Spot, contents, have_same_contents }
 import ./region { Block, Region }
 
 const capacity = 63
@@ -43,6 +50,7 @@ pub type Window {
 }
   claim @floor <= @count and @levels[0] == 0
   claim @owner != nobody or @count == 0
+  claim @sizes[0] == u32.max_value() and @places[0] == u32.max_value()
   // Each frame follows the one below it, or else starts the next segment.
   claim every number in 1..=@count {
     level = @levels[number]
@@ -54,7 +62,14 @@ pub type Window {
       and @offsets[number + 1] == @offsets[number] + needed
   }
   claim every upper in 0..=@count {
-    every lower in 0..upper { @levels[lower] <= @levels[upper] }
+    every lower in 0..upper {
+      @offsets[lower + 1] <= @offsets[upper]
+        and (@levels[lower] < @levels[upper]
+          or (@levels[lower] == @levels[upper] and @tops[lower] <= @places[upper]))
+    }
+  }
+  claim every number in 1..=@count {
+    @levels[number] == 0 or @spans[@levels[number]].start <= @places[number]
   }
 
 pub fn Window.new() -> Window { Window {} }
@@ -87,9 +102,9 @@ pub spec fn Window.has_base_of(self, other: Window) -> Bool {
     and @spans[1] == other.spans[1]
 }
 
-// A frame of this size needs no new segment.
-pub spec fn Window.fits(self, size: Size) -> Bool {
-  footprint(size) <= max(@room(), @nearest_spare().end - @nearest_spare().start)
+// The largest footprint that needs no new segment.
+pub spec fn Window.reach(self) -> Int {
+  max(@room(), @nearest_spare().end - @nearest_spare().start)
 }
 
 // There's no spare, and `pop` will miss before it leaves one.
@@ -110,7 +125,16 @@ pub inline fn Window.open(edit self, owner: u64, stack: Chain, peak: u32) {
 pub inline fn Window.close(edit self, edit stack: Chain, edit memory: Region) {
   proved require @is_on(stack)
   claim stack.spare == (old self).nearest_spare() and stack.room() == (old self).room()
-  claim @owner == nobody
+  claim @owner == nobody and memory.free_bytes == old memory.free_bytes
+  claim if (old self).is_valid(old stack, old memory) {
+    stack.follows(memory, old stack, old memory)
+      and stack.contents(memory) == (old self).contents(old stack, old memory)
+  }
+
+  proof if @is_valid(stack, memory) and @count == 0 {
+    @adds_nothing(stack)
+    stack.holding(memory).follows_itself()
+  }
 
   if @count > 0 { @settle(edit stack, edit memory) }
   @owner = nobody
@@ -119,26 +143,74 @@ pub inline fn Window.close(edit self, edit stack: Chain, edit memory: Region) {
 fn Window.settle(edit self, edit stack: Chain, edit memory: Region) {
   proved require @is_on(stack)
   claim stack.spare == (old self).nearest_spare() and stack.room() == (old self).room()
-  claim @count == 0
+  claim @count == 0 and memory.free_bytes == old memory.free_bytes
+  claim if (old self).is_valid(old stack, old memory) {
+    stack.follows(memory, old stack, old memory)
+      and stack.contents(memory) == (old self).contents(old stack, old memory)
+  }
 
+  spec is_sound = @is_valid(stack, memory)
+  spec frames = @frames(stack.layout)
+  proof if is_sound { stack.holding(memory).follows_itself() }
   for number in 1..@count + 1 {
     invariant stack.spare == @spans[@levels[number - 1] + 1]
     invariant stack.current.end == @spans[@levels[number - 1]].end
-    invariant stack.current.top == @tops[number - 1]
+    invariant stack.current.top == @tops[number - 1] and memory.free_bytes == old memory.free_bytes
+    invariant if is_sound {
+      stack.follows(memory, old stack, old memory)
+        and @has_settled(number - 1, stack.layout, old stack.layout)
+        and contents(frames, memory.bytes) == contents(frames, old memory.bytes)
+    }
 
+    spec before = stack.holding(memory)
     level = @levels[number]
+    prove if is_sound {
+      @spans[level + 1].run() == stack.layout.run((old stack.layout).count() + level)
+    }
+
     if level != @levels[number - 1] { stack.enter_spare(edit memory, @spans[level + 1]) }
+    spec entered = stack.holding(memory)
+    spec index = old stack.layout.frames.size + number - 1
+    proof if is_sound {
+      before.follows_itself()
+      entered.follows_through(before, (old stack).holding(old memory))
+      prove stack.is_entered(memory)
+        and stack.current.top == @places[number]
+        and stack.current.end == @spans[level].end
+      prove stack.layout.count() == (old stack.layout).count() + level
+        and stack.layout.depth() == @offsets[number]
+      prove stack.layout.with_frame(@sizes[number]).frames == frames[..index + 1]
+    }
+
     stack.end_frame(edit memory, @tops[number], @sizes[number])
+    proof if is_sound {
+      stack.holding(memory).follows_through(entered, (old stack).holding(old memory))
+      @settles_beside(
+        old stack,
+        old memory,
+        index,
+        before.memory.bytes,
+        entered.memory.bytes,
+        memory.bytes,
+      )
+    }
   }
 
+  prove if is_sound { stack.layout.frames == frames }
   (@count, @floor) = (0, 0)
 }
 
 // Misses if the window is another task's or is full, or if the frame needs a new segment.
 pub inline fn Window.push(edit self, owner: u64, size: Size, memory: Region) -> Frame fails Miss {
   proved require owner != nobody
-  claim succeeds == (owner == old @owner and not (old self).is_full() and (old self).fits(size))
-  claim if fails { identical(self, old self) }
+  claim succeeds
+    == (owner == old @owner and not (old self).is_full() and footprint(size) <= (old self).reach())
+  claim if succeeds {
+    @has_pushed(old self, result, memory) and result.size == size
+  } else {
+    identical(self, old self)
+  }
+
   claim @owner == old @owner and @has_base_of(old self)
   claim if (old self).watches_for_spare() { @watches_for_spare() }
   claim if succeeds and (old self).room() < footprint(size) {
@@ -174,17 +246,40 @@ pub inline fn Window.push(edit self, owner: u64, size: Size, memory: Region) -> 
 
 // Misses if the window is another task's or is empty, or if its top frame is watched.
 pub inline fn Window.pop(edit self, owner: u64) fails Miss {
+  claim succeeds == (owner == old @owner and old @count > old @floor)
+  claim if succeeds { @has_popped(old self) } else { identical(self, old self) }
+  claim @owner == old @owner and if (old self).watches_for_spare() { @watches_for_spare() }
+
   if owner != @owner or @count <= @floor { fail Miss {} }
   @count -= 1
 }
 
 // Makes `pop` miss when it comes to the top frame, in place of any frame that was watched before.
-pub fn Window.watch_top(edit self) { @floor = @count }
+pub fn Window.watch_top(edit self) {
+  claim @owner == old @owner
+    and @has_base_of(old self)
+    and @nearest_spare() == (old self).nearest_spare()
+  claim if @nearest_spare() == Span {} { @watches_for_spare() }
+  claim every layout: Layout {
+    @is_over(layout) == (old self).is_over(layout) and @frames(layout) == (old self).frames(layout)
+  }
 
-pub fn Window.pop_watched(edit self) { (@count, @floor) = (@count - 1, 0) }
+  @floor = @count
+}
+
+pub fn Window.pop_watched(edit self) {
+  claim @has_popped(old self) and @owner == old @owner
+
+  (@count, @floor) = (@count - 1, 0)
+}
 
 // Returns where a frame is in the region. It misses unless that's the window's top frame.
 pub inline fn Window.locate_top(self, owner: u64, frame: Frame) -> u32 fails Miss {
+  claim if succeeds {
+    owner == @owner
+      and (@has_frame_at(frame, result) or (result == u32.max_value() and frame.size == result))
+  }
+
   if owner != @owner or @offsets[@count] != frame.offset or @sizes[@count] != frame.size {
     fail Miss {}
   }
@@ -194,6 +289,8 @@ pub inline fn Window.locate_top(self, owner: u64, frame: Frame) -> u32 fails Mis
 
 // Returns none if the frame isn't in the window.
 pub fn Window.locate(self, frame: Frame) -> u32? {
+  claim if result is some(at) { @has_frame_at(frame, at) }
+
   if @count == 0 or frame.offset < @offsets[1] { return none }
 
   number = @offsets[1..@count + 1].partition_point(offset => offset <= frame.offset)
@@ -213,11 +310,22 @@ pub inline fn Window.free_spare(edit self, edit stack: Chain, edit memory: Regio
   proved require @is_on(stack)
   claim @is_on(stack) and @room() == (old self).room() and @owner == old @owner
   claim if (old self).watches_for_spare() { @watches_for_spare() }
+  claim if (old self).is_valid(old stack, old memory) {
+    @is_over(stack.layout)
+      and stack.follows(memory, old stack, old memory)
+      and @contents(stack, memory) == (old self).contents(old stack, old memory)
+  }
 
+  spec is_sound = @is_valid(stack, memory)
+  proof if is_sound { stack.holding(memory).follows_itself() }
   spare = @nearest_spare()
   if not spare.exists() { return }
   level = @level()
+  proof if is_sound { @finds_spare(stack, memory) }
   @spans[level + 1] = stack.free_spare(level, @spans[level], spare, edit memory)
+  proof if is_sound {
+    @survives_relinking(stack, memory, old self, old stack, old memory)
+  }
 }
 
 // Pushes a frame that doesn't fit the top segment on a new one, which goes under any spares.
@@ -230,13 +338,36 @@ pub inline fn Window.push_on(
 ) -> Frame {
   proved require @owner != nobody, @is_on(stack), @room() < footprint(size)
   claim @is_on(stack) and @owner == old @owner and @nearest_spare() == (old self).nearest_spare()
+  claim result.size == size and memory.free_bytes == old memory.free_bytes
+  claim if (old self).is_valid(old stack, old memory)
+      and (old stack).holding(old memory).is_foreign(Run.of(block)) {
+    @is_valid(stack, memory)
+      and stack.holding(memory).follows(stack.holding(old memory))
+      and stack.layout.runs
+        == with_run(old stack.layout.runs, (old self).spare_level(old stack.layout), Run.of(block))
+      and 0 <= (old self).spare_level(old stack.layout) <= old stack.layout.runs.size
+      and adds_frame(@contents(stack, memory), (old self).contents(old stack, old memory), result)
+  }
 
+  spec is_sound = @is_valid(stack, memory) and stack.holding(memory).is_foreign(Run.of(block))
+  proof if is_sound { @finds_spare(stack, memory) }
   segment = Span.of(block)
+  prove if is_sound {
+    stack.can_add_spare(@level(), @spans[@level()], segment, @nearest_spare(), memory)
+  }
+
   segment.prefetch(memory, 9)
   level = @level()
   stack.add_spare(level, @spans[level], segment, @nearest_spare(), edit memory)
   @spans[level + 1] = segment
-  @push(@owner, size, memory) catch Miss(_) { panic("a new segment is too small") }
+  proof if is_sound {
+    @survives_relinking(stack, memory, old self, old stack, old memory)
+  }
+
+  spec linked = self
+  frame = @push(@owner, size, memory) catch Miss(_) { panic("a new segment is too small") }
+  proof if is_sound { @push_adds_frame(linked, frame, stack, memory) }
+  frame
 }
 
 // Corrects the Chain's account, for the segments that it takes for spares.

@@ -441,3 +441,18 @@ pub spec fn Chain.can_add_spare(
     and spare.run().is_in_use(memory.gaps)
     and spare.run().is_apart_from_all(@layout.runs)
 }
+
+// The same frames, and this one on top of them.
+pub spec fn adds_frame(now: [Content], before: [Content], frame: Frame) -> Bool {
+  now.size == before.size + 1
+    and now[..before.size] == before
+    and now[before.size].offset == frame.offset
+    and now[before.size].bytes.size == frame.size
+}
+
+// The same frames without the top one, whose footprint is at most `reach`.
+pub spec fn drops_frame(now: [Content], before: [Content], reach: Int) -> Bool {
+  before.size == now.size + 1
+    and before[..now.size] == now
+    and (before[now.size].bytes.size + trailer_size + word - 1) / word * word <= reach
+}

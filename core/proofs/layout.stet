@@ -398,3 +398,9 @@ pub spec fn Layout.slid(self, gaps: Gaps) -> Layout {
     frames: @frames.map(frame => Spot { ..frame, at: frame.at - @run(frame.level).shift(gaps) }),
   }
 }
+
+pub spec fn Spot.is_in(self, run: Run) -> Bool {
+  @size >= 0 and run.start <= @at and @end() <= run.end
+}
+
+pub spec fn Spot.is_apart(self, other: Spot) -> Bool { @end() <= other.at or other.end() <= @at }
