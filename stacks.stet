@@ -9,15 +9,18 @@
 
 pub module
 
-part proofs/stacks
+part proofs/queues, proofs/frames
 
-import ./core/chain { Span, header_size }
-import ./core/region { Block, Region }
+import ./core/chain { Chain, Span, adds_frame, drops_frame, header_size, names }
+import ./core/proofs/holdings { Holding, Run, are_held, are_separate, total_size, with_run }
+import ./core/proofs/layout { Spot, contents }
+import ./core/region { Block, Region, word }
 import ./core/sizing { Sizing }
 import ./core/slots { Queue, Slot, first_slots, vacate }
 import ./core/window { Miss, Window, nobody }
 
 pub type ByteCount = region.ByteCount
+pub type Content = layout.Content
 pub type Frame = chain.Frame
 pub type Kind = sizing.Kind
 pub type Options = sizing.Options
@@ -72,64 +75,147 @@ pub unique type Stacks {
   claim runs_owner(@slots, @window)
   // Rules 3 and 4.
   claim every method except [bytes] { @has_packed_fairly(old self) }
+  // proofs/laws.stet has the same for whatever is written through `bytes`.
+  claim every pub method except [bytes] {
+    if (old self).is_valid() { @is_valid() }
+  }
+
+// No two blocks overlap, each packed task has no unused room, and every byte is free or a task's.
+// It's true of a new Stacks, and every call keeps it true.
+pub spec fn Stacks.is_valid(self) -> Bool { @is_sound() and @lost_bytes() == 0 }
+
+// A task's frames from the bottom up, each with its offset and its bytes.
+pub spec fn Stacks.frames(self, task: Task) -> [Content] { @frames_at(task.index()) }
+
+// The largest footprint that a task can push without allocating.
+pub spec fn Stacks.reach(self, task: Task) -> Int { @reach_at(task.index()) }
 
 pub fn Stacks.new(region_size: ByteCount, options: Options = Options {}) -> Stacks {
-  Stacks { memory: Region.new(region_size), sizes: Sizing.new(options) }
+  claim result.is_valid() and result.free_bytes() == region_size / 8 * 8
+
+  memory = Region.new(region_size)
+  proof new_chain_is_stored(memory)
+  Stacks { memory, sizes: Sizing.new(options) }
 }
 
 // Starts a task with an empty stack. It takes nothing from the region until its first push.
 pub fn Stacks.spawn(edit self, kind: Kind = 0) -> Task {
+  claim @follows(old self)
+
   index = @vacant.pop() else { @add_slot() }
+  spec before = self
   @slots[index].kind = kind
+  proof if before.is_sound() {
+    before.look_at(index)
+    @stays_sound_in_place(index, before)
+  }
+
   Task.new(index, @slots[index].generation)
 }
 
 fn Stacks.add_slot(edit self) -> u32 {
+  claim @follows(old self)
+
   index = u32(@slots.size)
   @slots.push(Slot.new(index, 0))
+  proof if (old self).is_sound() {
+    new_chain_is_stored(@memory)
+    prove every other in 0..index {
+      are_separate(@slots[other].stack.layout.runs, @slots[index].stack.layout.runs)
+        and are_separate(@slots[index].stack.layout.runs, @slots[other].stack.layout.runs)
+    }
+
+    prove are_stored(@slots, @memory)
+    prove @is_sound()
+  }
+
   index
 }
 
 // Ends a task in any state, and frees all that it holds, including frames that weren't popped.
 pub fn Stacks.finish(edit self, task: Task) {
+  claim @follows_but(task.index(), old self)
+  claim @stack_at(task.index()).layout.runs.size == 0
+
   if @has_window(task) { @close_window() }
+  spec before = self
+  proof @look_at(task.index())
   edit slot = @slots[@index_of(task)]
   if slot.peak > 0 { @sizes.learn(slot.kind, slot.peak) }
-  _ = slot.stack.free_spares(edit @memory)
-  slot.stack.free_segments(edit @memory)
+  slot.stack.free_all(edit @memory)
   generation = task.generation() + 1
   vacate(edit @slots, task.index(), generation)
 
   // A slot is retired at its last generation, since starting over would revive old handles.
   if generation < u32.max_value() { @vacant.push(task.index()) }
+  proof if before.is_sound() {
+    new_chain_is_stored(@memory)
+    @stays_sound(task.index(), before)
+  }
 }
 
 // Adds a frame of `size` contiguous bytes to a running task. As on a machine's stack, they aren't
 // cleared, so they may hold what another task left there.
 pub inline fn Stacks.push(edit self, task: Task, size: Size) -> Frame fails OutOfMemory {
   claim never allocates
+  claim if succeeds {
+    @has_pushed(task, result, old self) and result.size == size
+  } else {
+    @has_refused(task, size, old self)
+  }
 
-  @window.push(task.id, size, @memory) catch Miss(_) { @push_slowly(task, size) }
+  // Rule 2.
+  claim @counts.segments_allocated <= old @counts.segments_allocated + 1
+  claim if footprint(size) <= (old self).reach(task) { succeeds and @has_taken_nothing(old self) }
+
+  @push_in_window(task, size) catch Miss(_) { @push_slowly(task, size) }
+}
+
+inline fn Stacks.push_in_window(edit self, task: Task, size: Size) -> Frame fails Miss {
+  claim succeeds == ((old self).is_ready(task) and footprint(size) <= (old self).reach(task))
+  claim if succeeds {
+    @has_pushed(task, result, old self) and result.size == size
+  } else {
+    identical(self, old self)
+  }
+
+  claim @has_taken_nothing(old self)
+
+  proof @look_at(task.index())
+  frame = @window.push(task.id, size, @memory)
+  proof if (old self).is_sound() {
+    @window.push_adds_frame(old @window, frame, @slots[task.index()].stack, @memory)
+    @stays_sound_in_place(task.index(), old self)
+  }
+
+  frame
 }
 
 // Removes a running task's top frame.
 pub inline fn Stacks.pop(edit self, task: Task) {
   claim never allocates
-  claim @free_bytes() == (old self).free_bytes()  // An emptied segment is kept.
+  claim @has_popped(task, old self)
 
-  @window.pop(task.id) catch Miss(_) { @pop_slowly(task) }
+  // An emptied segment is kept.
+  claim @free_bytes() == (old self).free_bytes() and @counts == old @counts
+
+  @window.pop(task.id) catch Miss(_) { return @pop_slowly(task) }
+  proof if (old self).is_sound() { @has_popped_in_window(task, old self) }
 }
 
 // Lends a frame's bytes, to read or to change, whatever its task's state. It takes a step for each
 // segment above the frame's, or a binary search if the frame is one of the newest few.
 pub inline fn Stacks.bytes(self, task: Task, frame: Frame) -> edit [u8] {
-  at = @window.locate_top(task.id, frame) catch Miss(_) { @locate(task, frame) }
+  at = @locate(task, frame)
   @memory.bytes[at..Int(at) + frame.size]
 }
 
 // Suspends a running task, which lets it be packed.
 pub fn Stacks.sleep(edit self, task: Task) {
+  claim @follows(old self)
+
   if @has_window(task) { @close_window() }
+  spec before = self
   edit slot = @slots[@index_of_running(task)]
   slot.state = :sleeping
   slot.slept_at = @now
@@ -141,12 +227,13 @@ pub fn Stacks.sleep(edit self, task: Task) {
   }
 
   Queue.sleepers.add(edit @slots, task.index())
+  proof if before.is_sound() { @stays_sound_in_place(task.index(), before) }
 }
 
 // Resumes a sleeper. A packed one runs on its packed frames, so waking never needs memory.
 pub fn Stacks.wake(edit self, task: Task) {
   claim never allocates
-  claim identical(@memory, old @memory)
+  claim identical(@memory, old @memory) and @follows(old self)
 
   edit slot = @slots[@index_of(task)]
   if slot.state is :running { panic("the task isn't asleep") }
@@ -154,11 +241,17 @@ pub fn Stacks.wake(edit self, task: Task) {
   slot.stack.prefetch_to_run(@memory)
   if @window.owner == nobody { @window.open(task.id, slot.stack, slot.peak) }
   Queue.sleepers.remove(edit @slots, task.index())
+  proof if (old self).is_sound() {
+    (old self).look_at(task.index())
+    if @has_window(task) { @window.adds_nothing(@slots[task.index()].stack) }
+    @stays_sound_in_place(task.index(), old self)
+  }
 }
 
 // Moves on the clock that `pack_long_sleepers` goes by. A tick is any unit that you choose.
 pub fn Stacks.advance_clock(edit self, ticks: Int) {
   require ticks >= 0
+  claim @follows(old self)
 
   @now += ticks
 }
@@ -168,10 +261,13 @@ pub fn Stacks.advance_clock(edit self, ticks: Int) {
 // there's anyone to pack, every spare is reclaimed first.
 pub fn Stacks.pack_long_sleepers(edit self, ticks: Int) -> Int {
   claim never allocates
+  claim @follows(old self)
 
   var count = 0
   while Queue.sleepers.first(@slots) is some(index) and @now - @slots[index].slept_at >= ticks {
     invariant @keeps_running_tasks(old self) and @has_packed_fairly(old self)
+    invariant @follows(old self) and @gives_window_to_nobody_new(old self)
+    invariant @counts.segments_allocated == old @counts.segments_allocated
 
     if @reclaim_next_spares() { continue }
     @pack(index)
@@ -226,96 +322,224 @@ fn Stacks.owner_index(self) -> u32 { index_in(@window.owner) }
 inline fn Stacks.close_window(edit self) {
   proved require @window.owner != nobody
   claim @window.owner == nobody and @keeps_running_tasks(old self)
-  claim @keeps_states_and_spares(old self)
+  claim @keeps_states_and_spares(old self) and @follows(old self) and @has_taken_nothing(old self)
 
+  proof @look_at(@owner_index())
   edit slot = @slots[@owner_index()]
   slot.reach(@window.peak)
   @window.close(edit slot.stack, edit @memory)
+  proof if (old self).is_sound() { @stays_sound(index_in(old @window.owner), old self) }
 }
 
 // Gives a running task an empty window.
 fn Stacks.open_window(edit self, task: Task) {
-  proved require @is_running(task)
+  proved require @is_running(task), @window.owner == nobody
   claim @has_window(task) and @window.is_empty() and @keeps_running_tasks(old self)
-  claim @keeps_states_and_spares(old self)
+  claim @keeps_states_and_spares(old self) and @follows(old self)
 
-  if @window.owner != nobody { @close_window() }
   slot = @slots[task.index()]
   @window.open(task.id, slot.stack, slot.peak)
+  proof if (old self).is_sound() {
+    (old self).look_at(task.index())
+    @window.adds_nothing(slot.stack)
+    @stays_sound_in_place(task.index(), old self)
+  }
 }
 
 fn Stacks.push_slowly(edit self, task: Task, size: Size) -> Frame fails OutOfMemory {
-  proved require if @has_window(task) and not @window.is_full() { @room(task) < footprint(size) }
+  proved require if @is_ready(task) { @reach(task) < footprint(size) }
+  claim if succeeds {
+    @has_pushed(task, result, old self) and result.size == size
+  } else {
+    @has_refused(task, size, old self)
+  }
 
-  is_ready = @has_window(task) and not @window.is_full()
-  if not is_ready and @push_on_own_segments(task, size) is some(frame) { return frame }
+  claim @counts.segments_allocated <= old @counts.segments_allocated + 1
+  claim if footprint(size) <= (old self).reach(task) { succeeds and @has_taken_nothing(old self) }
+
+  if not @is_ready(task) and @push_on_own_segments(task, size) is some(frame) { return frame }
   @push_on_new_segment(task, size)
 }
 
+fn Stacks.is_ready(self, task: Task) -> Bool { @has_window(task) and not @window.is_full() }
+
 // Returns none if the frame needs a new segment, and then the task has an empty window.
 fn Stacks.push_on_own_segments(edit self, task: Task, size: Size) -> Frame? {
-  claim if result is none { @has_window(task) and @room(task) < footprint(size) }
+  claim (result is none) == ((old self).reach(task) < footprint(size))
+    and @has_taken_nothing(old self)
+  claim if result is some(frame) {
+    @has_pushed(task, frame, old self) and frame.size == size
+  } else {
+    @has_window(task)
+      and @room(task) < footprint(size)
+      and @follows(old self)
+      and @keeps_states_and_spares(old self)
+  }
 
   // Tasks that push in turn would waste their time taking the window from each other.
   is_taken = not @has_window(task) and not @window.is_empty()
+  proof @look_at(task.index())
   edit slot = @slots[@index_of_running(task)]
   if is_taken and slot.stack.has_room(footprint(size)) {
     frame = slot.stack.push(edit @memory, size)
     slot.reach(u32(slot.stack.depth()))
+    proof if (old self).is_sound() { @stays_sound(task.index(), old self) }
     return frame
   }
 
+  if @window.owner != nobody { @close_window() }
   @open_window(task)
-  @window.push(task.id, size, @memory) catch Miss(_) { return none }
+  prove @follows(old self) and @reach(task) == (old self).reach(task)
+  @push_in_window(task, size) catch Miss(_) { return none }
 }
 
 // The task has the window, which isn't full, and the frame fits neither its segment nor its spare.
 inline fn Stacks.push_on_new_segment(edit self, task: Task, size: Size) -> Frame fails OutOfMemory {
   proved require @has_window(task), @room(task) < footprint(size)
+  claim if succeeds {
+    @has_pushed(task, result, old self) and result.size == size
+  } else {
+    @has_refused(task, size, old self)
+  }
+
+  claim @counts.segments_allocated <= old @counts.segments_allocated + 1
 
   // Nobody's spares are given up for a frame that could never fit.
   needed = footprint(size)
   if header_size + needed > @memory.size { fail @refusal(size) }
   wanted = max(needed, @wanted_room(task))
 
-  // The new segment takes the small spare's place, so the later spares stay at their boundaries.
-  @window.free_spare(edit @slots[task.index()].stack, edit @memory)
-
-  found = @memory.allocate(header_size + wanted) else @allocate_under_pressure(needed, wanted)
-  block = found else fail @refusal(size)
+  @free_small_spare(task)
+  block = @find_block(needed, wanted) else fail @refusal(size)
   @counts.segments_allocated += 1
-  if not @has_window(task) { @open_window(task) }  // Pressure may have closed it.
+  if @window.owner == nobody { @open_window(task) }  // Pressure has closed it.
   @push_on_block(task, block, size)
+}
+
+// The new segment takes the small spare's place, so the later spares stay at their boundaries.
+inline fn Stacks.free_small_spare(edit self, task: Task) {
+  proved require @has_window(task)
+  claim @has_window(task)
+    and @keeps_running_tasks(old self)
+    and @follows_but(task.index(), old self)
+  claim every index in 0..@slots.size { @slots[index].state == (old @slots)[index].state }
+  claim if (old self).is_sound() { @frames(task) == (old self).frames(task) }
+
+  proof @look_at(task.index())
+  @window.free_spare(edit @slots[task.index()].stack, edit @memory)
+  proof if (old self).is_sound() { @stays_sound(task.index(), old self) }
+}
+
+inline fn Stacks.find_block(edit self, needed: Int, wanted: Int) -> Block? {
+  proved require 0 < needed <= wanted
+  claim @has_searched(result, needed, old self)
+
+  @allocate(header_size + wanted) else @allocate_under_pressure(needed, wanted)
+}
+
+inline fn Stacks.allocate(edit self, size: Int) -> Block? {
+  proved require size > header_size
+  claim if result is some(block) {
+    @has_allocated(block, old self)
+  } else {
+    identical(self, old self)
+  }
+
+  block = try @memory.allocate(size)
+  proof if (old self).is_sound() { @survives_allocating(block, old self) }
+  block
+}
+
+fn Stacks.allocate_between(edit self, least: Int, most: Int) -> Block? {
+  proved require least > header_size
+  claim if result is some(block) {
+    @has_allocated(block, old self)
+  } else {
+    identical(self, old self)
+  }
+
+  claim if (old self).is_sound()
+      and (old @memory).is_compact()
+      and least <= (old self).free_bytes() {
+    result is not none
+  }
+
+  block = try @memory.allocate_between(least, most)
+  proof if (old self).is_sound() { @survives_allocating(block, old self) }
+  block
 }
 
 inline fn Stacks.push_on_block(edit self, task: Task, block: Block, size: Size) -> Frame {
   proved require @has_window(task), @room(task) < footprint(size)
-  claim @keeps_states_and_spares(old self)
+  claim @keeps_states_and_spares(old self) and result.size == size
+  claim if (old self).is_sound() and is_loose(Run.of(block), old @slots, old @memory) {
+    @keeps_all_but(task.index(), old self)
+      and @lost_bytes() == (old self).lost_bytes() - block.size
+      and adds_frame(@frames(task), (old self).frames(task), result)
+  }
+
+  spec is_sound = @is_sound() and is_loose(Run.of(block), @slots, @memory)
+  proof @look_at(task.index())
+  proof if is_sound {
+    @can_give(Run.of(block), task.index(), @window.spare_level(@slots[task.index()].stack.layout))
+  }
 
   frame = @window.push_on(block, size, edit @slots[task.index()].stack, edit @memory)
 
   // Popping this frame will leave a spare, so the task will have to join the holders then.
   if not Queue.spare_holders.has(@slots, task.index()) { @window.watch_top() }
+  proof if is_sound {
+    @stays_sound_from(task.index(), old self, @slots[task.index()].stack.layout.runs)
+  }
+
   frame
 }
 
 fn Stacks.pop_slowly(edit self, task: Task) {
+  claim @has_popped(task, old self) and @has_taken_nothing(old self)
+
   if @has_window(task) {
     if not @window.is_empty() {
       @window.pop_watched()
       Queue.spare_holders.add(edit @slots, task.index())
+      proof if (old self).is_sound() { @has_popped_in_window(task, old self) }
       return
     }
 
     @close_window()
   }
 
+  spec before = self
   index = @index_of_running(task)
+  proof @look_at(index)
   if @slots[index].stack.pop(edit @memory) { Queue.spare_holders.add(edit @slots, index) }
+  proof if before.is_sound() { @stays_sound(index, before) }
 }
 
-fn Stacks.locate(self, task: Task, frame: Frame) -> u32 {
-  if @has_window(task) and @window.locate(frame) is some(at) { return at }
+inline fn Stacks.locate(self, task: Task, frame: Frame) -> u32 {
+  claim if @is_sound() and result + frame.size <= @memory.bytes.size {
+    @has_frame_at(task, frame, result)
+  }
+
+  at = @window.locate_top(task.id, frame) catch Miss(_) { return @locate_slowly(task, frame) }
+  proof if @window.has_frame_at(frame, at) {
+    @window.lists_frame(frame, at, @stack_at(task.index()).layout)
+  }
+
+  at
+}
+
+fn Stacks.locate_slowly(self, task: Task, frame: Frame) -> u32 {
+  claim if @is_sound() { @has_frame_at(task, frame, result) }
+
+  if @has_window(task) and @window.locate(frame) is some(at) {
+    proof @window.lists_frame(frame, at, @stack_at(task.index()).layout)
+    return at
+  }
+
+  proof @look_at(task.index())
+  spec frames = @stack_at(task.index()).layout.frames
+  prove every index in 0..frames.size { @spots_at(task.index())[index] == frames[index] }
   u32(@slots[@index_of(task)].stack.locate(@memory, frame) else panic("the task has no such frame"))
 }
 
@@ -333,69 +557,121 @@ fn Stacks.wanted_room(self, task: Task) -> Int {
 }
 
 fn Stacks.allocate_under_pressure(edit self, needed: Int, wanted: Int) -> Block? {
-  claim @keeps_running_tasks(old self)
+  proved require needed > 0
+  claim @has_searched(result, needed, old self)
 
   // Other tasks aren't made to pay for more room than a usual segment has.
   usual = header_size + max(needed, min(wanted, @sizes.usual_room()))
   loop {
     invariant @keeps_running_tasks(old self) and @has_packed_fairly(old self)
+    invariant @follows(old self) and @gives_window_to_nobody_new(old self)
+    invariant @counts.segments_allocated == old @counts.segments_allocated
 
-    if @memory.allocate(usual) is some(block) { return block }
+    if @allocate(usual) is some(block) { return block }
     if @reclaim_next_spares() { continue }
     sleeper = Queue.sleepers.first(@slots) else break
     @pack(sleeper)
   }
 
+  prove @has_no_spares() and every slot in @slots { slot.state is not :sleeping }
   least = header_size + needed
-  if @memory.allocate_between(least, usual) is some(block) { return block }
+  if @allocate_between(least, usual) is some(block) { return block }
   if (@free_bytes() - least) * compaction_ratio < @memory.size { return none }
 
   if @window.owner != nobody { @close_window() }
   @compact()
-  @memory.allocate_between(least, usual)
+  @allocate_between(least, usual)
 }
 
 fn Stacks.compact(edit self) {
   proved require @window.owner == nobody
-  claim @keeps_running_tasks(old self) and @keeps_states_and_spares(old self)
+  claim @keeps_running_tasks(old self) and @keeps_states_and_spares(old self) and @follows(old self)
+  claim if (old self).is_sound() { @memory.is_compact() and @has_taken_nothing(old self) }
 
-  @memory.compact((edit memory) => repoint_all(edit @slots, edit memory))
+  spec var measured = @memory
+  spec var repointed = @memory
+  @memory.compact((edit memory) => {
+    spec measured = memory
+    proof if (old self).is_sound() { (old self).can_repoint(memory) }
+    repoint_all(edit @slots, edit memory)
+    spec repointed = memory
+  })
+
+  proof if (old self).is_sound() { @survives_compacting(old self, measured, repointed) }
 }
 
 fn repoint_all(edit slots: [Slot], edit memory: Region) {
   claim only_moved(old slots, slots)
+  claim if (old memory).is_valid()
+      and (old memory).is_measured()
+      and are_stored(old slots, old memory) {
+    are_repointed(slots.size, slots, memory, old slots, old memory)
+  }
 
+  spec is_sound = memory.is_valid() and memory.is_measured() and are_stored(slots, memory)
   for index in 0..slots.size {
     invariant only_moved(old slots, slots)
+    invariant if is_sound { are_repointed(index, slots, memory, old slots, old memory) }
+
+    spec (last, previous) = (slots, memory)
+    prove if is_sound {
+      is_stored(slots[index].stack, memory)
+        and slots[index].stack.is_valid(memory)
+        and memory.is_measured()
+    }
 
     slots[index].stack.repoint(edit memory)
+    proof if is_sound {
+      repoints_next(index, slots, memory, last, previous, old slots, old memory)
+    }
   }
 }
 
 // Frees one task's spares. Returns false if no task has any.
 fn Stacks.reclaim_next_spares(edit self) -> Bool {
   claim @keeps_running_tasks(old self)
+    and @follows(old self)
+    and @gives_window_to_nobody_new(old self)
   claim if not result { @has_no_spares() and identical(self, old self) }
   claim if (old self).has_no_spares() { @has_no_spares() }
 
   index = Queue.spare_holders.first(@slots) else return false
   if index == @owner_index() { @close_window() }
+  @reclaim_spares(index)
+  true
+}
+
+inline fn Stacks.reclaim_spares(edit self, index: u32) {
+  proved require 0 < index < @slots.size, not owns(@window, index)
+  claim @keeps_running_tasks(old self) and @follows(old self)
+  claim every other in 0..@slots.size {
+    @slots[other].state == (old @slots)[other].state
+      and @spare_at(other) == if other == index { Span {} } else { (old self).spare_at(other) }
+  }
+
+  proof @look_at(index)
+  proof {
+    @slots[index].stack.look_at(@slots[index].stack.layout.count(), @memory)
+  }
+
   Queue.spare_holders.remove(edit @slots, index)
   Queue.spare_holders.look_ahead(@slots).stack.spare.prefetch_to_free(@memory)
   @counts.spares_reclaimed += @slots[index].stack.free_spares(edit @memory)
-  true
+  proof if (old self).is_sound() { @stays_sound(index, old self) }
 }
 
 fn Stacks.pack(edit self, index: u32) {
   require @slots[index].state is :sleeping
   proved require @has_no_spares()                                          // Rule 3.
   proved require index < @slots.size and @slots[index].state is :sleeping  // Rule 4.
-  claim @keeps_running_tasks(old self) and @has_no_spares()
+  claim @keeps_running_tasks(old self) and @has_no_spares() and @follows(old self)
 
+  proof @look_at(index)
   Queue.sleepers.remove(edit @slots, index)
   Queue.sleepers.look_ahead(@slots).stack.prefetch_to_pack(@memory)
   edit slot = @slots[index]
   slot.stack.pack(edit @memory)
   slot.state = :packed
   @counts.sleepers_packed += 1
+  proof if (old self).is_sound() { @stays_sound(index, old self) }
 }

@@ -424,8 +424,21 @@ pub fn Chain.free_spares(edit self, edit memory: Region) -> Int {
   count
 }
 
-// Discards every frame.
-pub fn Chain.free_segments(edit self, edit memory: Region) {
+// Discards every frame, and frees every block.
+pub inline fn Chain.free_all(edit self, edit memory: Region) {
+  claim if (old self).is_valid(old memory) {
+    Holding { runs: [], memory }.follows((old self).holding(old memory))
+  }
+
+  _ = @free_spares(edit memory)
+  spec without_spares = @holding(memory)
+  @free_segments(edit memory)
+  proof if (old self).is_valid(old memory) {
+    Holding { runs: [], memory }.follows_through(without_spares, (old self).holding(old memory))
+  }
+}
+
+fn Chain.free_segments(edit self, edit memory: Region) {
   claim if (old self).is_valid(old memory) and old @layout.runs.size == (old @layout).count() {
     Holding { runs: [], memory }.follows((old self).holding(old memory))
   }

@@ -456,3 +456,8 @@ pub spec fn drops_frame(now: [Content], before: [Content], reach: Int) -> Bool {
     and before[..now.size] == now
     and (before[now.size].bytes.size + trailer_size + word - 1) / word * word <= reach
 }
+
+// Something has been written in its blocks, outside its frames.
+pub spec fn Chain.keeps_blocks(self, now: Region, before: Region) -> Bool {
+  @holding(now).follows(@holding(before)) and @contents(now) == @contents(before)
+}

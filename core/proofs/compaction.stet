@@ -297,3 +297,9 @@ proof fn Region.look_at_only_gap(self) {
     @look_at_node(@rings.link(@rings.first_head + class).next)
   }
 }
+
+// It differs only in its scratch space.
+pub spec fn Region.has_blocks_of(self, other: Region) -> Bool {
+  identical(self, Region { ..other, free_before: @free_before })
+    and @free_before.size == other.free_before.size
+}

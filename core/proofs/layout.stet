@@ -4,7 +4,7 @@ import ../chain { header_size }
 import ../marks { Marks }
 import ../region { Region, field, word }
 import ./gaps { Gaps }
-import ./holdings { Holding, Run, are_held }
+import ./holdings { Holding, Run, are_held, are_separate }
 
 // A frame, where it is in the region, and which of its task's segments that's in.
 pub spec data Spot { offset: Int, size: Int, at: Int, level: Int }
@@ -404,3 +404,17 @@ pub spec fn Spot.is_in(self, run: Run) -> Bool {
 }
 
 pub spec fn Spot.is_apart(self, other: Spot) -> Bool { @end() <= other.at or other.end() <= @at }
+
+pub proof fn Layout.stays_separate(self, other: Layout, gaps: Gaps) {
+  (runs, others) = (@slid(gaps).runs, other.slid(gaps).runs)
+
+  require are_held(@runs, gaps), are_held(other.runs, gaps), are_separate(@runs, other.runs)
+
+  claim are_separate(runs, others)
+
+  prove every a in 0..runs.size {
+    every b in 0..others.size { runs[a].is_apart(others[b]) }
+  } by {
+    @runs[a].stays_apart(other.runs[b], gaps)
+  }
+}

@@ -1,4 +1,4 @@
-// The terms that the claims in stacks.stet use. None of this is compiled.
+// The terms for the claims about the two queues, and about who may be packed. None is compiled.
 
 part of stacks
 

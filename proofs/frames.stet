@@ -1,0 +1,465 @@
+// The terms and lemmas for the claims about frames and memory. None of this is compiled.
+
+part of stacks
+
+// Each task's chain is stored in the region, in blocks that no other task has.
+spec fn Stacks.is_sound(self) -> Bool { are_sound(@slots, @window, @memory) }
+
+spec fn are_sound(slots: [Slot], window: Window, memory: Region) -> Bool {
+  opaque
+
+  claim if result { memory.is_valid() }
+
+  memory.is_valid() and are_stored(slots, memory) and every index in 0..slots.size {
+    (if slots[index].state is :packed { slots[index].stack.is_tight() })
+      and if owns(window, index) { window.is_over(slots[index].stack.layout) }
+  }
+}
+
+spec fn are_stored(slots: [Slot], memory: Region) -> Bool {
+  (every index in 0..slots.size { is_stored(slots[index].stack, memory) })
+    and every a in 0..slots.size {
+      every b in 0..slots.size {
+        a == b or are_separate(slots[a].stack.layout.runs, slots[b].stack.layout.runs)
+      }
+    }
+}
+
+spec fn is_stored(stack: Chain, memory: Region) -> Bool {
+  opaque
+
+  stack.is_stored(memory)
+}
+
+spec fn held_bytes(slots: [Slot]) -> Int { slots.sum(slot => total_size(slot.stack.layout.runs)) }
+
+// The bytes that aren't free, and that no task holds.
+spec fn Stacks.lost_bytes(self) -> Int { @memory.size - @memory.free_bytes - held_bytes(@slots) }
+
+spec fn Stacks.stack_at(self, index: Int) -> Chain {
+  if 0 <= index < @slots.size { @slots[index].stack } else { Chain.new() }
+}
+
+spec fn Stacks.spots_at(self, index: Int) -> [Spot] {
+  if owns(@window, index) {
+    @window.frames(@stack_at(index).layout)
+  } else {
+    @stack_at(index).layout.frames
+  }
+}
+
+spec fn Stacks.frames_at(self, index: Int) -> [Content] {
+  contents(@spots_at(index), @memory.bytes)
+}
+
+// The largest footprint that the task can push without a new segment.
+spec fn Stacks.reach_at(self, index: Int) -> Int {
+  max(@room_at(index), @spare_at(index).end - @spare_at(index).start)
+}
+
+spec fn Stacks.pressure(self) -> Int { @counts.spares_reclaimed + @counts.sleepers_packed }
+
+// Every task, other than the one at this index, has the same frames with the same bytes. Unless a
+// spare has been reclaimed or a sleeper packed, each has the same room for more.
+spec fn Stacks.keeps_all_but(self, except: Int, before: Stacks) -> Bool {
+  @is_sound()
+    and @memory.size == before.memory.size
+    and @slots.size >= before.slots.size
+    and @pressure() >= before.pressure()
+    and every index in 0..before.slots.size {
+      index == except
+        or (@frames_at(index) == before.frames_at(index)
+          and (@pressure() > before.pressure() or @reach_at(index) == before.reach_at(index)))
+    }
+}
+
+// No task's frames have changed, and no memory has been lost.
+spec fn Stacks.follows(self, before: Stacks) -> Bool { @follows_but(-1, before) }
+
+spec fn Stacks.follows_but(self, except: Int, before: Stacks) -> Bool {
+  if before.is_sound() {
+    @keeps_all_but(except, before) and @lost_bytes() == before.lost_bytes()
+  }
+}
+
+// The block has been allocated since then, and no task has it yet.
+spec fn Stacks.has_allocated(self, block: Block, before: Stacks) -> Bool {
+  if before.is_sound() {
+    @keeps_all_but(-1, before)
+      and is_loose(Run.of(block), @slots, @memory)
+      and @lost_bytes() == before.lost_bytes() + block.size
+  }
+}
+
+spec fn is_loose(run: Run, slots: [Slot], memory: Region) -> Bool {
+  opaque
+
+  run.is_in_use(memory.gaps)
+    and every index in 0..slots.size { run.is_apart_from_all(slots[index].stack.layout.runs) }
+}
+
+spec fn Stacks.has_pushed(self, task: Task, frame: Frame, before: Stacks) -> Bool {
+  @follows_but(task.index(), before)
+    and if before.is_sound() { adds_frame(@frames(task), before.frames(task), frame) }
+}
+
+spec fn Stacks.has_popped(self, task: Task, before: Stacks) -> Bool {
+  @follows_but(task.index(), before)
+    and if before.is_sound() {
+      drops_frame(@frames(task), before.frames(task), @reach(task))
+    }
+}
+
+// What's known of one task.
+proof fn Stacks.look_at(self, index: Int) {
+  claim if @is_sound() and 0 <= index < @slots.size {
+    @slots[index].stack.is_valid(@memory)
+      and (if owns(@window, index) { @window.is_valid(@slots[index].stack, @memory) })
+      and if @slots[index].state is :packed { @slots[index].stack.is_tight() }
+  }
+
+  prove if @is_sound() and 0 <= index < @slots.size { is_stored(@slots[index].stack, @memory) }
+}
+
+// Only the task at this index has changed, and it has the window only as it should.
+spec fn Stacks.changes_only(self, index: Int, before: Stacks) -> Bool {
+  0 <= index < @slots.size == before.slots.size
+    and @pressure() >= before.pressure()
+    and (if @slots[index].state is :packed { @slots[index].stack.is_tight() })
+    and (if owns(@window, index) { @window.is_over(@slots[index].stack.layout) })
+    and every other in 0..@slots.size {
+      other == index
+        or (identical(@slots[other].stack, before.slots[other].stack)
+          and @slots[other].state == before.slots[other].state
+          and owns(@window, other) == owns(before.window, other)
+          and if owns(@window, other) { identical(@window, before.window) })
+    }
+}
+
+// A change that stays in one task's blocks leaves the other tasks as they were.
+proof fn Stacks.stays_sound(self, index: Int, before: Stacks) {
+  require before.is_sound(), @changes_only(index, before)
+  require @slots[index].stack.follows(@memory, before.slots[index].stack, before.memory)
+  claim @follows_but(index, before)
+
+  @stays_sound_from(index, before, before.slots[index].stack.layout.runs)
+}
+
+// The same, if it started with these blocks.
+proof fn Stacks.stays_sound_from(self, index: Int, before: Stacks, runs: [Run]) {
+  start = Holding { runs, memory: before.memory }
+
+  require before.is_sound(), @changes_only(index, before)
+  require @slots[index].stack.is_valid(@memory), @slots[index].stack.holding(@memory).follows(start)
+  require every other in 0..@slots.size {
+    other == index or are_separate(before.slots[other].stack.layout.runs, runs)
+  }
+
+  claim @keeps_all_but(index, before)
+  claim @lost_bytes()
+    == before.lost_bytes() - total_size(runs) + total_size(before.slots[index].stack.layout.runs)
+
+  own = @slots[index].stack
+  prove every other in 0..@slots.size {
+    stack = @slots[other].stack
+    other == index
+      or (is_stored(stack, @memory)
+        and @frames_at(other) == before.frames_at(other)
+        and are_separate(stack.layout.runs, own.layout.runs)
+        and are_separate(own.layout.runs, stack.layout.runs))
+  } by {
+    before.look_at(other)
+    own.holding(@memory).has_left_all(@slots[other].stack.layout.runs, start)
+    before.task_survives(other, @memory)
+  }
+
+  prove is_stored(own, @memory)
+  prove are_stored(@slots, @memory)
+  prove @is_sound()
+  holds_all_but(@slots, before.slots, index)
+}
+
+proof fn holds_all_but(slots: [Slot], before: [Slot], index: Int) {
+  require 0 <= index < slots.size == before.size
+  require every other in 0..slots.size {
+    other == index or identical(slots[other].stack, before[other].stack)
+  }
+
+  claim held_bytes(slots) - total_size(slots[index].stack.layout.runs)
+    == held_bytes(before) - total_size(before[index].stack.layout.runs)
+
+  holds_the_same(slots, before.with_item_at(index, slots[index]), slots.size)
+}
+
+proof fn holds_the_same(slots: [Slot], before: [Slot], count: Int) {
+  require 0 <= count <= slots.size, count <= before.size
+  require every index in 0..count {
+    total_size(slots[index].stack.layout.runs) == total_size(before[index].stack.layout.runs)
+  }
+
+  decreases count
+  claim held_bytes(slots[..count]) == held_bytes(before[..count])
+
+  if count > 0 { holds_the_same(slots, before, count - 1) }
+}
+
+// A task's frames survive a change that keeps its blocks.
+proof fn Stacks.task_survives(self, index: Int, now: Region) {
+  require @is_sound(), 0 <= index < @slots.size, now.is_valid(), now.size == @memory.size
+  require @slots[index].stack.holding(@memory).keeps_all_but(-1, now)
+  claim is_stored(@slots[index].stack, now)
+    and contents(@spots_at(index), now.bytes) == @frames_at(index)
+
+  @look_at(index)
+  @slots[index].stack.survives(@memory, now)
+  if owns(@window, index) {
+    @window.keeps_contents(@slots[index].stack, @memory, now.bytes)
+  }
+}
+
+// A change to one task's slot or to the window, which leaves the chains and the region alone.
+proof fn Stacks.stays_sound_in_place(self, index: Int, before: Stacks) {
+  require before.is_sound(), @changes_only(index, before)
+  require identical(@memory, before.memory),
+    identical(@slots[index].stack, before.slots[index].stack)
+  claim @follows_but(index, before)
+
+  before.look_at(index)
+  @slots[index].stack.holding(@memory).follows_itself()
+  @stays_sound(index, before)
+}
+
+proof fn Stacks.survives_allocating(self, block: Block, before: Stacks) {
+  require before.is_sound(),
+    identical(@slots, before.slots),
+    identical(@window, before.window),
+    @counts == before.counts
+  require @memory.is_valid(),
+    @memory.has_given(before.memory, block),
+    block.size > header_size,
+    block.size % word == 0
+  claim @has_allocated(block, before)
+
+  prove every index in 0..@slots.size {
+    is_stored(@slots[index].stack, @memory)
+      and @frames_at(index) == before.frames_at(index)
+      and Run.of(block).is_apart_from_all(@slots[index].stack.layout.runs)
+  } by {
+    before.look_at(index)
+    @slots[index].stack.holding(before.memory).allocate(block, @memory)
+    before.task_survives(index, @memory)
+  }
+
+  prove Run.of(block).is_in_use(@memory.gaps)
+  prove @is_sound()
+  prove is_loose(Run.of(block), @slots, @memory)
+}
+
+// A loose block can be given to a task.
+proof fn Stacks.can_give(self, run: Run, index: Int, level: Int) {
+  own = @slots[index].stack
+
+  require @is_sound(), is_loose(run, @slots, @memory), 0 <= index < @slots.size
+
+  claim own.holding(@memory).is_foreign(run)
+  claim if 0 <= level <= own.layout.runs.size {
+    every other in 0..@slots.size {
+      other == index
+        or are_separate(@slots[other].stack.layout.runs, with_run(own.layout.runs, level, run))
+    }
+  }
+
+  prove every other in 0..@slots.size {
+    other == index
+      or not 0 <= level <= own.layout.runs.size
+      or are_separate(@slots[other].stack.layout.runs, with_run(own.layout.runs, level, run))
+  } by {
+    prove are_separate(@slots[other].stack.layout.runs, own.layout.runs)
+      and run.is_apart_from_all(@slots[other].stack.layout.runs)
+  }
+}
+
+proof fn new_chain_is_stored(memory: Region) {
+  claim is_stored(Chain.new(), memory)
+    and Chain.new().layout.runs.size == 0
+    and Chain.new().layout.frames.size == 0
+  claim Chain.new().is_stored(memory)
+}
+
+// The chains below this index are waiting for the region to slide, and the rest are as they were.
+spec fn are_repointed(
+  count: Int,
+  slots: [Slot],
+  memory: Region,
+  before: [Slot],
+  earlier: Region,
+) -> Bool {
+  slots.size == before.size
+    and memory.is_valid()
+    and memory.has_tables_of(earlier)
+    and every index in 0..slots.size {
+      (stack, was) = (slots[index].stack, before[index].stack)
+      was.contents(memory) == was.contents(earlier)
+        and if index < count {
+          is_repointed(stack, was, memory)
+        } else {
+          identical(stack, was) and is_stored(was, memory)
+        }
+    }
+}
+
+spec fn is_repointed(stack: Chain, before: Chain, memory: Region) -> Bool {
+  opaque
+
+  stack.is_repointed(before.layout, memory)
+}
+
+proof fn repoints_next(
+  index: Int,
+  slots: [Slot],
+  memory: Region,
+  last: [Slot],
+  previous: Region,
+  before: [Slot],
+  earlier: Region,
+) {
+  require 0 <= index < slots.size == last.size,
+    are_stored(before, earlier),
+    are_repointed(index, last, previous, before, earlier)
+  require every other in 0..slots.size {
+    other == index or identical(slots[other].stack, last[other].stack)
+  }
+
+  require slots[index].stack.is_repointed(before[index].stack.layout, memory),
+    memory.has_tables_of(previous)
+  require before[index].stack.keeps_blocks(memory, previous)
+  claim are_repointed(index + 1, slots, memory, before, earlier)
+
+  own = before[index].stack
+  prove every other in 0..slots.size {
+    (stack, was) = (slots[other].stack, before[other].stack)
+    other == index
+      or (was.contents(memory) == was.contents(previous)
+        and if other < index { is_repointed(stack, was, memory) } else { is_stored(was, memory) })
+  } by {
+    layout = before[other].stack.layout
+    prove are_held(layout.runs, previous.gaps) by { prove is_stored(before[other].stack, earlier) }
+    own.holding(memory).has_left_all(layout.runs, own.holding(previous))
+    if other < index {
+      prove is_repointed(last[other].stack, before[other].stack, previous)
+      slots[other].stack.stays_repointed(layout, previous, memory)
+    } else {
+      prove is_stored(before[other].stack, previous)
+      before[other].stack.survives(previous, memory)
+    }
+  }
+
+  prove is_repointed(slots[index].stack, own, memory)
+}
+
+proof fn Stacks.survives_compacting(self, before: Stacks, measured: Region, repointed: Region) {
+  require before.is_sound(),
+    @window.owner == nobody,
+    before.window.owner == nobody,
+    @counts == before.counts
+  require only_moved(before.slots, @slots), measured.has_blocks_of(before.memory)
+  require are_repointed(@slots.size, @slots, repointed, before.slots, measured)
+  require @memory.is_valid(), @memory.is_compact(), @memory.has_slid(repointed)
+  claim @follows(before)
+
+  prove every index in 0..@slots.size {
+    (stack, was) = (@slots[index].stack, before.slots[index].stack)
+    is_stored(stack, @memory)
+      and stack.contents(@memory) == was.contents(before.memory)
+      and stack.layout == was.layout.slid(before.memory.gaps)
+      and total_size(stack.layout.runs) == total_size(was.layout.runs)
+      and if was.is_tight() { stack.is_tight() }
+  } by {
+    prove is_repointed(@slots[index].stack, before.slots[index].stack, repointed)
+    @slots[index].stack.survives_sliding(before.slots[index].stack.layout, repointed, @memory)
+  }
+
+  prove every a in 0..@slots.size {
+    every b in 0..@slots.size {
+      a == b or are_separate(@slots[a].stack.layout.runs, @slots[b].stack.layout.runs)
+    }
+  } by {
+    before.look_at(a)
+    before.look_at(b)
+    before.slots[a].stack.layout.stays_separate(before.slots[b].stack.layout, before.memory.gaps)
+  }
+
+  prove @is_sound()
+
+  holds_the_same(@slots, before.slots, @slots.size)
+}
+
+proof fn Stacks.can_repoint(self, measured: Region) {
+  require @is_sound(), measured.has_blocks_of(@memory)
+  claim are_stored(@slots, measured)
+
+  prove every index in 0..@slots.size { is_stored(@slots[index].stack, measured) } by {
+    @look_at(index)
+  }
+}
+
+// With every spare reclaimed and every sleeper packed, the frame would leave less than a 32nd free.
+spec fn Stacks.is_too_full_for(self, needed: Int) -> Bool {
+  @has_no_spares()
+    and (every slot in @slots { slot.state is not :sleeping })
+    and (@free_bytes() - 16 - needed) * 32 < @memory.size
+}
+
+// A refusal changes no frame, and is only given if the frame could never fit or the region is full.
+spec fn Stacks.has_refused(self, task: Task, size: Size, before: Stacks) -> Bool {
+  @follows_but(task.index(), before)
+    and if before.is_sound() {
+      @frames(task) == before.frames(task)
+        and (16 + footprint(size) > @memory.size or @is_too_full_for(footprint(size)))
+    }
+}
+
+spec fn Stacks.has_searched(self, found: Block?, needed: Int, before: Stacks) -> Bool {
+  @keeps_running_tasks(before)
+    and @gives_window_to_nobody_new(before)
+    and @counts.segments_allocated == before.counts.segments_allocated
+    and if found is some(block) {
+      @has_allocated(block, before)
+    } else {
+      @follows(before) and if before.is_sound() { @is_too_full_for(needed) }
+    }
+}
+
+spec fn Stacks.gives_window_to_nobody_new(self, before: Stacks) -> Bool {
+  @window.owner == nobody or @window.owner == before.window.owner
+}
+
+spec fn Stacks.has_taken_nothing(self, before: Stacks) -> Bool {
+  @counts == before.counts and @free_bytes() == before.free_bytes()
+}
+
+spec fn Stacks.has_frame_at(self, task: Task, frame: Frame, at: Int) -> Bool {
+  spots = @spots_at(task.index())
+  @is_live(task)
+    and any index in 0..spots.size { names(frame, spots[index]) and spots[index].at == at }
+}
+
+proof fn Stacks.has_popped_in_window(self, task: Task, before: Stacks) {
+  require before.is_sound(),
+    @has_window(task),
+    before.has_window(task),
+    @window.has_popped(before.window)
+  require identical(@memory, before.memory),
+    @counts == before.counts,
+    @slots.size == before.slots.size
+  require every index in 0..@slots.size {
+    identical(@slots[index].stack, before.slots[index].stack)
+      and @slots[index].state == before.slots[index].state
+  }
+
+  claim @has_popped(task, before)
+
+  before.look_at(task.index())
+  @window.pop_drops_frame(before.window, @slots[task.index()].stack, @memory)
+  @stays_sound_in_place(task.index(), before)
+}
