@@ -9,11 +9,11 @@
 
 pub module
 
-part proofs/queues, proofs/frames
+part proofs/queues, proofs/frames, proofs/laws
 
 import ./core/chain { Chain, Span, adds_frame, drops_frame, header_size, names }
 import ./core/proofs/holdings { Holding, Run, are_held, are_separate, total_size, with_run }
-import ./core/proofs/layout { Spot, contents }
+import ./core/proofs/layout { Spot, contents, depth_of }
 import ./core/region { Block, Region, word }
 import ./core/sizing { Sizing }
 import ./core/slots { Queue, Slot, first_slots, vacate }
@@ -114,7 +114,7 @@ pub fn Stacks.spawn(edit self, kind: Kind = 0) -> Task {
 }
 
 fn Stacks.add_slot(edit self) -> u32 {
-  claim @follows(old self)
+  claim @follows(old self) and @holds_nothing(result)
 
   index = u32(@slots.size)
   @slots.push(Slot.new(index, 0))
@@ -135,7 +135,7 @@ fn Stacks.add_slot(edit self) -> u32 {
 // Ends a task in any state, and frees all that it holds, including frames that weren't popped.
 pub fn Stacks.finish(edit self, task: Task) {
   claim @follows_but(task.index(), old self)
-  claim @stack_at(task.index()).layout.runs.size == 0
+  claim @holds_nothing(task.index()) and @slots.size == old @slots.size
 
   if @has_window(task) { @close_window() }
   spec before = self
@@ -212,7 +212,7 @@ pub inline fn Stacks.bytes(self, task: Task, frame: Frame) -> edit [u8] {
 
 // Suspends a running task, which lets it be packed.
 pub fn Stacks.sleep(edit self, task: Task) {
-  claim @follows(old self)
+  claim @follows(old self) and @has_taken_nothing(old self)
 
   if @has_window(task) { @close_window() }
   spec before = self
@@ -281,16 +281,47 @@ pub fn Stacks.state(self, task: Task) -> State { @slots[@index_of(task)].state }
 
 // Returns none if the stack is empty.
 pub fn Stacks.top(self, task: Task) -> Frame? {
+  spec frames = @frames(task)
+  claim if @is_sound() {
+    (result is none) == (frames.size == 0)
+      and if result is some(frame) {
+        frames[frames.size - 1].offset == frame.offset
+          and frames[frames.size - 1].bytes.size == frame.size
+      }
+  }
+
+  proof @look_at(task.index())
+  proof if @is_sound() and @spots_at(task.index()).size > 0 {
+    @look_at_spot(task.index(), @spots_at(task.index()).size - 1)
+  }
+
   if @has_window(task) and @window.top() is some(frame) { return frame }
   @slots[@index_of(task)].stack.top(@memory)
 }
 
 // The sum of the footprints of the task's frames, which is the offset that its next one will have.
 pub fn Stacks.depth(self, task: Task) -> Int {
+  claim if @is_sound() {
+    result == depth_of(@spots_at(task.index()), @frames(task).size)
+  }
+
+  claim if not owns(@window, task.index()) { result == @stack_at(task.index()).depth() }
+
+  proof @look_at(task.index())
   if @has_window(task) { @window.depth() } else { @slots[@index_of(task)].stack.depth() }
 }
 
 pub fn Stacks.usage(self, task: Task) -> Usage {
+  claim if @is_sound() {
+    result.segment_bytes + result.spare_bytes == total_size(@stack_at(task.index()).layout.runs)
+      and if @is_packed(task) {
+        result.spare_bytes == 0
+          and result.segment_bytes
+            == header_size * result.segments + @stack_at(task.index()).depth()
+      }
+  }
+
+  proof @look_at(task.index())
   settled = @slots[@index_of(task)].stack.usage(@memory)
   if @has_window(task) { @window.usage(settled) } else { settled }
 }

@@ -521,6 +521,7 @@ fn Chain.move_to(edit self, edit memory: Region, block: Block) {
   claim if (old self).can_move_to(Run.of(block), old memory) {
     @is_valid(memory)
       and @is_tight()
+      and @layout.runs.size == 1
       and @contents(memory) == (old self).contents(old memory)
       and @holding(memory).follows(Holding {
         runs: with_run(old @layout.runs, old @layout.runs.size, Run.of(block)),

@@ -436,7 +436,7 @@ inline fn Region.filled_class_to_fit(self, size: ByteCount) -> Class? {
       and class >= class_for(size)
       and (class > class_for(size)
         or size <= exact_class_limit
-        or @size_at(address(@next(@head(class)))) >= size)
+        or field(@bytes, @rings.link(@rings.first_head + class).next * word) >= size)
   }
 
   class = class_of(size)

@@ -128,6 +128,7 @@ pub inline fn Window.close(edit self, edit stack: Chain, edit memory: Region) {
   claim @owner == nobody and memory.free_bytes == old memory.free_bytes
   claim if (old self).is_valid(old stack, old memory) {
     stack.follows(memory, old stack, old memory)
+      and stack.layout.runs == old stack.layout.runs
       and stack.contents(memory) == (old self).contents(old stack, old memory)
   }
 
@@ -146,6 +147,7 @@ fn Window.settle(edit self, edit stack: Chain, edit memory: Region) {
   claim @count == 0 and memory.free_bytes == old memory.free_bytes
   claim if (old self).is_valid(old stack, old memory) {
     stack.follows(memory, old stack, old memory)
+      and stack.layout.runs == old stack.layout.runs
       and stack.contents(memory) == (old self).contents(old stack, old memory)
   }
 

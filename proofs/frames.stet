@@ -57,6 +57,8 @@ spec fn Stacks.reach_at(self, index: Int) -> Int {
   max(@room_at(index), @spare_at(index).end - @spare_at(index).start)
 }
 
+spec fn Stacks.holds_nothing(self, index: Int) -> Bool { @stack_at(index).layout.runs.size == 0 }
+
 spec fn Stacks.pressure(self) -> Int { @counts.spares_reclaimed + @counts.sleepers_packed }
 
 // Every task, other than the one at this index, has the same frames with the same bytes. Unless a
@@ -69,6 +71,7 @@ spec fn Stacks.keeps_all_but(self, except: Int, before: Stacks) -> Bool {
     and every index in 0..before.slots.size {
       index == except
         or (@frames_at(index) == before.frames_at(index)
+          and (if before.holds_nothing(index) { @holds_nothing(index) })
           and (@pressure() > before.pressure() or @reach_at(index) == before.reach_at(index)))
     }
 }
@@ -462,4 +465,107 @@ proof fn Stacks.has_popped_in_window(self, task: Task, before: Stacks) {
   before.look_at(task.index())
   @window.pop_drops_frame(before.window, @slots[task.index()].stack, @memory)
   @stays_sound_in_place(task.index(), before)
+}
+
+proof fn hold_nothing(slots: [Slot], count: Int) {
+  require 0 <= count <= slots.size, every slot in slots { slot.stack.layout.runs.size == 0 }
+  decreases count
+  claim held_bytes(slots[..count]) == 0
+
+  if count > 0 { hold_nothing(slots, count - 1) }
+}
+
+// A frame is inside one of its task's blocks, and apart from the task's other frames and trailers.
+proof fn Stacks.look_at_spot(self, index: Int, position: Int) {
+  (spots, layout) = (@spots_at(index), @stack_at(index).layout)
+
+  require @is_sound(), 0 <= position < spots.size
+
+  claim 0 <= index < @slots.size and 0 <= spots[position].level < layout.runs.size
+  claim spots[position].is_in(layout.run(spots[position].level))
+    and layout.run(spots[position].level).is_in_use(@memory.gaps)
+  claim every other in 0..spots.size {
+    other == position
+      or (spots[other].is_apart(spots[position]) and spots[other].offset != spots[position].offset)
+  }
+
+  stack = @stack_at(index)
+  @look_at(index)
+  if owns(@window, index) {
+    @window.look_at_frame(stack, @memory, position)
+  } else {
+    stack.look_at_frame(@memory, position)
+  }
+
+  prove every other in 0..spots.size {
+    other == position
+      or (spots[other].is_apart(spots[position]) and spots[other].offset != spots[position].offset)
+  } by {
+    (lower, upper) = (min(other, position), max(other, position))
+    if owns(@window, index) {
+      @window.compare_frames(stack, @memory, lower, upper)
+    } else {
+      stack.compare_frames(@memory, lower, upper)
+    }
+  }
+}
+
+spec fn Stacks.position_of(self, task: Task, frame: Frame, at: Int) -> Int {
+  @spots_at(task.index()).find_where(spot => names(frame, spot) and spot.at == at) else -1
+}
+
+proof fn Stacks.lends(self, task: Task, frame: Frame, at: Int) {
+  (position, spots) = (@position_of(task, frame, at), @spots_at(task.index()))
+
+  require @is_sound(), @has_frame_at(task, frame, at)
+
+  claim 0 <= position < spots.size and names(frame, spots[position]) and spots[position].at == at
+  claim 0 <= at and at + frame.size <= @memory.bytes.size
+  claim @frames(task)[position].offset == frame.offset
+    and @frames(task)[position].bytes == @memory.bytes[at..at + frame.size]
+
+  @look_at_spot(task.index(), position)
+  unfold spots[position].content(@memory.bytes)
+}
+
+proof fn Stacks.survives_writing(self, index: Int, position: Int, written: [u8], before: Stacks) {
+  (spots, was) = (before.spots_at(index), before.frames_at(index))
+
+  require before.is_sound(), 0 <= position < spots.size, written.size == spots[position].size
+  require identical(@slots, before.slots),
+    identical(@window, before.window),
+    @counts == before.counts
+  require @memory.has_written(before.memory, spots[position].at, spots[position].at + written.size)
+  require identical(@memory.marks, before.memory.marks)
+  require 0 <= spots[position].at, spots[position].at + written.size <= @memory.bytes.size
+  require @memory.bytes[spots[position].at..spots[position].at + written.size] == written
+
+  claim @follows_but(index, before)
+  claim every other in 0..was.size {
+    @frames_at(index)[other]
+      == if was[other].offset == spots[position].offset {
+        Content { offset: was[other].offset, bytes: written }
+      } else {
+        was[other]
+      }
+  }
+
+  (spot, stack) = (spots[position], @stack_at(index))
+  before.look_at(index)
+  before.look_at_spot(index, position)
+  prove every other in 0..stack.layout.frames.size { spots[other] == stack.layout.frames[other] }
+  stack.survives_owner(spot, before.memory, @memory)
+  @stays_sound(index, before)
+  prove every other in 0..was.size {
+    @frames_at(index)[other]
+      == if other == position {
+        Content { offset: spot.offset, bytes: written }
+      } else {
+        was[other]
+      }
+  } by {
+    before.look_at_spot(index, other)
+    unfold spots[other].content(@memory.bytes)
+    unfold spots[other].content(before.memory.bytes)
+  }
 }

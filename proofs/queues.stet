@@ -41,6 +41,10 @@ spec fn Stacks.is_running(self, task: Task) -> Bool {
   @is_live(task) and @slots[task.index()].state is :running
 }
 
+spec fn Stacks.is_packed(self, task: Task) -> Bool {
+  @is_live(task) and @slots[task.index()].state is :packed
+}
+
 spec fn Stacks.room(self, task: Task) -> Int { @room_at(task.index()) }
 
 // The unused bytes of a task's top segment.

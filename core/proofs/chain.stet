@@ -32,7 +32,9 @@ pub spec fn Chain.follows(self, memory: Region, before: Chain, earlier: Region) 
 
 // It also has the same frames, with the same bytes.
 pub spec fn Chain.keeps(self, memory: Region, before: Chain, earlier: Region) -> Bool {
-  @follows(memory, before, earlier) and @contents(memory) == before.contents(earlier)
+  @follows(memory, before, earlier)
+    and @contents(memory) == before.contents(earlier)
+    and @layout.runs.size <= before.layout.runs.size
 }
 
 // It has no spare, and no unused room.
@@ -460,4 +462,63 @@ pub spec fn drops_frame(now: [Content], before: [Content], reach: Int) -> Bool {
 // Something has been written in its blocks, outside its frames.
 pub spec fn Chain.keeps_blocks(self, now: Region, before: Region) -> Bool {
   @holding(now).follows(@holding(before)) and @contents(now) == @contents(before)
+}
+
+// Whatever a task writes in a frame leaves the headers and trailers alone.
+pub proof fn Chain.survives_owner(self, spot: Spot, before: Region, now: Region) {
+  require @is_valid(before),
+    0 <= spot.level < @layout.runs.size,
+    spot.is_in(@layout.run(spot.level))
+  require every frame in @layout.frames { frame == spot or frame.is_apart(spot) }
+  require now.has_written(before, spot.at, spot.at + spot.size), identical(now.marks, before.marks)
+  claim @follows(now, self, before)
+
+  @holding(before).write(spot.level, spot.at, spot.at + spot.size, now)
+  prove every level in 0..@layout.runs.size {
+    @layout.has_header(level, now.bytes, @layout.runs[level].header())
+  } by {
+    @look_at(level, before)
+    header_survives(now, @layout.runs[level].header(), before, @layout.runs[level].header())
+  }
+
+  prove every index in 0..@layout.frames.size {
+    @layout.frames[index].has_trailer(now.bytes, now.marks)
+  } by {
+    frame = @layout.frames[index]
+    prove @layout.has_place_for(frame) and frame.has_trailer(before.bytes, before.marks)
+    prove field(now.bytes, frame.end() - trailer_size)
+      == field(before.bytes, frame.end() - trailer_size)
+  }
+}
+
+// The frame is in the used part of a segment.
+pub proof fn Chain.look_at_frame(self, memory: Region, index: Int) {
+  frame = @layout.frames[index]
+
+  require @is_valid(memory), 0 <= index < @layout.frames.size
+
+  claim 0 <= frame.level < @layout.count()
+    and frame.end() <= @layout.top(frame.level)
+    and frame.offset < @layout.depth()
+  claim frame.is_in(@layout.run(frame.level)) and @layout.run(frame.level).is_in_use(memory.gaps)
+
+  prove @layout.has_place_for(frame)
+  prove @layout.base(frame.level + 1) <= @layout.depth()
+  @look_at(frame.level, memory)
+}
+
+// Two frames share no byte, and no offset.
+pub proof fn Chain.compare_frames(self, memory: Region, lower: Int, upper: Int) {
+  (a, b) = (@layout.frames[lower], @layout.frames[upper])
+
+  require @is_valid(memory), 0 <= lower < upper < @layout.frames.size
+
+  claim a.is_apart(b) and a.offset < b.offset
+
+  @look_at_frame(memory, lower)
+  @look_at_frame(memory, upper)
+  prove a.level == b.level or @layout.runs[a.level].is_apart(@layout.runs[b.level])
+  prove @layout.has_place_for(a)
+    and @layout.has_place_for(b)
+    and a.offset + a.footprint() <= b.offset
 }

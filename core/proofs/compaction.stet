@@ -303,3 +303,16 @@ pub spec fn Region.has_blocks_of(self, other: Region) -> Bool {
   identical(self, Region { ..other, free_before: @free_before })
     and @free_before.size == other.free_before.size
 }
+
+pub spec fn Region.is_one_free_block(self) -> Bool { @size == 0 or @gaps.has(0, @size) }
+
+pub proof fn Region.is_whole_again(self) {
+  require @is_valid(), @free_bytes == @size
+  claim @is_one_free_block()
+
+  @gaps.count_between(0, @size)
+  if @size > 0 {
+    @starts_at(0, @size - 1)
+    @gaps.look_at(@size - 1)
+  }
+}

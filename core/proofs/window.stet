@@ -97,9 +97,7 @@ pub proof fn Window.look_at_frame(self, stack: Chain, memory: Region, index: Int
   }
 
   if index < layout.frames.size {
-    prove layout.has_place_for(frame)
-    prove layout.base(frame.level + 1) <= layout.depth()
-    stack.look_at(frame.level, memory)
+    stack.look_at_frame(memory, index)
   } else {
     number = index - layout.frames.size + 1
     prove @levels[number] <= @level() and @offsets[1] <= @offsets[number]
@@ -120,9 +118,7 @@ pub proof fn Window.compare_frames(self, stack: Chain, memory: Region, lower: In
   @look_at_frame(stack, memory, upper)
   prove a.level == b.level or layout.runs[a.level].is_apart(layout.runs[b.level])
   if upper < layout.frames.size {
-    prove layout.has_place_for(a)
-      and layout.has_place_for(b)
-      and a.offset + a.footprint() <= b.offset
+    stack.compare_frames(memory, lower, upper)
   } else if lower >= layout.frames.size {
     (low, high) = (lower - layout.frames.size + 1, upper - layout.frames.size + 1)
     prove @offsets[low + 1] <= @offsets[high]
