@@ -563,6 +563,18 @@ inline fn Stacks.locate(self, task: Task, frame: Frame) -> u32 {
 fn Stacks.locate_slowly(self, task: Task, frame: Frame) -> u32 {
   claim if @is_sound() { @has_frame_at(task, frame, result) }
 
+  @find(task, frame) else panic("the task has no such frame")
+}
+
+inline fn Stacks.find(self, task: Task, frame: Frame) -> u32? {
+  claim if @is_sound() {
+    if result is some(at) {
+      @has_frame_at(task, frame, at)
+    } else {
+      every spot in @spots_at(task.index()) { not names(frame, spot) }
+    }
+  }
+
   if @has_window(task) and @window.locate(frame) is some(at) {
     proof @window.lists_frame(frame, at, @stack_at(task.index()).layout)
     return at
@@ -571,7 +583,7 @@ fn Stacks.locate_slowly(self, task: Task, frame: Frame) -> u32 {
   proof @look_at(task.index())
   spec frames = @stack_at(task.index()).layout.frames
   prove every index in 0..frames.size { @spots_at(task.index())[index] == frames[index] }
-  u32(@slots[@index_of(task)].stack.locate(@memory, frame) else panic("the task has no such frame"))
+  u32(try @slots[@index_of(task)].stack.locate(@memory, frame))
 }
 
 fn Stacks.refusal(self, frame_size: Size) -> OutOfMemory {

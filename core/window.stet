@@ -291,11 +291,18 @@ pub inline fn Window.locate_top(self, owner: u64, frame: Frame) -> u32 fails Mis
 
 // Returns none if the frame isn't in the window.
 pub fn Window.locate(self, frame: Frame) -> u32? {
-  claim if result is some(at) { @has_frame_at(frame, at) }
+  claim if result is some(at) {
+    @has_frame_at(frame, at)
+  } else {
+    every number in 1..@count + 1 { @frame(number) != frame }
+  }
 
   if @count == 0 or frame.offset < @offsets[1] { return none }
 
   number = @offsets[1..@count + 1].partition_point(offset => offset <= frame.offset)
+  prove number >= 1
+    and @offsets[number] <= frame.offset
+    and (number == @count or @offsets[number + 1] > frame.offset)
   if @frame(number) == frame { @places[number] } else { none }
 }
 
