@@ -12,7 +12,7 @@ pub module
 part proofs/queues, proofs/frames, proofs/laws
 
 import ./core/chain { Chain, Span, adds_frame, drops_frame, header_size, names }
-import ./core/proofs/holdings { Holding, Run, are_held, are_separate, total_size, with_run }
+import ./core/proofs/holdings { Holding, Run, are_separate, total_size, with_run }
 import ./core/proofs/layout { Spot, contents, depth_of }
 import ./core/region { Block, Region, word }
 import ./core/sizing { Sizing }
@@ -93,9 +93,7 @@ pub spec fn Stacks.reach(self, task: Task) -> Int { @reach_at(task.index()) }
 pub fn Stacks.new(region_size: ByteCount, options: Options = Options {}) -> Stacks {
   claim result.is_valid() and result.free_bytes() == region_size / 8 * 8
 
-  memory = Region.new(region_size)
-  proof new_chain_is_stored(memory)
-  Stacks { memory, sizes: Sizing.new(options) }
+  Stacks { memory: Region.new(region_size), sizes: Sizing.new(options) }
 }
 
 // Starts a task with an empty stack. It takes nothing from the region until its first push.
@@ -118,17 +116,6 @@ fn Stacks.add_slot(edit self) -> u32 {
 
   index = u32(@slots.size)
   @slots.push(Slot.new(index, 0))
-  proof if (old self).is_sound() {
-    new_chain_is_stored(@memory)
-    prove every other in 0..index {
-      are_separate(@slots[other].stack.layout.runs, @slots[index].stack.layout.runs)
-        and are_separate(@slots[index].stack.layout.runs, @slots[other].stack.layout.runs)
-    }
-
-    prove are_stored(@slots, @memory)
-    prove @is_sound()
-  }
-
   index
 }
 
@@ -266,8 +253,6 @@ pub fn Stacks.pack_long_sleepers(edit self, ticks: Int) -> Int {
   var count = 0
   while Queue.sleepers.first(@slots) is some(index) and @now - @slots[index].slept_at >= ticks {
     invariant @keeps_running_tasks(old self) and @has_packed_fairly(old self)
-    invariant @follows(old self) and @gives_window_to_nobody_new(old self)
-    invariant @counts.segments_allocated == old @counts.segments_allocated
 
     if @reclaim_next_spares() { continue }
     @pack(index)
@@ -372,7 +357,6 @@ fn Stacks.open_window(edit self, task: Task) {
   @window.open(task.id, slot.stack, slot.peak)
   proof if (old self).is_sound() {
     (old self).look_at(task.index())
-    @window.adds_nothing(slot.stack)
     @stays_sound_in_place(task.index(), old self)
   }
 }
@@ -552,12 +536,7 @@ inline fn Stacks.locate(self, task: Task, frame: Frame) -> u32 {
     @has_frame_at(task, frame, result)
   }
 
-  at = @window.locate_top(task.id, frame) catch Miss(_) { return @locate_slowly(task, frame) }
-  proof if @window.has_frame_at(frame, at) {
-    @window.lists_frame(frame, at, @stack_at(task.index()).layout)
-  }
-
-  at
+  @window.locate_top(task.id, frame) catch Miss(_) { @locate_slowly(task, frame) }
 }
 
 fn Stacks.locate_slowly(self, task: Task, frame: Frame) -> u32 {
@@ -575,14 +554,8 @@ inline fn Stacks.find(self, task: Task, frame: Frame) -> u32? {
     }
   }
 
-  if @has_window(task) and @window.locate(frame) is some(at) {
-    proof @window.lists_frame(frame, at, @stack_at(task.index()).layout)
-    return at
-  }
-
+  if @has_window(task) and @window.locate(frame) is some(at) { return at }
   proof @look_at(task.index())
-  spec frames = @stack_at(task.index()).layout.frames
-  prove every index in 0..frames.size { @spots_at(task.index())[index] == frames[index] }
   u32(try @slots[@index_of(task)].stack.locate(@memory, frame))
 }
 
@@ -608,7 +581,6 @@ fn Stacks.allocate_under_pressure(edit self, needed: Int, wanted: Int) -> Block?
   loop {
     invariant @keeps_running_tasks(old self) and @has_packed_fairly(old self)
     invariant @follows(old self) and @gives_window_to_nobody_new(old self)
-    invariant @counts.segments_allocated == old @counts.segments_allocated
 
     if @allocate(usual) is some(block) { return block }
     if @reclaim_next_spares() { continue }
@@ -653,7 +625,6 @@ fn repoint_all(edit slots: [Slot], edit memory: Region) {
 
   spec is_sound = memory.is_valid() and memory.is_measured() and are_stored(slots, memory)
   for index in 0..slots.size {
-    invariant only_moved(old slots, slots)
     invariant if is_sound { are_repointed(index, slots, memory, old slots, old memory) }
 
     spec (last, previous) = (slots, memory)

@@ -14,7 +14,7 @@ import ./proofs/layout {
   Content, Layout, Spot, are_rising, are_stacked, contents, frame_covering, frames_survive,
   have_trailers, header_survives, keeps_headers,
 }
-import ./region { Block, ByteCount, Region, field, word }
+import ./region { Block, Region, field, word }
 
 pub const header_size = 16
 const trailer_size = 4
@@ -146,7 +146,6 @@ pub inline fn Chain.pop(edit self, edit memory: Region) -> Bool {
     return false
   }
 
-  prove if is_sound { @layout.count() == level }
   emptied = Span { start: @current.start, end: @current.end }
   @current = @current.below(memory)
   emptied.set_next(edit memory, replace(edit @spare, emptied))
@@ -168,9 +167,7 @@ pub fn Chain.top(self, memory: Region) -> Frame? {
       and if result is some(frame) { names(frame, @layout.frames[@layout.frames.size - 1]) }
   }
 
-  proof @look_at(@layout.count() - 1, memory)
   if @current.start == no_segment { return none }
-  proof if @is_valid(memory) { @layout.can_pop() }
   size = @top_size(memory)
   Frame { offset: u32(@depth() - footprint(size)), size }
 }
@@ -181,7 +178,6 @@ fn Chain.top_size(self, memory: Region) -> u32 {
   }
 
   proof if @is_valid(memory) and @layout.count() > 0 {
-    @layout.can_pop()
     last = @layout.frames[@layout.frames.size - 1]
     prove @layout.has_place_for(last) and last.has_trailer(memory.bytes, memory.marks)
   }
@@ -375,7 +371,6 @@ inline fn Chain.link(edit self, position: Size, previous: Span, spare: Span, edi
     @holding(memory).is_valid() and @layout.is_ordered() and have_trailers(@layout.frames, memory)
   if position == 0 {
     @spare = spare
-    proof if is_sound { @holding(memory).follows_itself() }
   } else {
     previous.set_next(edit memory, spare)
     spec linked = @layout.count() + position - 1
@@ -404,7 +399,6 @@ pub fn Chain.free_spares(edit self, edit memory: Region) -> Int {
   proof if is_sound { @holding(memory).follows_itself() }
   var count = 0
   while @has_spare() {
-    invariant @current == old @current and count >= 0
     invariant if count == 0 { identical(self, old self) } else { (old self).has_spare() }
     invariant if is_sound { @keeps(memory, old self, old memory) }
 
@@ -473,8 +467,6 @@ fn Chain.free_segments(edit self, edit memory: Region) {
     }
   }
 
-  proof { (old self).look_at(runs.size - 1, old memory) }
-  prove if is_sound { runs == [] }
   @layout = proof_only(Layout {})
 }
 
@@ -500,12 +492,6 @@ pub fn Chain.pack(edit self, edit memory: Region) {
     proof if is_sound {
       @holding(old memory).allocate(block, memory)
       @survives(old memory, memory)
-      prove runs[@layout.runs.size] == Run.of(block)
-      prove every level in 0..@layout.runs.size {
-        runs[level] == @layout.runs[level] and Run.of(block).is_apart(runs[level])
-      }
-
-      prove @can_move_to(Run.of(block), memory)
     }
 
     @move_to(edit memory, block)
@@ -684,7 +670,6 @@ pub fn Chain.repoint(edit self, edit memory: Region) {
 
     spec before = memory
     proof { (old self).look_at(level, old memory) }
-    proof { (old self).look_at(level - 1, old memory) }
     segment = above.below(memory)
     prove if is_sound { level > 0 and segment.is_at(old @layout, level - 1) }
     shifted = segment.shifted(memory)
@@ -719,7 +704,6 @@ pub fn Chain.usage(self, memory: Region) -> Usage {
   while segment.start != no_segment {
     spec level = count - usage.segments
 
-    invariant usage.spares == 0 and usage.spare_bytes == 0
     invariant if is_sound {
       0 <= level <= count
         and segment.is_at(@layout, level - 1)
@@ -736,12 +720,9 @@ pub fn Chain.usage(self, memory: Region) -> Usage {
     segment = segment.below(memory)
   }
 
-  proof @look_at(count - usage.segments - 1, memory)
-  spec settled = usage
   while spare.exists() {
     spec level = count + usage.spares
 
-    invariant usage.segments == settled.segments and usage.segment_bytes == settled.segment_bytes
     invariant if is_sound {
       count <= level <= @layout.runs.size
         and spare.run() == @layout.run(level)
@@ -754,7 +735,6 @@ pub fn Chain.usage(self, memory: Region) -> Usage {
     spare = spare.next(memory)
   }
 
-  proof @look_at(count + usage.spares, memory)
   usage
 }
 

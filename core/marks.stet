@@ -53,15 +53,12 @@ inline fn mark_last(edit groups: [u64], first: u32, last: u32) {
 
   var kept = (u64(1) << (first % 64)) - 1
   for index in first / 64..last / 64 {
-    invariant groups.size == old groups.size
     invariant every k in 0..64 { has_bit(kept, k) == (index * 64 + k < first) }
     invariant every other in 0..max_size {
       has_word(groups, other) == (has_word(old groups, other) and not first <= other < index * 64)
     }
 
-    edit passed = groups[index]
-    proof common_bits(passed, kept)
-    passed &= kept
+    groups[index] &= kept
     kept = 0
   }
 
@@ -131,10 +128,6 @@ inline fn spliced(group: u64, to: Size, bits: u64, from: Size, count: Size) -> u
 
   mask = (~u64(0) >> (64 - count)) <<% to
   (group & ~mask) | (((bits >> from) <<% to) & mask)
-}
-
-proof fn common_bits(a: u64, b: u64) {
-  claim every k in 0..64 { has_bit(a & b, k) == (has_bit(a, k) and has_bit(b, k)) }
 }
 
 proof fn end_with_bit(group: u64, kept: u64, last: Size) {

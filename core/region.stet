@@ -126,7 +126,6 @@ pub fn Region.allocate_between(edit self, least: Int, most: Int) -> Block? {
   proof @rings.look_around(@rings.first_head + class)
   var node = @next(@head(class))
   while node != @head(class) {
-    invariant identical(self, old self)
     invariant if @is_valid() { @rings.link(node).class == class }
     invariant if @is_valid() and @is_compact() { node * word == @size - @free_bytes }
 
@@ -218,7 +217,6 @@ fn Region.slide(edit self) {
 
   spec before = self
   var gap = @next_edge(0), end = gap
-  proof @gaps.count_between(0, gap)
   while gap < @size {
     invariant if before.is_valid() { @has_slid_up_to(before, gap, end) }
 
@@ -244,7 +242,6 @@ inline fn Region.used_run_after(self, gap: Size) -> (Int, Int) {
 
   proof @gaps.is_even_in_word(gap)
   used = @next_edge(gap + word)
-  proof @gaps.is_even_in_word(used)
   (used, @next_edge(used + word))
 }
 
@@ -290,7 +287,6 @@ fn Region.measure_shifts(edit self) {
   var (used, next_gap) = @used_run_after(gap)
   proof @gaps.count_between(0, gap)
   for index in 0..@free_before.size {
-    invariant @free_before.size == old @free_before.size
     invariant if is_sound {
       (old self).is_counting(index * stretch, total, gap, used, next_gap)
     }
@@ -345,7 +341,6 @@ inline fn Region.find_edge(self, from: Size) -> Int {
   if from >= @size { return @size }
   var index = from / stretch
   var edges = @edges[index] & bits_from(from / word % 64)
-  proof keep_bits_from(@edges[index], from / word % 64)
   while edges == 0 {
     invariant from / stretch <= index < @edges.size
     invariant every other in from / word..index * 64 { not has_edge(@edges, other) }
@@ -359,7 +354,6 @@ inline fn Region.find_edge(self, from: Size) -> Int {
     edges = @edges[index]
   }
 
-  proof has_end_bits(edges)
   index * stretch + edges.trailing_zeros() * word
 }
 
@@ -388,11 +382,6 @@ fn Region.empty_lists(edit self) {
   }
 
   for class in 0..class_of(@size) + 1 {
-    invariant @bytes.size == old @bytes.size
-    invariant every at in 0..min(@size, @bytes.size) {
-      @size % word != 0 or @bytes[at] == (old @bytes)[at]
-    }
-
     invariant every head in @size / word..@size / word + class {
       field(@bytes, head * word + next_field) == head
     }
@@ -405,7 +394,6 @@ fn Region.empty_lists(edit self) {
   @gaps = proof_only(Gaps.none_in(@size))
   @rings = proof_only(Rings.empty(@size / word, class_for(@size) + 1))
   proof @gaps.count_between(0, @size)
-  proof zero_has_no_bits()
 }
 
 inline fn class_of(size: ByteCount) -> Class {
@@ -423,7 +411,6 @@ inline fn Region.class_to_fit(self, size: ByteCount) -> Class? {
   }
 
   class = try @filled_class_to_fit(size)
-  proof @rings.look_around(@rings.first_head + class)
   spec first = @rings.link(@rings.first_head + class).next
   proof @look_at_node(first)
   proof classes_rise(@gaps.at(first * word).size(), size)
@@ -533,15 +520,7 @@ inline fn Region.unlist(edit self, at: u32, size: ByteCount) {
     @has_unlisted(old self, at, at + size)
   }
 
-  if size > word {
-    @unlink(at, size)
-  } else {
-    proof if @is_listed() and @gaps.has(at, at + size) {
-      forget_gap(@bytes, @gaps, @rings, at, at + size)
-    }
-
-    @gaps = proof_only(@gaps.without(at, at + size))
-  }
+  if size > word { @unlink(at, size) } else { @gaps = proof_only(@gaps.without(at, at + size)) }
 }
 
 inline fn Region.unlink(edit self, at: u32, size: ByteCount) {
@@ -553,10 +532,8 @@ inline fn Region.unlink(edit self, at: u32, size: ByteCount) {
   class = class_of(size)
   (head, node) = (@head(class), at / word)
   proof @gaps.look_at(at)
-  proof classes_rise(size, @size)
   prove if is_sound { @rings.link(node).class == class }
   proof @rings.look_around(node)
-  proof @rings.look_around(head)
   (next, stored_previous) = (@next(node), @bytes.load_le32(Int(at) + previous_field))
   previous = if @next(head) == node { head } else { stored_previous }
   prove if is_sound {
@@ -607,8 +584,6 @@ inline fn Region.mark(edit self, class: Class, before: ProofOnly<Rings>) {
     tracks_filled(@filled_classes, @filled_groups, @rings)
   }
 
-  proof set_bit(@filled_classes[class / 64], class % 64)
-  proof set_bit(@filled_groups, class / 64)
   @filled_classes[class / 64] |= bit(class % 64)
   @filled_groups |= bit(class / 64)
 }
@@ -623,9 +598,7 @@ inline fn Region.unmark_if(edit self, class: Class, is_empty: Bool, before: Proo
   }
 
   edit classes = @filled_classes[class / 64]
-  proof flip_bit_if(classes, class % 64, is_empty)
   classes ^= u64(is_empty) << (class % 64)
-  proof flip_bit_if(@filled_groups, class / 64, classes == 0)
   @filled_groups ^= u64(classes == 0) << (class / 64)
 }
 
@@ -639,9 +612,6 @@ fn Region.set_next(edit self, node: Node, next: Node) {
   claim if (old self).can_link(node) { @has_linked(old self, node * word + next_field, next) }
 
   @bytes.store_le32(address(node) + next_field, next)
-  proof if (old self).can_link(node) {
-    (old self).link_is_apart(@bytes, node, node * word + next_field)
-  }
 }
 
 fn Region.set_previous(edit self, node: Node, previous: Node) {
@@ -665,7 +635,6 @@ inline fn Region.flip_edge(edit self, at: u32) -> Bool {
   }
 
   edit edges = @edges[at / stretch]
-  proof flip_bit_if(edges, at / word % 64, true)
   mask = bit(at / word % 64)
   edges ^= mask
   (edges & mask) == 0

@@ -57,9 +57,7 @@ pub inline fn vacate(edit slots: [Slot], index: u32, generation: u32) {
   }
 
   Queue.spare_holders.remove(edit slots, index)
-  prove Queue.sleepers.is_ring(slots)
   Queue.sleepers.remove(edit slots, index)
-  prove Queue.spare_holders.is_ring(slots)
   slots[index] = Slot.new(index, generation)
 }
 

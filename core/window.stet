@@ -13,10 +13,9 @@ part proofs/window
 
 import ./chain {
   Chain, Frame, Span, Usage, adds_frame, differ_only_in, drops_frame, footprint, keep_their_room,
-  names,
 }
-import ./proofs/holdings { Holding, Run, with_run }
-import ./proofs/layout { Content, Layout, Spot, contents, have_same_contents }
+import ./proofs/holdings { Run, with_run }
+import ./proofs/layout { Content, Layout, Spot, contents }
 import ./region { Block, Region }
 
 const capacity = 63
@@ -132,10 +131,7 @@ pub inline fn Window.close(edit self, edit stack: Chain, edit memory: Region) {
       and stack.contents(memory) == (old self).contents(old stack, old memory)
   }
 
-  proof if @is_valid(stack, memory) and @count == 0 {
-    @adds_nothing(stack)
-    stack.holding(memory).follows_itself()
-  }
+  proof if @is_valid(stack, memory) and @count == 0 { @adds_nothing(stack) }
 
   if @count > 0 { @settle(edit stack, edit memory) }
   @owner = nobody
@@ -174,7 +170,6 @@ fn Window.settle(edit self, edit stack: Chain, edit memory: Region) {
     spec entered = stack.holding(memory)
     spec index = old stack.layout.frames.size + number - 1
     proof if is_sound {
-      before.follows_itself()
       entered.follows_through(before, (old stack).holding(old memory))
       prove stack.is_entered(memory)
         and stack.current.top == @places[number]
@@ -186,7 +181,6 @@ fn Window.settle(edit self, edit stack: Chain, edit memory: Region) {
 
     stack.end_frame(edit memory, @tops[number], @sizes[number])
     proof if is_sound {
-      stack.holding(memory).follows_through(entered, (old stack).holding(old memory))
       @settles_beside(
         old stack,
         old memory,
@@ -198,7 +192,6 @@ fn Window.settle(edit self, edit stack: Chain, edit memory: Region) {
     }
   }
 
-  prove if is_sound { stack.layout.frames == frames }
   (@count, @floor) = (0, 0)
 }
 
@@ -300,9 +293,6 @@ pub fn Window.locate(self, frame: Frame) -> u32? {
   if @count == 0 or frame.offset < @offsets[1] { return none }
 
   number = @offsets[1..@count + 1].partition_point(offset => offset <= frame.offset)
-  prove number >= 1
-    and @offsets[number] <= frame.offset
-    and (number == @count or @offsets[number + 1] > frame.offset)
   if @frame(number) == frame { @places[number] } else { none }
 }
 

@@ -120,8 +120,6 @@ proof fn Stacks.look_at(self, index: Int) {
       and (if owns(@window, index) { @window.is_valid(@slots[index].stack, @memory) })
       and if @slots[index].state is :packed { @slots[index].stack.is_tight() }
   }
-
-  prove if @is_sound() and 0 <= index < @slots.size { is_stored(@slots[index].stack, @memory) }
 }
 
 // Only the task at this index has changed, and it has the window only as it should.
@@ -179,31 +177,6 @@ proof fn Stacks.stays_sound_from(self, index: Int, before: Stacks, runs: [Run]) 
   prove is_stored(own, @memory)
   prove are_stored(@slots, @memory)
   prove @is_sound()
-  holds_all_but(@slots, before.slots, index)
-}
-
-proof fn holds_all_but(slots: [Slot], before: [Slot], index: Int) {
-  require 0 <= index < slots.size == before.size
-  require every other in 0..slots.size {
-    other == index or identical(slots[other].stack, before[other].stack)
-  }
-
-  claim held_bytes(slots) - total_size(slots[index].stack.layout.runs)
-    == held_bytes(before) - total_size(before[index].stack.layout.runs)
-
-  holds_the_same(slots, before.with_item_at(index, slots[index]), slots.size)
-}
-
-proof fn holds_the_same(slots: [Slot], before: [Slot], count: Int) {
-  require 0 <= count <= slots.size, count <= before.size
-  require every index in 0..count {
-    total_size(slots[index].stack.layout.runs) == total_size(before[index].stack.layout.runs)
-  }
-
-  decreases count
-  claim held_bytes(slots[..count]) == held_bytes(before[..count])
-
-  if count > 0 { holds_the_same(slots, before, count - 1) }
 }
 
 // A task's frames survive a change that keeps its blocks.
@@ -228,7 +201,6 @@ proof fn Stacks.stays_sound_in_place(self, index: Int, before: Stacks) {
   claim @follows_but(index, before)
 
   before.look_at(index)
-  @slots[index].stack.holding(@memory).follows_itself()
   @stays_sound(index, before)
 }
 
@@ -248,14 +220,9 @@ proof fn Stacks.survives_allocating(self, block: Block, before: Stacks) {
       and @frames_at(index) == before.frames_at(index)
       and Run.of(block).is_apart_from_all(@slots[index].stack.layout.runs)
   } by {
-    before.look_at(index)
     @slots[index].stack.holding(before.memory).allocate(block, @memory)
     before.task_survives(index, @memory)
   }
-
-  prove Run.of(block).is_in_use(@memory.gaps)
-  prove @is_sound()
-  prove is_loose(Run.of(block), @slots, @memory)
 }
 
 // A loose block can be given to a task.
@@ -346,18 +313,13 @@ proof fn repoints_next(
         and if other < index { is_repointed(stack, was, memory) } else { is_stored(was, memory) })
   } by {
     layout = before[other].stack.layout
-    prove are_held(layout.runs, previous.gaps) by { prove is_stored(before[other].stack, earlier) }
     own.holding(memory).has_left_all(layout.runs, own.holding(previous))
     if other < index {
-      prove is_repointed(last[other].stack, before[other].stack, previous)
       slots[other].stack.stays_repointed(layout, previous, memory)
     } else {
-      prove is_stored(before[other].stack, previous)
       before[other].stack.survives(previous, memory)
     }
   }
-
-  prove is_repointed(slots[index].stack, own, memory)
 }
 
 proof fn Stacks.survives_compacting(self, before: Stacks, measured: Region, repointed: Region) {
@@ -378,7 +340,6 @@ proof fn Stacks.survives_compacting(self, before: Stacks, measured: Region, repo
       and total_size(stack.layout.runs) == total_size(was.layout.runs)
       and if was.is_tight() { stack.is_tight() }
   } by {
-    prove is_repointed(@slots[index].stack, before.slots[index].stack, repointed)
     @slots[index].stack.survives_sliding(before.slots[index].stack.layout, repointed, @memory)
   }
 
@@ -387,14 +348,10 @@ proof fn Stacks.survives_compacting(self, before: Stacks, measured: Region, repo
       a == b or are_separate(@slots[a].stack.layout.runs, @slots[b].stack.layout.runs)
     }
   } by {
-    before.look_at(a)
-    before.look_at(b)
     before.slots[a].stack.layout.stays_separate(before.slots[b].stack.layout, before.memory.gaps)
   }
 
   prove @is_sound()
-
-  holds_the_same(@slots, before.slots, @slots.size)
 }
 
 proof fn Stacks.can_repoint(self, measured: Region) {
@@ -462,7 +419,6 @@ proof fn Stacks.has_popped_in_window(self, task: Task, before: Stacks) {
 
   claim @has_popped(task, before)
 
-  before.look_at(task.index())
   @window.pop_drops_frame(before.window, @slots[task.index()].stack, @memory)
   @stays_sound_in_place(task.index(), before)
 }
@@ -491,11 +447,7 @@ proof fn Stacks.look_at_spot(self, index: Int, position: Int) {
 
   stack = @stack_at(index)
   @look_at(index)
-  if owns(@window, index) {
-    @window.look_at_frame(stack, @memory, position)
-  } else {
-    stack.look_at_frame(@memory, position)
-  }
+  if owns(@window, index) { @window.look_at_frame(stack, @memory, position) }
 
   prove every other in 0..spots.size {
     other == position
@@ -525,7 +477,6 @@ proof fn Stacks.lends(self, task: Task, frame: Frame, at: Int) {
     and @frames(task)[position].bytes == @memory.bytes[at..at + frame.size]
 
   @look_at_spot(task.index(), position)
-  unfold spots[position].content(@memory.bytes)
 }
 
 proof fn Stacks.survives_writing(self, index: Int, position: Int, written: [u8], before: Stacks) {
@@ -551,9 +502,7 @@ proof fn Stacks.survives_writing(self, index: Int, position: Int, written: [u8],
   }
 
   (spot, stack) = (spots[position], @stack_at(index))
-  before.look_at(index)
   before.look_at_spot(index, position)
-  prove every other in 0..stack.layout.frames.size { spots[other] == stack.layout.frames[other] }
   stack.survives_owner(spot, before.memory, @memory)
   @stays_sound(index, before)
   prove every other in 0..was.size {
@@ -564,7 +513,6 @@ proof fn Stacks.survives_writing(self, index: Int, position: Int, written: [u8],
         was[other]
       }
   } by {
-    before.look_at_spot(index, other)
     unfold spots[other].content(@memory.bytes)
     unfold spots[other].content(before.memory.bytes)
   }

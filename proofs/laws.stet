@@ -36,7 +36,6 @@ fn write_frame(edit pool: Stacks, task: Task, frame: Frame, written: [u8]) {
   at = pool.locate(task, frame)
   pool.bytes(task, frame).copy_from(written)
   proof if (old pool).is_valid() {
-    (old pool).lends(task, frame, at)
     pool.survives_writing(task.index(), (old pool).position_of(task, frame, at), written, old pool)
   }
 }
@@ -80,7 +79,6 @@ fn finish_all(edit pool: Stacks, tasks: [Task]) {
   }
 
   for done, task in tasks {
-    invariant pool.slots.size == old pool.slots.size
     invariant if (old pool).is_valid() {
       pool.is_valid()
         and (every earlier in 0..done { pool.holds_nothing(tasks[earlier].index()) })

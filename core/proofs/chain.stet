@@ -165,23 +165,12 @@ proof fn Chain.finds_only_frames(self, memory: Region, level: Int, frame: Frame)
     any index in 0..layout.frames.size { names(frame, layout.frames[index]) }
   }
 
-  prove every index in 0..layout.frames.size {
-    if names(frame, layout.frames[index]) { is_found and layout.frames[index].at == at }
-  } by {
-    spot = layout.frames[index]
-    prove layout.has_place_for(spot) and spot.level == level and spot.offset % word == 0
-    prove spot.has_trailer(memory.bytes, memory.marks)
-  }
-
   if is_found {
     offset = frame.offset + footprint(frame.size) - trailer_size
     prove offset < layout.base(level + 1) <= layout.depth()
     spot = layout.frames[frame_covering(layout.frames, offset, layout.frames.size)]
     prove layout.has_place_for(spot) and spot.level == level and spot.offset % word == 0
     prove spot.has_trailer(memory.bytes, memory.marks)
-    prove spot.at <= trailer < spot.end()
-    prove trailer == spot.end() - trailer_size
-    prove names(frame, spot)
   }
 }
 
@@ -271,9 +260,7 @@ proof fn Chain.moves_further(
   second.write(level + 1, start, end, copied)
   third.follows_through(second, first)
   third.free(level, block, now)
-  Holding { runs: runs.without(level), memory: now }.follows_through(third, first)
   prove run.is_kept(copied, now) and run.is_in_use(earlier.gaps)
-  prove @has_lowest(level, runs.without(level), before, now)
   header_survives(now, run.header(), earlier, run.header())
   prove every index in 0..@layout.frames.size {
     frame = @layout.frames[index]
@@ -284,10 +271,8 @@ proof fn Chain.moves_further(
     if spot.level == level {
       prove runs[level].is_kept(before, earlier) and spot.end() <= runs[level].end
       prove spot.in_run(run).is_moved(copied, spot, earlier)
-      prove spot.in_run(run).is_moved(copied, spot, before)
     } else {
       prove spot.in_run(run).at >= end
-      prove spot.in_run(run).is_moved(copied, spot, before)
     }
   }
 }
@@ -301,14 +286,7 @@ proof fn Chain.has_moved(self, run: Run, runs: [Run], before: Region, now: Regio
   claim contents(after.frames, now.bytes) == @contents(before) and runs == after.runs
 
   frames_survive(after.frames, now, @layout.frames, before)
-  prove @layout.depth() % word == 0 and @layout.depth() > 0
-  prove are_rising(after.bases)
   prove are_stacked(after.frames)
-  prove every index in 0..after.frames.size { after.has_place_for(after.frames[index]) } by {
-    prove @layout.has_place_for(@layout.frames[index])
-  }
-
-  prove after.has_headers(now.bytes)
 }
 
 // Cutting a segment down to its frames disturbs nothing else.
@@ -332,9 +310,6 @@ proof fn survives_trim(layout: Layout, level: Int, before: Region, now: Region) 
   if top < end {
     layout.holding(before).cut(level, Block { at: u32(top), size: u32(end - top) }, now)
     layout.survives(level, top, end, before, now)
-  } else {
-    prove after.runs == layout.runs
-    layout.holding(before).follows_itself()
   }
 }
 
@@ -397,7 +372,6 @@ pub proof fn Chain.survives_sliding(self, layout: Layout, before: Region, now: R
     layout.runs[a].stays_apart(layout.runs[b], before.gaps)
   }
 
-  prove are_held(@layout.runs, now.gaps)
   prove are_stacked(@layout.frames)
   prove every index in 0..layout.frames.size {
     @layout.has_place_for(@layout.frames[index])
@@ -406,7 +380,6 @@ pub proof fn Chain.survives_sliding(self, layout: Layout, before: Region, now: R
     frame = layout.frames[index]
     prove layout.has_place_for(frame)
       and frame.end() <= layout.top(frame.level) <= layout.run(frame.level).end
-    prove @layout.runs[frame.level].has_slid(layout.runs[frame.level], before, now)
   }
 
   prove @layout.is_ordered()
@@ -415,7 +388,6 @@ pub proof fn Chain.survives_sliding(self, layout: Layout, before: Region, now: R
   prove every level in 0..layout.runs.size {
     @layout.has_header(level, now.bytes, @layout.runs[level].header())
   } by {
-    prove @layout.runs[level].has_slid(layout.runs[level], before, now)
     header_survives(now, @layout.runs[level].header(), before, layout.runs[level].header())
   }
 
@@ -477,7 +449,6 @@ pub proof fn Chain.survives_owner(self, spot: Spot, before: Region, now: Region)
   prove every level in 0..@layout.runs.size {
     @layout.has_header(level, now.bytes, @layout.runs[level].header())
   } by {
-    @look_at(level, before)
     header_survives(now, @layout.runs[level].header(), before, @layout.runs[level].header())
   }
 
@@ -485,7 +456,6 @@ pub proof fn Chain.survives_owner(self, spot: Spot, before: Region, now: Region)
     @layout.frames[index].has_trailer(now.bytes, now.marks)
   } by {
     frame = @layout.frames[index]
-    prove @layout.has_place_for(frame) and frame.has_trailer(before.bytes, before.marks)
     prove field(now.bytes, frame.end() - trailer_size)
       == field(before.bytes, frame.end() - trailer_size)
   }
@@ -501,10 +471,6 @@ pub proof fn Chain.look_at_frame(self, memory: Region, index: Int) {
     and frame.end() <= @layout.top(frame.level)
     and frame.offset < @layout.depth()
   claim frame.is_in(@layout.run(frame.level)) and @layout.run(frame.level).is_in_use(memory.gaps)
-
-  prove @layout.has_place_for(frame)
-  prove @layout.base(frame.level + 1) <= @layout.depth()
-  @look_at(frame.level, memory)
 }
 
 // Two frames share no byte, and no offset.
@@ -518,7 +484,4 @@ pub proof fn Chain.compare_frames(self, memory: Region, lower: Int, upper: Int) 
   @look_at_frame(memory, lower)
   @look_at_frame(memory, upper)
   prove a.level == b.level or @layout.runs[a.level].is_apart(@layout.runs[b.level])
-  prove @layout.has_place_for(a)
-    and @layout.has_place_for(b)
-    and a.offset + a.footprint() <= b.offset
 }

@@ -48,7 +48,6 @@ proof fn Region.is_even_between(self, start: Int, end: Int) {
   if start < end {
     @is_even_between(start, end - word)
     @gaps.is_even_in_word(end - word)
-    prove not has_edge(@edges, end / word - 1)
   }
 }
 
@@ -94,7 +93,6 @@ proof fn Region.slides_further(
   claim @has_slid_up_to(before, next_gap, top)
 
   before.gaps.count_between(gap, used)
-  before.gaps.count_between(used, next_gap)
   prove every at in 0..next_gap {
     before.is_free(at) or @copies(before.gaps.slid(at), before, at)
   } by {
@@ -136,18 +134,12 @@ proof fn Region.count_further(self, limit: Int, gap: Int, used: Int, next_gap: I
   require @has_runs(gap, used, next_gap), used < limit
   claim @gaps.free_below(next_gap) == @gaps.free_below(gap) + used - gap
   claim next_gap == @size or not @is_free(next_gap - 1)
-
-  @gaps.count_between(gap, used)
-  @gaps.count_between(used, next_gap)
 }
 
 proof fn Region.has_counted(self, limit: Int, total: Int, gap: Int, used: Int, next_gap: Int) {
   require @is_valid(), @is_counting(limit, total, gap, used, next_gap), 0 <= limit <= @size
   require gap == @size or used >= limit
   claim total == @gaps.ended_before(limit)
-
-  @gaps.count_between(limit, gap)
-  if gap < limit { @starts_at(gap, limit - 1) }
 }
 
 // A run of free bytes is one block.
@@ -157,9 +149,6 @@ proof fn Region.starts_at(self, start: Int, at: Int) {
     not @is_free(start - 1),
     every other in start..at + 1 { @is_free(other) }
   claim @gaps.at(at).start == start
-
-  @gaps.look_at(at)
-  prove @is_free(at) and not @is_free(@gaps.at(at).start - 1)
 }
 
 // The bits are the edges in first..limit, and the limit isn't inside a free block.
@@ -189,7 +178,6 @@ proof fn Region.start_going_down(self, at: Size) {
   claim @gaps.ended_before(at + word) == @gaps.free_below(at)
 
   @gaps.is_even_in_word(at)
-  @gaps.count_between(at, at + word)
   keep_bits_to(@edges[at / stretch], at / word % 64)
 }
 
@@ -214,12 +202,10 @@ proof fn Region.pass_gap(self, bits: u64, first: Int, limit: Int) {
   @gaps.count_between(start, end)
   @gaps.count_between(end, limit)
   prove every index in start / word + 1..end / word { not has_edge(@edges, index) }
-  prove has_edge(@edges, start / word)
   drop_top_edge(@edges, without_top(bits), first / word, end / word)
   if start >= first {
     prove without_top(bits) != 0 and first + (without_top(bits).bit_width() - 1) * word == start
   } else {
-    prove without_top(bits) == 0
     prove @gaps.at(first - 1).start == start
   }
 }
@@ -241,23 +227,13 @@ proof fn drop_top_edge(edges: [u64], bits: u64, first: Int, limit: Int) {
   claim picks_edges(edges, without_top(bits), first, top)
 
   has_end_bits(bits)
-  zero_has_no_bits()
-  if bits != 0 { flip_bit_if(bits, bits.bit_width() - 1, true) }
 }
 
 proof fn Region.reach_bottom(self, first: Int, limit: Int) {
   require @is_valid(), @has_edges_below(0, first, limit)
   claim @gaps.ended_before(limit) == @gaps.ended_before(first)
 
-  drop_top_edge(@edges, 0, first / word, limit / word)
   @is_even_between(first, limit)
-  @gaps.count_between(first, limit)
-}
-
-proof fn keep_bits_from(bits: u64, index: BitIndex) {
-  claim every k in 0..64 {
-    has_bit(bits & bits_from(index), k) == (k >= index and has_bit(bits, k))
-  }
 }
 
 proof fn keep_bits_to(bits: u64, index: BitIndex) {
@@ -281,19 +257,13 @@ proof fn Region.look_at_only_gap(self) {
   }
 
   @starts_at(start, @size - 1)
-  @gaps.look_at(@size - 1)
-  prove @rings.link(start / word).class == class_for(@free_bytes)
   @rings.is_not_empty(start / word)
-  prove is_filled(@rings, class_for(@free_bytes))
-  zero_has_no_bits()
-  prove has_bit(@filled_groups, class_for(@free_bytes) / 64)
   prove every class in 0..class_count {
     if is_filled(@rings, class) {
       class == class_for(@free_bytes)
         and @rings.link(@rings.first_head + class).next == start / word
     }
   } by {
-    @rings.look_around(@rings.first_head + class)
     @look_at_node(@rings.link(@rings.first_head + class).next)
   }
 }
@@ -311,8 +281,4 @@ pub proof fn Region.is_whole_again(self) {
   claim @is_one_free_block()
 
   @gaps.count_between(0, @size)
-  if @size > 0 {
-    @starts_at(0, @size - 1)
-    @gaps.look_at(@size - 1)
-  }
 }

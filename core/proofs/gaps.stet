@@ -61,16 +61,6 @@ pub proof fn Gaps.look_at(self, at: Int) {
   }
 }
 
-// Two free blocks don't overlap.
-pub proof fn Gaps.compare(self, a: Int, b: Int) {
-  claim if @is_valid() and @is_free(a) and @is_free(b) {
-    @at(a) == @at(b) or @at(a).end <= @at(b).start or @at(b).end <= @at(a).start
-  }
-
-  @look_at(a)
-  @look_at(b)
-}
-
 spec fn Gaps.painted(self, start: Int, end: Int, gap: Gap) -> Gaps {
   opaque
 
@@ -136,10 +126,7 @@ pub proof fn Gaps.count_between(self, start: Int, end: Int) {
       and (count == end - start) == (every at in start..end { @is_free(at) })
   }
 
-  if 0 <= start < end {
-    @count_between(start, end - 1)
-    unfold @free_below(end)
-  }
+  if 0 <= start < end { @count_between(start, end - 1) }
 }
 
 // The count after start..end has been freed, and nothing else has changed.
@@ -156,21 +143,12 @@ pub proof fn Gaps.count_freed(self, before: Gaps, start: Int, end: Int, limit: I
   }
 
   if limit > 0 { @count_freed(before, start, end, limit - 1) }
-  unfold @free_below(limit)
-  unfold before.free_below(limit)
 }
 
 // A word's bytes are all free, or all in use.
 pub proof fn Gaps.is_even_in_word(self, start: Int) {
   claim if @is_valid() and start % 8 == 0 {
     every at in start..start + 8 { @is_free(at) == @is_free(start) }
-  }
-
-  @look_at(start)
-  prove every at in start..start + 8 {
-    if @is_valid() and start % 8 == 0 and @is_free(at) { @is_free(start) }
-  } by {
-    @look_at(at)
   }
 }
 
@@ -189,7 +167,6 @@ pub proof fn Gaps.counts_whole_words(self, at: Int) {
 
   if at > 0 {
     @counts_whole_words(at - 8)
-    @is_even_in_word(at - 8)
     @count_between(at - 8, at)
   }
 }

@@ -83,35 +83,14 @@ spec fn Holding.leaves(self, other: Run, before: Holding) -> Bool {
   other.is_kept(before.memory, @memory) and other.is_apart_from_all(@runs)
 }
 
-pub proof fn Holding.has_left(self, other: Run, before: Holding) {
-  require @leaves_others(before),
-    other.is_in_use(before.memory.gaps),
-    other.is_apart_from_all(before.runs)
-  claim other.is_kept(before.memory, @memory) and other.is_apart_from_all(@runs)
-
-  prove before.is_foreign(other)
-  prove @leaves(other, before)
-}
-
 pub proof fn Holding.follows_itself(self) {
   require @is_valid()
   claim @follows(self)
-
-  prove every other: Run {
-    if @is_foreign(other) { @leaves(other, self) }
-  }
 }
 
 pub proof fn Holding.follows_through(self, middle: Holding, first: Holding) {
   require @follows(middle), middle.follows(first)
   claim @follows(first)
-
-  prove every other: Run {
-    if first.is_foreign(other) { @leaves(other, first) }
-  } by {
-    middle.has_left(other, first)
-    @has_left(other, middle)
-  }
 }
 
 // Each block but this one has the same bytes and marks.
@@ -125,12 +104,9 @@ pub proof fn Holding.write(self, index: Int, start: Int, end: Int, now: Region) 
   claim Holding { runs: @runs, memory: now }.follows(self) and @keeps_all_but(index, now)
 
   after = Holding { runs: @runs, memory: now }
-  prove @runs[index].is_in_use(@memory.gaps)
   now.survives_writing(@memory, start, end)
   prove every other: Run {
     if @is_foreign(other) { after.leaves(other, self) }
-  } by {
-    prove other.is_in_use(@memory.gaps) and other.is_apart(@runs[index])
   }
 }
 
@@ -155,12 +131,8 @@ pub proof fn Holding.free(self, index: Int, block: Block, now: Region) {
     @runs[other].survives_freeing(block, @memory, now)
   }
 
-  prove are_apart(after.runs)
   prove every other: Run {
     if @is_foreign(other) { after.leaves(other, self) }
-  } by {
-    prove other.is_in_use(@memory.gaps) and other.is_apart_from_all(@runs)
-    other.survives_freeing(block, @memory, now)
   }
 }
 
@@ -174,20 +146,11 @@ pub proof fn Holding.cut(self, index: Int, block: Block, now: Region) {
   claim Holding { runs: @runs.with_item_at(index, short), memory: now }.follows(self)
   claim @keeps_all_but(index, now) and short.is_kept(@memory, now)
 
-  after = Holding { runs: @runs.with_item_at(index, short), memory: now }
   prove @runs[index].is_in_use(@memory.gaps)
   prove short.is_in_use(@memory.gaps)
   short.survives_freeing(block, @memory, now)
   prove every other in 0..@runs.size { other == index or @runs[other].is_kept(@memory, now) } by {
     @runs[other].survives_freeing(block, @memory, now)
-  }
-
-  prove are_apart(after.runs)
-  prove every other: Run {
-    if @is_foreign(other) { after.leaves(other, self) }
-  } by {
-    prove other.is_in_use(@memory.gaps) and other.is_apart_from_all(@runs)
-    other.survives_freeing(block, @memory, now)
   }
 }
 
@@ -224,8 +187,6 @@ pub proof fn Holding.can_add(self, index: Int, run: Run) {
     run.is_in_use(@memory.gaps),
     run.is_apart_from_all(@runs)
   claim are_held(with_run(@runs, index, run), @memory.gaps)
-
-  prove are_apart(with_run(@runs, index, run))
 }
 
 pub proof fn Holding.allocate(self, block: Block, now: Region) {
@@ -234,21 +195,13 @@ pub proof fn Holding.allocate(self, block: Block, now: Region) {
   claim Holding { runs: with_run(@runs, @runs.size, Run.of(block)), memory: now }.follows(self)
   claim @keeps_all_but(-1, now) and Run.of(block).is_apart_from_all(@runs)
 
-  after = Holding { runs: with_run(@runs, @runs.size, Run.of(block)), memory: now }
   prove every index in 0..@runs.size {
     @runs[index].is_kept(@memory, now) and @runs[index].is_apart(Run.of(block))
   } by {
     @runs[index].survives_allocating(block, @memory, now)
   }
 
-  prove Run.of(block).is_in_use(now.gaps)
   Holding { runs: @runs, memory: now }.can_add(@runs.size, Run.of(block))
-  prove every other: Run {
-    if @is_foreign(other) { after.leaves(other, self) }
-  } by {
-    prove other.is_in_use(@memory.gaps) and other.is_apart_from_all(@runs)
-    other.survives_allocating(block, @memory, now)
-  }
 }
 
 // How far it moves when the region is compacted.
@@ -275,11 +228,9 @@ pub proof fn Run.slides(self, before: Region, now: Region) {
   claim after.has_slid(self, before, now)
 
   before.gaps.counts_whole_words(@header())
-  prove before.is_used(@header(), @end)
   prove every at in after.header()..after.end {
     not now.is_free(at) and now.copies(at, before, at + shift)
   } by {
-    before.gaps.count_between(@header(), at + shift)
     before.gaps.count_between(at + shift, before.size)
     prove not before.is_free(at + shift) and before.gaps.slid(at + shift) == at
   }
@@ -291,7 +242,6 @@ pub proof fn Run.stays_apart(self, other: Run, gaps: Gaps) {
 
   gaps.count_between(@header(), @end)
   gaps.count_between(@end, other.header())
-  gaps.count_between(other.header(), other.end)
   gaps.count_between(other.end, @header())
 }
 
@@ -318,10 +268,4 @@ pub proof fn Holding.has_left_all(self, runs: [Run], before: Holding) {
     are_separate(runs, before.runs)
   claim Holding { runs, memory: before.memory }.keeps_all_but(-1, @memory)
   claim are_separate(runs, @runs) and are_separate(@runs, runs)
-
-  prove every index in 0..runs.size {
-    runs[index].is_kept(before.memory, @memory) and runs[index].is_apart_from_all(@runs)
-  } by {
-    @has_left(runs[index], before)
-  }
 }

@@ -134,14 +134,5 @@ pub proof fn Rings.is_not_empty(self, node: Int) {
   claim head < @links.size and @link(head).next != head
 
   previous = @link(node).previous
-  @look_around(node)
-  if previous < @first_head {
-    fewer_rank_below(@links, previous, @link(node).rank)
-    @is_not_empty(previous)
-  }
-}
-
-proof fn fewer_rank_below(links: [Link], node: Int, rank: Int) {
-  require 0 <= node < links.size, links[node].rank < rank
-  claim links.count(link => link.rank < links[node].rank) < links.count(link => link.rank < rank)
+  if previous < @first_head { @is_not_empty(previous) }
 }

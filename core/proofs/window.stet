@@ -100,9 +100,7 @@ pub proof fn Window.look_at_frame(self, stack: Chain, memory: Region, index: Int
     stack.look_at_frame(memory, index)
   } else {
     number = index - layout.frames.size + 1
-    prove @levels[number] <= @level() and @offsets[1] <= @offsets[number]
     prove @levels[number] == 0 or @spans[@levels[number]].run() == layout.run(frame.level)
-    stack.look_at(frame.level, memory)
   }
 }
 
@@ -119,11 +117,7 @@ pub proof fn Window.compare_frames(self, stack: Chain, memory: Region, lower: In
   prove a.level == b.level or layout.runs[a.level].is_apart(layout.runs[b.level])
   if upper < layout.frames.size {
     stack.compare_frames(memory, lower, upper)
-  } else if lower >= layout.frames.size {
-    (low, high) = (lower - layout.frames.size + 1, upper - layout.frames.size + 1)
-    prove @offsets[low + 1] <= @offsets[high]
-      and (@levels[low] < @levels[high] or @tops[low] <= @places[high])
-  }
+  } else if lower >= layout.frames.size {}
 }
 
 // The frames have the same contents if no byte has changed in their segments.
@@ -140,8 +134,6 @@ pub proof fn Window.keeps_contents(self, stack: Chain, before: Region, bytes: [u
   } by {
     @look_at_frame(stack, before, index)
   }
-
-  have_same_contents(frames, bytes, frames, before.bytes)
 }
 
 // Settling a frame writes only its trailer, and perhaps its segment's header.
@@ -163,7 +155,6 @@ proof fn Window.settles_beside(
 
   claim contents(frames, bytes) == contents(frames, before)
 
-  @look_at_frame(stack, memory, index)
   prove every other in 0..frames.size { frames[other].copies(bytes, frames[other], before) } by {
     @look_at_frame(stack, memory, other)
     prove frames[other].level == frames[index].level
@@ -172,8 +163,6 @@ proof fn Window.settles_beside(
       @compare_frames(stack, memory, min(index, other), max(index, other))
     }
   }
-
-  have_same_contents(frames, bytes, frames, before)
 }
 
 // The Chain, which was `before`, now has this many of the window's frames.
@@ -199,7 +188,6 @@ pub proof fn Window.push_adds_frame(
   prove before.nearest_spare().run() == stack.layout.run(stack.layout.count() + before.level())
 
   stack.look_at(stack.layout.count() + before.level(), memory)
-  prove @is_over(stack.layout)
   @look_at_frame(stack, memory, @frames(stack.layout).size - 1)
   prove every index in 0..before.frames(stack.layout).size {
     @frames(stack.layout)[index] == before.frames(stack.layout)[index]
@@ -213,8 +201,6 @@ pub proof fn Window.pop_drops_frame(self, before: Window, stack: Chain, memory: 
 
   claim @is_valid(stack, memory) and drops_frame(@contents(stack, memory), earlier, @reach())
 
-  prove @is_over(stack.layout)
-  before.look_at_frame(stack, memory, earlier.size - 1)
   prove every index in 0..@frames(stack.layout).size {
     @frames(stack.layout)[index] == before.frames(stack.layout)[index]
   }
@@ -229,18 +215,6 @@ pub proof fn Window.adds_nothing(self, stack: Chain) {
 // The window has this frame, at this address.
 pub spec fn Window.has_frame_at(self, frame: Frame, at: Int) -> Bool {
   any number in 1..@count + 1 { @frame(number) == frame and @places[number] == at }
-}
-
-pub proof fn Window.lists_frame(self, frame: Frame, at: Int, layout: Layout) {
-  frames = @frames(layout)
-
-  require @has_frame_at(frame, at)
-
-  claim any index in 0..frames.size { names(frame, frames[index]) and frames[index].at == at }
-
-  prove every number in 1..@count + 1 {
-    frames[layout.frames.size + number - 1] == @spot(number, layout)
-  }
 }
 
 // Where the nearest real spare is, or would be, among the Chain's blocks.
