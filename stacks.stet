@@ -80,6 +80,9 @@ pub unique type Stacks {
     if (old self).is_valid() { @is_valid() }
   }
 
+// Rules 3 and 4 are conditions of `pack`, so nothing else may pack a chain.
+claim never uses Chain.pack except [Stacks.pack]
+
 // No two blocks overlap, each packed task has no unused room, and every byte is free or a task's.
 // It's true of a new Stacks, and every call keeps it true.
 pub spec fn Stacks.is_valid(self) -> Bool { @is_sound() and @lost_bytes() == 0 }
