@@ -1,4 +1,4 @@
-import stacks { OutOfMemory, Stacks }
+import stacks { OutOfMemory, Stacks, Task }
 import ./helpers { pattern, push_marked }
 
 test "tasks that push in turn keep their own frames, at the same addresses" {
@@ -45,4 +45,22 @@ test "finishing frees a task's frames and spares" {
   pool.finish(task)
   expect pool.free_bytes() == 4096
   expect pool.spawn() != task
+}
+
+test "tasks that are alive at once have their own stacks, however the slots are reused" (
+  steps: List<u8?>,
+) {
+  var pool = Stacks.new(1 << 20), alive = List<Task>()
+  for step in steps {
+    if step is some(choice) and not alive.is_empty() {
+      pool.finish(alive.remove(choice % alive.size))
+    } else {
+      task = pool.spawn()
+      expect not alive.has(task) and pool.top(task) is none and pool.state(task) is :running
+      _ = pool.push(task, 4)
+      alive.push(task)
+    }
+
+    expect alive.all(task => pool.depth(task) == 8)
+  }
 }

@@ -139,3 +139,7 @@ test "nor can an address that ends partway through a frame's last word" {
 
   expect message.contains("the task has no such frame")
 }
+
+test "the clock can't go back" {
+  expect panic_message((edit pool, _, _) => pool.advance_clock(-1)) != "no panic"
+}

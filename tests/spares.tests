@@ -1,4 +1,4 @@
-import stacks { OutOfMemory, Stacks }
+import stacks { Options, OutOfMemory, Stacks }
 import ./helpers { call }
 
 test "repeated calls across one boundary allocate one segment, whatever their sizes" {
@@ -72,4 +72,37 @@ test "a frame larger than the region doesn't cost a task its own spare" {
   call(edit pool, task, [508])
   expect pool.push(task, 4096) fails OutOfMemory { .. }
   expect pool.usage(task).spares == 1
+}
+
+test "any nest of calls allocates nothing when it's repeated, even after a sleep" (
+  below: List<u8>,
+  nest: List<(u8, Bool)>,
+  segment_room: u8,
+) {
+  var pool = Stacks.new(1 << 22, Options { segment_room })
+  task = pool.spawn()
+  for size in below { _ = pool.push(task, size) }
+  sizes = nest.map(((size, is_large)) => Int(size) * if is_large { 9 } else { 1 })
+  call(edit pool, task, sizes)
+
+  (counts, free_bytes) = (pool.counts, pool.free_bytes())
+  for _ in 0..2 {
+    call(edit pool, task, sizes)
+    pool.sleep(task)
+    pool.wake(task)
+  }
+
+  expect pool.counts == counts and pool.free_bytes() == free_bytes
+}
+
+test "a nest deeper than the window leaves spares that pressure can find" {
+  var pool = Stacks.new(1 << 14)
+  (deep, sleeper) = (pool.spawn(), pool.spawn())
+  _ = pool.push(sleeper, 8)
+  pool.sleep(sleeper)
+
+  depth = each(62, 63, 64, 127, 128)
+  for _ in 0..depth { _ = pool.push(deep, 60) }
+  for _ in 0..each(1, 9, 62) { pool.pop(deep) }
+  expect pool.pack_long_sleepers(0) == 1 and pool.usage(deep).spares == 0
 }
