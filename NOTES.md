@@ -8,7 +8,7 @@
 - **May a running task's segments move?** Yes, when the region is compacted to avoid refusing a push. That isn't packing: the task keeps its segments, their room and its frames' addresses.
 
 ## Rules that must always hold
-1. Each of my frames is one run of bytes, and only I change them, through any pushing, popping, packing and waking.
+1. Each of my frames is one run of bytes, and only I change them, through any pushing, popping, packing and waking. An address lends bytes only while I have a frame of that size there.
 2. Calling across the same boundary again and again allocates at most one segment, unless pressure takes the spare or a frame is too large for it.
 3. No sleeper is packed while any task has a spare.
 4. A running task is never packed.

@@ -58,26 +58,39 @@ Calls are quickest for one task at a time, within 63 frames of where it woke, si
 
 | Work | Time |
 |-|-|
-| A push and a pop, inside a segment | 1.7 ns |
-| A push and a pop, across a boundary | 2.5 ns |
-| A push and a pop, for two running tasks in turn | 4 ns |
-| A push and a pop, recursing 1,000 deep | 6 ns |
-| Waking one of 100,000 tasks at random, filling and checking about three frames, and sleeping | 0.6 to 0.9 µs |
-| Packing a sleeper | 0.25 µs |
+| A push and a pop, inside a segment | 1.8 ns |
+| A push and a pop, across a boundary | 3 ns |
+| A push and a pop, for two running tasks in turn | 5.5 ns |
+| A push and a pop, recursing 1,000 deep | 9 ns |
+| Waking one of 100,000 tasks at random, filling and checking about three frames, and sleeping | 0.8 to 1.2 µs |
+| Packing a sleeper | 0.35 µs |
 
-Those tasks have 35 MiB of frames, and run in a region of 40 MiB with no push refused. In one that tight, the rare push that reaches step 4 takes about 13 ms. A frame larger than any free block can cause such a pause in a roomier region too.
+Those tasks have 35 MiB of frames, and run in a region of 40 MiB with no push refused. In one that tight, the rare push that reaches step 4 takes about 30 ms. A frame larger than any free block can cause such a pause in a roomier region too.
 
-bench/ticket.stet times a busy server: 100,000 tasks with 30 MiB of frames, and two million wakes of about 20 calls each. That takes 0.8 to 1.1 s, in a region of 44 MiB or of 256, and the process peaks at 55 or 174 MiB. A runtime can make it quicker in two ways.
+bench/ticket.stet times a busy server: 100,000 tasks with 30 MiB of frames, and two million wakes of about 20 calls each. That takes 1 to 1.4 s, in a region of 44 MiB or of 256, and the process peaks at about 60 or 190 MiB. A runtime can make it quicker in two ways.
 - Set `segment_room` to hold a usual chain of calls. With 2048, it takes 19% less time in the tight region. In the roomy one it takes 11% less time, and 15% more memory.
 - Call `cores.use_huge_pages()` in `main`. In the roomy region it then takes 9% less time, and 10% more memory.
 
 ## What's proved, and what's tested
+The proofs are about calls that return or fail. Most of them start from `is_valid()`, which is proved of a new `Stacks`, after every call and after any write through `bytes`. So they cover any sequence of calls. The rules have their numbers from NOTES.md.
+
 **Proved:**
-- Pushing, popping, packing and waking never use the heap.
-- A pop doesn't change the count of free bytes, and waking changes nothing in the region.
-- No sleeper is packed until the queue of tasks with spares is empty. That the queue has every such task is only tested.
-- A step of learning moves the estimate toward its sample, and never past it.
+1. **Frames keep their bytes.** A push adds one frame to its task, a pop removes the top one, and `finish` discards that task's. No call changes any other frame's offset, size or bytes, even if it reclaims, packs or compacts. A write through `bytes` changes only that frame, so no two frames overlap. `bytes` lends nothing but a frame that its task has now, and its search misses none.
+2. **A boundary allocates once.** A push allocates at most one segment, and none if its frame fits the top segment or the nearest spare. After a pop, a frame as large as the popped one fits. That room lasts through sleeping, waking and other tasks' calls, until `counts` shows a spare reclaimed or a sleeper packed. So repeating one call allocates at most one segment. That a whole nest of calls can be repeated without allocating is only tested.
+3. **No sleeper is packed while any task has a spare,** including the task that has the window.
+4. **Only a sleeping task is packed.** That pressure leaves a running task's segments their sizes is only tested.
+5. **A packed task holds no spare and no unused room.**
+6. **No memory is lost.** Every byte is free or in one task's blocks, and `usage` adds up to what a task holds. When every task that holds memory has finished, the region is one free block.
+7. **A push is refused only if** its frame could never fit in the region, or if no task has a spare, every sleeper is packed, and the frame would leave less than a 32nd free. A refusal changes no frame.
 
-**Checked on every call:** only a sleeping task is packed, and every access stays inside the region or the heads of its free lists, which follow it.
+It's also proved that pushing, popping, packing and waking never use the heap, that a pop frees nothing, that waking changes nothing in the region, and that a step of learning moves the estimate toward its sample and never past it.
 
-**Only tested:** the rest of the rules in NOTES.md, including that frames keep their bytes, that a boundary allocates once, and that no memory is lost. tests/model.tests checks them after each of many random calls, against plain lists of frames. tests/agreement.tests compares every answer, including the counts and each refusal, with the plain version in tests/plain.tests. test/full_size.stet runs 100,000 tasks under pressure, the busy server, and the largest region.
+**Checked on every call:** each access stays inside the region and its tables, and each sum fits its type. No proof says that those checks pass, or that a call ends. So **that correct use never panics is only tested.**
+
+**Only tested:**
+- That `spawn` gives a task an empty stack of its own, and that misuse panics, apart from what's proved of `bytes`.
+- The choices that the rules leave open: each segment's size and place, the order of reclaiming and packing, who's due in `pack_long_sleepers`, when a kind learns, and the exact `counts`. tests/agreement.tests compares every answer with the plain version in tests/plain.tests. That agreement isn't proved.
+
+tests/model.tests checks the rules again after each of many random calls, against plain lists of frames. test/full_size.stet runs 100,000 tasks under pressure, the busy server, and the largest region.
+
+To read the claims, start with the `pub` functions of stacks.stet and with proofs/laws.stet. Their terms and lemmas are in proofs/ and core/proofs/. `stet doc core/chain.stet --code` prints a file without its proofs.

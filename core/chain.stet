@@ -6,6 +6,8 @@
 // A segment's header holds the Segment below it, as it was when the stack left it. When a segment's
 // last frame is popped it becomes a spare, and its header then holds the next spare's Span. So
 // each boundary that has been crossed keeps its own spare, and no segment in use is ever empty.
+//
+// The region's marks say which words have a real trailer, since a task can write any number.
 
 part proofs/chain
 
