@@ -30,6 +30,15 @@ test "one very deep task has a small effect, which wears off" {
   expect pool.starting_room(1) == 128
 }
 
+test "a large initial size is kept for as long as its tasks fill it" {
+  var pool = Stacks.new(1 << 20, Options { initial_room: 16_384 })
+  for _ in 0..40 { expect run(edit pool, 1, List.filled(128, 124)) == 1 }
+  expect pool.starting_room(1) == 16_384
+
+  _ = run(edit pool, 1, [8188])
+  expect pool.starting_room(1) == 16_384 - 8192 / 8
+}
+
 test "a task that only sleeps teaches once, and never lowers the size" {
   var pool = Stacks.new(1 << 16)
   for size in [524, 4] {
