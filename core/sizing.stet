@@ -31,6 +31,16 @@ pub fn Sizing.later_room(self, depth: Size) -> Int {
 
 // Learns from the greatest depth of a task that has finished.
 pub fn Sizing.learn(edit self, kind: Kind, peak: ByteCount) {
+  spec was = (old self).estimate(kind)
+
+  // It never makes the size a worse fit for that task, and only the limit keeps it from a better.
+  claim min(was, peak) <= @estimate(kind) <= max(was, peak)
+  claim if @estimate(kind) > was { @estimate(kind) <= @options.max_learned_room }
+  claim if @estimate(kind) == was { was == peak or @options.max_learned_room <= was < peak }
+  claim every other: Kind {
+    other == kind or @estimate(other) == (old self).estimate(other)
+  }
+
   @estimates[kind] = moved_toward(@estimate(kind), min(peak, @options.max_learned_room))
 }
 
