@@ -24,4 +24,4 @@
 - A task that sleeps keeps its spares until pressure takes them.
 - A refused push doesn't undo the reclaiming and packing that it caused.
 - Pressure makes room for a usual segment or for the frame, whichever is larger. A segment gets more than that only if it's free already.
-- A kind's starting size moves a quarter of the way up to a task's greatest depth, or an eighth of the way down. It learns when a task finishes, and, upward only, when one sleeps after reaching a new depth. A task that never pushed teaches nothing.
+- A kind's starting size moves a quarter of the way up to a task's greatest depth, or an eighth of the way down. On the way up, a depth over `max_learned_room` counts as that limit. The limit never lowers a size. It learns when a task finishes, and, upward only, when one sleeps after reaching a new depth. A task that never pushed teaches nothing.

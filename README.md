@@ -83,13 +83,13 @@ The proofs are about calls that return or fail. Most of them start from `is_vali
 6. **No memory is lost.** Every byte is free or in one task's blocks, and `usage` adds up to what a task holds. When every task that holds memory has finished, the region is one free block.
 7. **A push is refused only if** its frame could never fit in the region, or if no task has a spare, every sleeper is packed, and the frame would leave less than a 32nd free. A refusal changes no frame.
 
-It's also proved that pushing, popping, packing and waking never use the heap, that a pop frees nothing, that waking changes nothing in the region, and that a step of learning moves the estimate toward its sample and never past it.
+It's also proved that pushing, popping, packing and waking never use the heap, that a pop frees nothing, that waking changes nothing in the region, and that a step of learning moves one kind's size toward the depth that it's given and never past it, and never raises it above `max_learned_room`.
 
 **Checked on every call:** each access stays inside the region and its tables, and each sum fits its type. No proof says that those checks pass, or that a call ends. So **that correct use never panics is only tested.**
 
 **Only tested:**
 - That `spawn` gives a task an empty stack of its own, and that misuse panics, apart from what's proved of `bytes`.
-- The choices that the rules leave open: each segment's size and place, the order of reclaiming and packing, who's due in `pack_long_sleepers`, when a kind learns, and the exact `counts`. tests/agreement.tests compares every answer with the plain version in tests/plain.tests. That agreement isn't proved.
+- The choices that the rules leave open: each segment's size and place, the order of reclaiming and packing, who's due in `pack_long_sleepers`, when a kind learns and from what depth, and the exact `counts`. tests/agreement.tests compares every answer with the plain version in tests/plain.tests. That agreement isn't proved.
 
 tests/model.tests checks the rules again after each of many random calls, against plain lists of frames. test/full_size.stet runs 100,000 tasks under pressure, the busy server, and the largest region.
 

@@ -41,7 +41,10 @@ pub fn Sizing.learn(edit self, kind: Kind, peak: ByteCount) {
     other == kind or @estimate(other) == (old self).estimate(other)
   }
 
-  @estimates[kind] = moved_toward(@estimate(kind), min(peak, @options.max_learned_room))
+  // The initial room may be over the limit, which only stops it from rising.
+  estimate = @estimate(kind)
+  ceiling = max(estimate, @options.max_learned_room)
+  @estimates[kind] = moved_toward(estimate, min(peak, ceiling))
 }
 
 // A task that hasn't finished may yet go deeper, so it can only raise the estimate.

@@ -85,9 +85,7 @@ pub fn PlainStacks.pop(edit self, id: Int) {
 }
 
 pub fn PlainStacks.sleep(edit self, id: Int) {
-  if @tasks[id].peak > @tasks[id].reported_peak and @sample(id) > @estimate(@tasks[id].kind) {
-    @learn(id)
-  }
+  if @tasks[id].peak > max(@tasks[id].reported_peak, @estimate(@tasks[id].kind)) { @learn(id) }
 
   edit task = @tasks[id]
   (task.state, task.slept_at, task.reported_peak) = (:sleeping, @now, task.peak)
@@ -136,13 +134,14 @@ pub fn PlainStacks.free_bytes(self) -> Int { @free.sum(block => block.size) }
 
 fn PlainStacks.estimate(self, kind: u32) -> Int { @estimates.get(kind) else @options.initial_room }
 
-fn PlainStacks.sample(self, id: Int) -> Int { min(@tasks[id].peak, @options.max_learned_room) }
-
 fn PlainStacks.learn(edit self, id: Int) {
-  estimate = @estimate(@tasks[id].kind)
-  gap = @sample(id) - estimate
-  step = if gap > 0 { gap.ceil_div(4) } else { gap.floor_div(8) }
-  @estimates[@tasks[id].kind] = estimate + step
+  PlainTask { kind, peak, .. } = @tasks[id]
+  estimate = @estimate(kind)
+  if peak < estimate {
+    @estimates[kind] = estimate - (estimate - peak).ceil_div(8)
+  } else if estimate < @options.max_learned_room {
+    @estimates[kind] = estimate + (min(peak, @options.max_learned_room) - estimate).ceil_div(4)
+  }
 }
 
 fn PlainStacks.next_segment(edit self, id: Int, least: Int) -> Block? {
