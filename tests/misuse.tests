@@ -36,6 +36,26 @@ test "a finished task's handle can't reach the task that takes its slot" {
   expect message.contains("the task has finished")
 }
 
+test "another pool's task can't reach a vacant slot" {
+  call = each(0..4)
+  message = panic_message((edit pool, gone, _) => {
+    pool.finish(gone)
+
+    // This has the handle that the pool's next task will get.
+    var other = Stacks.new(0)
+    other.finish(other.spawn())
+    stranger = other.spawn()
+    match call {
+      0 => pool.finish(stranger)
+      1 => _ = pool.push(stranger, 8)
+      2 => pool.sleep(stranger)
+      else => _ = pool.state(stranger)
+    }
+  })
+
+  expect message.contains("the task has finished, or is from another Stacks")
+}
+
 test "a frame that was popped can't be read" {
   message = panic_message((edit pool, task, frame) => {
     pool.pop(task)
