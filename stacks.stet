@@ -9,7 +9,7 @@
 
 pub module
 
-part proofs/queues, proofs/frames, proofs/laws
+part proofs/tasks, proofs/queues, proofs/frames, proofs/laws
 
 import ./core/chain { Chain, Span, adds_frame, drops_frame, header_size, names }
 import ./core/proofs/holdings { Holding, Run, are_separate, total_size, with_run }
@@ -73,6 +73,7 @@ pub unique type Stacks {
   claim queues_every_sleeper(@slots)
   claim queues_every_spare(@slots, @window)
   claim runs_owner(@slots, @window)
+  claim are_ready_for_reuse(@vacant, @slots, @window)
   // Rules 3 and 4.
   claim every method except [bytes] { @has_packed_fairly(old self) }
   // proofs/laws.stet has the same for whatever is written through `bytes`.
@@ -102,6 +103,8 @@ pub fn Stacks.new(region_size: ByteCount, options: Options = Options {}) -> Stac
 // Starts a task with an empty stack. It takes nothing from the region until its first push.
 pub fn Stacks.spawn(edit self, kind: Kind = 0) -> Task {
   claim @follows(old self)
+  claim not (old self).has_task_at(result.index()) and @has_task_at(result.index())
+  claim @is_running(result) and @depth(result) == 0
 
   index = @vacant.pop() else { @add_slot() }
   spec before = self

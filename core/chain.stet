@@ -648,7 +648,7 @@ inline fn Chain.trim_below(
 // Points the links at where `Region.compact` is about to put the segments.
 pub fn Chain.repoint(edit self, edit memory: Region) {
   require not @has_spare()
-  claim @room() == (old self).room() and @spare == old @spare
+  claim @room() == (old self).room() and @depth() == (old self).depth() and @spare == old @spare
   claim if (old self).is_valid(old memory) and (old memory).is_measured() {
     @is_repointed(old @layout, memory) and (old self).is_repointed_from(0, old memory, memory)
   }

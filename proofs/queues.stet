@@ -74,6 +74,7 @@ spec fn Stacks.keeps_running_tasks(self, before: Stacks) -> Bool {
 spec fn only_moved(before: [Slot], after: [Slot]) -> Bool {
   after.size == before.size and every index in 0..after.size {
     after[index].stack.room() == before[index].stack.room()
+      and after[index].stack.depth() == before[index].stack.depth()
       and after[index].stack.spare == before[index].stack.spare
       and after[index].has_all_but_stack_of(before[index])
   }
