@@ -31,7 +31,8 @@ pub type Usage = chain.Usage
 // Otherwise a region that's nearly full could be compacted at every push.
 const compaction_ratio = 32
 
-// Refers to a task until it finishes. Use it only with the Stacks that it came from.
+// Refers to a task until it finishes. Use it only with the Stacks that it came from, since another
+// may have a task with the same handle.
 pub type Task { id: u64 } where (id & 0xffff_ffff) != 0
 
 pub Task is Equal
@@ -73,7 +74,7 @@ pub unique type Stacks {
   claim queues_every_sleeper(@slots)
   claim queues_every_spare(@slots, @window)
   claim runs_owner(@slots, @window)
-  claim are_ready_for_reuse(@vacant, @slots, @window)
+  claim are_ready_for_reuse(@vacant, @slots)
   // Rules 3 and 4.
   claim every method except [bytes] { @has_packed_fairly(old self) }
   // proofs/laws.stet has the same for whatever is written through `bytes`.
@@ -103,11 +104,12 @@ pub fn Stacks.new(region_size: ByteCount, options: Options = Options {}) -> Stac
 // Starts a task with an empty stack. It takes nothing from the region until its first push.
 pub fn Stacks.spawn(edit self, kind: Kind = 0) -> Task {
   claim @follows(old self)
-  claim not (old self).has_task_at(result.index()) and @has_task_at(result.index())
-  claim @is_running(result) and @depth(result) == 0
+  claim not (old self).has_task_at(result.index()) and @is_running(result)
+  claim if (old self).is_sound() { @frames(result).size == 0 }
 
   index = @vacant.pop() else { @add_slot() }
   spec before = self
+  @slots[index].has_task = true
   @slots[index].kind = kind
   proof if before.is_sound() {
     before.look_at(index)
@@ -328,7 +330,11 @@ pub fn Stacks.free_bytes(self) -> Int { @memory.free_bytes }
 pub fn footprint(size: Size) -> Int { chain.footprint(size) }
 
 fn Stacks.index_of(self, task: Task) -> u32 {
-  if @slots[task.index()].generation != task.generation() { panic("the task has finished") }
+  slot = @slots[task.index()]
+  if not slot.has_task or slot.generation != task.generation() {
+    panic("the task has finished, or is from another Stacks")
+  }
+
   task.index()
 }
 

@@ -28,6 +28,7 @@ spec data Rank { value: Int }
 pub type Slot {
   pub stack: Chain = Chain.new(),
   pub readonly generation: u32,  // How many tasks have finished in this slot.
+  pub has_task: Bool = false,
   pub state: State = :running,
   pub kind: Kind = 0,
   pub readonly peak: u32 = 0,      // The task's greatest depth.

@@ -24,6 +24,7 @@ spec fn runs_owner(slots: [Slot], window: Window) -> Bool {
   index = index_in(window.owner)
   window.owner == nobody
     or (0 < index < slots.size
+      and slots[index].has_task
       and slots[index].state is :running
       and slots[index].generation == window.owner >> 32
       and window.is_on(slots[index].stack))
@@ -34,7 +35,7 @@ spec fn owns(window: Window, index: Int) -> Bool {
 }
 
 spec fn Stacks.is_live(self, task: Task) -> Bool {
-  task.index() < @slots.size and @slots[task.index()].generation == task.generation()
+  @has_task_at(task.index()) and @slots[task.index()].generation == task.generation()
 }
 
 spec fn Stacks.is_running(self, task: Task) -> Bool {
@@ -66,6 +67,7 @@ spec fn Stacks.spare_at(self, index: Int) -> Span {
 spec fn Stacks.keeps_running_tasks(self, before: Stacks) -> Bool {
   @slots.size == before.slots.size and every index in 0..@slots.size {
     @slots[index].generation == before.slots[index].generation
+      and @slots[index].has_task == before.slots[index].has_task
       and (@slots[index].state is :running) == (before.slots[index].state is :running)
       and if @slots[index].state is :running { @room_at(index) == before.room_at(index) }
   }
