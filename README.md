@@ -40,7 +40,9 @@ demo/main.stet does the same for a server's connections. Build it with `stet bui
 
 A `Frame` is an offset in its task and a size, so it stays valid when the bytes move, and you can store its two numbers in another frame. Like a stack pointer, a popped frame's address finds any later frame of the same size in its place. Any other address panics, whatever the frames hold.
 
-**A new frame isn't cleared,** and may hold another task's old bytes. Misuse panics, such as pushing on a sleeper or using a finished task. One `Stacks` serves one thread.
+**A new frame isn't cleared,** and may hold another task's old bytes. Misuse panics, such as pushing on a sleeper or using a finished task.
+
+One `Stacks` serves one thread. **A `Task` doesn't know its `Stacks`.** Given to another, it names the task there that has the same handle, and panics only if there's none.
 
 ## When memory is short
 A push that finds no block for a segment takes these steps, and stops as soon as it has one.
@@ -78,17 +80,17 @@ The proofs are about calls that return or fail. Most of them start from `is_vali
 1. **Frames keep their bytes.** A push adds one frame to its task, a pop removes the top one, and `finish` discards that task's. No call changes any other frame's offset, size or bytes, even if it reclaims, packs or compacts. A write through `bytes` changes only that frame, so no two frames overlap. `bytes` lends nothing but a frame that its task has now, and its search misses none.
 2. **A boundary allocates once.** A push allocates at most one segment, and none if its frame fits the top segment or the nearest spare. After a pop, a frame as large as the popped one fits. That room lasts through sleeping, waking and other tasks' calls, until `counts` shows a spare reclaimed or a sleeper packed. So repeating one call allocates at most one segment. That a whole nest of calls can be repeated without allocating is only tested.
 3. **No sleeper is packed while any task has a spare,** including the task that has the window.
-4. **Only a sleeping task is packed.** That pressure leaves a running task's segments their sizes is only tested.
+4. **Only a sleeping task is packed.** A task is running from its `spawn` or `wake` until its own `sleep` or `finish`, whatever other calls are made. That pressure leaves a running task's segments their sizes is only tested.
 5. **A packed task holds no spare and no unused room.**
 6. **No memory is lost.** Every byte is free or in one task's blocks, and `usage` adds up to what a task holds. When every task that holds memory has finished, the region is one free block.
 7. **A push is refused only if** its frame could never fit in the region, or if no task has a spare, every sleeper is packed, and the frame would leave less than a 32nd free. A refusal changes no frame.
 
-It's also proved that pushing, popping, packing and waking never use the heap, that a pop frees nothing, that waking changes nothing in the region, and that a step of learning moves one kind's size toward the depth that it's given and never past it, and never raises it above `max_learned_room`.
+It's also proved that `spawn` gives a task an empty stack that no other task has, that pushing, popping, packing and waking never use the heap, that a pop frees nothing, that waking changes nothing in the region, and that a step of learning moves one kind's size toward the depth that it's given and never past it, and never raises it above `max_learned_room`.
 
 **Checked on every call:** each access stays inside the region and its tables, and each sum fits its type. No proof says that those checks pass, or that a call ends. So **that correct use never panics is only tested.**
 
 **Only tested:**
-- That `spawn` gives a task an empty stack of its own, and that misuse panics, apart from what's proved of `bytes`.
+- That misuse panics, apart from what's proved of `bytes`.
 - The choices that the rules leave open: each segment's size and place, the order of reclaiming and packing, who's due in `pack_long_sleepers`, when a kind learns and from what depth, and the exact `counts`. tests/agreement.tests compares every answer with the plain version in tests/plain.tests. That agreement isn't proved.
 
 tests/model.tests checks the rules again after each of many random calls, against plain lists of frames. test/full_size.stet runs 100,000 tasks under pressure, the busy server, and the largest region.

@@ -77,6 +77,8 @@ pub unique type Stacks {
   claim are_ready_for_reuse(@vacant, @slots)
   // Rules 3 and 4.
   claim every method except [bytes] { @has_packed_fairly(old self) }
+  // A task is running for just as long as its runtime thinks that it is.
+  claim every method except [bytes, spawn, finish, sleep, wake] { @keeps_tasks(old self) }
   // proofs/laws.stet has the same for whatever is written through `bytes`.
   claim every pub method except [bytes] {
     if (old self).is_valid() { @is_valid() }
@@ -103,7 +105,7 @@ pub fn Stacks.new(region_size: ByteCount, options: Options = Options {}) -> Stac
 
 // Starts a task with an empty stack. It takes nothing from the region until its first push.
 pub fn Stacks.spawn(edit self, kind: Kind = 0) -> Task {
-  claim @follows(old self)
+  claim @follows(old self) and @keeps_tasks_but(result.index(), old self)
   claim not (old self).has_task_at(result.index()) and @is_running(result)
   claim if (old self).is_sound() { @frames(result).size == 0 }
 
@@ -129,7 +131,8 @@ fn Stacks.add_slot(edit self) -> u32 {
 
 // Ends a task in any state, and frees all that it holds, including frames that weren't popped.
 pub fn Stacks.finish(edit self, task: Task) {
-  claim @follows_but(task.index(), old self)
+  claim @follows_but(task.index(), old self) and @keeps_tasks_but(task.index(), old self)
+  claim (old self).is_live(task) and not @is_live(task)
   claim @holds_nothing(task.index()) and @slots.size == old @slots.size
 
   if @has_window(task) { @close_window() }
@@ -207,6 +210,7 @@ pub inline fn Stacks.bytes(self, task: Task, frame: Frame) -> edit [u8] {
 
 // Suspends a running task, which lets it be packed.
 pub fn Stacks.sleep(edit self, task: Task) {
+  claim @is_sleeping(task) and @keeps_tasks_but(task.index(), old self)
   claim @follows(old self) and @has_taken_nothing(old self)
 
   if @has_window(task) { @close_window() }
@@ -228,6 +232,7 @@ pub fn Stacks.sleep(edit self, task: Task) {
 // Resumes a sleeper. A packed one runs on its packed frames, so waking never needs memory.
 pub fn Stacks.wake(edit self, task: Task) {
   claim never allocates
+  claim @is_running(task) and @keeps_tasks_but(task.index(), old self)
   claim identical(@memory, old @memory) and @follows(old self)
 
   edit slot = @slots[@index_of(task)]

@@ -34,18 +34,6 @@ spec fn owns(window: Window, index: Int) -> Bool {
   window.owner != nobody and index_in(window.owner) == index
 }
 
-spec fn Stacks.is_live(self, task: Task) -> Bool {
-  @has_task_at(task.index()) and @slots[task.index()].generation == task.generation()
-}
-
-spec fn Stacks.is_running(self, task: Task) -> Bool {
-  @is_live(task) and @slots[task.index()].state is :running
-}
-
-spec fn Stacks.is_packed(self, task: Task) -> Bool {
-  @is_live(task) and @slots[task.index()].state is :packed
-}
-
 spec fn Stacks.room(self, task: Task) -> Int { @room_at(task.index()) }
 
 // The unused bytes of a task's top segment.
