@@ -78,7 +78,7 @@ The proofs are about calls that return or fail. Most of them start from `is_vali
 
 **Proved:**
 1. **Frames keep their bytes.** A push adds one frame to its task, a pop removes the top one, and `finish` discards that task's. No call changes any other frame's offset, size or bytes, even if it reclaims, packs or compacts. A write through `bytes` changes only that frame, so no two frames overlap. `bytes` lends nothing but a frame that its task has now, and its search misses none.
-2. **A boundary allocates once.** A push allocates at most one segment, and none if its frame fits the top segment or the nearest spare. After a pop, a frame as large as the popped one fits. That room lasts through sleeping, waking and other tasks' calls, until `counts` shows a spare reclaimed or a sleeper packed. So repeating one call allocates at most one segment. That a whole nest of calls can be repeated without allocating is only tested.
+2. **A boundary allocates once.** A push takes no memory if its frame fits the top segment or the nearest spare, and any other push that succeeds adds one segment to `counts`. After a pop, a frame as large as the popped one fits. That room lasts through sleeping, waking and other tasks' calls, until `counts` shows a spare reclaimed or a sleeper packed. So a repeated call allocates only the first time. That it then takes just the one segment that it counts is only tested, and so is repeating a whole nest of calls without allocating.
 3. **No sleeper is packed while any task has a spare,** including the task that has the window.
 4. **Only a sleeping task is packed.** A task is running from its `spawn` or `wake` until its own `sleep` or `finish`, whatever other calls are made. That pressure leaves a running task's segments their sizes is only tested.
 5. **A packed task holds no spare and no unused room.**
@@ -91,7 +91,7 @@ It's also proved that `spawn` gives a task an empty stack that no other task has
 
 **Only tested:**
 - That misuse panics, apart from what's proved of `bytes`.
-- The choices that the rules leave open: each segment's size and place, the order of reclaiming and packing, who's due in `pack_long_sleepers`, when a kind learns and from what depth, and the exact `counts`. tests/agreement.tests compares every answer with the plain version in tests/plain.tests. That agreement isn't proved.
+- The choices that the rules leave open: each segment's size and place, the order of reclaiming and packing, who's due in `pack_long_sleepers`, when a kind learns and from what depth, and the counts of spares reclaimed and sleepers packed. tests/agreement.tests compares every answer with the plain version in tests/plain.tests. That agreement isn't proved.
 
 tests/model.tests checks the rules again after each of many random calls, against plain lists of frames. test/full_size.stet runs 100,000 tasks under pressure, the busy server, and the largest region.
 

@@ -163,7 +163,7 @@ pub inline fn Stacks.push(edit self, task: Task, size: Size) -> Frame fails OutO
   }
 
   // Rule 2.
-  claim @counts.segments_allocated <= old @counts.segments_allocated + 1
+  claim @has_counted(succeeds and footprint(size) > (old self).reach(task), old self)
   claim if footprint(size) <= (old self).reach(task) { succeeds and @has_taken_nothing(old self) }
 
   @push_in_window(task, size) catch Miss(_) { @push_slowly(task, size) }
@@ -386,7 +386,7 @@ fn Stacks.push_slowly(edit self, task: Task, size: Size) -> Frame fails OutOfMem
     @has_refused(task, size, old self)
   }
 
-  claim @counts.segments_allocated <= old @counts.segments_allocated + 1
+  claim @has_counted(succeeds and footprint(size) > (old self).reach(task), old self)
   claim if footprint(size) <= (old self).reach(task) { succeeds and @has_taken_nothing(old self) }
 
   if not @is_ready(task) and @push_on_own_segments(task, size) is some(frame) { return frame }
@@ -434,7 +434,7 @@ inline fn Stacks.push_on_new_segment(edit self, task: Task, size: Size) -> Frame
     @has_refused(task, size, old self)
   }
 
-  claim @counts.segments_allocated <= old @counts.segments_allocated + 1
+  claim @has_counted(succeeds, old self)
 
   // Nobody's spares are given up for a frame that could never fit.
   needed = footprint(size)

@@ -394,6 +394,10 @@ spec fn Stacks.gives_window_to_nobody_new(self, before: Stacks) -> Bool {
   @window.owner == nobody or @window.owner == before.window.owner
 }
 
+spec fn Stacks.has_counted(self, is_new_segment: Bool, before: Stacks) -> Bool {
+  @counts.segments_allocated == before.counts.segments_allocated + Int(is_new_segment)
+}
+
 spec fn Stacks.has_taken_nothing(self, before: Stacks) -> Bool {
   @counts == before.counts and @free_bytes() == before.free_bytes()
 }
