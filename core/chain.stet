@@ -441,7 +441,6 @@ fn Chain.free_segments(edit self, edit memory: Region) {
 
   spec is_sound = @is_valid(memory) and @layout.runs.size == @layout.count()
   spec var runs = @layout.runs
-  proof if is_sound { @holding(memory).follows_itself() }
   while @current.start != no_segment {
     invariant if is_sound {
       (old self).has_lowest(runs.size, runs, old memory, memory)

@@ -260,7 +260,6 @@ proof fn Chain.moves_further(
   second.write(level + 1, start, end, copied)
   third.follows_through(second, first)
   third.free(level, block, now)
-  prove run.is_kept(copied, now) and run.is_in_use(earlier.gaps)
   header_survives(now, run.header(), earlier, run.header())
   prove every index in 0..@layout.frames.size {
     frame = @layout.frames[index]
@@ -270,7 +269,6 @@ proof fn Chain.moves_further(
     prove @layout.has_place_for(spot) and spot.in_run(run).end() <= run.end
     if spot.level == level {
       prove runs[level].is_kept(before, earlier) and spot.end() <= runs[level].end
-      prove spot.in_run(run).is_moved(copied, spot, earlier)
     } else {
       prove spot.in_run(run).at >= end
     }

@@ -491,6 +491,5 @@ proof fn Region.fills_without(self, node: Int) {
     and is_filled(after, link.class) == (link.next != link.previous)
   claim fills_others_alike(after, @rings, link.class)
 
-  @rings.look_around(node)
   @rings.is_not_empty(node)
 }
