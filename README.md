@@ -54,7 +54,7 @@ A push that finds no block for a segment takes these steps, and stops as soon as
 Until step 1 takes the spare, repeated calls across a boundary allocate one segment. The exception is a frame that's too large for the spare, which gets a larger one. A usual segment takes any frame of up to 508 bytes.
 
 ## Costs
-A frame takes its size plus 4 bytes, rounded up to a multiple of 8, and a segment takes 16 more. Outside the region there are 64 bytes for each task, tables of 3.9% of the region's size, and 2 to 14 KiB for the pool.
+A frame takes its size plus 4 bytes, rounded up to a multiple of 8, and a segment takes 16 more. Outside the region there are 64 bytes for each task, tables of 3.9% of the region's size, and 2 to 14 KiB for the pool. A kind's learned size is kept for good, so don't give each task a kind of its own.
 
 Calls are quickest for one task at a time, within 63 frames of where it woke, since core/window.stet keeps track of those frames. These times are from bench/main.stet, on a shared EPYC whose speed varies from run to run.
 
@@ -68,6 +68,8 @@ Calls are quickest for one task at a time, within 63 frames of where it woke, si
 | Packing a sleeper | 0.35 µs |
 
 Those tasks have 35 MiB of frames, and run in a region of 40 MiB with no push refused. In one that tight, the rare push that reaches step 4 takes about 30 ms. A frame larger than any free block can cause such a pause in a roomier region too.
+
+Packing takes time in proportion to the whole stack, about 0.1 ms for each MiB, even if only one frame has changed. So a task that recurses through 40,000 frames of 60 bytes, and is packed at every level, spends 4 s on that.
 
 bench/ticket.stet times a busy server: 100,000 tasks with 30 MiB of frames, and two million wakes of about 20 calls each. That takes 1 to 1.4 s, in a region of 44 MiB or of 256, and the process peaks at about 60 or 190 MiB. A runtime can make it quicker in two ways.
 - Set `segment_room` to hold a usual chain of calls. With 2048, it takes 19% less time in the tight region. In the roomy one it takes 11% less time, and 15% more memory.
