@@ -57,6 +57,22 @@ OutOfMemory is Shown {
   }
 }
 
+// The frame's footprint would have taken its task from this depth to past its limit.
+pub data StackOverflow { frame_size: Int, depth: Int, limit: Int }
+
+StackOverflow is Shown {
+  fn text(self) -> Text {
+    "a frame of {@frame_size} bytes at depth {@depth} would pass the stack's limit of {@limit}"
+  }
+}
+
+// The task is already deeper than the limit that was asked for.
+pub data LimitBelowDepth { limit: Int, depth: Int }
+
+LimitBelowDepth is Shown {
+  fn text(self) -> Text { "a limit of {@limit} is below the stack's depth of {@depth}" }
+}
+
 // Totals since the Stacks was made.
 pub data Counts { segments_allocated: Int = 0, spares_reclaimed: Int = 0, sleepers_packed: Int = 0 }
 
@@ -64,6 +80,7 @@ pub data Counts { segments_allocated: Int = 0, spares_reclaimed: Int = 0, sleepe
 pub unique type Stacks {
   memory: Region,
   sizes: Sizing,
+  default_limit: Size?,
   // Its owner is always running, and has a slot that's out of date until the window is closed.
   window: Window = Window.new(),
   slots: List<Slot> = first_slots(),
@@ -97,10 +114,15 @@ pub spec fn Stacks.frames(self, task: Task) -> [Content] { @frames_at(task.index
 // The largest footprint that a task can push without allocating.
 pub spec fn Stacks.reach(self, task: Task) -> Int { @reach_at(task.index()) }
 
-pub fn Stacks.new(region_size: ByteCount, options: Options = Options {}) -> Stacks {
+// Each new task starts with `default_limit` as the limit on its depth.
+pub fn Stacks.new(
+  region_size: ByteCount,
+  options: Options = Options {},
+  default_limit: Size? = none,
+) -> Stacks {
   claim result.is_valid() and result.free_bytes() == region_size / 8 * 8
 
-  Stacks { memory: Region.new(region_size), sizes: Sizing.new(options) }
+  Stacks { memory: Region.new(region_size), sizes: Sizing.new(options), default_limit }
 }
 
 // Starts a task with an empty stack. It takes nothing from the region until its first push.
@@ -113,6 +135,7 @@ pub fn Stacks.spawn(edit self, kind: Kind = 0) -> Task {
   spec before = self
   @slots[index].has_task = true
   @slots[index].kind = kind
+  @slots[index].limit = @default_limit
   proof if before.is_sound() {
     before.look_at(index)
     @stays_sound_in_place(index, before)
@@ -152,9 +175,20 @@ pub fn Stacks.finish(edit self, task: Task) {
   }
 }
 
+// Changes the limit on a task's depth, or removes it with none. The task may be in any state.
+pub fn Stacks.set_limit(edit self, task: Task, limit: Size?) fails LimitBelowDepth {
+  depth = @depth(task)
+  if limit is some(most) and most < depth { fail LimitBelowDepth { limit: most, depth } }
+
+  @slots[task.index()].limit = limit
+  if @has_window(task) { @window.set_limit(limit) }
+}
+
 // Adds a frame of `size` contiguous bytes to a running task. As on a machine's stack, they aren't
-// cleared, so they may hold what another task left there.
-pub inline fn Stacks.push(edit self, task: Task, size: Size) -> Frame fails OutOfMemory {
+// cleared, so they may hold what another task left there. The task's limit is checked before any
+// memory is looked for.
+pub inline fn Stacks.push(edit self, task: Task, size: Size) -> Frame
+    fails StackOverflow | OutOfMemory {
   claim never allocates
   claim if succeeds {
     @has_pushed(task, result, old self) and result.size == size
@@ -239,7 +273,7 @@ pub fn Stacks.wake(edit self, task: Task) {
   if slot.state is :running { panic("the task isn't asleep") }
   slot.state = :running
   slot.stack.prefetch_to_run(@memory)
-  if @window.owner == nobody { @window.open(task.id, slot.stack, slot.peak) }
+  if @window.owner == nobody { @window.open(task.id, slot.stack, slot.peak, slot.limit) }
   Queue.sleepers.remove(edit @slots, task.index())
   proof if (old self).is_sound() {
     (old self).look_at(task.index())
@@ -309,6 +343,9 @@ pub fn Stacks.depth(self, task: Task) -> Int {
   if @has_window(task) { @window.depth() } else { @slots[@index_of(task)].stack.depth() }
 }
 
+// The greatest depth that the task may have, or none if it has no limit.
+pub fn Stacks.limit(self, task: Task) -> Size? { @slots[@index_of(task)].limit }
+
 pub fn Stacks.usage(self, task: Task) -> Usage {
   claim if @is_sound() {
     result.segment_bytes + result.spare_bytes == total_size(@stack_at(task.index()).layout.runs)
@@ -371,14 +408,15 @@ fn Stacks.open_window(edit self, task: Task) {
   claim @keeps_states_and_spares(old self) and @follows(old self)
 
   slot = @slots[task.index()]
-  @window.open(task.id, slot.stack, slot.peak)
+  @window.open(task.id, slot.stack, slot.peak, slot.limit)
   proof if (old self).is_sound() {
     (old self).look_at(task.index())
     @stays_sound_in_place(task.index(), old self)
   }
 }
 
-fn Stacks.push_slowly(edit self, task: Task, size: Size) -> Frame fails OutOfMemory {
+fn Stacks.push_slowly(edit self, task: Task, size: Size) -> Frame
+    fails StackOverflow | OutOfMemory {
   proved require if @is_ready(task) { @reach(task) < footprint(size) }
   claim if succeeds {
     @has_pushed(task, result, old self) and result.size == size
@@ -389,8 +427,15 @@ fn Stacks.push_slowly(edit self, task: Task, size: Size) -> Frame fails OutOfMem
   claim @has_counted(succeeds and footprint(size) > (old self).reach(task), old self)
   claim if footprint(size) <= (old self).reach(task) { succeeds and @has_taken_nothing(old self) }
 
+  @check_limit(task, size)
   if not @is_ready(task) and @push_on_own_segments(task, size) is some(frame) { return frame }
   @push_on_new_segment(task, size)
+}
+
+inline fn Stacks.check_limit(self, task: Task, size: Size) fails StackOverflow {
+  limit = @slots[@index_of_running(task)].limit else return
+  depth = @depth(task)
+  if depth + footprint(size) > limit { fail StackOverflow { frame_size: size, depth, limit } }
 }
 
 fn Stacks.is_ready(self, task: Task) -> Bool { @has_window(task) and not @window.is_full() }

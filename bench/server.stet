@@ -1,6 +1,6 @@
 // The load of TICKET.md: a server's tasks, a few of them busy and the rest mostly asleep.
 
-import stacks { Frame, OutOfMemory, Stacks, Task }
+import stacks { Frame, OutOfMemory, StackOverflow, Stacks, Task }
 
 const kind_count = 8
 const wakes_per_tick = 10_000
@@ -38,7 +38,7 @@ pub type Server {
   wakes: Int = 0,
 }
 
-pub fn Server.new(region_size: Int, task_count: Int) -> Server fails OutOfMemory {
+pub fn Server.new(region_size: Int, task_count: Int) -> Server fails StackOverflow | OutOfMemory {
   var server = Server { pool: Stacks.new(region_size) }
   for id in 0..task_count {
     connection = server.connect(id)
@@ -49,7 +49,7 @@ pub fn Server.new(region_size: Int, task_count: Int) -> Server fails OutOfMemory
 }
 
 // One task in 50 is busy, and every 100 wakes one of those gives way to another.
-pub fn Server.run(edit self, wakes: Int) fails OutOfMemory {
+pub fn Server.run(edit self, wakes: Int) fails StackOverflow | OutOfMemory {
   count = u32(@connections.size)
   for _ in 0..wakes {
     is_busy = @dice.below(10) < 9
@@ -72,7 +72,7 @@ pub fn Server.run(edit self, wakes: Int) fails OutOfMemory {
 // The sum of the sizes of the sleepers' frames, with their padding.
 pub fn Server.frame_bytes(self) -> Int { @connections.sum(it => @pool.depth(it.task)) }
 
-fn Server.connect(edit self, id: Int) -> Connection fails OutOfMemory {
+fn Server.connect(edit self, id: Int) -> Connection fails StackOverflow | OutOfMemory {
   kind = id % kind_count
   task = @pool.spawn(u32(kind))
   bottom = enter(edit @pool, task, @dice.small_frame(), u64(id))
@@ -84,7 +84,7 @@ fn Server.connect(edit self, id: Int) -> Connection fails OutOfMemory {
   Connection { task, bottom }
 }
 
-fn Server.serve(edit self, id: Int) fails OutOfMemory {
+fn Server.serve(edit self, id: Int) fails StackOverflow | OutOfMemory {
   Connection { task, bottom } = @connections[id]
   @pool.wake(task)
 
@@ -129,7 +129,8 @@ fn Server.call(edit self, task: Task, nesting: Int) {
 }
 
 // Pushes a frame, and writes its first two words and its last.
-inline fn enter(edit pool: Stacks, task: Task, size: Int, value: u64) -> Frame fails OutOfMemory {
+inline fn enter(edit pool: Stacks, task: Task, size: Int, value: u64) -> Frame
+    fails StackOverflow | OutOfMemory {
   frame = pool.push(task, size)
   edit locals = pool.bytes(task, frame)
   locals.store_le32(0, u32.wrap(value))

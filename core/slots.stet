@@ -1,6 +1,6 @@
 // What's known of each task, and the two queues that tasks wait in.
 //
-// A slot is 64 bytes and holds its own links, so waking a task reads one line of the cache.
+// A slot is small and holds its own links, so waking a task reads at most two lines of the cache.
 
 import ./chain { Chain }
 import ./sizing { Kind }
@@ -31,6 +31,7 @@ pub type Slot {
   pub has_task: Bool = false,
   pub state: State = :running,
   pub kind: Kind = 0,
+  pub limit: Size? = none,         // On the task's depth.
   pub readonly peak: u32 = 0,      // The task's greatest depth.
   pub has_new_peak: Bool = false,  // Since it last slept, so that each peak is learned from once.
   pub slept_at: Int = 0,

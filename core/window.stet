@@ -23,6 +23,9 @@ const capacity = 63
 // The owner of a closed window. No task has this id, since none has the first slot.
 pub const nobody: u64 = 0
 
+// No depth and footprint add up to this much.
+pub const no_limit = Int.max_value()
+
 type Count = Int where 0 <= it <= capacity
 
 // How many boundaries lie between a frame and the Chain's top segment.
@@ -34,7 +37,8 @@ pub data Miss {}
 // The frames are numbered from 1, and 0 stands for the Chain beneath them.
 pub type Window {
   pub readonly owner: u64 = nobody,
-  pub readonly peak: u32 = 0,  // The owner's greatest depth.
+  pub readonly peak: u32 = 0,          // The owner's greatest depth.
+  pub readonly limit: Int = no_limit,  // The owner's.
   count: Count = 0,
   floor: Count = 0,  // `pop` misses unless there are more frames than this.
   // There's one more offset than there are frames, which is the stack's depth.
@@ -111,15 +115,18 @@ pub spec fn Window.watches_for_spare(self) -> Bool {
   @nearest_spare() == Span {} and @levels[@floor] == @level()
 }
 
-pub inline fn Window.open(edit self, owner: u64, stack: Chain, peak: u32) {
+pub inline fn Window.open(edit self, owner: u64, stack: Chain, peak: u32, limit: Size?) {
   require @owner == nobody
 
   (@owner, @peak) = (owner, peak)
+  @set_limit(limit)
   @offsets[1] = u32(stack.depth())
   @tops[0] = stack.current.top
   @spans[0].end = stack.current.end
   @spans[1] = stack.spare
 }
+
+pub inline fn Window.set_limit(edit self, limit: Size?) { @limit = limit else no_limit }
 
 pub inline fn Window.close(edit self, edit stack: Chain, edit memory: Region) {
   proved require @is_on(stack)
@@ -195,11 +202,15 @@ fn Window.settle(edit self, edit stack: Chain, edit memory: Region) {
   (@count, @floor) = (0, 0)
 }
 
-// Misses if the window is another task's or is full, or if the frame needs a new segment.
+// Misses if the window is another task's or is full, or if the frame would pass the limit or needs
+// a new segment.
 pub inline fn Window.push(edit self, owner: u64, size: Size, memory: Region) -> Frame fails Miss {
   proved require owner != nobody
   claim succeeds
-    == (owner == old @owner and not (old self).is_full() and footprint(size) <= (old self).reach())
+    == (owner == old @owner
+      and not (old self).is_full()
+      and footprint(size) <= (old self).reach()
+      and (old self).depth() + footprint(size) <= old @limit)
   claim if succeeds {
     @has_pushed(old self, result, memory) and result.size == size
   } else {
@@ -216,6 +227,10 @@ pub inline fn Window.push(edit self, owner: u64, size: Size, memory: Region) -> 
   if owner != @owner or below == capacity { fail Miss {} }
 
   needed = footprint(size)
+  offset = @offsets[below + 1]
+  depth = Int(offset) + needed
+  if depth > @limit { fail Miss {} }
+
   var place = @tops[below], level: Level = @levels[below]
   if Int(place) + needed > @spans[level].end {
     level += 1
@@ -227,8 +242,7 @@ pub inline fn Window.push(edit self, owner: u64, size: Size, memory: Region) -> 
     @spans[level + 1] = next
   }
 
-  frame = Frame { offset: @offsets[below + 1], size: u32(size) }
-  depth = Int(frame.offset) + needed
+  frame = Frame { offset, size: u32(size) }
   if depth > @peak { @peak = u32(depth) }
   @offsets[below + 2] = u32(depth)
   @sizes[below + 1] = frame.size

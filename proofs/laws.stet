@@ -41,7 +41,8 @@ fn write_frame(edit pool: Stacks, task: Task, frame: Frame, written: [u8]) {
 }
 
 // Rule 2. The task may sleep between its calls.
-fn call_again_and_again(edit pool: Stacks, task: Task, size: Size, naps: [Bool]) fails OutOfMemory {
+fn call_again_and_again(edit pool: Stacks, task: Task, size: Size, naps: [Bool])
+    fails StackOverflow | OutOfMemory {
   claim if (old pool).is_valid() {
     pool.counts.segments_allocated <= old pool.counts.segments_allocated + 1
   }

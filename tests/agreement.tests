@@ -1,7 +1,7 @@
 // Makes the same calls on a Stacks and on the plain version, and expects the same answers.
 
 import random
-import stacks { Frame, Options, OutOfMemory, Stacks, Task }
+import stacks { Frame, Options, OutOfMemory, StackOverflow, Stacks, Task }
 import ./plain { PlainStacks }
 
 const kind_count = 3
@@ -11,10 +11,16 @@ data Member { task: Task, id: Int, frames: List<Marked> = [] }
 
 type Pair { fast: Stacks, plain: PlainStacks, rng: random.Rng, members: List<Member> = [] }
 
-fn Pair.new(seed: u32, region_size: Int, options: Options, task_count: Int) -> Pair {
+fn Pair.new(
+  seed: u32,
+  region_size: Int,
+  options: Options,
+  task_count: Int,
+  default_limit: Size? = none,
+) -> Pair {
   var pair = Pair {
-    fast: Stacks.new(region_size, options),
-    plain: PlainStacks.new(region_size, options),
+    fast: Stacks.new(region_size, options, default_limit),
+    plain: PlainStacks.new(region_size, options, default_limit),
     rng: random.new(seed),
   }
 
@@ -39,9 +45,13 @@ fn Pair.replace(edit self, who: Int) {
 
 fn Pair.push(edit self, who: Int, size: Int) {
   edit member = @members[who]
-  frame = @plain.push(member.id, size) catch OutOfMemory(refusal) {
-    _ = @fast.push(member.task, size) catch OutOfMemory(actual) {
-      expect actual == refusal
+  frame = @plain.push(member.id, size) catch refusal {
+    _ = @fast.push(member.task, size) catch actual {
+      match refusal {
+        OutOfMemory(wanted) => expect actual is OutOfMemory(got) and got == wanted
+        StackOverflow(wanted) => expect actual is StackOverflow(got) and got == wanted
+      }
+
       return
     }
 
@@ -52,6 +62,23 @@ fn Pair.push(edit self, who: Int, size: Int) {
   mark = u8(@rng.below(256))
   @fast.bytes(member.task, frame).fill(mark)
   member.frames.push(Marked { frame, mark })
+}
+
+// Most limits are near the task's depth, on either side of it.
+fn Pair.change_limit(edit self, who: Int) {
+  Member { task, id, .. } = @members[who]
+  near = max(@plain.depth(id) + @rng.between(-16, 200), 0)
+  limit: Size? = if @rng.chance(0.2) { none } else { near }
+  @plain.set_limit(id, limit) catch refusal {
+    @fast.set_limit(task, limit) catch actual {
+      expect actual == refusal
+      return
+    }
+
+    panic("only the plain version refused")
+  }
+
+  expect @fast.set_limit(task, limit) succeeds
 }
 
 fn Pair.pop(edit self, who: Int) {
@@ -87,6 +114,7 @@ fn Pair.compare(self, who: Int) {
   Member { task, id, frames } = @members[who]
   expect @fast.state(task) == @plain.state(id) and @fast.usage(task) == @plain.usage(id)
   expect @fast.top(task) == @plain.top(id) and @fast.depth(task) == @plain.depth(id)
+  expect @fast.limit(task) == @plain.limit(id)
   expect @fast.counts == @plain.counts and @fast.free_bytes() == @plain.free_bytes()
   if frames.first() is some(bottom) { expect is_intact(@fast, task, bottom) }
 }
@@ -167,6 +195,14 @@ test "they do with tiny segments" (seed: u32, room: u8) {
   options = Options { initial_room: room % 32, max_learned_room: 64, segment_room: room / 4 }
   var pair = Pair.new(seed, 8192, options, 3)
   for _ in 0..40 { pair.wander() }
+}
+
+test "they do with limits" (seed: u32, default_limit: u8) {
+  var pair = Pair.new(seed, 6000, Options {}, 4, 9 * Int(default_limit))
+  for _ in 0..40 {
+    pair.change_limit(pair.rng.below(4))
+    pair.wander()
+  }
 }
 
 test "they do through a long run" {

@@ -1,4 +1,4 @@
-import stacks { Frame, Stacks, Task }
+import stacks { Frame, Stacks, State, Task }
 
 // Bytes that differ from place to place, so that a frame that has slipped doesn't match.
 pub fn pattern(size: Int, salt: Int) -> List<u8> {
@@ -15,4 +15,10 @@ pub fn push_marked(edit pool: Stacks, task: Task, size: Int, salt: Int) -> Frame
 pub fn call(edit pool: Stacks, task: Task, sizes: [Int]) {
   for size in sizes { _ = pool.push(task, size) }
   for _ in sizes { pool.pop(task) }
+}
+
+// The task has to be running. To pack it, this packs every sleeper.
+pub fn put_in_state(edit pool: Stacks, task: Task, state: State) {
+  if state is not :running { pool.sleep(task) }
+  if state is :packed { _ = pool.pack_long_sleepers(0) }
 }

@@ -1,10 +1,16 @@
 import runtime
 import sim
-import stacks { Frame, Stacks, Task }
+import stacks { Frame, LimitBelowDepth, OutOfMemory, StackOverflow, Stacks, Task }
 import tasks
 
 // Gives `misuse` a task with one frame, and returns the message of the panic that follows.
-fn panic_message(misuse: concurrent fn(edit Stacks, Task, Frame) fails stacks.OutOfMemory) -> Text {
+fn panic_message(
+  misuse: concurrent fn(
+    edit Stacks,
+    Task,
+    Frame,
+  ) fails StackOverflow | OutOfMemory | LimitBelowDepth,
+) -> Text {
   sim.allow_panics(1)
   tasks.isolated(() => {
     var pool = Stacks.new(4096)
@@ -18,7 +24,7 @@ fn panic_message(misuse: concurrent fn(edit Stacks, Task, Frame) fails stacks.Ou
   "no panic"
 }
 
-type Call = read | push | pop | finish
+type Call = read | push | pop | finish | limit | set_limit
 
 test "a finished task's handle can't reach the task that takes its slot" {
   call = each(Call.all)
@@ -30,6 +36,8 @@ test "a finished task's handle can't reach the task that takes its slot" {
       :push => _ = pool.push(gone, 8)
       :pop => pool.pop(gone)
       :finish => pool.finish(gone)
+      :limit => _ = pool.limit(gone)
+      :set_limit => pool.set_limit(gone, 0)
     }
   })
 
@@ -162,4 +170,14 @@ test "nor can an address that ends partway through a frame's last word" {
 
 test "the clock can't go back" {
   expect panic_message((edit pool, _, _) => pool.advance_clock(-1)) != "no panic"
+}
+
+test "a push on a sleeper panics, even if it would overflow" {
+  message = panic_message((edit pool, task, _) => {
+    pool.set_limit(task, 16)
+    pool.sleep(task)
+    _ = pool.push(task, 8)
+  })
+
+  expect message.contains("the task is asleep")
 }

@@ -2,7 +2,7 @@
 // bytes, links or caches: a task is a list of segments, and the free blocks are one list that's
 // searched from end to end.
 
-import stacks { Counts, Frame, Options, OutOfMemory, State, Usage }
+import stacks { Counts, Frame, LimitBelowDepth, Options, OutOfMemory, StackOverflow, State, Usage }
 
 const header = 16
 
@@ -11,6 +11,7 @@ data Segment { block: Block, sizes: List<Int> = [] }
 
 data PlainTask {
   kind: u32,
+  limit: Size?,
   segments: List<Segment> = [],
   spares: List<Block> = [],  // The nearest is last.
   state: State = :running,
@@ -23,6 +24,7 @@ data PlainTask {
 pub type PlainStacks {
   size: Int,
   options: Options,
+  default_limit: Size?,
   free: List<Block>,  // The one that was last added or changed is last.
   tasks: List<PlainTask> = [],
   estimates: Map<u32, Int> = Map(),
@@ -38,13 +40,18 @@ fn Segment.used(self) -> Int { header + @sizes.sum(size => room_for(size)) }
 
 fn PlainTask.depth(self) -> Int { @segments.sum(segment => segment.used() - header) }
 
-pub fn PlainStacks.new(region_size: Int, options: Options) -> PlainStacks {
+pub fn PlainStacks.new(region_size: Int, options: Options, default_limit: Size?) -> PlainStacks {
   size = region_size / 8 * 8
-  PlainStacks { size, options, free: if size > 0 { [Block { at: 0, size }] } else { [] } }
+  PlainStacks {
+    size,
+    options,
+    default_limit,
+    free: if size > 0 { [Block { at: 0, size }] } else { [] },
+  }
 }
 
 pub fn PlainStacks.spawn(edit self, kind: u32) -> Int {
-  @tasks.push(PlainTask { kind })
+  @tasks.push(PlainTask { kind, limit: @default_limit })
   @tasks.size - 1
 }
 
@@ -56,8 +63,20 @@ pub fn PlainStacks.finish(edit self, id: Int) {
   @sleepers.retain(other => other != id)
 }
 
-pub fn PlainStacks.push(edit self, id: Int, size: Int) -> Frame fails OutOfMemory {
+pub fn PlainStacks.set_limit(edit self, id: Int, limit: Size?) fails LimitBelowDepth {
+  if limit is some(bytes) and @depth(id) > bytes {
+    fail LimitBelowDepth { limit: bytes, depth: @depth(id) }
+  }
+
+  @tasks[id].limit = limit
+}
+
+pub fn PlainStacks.push(edit self, id: Int, size: Int) -> Frame fails StackOverflow | OutOfMemory {
   offset = @depth(id)
+  if @limit(id) is some(limit) and room_for(size) > limit - offset {
+    fail StackOverflow { frame_size: size, depth: offset, limit }
+  }
+
   last = @tasks[id].segments.last()
   if not (last is some(top) and top.used() + room_for(size) <= top.block.size) {
     block = @next_segment(id, header + room_for(size))
@@ -112,6 +131,8 @@ pub fn PlainStacks.pack_long_sleepers(edit self, ticks: Int) -> Int {
 pub fn PlainStacks.state(self, id: Int) -> State { @tasks[id].state }
 
 pub fn PlainStacks.depth(self, id: Int) -> Int { @tasks[id].depth() }
+
+pub fn PlainStacks.limit(self, id: Int) -> Size? { @tasks[id].limit }
 
 pub fn PlainStacks.top(self, id: Int) -> Frame? {
   size = try (try @tasks[id].segments.last()).sizes.last()
