@@ -4,8 +4,8 @@
 // packed, starting with the one that has slept longest. If the free bytes are then still too
 // scattered for the frame, the region is compacted.
 //
-// Misuse panics: a task that has finished or is in the wrong state, a frame that isn't there, or a
-// pop from an empty stack.
+// Misuse panics: a task that has finished or is in the wrong state, a frame that isn't there, a pop
+// from an empty stack, or unwinding to a depth where no frame starts or ends.
 
 pub module
 
@@ -233,6 +233,21 @@ pub inline fn Stacks.pop(edit self, task: Task) {
 
   @window.pop(task.id) catch Miss(_) { return @pop_slowly(task) }
   proof if (old self).is_sound() { @has_popped_in_window(task, old self) }
+}
+
+// Pops each of a running task's frames that's at or above this offset. It has to be the task's
+// depth, or the offset of one of its frames.
+pub fn Stacks.unwind(edit self, task: Task, depth: Size) {
+  claim never allocates
+
+  while @has_window(task) and @window.depth() > depth { @pop(task) }
+  if not @has_window(task) { @unwind_chain(task, depth) }
+  if @depth(task) != depth { panic("the task has no frame at that depth") }
+}
+
+fn Stacks.unwind_chain(edit self, task: Task, depth: Size) {
+  index = @index_of_running(task)
+  if @slots[index].stack.unwind(edit @memory, depth) { Queue.spare_holders.add(edit @slots, index) }
 }
 
 // Lends a frame's bytes, to read or to change, whatever its task's state. It takes a step for each

@@ -1,10 +1,11 @@
 // Times pushes and pops, and then a hundred thousand tasks in a roomy region and in tight ones.
 
-import stacks { Stacks }
+import stacks { Stacks, Task }
 import ./crowd { Crowd }
 
 const task_count = 100_000
 const call_count = 50_000_000
+const deep_count = 1000
 
 fn report(name: Str, start: MonotonicTime, count: Int) {
   nanoseconds = (Clock.monotonic() - start).float_seconds() * 1e9 / F64(count)
@@ -35,6 +36,20 @@ fn time_recursion(depth: Int) {
   }
 
   report("push and pop, recursing {depth.with_commas()} deep", start, call_count)
+}
+
+// Only the way back down is timed.
+fn time_return(name: Str, go_back: fn(edit Stacks, Task)) {
+  var pool = Stacks.new(1 << 20), spent = 0s
+  task = pool.spawn()
+  for round in 0..call_count / deep_count {
+    for _ in 0..deep_count { _ = pool.push(task, 16 + round % 32) }
+    start = Clock.monotonic()
+    go_back(edit pool, task)
+    spent += Clock.monotonic() - start
+  }
+
+  report(name, Clock.monotonic() - spent, call_count)
 }
 
 // Both tasks are running, so each call is for another task than the last.
@@ -118,6 +133,11 @@ fn main() {
   time_calls("push and pop, inside a segment", 8)
   time_calls("push and pop, across a boundary", 124)
   time_recursion(1000)
+  time_return("pop, from 1,000 deep", (edit pool, task) => {
+    for _ in 0..deep_count { pool.pop(task) }
+  })
+
+  time_return("unwind a frame, from 1,000 deep", (edit pool, task) => pool.unwind(task, 0))
   time_turns()
   time_bottom_frame("find a frame 50 down, from before a sleep", true)
   time_bottom_frame("find a frame 50 down, with no sleep since", false)

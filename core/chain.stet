@@ -163,6 +163,16 @@ pub inline fn Chain.pop(edit self, edit memory: Region) -> Bool {
   true
 }
 
+// Pops until the stack is no deeper than this. Returns whether that left a new spare.
+pub fn Chain.unwind(edit self, edit memory: Region, depth: Size) -> Bool {
+  var has_new_spare = false
+  while @depth() > depth {
+    if @pop(edit memory) { has_new_spare = true }
+  }
+
+  has_new_spare
+}
+
 pub fn Chain.top(self, memory: Region) -> Frame? {
   claim if @is_valid(memory) {
     (result is none) == (@layout.frames.size == 0)

@@ -89,6 +89,18 @@ fn Pair.pop(edit self, who: Int) {
   @plain.pop(member.id)
 }
 
+// The plain version just pops.
+fn Pair.unwind(edit self, who: Int) {
+  @ensure_awake(who)
+  edit member = @members[who]
+  for _ in 0..@rng.below(member.frames.size + 1) {
+    _ = member.frames.pop()
+    @plain.pop(member.id)
+  }
+
+  @fast.unwind(member.task, @plain.depth(member.id))
+}
+
 fn is_intact(pool: Stacks, task: Task, marked: Marked) -> Bool {
   pool.bytes(task, marked.frame) == List.filled(marked.frame.size, marked.mark)
 }
@@ -202,6 +214,15 @@ test "they do with limits" (seed: u32, default_limit: u8) {
   for _ in 0..40 {
     pair.change_limit(pair.rng.below(4))
     pair.wander()
+  }
+}
+
+test "they do with unwinding" (seed: u32, room: u8) {
+  var pair = Pair.new(seed, 6000, Options { segment_room: 2 * Int(room) }, 3)
+  for _ in 0..40 {
+    pair.wander()
+    pair.unwind(pair.rng.below(3))
+    pair.compare_all()
   }
 }
 

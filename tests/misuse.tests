@@ -181,3 +181,39 @@ test "a push on a sleeper panics, even if it would overflow" {
 
   expect message.contains("the task is asleep")
 }
+
+test "a task can't unwind to a depth that isn't a frame's, even if it once was" {
+  (depth, has_slept) = (each(32, 4, 72, 1 << 32), each(false, true))
+  message = panic_message((edit pool, task, _) => {
+    pool.pop(task)
+    for size in [28, 28] { _ = pool.push(task, size) }
+    pool.sleep(task)  // This writes their trailers, and the next frame lies over the first.
+    pool.wake(task)
+    for _ in 0..2 { pool.pop(task) }
+    _ = pool.push(task, 60)
+    if has_slept {
+      pool.sleep(task)
+      pool.wake(task)
+    }
+
+    pool.unwind(task, depth)
+  })
+
+  expect message.contains("the task has no frame at that depth")
+}
+
+test "nor to a negative depth" {
+  message = panic_message((edit pool, task, _) => pool.unwind(task, -pool.depth(task)))
+  expect message != "no panic"
+}
+
+test "a sleeper can't unwind, even to its own depth" {
+  (depth, is_packed) = (each(0, 16), each(false, true))
+  message = panic_message((edit pool, task, _) => {
+    pool.sleep(task)
+    if is_packed { _ = pool.pack_long_sleepers(0) }
+    pool.unwind(task, depth)
+  })
+
+  expect message.contains("the task is asleep")
+}
