@@ -162,7 +162,7 @@ pub fn Stacks.finish(edit self, task: Task) {
   spec before = self
   proof @look_at(task.index())
   edit slot = @slots[@index_of(task)]
-  if slot.peak > 0 { @sizes.learn(slot.kind, slot.peak) }
+  if slot.peak > 0 and not slot.has_overflowed { @sizes.learn(slot.kind, slot.peak) }
   slot.stack.free_all(edit @memory)
   generation = task.generation() + 1
   vacate(edit @slots, task.index(), generation)
@@ -269,7 +269,7 @@ pub fn Stacks.sleep(edit self, task: Task) {
   slot.slept_at = @now
 
   // Without this, a kind whose tasks never finish would never be learned.
-  if slot.has_new_peak {
+  if slot.has_new_peak and not slot.has_overflowed {
     @sizes.learn_at_least(slot.kind, slot.peak)
     slot.has_new_peak = false
   }
@@ -447,10 +447,14 @@ fn Stacks.push_slowly(edit self, task: Task, size: Size) -> Frame
   @push_on_new_segment(task, size)
 }
 
-inline fn Stacks.check_limit(self, task: Task, size: Size) fails StackOverflow {
+inline fn Stacks.check_limit(edit self, task: Task, size: Size) fails StackOverflow {
   limit = @slots[@index_of_running(task)].limit else return
   depth = @depth(task)
-  if depth + footprint(size) > limit { fail StackOverflow { frame_size: size, depth, limit } }
+  if depth + footprint(size) <= limit { return }
+
+  // A runaway's depth says nothing about its kind, so nothing more is learned from it.
+  @slots[task.index()].has_overflowed = true
+  fail StackOverflow { frame_size: size, depth, limit }
 }
 
 fn Stacks.is_ready(self, task: Task) -> Bool { @has_window(task) and not @window.is_full() }

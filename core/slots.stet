@@ -34,6 +34,7 @@ pub type Slot {
   pub limit: Size? = none,         // On the task's depth.
   pub readonly peak: u32 = 0,      // The task's greatest depth.
   pub has_new_peak: Bool = false,  // Since it last slept, so that each peak is learned from once.
+  pub has_overflowed: Bool = false,
   pub slept_at: Int = 0,
   links: [Link; 2],
 }

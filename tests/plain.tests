@@ -17,6 +17,7 @@ data PlainTask {
   state: State = :running,
   peak: Int = 0,
   reported_peak: Int = 0,
+  has_overflowed: Bool = false,
   slept_at: Int = 0,
 }
 
@@ -74,6 +75,7 @@ pub fn PlainStacks.set_limit(edit self, id: Int, limit: Size?) fails LimitBelowD
 pub fn PlainStacks.push(edit self, id: Int, size: Int) -> Frame fails StackOverflow | OutOfMemory {
   offset = @depth(id)
   if @limit(id) is some(limit) and room_for(size) > limit - offset {
+    @tasks[id].has_overflowed = true
     fail StackOverflow { frame_size: size, depth: offset, limit }
   }
 
@@ -156,7 +158,9 @@ pub fn PlainStacks.free_bytes(self) -> Int { @free.sum(block => block.size) }
 fn PlainStacks.estimate(self, kind: u32) -> Int { @estimates.get(kind) else @options.initial_room }
 
 fn PlainStacks.learn(edit self, id: Int) {
-  PlainTask { kind, peak, .. } = @tasks[id]
+  PlainTask { kind, peak, has_overflowed, .. } = @tasks[id]
+  if has_overflowed { return }
+
   estimate = @estimate(kind)
   if peak < estimate {
     @estimates[kind] = estimate - (estimate - peak).ceil_div(8)

@@ -1,4 +1,4 @@
-import stacks { Kind, Options, Stacks, Usage }
+import stacks { Kind, LimitBelowDepth, Options, OutOfMemory, StackOverflow, Stacks, Usage }
 import ./helpers { call }
 
 // Runs a task to its end, and returns how many segments it allocated.
@@ -80,4 +80,44 @@ test "nobody is packed to give a task a large starting size" {
   pool.sleep(sleeper)
   _ = pool.push(pool.spawn(), 8)
   expect pool.state(sleeper) is :sleeping
+}
+
+test "a task that has overflowed teaches nothing, but the next in its slot does" {
+  var pool = Stacks.new(1 << 20, default_limit: 8192)
+  runaway = pool.spawn(1)
+  for _ in 0..128 { _ = pool.push(runaway, 60) }
+  expect pool.push(runaway, 60) fails StackOverflow { .. }
+  pool.unwind(runaway, 0)
+  pool.sleep(runaway)
+  pool.finish(runaway)
+  expect pool.starting_room(1) == 128
+
+  _ = run(edit pool, 1, List.filled(128, 60))
+  expect pool.starting_room(1) == 1120
+}
+
+test "what it taught before stays, and removing its limit doesn't let it teach again" {
+  var pool = Stacks.new(1 << 20, default_limit: 256)
+  task = pool.spawn(1)
+  _ = pool.push(task, 252)
+  pool.sleep(task)
+  pool.wake(task)
+  expect pool.starting_room(1) == 160
+
+  expect pool.push(task, 0) fails StackOverflow { .. }
+  pool.set_limit(task, none)
+  _ = pool.push(task, 2000)
+  pool.sleep(task)
+  pool.finish(task)
+  expect pool.starting_room(1) == 160
+}
+
+test "a task that's refused memory or a limit still teaches" {
+  var pool = Stacks.new(1024, default_limit: 8192)
+  task = pool.spawn(1)
+  _ = pool.push(task, 252)
+  expect pool.push(task, 2000) fails OutOfMemory { .. }
+  expect pool.set_limit(task, 0) fails LimitBelowDepth { .. }
+  pool.finish(task)
+  expect pool.starting_room(1) == 160
 }
