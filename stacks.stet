@@ -17,6 +17,7 @@ import ./core/proofs/layout { Spot, contents, depth_of }
 import ./core/region { Block, Region, word }
 import ./core/sizing { Sizing }
 import ./core/slots { Queue, Slot, first_slots, vacate }
+import ./core/walk
 import ./core/window { Miss, Window, nobody }
 
 pub type ByteCount = region.ByteCount
@@ -26,6 +27,8 @@ pub type Kind = sizing.Kind
 pub type Options = sizing.Options
 pub type State = slots.State
 pub type Usage = chain.Usage
+pub type Visit = walk.Visit
+pub type Walk = walk.Walk
 
 // Compacting copies the whole region, so it's only done if it leaves one byte in this many free.
 // Otherwise a region that's nearly full could be compacted at every push.
@@ -255,6 +258,14 @@ fn Stacks.unwind_chain(edit self, task: Task, depth: Size) {
 pub inline fn Stacks.bytes(self, task: Task, frame: Frame) -> edit [u8] {
   at = @locate(task, frame)
   @memory.bytes[at..Int(at) + frame.size]
+}
+
+// Goes through a task's frames and their bytes, newest first, whatever its state. Each step takes
+// constant time.
+pub fn Stacks.walk(self, task: Task) -> Walk {
+  claim never allocates
+
+  walk.start(task.id, @slots[@index_of(task)].stack, @window, @memory)
 }
 
 // Suspends a running task, which lets it be packed.

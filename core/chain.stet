@@ -749,6 +749,18 @@ pub fn Chain.usage(self, memory: Region) -> Usage {
   usage
 }
 
+// Moves a copy of a Chain's segment down past its top frame, and into the segment below if that was
+// its last. Returns the frame and where it is in the region, or none at the bottom of the stack.
+pub inline fn Segment.step_down(edit self, memory: Region) -> (Frame, u32)? {
+  if @start == no_segment { return none }
+
+  size = memory.bytes.load_le32(Int(@top) - trailer_size)
+  at = u32(Int(@top) - footprint(size))
+  frame = Frame { offset: @base + (at - @start), size }
+  if at > @start { @top = at } else { self = @below(memory) }
+  (frame, at)
+}
+
 fn Segment.used(self) -> Int { Int(@top) - @start }
 
 fn Segment.header(self) -> Int { Int(@start) - header_size }

@@ -26,7 +26,7 @@ pub const nobody: u64 = 0
 // No depth and footprint add up to this much.
 pub const no_limit = Int.max_value()
 
-type Count = Int where 0 <= it <= capacity
+pub type Count = Int where 0 <= it <= capacity
 
 // How many boundaries lie between a frame and the Chain's top segment.
 type Level = u8 where it <= capacity
@@ -312,6 +312,15 @@ pub fn Window.locate(self, frame: Frame) -> u32? {
 
 pub fn Window.top(self) -> Frame? {
   if @count > 0 { @frame(@count) } else { none }
+}
+
+// How many of this task's frames the window has.
+pub fn Window.count_for(self, owner: u64) -> Count {
+  if owner == @owner { @count } else { 0 }
+}
+
+pub fn Window.frame_and_place(self, number: Count) -> (Frame, u32) {
+  (@frame(number), @places[number])
 }
 
 fn Window.frame(self, number: Count) -> Frame {

@@ -135,6 +135,10 @@ fn Pair.compare_all(self) {
   for who, member in @members {
     @compare(who)
     expect member.frames.all(marked => is_intact(@fast, member.task, marked))
+    expect @fast.walk(member.task).map(visit => visit.frame)
+      == member.frames.map(marked => marked.frame).reversed()
+    expect @fast.walk(member.task)
+      .all(visit => visit.bytes == @fast.bytes(member.task, visit.frame))
   }
 
   for kind in 0..kind_count {

@@ -24,7 +24,7 @@ fn panic_message(
   "no panic"
 }
 
-type Call = read | push | pop | finish | limit | set_limit
+type Call = read | push | pop | finish | limit | set_limit | walk | unwind
 
 test "a finished task's handle can't reach the task that takes its slot" {
   call = each(Call.all)
@@ -36,6 +36,8 @@ test "a finished task's handle can't reach the task that takes its slot" {
       :push => _ = pool.push(gone, 8)
       :pop => pool.pop(gone)
       :finish => pool.finish(gone)
+      :walk => _ = pool.walk(gone)
+      :unwind => pool.unwind(gone, 0)
       :limit => _ = pool.limit(gone)
       :set_limit => pool.set_limit(gone, 0)
     }
