@@ -1,6 +1,7 @@
-// Runs a hundred thousand tasks under pressure, and uses the far end of the largest region.
+// Runs a hundred thousand tasks under pressure and beside a runaway, and uses the far end of the
+// largest region.
 
-import stacks { Counts, Stacks }
+import stacks { Counts, OutOfMemory, StackOverflow, Stacks, Task }
 import ../bench/crowd { Crowd }
 import ../bench/server { Server }
 
@@ -39,6 +40,59 @@ fn server_load(mebibytes: Int, free_bytes: Int, counts: Counts) {
   confirm(server.pool.counts == counts, "the same work was done")
 }
 
+fn add_sleepers(edit pool: Stacks) -> List<Task> {
+  List.filled_by(100_000, _ => {
+    task = pool.spawn()
+    _ = pool.push(task, 60)
+    pool.sleep(task)
+    task
+  })
+}
+
+// Each frame's first byte is 1, and its footprint is 104.
+fn run_away(edit pool: Stacks, task: Task) {
+  loop {
+    frame = pool.push(task, 100)
+    pool.bytes(task, frame)[0] = 1
+  }
+}
+
+fn runaway_with_limit() {
+  var pool = Stacks.new(128 << 20)
+  sleepers = add_sleepers(edit pool)
+  task = pool.spawn()
+  pool.set_limit(task, 1_048_576)
+  run_away(edit pool, task) catch StackOverflow(overflow) {
+    confirm(overflow.depth == 1_048_528, "it overflows at its limit")
+  }
+
+  confirm(pool.walk(task).count() == 10_082, "every push below the limit succeeds")
+  confirm(pool.counts.sleepers_packed == 0, "no sleeper is packed")
+  for sleeper in sleepers[..1000] {
+    pool.wake(sleeper)
+    _ = pool.push(sleeper, 100)
+  }
+}
+
+fn runaway_without_limit() {
+  var pool = Stacks.new(128 << 20)
+  _ = add_sleepers(edit pool)
+  task = pool.spawn()
+  run_away(edit pool, task) catch OutOfMemory(_) {}
+  (depth, usage) = (pool.depth(task), pool.usage(task))
+  confirm(usage.segments > 10_000, "the stack is in many segments")
+
+  start = Clock.monotonic()
+  var sum = 0
+  for visit in pool.walk(task) { sum += visit.bytes[0] }
+  pool.unwind(task, 0)
+  spent = Clock.monotonic() - start
+  Log.line("Walked and unwound {sum} frames, in {usage.segments} segments, in {spent}")
+  confirm(spent < 500ms, "walking and unwinding take well under a second")
+  confirm(sum * 104 == depth, "the walk reads every frame")
+  confirm(pool.usage(task).spare_bytes == usage.segment_bytes, "every segment is now a spare")
+}
+
 fn largest_region() {
   region_size = (1 << 32) - 8
   var pool = Stacks.new(region_size)
@@ -74,5 +128,7 @@ fn main() {
     sleepers_packed: 283_165,
   })
 
+  runaway_with_limit()
+  runaway_without_limit()
   largest_region()
 }
