@@ -9,16 +9,16 @@
 
 pub module
 
-part proofs/tasks, proofs/queues, proofs/frames, proofs/laws
+part proofs/tasks, proofs/queues, proofs/frames, proofs/depths, proofs/laws
 
-import ./core/chain { Chain, Span, adds_frame, drops_frame, header_size, names }
+import ./core/chain { Chain, Span, adds_frame, are_lowest_of, drops_frame, header_size, names }
 import ./core/proofs/holdings { Holding, Run, are_separate, total_size, with_run }
-import ./core/proofs/layout { Spot, contents, depth_of }
+import ./core/proofs/layout { Spot, are_stacked, contents, depth_of }
 import ./core/region { Block, Region, word }
 import ./core/sizing { Sizing }
 import ./core/slots { Queue, Slot, first_slots, vacate }
 import ./core/walk
-import ./core/window { Miss, Window, nobody }
+import ./core/window { Miss, Window, no_limit, nobody }
 
 pub type ByteCount = region.ByteCount
 pub type Content = layout.Content
@@ -99,6 +99,9 @@ pub unique type Stacks {
   claim every method except [bytes] { @has_packed_fairly(old self) }
   // A task is running for just as long as its runtime thinks that it is.
   claim every method except [bytes, spawn, finish, sleep, wake] { @keeps_tasks(old self) }
+  claim every method except [bytes, spawn, add_slot] { @slots.size == old @slots.size }
+  claim every method except [bytes, spawn, finish, set_limit] { @keeps_limits_but(-1, old self) }
+  claim every method except [bytes] { @default_limit == old @default_limit }
   // proofs/laws.stet has the same for whatever is written through `bytes`.
   claim every pub method except [bytes] {
     if (old self).is_valid() { @is_valid() }
@@ -107,9 +110,11 @@ pub unique type Stacks {
 // Rules 3 and 4 are conditions of `pack`, so nothing else may pack a chain.
 claim never uses Chain.pack except [Stacks.pack]
 
-// No two blocks overlap, each packed task has no unused room, and every byte is free or a task's.
-// It's true of a new Stacks, and every call keeps it true.
-pub spec fn Stacks.is_valid(self) -> Bool { @is_sound() and @lost_bytes() == 0 }
+// No two blocks overlap, each packed task has no unused room, every byte is free or a task's, and
+// no task is deeper than its limit. It's true of a new Stacks, and every call keeps it true.
+pub spec fn Stacks.is_valid(self) -> Bool {
+  @is_sound() and @lost_bytes() == 0 and @is_within_limits()
+}
 
 // A task's frames from the bottom up, each with its offset and its bytes.
 pub spec fn Stacks.frames(self, task: Task) -> [Content] { @frames_at(task.index()) }
@@ -124,6 +129,7 @@ pub fn Stacks.new(
   default_limit: Size? = none,
 ) -> Stacks {
   claim result.is_valid() and result.free_bytes() == region_size / 8 * 8
+  claim result.default_limit == default_limit
 
   Stacks { memory: Region.new(region_size), sizes: Sizing.new(options), default_limit }
 }
@@ -133,6 +139,7 @@ pub fn Stacks.spawn(edit self, kind: Kind = 0) -> Task {
   claim @follows(old self) and @keeps_tasks_but(result.index(), old self)
   claim not (old self).has_task_at(result.index()) and @is_running(result)
   claim if (old self).is_sound() { @frames(result).size == 0 }
+  claim @limit_at(result.index()) == @default_limit and @keeps_limits_but(result.index(), old self)
 
   index = @vacant.pop() else { @add_slot() }
   spec before = self
@@ -160,6 +167,8 @@ pub fn Stacks.finish(edit self, task: Task) {
   claim @follows_but(task.index(), old self) and @keeps_tasks_but(task.index(), old self)
   claim (old self).is_live(task) and not @is_live(task)
   claim @holds_nothing(task.index()) and @slots.size == old @slots.size
+  claim @keeps_limits_but(task.index(), old self)
+  claim if (old self).has_overflowed(task) { identical(@sizes, old @sizes) }
 
   if @has_window(task) { @close_window() }
   spec before = self
@@ -180,11 +189,22 @@ pub fn Stacks.finish(edit self, task: Task) {
 
 // Changes the limit on a task's depth, or removes it with none. The task may be in any state.
 pub fn Stacks.set_limit(edit self, task: Task, limit: Size?) fails LimitBelowDepth {
+  claim fails == (limit is some(most) and most < (old self).depth_at(task.index()))
+  claim if succeeds { @limit_at(task.index()) == limit } else { identical(self, old self) }
+  claim @keeps_limits_but(task.index(), old self)
+    and @has_overflowed(task) == (old self).has_overflowed(task)
+  claim @follows(old self) and @keeps_states_and_spares(old self) and @has_taken_nothing(old self)
+
   depth = @depth(task)
   if limit is some(most) and most < depth { fail LimitBelowDepth { limit: most, depth } }
 
-  @slots[task.index()].limit = limit
   if @has_window(task) { @window.set_limit(limit) }
+  @slots[task.index()].limit = limit
+  proof if (old self).is_sound() {
+    (old self).look_at(task.index())
+    (old self).look_at_depth(task.index(), 0)
+    @stays_sound_in_place(task.index(), old self)
+  }
 }
 
 // Adds a frame of `size` contiguous bytes to a running task. As on a machine's stack, they aren't
@@ -192,22 +212,36 @@ pub fn Stacks.set_limit(edit self, task: Task, limit: Size?) fails LimitBelowDep
 // memory is looked for.
 pub inline fn Stacks.push(edit self, task: Task, size: Size) -> Frame
     fails StackOverflow | OutOfMemory {
+  spec overflows = (old self).would_overflow(task, size)
   claim never allocates
+
+  // Rules 8 and 9.
+  claim (fails StackOverflow) == overflows
+  claim if fails StackOverflow(overflow) { overflow.describes(task, size, old self) }
   claim if succeeds {
     @has_pushed(task, result, old self) and result.size == size
+  } else if overflows {
+    @has_only_noted_overflow(task, old self) and @follows(old self)
   } else {
     @has_refused(task, size, old self)
   }
 
   // Rule 2.
   claim @has_counted(succeeds and footprint(size) > (old self).reach(task), old self)
-  claim if footprint(size) <= (old self).reach(task) { succeeds and @has_taken_nothing(old self) }
+  claim if footprint(size) <= (old self).reach(task) and not overflows {
+    succeeds and @has_taken_nothing(old self)
+  }
 
-  @push_in_window(task, size) catch Miss(_) { @push_slowly(task, size) }
+  frame = @push_in_window(task, size) catch Miss(_) { @push_slowly(task, size) }
+  proof if (old self).is_valid() { @grows_within_limits(task, frame, old self) }
+  frame
 }
 
 inline fn Stacks.push_in_window(edit self, task: Task, size: Size) -> Frame fails Miss {
-  claim succeeds == ((old self).is_ready(task) and footprint(size) <= (old self).reach(task))
+  claim succeeds
+    == ((old self).is_ready(task)
+      and footprint(size) <= (old self).reach(task)
+      and not (old self).would_overflow(task, size))
   claim if succeeds {
     @has_pushed(task, result, old self) and result.size == size
   } else {
@@ -229,28 +263,54 @@ inline fn Stacks.push_in_window(edit self, task: Task, size: Size) -> Frame fail
 // Removes a running task's top frame.
 pub inline fn Stacks.pop(edit self, task: Task) {
   claim never allocates
-  claim @has_popped(task, old self)
+  claim @has_popped(task, old self) and @keeps_states(old self)
 
   // An emptied segment is kept.
   claim @free_bytes() == (old self).free_bytes() and @counts == old @counts
 
-  @window.pop(task.id) catch Miss(_) { return @pop_slowly(task) }
+  @window.pop(task.id) catch Miss(_) {
+    @pop_slowly(task)
+    proof if (old self).is_valid() { @shrinks_within_limits(task, old self) }
+    return
+  }
+
   proof if (old self).is_sound() { @has_popped_in_window(task, old self) }
+  proof if (old self).is_valid() { @shrinks_within_limits(task, old self) }
 }
 
 // Pops each of a running task's frames that's at or above this offset. It has to be the task's
 // depth, or the offset of one of its frames.
 pub fn Stacks.unwind(edit self, task: Task, depth: Size) {
   claim never allocates
+  claim (old self).is_running(task) and @has_unwound(task, depth, old self)  // Rule 11.
+  claim @has_taken_nothing(old self)
 
-  while @has_window(task) and @window.depth() > depth { @pop(task) }
+  while @has_window(task) and @window.depth() > depth {
+    invariant @has_lowest_frames(task, old self) and @has_taken_nothing(old self)
+    invariant @keeps_tasks(old self) and @keeps_limits_but(-1, old self) and @keeps_states(old self)
+
+    @pop(task)
+  }
+
   if not @has_window(task) { @unwind_chain(task, depth) }
   if @depth(task) != depth { panic("the task has no frame at that depth") }
+  proof if (old self).is_sound() {
+    @look_at_depth(task.index(), 0)
+    (old self).look_at_depth(task.index(), @frames(task).size)
+  }
+
+  proof if (old self).is_valid() { @shrinks_within_limits(task, old self) }
 }
 
 fn Stacks.unwind_chain(edit self, task: Task, depth: Size) {
+  proved require not @has_window(task)
+  claim @is_running(task) and @keeps_states(old self)
+  claim @has_lowest_frames(task, old self) and @has_taken_nothing(old self)
+
   index = @index_of_running(task)
+  proof @look_at(index)
   if @slots[index].stack.unwind(edit @memory, depth) { Queue.spare_holders.add(edit @slots, index) }
+  proof if (old self).is_sound() { @stays_sound(index, old self) }
 }
 
 // Lends a frame's bytes, to read or to change, whatever its task's state. It takes a step for each
@@ -272,6 +332,7 @@ pub fn Stacks.walk(self, task: Task) -> Walk {
 pub fn Stacks.sleep(edit self, task: Task) {
   claim @is_sleeping(task) and @keeps_tasks_but(task.index(), old self)
   claim @follows(old self) and @has_taken_nothing(old self)
+  claim if (old self).has_overflowed(task) { identical(@sizes, old @sizes) }
 
   if @has_window(task) { @close_window() }
   spec before = self
@@ -363,14 +424,18 @@ pub fn Stacks.depth(self, task: Task) -> Int {
     result == depth_of(@spots_at(task.index()), @frames(task).size)
   }
 
-  claim if not owns(@window, task.index()) { result == @stack_at(task.index()).depth() }
+  claim @is_live(task) and result == @depth_at(task.index())
 
   proof @look_at(task.index())
   if @has_window(task) { @window.depth() } else { @slots[@index_of(task)].stack.depth() }
 }
 
 // The greatest depth that the task may have, or none if it has no limit.
-pub fn Stacks.limit(self, task: Task) -> Size? { @slots[@index_of(task)].limit }
+pub fn Stacks.limit(self, task: Task) -> Size? {
+  claim result == @limit_at(task.index())
+
+  @slots[@index_of(task)].limit
+}
 
 pub fn Stacks.usage(self, task: Task) -> Usage {
   claim if @is_sound() {
@@ -417,7 +482,7 @@ fn Stacks.owner_index(self) -> u32 { index_in(@window.owner) }
 
 inline fn Stacks.close_window(edit self) {
   proved require @window.owner != nobody
-  claim @window.owner == nobody and @keeps_running_tasks(old self)
+  claim @window.owner == nobody and @keeps_running_tasks(old self) and @keeps_depths(old self)
   claim @keeps_states_and_spares(old self) and @follows(old self) and @has_taken_nothing(old self)
 
   proof @look_at(@owner_index())
@@ -431,7 +496,7 @@ inline fn Stacks.close_window(edit self) {
 fn Stacks.open_window(edit self, task: Task) {
   proved require @is_running(task), @window.owner == nobody
   claim @has_window(task) and @window.is_empty() and @keeps_running_tasks(old self)
-  claim @keeps_states_and_spares(old self) and @follows(old self)
+  claim @keeps_depths(old self) and @keeps_states_and_spares(old self) and @follows(old self)
 
   slot = @slots[task.index()]
   @window.open(task.id, slot.stack, slot.peak, slot.limit)
@@ -443,15 +508,25 @@ fn Stacks.open_window(edit self, task: Task) {
 
 fn Stacks.push_slowly(edit self, task: Task, size: Size) -> Frame
     fails StackOverflow | OutOfMemory {
-  proved require if @is_ready(task) { @reach(task) < footprint(size) }
+  proved require if @is_ready(task) {
+    @reach(task) < footprint(size) or @would_overflow(task, size)
+  }
+
+  spec overflows = (old self).would_overflow(task, size)
+  claim (fails StackOverflow) == overflows
+  claim if fails StackOverflow(overflow) { overflow.describes(task, size, old self) }
   claim if succeeds {
     @has_pushed(task, result, old self) and result.size == size
+  } else if overflows {
+    @has_only_noted_overflow(task, old self) and @follows(old self)
   } else {
     @has_refused(task, size, old self)
   }
 
   claim @has_counted(succeeds and footprint(size) > (old self).reach(task), old self)
-  claim if footprint(size) <= (old self).reach(task) { succeeds and @has_taken_nothing(old self) }
+  claim if footprint(size) <= (old self).reach(task) and not overflows {
+    succeeds and @has_taken_nothing(old self)
+  }
 
   @check_limit(task, size)
   if not @is_ready(task) and @push_on_own_segments(task, size) is some(frame) { return frame }
@@ -459,12 +534,26 @@ fn Stacks.push_slowly(edit self, task: Task, size: Size) -> Frame
 }
 
 inline fn Stacks.check_limit(edit self, task: Task, size: Size) fails StackOverflow {
+  claim @is_running(task) and fails == (old self).would_overflow(task, size)
+  claim if fails StackOverflow(overflow) {
+    overflow.describes(task, size, old self)
+      and @has_only_noted_overflow(task, old self)
+      and @follows(old self)
+  } else {
+    identical(self, old self)
+  }
+
   limit = @slots[@index_of_running(task)].limit else return
   depth = @depth(task)
   if depth + footprint(size) <= limit { return }
 
   // A runaway's depth says nothing about its kind, so nothing more is learned from it.
   @slots[task.index()].has_overflowed = true
+  proof if (old self).is_sound() {
+    (old self).look_at(task.index())
+    @stays_sound_in_place(task.index(), old self)
+  }
+
   fail StackOverflow { frame_size: size, depth, limit }
 }
 
@@ -472,6 +561,7 @@ fn Stacks.is_ready(self, task: Task) -> Bool { @has_window(task) and not @window
 
 // Returns none if the frame needs a new segment, and then the task has an empty window.
 fn Stacks.push_on_own_segments(edit self, task: Task, size: Size) -> Frame? {
+  proved require not @would_overflow(task, size)
   claim (result is none) == ((old self).reach(task) < footprint(size))
     and @has_taken_nothing(old self)
   claim if result is some(frame) {
@@ -603,7 +693,7 @@ inline fn Stacks.push_on_block(edit self, task: Task, block: Block, size: Size) 
 }
 
 fn Stacks.pop_slowly(edit self, task: Task) {
-  claim @has_popped(task, old self) and @has_taken_nothing(old self)
+  claim @has_popped(task, old self) and @has_taken_nothing(old self) and @keeps_states(old self)
 
   if @has_window(task) {
     if not @window.is_empty() {

@@ -165,9 +165,28 @@ pub inline fn Chain.pop(edit self, edit memory: Region) -> Bool {
 
 // Pops until the stack is no deeper than this. Returns whether that left a new spare.
 pub fn Chain.unwind(edit self, edit memory: Region, depth: Size) -> Bool {
+  claim result or @spare == old @spare
+  claim memory.free_bytes == old memory.free_bytes
+  claim if (old self).is_valid(old memory) {
+    @follows(memory, old self, old memory)
+      and are_lowest_of(@contents(memory), (old self).contents(old memory))
+  }
+
+  spec is_sound = @is_valid(memory)
+  proof if is_sound { @holding(memory).follows_itself() }
   var has_new_spare = false
   while @depth() > depth {
+    invariant (has_new_spare or @spare == old @spare) and memory.free_bytes == old memory.free_bytes
+    invariant if is_sound {
+      @follows(memory, old self, old memory)
+        and are_lowest_of(@contents(memory), (old self).contents(old memory))
+    }
+
+    spec before = @holding(memory)
     if @pop(edit memory) { has_new_spare = true }
+    proof if is_sound {
+      @holding(memory).follows_through(before, (old self).holding(old memory))
+    }
   }
 
   has_new_spare
@@ -256,6 +275,7 @@ pub fn Chain.enter_spare(edit self, edit memory: Region, next: Span) {
   spec span = old @spare
   claim memory.free_bytes == old memory.free_bytes
   claim @spare == next and @current.top == span.start and @current.end == span.end
+  claim @depth() == (old self).depth()
   claim if (old self).is_valid(old memory)
       and next.run() == (old @layout).run((old @layout).count() + 1) {
     @is_entered(memory)

@@ -194,3 +194,5 @@ proof fn Queue.has_a_first(self, slots: [Slot], index: Int) {
 pub spec fn Slot.has_all_but_stack_of(self, other: Slot) -> Bool {
   identical(self, Slot { ..other, stack: @stack })
 }
+
+pub spec fn Slot.overflowed(self) -> Slot { Slot { ..self, has_overflowed: true } }

@@ -15,8 +15,8 @@ import ./chain {
   Chain, Frame, Span, Usage, adds_frame, differ_only_in, drops_frame, footprint, keep_their_room,
 }
 import ./proofs/holdings { Run, with_run }
-import ./proofs/layout { Content, Layout, Spot, contents }
-import ./region { Block, Region }
+import ./proofs/layout { Content, Layout, Spot, are_stacked, contents, depth_of }
+import ./region { Block, Region, word }
 
 const capacity = 63
 
@@ -126,11 +126,19 @@ pub inline fn Window.open(edit self, owner: u64, stack: Chain, peak: u32, limit:
   @spans[1] = stack.spare
 }
 
-pub inline fn Window.set_limit(edit self, limit: Size?) { @limit = limit else no_limit }
+pub inline fn Window.set_limit(edit self, limit: Size?) {
+  claim identical(self, Window { ..old self, limit: limit else no_limit })
+  claim every layout: Layout {
+    @is_over(layout) == (old self).is_over(layout) and @frames(layout) == (old self).frames(layout)
+  }
+
+  @limit = limit else no_limit
+}
 
 pub inline fn Window.close(edit self, edit stack: Chain, edit memory: Region) {
   proved require @is_on(stack)
   claim stack.spare == (old self).nearest_spare() and stack.room() == (old self).room()
+  claim stack.depth() == (old self).depth()
   claim @owner == nobody and memory.free_bytes == old memory.free_bytes
   claim if (old self).is_valid(old stack, old memory) {
     stack.follows(memory, old stack, old memory)
@@ -147,6 +155,7 @@ pub inline fn Window.close(edit self, edit stack: Chain, edit memory: Region) {
 fn Window.settle(edit self, edit stack: Chain, edit memory: Region) {
   proved require @is_on(stack)
   claim stack.spare == (old self).nearest_spare() and stack.room() == (old self).room()
+  claim stack.depth() == (old self).depth()
   claim @count == 0 and memory.free_bytes == old memory.free_bytes
   claim if (old self).is_valid(old stack, old memory) {
     stack.follows(memory, old stack, old memory)
@@ -159,6 +168,7 @@ fn Window.settle(edit self, edit stack: Chain, edit memory: Region) {
   proof if is_sound { stack.holding(memory).follows_itself() }
   for number in 1..@count + 1 {
     invariant stack.spare == @spans[@levels[number - 1] + 1]
+    invariant stack.depth() == @offsets[number]
     invariant stack.current.end == @spans[@levels[number - 1]].end
     invariant stack.current.top == @tops[number - 1] and memory.free_bytes == old memory.free_bytes
     invariant if is_sound {

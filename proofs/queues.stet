@@ -27,6 +27,7 @@ spec fn runs_owner(slots: [Slot], window: Window) -> Bool {
       and slots[index].has_task
       and slots[index].state is :running
       and slots[index].generation == window.owner >> 32
+      and window.limit == (slots[index].limit else no_limit)
       and window.is_on(slots[index].stack))
 }
 
@@ -68,6 +69,11 @@ spec fn only_moved(before: [Slot], after: [Slot]) -> Bool {
       and after[index].stack.spare == before[index].stack.spare
       and after[index].has_all_but_stack_of(before[index])
   }
+}
+
+spec fn Stacks.keeps_states(self, before: Stacks) -> Bool {
+  @slots.size == before.slots.size
+    and every index in 0..@slots.size { @slots[index].state == before.slots[index].state }
 }
 
 spec fn Stacks.keeps_states_and_spares(self, before: Stacks) -> Bool {

@@ -429,6 +429,11 @@ pub spec fn drops_frame(now: [Content], before: [Content], reach: Int) -> Bool {
     and (before[now.size].bytes.size + trailer_size + word - 1) / word * word <= reach
 }
 
+// The same frames, less any number from the top.
+pub spec fn are_lowest_of(now: [Content], before: [Content]) -> Bool {
+  now.size <= before.size and every index in 0..now.size { now[index] == before[index] }
+}
+
 // Something has been written in its blocks, outside its frames.
 pub spec fn Chain.keeps_blocks(self, now: Region, before: Region) -> Bool {
   @holding(now).follows(@holding(before)) and @contents(now) == @contents(before)

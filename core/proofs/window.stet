@@ -120,6 +120,27 @@ pub proof fn Window.compare_frames(self, stack: Chain, memory: Region, lower: In
   } else if lower >= layout.frames.size {}
 }
 
+// The window's frames carry on from the Chain's, up to its depth.
+pub proof fn Window.stacks_frames(self, stack: Chain, memory: Region) {
+  frames = @frames(stack.layout)
+
+  require @is_valid(stack, memory)
+
+  claim are_stacked(frames) and depth_of(frames, frames.size) == @depth()
+
+  prove @offsets[1] == depth_of(stack.layout.frames, stack.layout.frames.size)
+    and @offsets[1] % word == 0
+  prove every number in 1..@count + 1 { @offsets[number] % word == 0 } by { @aligns_offset(number) }
+}
+
+proof fn Window.aligns_offset(self, number: Int) {
+  require 1 <= number <= @count, @offsets[1] % word == 0
+  decreases number
+  claim @offsets[number] % word == 0
+
+  if number > 1 { @aligns_offset(number - 1) }
+}
+
 // The frames have the same contents if no byte has changed in their segments.
 pub proof fn Window.keeps_contents(self, stack: Chain, before: Region, bytes: [u8]) {
   frames = @frames(stack.layout)
