@@ -13,8 +13,8 @@ part proofs/chain
 
 import ./proofs/holdings { Holding, Run, are_held, have_same_sizes, total_size, with_run }
 import ./proofs/layout {
-  Content, Layout, Spot, are_rising, are_stacked, contents, frame_covering, frames_survive,
-  have_trailers, header_survives, keeps_headers,
+  Content, Layout, Spot, are_rising, are_stacked, contents, depth_of, frame_covering,
+  frames_survive, have_trailers, header_survives, keeps_headers,
 }
 import ./region { Block, Region, field, word }
 
@@ -771,7 +771,25 @@ pub fn Chain.usage(self, memory: Region) -> Usage {
 
 // Moves a copy of a Chain's segment down past its top frame, and into the segment below if that was
 // its last. Returns the frame and where it is in the region, or none at the bottom of the stack.
-pub inline fn Segment.step_down(edit self, memory: Region) -> (Frame, u32)? {
+pub inline fn Segment.step_down(
+  edit self,
+  memory: Region,
+  stack: ProofOnly<Chain>,
+  left: ProofOnly<Level>,
+) -> (Frame, u32)? {
+  claim if stack.is_valid(memory) and (old self).ends_with(stack.layout, left.value) {
+    (result is none) == (left.value == 0)
+      and if result is some((frame, at)) {
+        spot = stack.layout.frames[left.value - 1]
+        names(frame, spot) and at == spot.at and @ends_with(stack.layout, left.value - 1)
+      }
+  }
+
+  proof if stack.is_valid(memory) and 0 < left.value <= stack.layout.frames.size {
+    stack.look_below(memory, left.value - 1)
+    stack.look_at(stack.layout.frames[left.value - 1].level, memory)
+  }
+
   if @start == no_segment { return none }
 
   size = memory.bytes.load_le32(Int(@top) - trailer_size)

@@ -101,3 +101,34 @@ fn finish_all(edit pool: Stacks, tasks: [Task]) {
     pool.memory.is_whole_again()
   }
 }
+
+// Rule 10. After any number of steps, a walk gives the next frame down, or none if that was all.
+fn walk_past(pool: Stacks, task: Task, steps: Size) -> Visit? {
+  spec frames = pool.frames(task)
+  claim if pool.is_valid() {
+    (result is none) == (steps >= frames.size)
+      and if result is some(visit) { visit.shows(frames[frames.size - 1 - steps]) }
+  }
+
+  proof pool.look_at(task.index())
+  var rest = pool.walk(task)
+  for done in 0..steps {
+    invariant if pool.is_valid() {
+      walk.is_on(rest, pool.stack_at(task.index()), pool.window, pool.memory)
+        and rest.left() == max(frames.size - done, 0)
+    }
+
+    _ = rest.next()
+  }
+
+  rest.next()
+}
+
+// Rule 8, in the words of the calls that a runtime has.
+fn is_too_deep(pool: Stacks, task: Task) -> Bool {
+  claim if pool.is_valid() { not result }
+
+  depth = pool.depth(task)
+  proof if pool.is_valid() { pool.look_at_depth(task.index(), 0) }
+  pool.limit(task) is some(limit) and depth > limit
+}

@@ -393,7 +393,7 @@ pub proof fn Chain.survives_sliding(self, layout: Layout, before: Region, now: R
 }
 
 // An Int of any size, to pass to a function for its proof.
-spec data Level { value: Int }
+pub spec data Level { value: Int }
 
 pub spec fn Span.links_to(self, next: Span, memory: Region) -> Bool {
   field(memory.bytes, @start - header_size) == next.start
@@ -487,4 +487,46 @@ pub proof fn Chain.compare_frames(self, memory: Region, lower: Int, upper: Int) 
   @look_at_frame(memory, lower)
   @look_at_frame(memory, upper)
   prove a.level == b.level or @layout.runs[a.level].is_apart(@layout.runs[b.level])
+}
+
+// It's the segment with the newest of the lowest few frames, and its top is where that frame ends.
+pub spec fn Segment.ends_with(self, layout: Layout, count: Int) -> Bool {
+  if not 0 < count <= layout.frames.size { return count == 0 and @start == no_segment }
+  frame = layout.frames[count - 1]
+  @start == layout.run(frame.level).start
+    and @base == layout.base(frame.level)
+    and @top == frame.end()
+}
+
+pub proof fn Chain.ends_with_top(self, memory: Region) {
+  require @is_valid(memory)
+  claim @current.ends_with(@layout, @layout.frames.size)
+
+  if @layout.count() > 0 { @layout.can_pop() }
+  if @layout.frames.size > 0 {
+    prove @layout.has_place_for(@layout.frames[@layout.frames.size - 1])
+  }
+}
+
+// A frame starts where the one below it ends, or else that one ends the segment below.
+proof fn Chain.look_below(self, memory: Region, index: Int) {
+  (layout, frame) = (@layout, @layout.frames[index])
+
+  require @is_valid(memory), 0 <= index < @layout.frames.size
+
+  claim layout.has_place_for(frame)
+    and field(memory.bytes, frame.end() - trailer_size) == frame.size
+  claim if index == 0 {
+    frame.level == 0 and frame.offset == 0
+  } else {
+    lower = layout.frames[index - 1]
+    layout.has_place_for(lower)
+      and lower.offset + lower.footprint() == frame.offset
+      and lower.level
+        == if frame.offset > layout.base(frame.level) { frame.level } else { frame.level - 1 }
+  }
+
+  prove layout.has_place_for(frame) and frame.has_trailer(memory.bytes, memory.marks)
+  prove frame.offset == depth_of(layout.frames, index)
+  if index > 0 { prove layout.has_place_for(layout.frames[index - 1]) }
 }
