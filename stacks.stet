@@ -201,7 +201,6 @@ pub fn Stacks.set_limit(edit self, task: Task, limit: Size?) fails LimitBelowDep
   if @has_window(task) { @window.set_limit(limit) }
   @slots[task.index()].limit = limit
   proof if (old self).is_sound() {
-    (old self).look_at(task.index())
     (old self).look_at_depth(task.index(), 0)
     @stays_sound_in_place(task.index(), old self)
   }
@@ -287,7 +286,6 @@ pub fn Stacks.unwind(edit self, task: Task, depth: Size) {
 
   while @has_window(task) and @window.depth() > depth {
     invariant @has_lowest_frames(task, old self) and @has_taken_nothing(old self)
-    invariant @keeps_tasks(old self) and @keeps_limits_but(-1, old self) and @keeps_states(old self)
 
     @pop(task)
   }
@@ -364,7 +362,6 @@ pub fn Stacks.wake(edit self, task: Task) {
   Queue.sleepers.remove(edit @slots, task.index())
   proof if (old self).is_sound() {
     (old self).look_at(task.index())
-    if @has_window(task) { @window.adds_nothing(@slots[task.index()].stack) }
     @stays_sound_in_place(task.index(), old self)
   }
 }
@@ -549,10 +546,7 @@ inline fn Stacks.check_limit(edit self, task: Task, size: Size) fails StackOverf
 
   // A runaway's depth says nothing about its kind, so nothing more is learned from it.
   @slots[task.index()].has_overflowed = true
-  proof if (old self).is_sound() {
-    (old self).look_at(task.index())
-    @stays_sound_in_place(task.index(), old self)
-  }
+  proof if (old self).is_sound() { @stays_sound_in_place(task.index(), old self) }
 
   fail StackOverflow { frame_size: size, depth, limit }
 }
@@ -770,6 +764,7 @@ fn Stacks.allocate_under_pressure(edit self, needed: Int, wanted: Int) -> Block?
     @pack(sleeper)
   }
 
+  // Rule 7: nothing is refused until there's nothing left to reclaim or pack.
   prove @has_no_spares() and every slot in @slots { slot.state is not :sleeping }
   least = header_size + needed
   if @allocate_between(least, usual) is some(block) { return block }

@@ -176,7 +176,7 @@ pub fn Chain.unwind(edit self, edit memory: Region, depth: Size) -> Bool {
   proof if is_sound { @holding(memory).follows_itself() }
   var has_new_spare = false
   while @depth() > depth {
-    invariant (has_new_spare or @spare == old @spare) and memory.free_bytes == old memory.free_bytes
+    // Each pop keeps the frames below it, so any number of pops do.
     invariant if is_sound {
       @follows(memory, old self, old memory)
         and are_lowest_of(@contents(memory), (old self).contents(old memory))

@@ -44,7 +44,6 @@ pub fn start(owner: u64, stack: Chain, window: Window, memory: Region) -> Walk {
   claim if stack.is_valid(memory) { is_on(result, stack, window, memory) }
   claim result.left() == stack.layout.frames.size + window.count_for(owner)
 
-  proof if stack.is_valid(memory) { stack.ends_with_top(memory) }
   Walk {
     window,
     memory,
@@ -76,7 +75,6 @@ pub Walk is Iterator {
 
     proof if (old self).is_valid() {
       spot = @window.frames(@stack.layout)[@left()]
-      prove names(frame, spot) and at == spot.at
       unfold spot.content(@memory.bytes)
     }
 

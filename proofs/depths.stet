@@ -104,7 +104,6 @@ proof fn Stacks.look_at_depth(self, index: Int, count: Int) {
   if frames.size > 0 { @look_at_spot(index, frames.size - 1) }
   prove are_stacked(@spots_at(index))
   prove end_of(frames, count) == depth_of(@spots_at(index), count)
-  prove end_of(frames, frames.size) == depth_of(@spots_at(index), frames.size)
 }
 
 // Losing frames can't take a task past its limit.
@@ -117,8 +116,6 @@ proof fn Stacks.shrinks_within_limits(self, task: Task, before: Stacks) {
   claim @is_within_limits()
 
   before.look_at_depth(task.index(), @frames(task).size)
-  prove fit_in(before.frames(task), before.slots[task.index()].limit)
-  prove fit_in(@frames(task), @slots[task.index()].limit)
 }
 
 proof fn Stacks.grows_within_limits(self, task: Task, frame: Frame, before: Stacks) {
@@ -132,6 +129,4 @@ proof fn Stacks.grows_within_limits(self, task: Task, frame: Frame, before: Stac
 
   before.look_at_depth(task.index(), 0)
   @look_at_depth(task.index(), before.frames(task).size)
-  prove frame.offset == before.depth_at(task.index())
-  prove fit_in(@frames(task), @slots[task.index()].limit)
 }

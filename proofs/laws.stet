@@ -39,8 +39,6 @@ fn write_frame(edit pool: Stacks, task: Task, frame: Frame, written: [u8]) {
     pool.survives_writing(task.index(), (old pool).position_of(task, frame, at), written, old pool)
     (old pool).lends(task, frame, at)
     (old pool).look_at_spot(task.index(), (old pool).position_of(task, frame, at))
-    prove end_of(pool.frames(task), was.size) == end_of(was, was.size)
-    prove fit_in(was, pool.limit_at(task.index()))
     prove fit_in(pool.frames(task), pool.limit_at(task.index()))
   }
 }

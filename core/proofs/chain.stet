@@ -498,16 +498,6 @@ pub spec fn Segment.ends_with(self, layout: Layout, count: Int) -> Bool {
     and @top == frame.end()
 }
 
-pub proof fn Chain.ends_with_top(self, memory: Region) {
-  require @is_valid(memory)
-  claim @current.ends_with(@layout, @layout.frames.size)
-
-  if @layout.count() > 0 { @layout.can_pop() }
-  if @layout.frames.size > 0 {
-    prove @layout.has_place_for(@layout.frames[@layout.frames.size - 1])
-  }
-}
-
 // A frame starts where the one below it ends, or else that one ends the segment below.
 proof fn Chain.look_below(self, memory: Region, index: Int) {
   (layout, frame) = (@layout, @layout.frames[index])
@@ -526,7 +516,5 @@ proof fn Chain.look_below(self, memory: Region, index: Int) {
         == if frame.offset > layout.base(frame.level) { frame.level } else { frame.level - 1 }
   }
 
-  prove layout.has_place_for(frame) and frame.has_trailer(memory.bytes, memory.marks)
   prove frame.offset == depth_of(layout.frames, index)
-  if index > 0 { prove layout.has_place_for(layout.frames[index - 1]) }
 }
