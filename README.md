@@ -26,16 +26,78 @@ fn main() {
 
 demo/main.stet does the same for a server's connections. Build it with `stet build demo/main.stet -o tmp/demo`, and run `tmp/demo`.
 
+## Stopping a runaway task
+Without a limit, one task that recurses without end takes the whole region. This is demo/runaway.stet, which sets a limit, catches the overflow, prints the backtrace, unwinds and carries on.
+
+```stet
+import local/stacks { StackOverflow, Stacks, Task }
+
+// Here a frame holds just the name of its function.
+fn enter(edit pool: Stacks, task: Task, name: Str) {
+  frame = pool.push(task, name.size)
+  pool.bytes(task, frame).copy_from(name)
+}
+
+fn recurse(edit pool: Stacks, task: Task) {
+  loop {
+    enter(edit pool, task, "parse")
+    enter(edit pool, task, "expand")
+  }
+}
+
+fn print_backtrace(pool: Stacks, task: Task, most: Int) {
+  var shown = 0
+  for visit in pool.walk(task) {
+    if shown == most { break }
+    Console.print("  in {visit.bytes.utf8_lossy()}, at {visit.frame.offset}")
+    shown += 1
+  }
+}
+
+fn main() {
+  var pool = Stacks.new(1 << 20)
+  task = pool.spawn()
+  pool.set_limit(task, 4096)
+  enter(edit pool, task, "handler")
+  handler_depth = pool.depth(task)
+
+  recurse(edit pool, task) catch StackOverflow(overflow) {
+    Console.print("Stopped: {overflow}")
+    print_backtrace(pool, task, 3)
+    pool.unwind(task, handler_depth)
+  }
+
+  enter(edit pool, task, "apologize")
+  Console.print("Carrying on:")
+  print_backtrace(pool, task, 3)
+  pool.finish(task)
+}
+```
+```text
+Stopped: a frame of 6 bytes at depth 4096 would pass the stack's limit of 4096
+  in parse, at 4080
+  in expand, at 4064
+  in parse, at 4048
+Carrying on:
+  in apologize, at 16
+  in handler, at 0
+```
+
+A limit is on `depth`, which counts each frame's size plus 4 bytes, rounded up to a multiple of 8. It's checked before any memory is looked for. From its first overflow on, a task has no effect on its kind's starting size.
+
 ## Calls
 | Call | What it does |
 |-|-|
-| `Stacks.new(size, options)` | Makes a region of under 4 GiB. The `Options`, which you can leave out, set the segments' sizes. |
+| `Stacks.new(size, options, default_limit)` | Makes a region of under 4 GiB. The `Options` set the segments' sizes, and each new task gets the default limit. You can leave out either. |
 | `spawn(kind)`, `finish(task)` | Start a task, and end one in any state. |
-| `push(task, size)`, `pop(task)` | Add and remove a running task's top frame. Only `push` can fail, with `OutOfMemory`. |
+| `push(task, size)`, `pop(task)` | Add and remove a running task's top frame. Only `push` can fail, with `StackOverflow` or `OutOfMemory`. |
+| `set_limit(task, limit)` | Changes a task's limit in any state, or removes it with `none`. It fails with `LimitBelowDepth` if the task is already deeper. |
+| `walk(task)` | Iterates over a task's frames in any state, newest first. Each `Visit` has the `frame` and its `bytes` to read. |
+| `unwind(task, depth)` | Pops a running task back to 0, its present depth or one of its frames' offsets. Any other depth panics. |
 | `bytes(task, frame)` | Lends a frame as one slice, to read or change, even while its task sleeps. |
 | `sleep(task)`, `wake(task)` | Suspend and resume a task. Waking needs no memory. |
 | `advance_clock(ticks)`, `pack_long_sleepers(ticks)` | Pack sleepers ahead of need, in a unit of time that you choose. |
-| `top`, `depth`, `state`, `usage` | Describe a task. |
+| `top`, `depth`, `limit`, `state`, `usage` | Describe a task. |
 | `free_bytes()`, `starting_room(kind)`, `counts` | Describe the whole pool. |
 
 A `Frame` is an offset in its task and a size, so it stays valid when the bytes move, and you can store its two numbers in another frame. Like a stack pointer, a popped frame's address finds any later frame of the same size in its place. Any other address panics, whatever the frames hold.
@@ -54,16 +116,18 @@ A push that finds no block for a segment takes these steps, and stops as soon as
 Until step 1 takes the spare, repeated calls across a boundary allocate one segment. The exception is a frame that's too large for the spare, which gets a larger one. A usual segment takes any frame of up to 508 bytes.
 
 ## Costs
-A frame takes its size plus 4 bytes, rounded up to a multiple of 8, and a segment takes 16 more. Outside the region there are 64 bytes for each task, tables of 3.9% of the region's size, and 2 to 14 KiB for the pool. A kind's learned size is kept for good, so don't give each task a kind of its own.
+A frame takes its size plus 4 bytes, rounded up to a multiple of 8, and a segment takes 16 more. Outside the region there are 80 bytes for each task, tables of 3.9% of the region's size, and 2 to 14 KiB for the pool. A kind's learned size is kept for good, so don't give each task a kind of its own.
 
 Calls are quickest for one task at a time, within 63 frames of where it woke, since core/window.stet keeps track of those frames. These times are from bench/main.stet, on a shared EPYC whose speed varies from run to run.
 
 | Work | Time |
 |-|-|
-| A push and a pop, inside a segment | 1.8 ns |
+| A push and a pop, inside a segment, with a limit or without | 2 ns |
 | A push and a pop, across a boundary | 3 ns |
-| A push and a pop, for two running tasks in turn | 5.5 ns |
+| A push and a pop, for two running tasks in turn | 6 ns |
 | A push and a pop, recursing 1,000 deep | 9 ns |
+| A pop alone, from 1,000 deep | 3.5 ns |
+| Unwinding a frame, from 1,000 deep | 2 ns |
 | Waking one of 100,000 tasks at random, filling and checking about three frames, and sleeping | 0.8 to 1.2 µs |
 | Packing a sleeper | 0.35 µs |
 
@@ -71,7 +135,9 @@ Those tasks have 35 MiB of frames, and run in a region of 40 MiB with no push re
 
 Packing takes time in proportion to the whole stack, about 0.1 ms for each MiB, even if only one frame has changed. So a task that recurses through 40,000 frames of 60 bytes, and is packed at every level, spends 4 s on that.
 
-bench/ticket.stet times a busy server: 100,000 tasks with 30 MiB of frames, and two million wakes of about 20 calls each. That takes 1 to 1.4 s, in a region of 44 MiB or of 256, and the process peaks at about 60 or 190 MiB. A runtime can make it quicker in two ways.
+A walk takes the same time for each frame, however deep it lies, where `bytes` takes a step for each segment above it. In test/full_size.stet, walking and unwinding 1.2 million frames in 20,000 segments takes about 50 ms.
+
+bench/ticket.stet times a busy server: 100,000 tasks with 30 MiB of frames, and two million wakes of about 20 calls each. That takes 1 to 1.4 s, in a region of 44 MiB or of 256, and the process peaks at about 62 or 196 MiB. A runtime can make it quicker in two ways.
 - Set `segment_room` to hold a usual chain of calls. With 2048, it takes 19% less time in the tight region. In the roomy one it takes 11% less time, and 15% more memory.
 - Call `cores.use_huge_pages()` in `main`. In the roomy region it then takes 9% less time, and 10% more memory.
 
@@ -79,22 +145,27 @@ bench/ticket.stet times a busy server: 100,000 tasks with 30 MiB of frames, and 
 The proofs are about calls that return or fail. Most of them start from `is_valid()`, which is proved of a new `Stacks`, after every call and after any write through `bytes`. So they cover any sequence of calls. The rules have their numbers from NOTES.md.
 
 **Proved:**
-1. **Frames keep their bytes.** A push adds one frame to its task, a pop removes the top one, and `finish` discards that task's. No call changes any other frame's offset, size or bytes, even if it reclaims, packs or compacts. A write through `bytes` changes only that frame, so no two frames overlap. `bytes` lends nothing but a frame that its task has now, and its search misses none.
+1. **Frames keep their bytes.** A push adds one frame to its task, a pop removes the top one, `unwind` removes those from its depth up, and `finish` discards that task's. No call changes any other frame's offset, size or bytes, even if it reclaims, packs or compacts. A write through `bytes` changes only that frame, so no two frames overlap. `bytes` lends nothing but a frame that its task has now, and its search misses none.
 2. **A boundary allocates once.** A push takes no memory if its frame fits the top segment or the nearest spare, and any other push that succeeds adds one segment to `counts`. After a pop, a frame as large as the popped one fits. That room lasts through sleeping, waking and other tasks' calls, until `counts` shows a spare reclaimed or a sleeper packed. So a repeated call allocates only the first time. That it then takes just the one segment that it counts is only tested, and so is repeating a whole nest of calls without allocating.
 3. **No sleeper is packed while any task has a spare,** including the task that has the window.
 4. **Only a sleeping task is packed.** A task is running from its `spawn` or `wake` until its own `sleep` or `finish`, whatever other calls are made. That pressure leaves a running task's segments their sizes is only tested.
 5. **A packed task holds no spare and no unused room.**
 6. **No memory is lost.** Every byte is free or in one task's blocks, and `usage` adds up to what a task holds. When every task that holds memory has finished, the region is one free block.
-7. **A push is refused only if** its frame could never fit in the region, or if no task has a spare, every sleeper is packed, and the frame would leave less than a 32nd free. A refusal changes no frame.
+7. **A push runs out of memory only if** its frame could never fit in the region, or if no task has a spare, every sleeper is packed, and the frame would leave less than a 32nd free. A refusal changes no frame.
+8. **No task is deeper than its limit.** A push overflows exactly when it would pass the limit, and the failure has the frame's size, the depth and the limit. A new task has the default limit, and only its own `set_limit` changes that. That call is refused exactly when the limit is below the depth, and then changes nothing.
+9. **An overflow disturbs nothing.** It notes that its task has overflowed, and changes no byte of the region, no count and no other task. From then on, that task's `sleep` and `finish` change no kind's size.
+10. **A walk gives exactly the task's frames,** each once and newest first, with their bytes, and then ends.
+11. **Unwinding keeps just the frames below the depth,** with their bytes, and leaves the same number of bytes free. It returns only for a running task, and a depth that's 0 or where one of its frames ends.
 
-It's also proved that `spawn` gives a task an empty stack that no other task has, that pushing, popping, packing and waking never use the heap, that a pop frees nothing, that waking changes nothing in the region, and that a step of learning moves one kind's size toward the depth that it's given and never past it, and never raises it above `max_learned_room`.
+It's also proved that `spawn` gives a task an empty stack that no other task has, that pushing, popping, packing, waking, walking and unwinding never use the heap, that a pop frees nothing, that waking changes nothing in the region, and that a step of learning moves one kind's size toward the depth that it's given and never past it, and never raises it above `max_learned_room`.
 
 **Checked on every call:** each access stays inside the region and its tables, and each sum fits its type. No proof says that those checks pass, or that a call ends. So **that correct use never panics is only tested.**
 
 **Only tested:**
-- That misuse panics, apart from what's proved of `bytes`.
+- That misuse panics, apart from what's proved of `bytes` and `unwind`.
+- That unwinding leaves the same spares as so many pops, that limits don't affect segments' sizes, and how long walking and unwinding take.
 - The choices that the rules leave open: each segment's size and place, the order of reclaiming and packing, who's due in `pack_long_sleepers`, when a kind learns and from what depth, and the counts of spares reclaimed and sleepers packed. tests/agreement.tests compares every answer with the plain version in tests/plain.tests. That agreement isn't proved.
 
-tests/model.tests checks the rules again after each of many random calls, against plain lists of frames. test/full_size.stet runs 100,000 tasks under pressure, the busy server, and the largest region.
+tests/model.tests checks rules 1 to 7 again after each of many random calls, against plain lists of frames. test/full_size.stet runs 100,000 tasks under pressure, the busy server, a runaway with a limit and without, and the largest region.
 
 To read the claims, start with the `pub` functions of stacks.stet and with proofs/laws.stet. Their terms and lemmas are in proofs/ and core/proofs/. `stet doc core/chain.stet --code` prints a file without its proofs.

@@ -13,8 +13,8 @@ fn report(name: Str, start: MonotonicTime, count: Int) {
 }
 
 // The first segment has room for 128 bytes, so the first frame's size decides whether calls cross.
-fn time_calls(name: Str, first_frame: Size) {
-  var pool = Stacks.new(1 << 20)
+fn time_calls(name: Str, first_frame: Size, limit: Size? = none) {
+  var pool = Stacks.new(1 << 20, default_limit: limit)
   task = pool.spawn()
   _ = pool.push(task, first_frame)
   start = Clock.monotonic()
@@ -131,6 +131,7 @@ fn time_crowd(mebibytes: Int) {
 
 fn main() {
   time_calls("push and pop, inside a segment", 8)
+  time_calls("push and pop, inside a segment, with a limit", 8, 4096)
   time_calls("push and pop, across a boundary", 124)
   time_recursion(1000)
   time_return("pop, from 1,000 deep", (edit pool, task) => {

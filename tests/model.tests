@@ -1,4 +1,4 @@
-// Runs random calls on a Stacks and on plain lists of frames, and checks the rules of NOTES.md
+// Runs random calls on a Stacks and on plain lists of frames, and checks rules 1 to 7 of NOTES.md
 // after each. The regions are small, so that tasks compete for them.
 
 import random
