@@ -1,20 +1,22 @@
 # Notes
 
 ## Open questions about the spec
-None.
+- The ticket for resizing doesn't mention limits. Rule 8 has to hold, so a resize past the limit fails with `StackOverflow`, as a push of that frame would. Its `depth` is then the frame's offset. Would you rather have the task's present depth there?
+- A frame that moves needs its old segment and its new one at once, since memory is found as for a push. So in a region of 1 MiB, a frame of 600,000 bytes can't grow to 600,008. Should a segment be able to grow into the free bytes beside it?
 
 ## Rules that must always hold
-1. Each of my frames is one run of bytes, and only I change them, through any pushing, popping, packing and waking. An address lends bytes only while I have a frame of that size there.
+1. Each of my frames is one run of bytes, and only I change them, through any pushing, popping, resizing, packing and waking. An address lends bytes only while I have a frame of that size there.
 2. Calling across the same boundary again and again allocates at most one segment, unless pressure takes the spare or a frame is too large for it.
 3. No sleeper is packed while any task has a spare.
 4. A running task is never packed.
 5. A packed task holds no unused room.
 6. No memory is lost: when every task has finished, the region is one free block again.
-7. A push is refused for lack of memory only if the region is really full: with every spare reclaimed and every sleeper packed, its frame would leave less than a 32nd free. Unused room in a running task's segments isn't free. A refusal changes no frame.
-8. No task is ever deeper than its limit, and a push overflows exactly when it would pass that limit.
+7. A push or a resize is refused for lack of memory only if the region is really full: with every spare reclaimed and every sleeper packed, its frame would leave less than a 32nd free. Unused room in a running task's segments isn't free. A refusal changes no frame.
+8. No task is ever deeper than its limit, and a push or a resize overflows exactly when it would pass that limit.
 9. An overflow disturbs no frame and no other task.
 10. A walk gives exactly the task's frames, each once and newest first.
 11. Unwinding keeps every frame below the depth, with its bytes.
+12. A resized frame keeps its offset and its first bytes, and no other frame changes.
 
 ## Other rules
 - Spares are reclaimed a task at a time, starting with the task that first left one since it was last reclaimed.
@@ -22,17 +24,21 @@ None.
 - When there's nothing left to reclaim or pack, a push accepts a smaller segment than usual, if its frame fits. The region is compacted only if there isn't one.
 - Pressure stops as soon as there's a block for the segment. A block over 1 KiB that's less than a 64th too large may be overlooked until there's nothing left to reclaim or pack.
 - A task that sleeps keeps its spares until pressure takes them.
-- A refused push doesn't undo the reclaiming and packing that it caused.
+- A refused push or resize doesn't undo the reclaiming and packing that it caused.
 - Pressure makes room for a usual segment or for the frame, whichever is larger. A segment gets more than that only if it's free already.
 - A kind's starting size moves a quarter of the way up to a task's greatest depth, or an eighth of the way down. On the way up, a depth over `max_learned_room` counts as that limit. The limit never lowers a size. It learns when a task finishes, and, upward only, when one sleeps after reaching a new depth. A task that never pushed teaches nothing.
 - The clock's ticks have to add up to less than 2^63, or `advance_clock` panics.
 - A limit is in bytes of depth. It may be 0 or larger than the region, and isn't rounded. It doesn't affect segments' sizes.
 - A new task has the pool's default limit, or none, and never a finished task's.
 - A limit can be read, changed or removed in any state, and that wakes nobody. One below the task's depth is refused, and the old one stays.
-- The limit comes before memory, even if the frame fits the task's own room or could never fit the region. An overflow allocates, frees, reclaims, packs and moves nothing, and the task goes on running. A push on a sleeper panics, whatever its limit.
+- The limit comes before memory, even if the frame fits the task's own room or could never fit the region. An overflow allocates, frees, reclaims, packs and moves nothing, and the task goes on running. A push or a resize on a sleeper panics, whatever its limit.
 - From its first overflow on, a task teaches its kind nothing, even if its limit is then raised or removed. What it taught before stays. Running out of memory isn't an overflow, and nor is a refused limit.
 - A walk works in any state, changes nothing and needs no memory. It takes time in proportion to the frames that it visits.
 - A running task can unwind to 0, its depth or one of its frames' offsets. That leaves what so many pops would, spares included, takes no longer and needs no memory. Any other depth panics, and so does unwinding a sleeper, even to its own depth.
+- A resized frame stays where it is if its segment has room, even if it would now fit the segment below. So shrinking never fails, and frees nothing.
+- A frame that outgrows its segment moves to the nearest spare if it fits there, and otherwise to a new segment, sized like any later segment at the frame's offset.
+- If a frame that moves was alone in its segment, that segment is freed, and a spare that was too small for the frame is kept. Otherwise the new segment replaces such a spare, as for a push.
+- A resize counts only the frame's new size toward its task's limit and greatest depth. One that fails reaches no new depth.
 
 ### Decided by the owner
 - A frame that's larger than the spare gets a segment that fits, which replaces the spare and is kept in its turn. So calls whose frames keep growing allocate every time.
