@@ -192,6 +192,33 @@ pub fn Chain.unwind(edit self, edit memory: Region, depth: Size) -> Bool {
   has_new_spare
 }
 
+// Changes the top frame's size where it lies.
+pub fn Chain.resize_top(edit self, edit memory: Region, size: Size) {
+  require @has_room(footprint(size) - footprint(@top_size(memory)))
+
+  @current.top -= u32(footprint(@top_size(memory)))
+  @end_frame(edit memory, u32(Int(@current.top) + footprint(size)), u32(size))
+}
+
+// Moves the top frame to the nearest spare, which links to `next`, and makes it larger there. If
+// that empties its segment, the segment is freed.
+pub fn Chain.move_top(edit self, edit memory: Region, size: Size, next: Span) {
+  require @top_size(memory) <= size, @spare.has_room(footprint(size))
+
+  length = footprint(@top_size(memory))
+  memory.copy_words(Int(@current.top) - length, @spare.start, length)
+  if @pop(edit memory) { _ = @free_spare(0, Span {}, @spare, edit memory) }
+  @enter_spare(edit memory, next)
+  @end_frame(edit memory, u32(Int(@current.top) + footprint(size)), u32(size))
+}
+
+// The same, but to a new segment, which goes under any spares.
+pub fn Chain.move_top_to(edit self, edit memory: Region, size: Size, block: Block) {
+  next = @spare
+  @add_spare(0, Span {}, Span.of(block), next, edit memory)
+  @move_top(edit memory, size, next)
+}
+
 pub fn Chain.top(self, memory: Region) -> Frame? {
   claim if @is_valid(memory) {
     (result is none) == (@layout.frames.size == 0)
@@ -850,6 +877,8 @@ pub fn Span.of(block: Block) -> Span {
 }
 
 pub fn Span.exists(self) -> Bool { @start != no_segment }
+
+pub fn Span.has_room(self, needed: Int) -> Bool { Int(@start) + needed <= @end }
 
 pub fn Span.block(self) -> Block {
   at = @start - header_size

@@ -103,3 +103,34 @@ test "a packed chain pops like any other" {
   rig.chain.pack(edit rig.memory)
   expect rig.memory.allocate(size) is not none
 }
+
+// Whether the top frame has this size, in place of the one that was pushed, and starts as that did.
+fn Rig.has_resized(take self, size: u32) -> Bool {
+  was = @frames.pop() else return false
+  at = @chain.locate(@memory, Frame { offset: was.offset, size }) else return false
+  @memory.bytes[at..at + min(size, was.size)].all(byte => byte == was.size)
+    and @chain.locate(@memory, was) is none
+    and @is_intact()
+}
+
+test "the top frame is resized where it lies" {
+  var rig = rig_with(80, [12, 20])
+  size = each(0, 5, 19, 21, 44)
+  rig.chain.resize_top(edit rig.memory, size)
+  expect rig.chain.depth() == 16 + footprint(size) and rig.has_resized(u32(size))
+}
+
+test "the top frame moves to a spare or a new segment, and leaves no empty one behind" {
+  var rig = rig_with(1024, [20, each(0, 21, 50)])  // A frame of 50 is alone in its segment.
+  if each(false, true) {
+    rig.push(60)
+    _ = rig.pop()
+    rig.chain.move_top(edit rig.memory, 60, Span {})
+  } else {
+    block = rig.memory.allocate(80) else panic("no room")
+    rig.chain.move_top_to(edit rig.memory, 60, block)
+  }
+
+  expect rig.chain.usage(rig.memory) == Usage { segments: 2, segment_bytes: 160 }
+  expect rig.memory.free_bytes == 1024 - 160 and rig.has_resized(60)
+}
