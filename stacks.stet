@@ -5,7 +5,7 @@
 // scattered for the frame, the region is compacted.
 //
 // Misuse panics: a task that has finished or is in the wrong state, a frame that isn't there, a pop
-// from an empty stack, or unwinding to a depth where no frame starts or ends.
+// or a resize on an empty stack, or unwinding to a depth where no frame starts or ends.
 
 pub module
 
@@ -60,7 +60,8 @@ OutOfMemory is Shown {
   }
 }
 
-// The frame's footprint would have taken its task from this depth to past its limit.
+// The frame's footprint would have taken its task from this depth to past its limit. For a resize,
+// that's the depth beneath the frame.
 pub data StackOverflow { frame_size: Int, depth: Int, limit: Int }
 
 StackOverflow is Shown {
@@ -275,6 +276,21 @@ pub inline fn Stacks.pop(edit self, task: Task) {
 
   proof if (old self).is_sound() { @has_popped_in_window(task, old self) }
   proof if (old self).is_valid() { @shrinks_within_limits(task, old self) }
+}
+
+// Changes the size of a running task's top frame, and returns its new address. The frame keeps its
+// offset, and as many of its first bytes as both sizes have. Added bytes aren't cleared. Growing
+// can fail as a push can, and then the frame stays as it was.
+pub fn Stacks.resize(edit self, task: Task, size: Size) -> Frame fails StackOverflow | OutOfMemory {
+  index = @index_of_running(task)
+  top = @top(task) else panic("the task has no frame to resize")
+  if size == top.size { return top }
+  @check_limit(task, size, replaced: footprint(top.size))
+
+  if @has_window(task) { @close_window() }
+  if not @resize_on_own_segments(task, top, size) { @resize_on_new_segment(task, top, size) }
+  @slots[index].reach(u32(@slots[index].stack.depth()))
+  Frame { offset: top.offset, size: u32(size) }
 }
 
 // Pops each of a running task's frames that's at or above this offset. It has to be the task's
@@ -530,7 +546,9 @@ fn Stacks.push_slowly(edit self, task: Task, size: Size) -> Frame
   @push_on_new_segment(task, size)
 }
 
-inline fn Stacks.check_limit(edit self, task: Task, size: Size) fails StackOverflow {
+// The frame would take the place of the stack's top `replaced` bytes.
+inline fn Stacks.check_limit(edit self, task: Task, size: Size, replaced: Int = 0)
+    fails StackOverflow {
   claim @is_running(task) and fails == (old self).would_overflow(task, size)
   claim if fails StackOverflow(overflow) {
     overflow.describes(task, size, old self)
@@ -541,7 +559,7 @@ inline fn Stacks.check_limit(edit self, task: Task, size: Size) fails StackOverf
   }
 
   limit = @slots[@index_of_running(task)].limit else return
-  depth = @depth(task)
+  depth = @depth(task) - replaced
   if depth + footprint(size) <= limit { return }
 
   // A runaway's depth says nothing about its kind, so nothing more is learned from it.
@@ -705,6 +723,36 @@ fn Stacks.pop_slowly(edit self, task: Task) {
   proof @look_at(index)
   if @slots[index].stack.pop(edit @memory) { Queue.spare_holders.add(edit @slots, index) }
   proof if before.is_sound() { @stays_sound(index, before) }
+}
+
+// Returns false if the frame needs a new segment.
+fn Stacks.resize_on_own_segments(edit self, task: Task, top: Frame, size: Size) -> Bool {
+  edit stack = @slots[task.index()].stack
+  if stack.has_room(footprint(size) - footprint(top.size)) {
+    stack.resize_top(edit @memory, size)
+  } else if stack.spare.has_room(footprint(size)) {
+    stack.move_top(edit @memory, size, stack.spare.next(@memory))
+  } else {
+    return false
+  }
+
+  true
+}
+
+fn Stacks.resize_on_new_segment(edit self, task: Task, top: Frame, size: Size) fails OutOfMemory {
+  needed = footprint(size)
+  if header_size + needed > @memory.size { fail @refusal(size) }
+  wanted = max(needed, @sizes.later_room(top.offset))
+
+  // The new segment replaces the frame's own if it's alone there, and otherwise the small spare.
+  edit stack = @slots[task.index()].stack
+  if stack.has_spare() and top.offset > stack.current.base {
+    _ = stack.free_spare(0, Span {}, stack.spare, edit @memory)
+  }
+
+  block = @find_block(needed, wanted) else fail @refusal(size)
+  @counts.segments_allocated += 1
+  @slots[task.index()].stack.move_top_to(edit @memory, size, block)
 }
 
 inline fn Stacks.locate(self, task: Task, frame: Frame) -> u32 {

@@ -24,7 +24,7 @@ fn panic_message(
   "no panic"
 }
 
-type Call = read | push | pop | finish | limit | set_limit | walk | unwind
+type Call = read | push | pop | resize | finish | limit | set_limit | walk | unwind
 
 test "a finished task's handle can't reach the task that takes its slot" {
   call = each(Call.all)
@@ -35,6 +35,7 @@ test "a finished task's handle can't reach the task that takes its slot" {
       :read => _ = pool.bytes(gone, frame)
       :push => _ = pool.push(gone, 8)
       :pop => pool.pop(gone)
+      :resize => _ = pool.resize(gone, 8)
       :finish => pool.finish(gone)
       :walk => _ = pool.walk(gone)
       :unwind => pool.unwind(gone, 0)
@@ -215,6 +216,47 @@ test "a sleeper can't unwind, even to its own depth" {
     pool.sleep(task)
     if is_packed { _ = pool.pack_long_sleepers(0) }
     pool.unwind(task, depth)
+  })
+
+  expect message.contains("the task is asleep")
+}
+
+test "a resized frame's old address can't be read" {
+  (size, has_slept) = (each(0, 58, 61, 100, 1000), each(false, true))
+  message = panic_message((edit pool, _, _) => {
+    task = pool.spawn()
+    frame = pool.push(task, 60)
+    if has_slept {
+      pool.sleep(task)
+      pool.wake(task)
+    }
+
+    _ = pool.resize(task, size)
+    _ = pool.bytes(task, frame)
+  })
+
+  expect message.contains("the task has no such frame")
+}
+
+test "an empty stack can't be resized" {
+  has_pushed = each(false, true)
+  message = panic_message((edit pool, task, _) => {
+    pool.pop(task)
+    _ = pool.resize(if has_pushed { task } else { pool.spawn() }, 0)
+  })
+
+  expect message.contains("the task has no frame to resize")
+}
+
+test "a sleeper can't resize, even to the same size or past its limit" {
+  (size, is_packed) = (each(0, 60, 1000), each(false, true))
+  message = panic_message((edit pool, _, _) => {
+    task = pool.spawn()
+    pool.set_limit(task, 64)
+    _ = pool.push(task, 60)
+    pool.sleep(task)
+    if is_packed { _ = pool.pack_long_sleepers(0) }
+    _ = pool.resize(task, size)
   })
 
   expect message.contains("the task is asleep")
