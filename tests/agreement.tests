@@ -64,6 +64,26 @@ fn Pair.push(edit self, who: Int, size: Int) {
   member.frames.push(Marked { frame, mark })
 }
 
+fn Pair.resize(edit self, who: Int, size: Int) {
+  @ensure_awake(who)
+  edit member = @members[who]
+  Marked { frame: was, mark } = member.frames.last() else return
+  frame = @plain.resize(member.id, size) catch refusal {
+    _ = @fast.resize(member.task, size) catch actual {
+      expect "{actual}" == "{refusal}"
+      return
+    }
+
+    panic("only the plain version refused")
+  }
+
+  expect @fast.resize(member.task, size) == frame
+  expect @fast.bytes(member.task, frame).first_items(was.size).all(byte => byte == mark)
+  new_mark = u8(@rng.below(256))
+  @fast.bytes(member.task, frame).fill(new_mark)
+  member.frames[member.frames.size - 1] = Marked { frame, mark: new_mark }
+}
+
 // Most limits are near the task's depth, on either side of it.
 fn Pair.change_limit(edit self, who: Int) {
   Member { task, id, .. } = @members[who]
@@ -227,6 +247,19 @@ test "they do with unwinding" (seed: u32, room: u8) {
     pair.wander()
     pair.unwind(pair.rng.below(3))
     pair.compare_all()
+  }
+}
+
+test "they do with resizing" (seed: u32, room: u8, has_limits: Bool) {
+  var pair = Pair.new(seed, 6000, Options { segment_room: 2 * Int(room) }, 3)
+  for _ in 0..40 {
+    if has_limits { pair.change_limit(pair.rng.below(3)) }
+    pair.wander()
+    for _ in 0..pair.rng.below(6) {
+      largest = [12, 100, 300, 2500][pair.rng.below(4)]
+      pair.resize(pair.rng.below(3), pair.rng.below(largest))
+      pair.compare_all()
+    }
   }
 }
 

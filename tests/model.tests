@@ -1,5 +1,5 @@
-// Runs random calls on a Stacks and on plain lists of frames, and checks rules 1 to 7 of NOTES.md
-// after each. The regions are small, so that tasks compete for them.
+// Runs random calls on a Stacks and on plain lists of frames, and checks rules 1 to 7 and 12 of
+// NOTES.md after each. The regions are small, so that tasks compete for them.
 
 import random
 import stacks { Frame, Options, OutOfMemory, Stacks, Task, Usage }
@@ -37,6 +37,24 @@ fn World.push(edit self, index: Int) {
   expect address.offset == @tasks[index].depth()
   contents = pattern(size, @step)
   @pool.bytes(handle, address).copy_from(contents)
+  @tasks[index].frames.push(PlainFrame { address, contents })
+}
+
+// Rule 12.
+fn World.resize(edit self, index: Int) {
+  size = @rng.below(if @rng.chance(0.7) { 100 } else { 1200 })
+  handle = @tasks[index].handle
+  top = @tasks[index].frames.last() else return
+  address = @pool.resize(handle, size) catch OutOfMemory(_) {
+    @check_refusal(size)
+    return
+  }
+
+  expect address == Frame { offset: top.address.offset, size: u32(size) }
+  expect @pool.bytes(handle, address).starts_with(top.contents.first_items(size))
+  contents = pattern(size, @step)
+  @pool.bytes(handle, address).copy_from(contents)
+  _ = @tasks[index].frames.pop()
   @tasks[index].frames.push(PlainFrame { address, contents })
 }
 
@@ -94,7 +112,7 @@ fn World.pack_by_age(edit self) {
 fn World.act(edit self, index: Int) {
   handle = @tasks[index].handle
   is_asleep = @tasks[index].sleep is not none
-  match @rng.below(100) {
+  match @rng.below(115) {
     0..=2 => {
       @pool.finish(handle)
       @tasks[index] = PlainTask { handle: @pool.spawn(u32(@rng.below(3))) }
@@ -111,7 +129,8 @@ fn World.act(edit self, index: Int) {
       @tasks[index].sleep = Sleep { step: @step, tick: @tick }
     }
     28..=49 => @pop(index)
-    else => @push(index)
+    50..=99 => @push(index)
+    else => @resize(index)
   }
 }
 

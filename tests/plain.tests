@@ -74,14 +74,11 @@ pub fn PlainStacks.set_limit(edit self, id: Int, limit: Size?) fails LimitBelowD
 
 pub fn PlainStacks.push(edit self, id: Int, size: Int) -> Frame fails StackOverflow | OutOfMemory {
   offset = @depth(id)
-  if @limit(id) is some(limit) and room_for(size) > limit - offset {
-    @tasks[id].has_overflowed = true
-    fail StackOverflow { frame_size: size, depth: offset, limit }
-  }
+  @check_limit(id, offset, size)
 
   last = @tasks[id].segments.last()
   if not (last is some(top) and top.used() + room_for(size) <= top.block.size) {
-    block = @next_segment(id, header + room_for(size))
+    block = @next_segment(id, offset, header + room_for(size))
       else fail OutOfMemory { frame_size: size, free_bytes: @free_bytes() }
 
     @tasks[id].segments.push(Segment { block })
@@ -103,6 +100,29 @@ pub fn PlainStacks.pop(edit self, id: Int) {
   } else {
     task.segments.push(segment)
   }
+}
+
+pub fn PlainStacks.resize(edit self, id: Int, size: Int) -> Frame
+    fails StackOverflow | OutOfMemory {
+  top = @top(id) else panic("there's no frame")
+  @check_limit(id, top.offset, size)
+
+  level = @tasks[id].segments.size - 1
+  home = @tasks[id].segments[level]
+  if home.used() - room_for(top.size) + room_for(size) > home.block.size {
+    is_alone = home.sizes.size == 1
+    block = @next_segment(id, top.offset, header + room_for(size), keeps_small_spare: is_alone)
+      else fail OutOfMemory { frame_size: size, free_bytes: @free_bytes() }
+
+    @tasks[id].segments.push(Segment { block })
+  }
+
+  edit task = @tasks[id]
+  _ = task.segments[level].sizes.pop()
+  task.segments[task.segments.size - 1].sizes.push(size)
+  task.peak = max(task.peak, task.depth())
+  if task.segments[level].sizes.is_empty() { @release(task.segments.remove(level).block) }
+  Frame { offset: top.offset, size: u32(size) }
 }
 
 pub fn PlainStacks.sleep(edit self, id: Int) {
@@ -169,7 +189,20 @@ fn PlainStacks.learn(edit self, id: Int) {
   }
 }
 
-fn PlainStacks.next_segment(edit self, id: Int, least: Int) -> Block? {
+fn PlainStacks.check_limit(edit self, id: Int, offset: Int, size: Int) {
+  if @limit(id) is some(limit) and room_for(size) > limit - offset {
+    @tasks[id].has_overflowed = true
+    fail StackOverflow { frame_size: size, depth: offset, limit }
+  }
+}
+
+fn PlainStacks.next_segment(
+  edit self,
+  id: Int,
+  offset: Int,
+  least: Int,
+  keeps_small_spare: Bool = false,
+) -> Block? {
   edit task = @tasks[id]
   if task.spares.last() is some(spare) and spare.size >= least { return task.spares.pop() }
   if least > @size { return none }
@@ -178,10 +211,10 @@ fn PlainStacks.next_segment(edit self, id: Int, least: Int) -> Block? {
   room = if task.segments.is_empty() and task.spares.is_empty() {
     @starting_room(task.kind)
   } else {
-    max(usual_room, (task.depth() / 4).round_up(8))
+    max(usual_room, (offset / 4).round_up(8))
   }
 
-  if @tasks[id].spares.pop() is some(small) { @release(small) }
+  if not keeps_small_spare and @tasks[id].spares.pop() is some(small) { @release(small) }
   block =
     try @find_room(least, max(least, header + room), max(least, header + min(room, usual_room)))
   @counts.segments_allocated += 1
