@@ -282,14 +282,17 @@ pub inline fn Stacks.pop(edit self, task: Task) {
 // offset, and as many of its first bytes as both sizes have. Added bytes aren't cleared. Growing
 // can fail as a push can, and then the frame stays as it was.
 pub fn Stacks.resize(edit self, task: Task, size: Size) -> Frame fails StackOverflow | OutOfMemory {
-  index = @index_of_running(task)
+  _ = @index_of_running(task)
   top = @top(task) else panic("the task has no frame to resize")
   if size == top.size { return top }
   @check_limit(task, size, replaced: footprint(top.size))
 
-  if @has_window(task) { @close_window() }
-  if not @resize_on_own_segments(task, top, size) { @resize_on_new_segment(task, top, size) }
-  @slots[index].reach(u32(@slots[index].stack.depth()))
+  if @has_window(task) and @window.can_resize_top(size) {
+    @window.resize_top(size)
+  } else {
+    @resize_slowly(task, top, size)
+  }
+
   Frame { offset: top.offset, size: u32(size) }
 }
 
@@ -723,6 +726,13 @@ fn Stacks.pop_slowly(edit self, task: Task) {
   proof @look_at(index)
   if @slots[index].stack.pop(edit @memory) { Queue.spare_holders.add(edit @slots, index) }
   proof if before.is_sound() { @stays_sound(index, before) }
+}
+
+fn Stacks.resize_slowly(edit self, task: Task, top: Frame, size: Size) fails OutOfMemory {
+  if @has_window(task) { @close_window() }
+  if not @resize_on_own_segments(task, top, size) { @resize_on_new_segment(task, top, size) }
+  edit slot = @slots[task.index()]
+  slot.reach(u32(slot.stack.depth()))
 }
 
 // Returns false if the frame needs a new segment.

@@ -26,6 +26,21 @@ fn time_calls(name: Str, first_frame: Size, limit: Size? = none) {
   report(name, start, call_count)
 }
 
+// The frame has room to grow to 108 bytes where it is.
+fn time_resizes(name: Str, size: Size) {
+  var pool = Stacks.new(1 << 20)
+  task = pool.spawn()
+  _ = pool.push(task, 8)
+  start = Clock.monotonic()
+  for round in 0..call_count {
+    _ = pool.push(task, 16 + round % 32)
+    _ = pool.resize(task, size)
+    pool.pop(task)
+  }
+
+  report(name, start, call_count)
+}
+
 fn time_recursion(depth: Int) {
   var pool = Stacks.new(1 << 20)
   task = pool.spawn()
@@ -133,6 +148,8 @@ fn main() {
   time_calls("push and pop, inside a segment", 8)
   time_calls("push and pop, inside a segment, with a limit", 8, 4096)
   time_calls("push and pop, across a boundary", 124)
+  time_resizes("push, resize in place and pop", 100)
+  time_resizes("push, resize across a boundary and pop", 200)
   time_recursion(1000)
   time_return("pop, from 1,000 deep", (edit pool, task) => {
     for _ in 0..deep_count { pool.pop(task) }

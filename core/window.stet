@@ -273,6 +273,21 @@ pub inline fn Window.pop(edit self, owner: u64) fails Miss {
   @count -= 1
 }
 
+// Whether the window has the top frame, and that could take this size where it lies.
+pub fn Window.can_resize_top(self, size: Size) -> Bool {
+  @count > 0 and Int(@places[@count]) + footprint(size) <= @spans[@level()].end
+}
+
+pub inline fn Window.resize_top(edit self, size: Size) {
+  proved require @can_resize_top(size)
+
+  depth = u32(Int(@offsets[@count]) + footprint(size))
+  @peak = max(@peak, depth)
+  @offsets[@count + 1] = depth
+  @sizes[@count] = u32(size)
+  @tops[@count] = u32(Int(@places[@count]) + footprint(size))
+}
+
 // Makes `pop` miss when it comes to the top frame, in place of any frame that was watched before.
 pub fn Window.watch_top(edit self) {
   claim @owner == old @owner
