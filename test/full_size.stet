@@ -114,6 +114,26 @@ fn largest_region() {
   _ = pool.push(pool.spawn(), region_size - 20)
 }
 
+// The frame grows until it ends where the largest region does.
+fn largest_resize() {
+  region_size = (1 << 32) - 8
+  var pool = Stacks.new(region_size)
+  task = pool.spawn()
+  first = pool.push(task, 8)
+  pool.bytes(task, first).store_le64(0, 42)
+  largest = pool.free_bytes() - 20
+  for size in [largest, 8, largest] {
+    frame = pool.resize(task, size)
+    confirm(frame.size == size and pool.bytes(task, frame).load_le64(0) == 42, "a frame is kept")
+  }
+
+  pool.pop(task)
+  _ = pool.push(task, 8)
+  confirm(pool.resize(task, largest).size == largest, "a new frame grows as far")
+  pool.finish(task)
+  confirm(pool.free_bytes() == region_size, "no memory is lost")
+}
+
 fn main() {
   many_tasks()
   server_load(256, 214_885_968, Counts {
@@ -131,4 +151,5 @@ fn main() {
   runaway_with_limit()
   runaway_without_limit()
   largest_region()
+  largest_resize()
 }
