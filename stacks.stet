@@ -11,7 +11,9 @@ pub module
 
 part proofs/tasks, proofs/queues, proofs/frames, proofs/depths, proofs/laws
 
-import ./core/chain { Chain, Span, adds_frame, are_lowest_of, drops_frame, header_size, names }
+import ./core/chain {
+  Chain, Span, adds_frame, are_lowest_of, drops_frame, header_size, names, resizes_top,
+}
 import ./core/proofs/holdings { Holding, Run, are_separate, total_size, with_run }
 import ./core/proofs/layout { Spot, are_stacked, contents, depth_of }
 import ./core/region { Block, Region, word }
@@ -282,17 +284,53 @@ pub inline fn Stacks.pop(edit self, task: Task) {
 // offset, and as many of its first bytes as both sizes have. Added bytes aren't cleared. Growing
 // can fail as a push can, and then the frame stays as it was.
 pub fn Stacks.resize(edit self, task: Task, size: Size) -> Frame fails StackOverflow | OutOfMemory {
-  _ = @index_of_running(task)
+  spec was = (old self).top(task) else Frame { offset: 0, size: 0 }
+  spec overflows = (old self).would_overflow_at(task, was.offset, size)
+  spec fits = size == was.size or (old self).fits_in_place(task, was, size)
+  claim never allocates
+  claim (old self).is_running(task)
+    and if (old self).is_sound() { (old self).has_on_top(task, was) }
+
+  // Rules 7, 8, 9 and 12.
+  claim if (old self).is_valid() { (fails StackOverflow) == overflows }
+  claim if succeeds {
+    @has_resized(task, size, old self) and result.offset == was.offset and result.size == size
+  }
+
+  claim if fails StackOverflow(overflow) {
+    overflow.describes_at(task, was.offset, size, old self)
+      and @has_only_noted_overflow(task, old self)
+      and @follows(old self)
+  }
+
+  claim if fails OutOfMemory(refusal) {
+    refusal.frame_size == size and @has_refused(task, size, old self)
+  }
+
+  // It takes memory only if it has to.
+  claim if (old self).is_valid() and size == was.size { succeeds and identical(self, old self) }
+  claim if fits and not (fails StackOverflow) {
+    succeeds and @has_taken_nothing(old self) and @keeps_states_and_spares(old self)
+  }
+
+  claim @has_counted(succeeds and not fits and not (old self).fits_in_spare(task, size), old self)
+
   top = @top(task) else panic("the task has no frame to resize")
-  if size == top.size { return top }
   @check_limit(task, size, replaced: footprint(top.size))
+  if size == top.size { return top }
 
   if @has_window(task) and @window.can_resize_top(size) {
     @window.resize_top(size)
+    proof if (old self).is_sound() {
+      (old self).look_at(task.index())
+      @window.resize_keeps_frames(old @window, size, @slots[task.index()].stack, @memory)
+      @stays_sound_in_place(task.index(), old self)
+    }
   } else {
     @resize_slowly(task, top, size)
   }
 
+  proof if (old self).is_valid() { @resizes_within_limits(task, top, size, old self) }
   Frame { offset: top.offset, size: u32(size) }
 }
 
@@ -549,12 +587,13 @@ fn Stacks.push_slowly(edit self, task: Task, size: Size) -> Frame
   @push_on_new_segment(task, size)
 }
 
-// The frame would take the place of the stack's top `replaced` bytes.
+// The frame would take the place of the stack's top `replaced` bytes. Panics for a sleeper.
 inline fn Stacks.check_limit(edit self, task: Task, size: Size, replaced: Int = 0)
     fails StackOverflow {
-  claim @is_running(task) and fails == (old self).would_overflow(task, size)
+  spec offset = (old self).depth_at(task.index()) - replaced
+  claim @is_running(task) and fails == (old self).would_overflow_at(task, offset, size)
   claim if fails StackOverflow(overflow) {
-    overflow.describes(task, size, old self)
+    overflow.describes_at(task, offset, size, old self)
       and @has_only_noted_overflow(task, old self)
       and @follows(old self)
   } else {
@@ -729,15 +768,46 @@ fn Stacks.pop_slowly(edit self, task: Task) {
 }
 
 fn Stacks.resize_slowly(edit self, task: Task, top: Frame, size: Size) fails OutOfMemory {
+  proved require @is_running(task), if @is_sound() { @frames(task).size > 0 }
+  spec fits = (old self).fits_in_place(task, top, size)
+  claim if fails OutOfMemory(refusal) {
+    refusal.frame_size == size and @has_refused(task, size, old self)
+  } else {
+    @has_resized(task, size, old self)
+  }
+
+  claim if fits {
+    succeeds and @has_taken_nothing(old self) and @keeps_states_and_spares(old self)
+  }
+
+  claim @has_counted(succeeds and not fits and not (old self).fits_in_spare(task, size), old self)
+
   if @has_window(task) { @close_window() }
   if not @resize_on_own_segments(task, top, size) { @resize_on_new_segment(task, top, size) }
+  spec resized = self
   edit slot = @slots[task.index()]
   slot.reach(u32(slot.stack.depth()))
+  proof if resized.is_sound() { @stays_sound_in_place(task.index(), resized) }
 }
 
 // Returns false if the frame needs a new segment.
 fn Stacks.resize_on_own_segments(edit self, task: Task, top: Frame, size: Size) -> Bool {
+  proved require @is_running(task), not owns(@window, task.index())
+  spec fits = (old self).fits_in_place(task, top, size)
+  claim result == (fits or (old self).fits_in_spare(task, size))
+  claim if fits {
+    @has_taken_nothing(old self) and @keeps_states_and_spares(old self)
+  }
+
+  claim if not result {
+    identical(self, old self)
+  } else if (old self).frames(task).size > 0 {
+    @has_resized(task, size, old self)
+  }
+
+  proof @look_at(task.index())
   edit stack = @slots[task.index()].stack
+  proof stack.look_at(stack.layout.count(), @memory)
   if stack.has_room(footprint(size) - footprint(top.size)) {
     stack.resize_top(edit @memory, size)
   } else if stack.spare.has_room(footprint(size)) {
@@ -746,23 +816,67 @@ fn Stacks.resize_on_own_segments(edit self, task: Task, top: Frame, size: Size) 
     return false
   }
 
+  proof if (old self).is_sound() and (old self).frames(task).size > 0 {
+    @stays_sound(task.index(), old self)
+  }
+
   true
 }
 
 fn Stacks.resize_on_new_segment(edit self, task: Task, top: Frame, size: Size) fails OutOfMemory {
+  proved require @is_running(task), not owns(@window, task.index())
+  claim if fails OutOfMemory(refusal) {
+    refusal.frame_size == size and @has_refused(task, size, old self)
+  } else if (old self).frames(task).size > 0 {
+    @has_resized(task, size, old self)
+  }
+
+  claim @has_counted(succeeds, old self) and not owns(@window, task.index())
+
   needed = footprint(size)
   if header_size + needed > @memory.size { fail @refusal(size) }
   wanted = max(needed, @sizes.later_room(top.offset))
 
   // The new segment replaces the frame's own if it's alone there, and otherwise the small spare.
-  edit stack = @slots[task.index()].stack
-  if stack.has_spare() and top.offset > stack.current.base {
-    _ = stack.free_spare(0, Span {}, stack.spare, edit @memory)
-  }
-
+  if top.offset > @slots[task.index()].stack.current.base { @free_chain_spare(task) }
   block = @find_block(needed, wanted) else fail @refusal(size)
   @counts.segments_allocated += 1
+  @resize_on_block(task, block, size)
+}
+
+// Like `free_small_spare`, for a task that doesn't have the window.
+fn Stacks.free_chain_spare(edit self, task: Task) {
+  proved require @is_running(task), not owns(@window, task.index())
+  claim @keeps_states(old self) and @follows_but(task.index(), old self)
+  claim if (old self).is_sound() { @frames(task) == (old self).frames(task) }
+
+  proof @look_at(task.index())
+  edit stack = @slots[task.index()].stack
+  if not stack.has_spare() { return }
+  _ = stack.free_spare(0, Span {}, stack.spare, edit @memory)
+  proof if (old self).is_sound() { @stays_sound(task.index(), old self) }
+}
+
+fn Stacks.resize_on_block(edit self, task: Task, block: Block, size: Size) {
+  proved require @is_running(task), not owns(@window, task.index())
+  claim @keeps_states_and_spares(old self)
+  claim if (old self).is_sound()
+      and (old self).frames(task).size > 0
+      and is_loose(Run.of(block), old @slots, old @memory) {
+    @keeps_all_but(task.index(), old self)
+      and @lost_bytes() == (old self).lost_bytes() - block.size
+      and resizes_top(@frames(task), (old self).frames(task), size)
+  }
+
+  spec is_sound =
+    @is_sound() and @frames(task).size > 0 and is_loose(Run.of(block), @slots, @memory)
+  spec layout = @slots[task.index()].stack.layout
+  proof @look_at(task.index())
+  proof if is_sound { @can_give(Run.of(block), task.index(), layout.count()) }
   @slots[task.index()].stack.move_top_to(edit @memory, size, block)
+  proof if is_sound {
+    @stays_sound_from(task.index(), old self, with_run(layout.runs, layout.count(), Run.of(block)))
+  }
 }
 
 inline fn Stacks.locate(self, task: Task, frame: Frame) -> u32 {

@@ -124,6 +124,8 @@ pub inline fn Chain.pop(edit self, edit memory: Region) -> Bool {
       and @layout == (old @layout).without_frame()
       and @contents(memory) == contents(@layout.frames, old memory.bytes)
       and (old @layout.frames)[@layout.frames.size].footprint() <= @reach()
+      and result == (@layout.count() < (old @layout).count())
+      and keep_their_room(@layout.runs, @layout.runs.size, memory.bytes, old memory.bytes)
   }
 
   if @current.start == no_segment { panic("the task has no frame to pop") }
@@ -195,28 +197,145 @@ pub fn Chain.unwind(edit self, edit memory: Region, depth: Size) -> Bool {
 // Changes the top frame's size where it lies.
 pub fn Chain.resize_top(edit self, edit memory: Region, size: Size) {
   require @has_room(footprint(size) - footprint(@top_size(memory)))
+  claim @spare == old @spare and memory.free_bytes == old memory.free_bytes
+  claim if (old self).is_valid(old memory) and old @layout.frames.size > 0 {
+    @has_resized(size, memory, old self, old memory)
+  }
+
+  spec is_sound = @is_valid(memory) and @layout.frames.size > 0
+  proof if is_sound {
+    @layout.can_pop()
+    @layout.can_lift()
+    @look_at_frame(memory, @layout.frames.size - 1)
+  }
 
   @current.top -= u32(footprint(@top_size(memory)))
+  @layout = proof_only(@layout.lifted())
+  proof if is_sound {
+    prove every level in 0..@layout.runs.size {
+      @layout.has_header(level, memory.bytes, @layout.runs[level].header())
+    } by {
+      (old self).look_at(level, memory)
+    }
+
+    prove @is_entered(memory)
+  }
+
   @end_frame(edit memory, u32(Int(@current.top) + footprint(size)), u32(size))
+  proof if is_sound { @keeps_first_bytes(size, memory, old self, old memory) }
 }
 
 // Moves the top frame to the nearest spare, which links to `next`, and makes it larger there. If
 // that empties its segment, the segment is freed.
 pub fn Chain.move_top(edit self, edit memory: Region, size: Size, next: Span) {
   require @top_size(memory) <= size, @spare.has_room(footprint(size))
+  claim @spare == next
+  claim if (old self).is_valid(old memory)
+      and old @layout.frames.size > 0
+      and next.run() == (old @layout).run((old @layout).count() + 1) {
+    @has_resized(size, memory, old self, old memory)
+  }
+
+  spec is_sound =
+    @is_valid(memory) and @layout.frames.size > 0 and next.run() == @layout.run(@layout.count() + 1)
+  @copy_top_to_spare(edit memory)
+  spec copied = @holding(memory)
+  @discard_top(edit memory)
+  spec discarded = @holding(memory)
+  proof @look_at(@layout.count(), memory)
+  @enter_spare(edit memory, next)
+  spec entered = @holding(memory)
+  @end_frame(edit memory, u32(Int(@current.top) + footprint(size)), u32(size))
+  proof if is_sound {
+    first = (old self).holding(old memory)
+    discarded.follows_through(copied, first)
+    entered.follows_through(discarded, first)
+    @holding(memory).follows_through(entered, first)
+    prove @layout.frames[@layout.frames.size - 1].at == old @spare.start
+    @keeps_first_bytes(size, memory, old self, old memory)
+  }
+}
+
+fn Chain.copy_top_to_spare(self, edit memory: Region) {
+  require @spare.has_room(footprint(@top_size(memory)))
+  claim if @is_valid(old memory) and @layout.frames.size > 0 {
+    top = @layout.frames[@layout.frames.size - 1]
+    @keeps(memory, self, old memory)
+      and are_copied(memory.bytes, @spare.start, old memory.bytes, top.at, top.size)
+  }
+
+  spec is_sound = @is_valid(memory) and @layout.frames.size > 0
+  spec level = @layout.count()
+  proof if is_sound {
+    @layout.can_pop()
+    @look_at_frame(memory, @layout.frames.size - 1)
+    @look_at(level - 1, memory)
+    @look_at(level, memory)
+    prove @layout.runs[level - 1].is_apart(@layout.runs[level])
+  }
 
   length = footprint(@top_size(memory))
+  prove if is_sound {
+    @layout.frames[@layout.frames.size - 1].at == @current.top - length
+  }
+
   memory.copy_words(Int(@current.top) - length, @spare.start, length)
-  if @pop(edit memory) { _ = @free_spare(0, Span {}, @spare, edit memory) }
-  @enter_spare(edit memory, next)
-  @end_frame(edit memory, u32(Int(@current.top) + footprint(size)), u32(size))
+  proof if is_sound {
+    survives_write(@layout, level, @spare.start, @spare.start + length, old memory, memory)
+    prove @layout.has_headers(memory.bytes)
+  }
+}
+
+// Pops, but frees a segment that's emptied, so the spares stay as they were.
+fn Chain.discard_top(edit self, edit memory: Region) {
+  claim if (old self).is_valid(old memory) {
+    @follows(memory, old self, old memory)
+      and @layout.frames.size == old @layout.frames.size - 1
+      and are_lowest_of(@contents(memory), (old self).contents(old memory))
+      and @depth() == (old @layout.frames)[@layout.frames.size].offset
+      and @spare == old @spare
+      and @layout.run(@layout.count() + 1) == (old @layout).run((old @layout).count() + 1)
+      and are_copied(
+        memory.bytes,
+        @spare.start,
+        old memory.bytes,
+        @spare.start,
+        @spare.end - @spare.start,
+      )
+  }
+
+  spec is_sound = @is_valid(memory)
+  proof @look_at(@layout.count(), memory)
+  proof @look_at(@layout.count() - 1, memory)
+  if not @pop(edit memory) { return }
+  spec popped = @holding(memory)
+  _ = @free_spare(0, Span {}, @spare, edit memory)
+  proof if is_sound {
+    @holding(memory).follows_through(popped, (old self).holding(old memory))
+  }
 }
 
 // The same, but to a new segment, which goes under any spares.
 pub fn Chain.move_top_to(edit self, edit memory: Region, size: Size, block: Block) {
+  spec runs = with_run(old @layout.runs, (old @layout).count(), Run.of(block))
+  claim @spare == old @spare
+  claim if (old self).is_valid(old memory)
+      and old @layout.frames.size > 0
+      and (old self).holding(old memory).is_foreign(Run.of(block)) {
+    @is_valid(memory)
+      and @holding(memory).follows(Holding { runs, memory: old memory })
+      and resizes_top(@contents(memory), (old self).contents(old memory), size)
+  }
+
+  spec is_sound =
+    @is_valid(memory) and @layout.frames.size > 0 and @holding(memory).is_foreign(Run.of(block))
   next = @spare
   @add_spare(0, Span {}, Span.of(block), next, edit memory)
+  spec linked = @holding(memory)
   @move_top(edit memory, size, next)
+  proof if is_sound {
+    @holding(memory).follows_through(linked, Holding { runs: linked.runs, memory: old memory })
+  }
 }
 
 pub fn Chain.top(self, memory: Region) -> Frame? {
@@ -309,6 +428,7 @@ pub fn Chain.enter_spare(edit self, edit memory: Region, next: Span) {
       and @holding(memory).follows((old self).holding(old memory))
       and @layout == Layout { ..old @layout, bases: old @layout.bases + [(old @layout).depth()] }
       and differ_only_in(memory.bytes, old memory.bytes, span.run().header(), span.start)
+      and @contents(memory) == (old self).contents(old memory)
   }
 
   spec is_sound = @is_valid(memory) and next.run() == @layout.run(@layout.count() + 1)
@@ -340,6 +460,7 @@ pub inline fn Chain.add_spare(
       and @layout == (old @layout).with_runs(runs)
       and @holding(memory).follows(@holding(old memory))
       and keep_their_room(runs, runs.size, memory.bytes, old memory.bytes)
+      and @contents(memory) == (old self).contents(old memory)
   }
 
   spec is_sound = @can_add_spare(position, previous, spare, next, memory)
@@ -377,7 +498,7 @@ pub inline fn Chain.free_spare(
     @keeps(memory, old self, old memory)
       and @layout == (old @layout).without_run(level)
       and result.run() == @layout.run(level)
-      and keep_their_room(@layout.runs, level, memory.bytes, old memory.bytes)
+      and keep_their_room(@layout.runs, @layout.runs.size, memory.bytes, old memory.bytes)
   }
 
   spec is_sound = @is_valid(memory) and @has_spare_at(position, previous, spare) and spare.exists()
@@ -394,7 +515,8 @@ pub inline fn Chain.free_spare(
   @layout = proof_only(@layout.without_run(freed))
   spec unlinked = memory
   prove if is_sound {
-    @layout.is_ordered() and keep_their_room(@layout.runs, freed, memory.bytes, old memory.bytes)
+    @layout.is_ordered()
+      and keep_their_room(@layout.runs, @layout.runs.size, memory.bytes, old memory.bytes)
   }
 
   @link(position, previous, next, edit memory)

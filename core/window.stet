@@ -13,6 +13,7 @@ part proofs/window
 
 import ./chain {
   Chain, Frame, Span, Usage, adds_frame, differ_only_in, drops_frame, footprint, keep_their_room,
+  resizes_top,
 }
 import ./proofs/holdings { Run, with_run }
 import ./proofs/layout { Content, Layout, Spot, are_stacked, contents, depth_of }
@@ -280,6 +281,8 @@ pub fn Window.can_resize_top(self, size: Size) -> Bool {
 
 pub inline fn Window.resize_top(edit self, size: Size) {
   proved require @can_resize_top(size)
+  claim @has_resized(old self, size) and @owner == old @owner
+  claim if (old self).watches_for_spare() { @watches_for_spare() }
 
   depth = u32(Int(@offsets[@count]) + footprint(size))
   @peak = max(@peak, depth)

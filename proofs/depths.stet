@@ -33,12 +33,26 @@ spec fn Stacks.is_within_limits(self) -> Bool {
 }
 
 spec fn Stacks.would_overflow(self, task: Task, size: Size) -> Bool {
-  @limit_at(task.index()) is some(limit) and @depth_at(task.index()) + footprint(size) > limit
+  @would_overflow_at(task, @depth_at(task.index()), size)
+}
+
+spec fn Stacks.would_overflow_at(self, task: Task, offset: Int, size: Size) -> Bool {
+  @limit_at(task.index()) is some(limit) and offset + footprint(size) > limit
 }
 
 spec fn StackOverflow.describes(self, task: Task, size: Size, pool: Stacks) -> Bool {
+  @describes_at(task, pool.depth_at(task.index()), size, pool)
+}
+
+spec fn StackOverflow.describes_at(
+  self,
+  task: Task,
+  offset: Int,
+  size: Size,
+  pool: Stacks,
+) -> Bool {
   @frame_size == size
-    and @depth == pool.depth_at(task.index())
+    and @depth == offset
     and pool.limit_at(task.index()) is some(limit)
     and @limit == limit
 }
@@ -129,4 +143,18 @@ proof fn Stacks.grows_within_limits(self, task: Task, frame: Frame, before: Stac
 
   before.look_at_depth(task.index(), 0)
   @look_at_depth(task.index(), before.frames(task).size)
+}
+
+proof fn Stacks.resizes_within_limits(self, task: Task, top: Frame, size: Size, before: Stacks) {
+  require before.is_valid(),
+    task.index() < @slots.size,
+    before.has_on_top(task, top),
+    @has_resized(task, size, before),
+    @keeps_limits_but(-1, before),
+    @slots.size == before.slots.size
+  require not before.would_overflow_at(task, top.offset, size)
+  claim @is_within_limits()
+
+  before.look_at_depth(task.index(), 0)
+  prove fit_in(@frames(task), @limit_at(task.index()))
 }

@@ -113,6 +113,27 @@ spec fn Stacks.has_popped(self, task: Task, before: Stacks) -> Bool {
     }
 }
 
+spec fn Stacks.has_resized(self, task: Task, size: Size, before: Stacks) -> Bool {
+  @follows_but(task.index(), before)
+    and if before.is_sound() { resizes_top(@frames(task), before.frames(task), size) }
+}
+
+spec fn Stacks.has_on_top(self, task: Task, top: Frame) -> Bool {
+  frames = @frames(task)
+  frames.size > 0
+    and frames[frames.size - 1].offset == top.offset
+    and frames[frames.size - 1].bytes.size == top.size
+}
+
+// The task's top frame could take this size where it is.
+spec fn Stacks.fits_in_place(self, task: Task, top: Frame, size: Size) -> Bool {
+  footprint(size) - footprint(top.size) <= @room(task)
+}
+
+spec fn Stacks.fits_in_spare(self, task: Task, size: Size) -> Bool {
+  footprint(size) <= @spare_at(task.index()).end - @spare_at(task.index()).start
+}
+
 // What's known of one task.
 proof fn Stacks.look_at(self, index: Int) {
   claim if @is_sound() and 0 <= index < @slots.size {

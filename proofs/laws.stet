@@ -74,7 +74,8 @@ fn unused_room(pool: Stacks, task: Task) -> Int {
   usage.segment_bytes + usage.spare_bytes - 16 * usage.segments - pool.depth(task)
 }
 
-// Rule 6. Only its own push gives a task memory, so a task that has finished goes on holding none.
+// Rule 6. Only its own push or resize gives a task memory, so a task that has finished goes on
+// holding none.
 fn finish_all(edit pool: Stacks, tasks: [Task]) {
   claim if (old pool).is_valid() and every index in 0..old pool.slots.size {
     (old pool).holds_nothing(index) or any task in tasks { task.index() == index }
@@ -129,4 +130,13 @@ fn is_too_deep(pool: Stacks, task: Task) -> Bool {
   depth = pool.depth(task)
   proof if pool.is_valid() { pool.look_at_depth(task.index(), 0) }
   pool.limit(task) is some(limit) and depth > limit
+}
+
+// A frame can always shrink, however full the region is and whatever its task's limit.
+fn shrink_top(edit pool: Stacks, task: Task, size: Size) fails StackOverflow | OutOfMemory {
+  require pool.top(task) is some(top) and size <= top.size
+  claim if (old pool).is_valid() { succeeds and pool.has_taken_nothing(old pool) }
+
+  proof pool.look_at(task.index())
+  _ = pool.resize(task, size)
 }

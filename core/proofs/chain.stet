@@ -429,6 +429,53 @@ pub spec fn drops_frame(now: [Content], before: [Content], reach: Int) -> Bool {
     and (before[now.size].bytes.size + trailer_size + word - 1) / word * word <= reach
 }
 
+// The same frames, but the top one has this size, and as many of its first bytes as both sizes
+// have.
+pub spec fn resizes_top(now: [Content], before: [Content], size: Int) -> Bool {
+  top = before.size - 1
+  now.size == before.size > 0
+    and (every index in 0..top { now[index] == before[index] })
+    and now[top].offset == before[top].offset
+    and now[top].bytes.size == size
+    and every at in 0..min(size, before[top].bytes.size) {
+      now[top].bytes[at] == before[top].bytes[at]
+    }
+}
+
+pub spec fn Chain.has_resized(
+  self,
+  size: Int,
+  memory: Region,
+  before: Chain,
+  earlier: Region,
+) -> Bool {
+  @follows(memory, before, earlier)
+    and resizes_top(@contents(memory), before.contents(earlier), size)
+}
+
+// This many bytes at `to` are the ones that were at `from`.
+spec fn are_copied(bytes: [u8], to: Int, before: [u8], from: Int, count: Int) -> Bool {
+  0 <= to <= bytes.size - count
+    and 0 <= from <= before.size - count
+    and every at in to..to + count { bytes[at] == before[at - to + from] }
+}
+
+// The top frame starts with the same bytes of the region, so it starts with the same contents.
+proof fn Chain.keeps_first_bytes(self, size: Int, memory: Region, before: Chain, earlier: Region) {
+  top = before.layout.frames.size - 1
+  (now, was) = (@layout.frames[top], before.layout.frames[top])
+
+  require @is_valid(memory), before.is_valid(earlier), @layout.frames.size == top + 1 > 0
+  require every index in 0..top { @contents(memory)[index] == before.contents(earlier)[index] }
+  require now.offset == was.offset, now.size == size
+  require are_copied(memory.bytes, now.at, earlier.bytes, was.at, min(size, was.size))
+
+  claim resizes_top(@contents(memory), before.contents(earlier), size)
+
+  @look_at_frame(memory, top)
+  before.look_at_frame(earlier, top)
+}
+
 // The same frames, less any number from the top.
 pub spec fn are_lowest_of(now: [Content], before: [Content]) -> Bool {
   now.size <= before.size and every index in 0..now.size { now[index] == before[index] }

@@ -297,6 +297,24 @@ pub proof fn Layout.can_pop(self) {
   prove are_stacked(after.frames)
 }
 
+// Without the top frame, but still in its segment, even if that's now empty.
+pub spec fn Layout.lifted(self) -> Layout {
+  if @frames.size == 0 { return self }
+  bases = with_depth(@bases, @frames[@frames.size - 1].offset)
+  Layout { runs: @runs, bases, frames: @frames[..@frames.size - 1] }
+}
+
+pub proof fn Layout.can_lift(self) {
+  require @is_ordered(), @is_filled(), @frames.size > 0
+  claim @lifted().is_ordered()
+
+  prove @has_place_for(@frames[@frames.size - 1])
+
+  @can_pop()
+  prove are_rising(@lifted().bases)
+  prove are_stacked(@lifted().frames)
+}
+
 pub spec fn Layout.with_runs(self, runs: [Run]) -> Layout { Layout { ..self, runs } }
 
 // The segments from this level up have no unused room.
