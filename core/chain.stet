@@ -242,16 +242,10 @@ pub fn Chain.move_top(edit self, edit memory: Region, size: Size, next: Span) {
   spec copied = @holding(memory)
   @discard_top(edit memory)
   spec discarded = @holding(memory)
-  proof @look_at(@layout.count(), memory)
   @enter_spare(edit memory, next)
-  spec entered = @holding(memory)
   @end_frame(edit memory, u32(Int(@current.top) + footprint(size)), u32(size))
   proof if is_sound {
-    first = (old self).holding(old memory)
-    discarded.follows_through(copied, first)
-    entered.follows_through(discarded, first)
-    @holding(memory).follows_through(entered, first)
-    prove @layout.frames[@layout.frames.size - 1].at == old @spare.start
+    discarded.follows_through(copied, (old self).holding(old memory))
     @keeps_first_bytes(size, memory, old self, old memory)
   }
 }
@@ -268,17 +262,11 @@ fn Chain.copy_top_to_spare(self, edit memory: Region) {
   spec level = @layout.count()
   proof if is_sound {
     @layout.can_pop()
-    @look_at_frame(memory, @layout.frames.size - 1)
     @look_at(level - 1, memory)
-    @look_at(level, memory)
     prove @layout.runs[level - 1].is_apart(@layout.runs[level])
   }
 
   length = footprint(@top_size(memory))
-  prove if is_sound {
-    @layout.frames[@layout.frames.size - 1].at == @current.top - length
-  }
-
   memory.copy_words(Int(@current.top) - length, @spare.start, length)
   proof if is_sound {
     survives_write(@layout, level, @spare.start, @spare.start + length, old memory, memory)

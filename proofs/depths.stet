@@ -154,7 +154,4 @@ proof fn Stacks.resizes_within_limits(self, task: Task, top: Frame, size: Size, 
     @slots.size == before.slots.size
   require not before.would_overflow_at(task, top.offset, size)
   claim @is_within_limits()
-
-  before.look_at_depth(task.index(), 0)
-  prove fit_in(@frames(task), @limit_at(task.index()))
 }

@@ -473,7 +473,6 @@ proof fn Chain.keeps_first_bytes(self, size: Int, memory: Region, before: Chain,
   claim resizes_top(@contents(memory), before.contents(earlier), size)
 
   @look_at_frame(memory, top)
-  before.look_at_frame(earlier, top)
 }
 
 // The same frames, less any number from the top.

@@ -308,11 +308,7 @@ pub proof fn Layout.can_lift(self) {
   require @is_ordered(), @is_filled(), @frames.size > 0
   claim @lifted().is_ordered()
 
-  prove @has_place_for(@frames[@frames.size - 1])
-
   @can_pop()
-  prove are_rising(@lifted().bases)
-  prove are_stacked(@lifted().frames)
 }
 
 pub spec fn Layout.with_runs(self, runs: [Run]) -> Layout { Layout { ..self, runs } }
