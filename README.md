@@ -26,6 +26,20 @@ fn main() {
 
 demo/main.stet does the same for a server's connections. Build it with `stet build demo/main.stet -o tmp/demo`, and run `tmp/demo`.
 
+## Resizing the top frame
+For a tail call, or to spread a list of arguments, a running task can make its top frame larger or smaller.
+
+```stet
+var locals = pool.push(task, 60)
+pool.bytes(task, locals).store_le32(0, 42)
+locals = pool.resize(task, 1000)
+Console.print("{pool.bytes(task, locals).load_le32(0)}")  // 42
+```
+
+The frame keeps its offset, and as many of its first bytes as both sizes have. Added bytes aren't cleared. **Use the address that `resize` returns,** since the old one is like a popped frame's once the size has changed. A depth that's reached this way counts toward what the task's kind learns.
+
+A frame that still fits where it is takes no memory. Otherwise it moves, to memory that's found as for a push, and holds its old place until then. Growing can fail as a push can, with `StackOverflow` or `OutOfMemory`, and the frame then stays as it was.
+
 ## Stopping a runaway task
 Without a limit, one task that recurses without end takes the whole region. This is demo/runaway.stet, which sets a limit, catches the overflow, prints the backtrace, unwinds and carries on.
 
@@ -91,6 +105,7 @@ A limit is on `depth`, which counts each frame's size plus 4 bytes, rounded up t
 | `Stacks.new(size, options, default_limit)` | Makes a region of under 4 GiB. The `Options` set the segments' sizes, and each new task gets the default limit. You can leave out either. |
 | `spawn(kind)`, `finish(task)` | Start a task, and end one in any state. |
 | `push(task, size)`, `pop(task)` | Add and remove a running task's top frame. Only `push` can fail, with `StackOverflow` or `OutOfMemory`. |
+| `resize(task, size)` | Changes the size of a running task's top frame, and returns its new address. It can fail as `push` can, and panics if there's no frame. |
 | `set_limit(task, limit)` | Changes a task's limit in any state, or removes it with `none`. It fails with `LimitBelowDepth` if the task is already deeper. |
 | `walk(task)` | Iterates over a task's frames in any state, newest first. Each `Visit` has the `frame` and its `bytes` to read. |
 | `unwind(task, depth)` | Pops a running task back to 0, its present depth or one of its frames' offsets. Any other depth panics. |
@@ -107,7 +122,7 @@ A `Frame` is an offset in its task and a size, so it stays valid when the bytes 
 One `Stacks` serves one thread. **A `Task` doesn't know its `Stacks`.** Given to another, it names the task there that has the same handle, and panics only if there's none.
 
 ## When memory is short
-A push that finds no block for a segment takes these steps, and stops as soon as it has one.
+A push or a resize that finds no block for a segment takes these steps, and stops as soon as it has one.
 1. It reclaims spares.
 2. It packs sleepers, the longest asleep first. A sleeper's frames move to one exact block, or if there's none, each of its segments is cut to size.
 3. It takes a smaller segment, if its frame fits.
@@ -133,6 +148,8 @@ Calls are quickest for one task at a time, within 63 frames of where it woke, si
 
 Those tasks have 35 MiB of frames, and run in a region of 40 MiB with no push refused. In one that tight, the rare push that reaches step 4 takes about 30 ms. A frame larger than any free block can cause such a pause in a roomier region too.
 
+A resize between a push and a pop makes them take about 2.5 times as long, or 15 times if the frame moves. A move copies the frame, and a large frame gets no room to grow further. So ask for the whole size at once: growing to 1 MiB in steps of 8 bytes takes 6 s.
+
 Packing takes time in proportion to the whole stack, about 0.1 ms for each MiB, even if only one frame has changed. So a task that recurses through 40,000 frames of 60 bytes, and is packed at every level, spends 4 s on that.
 
 A walk takes the same time for each frame, however deep it lies, where `bytes` takes a step for each segment above it. In test/full_size.stet, walking and unwinding 1.2 million frames in 20,000 segments takes about 50 ms.
@@ -145,27 +162,28 @@ bench/ticket.stet times a busy server: 100,000 tasks with 30 MiB of frames, and 
 The proofs are about calls that return or fail. Most of them start from `is_valid()`, which is proved of a new `Stacks`, after every call and after any write through `bytes`. So they cover any sequence of calls. The rules have their numbers from NOTES.md.
 
 **Proved:**
-1. **Frames keep their bytes.** A push adds one frame to its task, a pop removes the top one, `unwind` removes those from its depth up, and `finish` discards that task's. No call changes any other frame's offset, size or bytes, even if it reclaims, packs or compacts. A write through `bytes` changes only that frame, so no two frames overlap. `bytes` lends nothing but a frame that its task has now, and its search misses none.
-2. **A boundary allocates once.** A push takes no memory if its frame fits the top segment or the nearest spare, and any other push that succeeds adds one segment to `counts`. After a pop, a frame as large as the popped one fits. That room lasts through sleeping, waking and other tasks' calls, until `counts` shows a spare reclaimed or a sleeper packed. So a repeated call allocates only the first time. That it then takes just the one segment that it counts is only tested, and so is repeating a whole nest of calls without allocating.
+1. **Frames keep their bytes.** A push adds one frame to its task, a pop removes the top one, `resize` changes just that one, `unwind` removes those from its depth up, and `finish` discards that task's. No call changes any other frame's offset, size or bytes, even if it reclaims, packs or compacts. A write through `bytes` changes only that frame, so no two frames overlap. `bytes` lends nothing but a frame that its task has now, and its search misses none.
+2. **A boundary allocates once.** A push takes no memory if its frame fits the top segment or the nearest spare, and any other push that succeeds adds one segment to `counts`. After a pop, a frame as large as the popped one fits. That room lasts through sleeping, waking and other tasks' calls, until `counts` shows a spare reclaimed or a sleeper packed. So a repeated call allocates only the first time. That it then takes just the one segment that it counts is only tested, and so is repeating a whole nest of calls, or a call that resizes its frame, without allocating.
 3. **No sleeper is packed while any task has a spare,** including the task that has the window.
 4. **Only a sleeping task is packed.** A task is running from its `spawn` or `wake` until its own `sleep` or `finish`, whatever other calls are made. That pressure leaves a running task's segments their sizes is only tested.
 5. **A packed task holds no spare and no unused room.**
 6. **No memory is lost.** Every byte is free or in one task's blocks, and `usage` adds up to what a task holds. When every task that holds memory has finished, the region is one free block.
-7. **A push runs out of memory only if** its frame could never fit in the region, or if no task has a spare, every sleeper is packed, and the frame would leave less than a 32nd free. A refusal changes no frame.
-8. **No task is deeper than its limit.** A push overflows exactly when it would pass the limit, and the failure has the frame's size, the depth and the limit. A new task has the default limit, and only its own `set_limit` changes that. That call is refused exactly when the limit is below the depth, and then changes nothing.
+7. **A push or a resize runs out of memory only if** its frame could never fit in the region, or if no task has a spare, every sleeper is packed, and the frame would leave less than a 32nd free. A refusal changes no frame.
+8. **No task is deeper than its limit.** A push or a resize overflows exactly when it would pass the limit, and the failure has the size that was asked for, the depth beneath that frame and the limit. A new task has the default limit, and only its own `set_limit` changes that. That call is refused exactly when the limit is below the depth, and then changes nothing.
 9. **An overflow disturbs nothing.** It notes that its task has overflowed, and changes no byte of the region, no count and no other task. From then on, that task's `sleep` and `finish` change no kind's size.
 10. **A walk gives exactly the task's frames,** each once and newest first, with their bytes, and then ends.
 11. **Unwinding keeps just the frames below the depth,** with their bytes, and leaves the same number of bytes free. It returns only for a running task, and a depth that's 0 or where one of its frames ends.
+12. **A resized frame keeps its offset and its first bytes,** and no other frame changes. `resize` returns only for a running task that has a frame. The same size changes nothing, and a smaller one never fails. A frame that fits where it is takes no memory, and one segment is added to `counts` only if it fits neither there nor the nearest spare.
 
-It's also proved that `spawn` gives a task an empty stack that no other task has, that pushing, popping, packing, waking, walking and unwinding never use the heap, that a pop frees nothing, that waking changes nothing in the region, and that a step of learning moves one kind's size toward the depth that it's given and never past it, and never raises it above `max_learned_room`.
+It's also proved that `spawn` gives a task an empty stack that no other task has, that pushing, popping, resizing, packing, waking, walking and unwinding never use the heap, that a pop frees nothing, that waking changes nothing in the region, and that a step of learning moves one kind's size toward the depth that it's given and never past it, and never raises it above `max_learned_room`.
 
 **Checked on every call:** each access stays inside the region and its tables, and each sum fits its type. No proof says that those checks pass, or that a call ends. So **that correct use never panics is only tested.**
 
 **Only tested:**
-- That misuse panics, apart from what's proved of `bytes` and `unwind`.
+- That misuse panics, apart from what's proved of `bytes`, `resize` and `unwind`.
 - That unwinding leaves the same spares as so many pops, that limits don't affect segments' sizes, and how long walking and unwinding take.
 - The choices that the rules leave open: each segment's size and place, the order of reclaiming and packing, who's due in `pack_long_sleepers`, when a kind learns and from what depth, and the counts of spares reclaimed and sleepers packed. tests/agreement.tests compares every answer with the plain version in tests/plain.tests. That agreement isn't proved.
 
-tests/model.tests checks rules 1 to 7 again after each of many random calls, against plain lists of frames. test/full_size.stet runs 100,000 tasks under pressure, the busy server, a runaway with a limit and without, and the largest region.
+tests/model.tests checks rules 1 to 7 and 12 again after each of many random calls, against plain lists of frames. test/full_size.stet runs 100,000 tasks under pressure, the busy server, a runaway with a limit and without, the largest region and the largest resize.
 
 To read the claims, start with the `pub` functions of stacks.stet and with proofs/laws.stet. Their terms and lemmas are in proofs/ and core/proofs/. `stet doc core/chain.stet --code` prints a file without its proofs.
