@@ -97,7 +97,7 @@ Carrying on:
   in handler, at 0
 ```
 
-A limit is on `depth`, which counts each frame's size plus 4 bytes, rounded up to a multiple of 8. It's checked before any memory is looked for. From its first overflow on, a task has no effect on its kind's starting size.
+A limit is on `depth`, which counts each frame's size plus 4 bytes, rounded up to a multiple of 8, and not on the memory that the task holds. It's checked before any memory is looked for. From its first overflow on, a task has no effect on its kind's starting size.
 
 ## Calls
 | Call | What it does |
@@ -163,17 +163,19 @@ The proofs are about calls that return or fail. Most of them start from `is_vali
 
 **Proved:**
 1. **Frames keep their bytes.** A push adds one frame to its task, a pop removes the top one, `resize` changes just that one, `unwind` removes those from its depth up, and `finish` discards that task's. No call changes any other frame's offset, size or bytes, even if it reclaims, packs or compacts. A write through `bytes` changes only that frame, so no two frames overlap. `bytes` lends nothing but a frame that its task has now, and its search misses none.
-2. **A boundary allocates once.** A push takes no memory if its frame fits the top segment or the nearest spare, and any other push that succeeds adds one segment to `counts`. After a pop, a frame as large as the popped one fits. That room lasts through sleeping, waking and other tasks' calls, until `counts` shows a spare reclaimed or a sleeper packed. So a repeated call allocates only the first time. That it then takes just the one segment that it counts is only tested, and so is repeating a whole nest of calls, or a call that resizes its frame, without allocating.
-3. **No sleeper is packed while any task has a spare,** including the task that has the window.
+2. **Pushing and popping the same frame again and again allocates at most one segment,** by `counts`, unless pressure takes the room. A push takes no memory if its frame fits the top segment or the nearest spare, and any other push that succeeds counts one segment. After a pop, a frame as large as the popped one fits. That room lasts through sleeping, waking and other tasks' calls, until a spare is reclaimed or a sleeper packed.
+3. **No sleeper is packed while any task has a spare.**
 4. **Only a sleeping task is packed.** A task is running from its `spawn` or `wake` until its own `sleep` or `finish`, whatever other calls are made. That pressure leaves a running task's segments their sizes is only tested.
 5. **A packed task holds no spare and no unused room.**
 6. **No memory is lost.** Every byte is free or in one task's blocks, and `usage` adds up to what a task holds. When every task that holds memory has finished, the region is one free block.
-7. **A push or a resize runs out of memory only if** its frame could never fit in the region, or if no task has a spare, every sleeper is packed, and the frame would leave less than a 32nd free. A refusal changes no frame.
+7. **A push or a resize runs out of memory only if the region is full,** or its frame could never fit there. Full means that no task has a spare, every sleeper is packed, and a new segment for the whole frame would leave less than a 32nd free. A frame that has to move needs that segment as well as its old one. A refusal changes no frame.
 8. **No task is deeper than its limit.** A push or a resize overflows exactly when it would pass the limit, and the failure has the size that was asked for, the depth beneath that frame and the limit. A new task has the default limit, and only its own `set_limit` changes that. That call is refused exactly when the limit is below the depth, and then changes nothing.
-9. **An overflow disturbs nothing.** It notes that its task has overflowed, and changes no byte of the region, no count and no other task. From then on, that task's `sleep` and `finish` change no kind's size.
+9. **An overflow disturbs nothing.** It changes no byte of the region, no count and no other task. From then on, its own task's `sleep` and `finish` change no kind's size.
 10. **A walk gives exactly the task's frames,** each once and newest first, with their bytes, and then ends.
 11. **Unwinding keeps just the frames below the depth,** with their bytes, and leaves the same number of bytes free. It returns only for a running task, and a depth that's 0 or where one of its frames ends.
-12. **A resized frame keeps its offset and its first bytes,** and no other frame changes. `resize` returns only for a running task that has a frame. The same size changes nothing, and a smaller one never fails. A frame that fits where it is takes no memory, and one segment is added to `counts` only if it fits neither there nor the nearest spare.
+12. **A resized frame keeps its offset and its first bytes,** and no other frame changes. `resize` returns only for a running task that has a frame. The same size changes nothing, and a smaller one never fails. A frame that fits where it is takes no memory and frees none. A resize counts a new segment only if the frame fits neither there nor the nearest spare.
+
+**No rule bounds the memory that a running task holds.** Unused room in its segments isn't free in rule 7, and isn't depth in rule 8. A task that grows each frame and shrinks it again before it recurses can fill the region while it's far below its limit. REVIEWS.md has an example.
 
 It's also proved that `spawn` gives a task an empty stack that no other task has, that pushing, popping, resizing, packing, waking, walking and unwinding never use the heap, that a pop frees nothing, that waking changes nothing in the region, and that a step of learning moves one kind's size toward the depth that it's given and never past it, and never raises it above `max_learned_room`.
 
@@ -181,6 +183,8 @@ It's also proved that `spawn` gives a task an empty stack that no other task has
 
 **Only tested:**
 - That misuse panics, apart from what's proved of `bytes`, `resize` and `unwind`.
+- That a push or a resize takes just the one segment that it counts.
+- That two other kinds of repeated call allocate only the first time: pushing several frames and then popping them all, and pushing one frame, growing it and popping it. A call that mixes pushes, pops or resizes in other ways can allocate again when it's repeated.
 - That unwinding leaves the same spares as so many pops, that limits don't affect segments' sizes, and how long walking and unwinding take.
 - The choices that the rules leave open: each segment's size and place, the order of reclaiming and packing, who's due in `pack_long_sleepers`, when a kind learns and from what depth, and the counts of spares reclaimed and sleepers packed. tests/agreement.tests compares every answer with the plain version in tests/plain.tests. That agreement isn't proved.
 
