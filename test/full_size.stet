@@ -67,6 +67,31 @@ fn runaway_with_limit() {
   }
 
   confirm(pool.walk(task).count() == 10_082, "every push below the limit succeeds")
+  confirm_undisturbed(edit pool, sleepers)
+}
+
+fn run_away_resizing(edit pool: Stacks, task: Task) {
+  loop {
+    _ = pool.push(task, 60)
+    for size in [48_000, 60] { _ = pool.resize(task, size) }
+  }
+}
+
+fn runaway_that_resizes() {
+  var pool = Stacks.new(128 << 20)
+  sleepers = add_sleepers(edit pool)
+  task = pool.spawn(kind: 1)
+  pool.set_limit(task, 1_048_576)
+  run_away_resizing(edit pool, task) catch StackOverflow(overflow) {
+    expected = StackOverflow { frame_size: 48_000, depth: 1_000_576, limit: 1_048_576 }
+    confirm(overflow == expected and pool.depth(task) == 1_000_640, "it overflows at its limit")
+  }
+
+  Log.line("A runaway that resizes holds {pool.usage(task).segment_bytes} bytes")
+  confirm_undisturbed(edit pool, sleepers)
+}
+
+fn confirm_undisturbed(edit pool: Stacks, sleepers: [Task]) {
   confirm(pool.counts.sleepers_packed == 0, "no sleeper is packed")
   for sleeper in sleepers[..1000] {
     pool.wake(sleeper)
@@ -149,6 +174,7 @@ fn main() {
   })
 
   runaway_with_limit()
+  runaway_that_resizes()
   runaway_without_limit()
   largest_region()
   largest_resize()

@@ -171,3 +171,28 @@ test "a frame keeps its bytes when its resize compacts the region, or is refused
   expect pool.resize(grower, 1740) == Frame { offset: 0, size: 1740 }
   expect top_keeps(pool, grower, 100, 1) and top_keeps(pool, sleeper, 60, 2)
 }
+
+// The call spreads a list of arguments, and is done with them before it recurses.
+fn spread_and_shrink(edit pool: Stacks, task: Task, salt: Int) -> Frame {
+  _ = push_marked(edit pool, task, 60, salt)
+  _ = pool.resize(task, 4000)
+  pool.resize(task, 60)
+}
+
+test "a recursion that grows and shrinks each frame doesn't run out of memory" {
+  var pool = Stacks.new(1 << 20)
+  task = pool.spawn()
+  frames = List.filled_by(2000, salt => spread_and_shrink(edit pool, task, salt))
+  expect pool.depth(task) == 128_000
+  for salt, frame in frames { expect pool.bytes(task, frame) == pattern(60, salt) }
+  pool.finish(task)
+  expect pool.free_bytes() == 1_048_576
+}
+
+test "with a limit, that recursion overflows" {
+  var pool = Stacks.new(1 << 20, default_limit: 32_768)
+  task = pool.spawn()
+  for salt in 0..450 { _ = spread_and_shrink(edit pool, task, salt) }
+  expect spread_and_shrink(edit pool, task, 450) fails StackOverflow(overflow)
+    and overflow == StackOverflow { frame_size: 4000, depth: 28_800, limit: 32_768 }
+}
