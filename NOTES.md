@@ -17,6 +17,7 @@
 10. A walk gives exactly the task's frames, each once and newest first.
 11. Unwinding keeps every frame below the depth, with its bytes.
 12. A resized frame keeps its offset and its first bytes, and no other frame changes.
+13. However a task pushes, pops and resizes, it holds at most five times its greatest depth apart from spares, plus the room of its starting segment or of a usual one, whichever is more.
 
 ## Other rules
 - Spares are reclaimed a task at a time, starting with the task that first left one since it was last reclaimed.

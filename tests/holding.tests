@@ -1,0 +1,62 @@
+// Draws a call that pushes, pops and resizes in any way, and checks the memory that its task holds.
+
+import random
+import stacks { Options, Stacks, Task }
+
+type Step = push(Int) | pop | resize(Int) | nap
+
+// The steps start by pushing the call's own frame, and end with that frame on top.
+fn draw_call(edit rng: random.Rng) -> List<Step> {
+  var steps: List<Step> = [:push(draw_size(edit rng))], nested = 0
+  for _ in 0..rng.below(10) {
+    match rng.below(8) {
+      0..=1 => {
+        steps.push(:push(draw_size(edit rng)))
+        nested += 1
+      }
+      2..=4 if nested > 0 => {
+        steps.push(:pop)
+        nested -= 1
+      }
+      5 => steps.push(:nap)
+      else => steps.push(:resize(draw_size(edit rng)))
+    }
+  }
+
+  steps.grow_by(nested, :pop)
+  steps
+}
+
+fn draw_size(edit rng: random.Rng) -> Int { rng.below([12, 100, 600, 1200, 5000][rng.below(5)]) }
+
+fn Step.run(self, edit pool: Stacks, task: Task) {
+  match self {
+    :push(size) => _ = pool.push(task, size)
+    :pop => pool.pop(task)
+    :resize(size) => _ = pool.resize(task, size)
+    :nap => {
+      pool.sleep(task)
+      pool.wake(task)
+    }
+  }
+}
+
+// Rule 13.
+test "any recursion holds at most five times its greatest depth, and one segment more" (
+  seed: u32,
+  initial_room: u8,
+  room: u8,
+) {
+  options = Options { initial_room, segment_room: 4 * Int(room) }
+  allowance = max(options.initial_room, options.segment_room).round_up(8)
+  var pool = Stacks.new(4 << 20, options), rng = random.new(seed), greatest = 0
+  task = pool.spawn()
+  steps = draw_call(edit rng)
+  for _ in 0..200 {
+    for step in steps {
+      step.run(edit pool, task)
+      greatest = max(greatest, pool.depth(task))
+      expect pool.usage(task).segment_bytes <= 5 * greatest + allowance
+    }
+  }
+}
