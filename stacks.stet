@@ -310,7 +310,7 @@ pub fn Stacks.resize(edit self, task: Task, size: Size) -> Frame fails StackOver
   // It takes memory only if it has to.
   claim if (old self).is_valid() and size == was.size { succeeds and identical(self, old self) }
   claim if fits and not (fails StackOverflow) {
-    succeeds and @has_taken_nothing(old self) and @keeps_states_and_spares(old self)
+    succeeds and @has_taken_nothing(old self) and @disturbs_no_other(task, old self)
   }
 
   claim @has_counted(succeeds and not fits and not (old self).fits_in_spare(task, size), old self)
@@ -777,7 +777,7 @@ fn Stacks.resize_slowly(edit self, task: Task, top: Frame, size: Size) fails Out
   }
 
   claim if fits {
-    succeeds and @has_taken_nothing(old self) and @keeps_states_and_spares(old self)
+    succeeds and @has_taken_nothing(old self) and @disturbs_no_other(task, old self)
   }
 
   claim @has_counted(succeeds and not fits and not (old self).fits_in_spare(task, size), old self)
@@ -796,7 +796,7 @@ fn Stacks.resize_on_own_segments(edit self, task: Task, top: Frame, size: Size) 
   spec fits = (old self).fits_in_place(task, top, size)
   claim result == (fits or (old self).fits_in_spare(task, size))
   claim if fits {
-    @has_taken_nothing(old self) and @keeps_states_and_spares(old self)
+    @has_taken_nothing(old self) and @disturbs_no_other(task, old self)
   }
 
   claim if not result {
@@ -809,7 +809,13 @@ fn Stacks.resize_on_own_segments(edit self, task: Task, top: Frame, size: Size) 
   edit stack = @slots[task.index()].stack
   proof stack.look_at(stack.layout.count(), @memory)
   if stack.has_room(footprint(size) - footprint(top.size)) {
-    stack.resize_top(edit @memory, size)
+    if stack.should_lower_top(@memory, size) {
+      // Rule 13: otherwise each frame of a recursion could leave a large segment nearly empty.
+      stack.lower_top(edit @memory, size)
+      Queue.spare_holders.add(edit @slots, task.index())
+    } else {
+      stack.resize_top(edit @memory, size)
+    }
   } else if stack.spare.has_room(footprint(size)) {
     stack.move_top(edit @memory, size, stack.spare.next(@memory))
   } else {

@@ -46,6 +46,9 @@ pub data Usage { segments: Int = 0, segment_bytes: Int = 0, spares: Int = 0, spa
 // The room that a frame of this size takes.
 pub fn footprint(size: Size) -> Int { (size + trailer_size + word - 1) / word * word }
 
+// The room that lets a frame of this size grow by half, in whole words.
+pub fn growing_room(size: Size) -> Int { footprint(size) * 3 / 2 / word * word }
+
 pub fn Chain.new() -> Chain { Chain {} }
 
 // The sum of the frames' footprints.
@@ -223,6 +226,53 @@ pub fn Chain.resize_top(edit self, edit memory: Region, size: Size) {
 
   @end_frame(edit memory, u32(Int(@current.top) + footprint(size)), u32(size))
   proof if is_sound { @keeps_first_bytes(size, memory, old self, old memory) }
+}
+
+// Whether the top frame starts its segment, but at this size would have room to grow in the one
+// below. If it only had to fit there, a large frame could be copied at every small change.
+pub fn Chain.should_lower_top(self, memory: Region, size: Size) -> Bool {
+  below = @current.below(memory)
+  @is_top_alone(memory) and Int(below.top) + growing_room(size) <= below.end
+}
+
+fn Chain.is_top_alone(self, memory: Region) -> Bool {
+  footprint(@top_size(memory)) == @current.used()
+}
+
+// Shrinks the top frame into the segment below. Its own becomes a spare, as after a pop.
+pub fn Chain.lower_top(edit self, edit memory: Region, size: Size) {
+  require @should_lower_top(memory, size), @has_room(footprint(size) - @current.used())
+  claim memory.free_bytes == old memory.free_bytes
+  claim if (old self).is_valid(old memory) { @has_resized(size, memory, old self, old memory) }
+
+  spec is_sound = @is_valid(memory)
+  spec level = @layout.count() - 2
+  proof @look_at(level + 1, memory)
+  proof @look_at(level, memory)
+  _ = @pop(edit memory)
+  spec popped = @holding(memory)
+  top = u32(Int(@current.top) + footprint(size))
+  proof if is_sound {
+    prove level >= 0 and @layout.count() == level + 1
+    prove @layout.runs[level].is_apart(@layout.runs[level + 1])
+    prove top <= @current.end
+  }
+
+  memory.copy_words(@spare.start, @current.top, footprint(size))
+  spec copied = @holding(memory)
+  proof if is_sound {
+    survives_write(@layout, level, @current.top, top, popped.memory, memory)
+    prove @layout.has_headers(memory.bytes)
+    prove @is_entered(memory)
+    copied.follows_through(popped, (old self).holding(old memory))
+    prove are_copied(memory.bytes, @current.top, old memory.bytes, @spare.start, size)
+  }
+
+  @end_frame(edit memory, top, u32(size))
+  proof if is_sound {
+    @holding(memory).follows_through(copied, (old self).holding(old memory))
+    @keeps_first_bytes(size, memory, old self, old memory)
+  }
 }
 
 // Moves the top frame to the nearest spare, which links to `next`, and makes it larger there. If

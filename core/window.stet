@@ -12,8 +12,8 @@
 part proofs/window
 
 import ./chain {
-  Chain, Frame, Span, Usage, adds_frame, differ_only_in, drops_frame, footprint, keep_their_room,
-  resizes_top,
+  Chain, Frame, Span, Usage, adds_frame, differ_only_in, drops_frame, footprint, growing_room,
+  keep_their_room, resizes_top,
 }
 import ./proofs/holdings { Run, with_run }
 import ./proofs/layout { Content, Layout, Spot, are_stacked, contents, depth_of }
@@ -274,9 +274,17 @@ pub inline fn Window.pop(edit self, owner: u64) fails Miss {
   @count -= 1
 }
 
-// Whether the window has the top frame, and that could take this size where it lies.
+// Whether the window has the top frame, and that would stay where it lies at this size.
 pub fn Window.can_resize_top(self, size: Size) -> Bool {
-  @count > 0 and Int(@places[@count]) + footprint(size) <= @spans[@level()].end
+  @count > 0
+    and Int(@places[@count]) + footprint(size) <= @spans[@level()].end
+    and not @should_lower_top(size)
+}
+
+// As for a Chain.
+fn Window.should_lower_top(self, size: Size) -> Bool {
+  level = @levels[@count - 1]
+  level < @level() and Int(@tops[@count - 1]) + growing_room(size) <= @spans[level].end
 }
 
 pub inline fn Window.resize_top(edit self, size: Size) {

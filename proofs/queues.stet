@@ -82,6 +82,13 @@ spec fn Stacks.keeps_states_and_spares(self, before: Stacks) -> Bool {
   }
 }
 
+// Every task is in the same state, and every other task has the same spare.
+spec fn Stacks.disturbs_no_other(self, task: Task, before: Stacks) -> Bool {
+  @keeps_states(before) and every index in 0..@slots.size {
+    index == task.index() or @spare_at(index) == before.spare_at(index)
+  }
+}
+
 // If a task has been packed since then, it was asleep, and no task is left with a spare.
 spec fn Stacks.has_packed_fairly(self, before: Stacks) -> Bool {
   every index in 0..@slots.size {

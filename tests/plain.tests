@@ -37,6 +37,8 @@ pub type PlainStacks {
 
 fn room_for(size: Int) -> Int { (size + 4).round_up(8) }
 
+fn half_again(room: Int) -> Int { room + room / 16 * 8 }
+
 fn Segment.used(self) -> Int { header + @sizes.sum(size => room_for(size)) }
 
 fn PlainTask.depth(self) -> Int { @segments.sum(segment => segment.used() - header) }
@@ -109,8 +111,15 @@ pub fn PlainStacks.resize(edit self, id: Int, size: Int) -> Frame
 
   level = @tasks[id].segments.size - 1
   home = @tasks[id].segments[level]
+  is_alone = home.sizes.size == 1
+  if is_alone and @tasks[id].segments.get(level - 1) is some(below) {
+    if below.used() + half_again(room_for(size)) <= below.block.size {
+      @pop(id)
+      return @push(id, size)
+    }
+  }
+
   if home.used() - room_for(top.size) + room_for(size) > home.block.size {
-    is_alone = home.sizes.size == 1
     block = @next_segment(id, top.offset, header + room_for(size), keeps_small_spare: is_alone)
       else fail OutOfMemory { frame_size: size, free_bytes: @free_bytes() }
 

@@ -196,3 +196,21 @@ test "with a limit, that recursion overflows" {
   expect spread_and_shrink(edit pool, task, 450) fails StackOverflow(overflow)
     and overflow == StackOverflow { frame_size: 4000, depth: 28_800, limit: 32_768 }
 }
+
+test "a frame that shrinks moves back once it could grow by half there, and leaves a spare" {
+  var pool = Stacks.new(1 << 20)
+  (task, sleeper) = (pool.spawn(), pool.spawn())
+  bottom = push_marked(edit pool, task, 28, 1)
+  _ = push_marked(edit pool, task, 1000, 2)
+  if each(false, true) { nap(edit pool, task) }
+
+  // The first segment has 96 bytes left.
+  for size in [92, 61] { _ = pool.resize(task, size) }
+  expect pool.usage(task) == Usage { segments: 2, segment_bytes: 144 + 1024 }
+  expect pool.resize(task, 60) == Frame { offset: 32, size: 60 }
+  expect pool.usage(task) == Usage { segments: 1, segment_bytes: 144, spares: 1, spare_bytes: 1024 }
+  expect top_keeps(pool, task, 60, 2) and pool.bytes(task, bottom) == pattern(28, 1)
+
+  put_in_state(edit pool, sleeper, :packed)
+  expect pool.usage(task).spares == 0
+}
