@@ -146,6 +146,22 @@ test "a repeated call that grows its frame across a boundary allocates only the 
   expect allocated.all(count => count == allocated[0])
 }
 
+test "so does one that makes a call of its own before it grows" {
+  var pool = Stacks.new(1 << 20)
+  task = pool.spawn()
+  (bottom, size, grown) = each((500, 100, 600), (124, 60, 1000))
+  _ = pool.push(task, bottom)
+  allocated = List.filled_by(30, _ => {
+    _ = pool.push(task, size)
+    call(edit pool, task, [1000])
+    _ = pool.resize(task, grown)
+    pool.pop(task)
+    pool.counts.segments_allocated
+  })
+
+  expect allocated.all(count => count == allocated[0])
+}
+
 test "a frame that outgrows a segment of its own keeps the spare for the calls above it" {
   var pool = Stacks.new(1 << 20)
   task = pool.spawn()
