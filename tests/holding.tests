@@ -60,3 +60,27 @@ test "any recursion holds at most five times its greatest depth, and one segment
     }
   }
 }
+
+fn blocks_held(pool: Stacks, task: Task) -> Int {
+  usage = pool.usage(task)
+  usage.segments + usage.spares
+}
+
+// Rule 2. A later round may swap a segment that's too small for a larger one, but it can't find one
+// missing.
+test "any repeated call keeps a segment for each boundary, and adds none after its first round" (
+  seed: u32,
+) {
+  var pool = Stacks.new(1 << 20), rng = random.new(seed)
+  task = pool.spawn()
+  _ = pool.push(task, draw_size(edit rng))
+  steps = draw_call(edit rng) + [:pop]
+  for round in 0..5 {
+    for step in steps {
+      held = blocks_held(pool, task)
+      step.run(edit pool, task)
+      expect blocks_held(pool, task) >= held
+      if round > 0 { expect blocks_held(pool, task) == held }
+    }
+  }
+}
