@@ -37,8 +37,9 @@
 - A walk works in any state, changes nothing and needs no memory. It takes time in proportion to the frames that it visits.
 - A running task can unwind to 0, its depth or one of its frames' offsets. That leaves what so many pops would, spares included, takes no longer and needs no memory. Any other depth panics, and so does unwinding a sleeper, even to its own depth.
 - A resized frame stays where it is if its segment has room, unless it's alone there and the segment below has room for one and a half times its new footprint. Then it moves back, and its segment becomes a spare. So shrinking never fails, and frees nothing.
-- A frame that outgrows its segment moves to the nearest spare if it fits there, and otherwise to a new segment, sized like any later segment at the frame's offset.
-- If a frame that moves was alone in its segment, that segment is freed, and a spare that was too small for the frame is kept. Otherwise the new segment replaces such a spare, as for a push.
+- A frame that outgrows a segment that it shares moves as for a push: to the nearest spare if it fits there, and otherwise to a new segment that replaces that spare.
+- A frame that outgrows a segment of its own gets a new one, and the old one is freed. The spares stay at their boundaries, even if the frame would fit one, unless pressure takes them.
+- A resize's new segment is sized like any later segment at the frame's offset.
 - A resize counts only the frame's new size toward its task's limit and greatest depth. One that fails reaches no new depth.
 
 ### Decided by the owner

@@ -313,7 +313,10 @@ pub fn Stacks.resize(edit self, task: Task, size: Size) -> Frame fails StackOver
     succeeds and @has_taken_nothing(old self) and @disturbs_no_other(task, old self)
   }
 
-  claim @has_counted(succeeds and not fits and not (old self).fits_in_spare(task, size), old self)
+  claim @has_counted(
+    succeeds and not fits and not (old self).can_use_spare(task, was, size),
+    old self,
+  )
 
   top = @top(task) else panic("the task has no frame to resize")
   @check_limit(task, size, replaced: footprint(top.size))
@@ -538,6 +541,7 @@ inline fn Stacks.close_window(edit self) {
   proved require @window.owner != nobody
   claim @window.owner == nobody and @keeps_running_tasks(old self) and @keeps_depths(old self)
   claim @keeps_states_and_spares(old self) and @follows(old self) and @has_taken_nothing(old self)
+  claim every index in 0..@slots.size { @used_at(index) == (old self).used_at(index) }
 
   proof @look_at(@owner_index())
   edit slot = @slots[@owner_index()]
@@ -780,7 +784,10 @@ fn Stacks.resize_slowly(edit self, task: Task, top: Frame, size: Size) fails Out
     succeeds and @has_taken_nothing(old self) and @disturbs_no_other(task, old self)
   }
 
-  claim @has_counted(succeeds and not fits and not (old self).fits_in_spare(task, size), old self)
+  claim @has_counted(
+    succeeds and not fits and not (old self).can_use_spare(task, top, size),
+    old self,
+  )
 
   if @has_window(task) { @close_window() }
   if not @resize_on_own_segments(task, top, size) { @resize_on_new_segment(task, top, size) }
@@ -794,7 +801,7 @@ fn Stacks.resize_slowly(edit self, task: Task, top: Frame, size: Size) fails Out
 fn Stacks.resize_on_own_segments(edit self, task: Task, top: Frame, size: Size) -> Bool {
   proved require @is_running(task), not owns(@window, task.index())
   spec fits = (old self).fits_in_place(task, top, size)
-  claim result == (fits or (old self).fits_in_spare(task, size))
+  claim result == (fits or (old self).can_use_spare(task, top, size))
   claim if fits {
     @has_taken_nothing(old self) and @disturbs_no_other(task, old self)
   }
@@ -816,7 +823,8 @@ fn Stacks.resize_on_own_segments(edit self, task: Task, top: Frame, size: Size) 
     } else {
       stack.resize_top(edit @memory, size)
     }
-  } else if stack.spare.has_room(footprint(size)) {
+  } else if stack.spare.has_room(footprint(size)) and not stack.is_alone(top.size) {
+    // Rule 2: a frame that's alone has crossed its boundary, so the spare is for the next one.
     stack.move_top(edit @memory, size, stack.spare.next(@memory))
   } else {
     return false
@@ -844,7 +852,7 @@ fn Stacks.resize_on_new_segment(edit self, task: Task, top: Frame, size: Size) f
   wanted = max(needed, @sizes.later_room(top.offset))
 
   // The new segment replaces the frame's own if it's alone there, and otherwise the small spare.
-  if top.offset > @slots[task.index()].stack.current.base { @free_chain_spare(task) }
+  if not @slots[task.index()].stack.is_alone(top.size) { @free_chain_spare(task) }
   block = @find_block(needed, wanted) else fail @refusal(size)
   @counts.segments_allocated += 1
   @resize_on_block(task, block, size)

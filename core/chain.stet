@@ -232,12 +232,11 @@ pub fn Chain.resize_top(edit self, edit memory: Region, size: Size) {
 // below. If it only had to fit there, a large frame could be copied at every small change.
 pub fn Chain.should_lower_top(self, memory: Region, size: Size) -> Bool {
   below = @current.below(memory)
-  @is_top_alone(memory) and Int(below.top) + growing_room(size) <= below.end
+  @is_alone(@top_size(memory)) and Int(below.top) + growing_room(size) <= below.end
 }
 
-fn Chain.is_top_alone(self, memory: Region) -> Bool {
-  footprint(@top_size(memory)) == @current.used()
-}
+// Whether the top frame, which has this size, is the only one in its segment.
+pub fn Chain.is_alone(self, top_size: Size) -> Bool { footprint(top_size) == @current.used() }
 
 // Shrinks the top frame into the segment below. Its own becomes a spare, as after a pop.
 pub fn Chain.lower_top(edit self, edit memory: Region, size: Size) {
@@ -458,7 +457,7 @@ pub fn Chain.enter_spare(edit self, edit memory: Region, next: Span) {
   require @has_spare()
   spec span = old @spare
   claim memory.free_bytes == old memory.free_bytes
-  claim @spare == next and @current.top == span.start and @current.end == span.end
+  claim @spare == next and @current.start == @current.top == span.start and @current.end == span.end
   claim @depth() == (old self).depth()
   claim if (old self).is_valid(old memory)
       and next.run() == (old @layout).run((old @layout).count() + 1) {
@@ -986,7 +985,7 @@ pub inline fn Segment.step_down(
   (frame, at)
 }
 
-fn Segment.used(self) -> Int { Int(@top) - @start }
+pub fn Segment.used(self) -> Int { Int(@top) - @start }
 
 fn Segment.header(self) -> Int { Int(@start) - header_size }
 

@@ -91,6 +91,15 @@ fn Window.level(self) -> Int { @levels[@count] }
 // The unused bytes of the segment that has the top frame.
 pub spec fn Window.room(self) -> Int { @spans[@level()].end - @tops[@count] }
 
+// The used bytes of that segment.
+pub spec fn Window.used(self, stack: Chain) -> Int {
+  @tops[@count] - @start_at(@levels[@count], stack)
+}
+
+spec fn Window.start_at(self, level: Level, stack: Chain) -> Int {
+  if level == 0 { stack.current.start } else { @spans[level].start }
+}
+
 // Frame 0 stands for this Chain.
 pub spec fn Window.is_on(self, stack: Chain) -> Bool {
   @offsets[1] == stack.depth()
@@ -139,7 +148,7 @@ pub inline fn Window.set_limit(edit self, limit: Size?) {
 pub inline fn Window.close(edit self, edit stack: Chain, edit memory: Region) {
   proved require @is_on(stack)
   claim stack.spare == (old self).nearest_spare() and stack.room() == (old self).room()
-  claim stack.depth() == (old self).depth()
+  claim stack.depth() == (old self).depth() and stack.current.used() == (old self).used(old stack)
   claim @owner == nobody and memory.free_bytes == old memory.free_bytes
   claim if (old self).is_valid(old stack, old memory) {
     stack.follows(memory, old stack, old memory)
@@ -156,7 +165,7 @@ pub inline fn Window.close(edit self, edit stack: Chain, edit memory: Region) {
 fn Window.settle(edit self, edit stack: Chain, edit memory: Region) {
   proved require @is_on(stack)
   claim stack.spare == (old self).nearest_spare() and stack.room() == (old self).room()
-  claim stack.depth() == (old self).depth()
+  claim stack.depth() == (old self).depth() and stack.current.used() == (old self).used(old stack)
   claim @count == 0 and memory.free_bytes == old memory.free_bytes
   claim if (old self).is_valid(old stack, old memory) {
     stack.follows(memory, old stack, old memory)
@@ -170,6 +179,7 @@ fn Window.settle(edit self, edit stack: Chain, edit memory: Region) {
   for number in 1..@count + 1 {
     invariant stack.spare == @spans[@levels[number - 1] + 1]
     invariant stack.depth() == @offsets[number]
+    invariant stack.current.start == @start_at(@levels[number - 1], old stack)
     invariant stack.current.end == @spans[@levels[number - 1]].end
     invariant stack.current.top == @tops[number - 1] and memory.free_bytes == old memory.free_bytes
     invariant if is_sound {

@@ -130,8 +130,10 @@ spec fn Stacks.fits_in_place(self, task: Task, top: Frame, size: Size) -> Bool {
   footprint(size) - footprint(top.size) <= @room(task)
 }
 
-spec fn Stacks.fits_in_spare(self, task: Task, size: Size) -> Bool {
-  footprint(size) <= @spare_at(task.index()).end - @spare_at(task.index()).start
+// The top frame shares its segment, and could take this size in the nearest spare.
+spec fn Stacks.can_use_spare(self, task: Task, top: Frame, size: Size) -> Bool {
+  footprint(top.size) != @used_at(task.index())
+    and footprint(size) <= @spare_at(task.index()).end - @spare_at(task.index()).start
 }
 
 // What's known of one task.

@@ -43,6 +43,12 @@ spec fn Stacks.room_at(self, index: Int) -> Int {
   if owns(@window, index) { @window.room() } else { @slots[index].stack.room() }
 }
 
+// The used bytes of that segment.
+spec fn Stacks.used_at(self, index: Int) -> Int {
+  stack = @stack_at(index)
+  if owns(@window, index) { @window.used(stack) } else { stack.current.used() }
+}
+
 spec fn Stacks.has_no_spares(self) -> Bool {
   every index in 0..@slots.size { not @spare_at(index).exists() }
 }

@@ -120,7 +120,7 @@ pub fn PlainStacks.resize(edit self, id: Int, size: Int) -> Frame
   }
 
   if home.used() - room_for(top.size) + room_for(size) > home.block.size {
-    block = @next_segment(id, top.offset, header + room_for(size), keeps_small_spare: is_alone)
+    block = @next_segment(id, top.offset, header + room_for(size), keeps_spares: is_alone)
       else fail OutOfMemory { frame_size: size, free_bytes: @free_bytes() }
 
     @tasks[id].segments.push(Segment { block })
@@ -210,10 +210,13 @@ fn PlainStacks.next_segment(
   id: Int,
   offset: Int,
   least: Int,
-  keeps_small_spare: Bool = false,
+  keeps_spares: Bool = false,
 ) -> Block? {
   edit task = @tasks[id]
-  if task.spares.last() is some(spare) and spare.size >= least { return task.spares.pop() }
+  if not keeps_spares and task.spares.last() is some(spare) and spare.size >= least {
+    return task.spares.pop()
+  }
+
   if least > @size { return none }
 
   usual_room = @options.segment_room.round_up(8)
@@ -223,7 +226,7 @@ fn PlainStacks.next_segment(
     max(usual_room, (offset / 4).round_up(8))
   }
 
-  if not keeps_small_spare and @tasks[id].spares.pop() is some(small) { @release(small) }
+  if not keeps_spares and @tasks[id].spares.pop() is some(small) { @release(small) }
   block =
     try @find_room(least, max(least, header + room), max(least, header + min(room, usual_room)))
   @counts.segments_allocated += 1
