@@ -118,6 +118,26 @@ fn runaway_without_limit() {
   confirm(pool.usage(task).spare_bytes == usage.segment_bytes, "every segment is now a spare")
 }
 
+// The frame grows by 8 bytes at a time, and each new word is given the frame's size.
+fn spread_arguments(region_size: Int, final_size: Int, limit: Duration) {
+  var pool = Stacks.new(region_size)
+  task = pool.spawn()
+  start = Clock.monotonic()
+  var frame = pool.push(task, 8)
+  for size in 8..=final_size by 8 {
+    frame = pool.resize(task, size)
+    pool.bytes(task, frame).store_le64(size - 8, u64(size))
+    confirm(pool.counts.segments_allocated < 200, "a growing frame allocates few segments")
+  }
+
+  spent = Clock.monotonic() - start
+  Log.line("Grew to {final_size} bytes, with {pool.counts.segments_allocated} segments, in {spent}")
+  confirm(spent < limit, "growing takes time in proportion to the final size")
+  for size in 8..=final_size by 8 {
+    confirm(pool.bytes(task, frame).load_le64(size - 8) == u64(size), "every argument is kept")
+  }
+}
+
 fn largest_region() {
   region_size = (1 << 32) - 8
   var pool = Stacks.new(region_size)
@@ -176,6 +196,7 @@ fn main() {
   runaway_with_limit()
   runaway_that_resizes()
   runaway_without_limit()
+  spread_arguments(64 << 20, 2 << 20, 1s)
   largest_region()
   largest_resize()
 }

@@ -230,3 +230,17 @@ test "a frame that shrinks moves back once it could grow by half there, and leav
   put_in_state(edit pool, sleeper, :packed)
   expect pool.usage(task).spares == 0
 }
+
+test "nobody is packed to give a frame room to grow further" {
+  var pool = Stacks.new(1 << 20)
+  for _ in 0..100 {
+    sleeper = pool.spawn()
+    _ = pool.push(sleeper, 60)
+    pool.sleep(sleeper)
+  }
+
+  task = pool.spawn(kind: 1)
+  _ = pool.push(task, 480_000)
+  expect pool.resize(task, 480_008) == Frame { offset: 0, size: 480_008 }
+  expect pool.counts.sleepers_packed == 0
+}
