@@ -18,6 +18,7 @@
 11. Unwinding keeps every frame below the depth, with its bytes.
 12. A resized frame keeps its offset and its first bytes, and no other frame changes.
 13. However a task pushes, pops and resizes, it holds at most five times its greatest depth apart from spares, plus the room of its starting segment or of a usual one, whichever is more.
+14. While memory is plentiful, growing a frame in small steps copies at most four times its final size.
 
 ## Other rules
 - Spares are reclaimed a task at a time, starting with the task that first left one since it was last reclaimed.

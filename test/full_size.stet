@@ -197,6 +197,7 @@ fn main() {
   runaway_that_resizes()
   runaway_without_limit()
   spread_arguments(64 << 20, 2 << 20, 1s)
+  spread_arguments(256 << 20, 64 << 20, 10s)
   largest_region()
   largest_resize()
 }
