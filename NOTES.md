@@ -40,7 +40,8 @@
 - A resized frame stays where it is if its segment has room, unless it's alone there and the segment below has room for one and a half times its new footprint. Then it moves back, and its segment becomes a spare. So shrinking never fails, and frees nothing.
 - A frame that outgrows a segment that it shares moves as for a push: to the nearest spare if it fits there, and otherwise to a new segment that replaces that spare.
 - A frame that outgrows a segment of its own gets a new one, and the old one is freed. The spares stay at their boundaries, even if the frame would fit one, unless pressure takes them.
-- A resize's new segment is sized like any later segment at the frame's offset.
+- A resize's new segment is sized like any later segment at the frame's offset, or gets one and a half times the frame's old footprint if that's more. Such room to grow is at most an eighth of the free bytes that would be left, and is halved until there's a free block for it.
+- Once a resize has given a task more room than its frame or a usual segment needs, the task's later resizes give back the unused room of their frame's segment before they reclaim or pack anything, if that segment is larger than a usual one. A refusal doesn't undo that.
 - A resize counts only the frame's new size toward its task's limit and greatest depth. One that fails reaches no new depth.
 
 ### Decided by the owner

@@ -12,7 +12,8 @@ pub module
 part proofs/tasks, proofs/queues, proofs/frames, proofs/depths, proofs/laws
 
 import ./core/chain {
-  Chain, Span, adds_frame, are_lowest_of, drops_frame, header_size, names, resizes_top,
+  Chain, Span, adds_frame, are_lowest_of, drops_frame, growing_room, header_size, names,
+  resizes_top,
 }
 import ./core/proofs/holdings { Holding, Run, are_separate, total_size, with_run }
 import ./core/proofs/layout { Spot, are_stacked, contents, depth_of }
@@ -35,6 +36,9 @@ pub type Walk = walk.Walk
 // Compacting copies the whole region, so it's only done if it leaves one byte in this many free.
 // Otherwise a region that's nearly full could be compacted at every push.
 const compaction_ratio = 32
+
+// No other task can take a frame's room to grow, so that's at most one free byte in this many.
+const growth_ratio = 8
 
 // Refers to a task until it finishes. Use it only with the Stacks that it came from, since another
 // may have a task with the same handle.
@@ -849,13 +853,55 @@ fn Stacks.resize_on_new_segment(edit self, task: Task, top: Frame, size: Size) f
 
   needed = footprint(size)
   if header_size + needed > @memory.size { fail @refusal(size) }
-  wanted = max(needed, @sizes.later_room(top.offset))
+  usual = max(needed, @sizes.usual_room())
 
   // The new segment replaces the frame's own if it's alone there, and otherwise the small spare.
   if not @slots[task.index()].stack.is_alone(top.size) { @free_chain_spare(task) }
-  block = @find_block(needed, wanted) else fail @refusal(size)
+  block = @allocate_to_grow(top, usual) else {
+    @give_back_room(task)
+    @allocate_under_pressure(needed, usual) else fail @refusal(size)
+  }
+
   @counts.segments_allocated += 1
   @resize_on_block(task, block, size)
+}
+
+// Finds a free block with at least this room, and with as much as it can of what a deep stack or a
+// growing frame would like. That's rule 14.
+fn Stacks.allocate_to_grow(edit self, top: Frame, room: Int) -> Block? {
+  proved require room > 0
+  claim if result is some(block) {
+    @has_allocated(block, old self)
+  } else {
+    identical(self, old self)
+  }
+
+  var extra = max(min(growing_room(top.size) - room, (@free_bytes() - room) / growth_ratio), 0)
+  deep_room = @sizes.later_room(top.offset)
+  if deep_room > room + extra and @allocate(header_size + deep_room) is some(block) { return block }
+
+  loop {
+    invariant extra >= 0 and identical(self, old self)
+
+    if @allocate(header_size + room + extra / word * word) is some(block) { return block }
+    if extra < word { return none }
+    extra /= 2
+  }
+}
+
+// Frees the top segment's unused room, if that could be extra that an earlier resize took. Nobody
+// should come under pressure for room that wasn't asked for.
+fn Stacks.give_back_room(edit self, task: Task) {
+  proved require @is_running(task), not owns(@window, task.index())
+  claim @keeps_states(old self) and @follows_but(task.index(), old self)
+  claim if (old self).is_sound() { @frames(task) == (old self).frames(task) }
+
+  proof @look_at(task.index())
+  edit slot = @slots[task.index()]
+  room = slot.stack.current.end - slot.stack.current.start
+  if not slot.has_had_extra_room or room <= @sizes.usual_room() { return }
+  slot.stack.trim_top(edit @memory)
+  proof if (old self).is_sound() { @stays_sound(task.index(), old self) }
 }
 
 // Like `free_small_spare`, for a task that doesn't have the window.
@@ -887,7 +933,12 @@ fn Stacks.resize_on_block(edit self, task: Task, block: Block, size: Size) {
   spec layout = @slots[task.index()].stack.layout
   proof @look_at(task.index())
   proof if is_sound { @can_give(Run.of(block), task.index(), layout.count()) }
-  @slots[task.index()].stack.move_top_to(edit @memory, size, block)
+  edit slot = @slots[task.index()]
+  slot.stack.move_top_to(edit @memory, size, block)
+  if block.size > header_size + max(footprint(size), @sizes.usual_room()) {
+    slot.has_had_extra_room = true
+  }
+
   proof if is_sound {
     @stays_sound_from(task.index(), old self, with_run(layout.runs, layout.count(), Run.of(block)))
   }

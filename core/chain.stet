@@ -792,11 +792,7 @@ fn Chain.trim(edit self, edit memory: Region) {
 
   spec is_sound = @is_valid(memory) and @layout.runs.size == @layout.count() > 0
   spec var level = @layout.count() - 1
-  proof @look_at(level, memory)
-  @current.trim(edit memory)
-  proof if is_sound { survives_trim(@layout, level, old memory, memory) }
-  @layout = proof_only(@layout.trimmed(level))
-  prove if is_sound { @layout.has_headers(memory.bytes) }
+  @trim_top(edit memory)
 
   var above = @current
   while above.base > 0 {
@@ -819,6 +815,23 @@ fn Chain.trim(edit self, edit memory: Region) {
   }
 
   proof @look_at(level, memory)
+}
+
+// Frees the top segment's unused room.
+pub inline fn Chain.trim_top(edit self, edit memory: Region) {
+  claim @spare == old @spare
+  claim if (old self).is_valid(old memory) and (old @layout).count() > 0 {
+    @keeps(memory, old self, old memory)
+      and @layout == (old @layout).trimmed((old @layout).count() - 1)
+  }
+
+  spec is_sound = @is_valid(memory) and @layout.count() > 0
+  spec level = @layout.count() - 1
+  proof @look_at(level, memory)
+  @current.trim(edit memory)
+  proof if is_sound { survives_trim(@layout, level, old memory, memory) }
+  @layout = proof_only(@layout.trimmed(level))
+  prove if is_sound { @layout.has_headers(memory.bytes) }
 }
 
 // Trims the segment below this one, and returns it.

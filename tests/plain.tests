@@ -18,6 +18,7 @@ data PlainTask {
   peak: Int = 0,
   reported_peak: Int = 0,
   has_overflowed: Bool = false,
+  has_had_extra_room: Bool = false,
   slept_at: Int = 0,
 }
 
@@ -120,7 +121,7 @@ pub fn PlainStacks.resize(edit self, id: Int, size: Int) -> Frame
   }
 
   if home.used() - room_for(top.size) + room_for(size) > home.block.size {
-    block = @next_segment(id, top.offset, header + room_for(size), keeps_spares: is_alone)
+    block = @larger_segment(id, top, header + room_for(size), is_alone)
       else fail OutOfMemory { frame_size: size, free_bytes: @free_bytes() }
 
     @tasks[id].segments.push(Segment { block })
@@ -205,18 +206,9 @@ fn PlainStacks.check_limit(edit self, id: Int, offset: Int, size: Int) {
   }
 }
 
-fn PlainStacks.next_segment(
-  edit self,
-  id: Int,
-  offset: Int,
-  least: Int,
-  keeps_spares: Bool = false,
-) -> Block? {
+fn PlainStacks.next_segment(edit self, id: Int, offset: Int, least: Int) -> Block? {
   edit task = @tasks[id]
-  if not keeps_spares and task.spares.last() is some(spare) and spare.size >= least {
-    return task.spares.pop()
-  }
-
+  if task.spares.last() is some(spare) and spare.size >= least { return task.spares.pop() }
   if least > @size { return none }
 
   usual_room = @options.segment_room.round_up(8)
@@ -226,11 +218,50 @@ fn PlainStacks.next_segment(
     max(usual_room, (offset / 4).round_up(8))
   }
 
-  if not keeps_spares and @tasks[id].spares.pop() is some(small) { @release(small) }
+  if @tasks[id].spares.pop() is some(small) { @release(small) }
   block =
     try @find_room(least, max(least, header + room), max(least, header + min(room, usual_room)))
   @counts.segments_allocated += 1
   block
+}
+
+// For a top frame that has outgrown its segment.
+fn PlainStacks.larger_segment(
+  edit self,
+  id: Int,
+  top: Frame,
+  least: Int,
+  is_alone: Bool,
+) -> Block? {
+  if least > @size { return none }
+  if not is_alone and @tasks[id].spares.pop() is some(spare) {
+    if spare.size >= least { return spare }
+    @release(spare)
+  }
+
+  usual_size = header + @options.segment_room.round_up(8)
+  usual = max(least, usual_size)
+  most = min(header + half_again(room_for(top.size)), usual + (@free_bytes() + header - usual) / 8)
+  var sizes = List.filled_by(32, halvings => usual + (max(most - usual, 0) >> halvings) / 8 * 8)
+  deep = header + (Int(top.offset) / 4).round_up(8)
+  if deep > sizes[0] { sizes.insert(0, deep) }
+
+  var found: Block? = none
+  for size in sizes { found = found else @allocate(size) }
+  if found is none {
+    level = @tasks[id].segments.size - 1
+    home = @tasks[id].segments[level]
+    if @tasks[id].has_had_extra_room and home.block.size > usual_size {
+      block = @cut(home)
+      @tasks[id].segments[level].block = block
+    }
+
+    found = try @find_room(least, usual, usual)
+  }
+
+  if found is some(block) and block.size > usual { @tasks[id].has_had_extra_room = true }
+  @counts.segments_allocated += 1
+  found
 }
 
 // The steps of the README's "When memory is short".
@@ -276,16 +307,20 @@ fn PlainStacks.pack_next(edit self) {
     for segment in reverse segments { @release(segment.block) }
     segments = [Segment { block, sizes: segments.flat_map(segment => segment.sizes) }]
   } else {
-    for edit segment in reverse segments {
-      Block { at, size: whole } = segment.block
-      segment.block.size = segment.used()
-      if whole > segment.used() {
-        @release(Block { at: at + segment.used(), size: whole - segment.used() })
-      }
-    }
+    for edit segment in reverse segments { segment.block = @cut(segment) }
   }
 
   @tasks[id].segments = segments
+}
+
+// Frees a segment's unused room, and returns what's left of its block.
+fn PlainStacks.cut(edit self, segment: Segment) -> Block {
+  Block { at, size } = segment.block
+  if size > segment.used() {
+    @release(Block { at: at + segment.used(), size: size - segment.used() })
+  }
+
+  Block { at, size: segment.used() }
 }
 
 fn PlainStacks.compact(edit self) {
