@@ -83,25 +83,35 @@ pub inline fn Chain.push(edit self, edit memory: Region, size: Size) -> Frame {
   frame
 }
 
-// Pushes a frame whose end has already been worked out.
-pub inline fn Chain.end_frame(edit self, edit memory: Region, top: u32, size: u32) {
+// Pushes a frame whose end has already been worked out. Its first `unmarked` bytes are known to
+// have no marks to clear.
+pub inline fn Chain.end_frame(
+  edit self,
+  edit memory: Region,
+  top: u32,
+  size: u32,
+  unmarked: u32 = 0,
+) {
+  spec is_sound = (old self).is_entered(old memory)
+    and top == old @current.top + footprint(size) <= old @current.end
+    and unmarked % word == 0
+    and unmarked < footprint(size)
+    and every at in old @current.top..old @current.top + unmarked { not (old memory).is_marked(at) }
   claim memory.free_bytes == old memory.free_bytes
   claim @spare == old @spare and @current == Segment { ..old @current, top }
-  claim if (old self).is_entered(old memory)
-      and top == old @current.top + footprint(size) <= old @current.end {
+  claim if is_sound {
     @follows(memory, old self, old memory)
       and @layout == (old @layout).with_frame(size)
       and contents(old @layout.frames, memory.bytes) == (old self).contents(old memory)
       and differ_only_in(memory.bytes, old memory.bytes, top - trailer_size, top)
   }
 
-  spec is_sound = @is_entered(memory) and top == @current.top + footprint(size) <= @current.end
   spec level = @layout.count() - 1
   prove if is_sound {
     level >= 0 and @current.top % word == 0 and @layout.run(level).is_in_use(memory.gaps)
   }
 
-  memory.marks.mark_frame(@current.top, top)
+  memory.marks.mark_frame(@current.top + unmarked, top)
   @current.top = top
   memory.bytes.store_le32(Int(top) - trailer_size, size)
   @layout = proof_only(@layout.with_frame(size))
@@ -212,7 +222,8 @@ pub fn Chain.resize_top(edit self, edit memory: Region, size: Size) {
     @look_at_frame(memory, @layout.frames.size - 1)
   }
 
-  @current.top -= u32(footprint(@top_size(memory)))
+  was = footprint(@top_size(memory))
+  @current.top -= u32(was)
   @layout = proof_only(@layout.lifted())
   proof if is_sound {
     prove every level in 0..@layout.runs.size {
@@ -222,9 +233,13 @@ pub fn Chain.resize_top(edit self, edit memory: Region, size: Size) {
     }
 
     prove @is_entered(memory)
+    prove (old @layout.frames)[@layout.frames.size].has_trailer(memory.bytes, memory.marks)
+    prove every at in @current.top..@current.top + was - word { not memory.is_marked(at) }
   }
 
-  @end_frame(edit memory, u32(Int(@current.top) + footprint(size)), u32(size))
+  // Marking the whole frame again would make each small step take longer as the frame grew.
+  unmarked = u32(min(was, footprint(size)) - word)
+  @end_frame(edit memory, u32(Int(@current.top) + footprint(size)), u32(size), unmarked)
   proof if is_sound { @keeps_first_bytes(size, memory, old self, old memory) }
 }
 
