@@ -1,7 +1,7 @@
-// Runs a hundred thousand tasks under pressure and beside a runaway, and uses the far end of the
-// largest region.
+// Runs a hundred thousand tasks under pressure and beside a runaway, times deep stacks and growing
+// frames, and uses the far end of the largest region.
 
-import stacks { Counts, OutOfMemory, StackOverflow, Stacks, Task }
+import stacks { Counts, Frame, OutOfMemory, StackOverflow, Stacks, Task }
 import ../bench/crowd { Crowd }
 import ../bench/server { Server }
 
@@ -118,6 +118,59 @@ fn runaway_without_limit() {
   confirm(pool.usage(task).spare_bytes == usage.segment_bytes, "every segment is now a spare")
 }
 
+fn push_numbered(edit pool: Stacks, task: Task, size: Int, number: Int) -> Frame {
+  frame = pool.push(task, size)
+  pool.bytes(task, frame).store_le32(0, u32(number))
+  frame
+}
+
+// A new task reads its bottom frame in each call, and then every frame, in a scattered order.
+fn read_deep_stack(edit pool: Stacks, size: Int, calls: Int) {
+  task = pool.spawn(kind: 99)
+  var start = Clock.monotonic(), frames: List<Frame> = [push_numbered(edit pool, task, 60, 0)]
+  for number in 1..=calls {
+    frames.push(push_numbered(edit pool, task, size, number))
+    confirm(pool.bytes(task, frames[0]).load_le32(0) == 0, "the bottom frame is kept")
+    confirm(Clock.monotonic() - start < 2s, "the bottom frame is quick to read")
+  }
+
+  pushing = Clock.monotonic() - start
+  start = Clock.monotonic()
+  for turn in 0..frames.size {
+    number = turn * 7919 % frames.size
+    confirm(pool.bytes(task, frames[number]).load_le32(0) == number, "every frame is kept")
+    confirm(Clock.monotonic() - start < 2s, "every frame is quick to read")
+  }
+
+  reading = Clock.monotonic() - start
+  Log.line("Filled {pool.usage(task).segments} segments in {pushing}, and read them in {reading}")
+}
+
+fn deep_stack_among_sleepers() {
+  var pool = Stacks.new(64 << 20)
+  sleepers = List.filled_by(100_000, number => {
+    task = pool.spawn()
+    frame = pool.push(task, 640)
+    pool.bytes(task, frame).fill(u8.wrap(number))
+    pool.sleep(task)
+    task
+  })
+
+  for number in 0..sleepers.size by 2 { pool.finish(sleepers[number]) }
+  read_deep_stack(edit pool, 200, 100_000)
+  confirm(pool.counts.sleepers_packed == 0, "no sleeper is packed")
+  for number in 1..sleepers.size by 2 {
+    kept = pool.bytes(sleepers[number], Frame { offset: 0, size: 640 })
+    confirm(kept.all(byte => byte == u8.wrap(number)), "the sleepers keep their bytes")
+  }
+}
+
+fn deep_stack_on_server() {
+  var server = Server.new(96 << 20, 100_000)
+  server.run(2_000_000)
+  read_deep_stack(edit server.pool, 200, 100_000)
+}
+
 // The frame grows by 8 bytes at a time, and each new word is given the frame's size.
 fn spread_arguments(region_size: Int, final_size: Int, limit: Duration) {
   var pool = Stacks.new(region_size)
@@ -196,6 +249,8 @@ fn main() {
   runaway_with_limit()
   runaway_that_resizes()
   runaway_without_limit()
+  deep_stack_among_sleepers()
+  deep_stack_on_server()
   spread_arguments(64 << 20, 2 << 20, 1s)
   spread_arguments(256 << 20, 64 << 20, 10s)
   largest_region()
