@@ -19,6 +19,7 @@
 12. A resized frame keeps its offset and its first bytes, and no other frame changes.
 13. However a task pushes, pops and resizes, it holds at most five times its greatest depth apart from spares, plus the room of its starting segment or of a usual one, whichever is more.
 14. While memory is plentiful, growing a frame in small steps copies at most four times its final size.
+15. Reading any frame of a deep stack stays quick, however scattered the free memory was when the stack grew.
 
 ## Other rules
 - Spares are reclaimed a task at a time, starting with the task that first left one since it was last reclaimed.

@@ -1,6 +1,7 @@
 // Runs a hundred thousand tasks under pressure and beside a runaway, times deep stacks and growing
 // frames, and uses the far end of the largest region.
 
+import random
 import stacks { Counts, Frame, OutOfMemory, StackOverflow, Stacks, Task }
 import ../bench/crowd { Crowd }
 import ../bench/server { Server }
@@ -171,6 +172,27 @@ fn deep_stack_on_server() {
   read_deep_stack(edit server.pool, 200, 100_000)
 }
 
+// Rule 15. The memory is in holes, spares and sleepers' unused room of any sizes, so some of these
+// stacks grow only by pressure.
+fn deep_stack_in_any_region(seed: u32) {
+  var pool = Stacks.new(64 << 20), rng = random.new(seed), sleepers = List<Task>()
+  (largest, finished_share) = (rng.between(600, 2000), F64(seed % 4) / 5.0)
+  while pool.free_bytes() > 8192 {
+    task = pool.spawn()
+    _ = pool.push(task, rng.between(500, largest))
+    pool.pop(task)
+    if rng.chance(0.5) { _ = pool.push(task, rng.below(100)) }
+    pool.sleep(task)
+    sleepers.push(task)
+  }
+
+  for task in sleepers {
+    if rng.chance(finished_share) { pool.finish(task) }
+  }
+
+  read_deep_stack(edit pool, rng.between(60, 250), 100_000)
+}
+
 // The frame grows by 8 bytes at a time, and each new word is given the frame's size.
 fn spread_arguments(region_size: Int, final_size: Int, limit: Duration) {
   var pool = Stacks.new(region_size)
@@ -251,6 +273,7 @@ fn main() {
   runaway_without_limit()
   deep_stack_among_sleepers()
   deep_stack_on_server()
+  for seed in 0..8 { deep_stack_in_any_region(u32(seed)) }
   spread_arguments(64 << 20, 2 << 20, 1s)
   spread_arguments(256 << 20, 64 << 20, 10s)
   largest_region()
