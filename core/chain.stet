@@ -3,7 +3,7 @@
 //     segment:  | header | frame | frame | ... | unused |
 //     frame:    | the caller's bytes | padding | their count, in four bytes |
 //
-// A segment's header holds the Segment below it, as it was when the stack left it. When a segment's
+// A segment's header describes the one below it, as it was when the stack left it. When a segment's
 // last frame is popped it becomes a spare, and its header then holds the next spare's Span. So
 // each boundary that has been crossed keeps its own spare, and no segment in use is ever empty.
 //
@@ -30,6 +30,9 @@ pub data Frame { offset: u32, size: u32 }
 
 // The frames fill start..top of the region, and have room up to end. The first is at offset `base`.
 pub data Segment { start: u32 = no_segment, top: u32 = 0, end: u32 = 0, base: u32 = 0 }
+
+// What a segment's header says of the one below it. That one's top follows from their two bases.
+data Header { start: u32, end: u32, base: u32 }
 
 // A segment's room for frames. The default stands for no segment, and has no room.
 pub data Span { start: u32 = no_segment, end: u32 = 0 }
@@ -1039,14 +1042,9 @@ fn Segment.shifted(self, memory: Region) -> Segment {
 
 fn Segment.below(self, memory: Region) -> Segment {
   claim result.is_in_header(memory.bytes, @start - header_size)
+  claim result.used() == @base - result.base
 
-  header = memory.bytes[@header()..@start]
-  Segment {
-    start: header.load_le32(0),
-    top: header.load_le32(4),
-    end: header.load_le32(8),
-    base: header.load_le32(12),
-  }
+  Header.before(@start, memory).segment_up_to(@base)
 }
 
 fn Segment.store(self, edit memory: Region, at: Size) {
@@ -1054,9 +1052,19 @@ fn Segment.store(self, edit memory: Region, at: Size) {
 
   edit header = memory.bytes[at..at + header_size]
   header.store_le32(0, @start)
-  header.store_le32(4, @top)
-  header.store_le32(8, @end)
-  header.store_le32(12, @base)
+  header.store_le32(4, @end)
+  header.store_le32(8, @base)
+}
+
+// Reads the header of the segment that has this start.
+fn Header.before(start: u32, memory: Region) -> Header {
+  header = memory.bytes[Int(start) - header_size..start]
+  Header { start: header.load_le32(0), end: header.load_le32(4), base: header.load_le32(8) }
+}
+
+// The segment that it describes, whose frames end at this offset.
+fn Header.segment_up_to(self, offset: u32) -> Segment {
+  Segment { start: @start, top: @start + (offset - @base), end: @end, base: @base }
 }
 
 pub fn Span.of(block: Block) -> Span {

@@ -52,10 +52,7 @@ pub spec fn Segment.is_at(self, layout: Layout, level: Int) -> Bool {
 }
 
 spec fn Segment.is_in_header(self, bytes: [u8], at: Int) -> Bool {
-  field(bytes, at) == @start
-    and field(bytes, at + 4) == @top
-    and field(bytes, at + 8) == @end
-    and field(bytes, at + 12) == @base
+  field(bytes, at) == @start and field(bytes, at + 4) == @end and field(bytes, at + 8) == @base
 }
 
 pub spec fn names(frame: Frame, spot: Spot) -> Bool {

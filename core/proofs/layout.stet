@@ -131,9 +131,8 @@ pub spec fn Layout.is_ordered(self) -> Bool {
 pub spec fn Layout.has_header(self, level: Int, bytes: [u8], at: Int) -> Bool {
   if level < @count() {
     field(bytes, at) == @run(level - 1).start
-      and field(bytes, at + 4) == @top(level - 1)
-      and field(bytes, at + 8) == @run(level - 1).end
-      and field(bytes, at + 12) == @base(level - 1)
+      and field(bytes, at + 4) == @run(level - 1).end
+      and field(bytes, at + 8) == @base(level - 1)
   } else {
     field(bytes, at) == @run(level + 1).start and field(bytes, at + 4) == @run(level + 1).end
   }
