@@ -375,8 +375,8 @@ fn Stacks.unwind_chain(edit self, task: Task, depth: Size) {
   proof if (old self).is_sound() { @stays_sound(index, old self) }
 }
 
-// Lends a frame's bytes, to read or to change, whatever its task's state. It takes a step for each
-// segment above the frame's, or a binary search if the frame is one of the newest few.
+// Lends a frame's bytes, to read or to change, whatever its task's state. An old frame is found
+// by shortcuts, in a few hundred steps at most, however many segments lie above it.
 pub inline fn Stacks.bytes(self, task: Task, frame: Frame) -> edit [u8] {
   at = @locate(task, frame)
   @memory.bytes[at..Int(at) + frame.size]

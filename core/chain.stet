@@ -7,6 +7,11 @@
 // last frame is popped it becomes a spare, and its header then holds the next spare's Span. So
 // each boundary that has been crossed keeps its own spare, and no segment in use is ever empty.
 //
+// A header also has a shortcut to a lower segment, so that an old frame is quick to find however
+// many segments there are. As in a Fenwick tree, shortcuts go from an offset to the rounder one
+// that lacks its lowest set bit. So a search passes each bit of the depth in at most a step for
+// each lower bit, and no stack takes more than a few hundred steps.
+//
 // The region's marks say which words have a real trailer, since a task can write any number.
 
 part proofs/chain
@@ -32,7 +37,8 @@ pub data Frame { offset: u32, size: u32 }
 pub data Segment { start: u32 = no_segment, top: u32 = 0, end: u32 = 0, base: u32 = 0 }
 
 // What a segment's header says of the one below it. That one's top follows from their two bases.
-data Header { start: u32, end: u32, base: u32 }
+// The shortcut is a lower segment's start, unless `base` is 0.
+data Header { start: u32, end: u32, base: u32, shortcut: u32 }
 
 // A segment's room for frames. The default stands for no segment, and has no room.
 pub data Span { start: u32 = no_segment, end: u32 = 0 }
@@ -429,21 +435,8 @@ pub inline fn Chain.locate(self, memory: Region, frame: Frame) -> Int? {
       }
   }
 
-  spec var level = @layout.count() - 1
-  var segment = @current
-  while frame.offset < segment.base {
-    invariant if @is_valid(memory) {
-      -1 <= level < @layout.count()
-        and segment.is_at(@layout, level)
-        and (level == @layout.count() - 1 or frame.offset < @layout.base(level + 1))
-    }
-
-    proof @look_at(level, memory)
-    segment = segment.below(memory)
-    spec level -= 1
-  }
-
-  proof if @is_valid(memory) { @finds_only_frames(memory, level, frame) }
+  (segment, level) = @segment_with(memory, frame.offset)
+  proof if @is_valid(memory) { @finds_only_frames(memory, level.value, frame) }
   at = Int(segment.start) + frame.offset - segment.base
   trailer = at + footprint(frame.size) - trailer_size
   if frame.offset % word != 0 or trailer >= segment.top { return none }
@@ -454,6 +447,46 @@ pub inline fn Chain.locate(self, memory: Region, frame: Frame) -> Int? {
   } else {
     none
   }
+}
+
+// The highest segment that starts at or below this offset.
+inline fn Chain.segment_with(self, memory: Region, offset: u32) -> (Segment, ProofOnly<Level>) {
+  claim if @is_valid(memory) {
+    (segment, found) = (result.0, result.1.value)
+    -1 <= found < @layout.count()
+      and segment.is_at(@layout, found)
+      and segment.base <= offset
+      and (found == @layout.count() - 1 or offset < @layout.base(found + 1))
+  }
+
+  spec var level = @layout.count() - 1
+  if offset >= @current.base { return (@current, proof_only(Level { value: level })) }
+
+  proof @look_at(level, memory)
+  var header = Header.before(@current.start, memory), base_above = @current.base
+  while offset < header.base {
+    // A shortcut never ends the search, so it needn't find `base_above`.
+    invariant if @is_valid(memory) {
+      0 < level < @layout.count()
+        and header.is_at(@layout, level)
+        and offset < @layout.base(level)
+        and (offset < header.base or base_above == @layout.base(level))
+    }
+
+    proof @look_at(level - 1, memory)
+    proof @look_at(@layout.shortcut(level), memory)
+    far = Header.before(header.shortcut, memory)
+    if offset < far.base {
+      header = far
+      spec level = @layout.shortcut(level)
+    } else {
+      base_above = header.base
+      header = Header.before(header.start, memory)
+      spec level -= 1
+    }
+  }
+
+  (header.segment_up_to(base_above), proof_only(Level { value: level - 1 }))
 }
 
 // Starts loading the frames that a task is likely to use as it wakes, and those that it will push.
@@ -481,16 +514,21 @@ pub fn Chain.enter_spare(edit self, edit memory: Region, next: Span) {
       and next.run() == (old @layout).run((old @layout).count() + 1) {
     @is_entered(memory)
       and @holding(memory).follows((old self).holding(old memory))
-      and @layout == Layout { ..old @layout, bases: old @layout.bases + [(old @layout).depth()] }
+      and @layout == Layout {
+        ..old @layout,
+        bases: old @layout.bases + [(old @layout).depth()],
+        shortcuts: @layout.shortcuts,
+      }
       and differ_only_in(memory.bytes, old memory.bytes, span.run().header(), span.start)
       and @contents(memory) == (old self).contents(old memory)
   }
 
   spec is_sound = @is_valid(memory) and next.run() == @layout.run(@layout.count() + 1)
   spec level = @layout.count()
+  (shortcut, lower) = @next_shortcut(memory)
   spare = replace(edit @spare, next)
-  @enter(edit memory, spare)
-  @layout = proof_only(Layout { ..@layout, bases: @layout.bases + [@layout.depth()] })
+  @enter(edit memory, spare, shortcut)
+  @layout = proof_only(@layout.entered(lower.value))
   proof if is_sound {
     survives_write(old @layout, level, spare.run().header(), spare.start, old memory, memory)
     prove are_rising(@layout.bases)
@@ -616,8 +654,45 @@ inline fn Chain.link(edit self, position: Size, previous: Span, spare: Span, edi
   }
 }
 
-fn Chain.enter(edit self, edit memory: Region, span: Span) {
-  @current.store(edit memory, Int(span.start) - header_size)
+// The shortcut for a segment that starts at the present depth.
+inline fn Chain.next_shortcut(self, memory: Region) -> (u32, ProofOnly<Level>) {
+  claim if @is_valid(memory) and @layout.count() > 1 {
+    0 <= result.1.value < @layout.count() and result.0 == @layout.run(result.1.value).start
+  }
+
+  spec var level = @layout.count() - 1
+  proof @look_at(level, memory)
+  base = @current.base
+  if base == 0 { return (no_segment, proof_only(Level { value: -1 })) }
+
+  // It's the lowest segment that starts at or above this. No shortcut on the way goes past that.
+  target = rounder_offset(base, u32(@depth()))
+  var start = @current.start
+  loop {
+    invariant if @is_valid(memory) {
+      0 <= level < @layout.count() and start == @layout.run(level).start
+    }
+
+    proof @look_at(level, memory)
+    header = Header.before(start, memory)
+    if header.base < target { return (start, proof_only(Level { value: level })) }
+    start = header.shortcut
+    spec level = @layout.shortcut(level)
+  }
+}
+
+// Keeps the high bits that a segment's first offset shares with its last. The very highest is kept
+// anyway, so a power of two leads to the one before it.
+fn rounder_offset(base: u32, depth: u32) -> u32 {
+  require base > 0
+  claim result > 0
+
+  cleared = min((base ^ depth).bit_width(), base.bit_width() - 1)
+  (base >> cleared) << cleared
+}
+
+fn Chain.enter(edit self, edit memory: Region, span: Span, shortcut: u32) {
+  @current.store(edit memory, Int(span.start) - header_size, shortcut)
   @current = Segment { start: span.start, top: span.start, end: span.end, base: u32(@depth()) }
 }
 
@@ -754,7 +829,7 @@ fn Chain.move_to(edit self, edit memory: Region, block: Block) {
   spec is_sound = @can_move_to(run, memory)
   spec var runs = with_run(@layout.runs, @layout.count(), run)
   var source = replace(edit @current, Segment {})
-  @enter(edit memory, Span.of(block))
+  @enter(edit memory, Span.of(block), no_segment)
   @current.top = @current.end
   proof if is_sound { (old self).starts_moving(run, old memory, memory) }
   while source.start != no_segment {
@@ -872,12 +947,13 @@ inline fn Chain.trim_below(
     and above.is_at(@layout, level.value)
   proof @look_at(level.value, memory)
   proof @look_at(level.value - 1, memory)
+  shortcut = Header.before(above.start, memory).shortcut
   var segment = above.below(memory)
   segment.trim(edit memory)
   proof if is_sound { survives_trim(@layout, level.value - 1, old memory, memory) }
   @layout = proof_only(@layout.trimmed(level.value - 1))
   spec trimmed = memory
-  segment.store(edit memory, above.header())
+  segment.store(edit memory, above.header(), shortcut)
   proof if is_sound {
     survives_write(@layout, level.value, above.start - header_size, above.start, trimmed, memory)
     @holding(memory).follows_through(@holding(trimmed), (old self).holding(old memory))
@@ -922,7 +998,15 @@ pub fn Chain.repoint(edit self, edit memory: Region) {
     prove if is_sound { level > 0 and segment.is_at(old @layout, level - 1) }
     shifted = segment.shifted(memory)
     prove if is_sound { shifted.is_at(@layout, level - 1) }
-    shifted.store(edit memory, above.header())
+    var shortcut = Header.before(above.start, memory).shortcut
+    proof { (old self).look_at(level - 1, old memory) }
+    proof {
+      (old self).look_at((old @layout).shortcut(level), old memory)
+    }
+
+    if segment.base > 0 { shortcut -= u32(memory.shift_of(shortcut - header_size)) }
+    prove if is_sound and level > 1 { shortcut == @layout.run(@layout.shortcut(level)).start }
+    shifted.store(edit memory, above.header(), shortcut)
     proof if is_sound {
       survives_write(old @layout, level, above.start - header_size, above.start, before, memory)
       (old self).holding(memory)
@@ -1047,19 +1131,28 @@ fn Segment.below(self, memory: Region) -> Segment {
   Header.before(@start, memory).segment_up_to(@base)
 }
 
-fn Segment.store(self, edit memory: Region, at: Size) {
+fn Segment.store(self, edit memory: Region, at: Size, shortcut: u32) {
   claim @is_in_header(memory.bytes, at) and memory.has_written(old memory, at, at + header_size)
+  claim field(memory.bytes, at + 12) == shortcut
 
   edit header = memory.bytes[at..at + header_size]
   header.store_le32(0, @start)
   header.store_le32(4, @end)
   header.store_le32(8, @base)
+  header.store_le32(12, shortcut)
 }
 
 // Reads the header of the segment that has this start.
 fn Header.before(start: u32, memory: Region) -> Header {
+  claim result.is_in(memory.bytes, start - header_size)
+
   header = memory.bytes[Int(start) - header_size..start]
-  Header { start: header.load_le32(0), end: header.load_le32(4), base: header.load_le32(8) }
+  Header {
+    start: header.load_le32(0),
+    end: header.load_le32(4),
+    base: header.load_le32(8),
+    shortcut: header.load_le32(12),
+  }
 }
 
 // The segment that it describes, whose frames end at this offset.

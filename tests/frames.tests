@@ -1,5 +1,5 @@
-import stacks { OutOfMemory, Stacks, Task }
-import ./helpers { pattern, push_marked }
+import stacks { Frame, Options, OutOfMemory, Stacks, Task }
+import ./helpers { pattern, push_marked, put_in_state }
 
 test "tasks that push in turn keep their own frames, at the same addresses" {
   var pool = Stacks.new(1 << 16)
@@ -63,4 +63,30 @@ test "tasks that are alive at once have their own stacks, however the slots are 
 
     expect alive.all(task => pool.depth(task) == 8)
   }
+}
+
+test "every frame of a long chain is found after it's regrown, cut down and compacted" (
+  sizes: [u8; 5],
+) {
+  var pool = Stacks.new(1 << 17, Options { initial_room: 0, max_learned_room: 0, segment_room: 0 })
+  fillers = List.filled_by((1 << 17) / 288, _ => {
+    filler = pool.spawn()
+    _ = pool.push(filler, 268)
+    filler
+  })
+
+  for index in 0..fillers.size by 2 { pool.finish(fillers[index]) }
+  task = pool.spawn()
+  var frames = List<Frame>()
+  for depth in [10_000, 4000, 12_000] {
+    while pool.depth(task) > depth and frames.pop() is not none { pool.pop(task) }
+    while pool.depth(task) < depth {
+      frames.push(push_marked(edit pool, task, sizes[(frames.size + depth / 7) % 5], frames.size))
+    }
+  }
+
+  put_in_state(edit pool, task, :packed)
+  _ = push_marked(edit pool, pool.spawn(), 20_000, 0)  // Only compacting makes room for this.
+  expect pool.usage(task).segments > 40
+  for salt, frame in frames { expect pool.bytes(task, frame) == pattern(frame.size, salt) }
 }

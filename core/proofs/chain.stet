@@ -55,6 +55,21 @@ spec fn Segment.is_in_header(self, bytes: [u8], at: Int) -> Bool {
   field(bytes, at) == @start and field(bytes, at + 4) == @end and field(bytes, at + 8) == @base
 }
 
+spec fn Header.is_in(self, bytes: [u8], at: Int) -> Bool {
+  field(bytes, at) == @start
+    and field(bytes, at + 4) == @end
+    and field(bytes, at + 8) == @base
+    and field(bytes, at + 12) == @shortcut
+}
+
+// It's the header of the segment at this level.
+spec fn Header.is_at(self, layout: Layout, level: Int) -> Bool {
+  @start == layout.run(level - 1).start
+    and @end == layout.run(level - 1).end
+    and @base == layout.base(level - 1)
+    and (level <= 1 or @shortcut == layout.run(layout.shortcut(level)).start)
+}
+
 pub spec fn names(frame: Frame, spot: Spot) -> Bool {
   frame.offset == spot.offset and frame.size == spot.size
 }

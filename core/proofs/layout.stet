@@ -47,8 +47,14 @@ pub spec fn Spot.copies(self, bytes: [u8], other: Spot, before: [u8]) -> Bool {
 }
 
 // `runs` has the segments from the bottom up, and then the spares, nearest first. `bases` has each
-// segment's first offset, and then the stack's depth.
-pub spec data Layout { runs: List<Run> = [], bases: List<Int> = [0], frames: List<Spot> = [] }
+// segment's first offset, and then the stack's depth. `shortcuts` has the level that each segment's
+// shortcut leads to, and may go on past the top.
+pub spec data Layout {
+  runs: List<Run> = [],
+  bases: List<Int> = [0],
+  frames: List<Spot> = [],
+  shortcuts: List<Int> = [],
+}
 
 // How many segments there are, without the spares.
 pub spec fn Layout.count(self) -> Int { @bases.size - 1 }
@@ -70,6 +76,16 @@ pub spec fn Layout.top(self, level: Int) -> Int {
 }
 
 pub spec fn Layout.depth(self) -> Int { @base(@count()) }
+
+spec fn shortcut_at(shortcuts: [Int], level: Int) -> Int {
+  opaque
+
+  claim 0 <= result < max(level, 1)
+
+  if 0 <= level < shortcuts.size and 0 <= shortcuts[level] < level { shortcuts[level] } else { 0 }
+}
+
+pub spec fn Layout.shortcut(self, level: Int) -> Int { shortcut_at(@shortcuts, level) }
 
 pub spec fn Layout.holding(self, memory: Region) -> Holding { Holding { runs: @runs, memory } }
 
@@ -133,6 +149,7 @@ pub spec fn Layout.has_header(self, level: Int, bytes: [u8], at: Int) -> Bool {
     field(bytes, at) == @run(level - 1).start
       and field(bytes, at + 4) == @run(level - 1).end
       and field(bytes, at + 8) == @base(level - 1)
+      and (level <= 1 or field(bytes, at + 12) == @run(@shortcut(level)).start)
   } else {
     field(bytes, at) == @run(level + 1).start and field(bytes, at + 4) == @run(level + 1).end
   }
@@ -250,10 +267,29 @@ pub spec fn frame_covering(frames: [Spot], offset: Int, count: Int) -> Int {
   }
 }
 
+// With the nearest spare as an empty top segment, whose shortcut leads to this level.
+pub spec fn Layout.entered(self, lower: Int) -> Layout {
+  Layout {
+    ..self,
+    bases: @bases + [@depth()],
+    shortcuts: with_shortcut(@shortcuts, @count(), lower),
+  }
+}
+
+spec fn with_shortcut(shortcuts: [Int], level: Int, lower: Int) -> [Int] {
+  opaque
+
+  claim every other in 0..level { shortcut_at(result, other) == shortcut_at(shortcuts, other) }
+  claim if 0 <= lower < level { shortcut_at(result, level) == lower }
+
+  range_list(0, level + 1)
+    .map(other => if other < level { shortcut_at(shortcuts, other) } else { lower })
+}
+
 pub spec fn Layout.with_frame(self, size: Int) -> Layout {
   frame = Spot { offset: @depth(), size, at: @top(@count() - 1), level: @count() - 1 }
   Layout {
-    runs: @runs,
+    ..self,
     bases: with_depth(@bases, @depth() + frame.footprint()),
     frames: @frames + [frame],
   }
@@ -278,7 +314,7 @@ pub spec fn Layout.without_frame(self) -> Layout {
   if @frames.size == 0 or @bases.size == 0 { return self }
   depth = @frames[@frames.size - 1].offset
   bases = if depth > @base(@count() - 1) { with_depth(@bases, depth) } else { @bases[..@count()] }
-  Layout { runs: @runs, bases, frames: @frames[..@frames.size - 1] }
+  Layout { ..self, bases, frames: @frames[..@frames.size - 1] }
 }
 
 // No segment is empty.
@@ -300,7 +336,7 @@ pub proof fn Layout.can_pop(self) {
 pub spec fn Layout.lifted(self) -> Layout {
   if @frames.size == 0 { return self }
   bases = with_depth(@bases, @frames[@frames.size - 1].offset)
-  Layout { runs: @runs, bases, frames: @frames[..@frames.size - 1] }
+  Layout { ..self, bases, frames: @frames[..@frames.size - 1] }
 }
 
 pub proof fn Layout.can_lift(self) {
@@ -340,6 +376,7 @@ pub spec fn Layout.slid(self, gaps: Gaps) -> Layout {
   opaque
 
   claim result.bases == @bases
+    and result.shortcuts == @shortcuts
     and result.runs.size == @runs.size
     and result.frames.size == @frames.size
   claim every level in 0..@runs.size { result.runs[level] == @runs[level].slid(gaps) }
@@ -349,8 +386,8 @@ pub spec fn Layout.slid(self, gaps: Gaps) -> Layout {
   }
 
   Layout {
+    ..self,
     runs: @runs.map(run => run.slid(gaps)),
-    bases: @bases,
     frames: @frames.map(frame => Spot { ..frame, at: frame.at - @run(frame.level).shift(gaps) }),
   }
 }
