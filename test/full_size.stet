@@ -234,6 +234,12 @@ fn largest_region() {
   _ = pool.push(pool.spawn(), region_size - 20)
 }
 
+fn largest_sizes() {
+  for size in [4_294_967_289, 4_294_967_295] {
+    confirm(Stacks.new(size).free_bytes() == 4_294_967_288, "a size under 4 GiB is rounded down")
+  }
+}
+
 // The frame grows until it ends where the largest region does.
 fn largest_resize() {
   region_size = (1 << 32) - 8
@@ -277,5 +283,6 @@ fn main() {
   spread_arguments(64 << 20, 2 << 20, 1s)
   spread_arguments(256 << 20, 64 << 20, 10s)
   largest_region()
+  largest_sizes()
   largest_resize()
 }

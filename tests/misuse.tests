@@ -261,3 +261,9 @@ test "a sleeper can't resize, even to the same size or past its limit" {
 
   expect message.contains("the task is asleep")
 }
+
+test "a region of 4 GiB or more is refused" (excess: u32) {
+  size = 4_294_967_296 + each(0, Int(excess))
+  message = panic_message((edit pool, _, _) => { pool = Stacks.new(size) })
+  expect message != "no panic"  // A guard has no message.
+}
