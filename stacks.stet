@@ -28,6 +28,7 @@ pub type Content = layout.Content
 pub type Frame = chain.Frame
 pub type Kind = sizing.Kind
 pub type Options = sizing.Options
+pub type RegionSize = region.RegionSize
 pub type State = slots.State
 pub type Usage = chain.Usage
 pub type Visit = walk.Visit
@@ -131,7 +132,7 @@ pub spec fn Stacks.reach(self, task: Task) -> Int { @reach_at(task.index()) }
 
 // Each new task starts with `default_limit` as the limit on its depth.
 pub fn Stacks.new(
-  region_size: ByteCount,
+  region_size: RegionSize,
   options: Options = Options {},
   default_limit: Size? = none,
 ) -> Stacks {

@@ -26,6 +26,13 @@ pub const max_size = (1 << 32) - word
 
 pub type ByteCount = Int where 0 <= it <= max_size
 
+// What a region may be asked for, before it's rounded down.
+pub type RegionSize = Int where 0 <= it <= max_size
+
+claim every size: Int {
+  (RegionSize.of(size) is not none) == (0 <= size < 4 * 1024 * 1024 * 1024)
+}
+
 // A link counts in words, so that it can reach the heads of the largest region.
 type Node = u32
 
@@ -67,7 +74,7 @@ pub type Region {
 }
 
 // Bytes after the last whole word aren't used.
-pub fn Region.new(limit: ByteCount) -> Region {
+pub fn Region.new(limit: RegionSize) -> Region {
   claim result.is_valid()
     and result.size == limit / word * word
     and result.free_bytes == result.size
