@@ -27,7 +27,7 @@ pub const max_size = (1 << 32) - word
 pub type ByteCount = Int where 0 <= it <= max_size
 
 // What a region may be asked for, before it's rounded down.
-pub type RegionSize = Int where 0 <= it <= max_size
+pub type RegionSize = Int where 0 <= it < max_size + word
 
 claim every size: Int {
   (RegionSize.of(size) is not none) == (0 <= size < 4 * 1024 * 1024 * 1024)
