@@ -28,7 +28,7 @@
 - Pressure stops as soon as there's a block for the segment. A block over 1 KiB that's less than a 64th too large may be overlooked until there's nothing left to reclaim or pack.
 - A task that sleeps keeps its spares until pressure takes them.
 - A refused push or resize doesn't undo the reclaiming and packing that it caused.
-- Pressure makes room for a usual segment or for the frame, whichever is larger. A segment gets more than that only if it's free already.
+- Pressure makes room for a usual segment or for the frame, whichever is larger. A segment gets more than that only if it's free already, or if it's for a growing frame and the region had to be compacted anyway.
 - A kind's starting size moves a quarter of the way up to a task's greatest depth, or an eighth of the way down. On the way up, a depth over `max_learned_room` counts as that limit. The limit never lowers a size. It learns when a task finishes, and, upward only, when one sleeps after reaching a new depth. A task that never pushed teaches nothing.
 - The clock's ticks have to add up to less than 2^63, or `advance_clock` panics.
 - A limit is in bytes of depth. It may be 0 or larger than the region, and isn't rounded. It doesn't affect segments' sizes.

@@ -860,7 +860,7 @@ fn Stacks.resize_on_new_segment(edit self, task: Task, top: Frame, size: Size) f
   if not @slots[task.index()].stack.is_alone(top.size) { @free_chain_spare(task) }
   block = @allocate_to_grow(top, usual) else {
     @give_back_room(task)
-    @allocate_under_pressure(needed, usual) else fail @refusal(size)
+    @allocate_under_pressure(needed, usual, growing_room(top.size)) else fail @refusal(size)
   }
 
   @counts.segments_allocated += 1
@@ -877,17 +877,22 @@ fn Stacks.allocate_to_grow(edit self, top: Frame, room: Int) -> Block? {
     identical(self, old self)
   }
 
-  var extra = max(min(growing_room(top.size) - room, (@free_bytes() - room) / growth_ratio), 0)
+  var extra = @extra_room(room, growing_room(top.size))
   deep_room = @sizes.later_room(top.offset)
   if deep_room > room + extra and @allocate(header_size + deep_room) is some(block) { return block }
 
   loop {
     invariant extra >= 0 and identical(self, old self)
 
-    if @allocate(header_size + room + extra / word * word) is some(block) { return block }
-    if extra < word { return none }
-    extra /= 2
+    if @allocate(header_size + room + extra) is some(block) { return block }
+    if extra == 0 { return none }
+    extra = extra / 2 / word * word
   }
+}
+
+// How far a segment with this room may be stretched toward what its frame would like.
+fn Stacks.extra_room(self, room: Int, liked: Int) -> Int {
+  max(min(liked - room, (@free_bytes() - room) / growth_ratio), 0) / word * word
 }
 
 // Frees the top segment's unused room, if that could be extra that an earlier resize took. Nobody
@@ -986,7 +991,9 @@ fn Stacks.wanted_room(self, task: Task) -> Int {
   }
 }
 
-fn Stacks.allocate_under_pressure(edit self, needed: Int, wanted: Int) -> Block? {
+// A growing frame gets more, up to `liked`, if the region has to be compacted anyway. Otherwise its
+// next step would compact again.
+fn Stacks.allocate_under_pressure(edit self, needed: Int, wanted: Int, liked: Int = 0) -> Block? {
   proved require needed > 0
   claim @has_searched(result, needed, old self)
 
@@ -1010,7 +1017,7 @@ fn Stacks.allocate_under_pressure(edit self, needed: Int, wanted: Int) -> Block?
 
   if @window.owner != nobody { @close_window() }
   @compact()
-  @allocate_between(least, usual)
+  @allocate_between(least, usual + @extra_room(usual - header_size, liked))
 }
 
 fn Stacks.compact(edit self) {

@@ -66,3 +66,11 @@ test "room that a frame didn't ask for never makes its next resize reclaim, pack
     expect pool.resize(task, left - region_size / 32 - 20) succeeds
   }
 }
+
+test "a frame that needs the region compacted to move still gets room to grow" {
+  var pool = Stacks.new(1 << 16)
+  task = pool.spawn()
+  _ = pool.push(task, 8)
+  for size in 16..=31_000 by 8 { _ = pool.resize(task, size) }
+  expect pool.counts.segments_allocated < 50
+}

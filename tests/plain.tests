@@ -241,8 +241,9 @@ fn PlainStacks.larger_segment(
 
   usual_size = header + @options.segment_room.round_up(8)
   usual = max(least, usual_size)
-  most = min(header + half_again(room_for(top.size)), usual + (@free_bytes() + header - usual) / 8)
-  var sizes = List.filled_by(32, halvings => usual + (max(most - usual, 0) >> halvings) / 8 * 8)
+  liked = header + half_again(room_for(top.size))
+  extra = @most_allowed(usual, liked) - usual
+  var sizes = List.filled_by(32, halvings => usual + (extra >> halvings) / 8 * 8)
   deep = header + (Int(top.offset) / 4).round_up(8)
   if deep > sizes[0] { sizes.insert(0, deep) }
 
@@ -256,7 +257,7 @@ fn PlainStacks.larger_segment(
       @tasks[id].segments[level].block = block
     }
 
-    found = try @find_room(least, usual, usual)
+    found = try @find_room(least, usual, usual, liked)
   }
 
   if found is some(block) and block.size > usual { @tasks[id].has_had_extra_room = true }
@@ -264,8 +265,13 @@ fn PlainStacks.larger_segment(
   found
 }
 
+fn PlainStacks.most_allowed(self, usual: Int, liked: Int) -> Int {
+  left = @free_bytes() - (usual - header)
+  max(usual, min(liked, usual + left / 64 * 8))
+}
+
 // The steps of the README's "When memory is short".
-fn PlainStacks.find_room(edit self, least: Int, wanted: Int, usual: Int) -> Block? {
+fn PlainStacks.find_room(edit self, least: Int, wanted: Int, usual: Int, liked: Int = 0) -> Block? {
   if @allocate(wanted) is some(block) { return block }
   loop {
     if @allocate(usual) is some(block) { return block }
@@ -281,7 +287,7 @@ fn PlainStacks.find_room(edit self, least: Int, wanted: Int, usual: Int) -> Bloc
   if @allocate_between(least, usual) is some(block) { return block }
   if (@free_bytes() - least) * 32 < @size { return none }
   @compact()
-  @allocate_between(least, usual)
+  @allocate_between(least, @most_allowed(usual, liked))
 }
 
 fn PlainStacks.reclaim_next(edit self) {
