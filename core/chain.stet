@@ -16,6 +16,7 @@
 
 part proofs/chain
 
+import hint
 import ./proofs/holdings { Holding, Run, are_held, have_same_sizes, total_size, with_run }
 import ./proofs/layout {
   Content, Layout, Spot, are_rising, are_stacked, contents, depth_of, frame_covering,
@@ -435,7 +436,12 @@ pub inline fn Chain.locate(self, memory: Region, frame: Frame) -> Int? {
       }
   }
 
-  (segment, level) = @segment_with(memory, frame.offset)
+  (segment, level) = if frame.offset >= @current.base {
+    (@current, proof_only(Level { value: @layout.count() - 1 }))
+  } else {
+    @lower_segment_with(memory, frame.offset)
+  }
+
   proof if @is_valid(memory) { @finds_only_frames(memory, level.value, frame) }
   at = Int(segment.start) + frame.offset - segment.base
   trailer = at + footprint(frame.size) - trailer_size
@@ -450,18 +456,17 @@ pub inline fn Chain.locate(self, memory: Region, frame: Frame) -> Int? {
 }
 
 // The highest segment that starts at or below this offset.
-inline fn Chain.segment_with(self, memory: Region, offset: u32) -> (Segment, ProofOnly<Level>) {
+fn Chain.lower_segment_with(self, memory: Region, offset: u32) -> (Segment, ProofOnly<Level>) {
+  proved require offset < @current.base
   claim if @is_valid(memory) {
     (segment, found) = (result.0, result.1.value)
-    -1 <= found < @layout.count()
+    0 <= found < @layout.count()
       and segment.is_at(@layout, found)
-      and segment.base <= offset
-      and (found == @layout.count() - 1 or offset < @layout.base(found + 1))
+      and segment.base <= offset < @layout.base(found + 1)
   }
 
+  hint.no_inline()  // It would slow the search for a frame in the top segment.
   spec var level = @layout.count() - 1
-  if offset >= @current.base { return (@current, proof_only(Level { value: level })) }
-
   proof @look_at(level, memory)
   var header = Header.before(@current.start, memory), base_above = @current.base
   while offset < header.base {
