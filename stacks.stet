@@ -509,6 +509,11 @@ pub fn Stacks.usage(self, task: Task) -> Usage {
       }
   }
 
+  // Rule 13, but for the size of the top segment. No sleeper has the window.
+  claim if @is_sound() and not @has_window(task) {
+    2 * (result.segment_bytes - @room(task)) <= 7 * @depth_at(task.index())
+  }
+
   proof @look_at(task.index())
   settled = @slots[@index_of(task)].stack.usage(@memory)
   if @has_window(task) { @window.usage(settled) } else { settled }
@@ -854,17 +859,32 @@ fn Stacks.resize_on_new_segment(edit self, task: Task, top: Frame, size: Size) f
 
   needed = footprint(size)
   if header_size + needed > @memory.size { fail @refusal(size) }
-  usual = max(needed, @sizes.usual_room())
 
   // The new segment replaces the frame's own if it's alone there, and otherwise the small spare.
   if not @slots[task.index()].stack.is_alone(top.size) { @free_chain_spare(task) }
-  block = @allocate_to_grow(top, usual) else {
-    @give_back_room(task)
-    @allocate_under_pressure(needed, usual, growing_room(top.size)) else fail @refusal(size)
-  }
-
+  block = @find_block_to_grow(task, top, needed) else fail @refusal(size)
   @counts.segments_allocated += 1
   @resize_on_block(task, block, size)
+}
+
+fn Stacks.find_block_to_grow(edit self, task: Task, top: Frame, needed: Int) -> Block? {
+  proved require @is_running(task), not owns(@window, task.index()), needed > 0
+  claim @gives_window_to_nobody_new(old self) and @has_counted(false, old self)
+  claim if (old self).is_sound() {
+    @keeps_all_but(task.index(), old self)
+      and @frames(task) == (old self).frames(task)
+      and if result is some(block) {
+        is_loose(Run.of(block), @slots, @memory)
+          and @lost_bytes() == (old self).lost_bytes() + block.size
+      } else {
+        @is_too_full_for(needed) and @lost_bytes() == (old self).lost_bytes()
+      }
+  }
+
+  usual = max(needed, @sizes.usual_room())
+  if @allocate_to_grow(top, usual) is some(block) { return block }
+  @give_back_room(task)
+  @allocate_under_pressure(needed, usual, growing_room(top.size))
 }
 
 // Finds a free block with at least this room, and with as much as it can of what a deep stack or a

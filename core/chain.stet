@@ -20,7 +20,7 @@ import hint
 import ./proofs/holdings { Holding, Run, are_held, have_same_sizes, total_size, with_run }
 import ./proofs/layout {
   Content, Layout, Spot, are_rising, are_stacked, contents, depth_of, frame_covering,
-  frames_survive, have_trailers, header_survives, keeps_headers,
+  frames_survive, have_trailers, header_survives, keeps_headers, may_skip,
 }
 import ./region { Block, Region, field, word }
 
@@ -104,6 +104,7 @@ pub inline fn Chain.end_frame(
 ) {
   spec is_sound = (old self).is_entered(old memory)
     and top == old @current.top + footprint(size) <= old @current.end
+    and (old @layout).may_take(size)
     and unmarked % word == 0
     and unmarked < footprint(size)
     and every at in old @current.top..old @current.top + unmarked { not (old memory).is_marked(at) }
@@ -220,6 +221,7 @@ pub fn Chain.unwind(edit self, edit memory: Region, depth: Size) -> Bool {
 // Changes the top frame's size where it lies.
 pub fn Chain.resize_top(edit self, edit memory: Region, size: Size) {
   require @has_room(footprint(size) - footprint(@top_size(memory)))
+  require not @should_lower_top(memory, size)
   claim @spare == old @spare and memory.free_bytes == old memory.free_bytes
   claim if (old self).is_valid(old memory) and old @layout.frames.size > 0 {
     @has_resized(size, memory, old self, old memory)
@@ -303,6 +305,8 @@ pub fn Chain.lower_top(edit self, edit memory: Region, size: Size) {
 // that empties its segment, the segment is freed.
 pub fn Chain.move_top(edit self, edit memory: Region, size: Size, next: Span) {
   require @top_size(memory) <= size, @spare.has_room(footprint(size))
+  require @is_alone(@top_size(memory))
+    or not @has_room(footprint(size) - footprint(@top_size(memory)))
   claim @spare == next
   claim if (old self).is_valid(old memory)
       and old @layout.frames.size > 0
@@ -316,6 +320,15 @@ pub fn Chain.move_top(edit self, edit memory: Region, size: Size, next: Span) {
   spec copied = @holding(memory)
   @discard_top(edit memory)
   spec discarded = @holding(memory)
+  proof if is_sound {
+    (old @layout).can_pop()
+    prove (old @layout).has_place_for((old @layout.frames)[@layout.frames.size])
+    (old self).look_at((old @layout).count() - 1, old memory)
+    unfold may_skip(@room(), (old @layout.frames)[@layout.frames.size].size)
+    unfold may_skip(@room(), size)
+    prove may_skip(@room(), size)
+  }
+
   @enter_spare(edit memory, next)
   @end_frame(edit memory, u32(Int(@current.top) + footprint(size)), u32(size))
   proof if is_sound {
@@ -356,6 +369,12 @@ fn Chain.discard_top(edit self, edit memory: Region) {
       and are_lowest_of(@contents(memory), (old self).contents(old memory))
       and @depth() == (old @layout.frames)[@layout.frames.size].offset
       and @spare == old @spare
+      and @room()
+        == if @depth() == old @current.base {
+          (old @layout).unused((old @layout).count() - 2)
+        } else {
+          (old self).room() + (old self).depth() - @depth()
+        }
       and @layout.run(@layout.count() + 1) == (old @layout).run((old @layout).count() + 1)
       and are_copied(
         memory.bytes,
@@ -369,6 +388,11 @@ fn Chain.discard_top(edit self, edit memory: Region) {
   spec is_sound = @is_valid(memory)
   proof @look_at(@layout.count(), memory)
   proof @look_at(@layout.count() - 1, memory)
+  proof if is_sound and @layout.count() > 0 {
+    @layout.can_pop()
+    prove @layout.has_place_for(@layout.frames[@layout.frames.size - 1])
+  }
+
   if not @pop(edit memory) { return }
   spec popped = @holding(memory)
   _ = @free_spare(0, Span {}, @spare, edit memory)
@@ -1030,6 +1054,7 @@ pub fn Chain.usage(self, memory: Region) -> Usage {
     result.segments == @layout.count()
       and result.spares == @layout.runs.size - @layout.count()
       and result.segment_bytes + result.spare_bytes == total_size(@layout.runs)
+      and 2 * (result.segment_bytes - @room()) <= 7 * @depth()
       and if @is_tight() {
         result.segment_bytes == header_size * result.segments + @depth() and result.spare_bytes == 0
       }
@@ -1051,7 +1076,14 @@ pub fn Chain.usage(self, memory: Region) -> Usage {
         }
     }
 
+    // Each segment's frames pay for its header, and for the room that's left in the one below.
+    invariant if is_sound {
+      2 * (usage.segment_bytes - @room() + @layout.unused(level - 1))
+        <= 7 * (@layout.depth() - @layout.base(level))
+    }
+
     proof @look_at(count - usage.segments - 1, memory)
+    proof if is_sound { @skips_little(memory, count - usage.segments - 1) }
     usage.segments += 1
     usage.segment_bytes += segment.block().size
     segment = segment.below(memory)

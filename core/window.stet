@@ -16,7 +16,7 @@ import ./chain {
   keep_their_room, resizes_top,
 }
 import ./proofs/holdings { Run, with_run }
-import ./proofs/layout { Content, Layout, Spot, are_stacked, contents, depth_of }
+import ./proofs/layout { Content, Layout, Spot, are_stacked, contents, depth_of, may_skip }
 import ./region { Block, Region, word }
 
 const capacity = 63
@@ -64,6 +64,11 @@ pub type Window {
       and @tops[number] == @places[number] + needed
       and @tops[number] <= @spans[level].end
       and @offsets[number + 1] == @offsets[number] + needed
+  }
+  // Rule 13.
+  claim every number in 1..=@count {
+    below = @levels[number - 1]
+    @levels[number] == below or may_skip(@spans[below].end - @tops[number - 1], @sizes[number])
   }
   claim every upper in 0..=@count {
     every lower in 0..upper {
@@ -204,6 +209,7 @@ fn Window.settle(edit self, edit stack: Chain, edit memory: Region) {
         and stack.current.end == @spans[level].end
       prove stack.layout.count() == (old stack.layout).count() + level
         and stack.layout.depth() == @offsets[number]
+      prove stack.layout.may_take(@sizes[number])
       prove stack.layout.with_frame(@sizes[number]).frames == frames[..index + 1]
     }
 

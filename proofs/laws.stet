@@ -132,6 +132,16 @@ fn is_too_deep(pool: Stacks, task: Task) -> Bool {
   pool.limit(task) is some(limit) and depth > limit
 }
 
+// Rule 13. Whenever a task sleeps, which frees nothing, it holds little but spares and the room for
+// its next frames.
+fn held_below_top(edit pool: Stacks, task: Task) -> Int {
+  claim if (old pool).is_valid() { 2 * result <= 7 * pool.depth_at(task.index()) }
+
+  pool.sleep(task)
+  top = pool.slots[task.index()].stack.current
+  pool.usage(task).segment_bytes - (top.end - top.top)
+}
+
 // A frame can always shrink, however full the region is and whatever its task's limit.
 fn shrink_top(edit pool: Stacks, task: Task, size: Size) fails StackOverflow | OutOfMemory {
   require pool.top(task) is some(top) and size <= top.size

@@ -576,3 +576,20 @@ proof fn Chain.look_below(self, memory: Region, index: Int) {
 
   prove frame.offset == depth_of(layout.frames, index)
 }
+
+// The room that's left below a segment is under one and a half times its first frame.
+proof fn Chain.skips_little(self, memory: Region, level: Int) {
+  used = @layout.base(level + 1) - @layout.base(level)
+
+  require @is_valid(memory), 0 <= level < @layout.count()
+
+  claim used >= word and 2 * (@layout.unused(level - 1) + word) <= 3 * used
+
+  @look_at(level, memory)
+  @look_at(level - 1, memory)
+  prove @layout.base(level) < @layout.base(level + 1) <= @layout.depth()
+  first = @layout.frames[frame_covering(@layout.frames, @layout.base(level), @layout.frames.size)]
+  prove @layout.has_place_for(first) and first.level == level
+  prove @layout.unused(level - 1) % word == 0
+  unfold may_skip(@layout.unused(level - 1), first.size)
+}

@@ -126,12 +126,23 @@ pub spec fn are_stacked(frames: [Spot]) -> Bool {
   }
 }
 
+pub spec fn Layout.unused(self, level: Int) -> Int { @run(level).end - @top(level) }
+
+// A frame of this size may start a segment, if the one below has this much room left. It couldn't
+// grow by half there.
+pub spec fn may_skip(room: Int, size: Int) -> Bool {
+  opaque
+
+  room < (size + 4 + word - 1) / word * word * 3 / 2 / word * word
+}
+
 pub spec fn Layout.has_place_for(self, frame: Spot) -> Bool {
   0 <= frame.level < @count()
     and frame.size >= 0
     and @base(frame.level) <= frame.offset
     and frame.offset + frame.footprint() <= @base(frame.level + 1)
     and frame.at == @run(frame.level).start + frame.offset - @base(frame.level)
+    and (frame.offset > @base(frame.level) or may_skip(@unused(frame.level - 1), frame.size))
 }
 
 pub spec fn Layout.is_ordered(self) -> Bool {
@@ -299,10 +310,15 @@ spec fn with_depth(bases: [Int], depth: Int) -> [Int] {
   if bases.size > 0 { bases.with_item_at(bases.size - 1, depth) } else { bases }
 }
 
+pub spec fn Layout.may_take(self, size: Int) -> Bool {
+  @is_filled() or may_skip(@unused(@count() - 2), size)
+}
+
 pub proof fn Layout.can_push(self, size: Int) {
   after = @with_frame(size)
 
   require @is_ordered(), size >= 0, @count() > 0, after.top(@count() - 1) <= @run(@count() - 1).end
+  require @may_take(size)
 
   claim after.is_ordered()
 
