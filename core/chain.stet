@@ -129,6 +129,12 @@ pub inline fn Chain.end_frame(
   proof if is_sound {
     survives_write(old @layout, level, old @current.top, top, old memory, memory)
     (old @layout).can_push(size)
+    prove every other in 0..@layout.runs.size {
+      @layout.has_header(other, memory.bytes, @layout.runs[other].header())
+    } by {
+      (old self).look_at(other, old memory)
+    }
+
     prove @layout.has_headers(memory.bytes)
     prove @layout.frames[@layout.frames.size - 1].has_trailer(memory.bytes, memory.marks)
   }
@@ -295,10 +301,7 @@ pub fn Chain.lower_top(edit self, edit memory: Region, size: Size) {
   }
 
   @end_frame(edit memory, top, u32(size))
-  proof if is_sound {
-    @holding(memory).follows_through(copied, (old self).holding(old memory))
-    @keeps_first_bytes(size, memory, old self, old memory)
-  }
+  proof if is_sound { @keeps_first_bytes(size, memory, old self, old memory) }
 }
 
 // Moves the top frame to the nearest spare, which links to `next`, and makes it larger there. If
@@ -323,9 +326,6 @@ pub fn Chain.move_top(edit self, edit memory: Region, size: Size, next: Span) {
   proof if is_sound {
     (old @layout).can_pop()
     prove (old @layout).has_place_for((old @layout.frames)[@layout.frames.size])
-    (old self).look_at((old @layout).count() - 1, old memory)
-    unfold may_skip(@room(), (old @layout.frames)[@layout.frames.size].size)
-    unfold may_skip(@room(), size)
     prove may_skip(@room(), size)
   }
 
@@ -698,6 +698,7 @@ inline fn Chain.next_shortcut(self, memory: Region) -> (u32, ProofOnly<Level>) {
   target = rounder_offset(base, u32(@depth()))
   var start = @current.start
   loop {
+    // Each shortcut leads to a segment of this chain, so the new one does too.
     invariant if @is_valid(memory) {
       0 <= level < @layout.count() and start == @layout.run(level).start
     }
@@ -710,7 +711,7 @@ inline fn Chain.next_shortcut(self, memory: Region) -> (u32, ProofOnly<Level>) {
   }
 }
 
-// Keeps the high bits that a segment's first offset shares with its last. The very highest is kept
+// Keeps the high bits that a segment's base shares with the next one's. The very highest is kept
 // anyway, so a power of two leads to the one before it.
 fn rounder_offset(base: u32, depth: u32) -> u32 {
   require base > 0
