@@ -16,7 +16,6 @@
 
 part proofs/chain
 
-import hint
 import ./proofs/holdings { Holding, Run, are_held, have_same_sizes, total_size, with_run }
 import ./proofs/layout {
   Content, Layout, Spot, are_rising, are_stacked, contents, depth_of, frame_covering,
@@ -480,7 +479,11 @@ pub inline fn Chain.locate(self, memory: Region, frame: Frame) -> Int? {
 }
 
 // The highest segment that starts at or below this offset.
-fn Chain.lower_segment_with(self, memory: Region, offset: u32) -> (Segment, ProofOnly<Level>) {
+inline fn Chain.lower_segment_with(
+  self,
+  memory: Region,
+  offset: u32,
+) -> (Segment, ProofOnly<Level>) {
   proved require offset < @current.base
   claim if @is_valid(memory) {
     (segment, found) = (result.0, result.1.value)
@@ -489,7 +492,6 @@ fn Chain.lower_segment_with(self, memory: Region, offset: u32) -> (Segment, Proo
       and segment.base <= offset < @layout.base(found + 1)
   }
 
-  hint.no_inline()  // It would slow the search for a frame in the top segment.
   spec var level = @layout.count() - 1
   proof @look_at(level, memory)
   var header = Header.before(@current.start, memory), base_above = @current.base
