@@ -1,8 +1,7 @@
 # Notes
 
 ## Open questions about the spec
-- The ticket for resizing doesn't mention limits. Rule 8 has to hold, so a resize past the limit fails with `StackOverflow`, as a push of that frame would. Its `depth` is then the frame's offset. Would you rather have the task's present depth there?
-- A frame that moves needs its old segment and its new one at once, since memory is found as for a push. So in a region of 1 MiB, a frame of 600,000 bytes can't grow to 600,008. Should a segment be able to grow into the free bytes beside it?
+- A frame's room to grow is given back only by its own task's resize from that segment, since a running task's unused room is never taken. So in a tight region, a push or another task's resize can meet pressure sooner, by up to an eighth of what was free when the frame moved. Should pressure be able to take that room?
 
 ## Rules that must always hold
 1. Each of my frames is one run of bytes, and only I change them, through any pushing, popping, resizing, packing and waking. An address lends bytes only while I have a frame of that size there.
@@ -56,3 +55,5 @@
 - Another `Stacks` refuses a task's handle only if it has no task with the same handle.
 - A new frame may hold another task's old bytes. If tasks don't trust each other, the runtime has to clear each frame.
 - The usual segment's room is 512 bytes.
+- A resize past the limit overflows as a push of that frame would, with the frame's offset as its `depth`.
+- A frame that moves may need its old place and its new one at once. So in a region of 1 MiB, a frame of 600,000 bytes can't grow to 600,008.

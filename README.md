@@ -38,7 +38,7 @@ Console.print("{pool.bytes(task, locals).load_le32(0)}")  // 42
 
 The frame keeps its offset, and as many of its first bytes as both sizes have. Added bytes aren't cleared. **Use the address that `resize` returns,** since the old one is like a popped frame's once the size has changed. A depth that's reached this way counts toward what the task's kind learns.
 
-A frame that still fits where it is takes no memory. Otherwise it moves, to memory that's found as for a push, and holds its old place until then. Growing can fail as a push can, with `StackOverflow` or `OutOfMemory`, and the frame then stays as it was.
+A frame that still fits where it is takes no memory, so shrinking never fails. If it has become small enough, it moves back to the segment below, and leaves its own as a spare. A frame that no longer fits moves to memory that's found as for a push, with room to grow by half if that's free, and holds its old place until then. Growing can fail as a push can, with `StackOverflow` or `OutOfMemory`, and the frame then stays as it was.
 
 ## Stopping a runaway task
 Without a limit, one task that recurses without end takes the whole region. This is demo/runaway.stet, which sets a limit, catches the overflow, prints the backtrace, unwinds and carries on.
@@ -97,12 +97,14 @@ Carrying on:
   in handler, at 0
 ```
 
-A limit is on `depth`, which counts each frame's size plus 4 bytes, rounded up to a multiple of 8, and not on the memory that the task holds. It's checked before any memory is looked for. From its first overflow on, a task has no effect on its kind's starting size.
+A limit is on `depth`, which counts each frame's size plus 4 bytes, rounded up to a multiple of 8. It's checked before any memory is looked for. From its first overflow on, a task has no effect on its kind's starting size.
+
+That limits its memory too. However a task pushes, pops and resizes, **it holds at most five times its greatest depth,** plus the room of its starting segment or of a usual one, whichever is more. That counts headers, but not spares, which pressure takes before anyone is packed. Most deep stacks hold little more than their depth.
 
 ## Calls
 | Call | What it does |
 |-|-|
-| `Stacks.new(size, options, default_limit)` | Makes a region of under 4 GiB. The `Options` set the segments' sizes, and each new task gets the default limit. You can leave out either. |
+| `Stacks.new(size, options, default_limit)` | Makes a region of any size under 4 GiB, rounded down to a multiple of 8. The `Options` set the segments' sizes, and each new task gets the default limit. You can leave out either. |
 | `spawn(kind)`, `finish(task)` | Start a task, and end one in any state. |
 | `push(task, size)`, `pop(task)` | Add and remove a running task's top frame. Only `push` can fail, with `StackOverflow` or `OutOfMemory`. |
 | `resize(task, size)` | Changes the size of a running task's top frame, and returns its new address. It can fail as `push` can, and panics if there's no frame. |
@@ -128,6 +130,8 @@ A push or a resize that finds no block for a segment takes these steps, and stop
 3. It takes a smaller segment, if its frame fits.
 4. It slides all the segments together, if its frame would then leave a 32nd of the region free. Otherwise it fails.
 
+None of these steps is taken to give a frame room to grow. That room is at most an eighth of the free bytes, and a resize gives back what's left of it in its frame's segment before step 1. For any other call it's a running task's unused room, which is never taken.
+
 Until step 1 takes the spare, repeated calls across a boundary allocate one segment. The exception is a frame that's too large for the spare, which gets a larger one. A usual segment takes any frame of up to 508 bytes.
 
 ## Costs
@@ -148,11 +152,13 @@ Calls are quickest for one task at a time, within 63 frames of where it woke, si
 
 Those tasks have 35 MiB of frames, and run in a region of 40 MiB with no push refused. In one that tight, the rare push that reaches step 4 takes about 30 ms. A frame larger than any free block can cause such a pause in a roomier region too.
 
-A resize between a push and a pop makes them take about 2.5 times as long, or 15 times if the frame moves. A move copies the frame, and a large frame gets no room to grow further. So ask for the whole size at once: growing to 1 MiB in steps of 8 bytes takes 6 s.
+A resize between a push and a pop makes them take about 2.5 times as long, or 15 times if the frame moves. A move copies the frame. While memory is plentiful, growing in small steps copies at most four times the final size, and reaching 2 MiB in steps of 8 bytes takes 6 ms and 23 segments. Plentiful means that five times the frame's size is free, with a block of one and a half times. With less, the frame gets less room and moves more often.
 
 Packing takes time in proportion to the whole stack, about 0.1 ms for each MiB, even if only one frame has changed. So a task that recurses through 40,000 frames of 60 bytes, and is packed at every level, spends 4 s on that.
 
-A walk takes the same time for each frame, however deep it lies, where `bytes` takes a step for each segment above it. In test/full_size.stet, walking and unwinding 1.2 million frames in 20,000 segments takes about 50 ms.
+`bytes` finds an old frame by shortcuts between segments, in a few hundred steps at most. In a region whose free bytes are scattered, a stack of 100,000 frames can have 50,000 segments, and reading its frames at random then takes about 1.5 µs each.
+
+A walk takes the same time for each frame, however deep it lies. In test/full_size.stet, walking and unwinding 1.2 million frames in 20,000 segments takes about 50 ms.
 
 bench/ticket.stet times a busy server: 100,000 tasks with 30 MiB of frames, and two million wakes of about 20 calls each. That takes 1 to 1.4 s, in a region of 44 MiB or of 256, and the process peaks at about 62 or 196 MiB. A runtime can make it quicker in two ways.
 - Set `segment_room` to hold a usual chain of calls. With 2048, it takes 19% less time in the tight region. In the roomy one it takes 11% less time, and 15% more memory.
@@ -173,21 +179,22 @@ The proofs are about calls that return or fail. Most of them start from `is_vali
 9. **An overflow disturbs nothing.** It changes no byte of the region, no count and no other task. From then on, its own task's `sleep` and `finish` change no kind's size.
 10. **A walk gives exactly the task's frames,** each once and newest first, with their bytes, and then ends.
 11. **Unwinding keeps just the frames below the depth,** with their bytes, and leaves the same number of bytes free. It returns only for a running task, and a depth that's 0 or where one of its frames ends.
-12. **A resized frame keeps its offset and its first bytes,** and no other frame changes. `resize` returns only for a running task that has a frame. The same size changes nothing, and a smaller one never fails. A frame that fits where it is takes no memory and frees none. A resize counts a new segment only if the frame fits neither there nor the nearest spare.
+12. **A resized frame keeps its offset and its first bytes,** and no other frame changes. `resize` returns only for a running task that has a frame. The same size changes nothing, and a smaller one never fails. A frame that fits where it is takes no memory and frees none. Any other resize that succeeds counts one new segment, unless the frame shares its segment and fits the nearest spare.
+13. **Whenever a task goes to sleep, its segments take at most 3.5 times its depth,** apart from spares and the top segment's unused room. The rest of the bound is only tested: the top segment's size, and the moments between sleeps.
 
-**No rule bounds the memory that a running task holds.** Unused room in its segments isn't free in rule 7, and isn't depth in rule 8. A task that grows each frame and shrinks it again before it recurses can fill the region while it's far below its limit. REVIEWS.md has an example.
-
-It's also proved that `spawn` gives a task an empty stack that no other task has, that pushing, popping, resizing, packing, waking, walking and unwinding never use the heap, that a pop frees nothing, that waking changes nothing in the region, and that a step of learning moves one kind's size toward the depth that it's given and never past it, and never raises it above `max_learned_room`.
+It's also proved that `Stacks.new` takes just the sizes under 4 GiB and rounds them down, that `spawn` gives a task an empty stack that no other task has, that pushing, popping, resizing, packing, waking, walking and unwinding never use the heap, that a pop frees nothing, that waking changes nothing in the region, and that a step of learning moves one kind's size toward the depth that it's given and never past it, and never raises it above `max_learned_room`.
 
 **Checked on every call:** each access stays inside the region and its tables, and each sum fits its type. No proof says that those checks pass, or that a call ends. So **that correct use never panics is only tested.**
 
 **Only tested:**
 - That misuse panics, apart from what's proved of `bytes`, `resize` and `unwind`.
 - That a push or a resize takes just the one segment that it counts.
-- That two other kinds of repeated call allocate only the first time: pushing several frames and then popping them all, and pushing one frame, growing it and popping it. A call that mixes pushes, pops or resizes in other ways can allocate again when it's repeated.
+- That two other kinds of repeated call allocate only the first time: pushing several frames and then popping them all, and pushing one frame, growing it and popping it. A call that mixes pushes, pops or resizes in other ways allocates again only to replace a segment or a spare that's too small for its frame.
+- Rules 14 and 15: how much a growing frame copies, and how quickly an old frame is found.
+- That a resize doesn't reclaim, pack or fail for room to grow, in its new segment or its old one.
 - That unwinding leaves the same spares as so many pops, that limits don't affect segments' sizes, and how long walking and unwinding take.
 - The choices that the rules leave open: each segment's size and place, the order of reclaiming and packing, who's due in `pack_long_sleepers`, when a kind learns and from what depth, and the counts of spares reclaimed and sleepers packed. tests/agreement.tests compares every answer with the plain version in tests/plain.tests. That agreement isn't proved.
 
-tests/model.tests checks rules 1 to 7 and 12 again after each of many random calls, against plain lists of frames. test/full_size.stet runs 100,000 tasks under pressure, the busy server, a runaway with a limit and without, the largest region and the largest resize.
+tests/model.tests checks rules 1 to 7 and 12 again after each of many random calls, against plain lists of frames. tests/holding.tests and tests/growing.tests draw calls for rules 2, 13 and 14. test/full_size.stet runs 100,000 tasks under pressure, the busy server, three runaways, deep stacks in scattered regions, growing frames, the largest region and the largest resize.
 
 To read the claims, start with the `pub` functions of stacks.stet and with proofs/laws.stet. Their terms and lemmas are in proofs/ and core/proofs/. `stet doc core/chain.stet --code` prints a file without its proofs.
