@@ -90,3 +90,12 @@ test "every frame of a long chain is found after it's regrown, cut down and comp
   expect pool.usage(task).segments > 40
   for salt, frame in frames { expect pool.bytes(task, frame) == pattern(frame.size, salt) }
 }
+
+test "a popped frame's address lends a later frame of the same size in its place" {
+  var pool = Stacks.new(1 << 20)
+  task = pool.spawn()
+  kept = pool.push(task, 60)
+  pool.pop(task)
+  _ = push_marked(edit pool, task, 60, 1)
+  expect pool.bytes(task, kept) == pattern(60, 1)
+}

@@ -1,7 +1,7 @@
 // Grows frames in small steps, as a runtime does when it spreads a list.
 
-import stacks { Options, Stacks }
-import ./helpers { call }
+import stacks { Frame, Options, OutOfMemory, Stacks, Usage }
+import ./helpers { call, pattern, push_marked }
 
 // Rule 14. The tasks take turns, so neither can count on the bytes beside its frame staying free.
 test "growing a frame in any small steps copies at most four times its final size" (
@@ -73,4 +73,37 @@ test "a frame that needs the region compacted to move still gets room to grow" {
   _ = pool.push(task, 8)
   for size in 16..=31_000 by 8 { _ = pool.resize(task, size) }
   expect pool.counts.segments_allocated < 50
+}
+
+test "a frame that moves gets room to grow by half, and moves again only once that's used" {
+  var pool = Stacks.new(1 << 20)
+  task = pool.spawn()
+  _ = pool.push(task, 1000)
+  for size in [1008, 1508] {
+    _ = pool.resize(task, size)
+    expect pool.usage(task) == Usage { segments: 1, segment_bytes: 1528 }
+    expect pool.counts.segments_allocated == 2
+  }
+
+  _ = pool.resize(task, 1509)
+  expect pool.usage(task) == Usage { segments: 1, segment_bytes: 2280 }
+  expect pool.counts.segments_allocated == 3
+}
+
+test "no other task can take a frame's room to grow, but its own refused resize gives it back" {
+  var pool = Stacks.new(4096)
+  (grower, other) = (pool.spawn(), pool.spawn())
+  _ = push_marked(edit pool, grower, 1500, 1)
+  frame = pool.resize(grower, 1508)
+  expect pool.usage(grower) == Usage { segments: 1, segment_bytes: 1656 }
+  expect pool.free_bytes() == 2440
+  expect pool.push(other, 2300) fails OutOfMemory { .. }
+  expect pool.usage(grower) == Usage { segments: 1, segment_bytes: 1656 }
+
+  expect pool.resize(grower, 2500) fails OutOfMemory { .. }
+  expect pool.usage(grower) == Usage { segments: 1, segment_bytes: 1528 }
+  expect pool.free_bytes() == 2568
+  expect pool.top(grower) == Frame { offset: 0, size: 1508 }
+  expect pool.bytes(grower, frame).starts_with(pattern(1500, 1))
+  expect pool.push(other, 2300) succeeds
 }

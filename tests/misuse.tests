@@ -175,6 +175,15 @@ test "the clock can't go back" {
   expect panic_message((edit pool, _, _) => pool.advance_clock(-1)) != "no panic"
 }
 
+test "the clock can't reach 2^63" {
+  last_ticks = each(0, 1)
+  message = panic_message((edit pool, _, _) => {
+    for ticks in [1 << 62, (1 << 62) - 1, last_ticks] { pool.advance_clock(ticks) }
+  })
+
+  expect (message == "no panic") == (last_ticks == 0)
+}
+
 test "a push on a sleeper panics, even if it would overflow" {
   message = panic_message((edit pool, task, _) => {
     pool.set_limit(task, 16)

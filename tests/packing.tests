@@ -1,5 +1,5 @@
-import stacks { OutOfMemory, Stacks, Task, Usage }
-import ./helpers { call, pattern, push_marked }
+import stacks { Frame, OutOfMemory, Stacks, Task, Usage }
+import ./helpers { call, pattern, push_marked, put_in_state }
 
 // Starts a task that has a frame of 400 bytes in one segment, and one of 200 in a second.
 fn spawn_busy(edit pool: Stacks) -> Task {
@@ -114,4 +114,27 @@ test "a frame gets free bytes that were scattered, unless it would leave under a
     expect pool.usage(all[index]) == Usage { segments: 2, segment_bytes: busy_bytes }
     unwind_busy(edit pool, all[index])
   }
+}
+
+test "a small frame holds a huge former spare until its task is packed" {
+  var pool = Stacks.new(1 << 20)
+  task = pool.spawn()
+  call(edit pool, task, [600_000])
+  _ = pool.push(task, 8)
+  expect pool.push(task, 600_000) fails OutOfMemory { frame_size: 600_000, free_bytes: 448_552 }
+
+  put_in_state(edit pool, task, :packed)
+  expect pool.usage(task) == Usage { segments: 1, segment_bytes: 32 }
+  pool.wake(task)
+  expect pool.push(task, 600_000) == Frame { offset: 16, size: 600_000 }
+}
+
+test "a task is packed after the longest sleep that the clock can count" {
+  var pool = Stacks.new(1 << 20)
+  task = pool.spawn()
+  _ = pool.push(task, 60)
+  pool.sleep(task)
+  for ticks in [1 << 62, (1 << 62) - 1] { pool.advance_clock(ticks) }
+  expect pool.pack_long_sleepers(Int.max_value()) == 1
+  expect pool.usage(task) == Usage { segments: 1, segment_bytes: 80 }
 }

@@ -121,3 +121,31 @@ test "a task that's refused memory or a limit still teaches" {
   pool.finish(task)
   expect pool.starting_room(1) == 160
 }
+
+// In this pool, kind 1 has learned a starting room of nearly 4 KiB.
+fn pool_with_large_kind() -> Stacks {
+  var pool = Stacks.new(64 << 20)
+  for _ in 0..20 {
+    task = pool.spawn(1)
+    for size in [60, 4096] { _ = pool.push(task, size) }
+    pool.finish(task)
+  }
+
+  expect pool.starting_room(1) == 4088
+  pool
+}
+
+test "small tasks that are left running keep their learned room, and fill the region" {
+  var pool = pool_with_large_kind()
+  for _ in 0..16_353 { _ = pool.push(pool.spawn(1), 60) }
+  expect pool.push(pool.spawn(1), 60) fails OutOfMemory { .. }
+}
+
+test "small tasks that sleep give up their learned room, so 100,000 fit" {
+  var pool = pool_with_large_kind()
+  for _ in 0..100_000 {
+    task = pool.spawn(1)
+    expect pool.push(task, 60) succeeds
+    pool.sleep(task)
+  }
+}
