@@ -22,3 +22,9 @@ pub fn put_in_state(edit pool: Stacks, task: Task, state: State) {
   if state is not :running { pool.sleep(task) }
   if state is :packed { _ = pool.pack_long_sleepers(0) }
 }
+
+// Frames from before a sleep are recorded in another way than newer ones, so tests try both.
+pub fn nap(edit pool: Stacks, task: Task) {
+  pool.sleep(task)
+  pool.wake(task)
+}

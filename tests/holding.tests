@@ -2,6 +2,7 @@
 
 import random
 import stacks { Options, Stacks, Task }
+import ./helpers { nap }
 
 type Step = push(Int) | pop | resize(Int) | nap
 
@@ -34,10 +35,7 @@ fn Step.run(self, edit pool: Stacks, task: Task) {
     :push(size) => _ = pool.push(task, size)
     :pop => pool.pop(task)
     :resize(size) => _ = pool.resize(task, size)
-    :nap => {
-      pool.sleep(task)
-      pool.wake(task)
-    }
+    :nap => nap(edit pool, task)
   }
 }
 

@@ -1,5 +1,5 @@
 import stacks { Frame, LimitBelowDepth, OutOfMemory, StackOverflow, Stacks, State, Usage }
-import ./helpers { put_in_state }
+import ./helpers { nap, put_in_state }
 
 test "a push overflows exactly when it would pass the limit" {
   var pool = Stacks.new(1 << 20, default_limit: 128)
@@ -51,8 +51,7 @@ test "a limit of 0 allows no frame, and the next task doesn't inherit it" {
   task = pool.spawn()
   expect pool.limit(task) is none
   pool.set_limit(task, 0)
-  pool.sleep(task)
-  pool.wake(task)
+  nap(edit pool, task)
   expect pool.push(task, 0) fails StackOverflow { frame_size: 0, depth: 0, limit: 0 }
   expect pool.usage(task) == Usage {}
 

@@ -2,6 +2,7 @@ import runtime
 import sim
 import stacks { Frame, LimitBelowDepth, OutOfMemory, StackOverflow, Stacks, Task }
 import tasks
+import ./helpers { nap }
 
 // Gives `misuse` a task with one frame, and returns the message of the panic that follows.
 fn panic_message(
@@ -81,10 +82,7 @@ test "an address that isn't a frame's can't be read, before or after a sleep" {
   has_slept = each(false, true)
   message = panic_message((edit pool, task, _) => {
     _ = pool.push(task, 24)
-    if has_slept {
-      pool.sleep(task)
-      pool.wake(task)
-    }
+    if has_slept { nap(edit pool, task) }
 
     _ = pool.bytes(task, Frame { offset: u32(offset), size: u32(size) })
   })
@@ -94,8 +92,7 @@ test "an address that isn't a frame's can't be read, before or after a sleep" {
 
 test "the largest frame size can't be read from a task that has just woken" {
   message = panic_message((edit pool, task, _) => {
-    pool.sleep(task)
-    pool.wake(task)
+    nap(edit pool, task)
     _ = pool.bytes(task, Frame { offset: 0, size: 0xffff_ffff })
   })
 
@@ -134,8 +131,7 @@ test "a popped frame's address can't reach the frames that now lie across its pl
   message = panic_message((edit pool, _, _) => {
     task = pool.spawn()
     popped = pool.push(task, 24)
-    pool.sleep(task)
-    pool.wake(task)
+    nap(edit pool, task)
     pool.pop(task)
     for size in [8, 60] { _ = pool.push(task, size) }
     pool.sleep(task)
@@ -199,14 +195,10 @@ test "a task can't unwind to a depth that isn't a frame's, even if it once was" 
   message = panic_message((edit pool, task, _) => {
     pool.pop(task)
     for size in [28, 28] { _ = pool.push(task, size) }
-    pool.sleep(task)  // This writes their trailers, and the next frame lies over the first.
-    pool.wake(task)
+    nap(edit pool, task)  // This writes their trailers, and the next frame lies over the first.
     for _ in 0..2 { pool.pop(task) }
     _ = pool.push(task, 60)
-    if has_slept {
-      pool.sleep(task)
-      pool.wake(task)
-    }
+    if has_slept { nap(edit pool, task) }
 
     pool.unwind(task, depth)
   })
@@ -235,10 +227,7 @@ test "a resized frame's old address can't be read" {
   message = panic_message((edit pool, _, _) => {
     task = pool.spawn()
     frame = pool.push(task, 60)
-    if has_slept {
-      pool.sleep(task)
-      pool.wake(task)
-    }
+    if has_slept { nap(edit pool, task) }
 
     _ = pool.resize(task, size)
     _ = pool.bytes(task, frame)

@@ -1,15 +1,9 @@
 import stacks { Frame, OutOfMemory, StackOverflow, Stacks, Task, Usage }
-import ./helpers { call, pattern, push_marked, put_in_state }
+import ./helpers { call, nap, pattern, push_marked, put_in_state }
 
 // Whether the task's top frame starts with this many of the bytes that `push_marked` gave it.
 fn top_keeps(pool: Stacks, task: Task, count: Int, salt: Int) -> Bool {
   pool.top(task) is some(top) and pool.bytes(task, top).starts_with(pattern(count, salt))
-}
-
-// Frames from before a sleep are recorded in another way than newer ones, so tests try both.
-fn nap(edit pool: Stacks, task: Task) {
-  pool.sleep(task)
-  pool.wake(task)
 }
 
 test "a frame that still fits is resized where it is" {

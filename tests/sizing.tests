@@ -1,5 +1,5 @@
 import stacks { Kind, LimitBelowDepth, Options, OutOfMemory, StackOverflow, Stacks, Usage }
-import ./helpers { call }
+import ./helpers { call, nap }
 
 // Runs a task to its end, and returns how many segments it allocated.
 fn run(edit pool: Stacks, kind: Kind, sizes: [Int]) -> Int {
@@ -44,10 +44,7 @@ test "a task that only sleeps teaches once, and never lowers the size" {
   for size in [524, 4] {
     task = pool.spawn(1)
     _ = pool.push(task, size)
-    for _ in 0..10 {
-      pool.sleep(task)
-      pool.wake(task)
-    }
+    for _ in 0..10 { nap(edit pool, task) }
 
     expect pool.starting_room(1) == 232
   }
@@ -100,8 +97,7 @@ test "what it taught before stays, and removing its limit doesn't let it teach a
   var pool = Stacks.new(1 << 20, default_limit: 256)
   task = pool.spawn(1)
   _ = pool.push(task, 252)
-  pool.sleep(task)
-  pool.wake(task)
+  nap(edit pool, task)
   expect pool.starting_room(1) == 160
 
   expect pool.push(task, 0) fails StackOverflow { .. }

@@ -1,5 +1,5 @@
 import stacks { Options, OutOfMemory, Stacks }
-import ./helpers { call }
+import ./helpers { call, nap }
 
 test "repeated calls across one boundary allocate one segment, whatever their sizes" {
   var pool = Stacks.new(1 << 16)
@@ -88,8 +88,7 @@ test "any nest of calls allocates nothing when it's repeated, even after a sleep
   (counts, free_bytes) = (pool.counts, pool.free_bytes())
   for _ in 0..2 {
     call(edit pool, task, sizes)
-    pool.sleep(task)
-    pool.wake(task)
+    nap(edit pool, task)
   }
 
   expect pool.counts == counts and pool.free_bytes() == free_bytes

@@ -1,15 +1,12 @@
 import stacks { Frame, Stacks, Usage }
-import ./helpers { pattern, push_marked }
+import ./helpers { nap, pattern, push_marked }
 
 test "unwinding keeps the frames below, and leaves a spare at each boundary" {
   var pool = Stacks.new(1 << 20)
   task = pool.spawn()
   for salt in 0..11 { _ = push_marked(edit pool, task, 60, salt) }
   expect pool.counts.segments_allocated == 3
-  if each(false, true) {
-    pool.sleep(task)
-    pool.wake(task)
-  }
+  if each(false, true) { nap(edit pool, task) }
 
   pool.unwind(task, 704)
   expect pool.depth(task) == 704 and pool.usage(task) == Usage { segments: 3, segment_bytes: 1200 }
@@ -36,10 +33,7 @@ test "pressure finds the spares that unwinding left" {
   var pool = Stacks.new(1024)
   task = pool.spawn()
   for size in [60, 60, 60] { _ = pool.push(task, size) }
-  if each(false, true) {
-    pool.sleep(task)
-    pool.wake(task)
-  }
+  if each(false, true) { nap(edit pool, task) }
 
   pool.unwind(task, 64)
   expect pool.push(pool.spawn(), 600) succeeds

@@ -1,5 +1,5 @@
 import stacks { Stacks, State, Task, Usage }
-import ./helpers { pattern, push_marked, put_in_state }
+import ./helpers { nap, pattern, push_marked, put_in_state }
 
 fn addresses(pool: Stacks, task: Task) -> List<(u32, u32)> {
   pool.walk(task).map(visit => (visit.frame.offset, visit.frame.size))
@@ -32,8 +32,7 @@ test "a walk has frames from before and after a sleep, and none of another task'
   (task, other) = (pool.spawn(), pool.spawn())
   _ = pool.push(other, 5)
   _ = pool.push(task, 60)
-  pool.sleep(task)
-  pool.wake(task)
+  nap(edit pool, task)
   _ = pool.push(task, 200)
   expect addresses(pool, task) == [(64, 200), (0, 60)]
   expect addresses(pool, other) == [(0, 5)]
