@@ -1,13 +1,31 @@
 // Makes the same calls on a Stacks and on the plain version, and expects the same answers.
 
 import random
-import stacks { Frame, Options, OutOfMemory, StackOverflow, Stacks, Task }
+import stacks { Frame, LimitBelowDepth, Options, OutOfMemory, StackOverflow, Stacks, Task }
 import ./plain { PlainStacks }
 
 const kind_count = 3
 
 data Marked { frame: Frame, mark: u8 }
 data Member { task: Task, id: Int, frames: List<Marked> = [] }
+
+// How a call that can be refused has ended.
+type Answer =
+  | frame(Frame)
+  | done
+  | overflow(StackOverflow)
+  | out_of_memory(OutOfMemory)
+  | limit_below_depth(LimitBelowDepth)
+
+fn answer_to(call: fn() -> Answer fails StackOverflow | OutOfMemory | LimitBelowDepth) -> Answer {
+  call() catch refusal {
+    match refusal {
+      StackOverflow(overflow) => :overflow(overflow)
+      OutOfMemory(shortage) => :out_of_memory(shortage)
+      LimitBelowDepth(mistake) => :limit_below_depth(mistake)
+    }
+  }
+}
 
 type Pair { fast: Stacks, plain: PlainStacks, rng: random.Rng, members: List<Member> = [] }
 
@@ -45,20 +63,10 @@ fn Pair.replace(edit self, who: Int) {
 
 fn Pair.push(edit self, who: Int, size: Int) {
   edit member = @members[who]
-  frame = @plain.push(member.id, size) catch refusal {
-    _ = @fast.push(member.task, size) catch actual {
-      match refusal {
-        OutOfMemory(wanted) => expect actual is OutOfMemory(got) and got == wanted
-        StackOverflow(wanted) => expect actual is StackOverflow(got) and got == wanted
-      }
+  answer = answer_to(() => :frame(@plain.push(member.id, size)))
+  expect answer_to(() => :frame(@fast.push(member.task, size))) == answer
+  :frame(frame) = answer else return
 
-      return
-    }
-
-    panic("only the plain version refused")
-  }
-
-  expect @fast.push(member.task, size) == frame
   mark = u8(@rng.below(256))
   @fast.bytes(member.task, frame).fill(mark)
   member.frames.push(Marked { frame, mark })
@@ -68,16 +76,10 @@ fn Pair.resize(edit self, who: Int, size: Int) {
   @ensure_awake(who)
   edit member = @members[who]
   Marked { frame: was, mark } = member.frames.last() else return
-  frame = @plain.resize(member.id, size) catch refusal {
-    _ = @fast.resize(member.task, size) catch actual {
-      expect "{actual}" == "{refusal}"
-      return
-    }
+  answer = answer_to(() => :frame(@plain.resize(member.id, size)))
+  expect answer_to(() => :frame(@fast.resize(member.task, size))) == answer
+  :frame(frame) = answer else return
 
-    panic("only the plain version refused")
-  }
-
-  expect @fast.resize(member.task, size) == frame
   expect @fast.bytes(member.task, frame).first_items(was.size).all(byte => byte == mark)
   new_mark = u8(@rng.below(256))
   @fast.bytes(member.task, frame).fill(new_mark)
@@ -89,16 +91,15 @@ fn Pair.change_limit(edit self, who: Int) {
   Member { task, id, .. } = @members[who]
   near = max(@plain.depth(id) + @rng.between(-16, 200), 0)
   limit: Size? = if @rng.chance(0.2) { none } else { near }
-  @plain.set_limit(id, limit) catch refusal {
-    @fast.set_limit(task, limit) catch actual {
-      expect actual == refusal
-      return
-    }
+  answer = answer_to(() => {
+    @plain.set_limit(id, limit)
+    :done
+  })
 
-    panic("only the plain version refused")
-  }
-
-  expect @fast.set_limit(task, limit) succeeds
+  expect answer_to(() => {
+    @fast.set_limit(task, limit)
+    :done
+  }) == answer
 }
 
 fn Pair.pop(edit self, who: Int) {
