@@ -25,44 +25,44 @@ fn panic_message(
   "no panic"
 }
 
-type Call = read | push | pop | resize | finish | limit | set_limit | walk | unwind
+type Call = read | push | pop | resize | finish | limit | set_limit | walk | unwind | sleep | state
+
+fn Call.make(self, edit pool: Stacks, task: Task, frame: Frame) {
+  match self {
+    :read => _ = pool.bytes(task, frame)
+    :push => _ = pool.push(task, 8)
+    :pop => pool.pop(task)
+    :resize => _ = pool.resize(task, 8)
+    :finish => pool.finish(task)
+    :limit => _ = pool.limit(task)
+    :set_limit => pool.set_limit(task, 0)
+    :walk => _ = pool.walk(task)
+    :unwind => pool.unwind(task, 0)
+    :sleep => pool.sleep(task)
+    :state => _ = pool.state(task)
+  }
+}
 
 test "a finished task's handle can't reach the task that takes its slot" {
   call = each(Call.all)
   message = panic_message((edit pool, gone, frame) => {
     pool.finish(gone)
     _ = pool.push(pool.spawn(), 8)
-    match call {
-      :read => _ = pool.bytes(gone, frame)
-      :push => _ = pool.push(gone, 8)
-      :pop => pool.pop(gone)
-      :resize => _ = pool.resize(gone, 8)
-      :finish => pool.finish(gone)
-      :walk => _ = pool.walk(gone)
-      :unwind => pool.unwind(gone, 0)
-      :limit => _ = pool.limit(gone)
-      :set_limit => pool.set_limit(gone, 0)
-    }
+    call.make(edit pool, gone, frame)
   })
 
   expect message.contains("the task has finished")
 }
 
 test "another pool's task can't reach a vacant slot" {
-  call = each(0..4)
-  message = panic_message((edit pool, gone, _) => {
+  call = each(Call.all)
+  message = panic_message((edit pool, gone, frame) => {
     pool.finish(gone)
 
-    // This has the handle that the pool's next task will get.
+    // The other pool's second task has the handle that this pool's next one will get.
     var other = Stacks.new(0)
     other.finish(other.spawn())
-    stranger = other.spawn()
-    match call {
-      0 => pool.finish(stranger)
-      1 => _ = pool.push(stranger, 8)
-      2 => pool.sleep(stranger)
-      else => _ = pool.state(stranger)
-    }
+    call.make(edit pool, other.spawn(), frame)
   })
 
   expect message.contains("the task has finished, or is from another Stacks")
@@ -108,15 +108,11 @@ test "an empty stack can't be popped" {
 }
 
 test "a sleeper can't push, pop or sleep again" {
-  (call, is_packed) = (each(0..3), each(true, false))
-  message = panic_message((edit pool, task, _) => {
+  (call, is_packed) = (each(Call.push, Call.pop, Call.sleep), each(true, false))
+  message = panic_message((edit pool, task, frame) => {
     pool.sleep(task)
     if is_packed { _ = pool.pack_long_sleepers(0) }
-    match call {
-      0 => _ = pool.push(task, 8)
-      1 => pool.pop(task)
-      else => pool.sleep(task)
-    }
+    call.make(edit pool, task, frame)
   })
 
   expect message.contains("the task is asleep")
