@@ -223,18 +223,18 @@ test "any calls get the plain version's answers" (seed: u32, size: u8, extra_tas
   for _ in 0..40 { pair.wander() }
 }
 
-test "they do with any options" (seed: u32, options: Options) {
+test "calls get the plain version's answers with any options" (seed: u32, options: Options) {
   var pair = Pair.new(seed, 8192, options, 4)
   for _ in 0..40 { pair.wander() }
 }
 
-test "they do with tiny segments" (seed: u32, room: u8) {
+test "calls get the plain version's answers with tiny segments" (seed: u32, room: u8) {
   options = Options { initial_room: room % 32, max_learned_room: 64, segment_room: room / 4 }
   var pair = Pair.new(seed, 8192, options, 3)
   for _ in 0..40 { pair.wander() }
 }
 
-test "they do with limits" (seed: u32, default_limit: u8) {
+test "calls get the plain version's answers with limits" (seed: u32, default_limit: u8) {
   var pair = Pair.new(seed, 6000, Options {}, 4, 9 * Int(default_limit))
   for _ in 0..40 {
     pair.change_limit(pair.rng.below(4))
@@ -242,7 +242,7 @@ test "they do with limits" (seed: u32, default_limit: u8) {
   }
 }
 
-test "they do with unwinding" (seed: u32, room: u8) {
+test "calls get the plain version's answers with unwinding" (seed: u32, room: u8) {
   var pair = Pair.new(seed, 6000, Options { segment_room: 2 * Int(room) }, 3)
   for _ in 0..40 {
     pair.wander()
@@ -251,7 +251,7 @@ test "they do with unwinding" (seed: u32, room: u8) {
   }
 }
 
-test "they do with resizing" (seed: u32, room: u8, has_limits: Bool) {
+test "calls get the plain version's answers with resizing" (seed: u32, room: u8, has_limits: Bool) {
   var pair = Pair.new(seed, 6000, Options { segment_room: 2 * Int(room) }, 3)
   for _ in 0..40 {
     if has_limits { pair.change_limit(pair.rng.below(3)) }
@@ -264,7 +264,7 @@ test "they do with resizing" (seed: u32, room: u8, has_limits: Bool) {
   }
 }
 
-test "they do through a long run" {
+test "calls get the plain version's answers through a long run" {
   var pair = Pair.new(1, each(6000, 20_000, 1 << 20), Options {}, 8)
   for _ in 0..600 { pair.wander() }
 }

@@ -151,7 +151,7 @@ test "nothing that's written in a frame can pass for a frame" {
   expect message.contains("the task has no such frame")
 }
 
-test "nor can an address that ends partway through a frame's last word" {
+test "an address that ends partway through a frame's last word can't pass for a frame" {
   message = panic_message((edit pool, _, _) => {
     task = pool.spawn()
     frames = [pool.push(task, 100), pool.push(task, 8)]
@@ -202,7 +202,7 @@ test "a task can't unwind to a depth that isn't a frame's, even if it once was" 
   expect message.contains("the task has no frame at that depth")
 }
 
-test "nor to a negative depth" {
+test "a task can't unwind to a negative depth" {
   message = panic_message((edit pool, task, _) => pool.unwind(task, -pool.depth(task)))
   expect message != "no panic"
 }

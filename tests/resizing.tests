@@ -140,7 +140,7 @@ test "a repeated call that grows its frame across a boundary allocates only the 
   expect allocated.all(count => count == allocated[0])
 }
 
-test "so does one that makes a call of its own before it grows" {
+test "a repeated call that makes a call and then grows its frame allocates only the first time" {
   var pool = Stacks.new(1 << 20)
   task = pool.spawn()
   (bottom, size, grown) = each((500, 100, 600), (124, 60, 1000))
@@ -199,7 +199,7 @@ test "a recursion that grows and shrinks each frame doesn't run out of memory" {
   expect pool.free_bytes() == 1_048_576
 }
 
-test "with a limit, that recursion overflows" {
+test "a recursion that grows and shrinks each frame overflows at its limit" {
   var pool = Stacks.new(1 << 20, default_limit: 32_768)
   task = pool.spawn()
   for salt in 0..450 { _ = spread_and_shrink(edit pool, task, salt) }

@@ -93,7 +93,7 @@ test "a task that has overflowed teaches nothing, but the next in its slot does"
   expect pool.starting_room(1) == 1120
 }
 
-test "what it taught before stays, and removing its limit doesn't let it teach again" {
+test "what a task taught before it overflowed stays, and removing its limit adds no more" {
   var pool = Stacks.new(1 << 20, default_limit: 256)
   task = pool.spawn(1)
   _ = pool.push(task, 252)
