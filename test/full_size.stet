@@ -2,7 +2,7 @@
 // frames, and uses the far end of the largest region.
 
 import random
-import stacks { Counts, Frame, OutOfMemory, StackOverflow, Stacks, Task }
+import stacks { Counts, Frame, Kind, OutOfMemory, StackOverflow, Stacks, Task }
 import ../bench/crowd { Crowd }
 import ../bench/server { Server }
 
@@ -41,10 +41,12 @@ fn server_load(mebibytes: Int, free_bytes: Int, counts: Counts) {
   confirm(server.pool.counts == counts, "the same work was done")
 }
 
-fn add_sleepers(edit pool: Stacks) -> List<Task> {
-  List.filled_by(100_000, _ => {
+// Each has one frame of this size, which is filled with its number.
+fn add_sleepers(edit pool: Stacks, frame_size: Int) -> List<Task> {
+  List.filled_by(100_000, number => {
     task = pool.spawn()
-    _ = pool.push(task, 60)
+    frame = pool.push(task, frame_size)
+    pool.bytes(task, frame).fill(u8.wrap(number))
     pool.sleep(task)
     task
   })
@@ -58,19 +60,6 @@ fn run_away(edit pool: Stacks, task: Task) {
   }
 }
 
-fn runaway_with_limit() {
-  var pool = Stacks.new(128 << 20)
-  sleepers = add_sleepers(edit pool)
-  task = pool.spawn()
-  pool.set_limit(task, 1_048_576)
-  run_away(edit pool, task) catch StackOverflow(overflow) {
-    confirm(overflow.depth == 1_048_528, "it overflows at its limit")
-  }
-
-  confirm(pool.walk(task).count() == 10_082, "every push below the limit succeeds")
-  confirm_undisturbed(edit pool, sleepers)
-}
-
 fn run_away_resizing(edit pool: Stacks, task: Task) {
   loop {
     _ = pool.push(task, 60)
@@ -78,21 +67,14 @@ fn run_away_resizing(edit pool: Stacks, task: Task) {
   }
 }
 
-fn runaway_that_resizes() {
+// Gives `run` a task with a limit of 1 MiB among sleepers, and checks that it leaves them alone.
+fn with_limited_task(kind: Kind, run: fn(edit Stacks, Task) fails OutOfMemory | Unmet) {
   var pool = Stacks.new(128 << 20)
-  sleepers = add_sleepers(edit pool)
-  task = pool.spawn(kind: 1)
+  sleepers = add_sleepers(edit pool, 60)
+  task = pool.spawn(kind)
   pool.set_limit(task, 1_048_576)
-  run_away_resizing(edit pool, task) catch StackOverflow(overflow) {
-    expected = StackOverflow { frame_size: 48_000, depth: 1_000_576, limit: 1_048_576 }
-    confirm(overflow == expected and pool.depth(task) == 1_000_640, "it overflows at its limit")
-  }
+  run(edit pool, task)
 
-  Log.line("A runaway that resizes holds {pool.usage(task).segment_bytes} bytes")
-  confirm_undisturbed(edit pool, sleepers)
-}
-
-fn confirm_undisturbed(edit pool: Stacks, sleepers: [Task]) {
   confirm(pool.counts.sleepers_packed == 0, "no sleeper is packed")
   for sleeper in sleepers[..1000] {
     pool.wake(sleeper)
@@ -100,9 +82,30 @@ fn confirm_undisturbed(edit pool: Stacks, sleepers: [Task]) {
   }
 }
 
+fn runaway_with_limit() {
+  with_limited_task(kind: 0, (edit pool, task) => {
+    run_away(edit pool, task) catch StackOverflow(overflow) {
+      confirm(overflow.depth == 1_048_528, "it overflows at its limit")
+    }
+
+    confirm(pool.walk(task).count() == 10_082, "every push below the limit succeeds")
+  })
+}
+
+fn runaway_that_resizes() {
+  with_limited_task(kind: 1, (edit pool, task) => {
+    run_away_resizing(edit pool, task) catch StackOverflow(overflow) {
+      expected = StackOverflow { frame_size: 48_000, depth: 1_000_576, limit: 1_048_576 }
+      confirm(overflow == expected and pool.depth(task) == 1_000_640, "it overflows at its limit")
+    }
+
+    Log.line("A runaway that resizes holds {pool.usage(task).segment_bytes} bytes")
+  })
+}
+
 fn runaway_without_limit() {
   var pool = Stacks.new(128 << 20)
-  _ = add_sleepers(edit pool)
+  _ = add_sleepers(edit pool, 60)
   task = pool.spawn()
   run_away(edit pool, task) catch OutOfMemory(_) {}
   (depth, usage) = (pool.depth(task), pool.usage(task))
@@ -149,14 +152,7 @@ fn read_deep_stack(edit pool: Stacks, size: Int, calls: Int) {
 
 fn deep_stack_among_sleepers() {
   var pool = Stacks.new(64 << 20)
-  sleepers = List.filled_by(100_000, number => {
-    task = pool.spawn()
-    frame = pool.push(task, 640)
-    pool.bytes(task, frame).fill(u8.wrap(number))
-    pool.sleep(task)
-    task
-  })
-
+  sleepers = add_sleepers(edit pool, 640)
   for number in 0..sleepers.size by 2 { pool.finish(sleepers[number]) }
   read_deep_stack(edit pool, 200, 100_000)
   confirm(pool.counts.sleepers_packed == 0, "no sleeper is packed")
