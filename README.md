@@ -160,7 +160,7 @@ Packing takes time in proportion to the whole stack, about 0.1 ms for each MiB, 
 
 A walk takes the same time for each frame, however deep it lies. In test/full_size.stet, walking and unwinding 1.2 million frames in 20,000 segments takes about 50 ms.
 
-bench/ticket.stet times a busy server: 100,000 tasks with 30 MiB of frames, and two million wakes of about 20 calls each. That takes 1 to 1.4 s, in a region of 44 MiB or of 256, and the process peaks at about 62 or 196 MiB. A runtime can make it quicker in two ways.
+bench/busy_server.stet times a busy server: 100,000 tasks with 30 MiB of frames, and two million wakes of about 20 calls each. That takes 1 to 1.4 s, in a region of 44 MiB or of 256, and the process peaks at about 62 or 196 MiB. A runtime can make it quicker in two ways.
 - Set `segment_room` to hold a usual chain of calls. With 2048, it takes 19% less time in the tight region. In the roomy one it takes 11% less time, and 15% more memory.
 - Call `cores.use_huge_pages()` in `main`. In the roomy region it then takes 9% less time, and 10% more memory.
 

@@ -1,4 +1,4 @@
-// The load of TICKET.md: a server's tasks, a few of them busy and the rest mostly asleep.
+// The load of a busy server: a few of its tasks are busy, and the rest are mostly asleep.
 
 import stacks { Frame, OutOfMemory, StackOverflow, Stacks, Task }
 

@@ -195,7 +195,7 @@ fn Pair.wander(edit self) {
   @compare_all()
 }
 
-// A turn of the ticket's server, in which the first few tasks are the busy ones.
+// A turn of a server like bench/server.stet's, in which the first few tasks are the busy ones.
 fn Pair.serve(edit self) {
   who = @rng.below(if @rng.chance(0.9) { 5 } else { @members.size })
   @ensure_awake(who)

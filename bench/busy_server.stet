@@ -1,6 +1,6 @@
-// Times the load of TICKET.md. The arguments are the regions' sizes in MiB, which are 256 and 44
-// if there are none. Answers go to standard output, so that builds can be compared, and times go to
-// standard error.
+// Times the load of bench/server.stet. The arguments are the regions' sizes in MiB, which are 256
+// and 44 if there are none. Answers go to standard output, so that builds can be compared, and
+// times go to standard error.
 
 import ./server { Server }
 
