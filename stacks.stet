@@ -555,7 +555,7 @@ inline fn Stacks.close_window(edit self) {
 
   proof @look_at(@owner_index())
   edit slot = @slots[@owner_index()]
-  slot.reach(@window.peak)
+  slot.record_depth(@window.peak)
   @window.close(edit slot.stack, edit @memory)
   proof if (old self).is_sound() { @stays_sound(index_in(old @window.owner), old self) }
 }
@@ -647,7 +647,7 @@ fn Stacks.push_on_own_segments(edit self, task: Task, size: Size) -> Frame? {
   edit slot = @slots[@index_of_running(task)]
   if is_taken and slot.stack.has_room(footprint(size)) {
     frame = slot.stack.push(edit @memory, size)
-    slot.reach(u32(slot.stack.depth()))
+    slot.record_depth(u32(slot.stack.depth()))
     proof if (old self).is_sound() { @stays_sound(task.index(), old self) }
     return frame
   }
@@ -803,7 +803,7 @@ fn Stacks.resize_slowly(edit self, task: Task, top: Frame, size: Size) fails Out
   if not @resize_on_own_segments(task, top, size) { @resize_on_new_segment(task, top, size) }
   spec resized = self
   edit slot = @slots[task.index()]
-  slot.reach(u32(slot.stack.depth()))
+  slot.record_depth(u32(slot.stack.depth()))
   proof if resized.is_sound() { @stays_sound_in_place(task.index(), resized) }
 }
 
@@ -1117,7 +1117,6 @@ inline fn Stacks.reclaim_spares(edit self, index: u32) {
 }
 
 fn Stacks.pack(edit self, index: u32) {
-  require @slots[index].state is :sleeping
   proved require @has_no_spares()                                          // Rule 3.
   proved require index < @slots.size and @slots[index].state is :sleeping  // Rule 4.
   claim @keeps_running_tasks(old self) and @has_no_spares() and @follows(old self)

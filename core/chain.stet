@@ -1116,7 +1116,7 @@ pub inline fn Segment.step_down(
   edit self,
   memory: Region,
   stack: ProofOnly<Chain>,
-  left: ProofOnly<Level>,
+  left: ProofOnly<FrameCount>,
 ) -> (Frame, u32)? {
   claim if stack.is_valid(memory) and (old self).ends_with(stack.layout, left.value) {
     (result is none) == (left.value == 0)

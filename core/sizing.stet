@@ -24,7 +24,7 @@ pub fn Sizing.usual_room(self) -> Int { @options.segment_room.round_up(word) }
 
 pub fn Sizing.starting_room(self, kind: Kind) -> Int { @estimate(kind).round_up(word) }
 
-// Growing with the depth keeps a deep stack's chain short, and so its oldest frames quick to find.
+// Growing with the depth lets a deep recursion allocate few segments.
 pub fn Sizing.later_room(self, depth: Size) -> Int {
   max(@usual_room(), (depth / 4).round_up(word))
 }

@@ -65,7 +65,8 @@ pub inline fn vacate(edit slots: [Slot], index: u32, generation: u32) {
   slots[index] = Slot.new(index, generation)
 }
 
-pub fn Slot.reach(edit self, depth: u32) {
+// Raises the peak, if this is deeper.
+pub fn Slot.record_depth(edit self, depth: u32) {
   if depth > @peak { (@peak, @has_new_peak) = (depth, true) }
 }
 

@@ -1,6 +1,6 @@
 // A walk down one task's frames: first those in the window, if it has that, and then its Chain's.
 
-import ./chain { Chain, Frame, Level, Segment, names }
+import ./chain { Chain, Frame, FrameCount, Segment, names }
 import ./proofs/layout { Content, Spot }
 import ./region { Region }
 import ./window { Count, Window }
@@ -14,7 +14,7 @@ pub type Walk {
   in_window: Count,  // How many of the window's frames are left.
   segment: Segment,  // Its top is the end of the newest frame that's left in the Chain.
   stack: ProofOnly<Chain>,
-  in_chain: ProofOnly<Level>,
+  in_chain: ProofOnly<FrameCount>,
 }
 
 // How many frames are still to come.
@@ -50,7 +50,7 @@ pub fn start(owner: u64, stack: Chain, window: Window, memory: Region) -> Walk {
     in_window: window.count_for(owner),
     segment: stack.current,
     stack: proof_only(stack),
-    in_chain: proof_only(Level { value: stack.layout.frames.size }),
+    in_chain: proof_only(FrameCount { value: stack.layout.frames.size }),
   }
 }
 
@@ -69,7 +69,7 @@ pub Walk is Iterator {
       @window.frame_and_place(@in_window + 1)
     } else {
       found = try @segment.step_down(@memory, @stack, @in_chain)
-      @in_chain = proof_only(Level { value: @in_chain.value - 1 })
+      @in_chain = proof_only(FrameCount { value: @in_chain.value - 1 })
       found
     }
 

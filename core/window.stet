@@ -30,7 +30,7 @@ pub const no_limit = Int.max_value()
 pub type Count = Int where 0 <= it <= capacity
 
 // How many boundaries lie between a frame and the Chain's top segment.
-type Level = u8 where it <= capacity
+type RelativeLevel = u8 where it <= capacity
 
 // The window can't do this by itself. Nothing has changed.
 pub data Miss {}
@@ -48,7 +48,7 @@ pub type Window {
   sizes: [u32; capacity + 1] = [u32.max_value(); capacity + 1],
   places: [u32; capacity + 1] = [u32.max_value(); capacity + 1],
   tops: [u32; capacity + 1] = [0; capacity + 1],
-  levels: [Level; capacity + 1] = [0; capacity + 1],
+  levels: [RelativeLevel; capacity + 1] = [0; capacity + 1],
   // The segment at each level, up to the nearest real spare.
   spans: [Span; capacity + 3] = [Span {}; capacity + 3],
 }
@@ -101,7 +101,7 @@ pub spec fn Window.used(self, stack: Chain) -> Int {
   @tops[@count] - @start_at(@levels[@count], stack)
 }
 
-spec fn Window.start_at(self, level: Level, stack: Chain) -> Int {
+spec fn Window.start_at(self, level: RelativeLevel, stack: Chain) -> Int {
   if level == 0 { stack.current.start } else { @spans[level].start }
 }
 
@@ -258,7 +258,7 @@ pub inline fn Window.push(edit self, owner: u64, size: Size, memory: Region) -> 
   depth = Int(offset) + needed
   if depth > @limit { fail Miss {} }
 
-  var place = @tops[below], level: Level = @levels[below]
+  var place = @tops[below], level: RelativeLevel = @levels[below]
   if Int(place) + needed > @spans[level].end {
     level += 1
     spare = @spans[level]

@@ -404,8 +404,11 @@ pub proof fn Chain.survives_sliding(self, layout: Layout, before: Region, now: R
   have_same_sizes(@layout.runs, layout.runs)
 }
 
-// An Int of any size, to pass to a function for its proof.
-pub spec data Level { value: Int }
+// A segment's position in its Layout, from 0 at the bottom, to pass to a function for its proof.
+spec data Level { value: Int }
+
+// A number of frames, to pass to a function for its proof.
+pub spec data FrameCount { value: Int }
 
 pub spec fn Span.links_to(self, next: Span, memory: Region) -> Bool {
   field(memory.bytes, @start - header_size) == next.start
