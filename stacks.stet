@@ -835,7 +835,7 @@ fn Stacks.resize_on_own_segments(edit self, task: Task, top: Frame, size: Size) 
     }
   } else if stack.spare.has_room(footprint(size)) and not stack.is_alone(top.size) {
     // Rule 2: a frame that's alone has crossed its boundary, so the spare is for the next one.
-    stack.move_top(edit @memory, size, stack.spare.next(@memory))
+    stack.move_top_to_spare(edit @memory, size, stack.spare.next(@memory))
   } else {
     return false
   }
@@ -960,7 +960,7 @@ fn Stacks.resize_on_block(edit self, task: Task, block: Block, size: Size) {
   proof @look_at(task.index())
   proof if is_sound { @can_give(Run.of(block), task.index(), layout.count()) }
   edit slot = @slots[task.index()]
-  slot.stack.move_top_to(edit @memory, size, block)
+  slot.stack.move_top_to_new_segment(edit @memory, size, block)
   if block.size > header_size + max(footprint(size), @sizes.usual_room()) {
     slot.has_had_extra_room = true
   }

@@ -129,7 +129,7 @@ pub inline fn Chain.end_frame(
     survives_write(old @layout, level, old @current.top, top, old memory, memory)
     (old @layout).can_push(size)
     prove every other in 0..@layout.runs.size {
-      @layout.has_header(other, memory.bytes, @layout.runs[other].header())
+      @layout.has_header(other, memory.bytes, @layout.runs[other].header_at())
     } by {
       (old self).look_at(other, old memory)
     }
@@ -183,9 +183,9 @@ pub inline fn Chain.pop(edit self, edit memory: Region) -> Bool {
   @current = @current.below(memory)
   emptied.set_next(edit memory, replace(edit @spare, emptied))
   proof if is_sound {
-    survives_write(@layout, level, emptied.run().header(), emptied.start, old memory, memory)
+    survives_write(@layout, level, emptied.run().header_at(), emptied.start, old memory, memory)
     prove every other in 0..@layout.runs.size {
-      @layout.has_header(other, memory.bytes, @layout.runs[other].header())
+      @layout.has_header(other, memory.bytes, @layout.runs[other].header_at())
     } by {
       (old self).look_at(other, old memory)
     }
@@ -244,7 +244,7 @@ pub fn Chain.resize_top(edit self, edit memory: Region, size: Size) {
   @layout = proof_only(@layout.lifted())
   proof if is_sound {
     prove every level in 0..@layout.runs.size {
-      @layout.has_header(level, memory.bytes, @layout.runs[level].header())
+      @layout.has_header(level, memory.bytes, @layout.runs[level].header_at())
     } by {
       (old self).look_at(level, memory)
     }
@@ -305,7 +305,7 @@ pub fn Chain.lower_top(edit self, edit memory: Region, size: Size) {
 
 // Moves the top frame to the nearest spare, which links to `next`, and makes it larger there. If
 // that empties its segment, the segment is freed.
-pub fn Chain.move_top(edit self, edit memory: Region, size: Size, next: Span) {
+pub fn Chain.move_top_to_spare(edit self, edit memory: Region, size: Size, next: Span) {
   require @top_size(memory) <= size, @spare.has_room(footprint(size))
   require @is_alone(@top_size(memory))
     or not @has_room(footprint(size) - footprint(@top_size(memory)))
@@ -333,6 +333,30 @@ pub fn Chain.move_top(edit self, edit memory: Region, size: Size, next: Span) {
   proof if is_sound {
     discarded.follows_through(copied, (old self).holding(old memory))
     @keeps_first_bytes(size, memory, old self, old memory)
+  }
+}
+
+// Moves the top frame to a new segment, which goes under any spares, and makes it larger there. If
+// that empties its old segment, that's freed.
+pub fn Chain.move_top_to_new_segment(edit self, edit memory: Region, size: Size, block: Block) {
+  spec runs = with_run(old @layout.runs, (old @layout).count(), Run.of(block))
+  claim @spare == old @spare
+  claim if (old self).is_valid(old memory)
+      and old @layout.frames.size > 0
+      and (old self).holding(old memory).is_foreign(Run.of(block)) {
+    @is_valid(memory)
+      and @holding(memory).follows(Holding { runs, memory: old memory })
+      and resizes_top(@contents(memory), (old self).contents(old memory), size)
+  }
+
+  spec is_sound =
+    @is_valid(memory) and @layout.frames.size > 0 and @holding(memory).is_foreign(Run.of(block))
+  next = @spare
+  @add_spare(0, Span {}, Span.of(block), next, edit memory)
+  spec linked = @holding(memory)
+  @move_top_to_spare(edit memory, size, next)
+  proof if is_sound {
+    @holding(memory).follows_through(linked, Holding { runs: linked.runs, memory: old memory })
   }
 }
 
@@ -397,29 +421,6 @@ fn Chain.discard_top(edit self, edit memory: Region) {
   _ = @free_spare(0, Span {}, @spare, edit memory)
   proof if is_sound {
     @holding(memory).follows_through(popped, (old self).holding(old memory))
-  }
-}
-
-// The same, but to a new segment, which goes under any spares.
-pub fn Chain.move_top_to(edit self, edit memory: Region, size: Size, block: Block) {
-  spec runs = with_run(old @layout.runs, (old @layout).count(), Run.of(block))
-  claim @spare == old @spare
-  claim if (old self).is_valid(old memory)
-      and old @layout.frames.size > 0
-      and (old self).holding(old memory).is_foreign(Run.of(block)) {
-    @is_valid(memory)
-      and @holding(memory).follows(Holding { runs, memory: old memory })
-      and resizes_top(@contents(memory), (old self).contents(old memory), size)
-  }
-
-  spec is_sound =
-    @is_valid(memory) and @layout.frames.size > 0 and @holding(memory).is_foreign(Run.of(block))
-  next = @spare
-  @add_spare(0, Span {}, Span.of(block), next, edit memory)
-  spec linked = @holding(memory)
-  @move_top(edit memory, size, next)
-  proof if is_sound {
-    @holding(memory).follows_through(linked, Holding { runs: linked.runs, memory: old memory })
   }
 }
 
@@ -494,7 +495,7 @@ inline fn Chain.lower_segment_with(
 
   spec var level = @layout.count() - 1
   proof @look_at(level, memory)
-  var header = Header.before(@current.start, memory), base_above = @current.base
+  var header = Header.load_before(@current.start, memory), base_above = @current.base
   while offset < header.base {
     // A shortcut never ends the search, so it needn't find `base_above`.
     invariant if @is_valid(memory) {
@@ -506,13 +507,13 @@ inline fn Chain.lower_segment_with(
 
     proof @look_at(level - 1, memory)
     proof @look_at(@layout.shortcut(level), memory)
-    far = Header.before(header.shortcut, memory)
+    far = Header.load_before(header.shortcut, memory)
     if offset < far.base {
       header = far
       spec level = @layout.shortcut(level)
     } else {
       base_above = header.base
-      header = Header.before(header.start, memory)
+      header = Header.load_before(header.start, memory)
       spec level -= 1
     }
   }
@@ -522,16 +523,16 @@ inline fn Chain.lower_segment_with(
 
 // Starts loading the frames that a task is likely to use as it wakes, and those that it will push.
 pub inline fn Chain.prefetch_to_run(self, memory: Region) {
-  memory.prefetch(@current.header(), 4)
+  memory.prefetch(@current.header_at(), 4)
   memory.prefetch(Int(@current.top) - trailer_size, 2)
   memory.marks.prefetch(@current.start)
   @spare.prefetch(memory, 4)
 }
 
 pub inline fn Chain.prefetch_to_pack(self, memory: Region) {
-  memory.prefetch(@current.header(), 7)
+  memory.prefetch(@current.header_at(), 7)
   memory.marks.prefetch(@current.start)
-  memory.prefetch_to_free(@current.header(), @current.end)
+  memory.prefetch_to_free(@current.header_at(), @current.end)
 }
 
 // Crosses into the nearest spare, which links to `next`. The caller has to push a frame next.
@@ -550,7 +551,7 @@ pub fn Chain.enter_spare(edit self, edit memory: Region, next: Span) {
         bases: old @layout.bases + [(old @layout).depth()],
         shortcuts: @layout.shortcuts,
       }
-      and differ_only_in(memory.bytes, old memory.bytes, span.run().header(), span.start)
+      and differ_only_in(memory.bytes, old memory.bytes, span.run().header_at(), span.start)
       and @contents(memory) == (old self).contents(old memory)
   }
 
@@ -561,7 +562,7 @@ pub fn Chain.enter_spare(edit self, edit memory: Region, next: Span) {
   @enter(edit memory, spare, shortcut)
   @layout = proof_only(@layout.entered(lower.value))
   proof if is_sound {
-    survives_write(old @layout, level, spare.run().header(), spare.start, old memory, memory)
+    survives_write(old @layout, level, spare.run().header_at(), spare.start, old memory, memory)
     prove are_rising(@layout.bases)
     prove @layout.has_headers(memory.bytes)
   }
@@ -596,10 +597,10 @@ pub inline fn Chain.add_spare(
   spec linked = memory
   spare.set_next(edit memory, next)
   proof if is_sound {
-    survives_write(@layout, level, spare.run().header(), spare.start, linked, memory)
+    survives_write(@layout, level, spare.run().header_at(), spare.start, linked, memory)
     @holding(memory).follows_through(@holding(linked), @holding(old memory))
     prove every other in 0..@layout.runs.size {
-      @layout.has_header(other, memory.bytes, @layout.runs[other].header())
+      @layout.has_header(other, memory.bytes, @layout.runs[other].header_at())
     } by {
       (old self).look_at(if other < level { other } else { other - 1 }, old memory)
     }
@@ -633,7 +634,7 @@ pub inline fn Chain.free_spare(
   memory.free(block)
   proof if is_sound {
     @holding(old memory).free(freed, block, memory)
-    @layout.survives(freed, spare.run().header(), spare.end, old memory, memory)
+    @layout.survives(freed, spare.run().header_at(), spare.end, old memory, memory)
   }
 
   @layout = proof_only(@layout.without_run(freed))
@@ -647,7 +648,7 @@ pub inline fn Chain.free_spare(
   proof if is_sound {
     @holding(memory).follows_through(@holding(unlinked), (old self).holding(old memory))
     prove every other in 0..@layout.runs.size {
-      @layout.has_header(other, memory.bytes, @layout.runs[other].header())
+      @layout.has_header(other, memory.bytes, @layout.runs[other].header_at())
     } by {
       (old self).look_at(if other < freed { other } else { other + 1 }, old memory)
     }
@@ -680,7 +681,14 @@ inline fn Chain.link(edit self, position: Size, previous: Span, spare: Span, edi
     previous.set_next(edit memory, spare)
     spec linked = @layout.count() + position - 1
     proof if is_sound and linked < @layout.runs.size and previous.run() == @layout.run(linked) {
-      survives_write(@layout, linked, previous.run().header(), previous.start, old memory, memory)
+      survives_write(
+        @layout,
+        linked,
+        previous.run().header_at(),
+        previous.start,
+        old memory,
+        memory,
+      )
     }
   }
 }
@@ -706,7 +714,7 @@ inline fn Chain.next_shortcut(self, memory: Region) -> (u32, ProofOnly<Level>) {
     }
 
     proof @look_at(level, memory)
-    header = Header.before(start, memory)
+    header = Header.load_before(start, memory)
     if header.base < target { return (start, proof_only(Level { value: level })) }
     start = header.shortcut
     spec level = @layout.shortcut(level)
@@ -724,7 +732,7 @@ fn rounder_offset(base: u32, depth: u32) -> u32 {
 }
 
 fn Chain.enter(edit self, edit memory: Region, span: Span, shortcut: u32) {
-  @current.store(edit memory, Int(span.start) - header_size, shortcut)
+  Header.of(@current, shortcut).store_before(span.start, edit memory)
   @current = Segment { start: span.start, top: span.start, end: span.end, base: u32(@depth()) }
 }
 
@@ -792,7 +800,7 @@ fn Chain.free_segments(edit self, edit memory: Region) {
     spec before = Holding { runs, memory }
     proof { (old self).look_at(runs.size - 1, old memory) }
     proof if is_sound {
-      header_survives(memory, @current.header(), old memory, @current.header())
+      header_survives(memory, @current.header_at(), old memory, @current.header_at())
     }
 
     block = @current.block()
@@ -836,7 +844,7 @@ pub fn Chain.pack(edit self, edit memory: Region) {
       @survives(old memory, memory)
     }
 
-    @move_to(edit memory, block)
+    @pack_into(edit memory, block)
     proof if is_sound {
       @holding(memory).follows_through(before, (old self).holding(old memory))
     }
@@ -845,8 +853,9 @@ pub fn Chain.pack(edit self, edit memory: Region) {
   }
 }
 
-fn Chain.move_to(edit self, edit memory: Region, block: Block) {
-  claim if (old self).can_move_to(Run.of(block), old memory) {
+// Moves every frame to a block that they fill exactly, and frees their segments.
+fn Chain.pack_into(edit self, edit memory: Region, block: Block) {
+  claim if (old self).can_pack_into(Run.of(block), old memory) {
     @is_valid(memory)
       and @is_tight()
       and @layout.runs.size == 1
@@ -858,7 +867,7 @@ fn Chain.move_to(edit self, edit memory: Region, block: Block) {
   }
 
   spec run = Run.of(block)
-  spec is_sound = @can_move_to(run, memory)
+  spec is_sound = @can_pack_into(run, memory)
   spec var runs = with_run(@layout.runs, @layout.count(), run)
   var source = replace(edit @current, Segment {})
   @enter(edit memory, Span.of(block), no_segment)
@@ -891,7 +900,7 @@ fn Chain.move_to(edit self, edit memory: Region, block: Block) {
         memory,
       )
       prove runs[level].is_kept(earlier, memory)
-      header_survives(memory, runs[level].header(), old memory, runs[level].header())
+      header_survives(memory, runs[level].header_at(), old memory, runs[level].header_at())
     }
 
     emptied = source.block()
@@ -910,6 +919,7 @@ fn Chain.move_to(edit self, edit memory: Region, block: Block) {
   @layout = proof_only(@layout.in_run(run))
 }
 
+// Cuts each segment down to its frames, where it lies.
 fn Chain.trim(edit self, edit memory: Region) {
   claim if (old self).is_valid(old memory) and old @layout.runs.size == (old @layout).count() > 0 {
     @keeps(memory, old self, old memory) and @is_tight()
@@ -979,18 +989,18 @@ inline fn Chain.trim_below(
     and above.is_at(@layout, level.value)
   proof @look_at(level.value, memory)
   proof @look_at(level.value - 1, memory)
-  shortcut = Header.before(above.start, memory).shortcut
-  var segment = above.below(memory)
+  header = Header.load_before(above.start, memory)
+  var segment = header.segment_up_to(above.base)
   segment.trim(edit memory)
   proof if is_sound { survives_trim(@layout, level.value - 1, old memory, memory) }
   @layout = proof_only(@layout.trimmed(level.value - 1))
   spec trimmed = memory
-  segment.store(edit memory, above.header(), shortcut)
+  Header { ..header, end: segment.end }.store_before(above.start, edit memory)
   proof if is_sound {
     survives_write(@layout, level.value, above.start - header_size, above.start, trimmed, memory)
     @holding(memory).follows_through(@holding(trimmed), (old self).holding(old memory))
     prove every other in 0..@layout.runs.size {
-      @layout.has_header(other, memory.bytes, @layout.runs[other].header())
+      @layout.has_header(other, memory.bytes, @layout.runs[other].header_at())
     } by {
       (old self).look_at(other, old memory)
     }
@@ -1030,7 +1040,7 @@ pub fn Chain.repoint(edit self, edit memory: Region) {
     prove if is_sound { level > 0 and segment.is_at(old @layout, level - 1) }
     shifted = segment.shifted(memory)
     prove if is_sound { shifted.is_at(@layout, level - 1) }
-    var shortcut = Header.before(above.start, memory).shortcut
+    var shortcut = Header.load_before(above.start, memory).shortcut
     proof { (old self).look_at(level - 1, old memory) }
     proof {
       (old self).look_at((old @layout).shortcut(level), old memory)
@@ -1038,7 +1048,7 @@ pub fn Chain.repoint(edit self, edit memory: Region) {
 
     if segment.base > 0 { shortcut -= u32(memory.shift_of(shortcut - header_size)) }
     prove if is_sound and level > 1 { shortcut == @layout.run(@layout.shortcut(level)).start }
-    shifted.store(edit memory, above.header(), shortcut)
+    Header.of(shifted, shortcut).store_before(above.start, edit memory)
     proof if is_sound {
       survives_write(old @layout, level, above.start - header_size, above.start, before, memory)
       (old self).holding(memory)
@@ -1142,7 +1152,7 @@ pub inline fn Segment.step_down(
 
 pub fn Segment.used(self) -> Int { Int(@top) - @start }
 
-fn Segment.header(self) -> Int { Int(@start) - header_size }
+fn Segment.header_at(self) -> Int { Int(@start) - header_size }
 
 fn Segment.block(self) -> Block { Span { start: @start, end: @end }.block() }
 
@@ -1160,7 +1170,7 @@ fn Segment.shifted(self, memory: Region) -> Segment {
     result.start == run.slid(memory.gaps).start
   }
 
-  shift = u32(memory.shift_of(@header()))
+  shift = u32(memory.shift_of(@header_at()))
   Segment { start: @start - shift, top: @top - shift, end: @end - shift, base: @base }
 }
 
@@ -1168,22 +1178,15 @@ fn Segment.below(self, memory: Region) -> Segment {
   claim result.is_in_header(memory.bytes, @start - header_size)
   claim result.used() == @base - result.base
 
-  Header.before(@start, memory).segment_up_to(@base)
+  Header.load_before(@start, memory).segment_up_to(@base)
 }
 
-fn Segment.store(self, edit memory: Region, at: Size, shortcut: u32) {
-  claim @is_in_header(memory.bytes, at) and memory.has_written(old memory, at, at + header_size)
-  claim field(memory.bytes, at + 12) == shortcut
-
-  edit header = memory.bytes[at..at + header_size]
-  header.store_le32(0, @start)
-  header.store_le32(4, @end)
-  header.store_le32(8, @base)
-  header.store_le32(12, shortcut)
+fn Header.of(below: Segment, shortcut: u32) -> Header {
+  Header { start: below.start, end: below.end, base: below.base, shortcut }
 }
 
 // Reads the header of the segment that has this start.
-fn Header.before(start: u32, memory: Region) -> Header {
+fn Header.load_before(start: u32, memory: Region) -> Header {
   claim result.is_in(memory.bytes, start - header_size)
 
   header = memory.bytes[Int(start) - header_size..start]
@@ -1193,6 +1196,18 @@ fn Header.before(start: u32, memory: Region) -> Header {
     base: header.load_le32(8),
     shortcut: header.load_le32(12),
   }
+}
+
+// Writes the header of the segment that has this start.
+fn Header.store_before(self, start: u32, edit memory: Region) {
+  claim @is_in(memory.bytes, start - header_size)
+  claim memory.has_written(old memory, start - header_size, start)
+
+  edit header = memory.bytes[Int(start) - header_size..start]
+  header.store_le32(0, @start)
+  header.store_le32(4, @end)
+  header.store_le32(8, @base)
+  header.store_le32(12, @shortcut)
 }
 
 // The segment that it describes, whose frames end at this offset.

@@ -125,10 +125,10 @@ test "the top frame moves to a spare or a new segment, and leaves no empty one b
   if each(false, true) {
     rig.push(60)
     _ = rig.pop()
-    rig.chain.move_top(edit rig.memory, 60, Span {})
+    rig.chain.move_top_to_spare(edit rig.memory, 60, Span {})
   } else {
     block = rig.memory.allocate(80) else panic("no room")
-    rig.chain.move_top_to(edit rig.memory, 60, block)
+    rig.chain.move_top_to_new_segment(edit rig.memory, 60, block)
   }
 
   expect rig.chain.usage(rig.memory) == Usage { segments: 2, segment_bytes: 160 }

@@ -103,8 +103,8 @@ pub proof fn Chain.look_at(self, level: Int, memory: Region) {
   run = @layout.run(level)
   claim if @is_entered(memory) and 0 <= level < @layout.runs.size {
     run.is_in_use(memory.gaps)
-      and memory.is_used(run.header(), run.end)
-      and @layout.has_header(level, memory.bytes, run.header())
+      and memory.is_used(run.header_at(), run.end)
+      and @layout.has_header(level, memory.bytes, run.header_at())
   }
 
   claim if @is_entered(memory) and 0 <= level < @layout.count() {
@@ -138,7 +138,7 @@ proof fn survives_write(
     layout.is_ordered(),
     have_trailers(layout.frames, before)
   require 0 <= level < layout.runs.size, now.has_written(before, start, end)
-  require layout.run(level).header() <= start <= end <= layout.run(level).end
+  require layout.run(level).header_at() <= start <= end <= layout.run(level).end
   require level >= layout.count() or end <= layout.run(level).start or start >= layout.top(level)
   claim layout.holding(now).follows(layout.holding(before)) and have_trailers(layout.frames, now)
   claim contents(layout.frames, now.bytes) == contents(layout.frames, before.bytes)
@@ -209,7 +209,7 @@ spec fn Chain.is_moved_from(
       runs: with_run(@layout.runs, @layout.count(), run),
       memory: before,
     })
-    and Segment {}.is_in_header(now.bytes, run.header())
+    and Segment {}.is_in_header(now.bytes, run.header_at())
     and every index in 0..@layout.frames.size {
       frame = @layout.frames[index]
       frame.level < level or frame.in_run(run).is_moved(now, frame, before)
@@ -219,16 +219,16 @@ spec fn Chain.is_moved_from(
 proof fn Chain.starts_moving(self, run: Run, before: Region, now: Region) {
   runs = with_run(@layout.runs, @layout.count(), run)
 
-  require @can_move_to(run, before), now.has_written(before, run.header(), run.start)
-  require Segment {}.is_in_header(now.bytes, run.header())
+  require @can_pack_into(run, before), now.has_written(before, run.header_at(), run.start)
+  require Segment {}.is_in_header(now.bytes, run.header_at())
 
   claim @is_moved_from(@layout.count(), run, runs, before, now)
 
   @holding(before).can_add(@layout.count(), run)
-  Holding { runs, memory: before }.write(@layout.count(), run.header(), run.start, now)
+  Holding { runs, memory: before }.write(@layout.count(), run.header_at(), run.start, now)
 }
 
-spec fn Chain.can_move_to(self, run: Run, memory: Region) -> Bool {
+spec fn Chain.can_pack_into(self, run: Run, memory: Region) -> Bool {
   @is_valid(memory)
     and @layout.runs.size == @layout.count() > 0
     and run.is_in_use(memory.gaps)
@@ -259,7 +259,7 @@ proof fn Chain.moves_further(
 ) {
   (start, end) = (run.start + @layout.base(level), run.start + @layout.base(level + 1))
 
-  require @can_move_to(run, before),
+  require @can_pack_into(run, before),
     level >= 0,
     @is_moved_from(level + 1, run, runs, before, earlier)
   require @is_copied(level, run, earlier, copied), Run.of(block) == @layout.run(level)
@@ -272,7 +272,7 @@ proof fn Chain.moves_further(
   second.write(level + 1, start, end, copied)
   third.follows_through(second, first)
   third.free(level, block, now)
-  header_survives(now, run.header(), earlier, run.header())
+  header_survives(now, run.header_at(), earlier, run.header_at())
   prove every index in 0..@layout.frames.size {
     frame = @layout.frames[index]
     frame.level < level or frame.in_run(run).is_moved(now, frame, before)
@@ -290,7 +290,7 @@ proof fn Chain.moves_further(
 proof fn Chain.has_moved(self, run: Run, runs: [Run], before: Region, now: Region) {
   after = @layout.in_run(run)
 
-  require @can_move_to(run, before), @is_moved_from(0, run, runs, before, now)
+  require @can_pack_into(run, before), @is_moved_from(0, run, runs, before, now)
 
   claim after.is_stored(now) and after.is_filled() and after.is_tight_from(0)
   claim contents(after.frames, now.bytes) == @contents(before) and runs == after.runs
@@ -331,7 +331,7 @@ spec fn Chain.is_repointed_from(self, level: Int, before: Region, now: Region) -
     and have_trailers(@layout.frames, now)
     and @contents(now) == @contents(before)
     and every other in 0..@layout.runs.size {
-      at = @layout.runs[other].header()
+      at = @layout.runs[other].header_at()
       if other < level {
         @layout.has_header(other, now.bytes, at)
       } else {
@@ -350,7 +350,7 @@ pub spec fn Chain.is_repointed(self, before: Layout, memory: Region) -> Bool {
     and before.is_filled()
     and have_trailers(before.frames, memory)
     and every level in 0..before.runs.size {
-      @layout.has_header(level, memory.bytes, before.runs[level].header())
+      @layout.has_header(level, memory.bytes, before.runs[level].header_at())
     }
 }
 
@@ -396,9 +396,9 @@ pub proof fn Chain.survives_sliding(self, layout: Layout, before: Region, now: R
 
   frames_survive(@layout.frames, now, layout.frames, before)
   prove every level in 0..layout.runs.size {
-    @layout.has_header(level, now.bytes, @layout.runs[level].header())
+    @layout.has_header(level, now.bytes, @layout.runs[level].header_at())
   } by {
-    header_survives(now, @layout.runs[level].header(), before, layout.runs[level].header())
+    header_survives(now, @layout.runs[level].header_at(), before, layout.runs[level].header_at())
   }
 
   have_same_sizes(@layout.runs, layout.runs)
@@ -511,9 +511,9 @@ pub proof fn Chain.survives_owner(self, spot: Spot, before: Region, now: Region)
 
   @holding(before).write(spot.level, spot.at, spot.at + spot.size, now)
   prove every level in 0..@layout.runs.size {
-    @layout.has_header(level, now.bytes, @layout.runs[level].header())
+    @layout.has_header(level, now.bytes, @layout.runs[level].header_at())
   } by {
-    header_survives(now, @layout.runs[level].header(), before, @layout.runs[level].header())
+    header_survives(now, @layout.runs[level].header_at(), before, @layout.runs[level].header_at())
   }
 
   prove every index in 0..@layout.frames.size {

@@ -169,7 +169,7 @@ pub spec fn Layout.has_header(self, level: Int, bytes: [u8], at: Int) -> Bool {
 pub spec fn Layout.has_headers(self, bytes: [u8]) -> Bool {
   opaque
 
-  every level in 0..@runs.size { @has_header(level, bytes, @runs[level].header()) }
+  every level in 0..@runs.size { @has_header(level, bytes, @runs[level].header_at()) }
 }
 
 pub spec fn Spot.has_trailer(self, bytes: [u8], marks: Marks) -> Bool {
@@ -219,7 +219,8 @@ pub proof fn header_survives(now: Region, at: Int, before: Region, from: Int) {
 // The headers have the same bytes, except perhaps the one at this level.
 pub spec fn keeps_headers(runs: [Run], except: Int, bytes: [u8], before: [u8]) -> Bool {
   every level in 0..runs.size {
-    level == except or has_same_header(bytes, runs[level].header(), before, runs[level].header())
+    level == except
+      or has_same_header(bytes, runs[level].header_at(), before, runs[level].header_at())
   }
 }
 
@@ -234,7 +235,7 @@ pub spec fn Layout.is_kept_but(
 ) -> Bool {
   @holding(before).keeps_all_but(level, now)
     and if 0 <= level < @runs.size {
-      every at in @runs[level].header()..@runs[level].end {
+      every at in @runs[level].header_at()..@runs[level].end {
         start <= at < end or now.copies(at, before, at)
       }
     }
