@@ -939,7 +939,7 @@ fn Stacks.free_chain_spare(edit self, task: Task) {
   proof @look_at(task.index())
   edit stack = @slots[task.index()].stack
   if not stack.has_spare() { return }
-  _ = stack.free_spare(0, Span {}, stack.spare, edit @memory)
+  stack.free_nearest_spare(edit @memory)
   proof if (old self).is_sound() { @stays_sound(task.index(), old self) }
 }
 

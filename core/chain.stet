@@ -352,7 +352,7 @@ pub fn Chain.move_top_to_new_segment(edit self, edit memory: Region, size: Size,
   spec is_sound =
     @is_valid(memory) and @layout.frames.size > 0 and @holding(memory).is_foreign(Run.of(block))
   next = @spare
-  @add_spare(0, Span {}, Span.of(block), next, edit memory)
+  @add_nearest_spare(Span.of(block), edit memory)
   spec linked = @holding(memory)
   @move_top_to_spare(edit memory, size, next)
   proof if is_sound {
@@ -418,7 +418,7 @@ fn Chain.discard_top(edit self, edit memory: Region) {
 
   if not @pop(edit memory) { return }
   spec popped = @holding(memory)
-  _ = @free_spare(0, Span {}, @spare, edit memory)
+  @free_nearest_spare(edit memory)
   proof if is_sound {
     @holding(memory).follows_through(popped, (old self).holding(old memory))
   }
@@ -566,6 +566,15 @@ pub fn Chain.enter_spare(edit self, edit memory: Region, next: Span) {
     prove are_rising(@layout.bases)
     prove @layout.has_headers(memory.bytes)
   }
+}
+
+inline fn Chain.add_nearest_spare(edit self, spare: Span, edit memory: Region) {
+  @add_spare(0, Span {}, spare, @spare, edit memory)
+}
+
+// The chain has to have a spare.
+pub inline fn Chain.free_nearest_spare(edit self, edit memory: Region) {
+  _ = @free_spare(0, Span {}, @spare, edit memory)
 }
 
 // Links in a spare, after this many others. Unless there are none, the last of those is `previous`.
@@ -754,9 +763,8 @@ pub fn Chain.free_spares(edit self, edit memory: Region) -> Int {
     invariant if is_sound { @keeps(memory, old self, old memory) }
 
     spec before = @holding(memory)
-    spare = @spare
-    spare.next(memory).prefetch_to_free(memory)
-    _ = @free_spare(0, Span {}, spare, edit memory)
+    @spare.next(memory).prefetch_to_free(memory)
+    @free_nearest_spare(edit memory)
     proof if is_sound {
       @holding(memory).follows_through(before, (old self).holding(old memory))
     }

@@ -14,7 +14,7 @@ fn Rig.push(edit self, size: u8) {
   if not @chain.has_room(footprint(size)) {
     if not @chain.has_spare() {
       spare = Span.of(@memory.allocate(header_size + 64) else panic("no room"))
-      @chain.add_spare(0, Span {}, spare, Span {}, edit @memory)
+      @chain.add_nearest_spare(spare, edit @memory)
     }
 
     @chain.enter_spare(edit @memory, @chain.spare.next(@memory))
