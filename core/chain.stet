@@ -3,18 +3,12 @@
 //     segment:  | header | frame | frame | ... | unused |
 //     frame:    | the caller's bytes | padding | their count, in four bytes |
 //
-// A segment's header describes the one below it, as it was when the stack left it. When a segment's
-// last frame is popped it becomes a spare, and its header then holds the next spare's Span. So
-// each boundary that has been crossed keeps its own spare, and no segment in use is ever empty.
-//
-// A header also has a shortcut to a lower segment, so that an old frame is quick to find however
-// many segments there are. As in a Fenwick tree, shortcuts go from an offset to the rounder one
-// that lacks its lowest set bit. So a search passes each bit of the depth in at most a step for
-// each lower bit, and no stack takes more than a few hundred steps.
+// When a segment's last frame is popped it becomes a spare. So each boundary that has been crossed
+// keeps its own spare, and no segment in use is ever empty.
 //
 // The region's marks say which words have a real trailer, since a task can write any number.
 
-part proofs/chain
+part chain/headers, chain/shortcuts, proofs/chain
 
 import ./proofs/holdings { Holding, Run, are_held, have_same_sizes, total_size, with_run }
 import ./proofs/layout {
@@ -23,25 +17,11 @@ import ./proofs/layout {
 }
 import ./region { Block, Region, field, word }
 
-pub const header_size = 16
 const trailer_size = 4
-
-// A segment is known by where its frames start. That's after its header, so it's never 0.
-const no_segment: u32 = 0
 
 // A frame's address, relative to its task. The offset is the stack's depth when it was pushed, so
 // it doesn't depend on where the segments are.
 pub data Frame { offset: u32, size: u32 }
-
-// The frames fill start..top of the region, and have room up to end. The first is at offset `base`.
-pub data Segment { start: u32 = no_segment, top: u32 = 0, end: u32 = 0, base: u32 = 0 }
-
-// What a segment's header says of the one below it. That one's top follows from their two bases.
-// The shortcut is a lower segment's start, unless `base` is 0.
-data Header { start: u32, end: u32, base: u32, shortcut: u32 }
-
-// A segment's room for frames. The default stands for no segment, and has no room.
-pub data Span { start: u32 = no_segment, end: u32 = 0 }
 
 pub type Chain {
   pub readonly current: Segment = Segment {},
@@ -448,79 +428,6 @@ fn Chain.top_size(self, memory: Region) -> u32 {
   memory.bytes.load_le32(Int(@current.top) - trailer_size)
 }
 
-// Returns where a frame is in the region, or none if there's no such frame.
-pub inline fn Chain.locate(self, memory: Region, frame: Frame) -> Int? {
-  claim if @is_valid(memory) {
-    (result is not none)
-        == (any index in 0..@layout.frames.size { names(frame, @layout.frames[index]) })
-      and every index in 0..@layout.frames.size {
-        if names(frame, @layout.frames[index]) {
-          result is some(at) and at == @layout.frames[index].at
-        }
-      }
-  }
-
-  (segment, level) = if frame.offset >= @current.base {
-    (@current, proof_only(Level { value: @layout.count() - 1 }))
-  } else {
-    @lower_segment_with(memory, frame.offset)
-  }
-
-  proof if @is_valid(memory) { @finds_only_frames(memory, level.value, frame) }
-  at = Int(segment.start) + frame.offset - segment.base
-  trailer = at + footprint(frame.size) - trailer_size
-  if frame.offset % word != 0 or trailer >= segment.top { return none }
-
-  // Without the mark, any four bytes of a frame could pass for a trailer.
-  if memory.marks.has(trailer) and memory.bytes.load_le32(trailer) == frame.size {
-    at
-  } else {
-    none
-  }
-}
-
-// The highest segment that starts at or below this offset.
-inline fn Chain.lower_segment_with(
-  self,
-  memory: Region,
-  offset: u32,
-) -> (Segment, ProofOnly<Level>) {
-  proved require offset < @current.base
-  claim if @is_valid(memory) {
-    (segment, found) = (result.0, result.1.value)
-    0 <= found < @layout.count()
-      and segment.is_at(@layout, found)
-      and segment.base <= offset < @layout.base(found + 1)
-  }
-
-  spec var level = @layout.count() - 1
-  proof @look_at(level, memory)
-  var header = Header.load_before(@current.start, memory), base_above = @current.base
-  while offset < header.base {
-    // A shortcut never ends the search, so it needn't find `base_above`.
-    invariant if @is_valid(memory) {
-      0 < level < @layout.count()
-        and header.is_at(@layout, level)
-        and offset < @layout.base(level)
-        and (offset < header.base or base_above == @layout.base(level))
-    }
-
-    proof @look_at(level - 1, memory)
-    proof @look_at(@layout.shortcut(level), memory)
-    far = Header.load_before(header.shortcut, memory)
-    if offset < far.base {
-      header = far
-      spec level = @layout.shortcut(level)
-    } else {
-      base_above = header.base
-      header = Header.load_before(header.start, memory)
-      spec level -= 1
-    }
-  }
-
-  (header.segment_up_to(base_above), proof_only(Level { value: level - 1 }))
-}
-
 // Starts loading the frames that a task is likely to use as it wakes, and those that it will push.
 pub inline fn Chain.prefetch_to_run(self, memory: Region) {
   memory.prefetch(@current.header_at(), 4)
@@ -700,44 +607,6 @@ inline fn Chain.link(edit self, position: Size, previous: Span, spare: Span, edi
       )
     }
   }
-}
-
-// The shortcut for a segment that starts at the present depth.
-inline fn Chain.next_shortcut(self, memory: Region) -> (u32, ProofOnly<Level>) {
-  claim if @is_valid(memory) and @layout.count() > 1 {
-    0 <= result.1.value < @layout.count() and result.0 == @layout.run(result.1.value).start
-  }
-
-  spec var level = @layout.count() - 1
-  proof @look_at(level, memory)
-  base = @current.base
-  if base == 0 { return (no_segment, proof_only(Level { value: -1 })) }
-
-  // It's the lowest segment that starts at or above this. No shortcut on the way goes past that.
-  target = rounder_offset(base, u32(@depth()))
-  var start = @current.start
-  loop {
-    // Each shortcut leads to a segment of this chain, so the new one does too.
-    invariant if @is_valid(memory) {
-      0 <= level < @layout.count() and start == @layout.run(level).start
-    }
-
-    proof @look_at(level, memory)
-    header = Header.load_before(start, memory)
-    if header.base < target { return (start, proof_only(Level { value: level })) }
-    start = header.shortcut
-    spec level = @layout.shortcut(level)
-  }
-}
-
-// Keeps the high bits that a segment's base shares with the next one's. The very highest is kept
-// anyway, so a power of two leads to the one before it.
-fn rounder_offset(base: u32, depth: u32) -> u32 {
-  require base > 0
-  claim result > 0
-
-  cleared = min((base ^ depth).bit_width(), base.bit_width() - 1)
-  (base >> cleared) << cleared
 }
 
 fn Chain.enter(edit self, edit memory: Region, span: Span, shortcut: u32) {
@@ -1158,12 +1027,6 @@ pub inline fn Segment.step_down(
   (frame, at)
 }
 
-pub fn Segment.used(self) -> Int { Int(@top) - @start }
-
-fn Segment.header_at(self) -> Int { Int(@start) - header_size }
-
-fn Segment.block(self) -> Block { Span { start: @start, end: @end }.block() }
-
 fn Segment.trim(edit self, edit memory: Region) {
   if @top < @end { memory.free(Block { at: @top, size: @end - @top }) }
   @end = @top
@@ -1180,82 +1043,4 @@ fn Segment.shifted(self, memory: Region) -> Segment {
 
   shift = u32(memory.shift_of(@header_at()))
   Segment { start: @start - shift, top: @top - shift, end: @end - shift, base: @base }
-}
-
-fn Segment.below(self, memory: Region) -> Segment {
-  claim result.is_in_header(memory.bytes, @start - header_size)
-  claim result.used() == @base - result.base
-
-  Header.load_before(@start, memory).segment_up_to(@base)
-}
-
-fn Header.of(below: Segment, shortcut: u32) -> Header {
-  Header { start: below.start, end: below.end, base: below.base, shortcut }
-}
-
-// Reads the header of the segment that has this start.
-fn Header.load_before(start: u32, memory: Region) -> Header {
-  claim result.is_in(memory.bytes, start - header_size)
-
-  header = memory.bytes[Int(start) - header_size..start]
-  Header {
-    start: header.load_le32(0),
-    end: header.load_le32(4),
-    base: header.load_le32(8),
-    shortcut: header.load_le32(12),
-  }
-}
-
-// Writes the header of the segment that has this start.
-fn Header.store_before(self, start: u32, edit memory: Region) {
-  claim @is_in(memory.bytes, start - header_size)
-  claim memory.has_written(old memory, start - header_size, start)
-
-  edit header = memory.bytes[Int(start) - header_size..start]
-  header.store_le32(0, @start)
-  header.store_le32(4, @end)
-  header.store_le32(8, @base)
-  header.store_le32(12, @shortcut)
-}
-
-// The segment that it describes, whose frames end at this offset.
-fn Header.segment_up_to(self, offset: u32) -> Segment {
-  Segment { start: @start, top: @start + (offset - @base), end: @end, base: @base }
-}
-
-pub fn Span.of(block: Block) -> Span {
-  Span { start: block.at + header_size, end: block.at + block.size }
-}
-
-pub fn Span.exists(self) -> Bool { @start != no_segment }
-
-pub fn Span.has_room(self, needed: Int) -> Bool { Int(@start) + needed <= @end }
-
-pub fn Span.block(self) -> Block {
-  at = @start - header_size
-  Block { at, size: @end - at }
-}
-
-pub inline fn Span.prefetch(self, memory: Region, lines: Size) {
-  memory.prefetch(Int(@start) - header_size, lines)
-}
-
-pub inline fn Span.prefetch_to_free(self, memory: Region) {
-  memory.prefetch_to_free(Int(@start) - header_size, @end)
-}
-
-// The spare after this one.
-pub inline fn Span.next(self, memory: Region) -> Span {
-  claim @links_to(result, memory)
-
-  header = memory.bytes[Int(@start) - header_size..@start]
-  Span { start: header.load_le32(0), end: header.load_le32(4) }
-}
-
-pub inline fn Span.set_next(self, edit memory: Region, next: Span) {
-  claim @links_to(next, memory) and memory.has_written(old memory, @start - header_size, @start)
-
-  edit header = memory.bytes[Int(@start) - header_size..@start]
-  header.store_le32(0, next.start)
-  header.store_le32(4, next.end)
 }
