@@ -1,4 +1,5 @@
-// One task's frames, in linked segments of the region.
+// One task's frames, in linked segments of the region. This file pushes and pops them, and each
+// other job has a part in chain/.
 //
 //     segment:  | header | frame | frame | ... | unused |
 //     frame:    | the caller's bytes | padding | their count, in four bytes |
@@ -8,7 +9,8 @@
 //
 // The region's marks say which words have a real trailer, since a task can write any number.
 
-part chain/headers, chain/shortcuts, chain/spares, chain/resizing, proofs/chain
+part chain/headers, chain/shortcuts, chain/spares, chain/resizing, chain/packing, chain/compacting
+part proofs/chain
 
 import ./proofs/holdings { Holding, Run, are_held, have_same_sizes, total_size, with_run }
 import ./proofs/layout {
@@ -233,12 +235,6 @@ pub inline fn Chain.prefetch_to_run(self, memory: Region) {
   @spare.prefetch(memory, 4)
 }
 
-pub inline fn Chain.prefetch_to_pack(self, memory: Region) {
-  memory.prefetch(@current.header_at(), 7)
-  memory.marks.prefetch(@current.start)
-  memory.prefetch_to_free(@current.header_at(), @current.end)
-}
-
 // Discards every frame, and frees every block.
 pub inline fn Chain.free_all(edit self, edit memory: Region) {
   claim if (old self).is_valid(old memory) {
@@ -288,248 +284,6 @@ fn Chain.free_segments(edit self, edit memory: Region) {
   }
 
   @layout = proof_only(Layout {})
-}
-
-// Gives up all unused room, and keeps every frame at its offset. The frames move to one exact-sized
-// block if the region has one, and otherwise each segment is cut down where it lies, so packing
-// works in a full region. Either way the result is an ordinary chain, with nothing to unpack.
-pub fn Chain.pack(edit self, edit memory: Region) {
-  require not @has_spare()
-  claim @spare == old @spare
-  claim if (old self).is_valid(old memory) { @keeps(memory, old self, old memory) and @is_tight() }
-
-  spec is_sound = @is_valid(memory)
-  proof @look_at(@layout.count(), memory)
-  proof @look_at(@layout.count() - 1, memory)
-  proof if is_sound { @holding(memory).follows_itself() }
-
-  // A stack that's empty, or is one exact block already, has nothing to gain.
-  if @current.base == 0 and @current.top == @current.end { return }
-
-  if memory.allocate(header_size + @depth()) is some(block) {
-    spec runs = with_run(@layout.runs, @layout.runs.size, Run.of(block))
-    spec before = Holding { runs, memory }
-    proof if is_sound {
-      @holding(old memory).allocate(block, memory)
-      @survives(old memory, memory)
-    }
-
-    @pack_into(edit memory, block)
-    proof if is_sound {
-      @holding(memory).follows_through(before, (old self).holding(old memory))
-    }
-  } else {
-    @trim(edit memory)
-  }
-}
-
-// Moves every frame to a block that they fill exactly, and frees their segments.
-fn Chain.pack_into(edit self, edit memory: Region, block: Block) {
-  claim if (old self).can_pack_into(Run.of(block), old memory) {
-    @is_valid(memory)
-      and @is_tight()
-      and @layout.runs.size == 1
-      and @contents(memory) == (old self).contents(old memory)
-      and @holding(memory).follows(Holding {
-        runs: with_run(old @layout.runs, old @layout.runs.size, Run.of(block)),
-        memory: old memory,
-      })
-  }
-
-  spec run = Run.of(block)
-  spec is_sound = @can_pack_into(run, memory)
-  spec var runs = with_run(@layout.runs, @layout.count(), run)
-  var source = replace(edit @current, Segment {})
-  @enter(edit memory, Span.of(block), no_segment)
-  @current.top = @current.end
-  proof if is_sound { (old self).starts_moving(run, old memory, memory) }
-  while source.start != no_segment {
-    invariant if is_sound {
-      (old self).is_moved_from(runs.size - 1, run, runs, old memory, memory)
-        and source.is_at(old @layout, runs.size - 2)
-    }
-
-    spec level = runs.size - 2
-    spec earlier = memory
-    proof { (old self).look_at(level, old memory) }
-    prove if is_sound {
-      level >= 0
-        and runs[level].is_apart(runs[level + 1])
-        and runs[level].is_kept(old memory, memory)
-        and (old @layout).base(level + 1) <= (old @layout).depth()
-    }
-
-    memory.copy_words(source.start, Int(@current.start) + source.base, source.used())
-    spec copied = memory
-    proof if is_sound {
-      prove (old self).is_copied(level, run, earlier, copied)
-      Holding { runs, memory: earlier }.write(
-        level + 1,
-        run.start + source.base,
-        run.start + source.base + source.used(),
-        memory,
-      )
-      prove runs[level].is_kept(earlier, memory)
-      header_survives(memory, runs[level].header_at(), old memory, runs[level].header_at())
-    }
-
-    emptied = source.block()
-    source = source.below(memory)
-    prove if is_sound { memory.is_used(emptied.at, emptied.at + emptied.size) }
-    memory.free(emptied)
-    proof if is_sound {
-      (old self).moves_further(level, run, runs, old memory, earlier, copied, emptied, memory)
-    }
-
-    spec runs = if level >= 0 { runs.without(level) } else { runs }
-  }
-
-  proof { (old self).look_at(runs.size - 2, old memory) }
-  proof if is_sound { (old self).has_moved(run, runs, old memory, memory) }
-  @layout = proof_only(@layout.in_run(run))
-}
-
-// Cuts each segment down to its frames, where it lies.
-fn Chain.trim(edit self, edit memory: Region) {
-  claim if (old self).is_valid(old memory) and old @layout.runs.size == (old @layout).count() > 0 {
-    @keeps(memory, old self, old memory) and @is_tight()
-  }
-
-  spec is_sound = @is_valid(memory) and @layout.runs.size == @layout.count() > 0
-  spec var level = @layout.count() - 1
-  @trim_top(edit memory)
-
-  var above = @current
-  while above.base > 0 {
-    invariant if is_sound {
-      @keeps(memory, old self, old memory)
-        and 0 <= level < @layout.count()
-        and @layout.runs.size == @layout.count()
-        and above.is_at(@layout, level)
-        and @layout.is_tight_from(level)
-    }
-
-    spec before = @holding(memory)
-    proof @look_at(level, memory)
-    above = @trim_below(above, proof_only(Level { value: level }), edit memory)
-    proof if is_sound {
-      @holding(memory).follows_through(before, (old self).holding(old memory))
-    }
-
-    spec level -= 1
-  }
-
-  proof @look_at(level, memory)
-}
-
-// Frees the top segment's unused room.
-pub inline fn Chain.trim_top(edit self, edit memory: Region) {
-  claim @spare == old @spare
-  claim if (old self).is_valid(old memory) and (old @layout).count() > 0 {
-    @keeps(memory, old self, old memory)
-      and @layout == (old @layout).trimmed((old @layout).count() - 1)
-  }
-
-  spec is_sound = @is_valid(memory) and @layout.count() > 0
-  spec level = @layout.count() - 1
-  proof @look_at(level, memory)
-  @current.trim(edit memory)
-  proof if is_sound { survives_trim(@layout, level, old memory, memory) }
-  @layout = proof_only(@layout.trimmed(level))
-  prove if is_sound { @layout.has_headers(memory.bytes) }
-}
-
-// Trims the segment below this one, and returns it.
-inline fn Chain.trim_below(
-  edit self,
-  above: Segment,
-  level: ProofOnly<Level>,
-  edit memory: Region,
-) -> Segment {
-  claim if (old self).is_valid(old memory)
-      and 0 < level.value < (old @layout).count() == old @layout.runs.size
-      and above.is_at(old @layout, level.value) {
-    @keeps(memory, old self, old memory)
-      and @layout == (old @layout).trimmed(level.value - 1)
-      and result.is_at(@layout, level.value - 1)
-  }
-
-  spec is_sound = @is_valid(memory)
-    and 0 < level.value < @layout.count() == @layout.runs.size
-    and above.is_at(@layout, level.value)
-  proof @look_at(level.value, memory)
-  proof @look_at(level.value - 1, memory)
-  header = Header.load_before(above.start, memory)
-  var segment = header.segment_up_to(above.base)
-  segment.trim(edit memory)
-  proof if is_sound { survives_trim(@layout, level.value - 1, old memory, memory) }
-  @layout = proof_only(@layout.trimmed(level.value - 1))
-  spec trimmed = memory
-  Header { ..header, end: segment.end }.store_before(above.start, edit memory)
-  proof if is_sound {
-    survives_write(@layout, level.value, above.start - header_size, above.start, trimmed, memory)
-    @holding(memory).follows_through(@holding(trimmed), (old self).holding(old memory))
-    prove every other in 0..@layout.runs.size {
-      @layout.has_header(other, memory.bytes, @layout.runs[other].header_at())
-    } by {
-      (old self).look_at(other, old memory)
-    }
-  }
-
-  segment
-}
-
-// Points the links at where `Region.compact` is about to put the segments.
-pub fn Chain.repoint(edit self, edit memory: Region) {
-  require not @has_spare()
-  claim @room() == (old self).room() and @depth() == (old self).depth() and @spare == old @spare
-  claim if (old self).is_valid(old memory) and (old memory).is_measured() {
-    @is_repointed(old @layout, memory) and (old self).is_repointed_from(0, old memory, memory)
-  }
-
-  spec is_sound = @is_valid(memory) and memory.is_measured()
-  spec var level = @layout.count() - 1
-  proof @look_at(level, memory)
-  proof @look_at(level + 1, memory)
-  proof if is_sound { @holding(memory).follows_itself() }
-  @layout = proof_only(@layout.slid(memory.gaps))
-  if @current.start == no_segment { return }
-
-  var above = @current
-  @current = above.shifted(memory)
-  while above.base > 0 {
-    invariant if is_sound {
-      0 <= level < (old @layout).count()
-        and above.is_at(old @layout, level)
-        and (old self).is_repointed_from(level + 1, old memory, memory)
-    }
-
-    spec before = memory
-    proof { (old self).look_at(level, old memory) }
-    segment = above.below(memory)
-    prove if is_sound { level > 0 and segment.is_at(old @layout, level - 1) }
-    shifted = segment.shifted(memory)
-    prove if is_sound { shifted.is_at(@layout, level - 1) }
-    var shortcut = Header.load_before(above.start, memory).shortcut
-    proof { (old self).look_at(level - 1, old memory) }
-    proof {
-      (old self).look_at((old @layout).shortcut(level), old memory)
-    }
-
-    if segment.base > 0 { shortcut -= u32(memory.shift_of(shortcut - header_size)) }
-    prove if is_sound and level > 1 { shortcut == @layout.run(@layout.shortcut(level)).start }
-    Header.of(shifted, shortcut).store_before(above.start, edit memory)
-    proof if is_sound {
-      survives_write(old @layout, level, above.start - header_size, above.start, before, memory)
-      (old self).holding(memory)
-        .follows_through((old self).holding(before), (old self).holding(old memory))
-    }
-
-    above = segment
-    spec level -= 1
-  }
-
-  proof { (old self).look_at(level, old memory) }
 }
 
 pub fn Chain.usage(self, memory: Region) -> Usage {
@@ -618,22 +372,4 @@ pub inline fn Segment.step_down(
   frame = Frame { offset: @base + (at - @start), size }
   if at > @start { @top = at } else { self = @below(memory) }
   (frame, at)
-}
-
-fn Segment.trim(edit self, edit memory: Region) {
-  if @top < @end { memory.free(Block { at: @top, size: @end - @top }) }
-  @end = @top
-}
-
-fn Segment.shifted(self, memory: Region) -> Segment {
-  spec run = Run { start: @start, end: @end }
-  claim result.base == @base
-    and result.top - result.start == @top - @start
-    and result.end - result.start == @end - @start
-  claim if memory.is_valid() and memory.is_measured() and run.is_in_use(memory.gaps) {
-    result.start == run.slid(memory.gaps).start
-  }
-
-  shift = u32(memory.shift_of(@header_at()))
-  Segment { start: @start - shift, top: @top - shift, end: @end - shift, base: @base }
 }
