@@ -12,13 +12,12 @@ pub module
 part proofs/tasks, proofs/queues, proofs/frames, proofs/depths, proofs/laws
 
 import ./core/chain {
-  Chain, Span, adds_frame, are_lowest_of, drops_frame, growing_room, header_size, names,
-  resizes_top,
+  Chain, Span, adds_frame, are_lowest_of, drops_frame, header_size, names, resizes_top,
 }
 import ./core/proofs/holdings { Holding, Run, are_separate, total_size, with_run }
 import ./core/proofs/layout { Spot, are_stacked, contents, depth_of }
 import ./core/region { Block, Region, word }
-import ./core/sizing { Sizing }
+import ./core/sizing { Request, Sizing }
 import ./core/slots { Queue, Slot, first_slots, vacate }
 import ./core/walk
 import ./core/window { Miss, Window, no_limit, nobody }
@@ -37,9 +36,6 @@ pub type Walk = walk.Walk
 // Compacting copies the whole region, so it's only done if it leaves one byte in this many free.
 // Otherwise a region that's nearly full could be compacted at every push.
 const compaction_ratio = 32
-
-// No other task can take a frame's room to grow, so that's at most one free byte in this many.
-const growth_ratio = 8
 
 // Refers to a task until it finishes. Use it only with the Stacks that it came from, since another
 // may have a task with the same handle.
@@ -669,54 +665,140 @@ inline fn Stacks.push_on_new_segment(edit self, task: Task, size: Size) -> Frame
 
   claim @has_counted(succeeds, old self)
 
-  // Nobody's spares are given up for a frame that could never fit.
-  needed = footprint(size)
-  if header_size + needed > @memory.size { fail @refusal(size) }
-  wanted = max(needed, @wanted_room(task))
+  is_first = @window.depth() == 0 and not @window.nearest_spare().exists()
+  room = if is_first {
+    @starting_room(@slots[task.index()].kind)
+  } else {
+    @sizes.later_room(@window.depth())
+  }
 
-  @free_small_spare(task)
-  block = @find_block(needed, wanted) else fail @refusal(size)
+  @make_way(task, size, replaces_spare: true)
+  block = @find_block(@sizes.for_push(footprint(size), room)) else fail @refusal(size)
   @counts.segments_allocated += 1
   if @window.owner == nobody { @open_window(task) }  // Pressure has closed it.
   @push_on_block(task, block, size)
 }
 
-// The new segment takes the small spare's place, so the later spares stay at their boundaries.
-inline fn Stacks.free_small_spare(edit self, task: Task) {
-  proved require @has_window(task)
-  claim @has_window(task)
-    and @keeps_running_tasks(old self)
-    and @follows_but(task.index(), old self)
-  claim every index in 0..@slots.size { @slots[index].state == (old @slots)[index].state }
+// Comes before the search for a frame's new segment. If that replaces the nearest spare, the spare
+// is freed, so the later spares stay at their boundaries.
+inline fn Stacks.make_way(edit self, task: Task, size: Size, replaces_spare: Bool)
+    fails OutOfMemory {
+  proved require @is_running(task)
+  claim if fails OutOfMemory(refusal) {
+    refusal.frame_size == size and @has_refused(task, size, old self)
+  }
+
+  claim @window.owner == old @window.owner and @keeps_running_tasks(old self)
+  claim @keeps_states(old self) and @follows_but(task.index(), old self)
+  claim if (old self).is_sound() { @frames(task) == (old self).frames(task) }
+
+  // Nobody's spares are given up for a frame that could never fit.
+  if header_size + footprint(size) > @memory.size { fail @refusal(size) }
+  if replaces_spare { @free_nearest_spare(task) }
+}
+
+// Does nothing if the task has no spare.
+inline fn Stacks.free_nearest_spare(edit self, task: Task) {
+  proved require @is_running(task)
+  claim @window.owner == old @window.owner and @keeps_running_tasks(old self)
+  claim @keeps_states(old self) and @follows_but(task.index(), old self)
   claim if (old self).is_sound() { @frames(task) == (old self).frames(task) }
 
   proof @look_at(task.index())
-  @window.free_spare(edit @slots[task.index()].stack, edit @memory)
+  has_window = @has_window(task)
+  edit stack = @slots[task.index()].stack
+  if has_window {
+    @window.free_spare(edit stack, edit @memory)
+  } else if stack.has_spare() {
+    stack.free_nearest_spare(edit @memory)
+  } else {
+    return
+  }
+
   proof if (old self).is_sound() { @stays_sound(task.index(), old self) }
 }
 
-inline fn Stacks.find_block(edit self, needed: Int, wanted: Int) -> Block? {
-  proved require 0 < needed <= wanted
-  claim @has_searched(result, needed, old self)
+// Finds a block for a pushed frame.
+inline fn Stacks.find_block(edit self, request: Request) -> Block? {
+  claim @has_searched(result, request.least, old self)
 
-  @allocate(header_size + wanted) else @allocate_under_pressure(needed, wanted)
+  @allocate(request.preferred) else @allocate_under_pressure(request)
 }
 
-inline fn Stacks.allocate(edit self, size: Int) -> Block? {
-  proved require size > header_size
+// Finds a block for a frame that has outgrown its segment, with room to grow so that small steps
+// don't each copy it. That's rule 14. Nobody asked for that room, so it comes only from bytes that
+// are free, and the task's later resizes give it back before they put anyone under pressure.
+fn Stacks.find_block_to_grow(edit self, task: Task, request: Request) -> Block? {
+  proved require @is_running(task), not owns(@window, task.index())
+  claim @gives_window_to_nobody_new(old self) and @has_counted(false, old self)
+  claim if (old self).is_sound() {
+    @keeps_all_but(task.index(), old self)
+      and @frames(task) == (old self).frames(task)
+      and if result is some(block) {
+        is_loose(Run.of(block), @slots, @memory)
+          and @lost_bytes() == (old self).lost_bytes() + block.size
+      } else {
+        @is_too_full_for(request.least) and @lost_bytes() == (old self).lost_bytes()
+      }
+  }
+
+  block = @allocate_with_room_to_grow(request) else {
+    if @slots[task.index()].has_had_extra_room { @give_back_room(task) }
+    try @allocate_under_pressure(request)
+  }
+
+  spec found = self
+  if block.size > header_size + request.usual { @slots[task.index()].has_had_extra_room = true }
+  proof if (old self).is_sound() { @stays_sound_in_place(task.index(), found) }
+  block
+}
+
+inline fn Stacks.allocate_with_room_to_grow(edit self, request: Request) -> Block? {
   claim if result is some(block) {
     @has_allocated(block, old self)
   } else {
     identical(self, old self)
   }
 
-  block = try @memory.allocate(size)
+  var room = request.first_choice(@free_bytes())
+  loop {
+    invariant room > 0 and identical(self, old self)
+
+    if @allocate(room) is some(block) { return block }
+    room = try request.choice_after(room, @free_bytes())
+  }
+}
+
+// Frees the top segment's unused room, unless it's no larger than a usual one and so has no extra.
+fn Stacks.give_back_room(edit self, task: Task) {
+  proved require @is_running(task), not owns(@window, task.index())
+  claim @keeps_states(old self) and @follows_but(task.index(), old self)
+  claim if (old self).is_sound() { @frames(task) == (old self).frames(task) }
+
+  proof @look_at(task.index())
+  edit stack = @slots[task.index()].stack
+  if stack.current.end - stack.current.start <= @sizes.usual_room { return }
+  stack.trim_top(edit @memory)
+  proof if (old self).is_sound() { @stays_sound(task.index(), old self) }
+}
+
+// Takes a free block for a segment with this room.
+inline fn Stacks.allocate(edit self, room: Int) -> Block? {
+  proved require room > 0
+  claim if result is some(block) {
+    @has_allocated(block, old self)
+  } else {
+    identical(self, old self)
+  }
+
+  block = try @memory.allocate(header_size + room)
   proof if (old self).is_sound() { @survives_allocating(block, old self) }
   block
 }
 
+// Takes a free block for a segment with as much room as it can, between these two.
 fn Stacks.allocate_between(edit self, least: Int, most: Int) -> Block? {
-  proved require least > header_size
+  proved require least > 0
   claim if result is some(block) {
     @has_allocated(block, old self)
   } else {
@@ -725,11 +807,11 @@ fn Stacks.allocate_between(edit self, least: Int, most: Int) -> Block? {
 
   claim if (old self).is_sound()
       and (old @memory).is_compact()
-      and least <= (old self).free_bytes() {
+      and header_size + least <= (old self).free_bytes() {
     result is not none
   }
 
-  block = try @memory.allocate_between(least, most)
+  block = try @memory.allocate_between(header_size + least, header_size + most)
   proof if (old self).is_sound() { @survives_allocating(block, old self) }
   block
 }
@@ -857,90 +939,12 @@ fn Stacks.resize_on_new_segment(edit self, task: Task, top: Frame, size: Size) f
 
   claim @has_counted(succeeds, old self) and not owns(@window, task.index())
 
-  needed = footprint(size)
-  if header_size + needed > @memory.size { fail @refusal(size) }
-
   // The new segment replaces the frame's own if it's alone there, and otherwise the small spare.
-  if not @slots[task.index()].stack.is_alone(top.size) { @free_chain_spare(task) }
-  block = @find_block_to_grow(task, top, needed) else fail @refusal(size)
+  @make_way(task, size, replaces_spare: not @slots[task.index()].stack.is_alone(top.size))
+  request = @sizes.for_resize(top.offset, footprint(top.size), footprint(size))
+  block = @find_block_to_grow(task, request) else fail @refusal(size)
   @counts.segments_allocated += 1
   @resize_on_block(task, block, size)
-}
-
-fn Stacks.find_block_to_grow(edit self, task: Task, top: Frame, needed: Int) -> Block? {
-  proved require @is_running(task), not owns(@window, task.index()), needed > 0
-  claim @gives_window_to_nobody_new(old self) and @has_counted(false, old self)
-  claim if (old self).is_sound() {
-    @keeps_all_but(task.index(), old self)
-      and @frames(task) == (old self).frames(task)
-      and if result is some(block) {
-        is_loose(Run.of(block), @slots, @memory)
-          and @lost_bytes() == (old self).lost_bytes() + block.size
-      } else {
-        @is_too_full_for(needed) and @lost_bytes() == (old self).lost_bytes()
-      }
-  }
-
-  usual = max(needed, @sizes.usual_room())
-  if @allocate_to_grow(top, usual) is some(block) { return block }
-  @give_back_room(task)
-  @allocate_under_pressure(needed, usual, growing_room(top.size))
-}
-
-// Finds a free block with at least this room, and with as much as it can of what a deep stack or a
-// growing frame would like. That's rule 14.
-fn Stacks.allocate_to_grow(edit self, top: Frame, room: Int) -> Block? {
-  proved require room > 0
-  claim if result is some(block) {
-    @has_allocated(block, old self)
-  } else {
-    identical(self, old self)
-  }
-
-  var extra = @extra_room(room, growing_room(top.size))
-  deep_room = @sizes.later_room(top.offset)
-  if deep_room > room + extra and @allocate(header_size + deep_room) is some(block) { return block }
-
-  loop {
-    invariant extra >= 0 and identical(self, old self)
-
-    if @allocate(header_size + room + extra) is some(block) { return block }
-    if extra == 0 { return none }
-    extra = extra / 2 / word * word
-  }
-}
-
-// How far a segment with this room may be stretched toward what its frame would like.
-fn Stacks.extra_room(self, room: Int, liked: Int) -> Int {
-  max(min(liked - room, (@free_bytes() - room) / growth_ratio), 0) / word * word
-}
-
-// Frees the top segment's unused room, if that could be extra that an earlier resize took. Nobody
-// should come under pressure for room that wasn't asked for.
-fn Stacks.give_back_room(edit self, task: Task) {
-  proved require @is_running(task), not owns(@window, task.index())
-  claim @keeps_states(old self) and @follows_but(task.index(), old self)
-  claim if (old self).is_sound() { @frames(task) == (old self).frames(task) }
-
-  proof @look_at(task.index())
-  edit slot = @slots[task.index()]
-  room = slot.stack.current.end - slot.stack.current.start
-  if not slot.has_had_extra_room or room <= @sizes.usual_room() { return }
-  slot.stack.trim_top(edit @memory)
-  proof if (old self).is_sound() { @stays_sound(task.index(), old self) }
-}
-
-// Like `free_small_spare`, for a task that doesn't have the window.
-fn Stacks.free_chain_spare(edit self, task: Task) {
-  proved require @is_running(task), not owns(@window, task.index())
-  claim @keeps_states(old self) and @follows_but(task.index(), old self)
-  claim if (old self).is_sound() { @frames(task) == (old self).frames(task) }
-
-  proof @look_at(task.index())
-  edit stack = @slots[task.index()].stack
-  if not stack.has_spare() { return }
-  stack.free_nearest_spare(edit @memory)
-  proof if (old self).is_sound() { @stays_sound(task.index(), old self) }
 }
 
 fn Stacks.resize_on_block(edit self, task: Task, block: Block, size: Size) {
@@ -959,12 +963,7 @@ fn Stacks.resize_on_block(edit self, task: Task, block: Block, size: Size) {
   spec layout = @slots[task.index()].stack.layout
   proof @look_at(task.index())
   proof if is_sound { @can_give(Run.of(block), task.index(), layout.count()) }
-  edit slot = @slots[task.index()]
-  slot.stack.move_top_to_new_segment(edit @memory, size, block)
-  if block.size > header_size + max(footprint(size), @sizes.usual_room()) {
-    slot.has_had_extra_room = true
-  }
-
+  @slots[task.index()].stack.move_top_to_new_segment(edit @memory, size, block)
   proof if is_sound {
     @stays_sound_from(task.index(), old self, with_run(layout.runs, layout.count(), Run.of(block)))
   }
@@ -1002,28 +1001,16 @@ fn Stacks.refusal(self, frame_size: Size) -> OutOfMemory {
   OutOfMemory { frame_size, free_bytes: @free_bytes() }
 }
 
-fn Stacks.wanted_room(self, task: Task) -> Int {
-  is_first = @window.depth() == 0 and not @window.nearest_spare().exists()
-  if is_first {
-    @sizes.starting_room(@slots[task.index()].kind)
-  } else {
-    @sizes.later_room(@window.depth())
-  }
-}
+// Takes the four steps of README.md's "When memory is short", and stops as soon as there's a block.
+fn Stacks.allocate_under_pressure(edit self, request: Request) -> Block? {
+  claim @has_searched(result, request.least, old self)
 
-// A growing frame gets more, up to `liked`, if the region has to be compacted anyway. Otherwise its
-// next step would compact again.
-fn Stacks.allocate_under_pressure(edit self, needed: Int, wanted: Int, liked: Int = 0) -> Block? {
-  proved require needed > 0
-  claim @has_searched(result, needed, old self)
-
-  // Other tasks aren't made to pay for more room than a usual segment has.
-  usual = header_size + max(needed, min(wanted, @sizes.usual_room()))
+  // Steps 1 and 2: reclaim spares, and then pack sleepers.
   loop {
     invariant @keeps_running_tasks(old self) and @has_packed_fairly(old self)
     invariant @follows(old self) and @gives_window_to_nobody_new(old self)
 
-    if @allocate(usual) is some(block) { return block }
+    if @allocate(request.usual) is some(block) { return block }
     if @reclaim_next_spares() { continue }
     sleeper = Queue.sleepers.first(@slots) else break
     @pack(sleeper)
@@ -1031,13 +1018,16 @@ fn Stacks.allocate_under_pressure(edit self, needed: Int, wanted: Int, liked: In
 
   // Rule 7: nothing is refused until there's nothing left to reclaim or pack.
   prove @has_no_spares() and every slot in @slots { slot.state is not :sleeping }
-  least = header_size + needed
-  if @allocate_between(least, usual) is some(block) { return block }
-  if (@free_bytes() - least) * compaction_ratio < @memory.size { return none }
 
+  // Step 3: settle for a smaller segment.
+  if @allocate_between(request.least, request.usual) is some(block) { return block }
+
+  // Step 4: compact. A growing frame then gets room to grow, or its next step would compact again.
+  left = @free_bytes() - header_size - request.least
+  if left * compaction_ratio < @memory.size { return none }
   if @window.owner != nobody { @close_window() }
   @compact()
-  @allocate_between(least, usual + @extra_room(usual - header_size, liked))
+  @allocate_between(request.least, request.with_room_to_grow(@free_bytes()))
 }
 
 fn Stacks.compact(edit self) {

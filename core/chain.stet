@@ -18,6 +18,7 @@ import ./proofs/layout {
   frames_survive, have_trailers, header_survives, keeps_headers, may_skip,
 }
 import ./region { Block, Region, field, word }
+import ./sizing { growing_room }
 
 const trailer_size = 4
 
@@ -36,9 +37,6 @@ pub data Usage { segments: Int = 0, segment_bytes: Int = 0, spares: Int = 0, spa
 
 // The room that a frame of this size takes.
 pub fn footprint(size: Size) -> Int { (size + trailer_size + word - 1) / word * word }
-
-// The room that lets a frame of this size grow by half, in whole words.
-pub fn growing_room(size: Size) -> Int { footprint(size) * 3 / 2 / word * word }
 
 pub fn Chain.new() -> Chain { Chain {} }
 

@@ -35,7 +35,7 @@ pub type Slot {
   pub readonly peak: u32 = 0,      // The task's greatest depth.
   pub has_new_peak: Bool = false,  // Since it last slept, so that each peak is learned from once.
   pub has_overflowed: Bool = false,
-  pub has_had_extra_room: Bool = false,  // From a resize, beyond its frame and a usual segment.
+  pub has_had_extra_room: Bool = false,  // See `Stacks.find_block_to_grow`.
   pub slept_at: Int = 0,
   links: [Link; 2],
 }

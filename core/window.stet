@@ -12,12 +12,13 @@
 part proofs/window
 
 import ./chain {
-  Chain, Frame, Span, Usage, adds_frame, differ_only_in, drops_frame, footprint, growing_room,
-  keep_their_room, resizes_top,
+  Chain, Frame, Span, Usage, adds_frame, differ_only_in, drops_frame, footprint, keep_their_room,
+  resizes_top,
 }
 import ./proofs/holdings { Run, with_run }
 import ./proofs/layout { Content, Layout, Spot, are_stacked, contents, depth_of, may_skip }
 import ./region { Block, Region, word }
+import ./sizing { growing_room }
 
 const capacity = 63
 
@@ -300,7 +301,7 @@ pub fn Window.can_resize_top(self, size: Size) -> Bool {
 // As for a Chain.
 fn Window.should_lower_top(self, size: Size) -> Bool {
   level = @levels[@count - 1]
-  level < @level() and Int(@tops[@count - 1]) + growing_room(size) <= @spans[level].end
+  level < @level() and Int(@tops[@count - 1]) + growing_room(footprint(size)) <= @spans[level].end
 }
 
 pub inline fn Window.resize_top(edit self, size: Size) {

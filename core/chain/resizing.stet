@@ -47,7 +47,7 @@ pub fn Chain.resize_top(edit self, edit memory: Region, size: Size) {
 // below. If it only had to fit there, a large frame could be copied at every small change.
 pub fn Chain.should_lower_top(self, memory: Region, size: Size) -> Bool {
   below = @current.below(memory)
-  @is_alone(@top_size(memory)) and Int(below.top) + growing_room(size) <= below.end
+  @is_alone(@top_size(memory)) and Int(below.top) + growing_room(footprint(size)) <= below.end
 }
 
 // Shrinks the top frame into the segment below. Its own becomes a spare, as after a pop.
