@@ -98,7 +98,7 @@ pub unique type Stacks {
   // Rules 3 and 4.
   claim every method except [bytes] { @has_packed_fairly(old self) }
   // A task is running for just as long as its runtime thinks that it is.
-  claim every method except [bytes, spawn, finish, sleep, wake] { @keeps_tasks(old self) }
+  claim every method except [bytes, spawn, finish, sleep, wake] { @keeps_who_runs(old self) }
   claim every method except [bytes, spawn, add_slot] { @slots.size == old @slots.size }
   claim every method except [bytes, spawn, finish, set_limit] { @keeps_limits_but(-1, old self) }
   claim every method except [bytes] { @default_limit == old @default_limit }
@@ -136,7 +136,7 @@ pub fn Stacks.new(
 
 // Starts a task with an empty stack. It takes nothing from the region until its first push.
 pub fn Stacks.spawn(edit self, kind: Kind = 0) -> Task {
-  claim @follows(old self) and @keeps_tasks_but(result.index(), old self)
+  claim @follows(old self) and @keeps_who_runs_but(result.index(), old self)
   claim not (old self).has_task_at(result.index()) and @is_running(result)
   claim if (old self).is_sound() { @frames(result).size == 0 }
   claim @limit_at(result.index()) == @default_limit and @keeps_limits_but(result.index(), old self)
@@ -164,7 +164,7 @@ fn Stacks.add_slot(edit self) -> u32 {
 
 // Ends a task in any state, and frees all that it holds, including frames that weren't popped.
 pub fn Stacks.finish(edit self, task: Task) {
-  claim @follows_but(task.index(), old self) and @keeps_tasks_but(task.index(), old self)
+  claim @follows_but(task.index(), old self) and @keeps_who_runs_but(task.index(), old self)
   claim (old self).is_live(task) and not @is_live(task)
   claim @holds_nothing(task.index()) and @slots.size == old @slots.size
   claim @keeps_limits_but(task.index(), old self)
@@ -193,7 +193,9 @@ pub fn Stacks.set_limit(edit self, task: Task, limit: Size?) fails LimitBelowDep
   claim if succeeds { @limit_at(task.index()) == limit } else { identical(self, old self) }
   claim @keeps_limits_but(task.index(), old self)
     and @has_overflowed(task) == (old self).has_overflowed(task)
-  claim @follows(old self) and @keeps_states_and_spares(old self) and @has_taken_nothing(old self)
+  claim @follows(old self)
+    and @keeps_every_state_and_spare(old self)
+    and @has_taken_nothing(old self)
 
   depth = @depth(task)
   if limit is some(most) and most < depth { fail LimitBelowDepth { limit: most, depth } }
@@ -262,7 +264,7 @@ inline fn Stacks.push_in_window(edit self, task: Task, size: Size) -> Frame fail
 // Removes a running task's top frame.
 pub inline fn Stacks.pop(edit self, task: Task) {
   claim never allocates
-  claim @has_popped(task, old self) and @keeps_states(old self)
+  claim @has_popped(task, old self) and @keeps_every_state(old self)
 
   // An emptied segment is kept.
   claim @free_bytes() == (old self).free_bytes() and @counts == old @counts
@@ -307,7 +309,9 @@ pub fn Stacks.resize(edit self, task: Task, size: Size) -> Frame fails StackOver
   // It takes memory only if it has to.
   claim if (old self).is_valid() and size == was.size { succeeds and identical(self, old self) }
   claim if fits and not (fails StackOverflow) {
-    succeeds and @has_taken_nothing(old self) and @disturbs_no_other(task, old self)
+    succeeds
+      and @has_taken_nothing(old self)
+      and @keeps_every_state_and_spare_but(task.index(), old self)
   }
 
   claim @has_counted(
@@ -359,7 +363,7 @@ pub fn Stacks.unwind(edit self, task: Task, depth: Size) {
 
 fn Stacks.unwind_chain(edit self, task: Task, depth: Size) {
   proved require not @has_window(task)
-  claim @is_running(task) and @keeps_states(old self)
+  claim @is_running(task) and @keeps_every_state(old self)
   claim @has_lowest_frames(task, old self) and @has_taken_nothing(old self)
 
   index = @index_of_running(task)
@@ -385,7 +389,7 @@ pub fn Stacks.walk(self, task: Task) -> Walk {
 
 // Suspends a running task, which lets it be packed.
 pub fn Stacks.sleep(edit self, task: Task) {
-  claim @is_sleeping(task) and @keeps_tasks_but(task.index(), old self)
+  claim @is_sleeping(task) and @keeps_who_runs_but(task.index(), old self)
   claim @follows(old self) and @has_taken_nothing(old self)
   claim if (old self).has_overflowed(task) { identical(@sizes, old @sizes) }
 
@@ -408,7 +412,7 @@ pub fn Stacks.sleep(edit self, task: Task) {
 // Resumes a sleeper. A packed one runs on its packed frames, so waking never needs memory.
 pub fn Stacks.wake(edit self, task: Task) {
   claim never allocates
-  claim @is_running(task) and @keeps_tasks_but(task.index(), old self)
+  claim @is_running(task) and @keeps_who_runs_but(task.index(), old self)
   claim identical(@memory, old @memory) and @follows(old self)
 
   edit slot = @slots[@index_of(task)]
@@ -440,7 +444,7 @@ pub fn Stacks.pack_long_sleepers(edit self, ticks: Int) -> Int {
 
   var count = 0
   while Queue.sleepers.first(@slots) is some(index) and @now - @slots[index].slept_at >= ticks {
-    invariant @keeps_running_tasks(old self) and @has_packed_fairly(old self)
+    invariant @keeps_who_runs_and_their_room(old self) and @has_packed_fairly(old self)
 
     if @reclaim_next_spares() { continue }
     @pack(index)
@@ -541,8 +545,12 @@ fn Stacks.owner_index(self) -> u32 { index_in(@window.owner) }
 
 inline fn Stacks.close_window(edit self) {
   proved require @window.owner != nobody
-  claim @window.owner == nobody and @keeps_running_tasks(old self) and @keeps_depths(old self)
-  claim @keeps_states_and_spares(old self) and @follows(old self) and @has_taken_nothing(old self)
+  claim @window.owner == nobody
+    and @keeps_who_runs_and_their_room(old self)
+    and @keeps_depths(old self)
+  claim @keeps_every_state_and_spare(old self)
+    and @follows(old self)
+    and @has_taken_nothing(old self)
   claim every index in 0..@slots.size { @used_at(index) == (old self).used_at(index) }
 
   proof @look_at(@owner_index())
@@ -555,8 +563,8 @@ inline fn Stacks.close_window(edit self) {
 // Gives a running task an empty window.
 fn Stacks.open_window(edit self, task: Task) {
   proved require @is_running(task), @window.owner == nobody
-  claim @has_window(task) and @window.is_empty() and @keeps_running_tasks(old self)
-  claim @keeps_depths(old self) and @keeps_states_and_spares(old self) and @follows(old self)
+  claim @has_window(task) and @window.is_empty() and @keeps_who_runs_and_their_room(old self)
+  claim @keeps_depths(old self) and @keeps_every_state_and_spare(old self) and @follows(old self)
 
   slot = @slots[task.index()]
   @window.open(task.id, slot.stack, slot.peak, slot.limit)
@@ -630,7 +638,7 @@ fn Stacks.push_on_own_segments(edit self, task: Task, size: Size) -> Frame? {
     @has_window(task)
       and @room(task) < footprint(size)
       and @follows(old self)
-      and @keeps_states_and_spares(old self)
+      and @keeps_every_state_and_spare(old self)
   }
 
   // Tasks that push in turn would waste their time taking the window from each other.
@@ -677,9 +685,9 @@ inline fn Stacks.push_on_new_segment(edit self, task: Task, size: Size) -> Frame
 
 inline fn Stacks.push_on_block(edit self, task: Task, block: Block, size: Size) -> Frame {
   proved require @has_window(task), @room(task) < footprint(size)
-  claim @keeps_states_and_spares(old self) and result.size == size
+  claim @keeps_every_state_and_spare(old self) and result.size == size
   claim if (old self).is_sound() and is_loose(Run.of(block), old @slots, old @memory) {
-    @keeps_all_but(task.index(), old self)
+    @keeps_frames_and_reach_but(task.index(), old self)
       and @lost_bytes() == (old self).lost_bytes() - block.size
       and adds_frame(@frames(task), (old self).frames(task), result)
   }
@@ -702,7 +710,9 @@ inline fn Stacks.push_on_block(edit self, task: Task, block: Block, size: Size) 
 }
 
 fn Stacks.pop_slowly(edit self, task: Task) {
-  claim @has_popped(task, old self) and @has_taken_nothing(old self) and @keeps_states(old self)
+  claim @has_popped(task, old self)
+    and @has_taken_nothing(old self)
+    and @keeps_every_state(old self)
 
   if @has_window(task) {
     if not @window.is_empty() {
@@ -732,7 +742,9 @@ fn Stacks.resize_slowly(edit self, task: Task, top: Frame, size: Size) fails Out
   }
 
   claim if fits {
-    succeeds and @has_taken_nothing(old self) and @disturbs_no_other(task, old self)
+    succeeds
+      and @has_taken_nothing(old self)
+      and @keeps_every_state_and_spare_but(task.index(), old self)
   }
 
   claim @has_counted(
@@ -754,7 +766,7 @@ fn Stacks.resize_on_own_segments(edit self, task: Task, top: Frame, size: Size) 
   spec fits = (old self).fits_in_place(task, top, size)
   claim result == (fits or (old self).can_use_spare(task, top, size))
   claim if fits {
-    @has_taken_nothing(old self) and @disturbs_no_other(task, old self)
+    @has_taken_nothing(old self) and @keeps_every_state_and_spare_but(task.index(), old self)
   }
 
   claim if not result {
@@ -808,11 +820,11 @@ fn Stacks.resize_on_new_segment(edit self, task: Task, top: Frame, size: Size) f
 
 fn Stacks.resize_on_block(edit self, task: Task, block: Block, size: Size) {
   proved require @is_running(task), not owns(@window, task.index())
-  claim @keeps_states_and_spares(old self)
+  claim @keeps_every_state_and_spare(old self)
   claim if (old self).is_sound()
       and (old self).frames(task).size > 0
       and is_loose(Run.of(block), old @slots, old @memory) {
-    @keeps_all_but(task.index(), old self)
+    @keeps_frames_and_reach_but(task.index(), old self)
       and @lost_bytes() == (old self).lost_bytes() - block.size
       and resizes_top(@frames(task), (old self).frames(task), size)
   }

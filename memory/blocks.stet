@@ -12,8 +12,8 @@ inline fn Stacks.make_way(edit self, task: Task, size: Size, replaces_spare: Boo
     refusal.frame_size == size and @has_refused(task, size, old self)
   }
 
-  claim @window.owner == old @window.owner and @keeps_running_tasks(old self)
-  claim @keeps_states(old self) and @follows_but(task.index(), old self)
+  claim @window.owner == old @window.owner and @keeps_who_runs_and_their_room(old self)
+  claim @keeps_every_state(old self) and @follows_but(task.index(), old self)
   claim if (old self).is_sound() { @frames(task) == (old self).frames(task) }
 
   // Nobody's spares are given up for a frame that could never fit.
@@ -24,8 +24,8 @@ inline fn Stacks.make_way(edit self, task: Task, size: Size, replaces_spare: Boo
 // Does nothing if the task has no spare.
 inline fn Stacks.free_nearest_spare(edit self, task: Task) {
   proved require @is_running(task)
-  claim @window.owner == old @window.owner and @keeps_running_tasks(old self)
-  claim @keeps_states(old self) and @follows_but(task.index(), old self)
+  claim @window.owner == old @window.owner and @keeps_who_runs_and_their_room(old self)
+  claim @keeps_every_state(old self) and @follows_but(task.index(), old self)
   claim if (old self).is_sound() { @frames(task) == (old self).frames(task) }
 
   proof @look_at(task.index())
@@ -56,7 +56,7 @@ fn Stacks.find_block_to_grow(edit self, task: Task, request: Request) -> Block? 
   proved require @is_running(task), not owns(@window, task.index())
   claim @gives_window_to_nobody_new(old self) and @has_counted(false, old self)
   claim if (old self).is_sound() {
-    @keeps_all_but(task.index(), old self)
+    @keeps_frames_and_reach_but(task.index(), old self)
       and @frames(task) == (old self).frames(task)
       and if result is some(block) {
         is_loose(Run.of(block), @slots, @memory)
@@ -96,7 +96,7 @@ inline fn Stacks.allocate_with_room_to_grow(edit self, request: Request) -> Bloc
 // Frees the top segment's unused room, unless it's no larger than a usual one and so has no extra.
 fn Stacks.give_back_room(edit self, task: Task) {
   proved require @is_running(task), not owns(@window, task.index())
-  claim @keeps_states(old self) and @follows_but(task.index(), old self)
+  claim @keeps_every_state(old self) and @follows_but(task.index(), old self)
   claim if (old self).is_sound() { @frames(task) == (old self).frames(task) }
 
   proof @look_at(task.index())

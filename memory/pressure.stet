@@ -12,7 +12,7 @@ fn Stacks.allocate_under_pressure(edit self, request: Request) -> Block? {
 
   // Steps 1 and 2: reclaim spares, and then pack sleepers.
   loop {
-    invariant @keeps_running_tasks(old self) and @has_packed_fairly(old self)
+    invariant @keeps_who_runs_and_their_room(old self) and @has_packed_fairly(old self)
     invariant @follows(old self) and @gives_window_to_nobody_new(old self)
 
     if @allocate(request.usual) is some(block) { return block }
@@ -37,7 +37,7 @@ fn Stacks.allocate_under_pressure(edit self, request: Request) -> Block? {
 
 // Frees one task's spares. Returns false if no task has any.
 fn Stacks.reclaim_next_spares(edit self) -> Bool {
-  claim @keeps_running_tasks(old self)
+  claim @keeps_who_runs_and_their_room(old self)
     and @follows(old self)
     and @gives_window_to_nobody_new(old self)
   claim if not result { @has_no_spares() and identical(self, old self) }
@@ -51,7 +51,7 @@ fn Stacks.reclaim_next_spares(edit self) -> Bool {
 
 inline fn Stacks.reclaim_spares(edit self, index: u32) {
   proved require 0 < index < @slots.size, not owns(@window, index)
-  claim @keeps_running_tasks(old self) and @follows(old self)
+  claim @keeps_who_runs_and_their_room(old self) and @follows(old self)
   claim every other in 0..@slots.size {
     @slots[other].state == (old @slots)[other].state
       and @spare_at(other) == if other == index { Span {} } else { (old self).spare_at(other) }
@@ -71,7 +71,7 @@ inline fn Stacks.reclaim_spares(edit self, index: u32) {
 fn Stacks.pack(edit self, index: u32) {
   proved require @has_no_spares()                                          // Rule 3.
   proved require index < @slots.size and @slots[index].state is :sleeping  // Rule 4.
-  claim @keeps_running_tasks(old self) and @has_no_spares() and @follows(old self)
+  claim @keeps_who_runs_and_their_room(old self) and @has_no_spares() and @follows(old self)
 
   proof @look_at(index)
   Queue.sleepers.remove(edit @slots, index)
@@ -85,7 +85,9 @@ fn Stacks.pack(edit self, index: u32) {
 
 fn Stacks.compact(edit self) {
   proved require @window.owner == nobody
-  claim @keeps_running_tasks(old self) and @keeps_states_and_spares(old self) and @follows(old self)
+  claim @keeps_who_runs_and_their_room(old self)
+    and @keeps_every_state_and_spare(old self)
+    and @follows(old self)
   claim if (old self).is_sound() { @memory.is_compact() and @has_taken_nothing(old self) }
 
   spec var measured = @memory

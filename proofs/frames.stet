@@ -63,7 +63,7 @@ spec fn Stacks.pressure(self) -> Int { @counts.spares_reclaimed + @counts.sleepe
 
 // Every task, other than the one at this index, has the same frames with the same bytes. Unless a
 // spare has been reclaimed or a sleeper packed, each has the same room for more.
-spec fn Stacks.keeps_all_but(self, except: Int, before: Stacks) -> Bool {
+spec fn Stacks.keeps_frames_and_reach_but(self, except: Int, before: Stacks) -> Bool {
   @is_sound()
     and @memory.size == before.memory.size
     and @slots.size >= before.slots.size
@@ -81,14 +81,14 @@ spec fn Stacks.follows(self, before: Stacks) -> Bool { @follows_but(-1, before) 
 
 spec fn Stacks.follows_but(self, except: Int, before: Stacks) -> Bool {
   if before.is_sound() {
-    @keeps_all_but(except, before) and @lost_bytes() == before.lost_bytes()
+    @keeps_frames_and_reach_but(except, before) and @lost_bytes() == before.lost_bytes()
   }
 }
 
 // The block has been allocated since then, and no task has it yet.
 spec fn Stacks.has_allocated(self, block: Block, before: Stacks) -> Bool {
   if before.is_sound() {
-    @keeps_all_but(-1, before)
+    @keeps_frames_and_reach_but(-1, before)
       and is_loose(Run.of(block), @slots, @memory)
       and @lost_bytes() == before.lost_bytes() + block.size
   }
@@ -179,7 +179,7 @@ proof fn Stacks.stays_sound_from(self, index: Int, before: Stacks, runs: [Run]) 
     other == index or are_separate(before.slots[other].stack.layout.runs, runs)
   }
 
-  claim @keeps_all_but(index, before)
+  claim @keeps_frames_and_reach_but(index, before)
   claim @lost_bytes()
     == before.lost_bytes() - total_size(runs) + total_size(before.slots[index].stack.layout.runs)
 
@@ -403,7 +403,7 @@ spec fn Stacks.has_refused(self, task: Task, size: Size, before: Stacks) -> Bool
 }
 
 spec fn Stacks.has_searched(self, found: Block?, needed: Int, before: Stacks) -> Bool {
-  @keeps_running_tasks(before)
+  @keeps_who_runs_and_their_room(before)
     and @gives_window_to_nobody_new(before)
     and @counts.segments_allocated == before.counts.segments_allocated
     and if found is some(block) {

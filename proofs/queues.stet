@@ -59,7 +59,7 @@ spec fn Stacks.spare_at(self, index: Int) -> Span {
 }
 
 // Each task that was running still is, and has as much room in its top segment.
-spec fn Stacks.keeps_running_tasks(self, before: Stacks) -> Bool {
+spec fn Stacks.keeps_who_runs_and_their_room(self, before: Stacks) -> Bool {
   @slots.size == before.slots.size and every index in 0..@slots.size {
     @slots[index].generation == before.slots[index].generation
       and @slots[index].has_task == before.slots[index].has_task
@@ -77,21 +77,21 @@ spec fn only_moved(before: [Slot], after: [Slot]) -> Bool {
   }
 }
 
-spec fn Stacks.keeps_states(self, before: Stacks) -> Bool {
+spec fn Stacks.keeps_every_state(self, before: Stacks) -> Bool {
   @slots.size == before.slots.size
     and every index in 0..@slots.size { @slots[index].state == before.slots[index].state }
 }
 
-spec fn Stacks.keeps_states_and_spares(self, before: Stacks) -> Bool {
+spec fn Stacks.keeps_every_state_and_spare(self, before: Stacks) -> Bool {
   @slots.size == before.slots.size and every index in 0..@slots.size {
     @slots[index].state == before.slots[index].state and @spare_at(index) == before.spare_at(index)
   }
 }
 
 // Every task is in the same state, and every other task has the same spare.
-spec fn Stacks.disturbs_no_other(self, task: Task, before: Stacks) -> Bool {
-  @keeps_states(before) and every index in 0..@slots.size {
-    index == task.index() or @spare_at(index) == before.spare_at(index)
+spec fn Stacks.keeps_every_state_and_spare_but(self, except: Int, before: Stacks) -> Bool {
+  @keeps_every_state(before) and every index in 0..@slots.size {
+    index == except or @spare_at(index) == before.spare_at(index)
   }
 }
 

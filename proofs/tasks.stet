@@ -23,9 +23,9 @@ spec fn Stacks.is_packed(self, task: Task) -> Bool {
 }
 
 // The same tasks are alive, and the same ones are running.
-spec fn Stacks.keeps_tasks(self, before: Stacks) -> Bool { @keeps_tasks_but(-1, before) }
+spec fn Stacks.keeps_who_runs(self, before: Stacks) -> Bool { @keeps_who_runs_but(-1, before) }
 
-spec fn Stacks.keeps_tasks_but(self, except: Int, before: Stacks) -> Bool {
+spec fn Stacks.keeps_who_runs_but(self, except: Int, before: Stacks) -> Bool {
   @slots.size >= before.slots.size and every index in 0..@slots.size {
     index == except
       or (@has_task_at(index) == before.has_task_at(index)
