@@ -1,7 +1,8 @@
 // Segmented stacks for a great many coroutines, all in one byte region.
 //
-// This file has the public calls. memory/blocks.stet finds the block for a new segment, and
-// memory/pressure.stet has what's done when there's none.
+// This file has the public calls, and proofs/terms.stet says what each term in their claims
+// promises. memory/blocks.stet finds the block for a new segment, and memory/pressure.stet has
+// what's done when there's none.
 //
 // Misuse panics: a task that has finished or is in the wrong state, a frame that isn't there, a pop
 // or a resize on an empty stack, or unwinding to a depth where no frame starts or ends.
@@ -9,7 +10,7 @@
 pub module
 
 part memory/blocks, memory/pressure
-part proofs/tasks, proofs/queues, proofs/frames, proofs/depths, proofs/laws
+part proofs/terms, proofs/frames, proofs/depths, proofs/laws
 
 import ./core/chain {
   Chain, Span, adds_frame, are_lowest_of, drops_frame, header_size, names, resizes_top,

@@ -1,89 +1,7 @@
-// The terms and lemmas for the claims about frames and memory. None of this is compiled.
+// The lemmas about frames and memory, and the terms that only they and private functions use. None
+// of this is compiled.
 
 part of stacks
-
-// Each task's chain is stored in the region, in blocks that no other task has.
-spec fn Stacks.is_sound(self) -> Bool { are_sound(@slots, @window, @memory) }
-
-spec fn are_sound(slots: [Slot], window: Window, memory: Region) -> Bool {
-  opaque
-
-  claim if result { memory.is_valid() }
-
-  memory.is_valid() and are_stored(slots, memory) and every index in 0..slots.size {
-    (if slots[index].state is :packed { slots[index].stack.is_tight() })
-      and if owns(window, index) { window.is_over(slots[index].stack.layout) }
-  }
-}
-
-spec fn are_stored(slots: [Slot], memory: Region) -> Bool {
-  (every index in 0..slots.size { is_stored(slots[index].stack, memory) })
-    and every a in 0..slots.size {
-      every b in 0..slots.size {
-        a == b or are_separate(slots[a].stack.layout.runs, slots[b].stack.layout.runs)
-      }
-    }
-}
-
-spec fn is_stored(stack: Chain, memory: Region) -> Bool {
-  opaque
-
-  stack.is_stored(memory)
-}
-
-spec fn held_bytes(slots: [Slot]) -> Int { slots.sum(slot => total_size(slot.stack.layout.runs)) }
-
-// The bytes that aren't free, and that no task holds.
-spec fn Stacks.lost_bytes(self) -> Int { @memory.size - @memory.free_bytes - held_bytes(@slots) }
-
-spec fn Stacks.stack_at(self, index: Int) -> Chain {
-  if 0 <= index < @slots.size { @slots[index].stack } else { Chain.new() }
-}
-
-spec fn Stacks.spots_at(self, index: Int) -> [Spot] {
-  if owns(@window, index) {
-    @window.frames(@stack_at(index).layout)
-  } else {
-    @stack_at(index).layout.frames
-  }
-}
-
-spec fn Stacks.frames_at(self, index: Int) -> [Content] {
-  contents(@spots_at(index), @memory.bytes)
-}
-
-// The largest footprint that the task can push without a new segment.
-spec fn Stacks.reach_at(self, index: Int) -> Int {
-  max(@room_at(index), @spare_at(index).end - @spare_at(index).start)
-}
-
-spec fn Stacks.holds_nothing(self, index: Int) -> Bool { @stack_at(index).layout.runs.size == 0 }
-
-spec fn Stacks.pressure(self) -> Int { @counts.spares_reclaimed + @counts.sleepers_packed }
-
-// Every task, other than the one at this index, has the same frames with the same bytes. Unless a
-// spare has been reclaimed or a sleeper packed, each has the same room for more.
-spec fn Stacks.keeps_frames_and_reach_but(self, except: Int, before: Stacks) -> Bool {
-  @is_sound()
-    and @memory.size == before.memory.size
-    and @slots.size >= before.slots.size
-    and @pressure() >= before.pressure()
-    and every index in 0..before.slots.size {
-      index == except
-        or (@frames_at(index) == before.frames_at(index)
-          and (if before.holds_nothing(index) { @holds_nothing(index) })
-          and (@pressure() > before.pressure() or @reach_at(index) == before.reach_at(index)))
-    }
-}
-
-// No task's frames have changed, and no memory has been lost.
-spec fn Stacks.follows(self, before: Stacks) -> Bool { @follows_but(-1, before) }
-
-spec fn Stacks.follows_but(self, except: Int, before: Stacks) -> Bool {
-  if before.is_sound() {
-    @keeps_frames_and_reach_but(except, before) and @lost_bytes() == before.lost_bytes()
-  }
-}
 
 // The block has been allocated since then, and no task has it yet.
 spec fn Stacks.has_allocated(self, block: Block, before: Stacks) -> Bool {
@@ -99,41 +17,6 @@ spec fn is_loose(run: Run, slots: [Slot], memory: Region) -> Bool {
 
   run.is_in_use(memory.gaps)
     and every index in 0..slots.size { run.is_apart_from_all(slots[index].stack.layout.runs) }
-}
-
-spec fn Stacks.has_pushed(self, task: Task, frame: Frame, before: Stacks) -> Bool {
-  @follows_but(task.index(), before)
-    and if before.is_sound() { adds_frame(@frames(task), before.frames(task), frame) }
-}
-
-spec fn Stacks.has_popped(self, task: Task, before: Stacks) -> Bool {
-  @follows_but(task.index(), before)
-    and if before.is_sound() {
-      drops_frame(@frames(task), before.frames(task), @reach(task))
-    }
-}
-
-spec fn Stacks.has_resized(self, task: Task, size: Size, before: Stacks) -> Bool {
-  @follows_but(task.index(), before)
-    and if before.is_sound() { resizes_top(@frames(task), before.frames(task), size) }
-}
-
-spec fn Stacks.has_on_top(self, task: Task, top: Frame) -> Bool {
-  frames = @frames(task)
-  frames.size > 0
-    and frames[frames.size - 1].offset == top.offset
-    and frames[frames.size - 1].bytes.size == top.size
-}
-
-// The task's top frame could take this size where it is.
-spec fn Stacks.fits_in_place(self, task: Task, top: Frame, size: Size) -> Bool {
-  footprint(size) - footprint(top.size) <= @room(task)
-}
-
-// The top frame shares its segment, and could take this size in the nearest spare.
-spec fn Stacks.can_use_spare(self, task: Task, top: Frame, size: Size) -> Bool {
-  footprint(top.size) != @used_at(task.index())
-    and footprint(size) <= @spare_at(task.index()).end - @spare_at(task.index()).start
 }
 
 // What's known of one task.
@@ -279,6 +162,16 @@ proof fn new_chain_is_stored(memory: Region) {
   claim Chain.new().is_stored(memory)
 }
 
+// The slots differ only in where their segments are.
+spec fn only_moved(before: [Slot], after: [Slot]) -> Bool {
+  after.size == before.size and every index in 0..after.size {
+    after[index].stack.room() == before[index].stack.room()
+      and after[index].stack.depth() == before[index].stack.depth()
+      and after[index].stack.spare == before[index].stack.spare
+      and after[index].has_all_but_stack_of(before[index])
+  }
+}
+
 // The chains below this index are waiting for the region to slide, and the rest are as they were.
 spec fn are_repointed(
   count: Int,
@@ -386,22 +279,6 @@ proof fn Stacks.can_repoint(self, measured: Region) {
   }
 }
 
-// With every spare reclaimed and every sleeper packed, the frame would leave less than a 32nd free.
-spec fn Stacks.is_too_full_for(self, needed: Int) -> Bool {
-  @has_no_spares()
-    and (every slot in @slots { slot.state is not :sleeping })
-    and (@free_bytes() - 16 - needed) * 32 < @memory.size
-}
-
-// A refusal changes no frame, and is only given if the frame could never fit or the region is full.
-spec fn Stacks.has_refused(self, task: Task, size: Size, before: Stacks) -> Bool {
-  @follows_but(task.index(), before)
-    and if before.is_sound() {
-      @frames(task) == before.frames(task)
-        and (16 + footprint(size) > @memory.size or @is_too_full_for(footprint(size)))
-    }
-}
-
 spec fn Stacks.has_searched(self, found: Block?, needed: Int, before: Stacks) -> Bool {
   @keeps_who_runs_and_their_room(before)
     and @gives_window_to_nobody_new(before)
@@ -415,14 +292,6 @@ spec fn Stacks.has_searched(self, found: Block?, needed: Int, before: Stacks) ->
 
 spec fn Stacks.gives_window_to_nobody_new(self, before: Stacks) -> Bool {
   @window.owner == nobody or @window.owner == before.window.owner
-}
-
-spec fn Stacks.has_counted(self, is_new_segment: Bool, before: Stacks) -> Bool {
-  @counts.segments_allocated == before.counts.segments_allocated + Int(is_new_segment)
-}
-
-spec fn Stacks.has_taken_nothing(self, before: Stacks) -> Bool {
-  @counts == before.counts and @free_bytes() == before.free_bytes()
 }
 
 spec fn Stacks.has_frame_at(self, task: Task, frame: Frame, at: Int) -> Bool {
