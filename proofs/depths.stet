@@ -2,10 +2,6 @@
 
 part of stacks
 
-spec fn Stacks.keeps_depths(self, before: Stacks) -> Bool {
-  every index in 0..@slots.size { @depth_at(index) == before.depth_at(index) }
-}
-
 // The lowest few of a task's frames end where the next starts, or else at the task's depth.
 proof fn Stacks.look_at_depth(self, index: Int, count: Int) {
   frames = @frames_at(index)

@@ -272,6 +272,10 @@ spec fn Stacks.follows_but(self, except: Int, before: Stacks) -> Bool {
   }
 }
 
+spec fn Stacks.keeps_depths(self, before: Stacks) -> Bool {
+  every index in 0..@slots.size { @depth_at(index) == before.depth_at(index) }
+}
+
 // Every other task has the same limit, and no overflow of theirs has been forgotten.
 spec fn Stacks.keeps_limits_but(self, except: Int, before: Stacks) -> Bool {
   @slots.size >= before.slots.size and every index in 0..before.slots.size {
