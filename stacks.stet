@@ -424,7 +424,7 @@ pub fn Stacks.wake(edit self, task: Task) {
   Queue.sleepers.remove(edit @slots, task.index())
   proof if (old self).is_sound() {
     (old self).look_at(task.index())
-    @stays_sound_in_place(task.index(), old self)
+    @stays_sound_in_place(task.index(), old self)  // Only its slot and the window have changed.
   }
 }
 

@@ -80,9 +80,7 @@ proof fn Stacks.stays_sound_from(self, index: Int, before: Stacks, runs: [Run]) 
     before.task_survives(other, @memory)
   }
 
-  prove is_stored(own, @memory)
   prove are_stored(@slots, @memory)
-  prove @is_sound()
 }
 
 // A task's frames survive a change that keeps its blocks.
@@ -106,7 +104,6 @@ proof fn Stacks.stays_sound_in_place(self, index: Int, before: Stacks) {
     identical(@slots[index].stack, before.slots[index].stack)
   claim @follows_but(index, before)
 
-  before.look_at(index)
   @stays_sound(index, before)
 }
 

@@ -33,6 +33,13 @@ pub fn Chain.enter_spare(edit self, edit memory: Region, next: Span) {
   proof if is_sound {
     survives_write(old @layout, level, spare.run().header_at(), spare.start, old memory, memory)
     prove are_rising(@layout.bases)
+    prove @layout.is_ordered()
+    prove every other in 0..@layout.runs.size {
+      @layout.has_header(other, memory.bytes, @layout.runs[other].header_at())
+    } by {
+      (old self).look_at(other, old memory)
+    }
+
     prove @layout.has_headers(memory.bytes)
   }
 }

@@ -122,7 +122,6 @@ pub proof fn Chain.survives(self, before: Region, now: Region) {
   claim @is_stored(now) and @contents(now) == @contents(before)
 
   @layout.survives(-1, 0, 0, before, now)
-  prove @layout.has_headers(now.bytes)
 }
 
 // A write to part of one block, outside its frames.
@@ -401,7 +400,7 @@ pub proof fn Chain.survives_sliding(self, layout: Layout, before: Region, now: R
     header_survives(now, @layout.runs[level].header_at(), before, layout.runs[level].header_at())
   }
 
-  have_same_sizes(@layout.runs, layout.runs)
+  have_same_sizes(@layout.runs, layout.runs)  // Sliding keeps each size, and so the total.
 }
 
 // A segment's position in its Layout, from 0 at the bottom, to pass to a function for its proof.

@@ -269,10 +269,6 @@ pub spec fn Window.spare_level(self, layout: Layout) -> Int { layout.count() + @
 proof fn Window.finds_spare(self, stack: Chain, memory: Region) {
   require @is_valid(stack, memory)
   claim stack.has_spare_at(@level(), @spans[@level()], @nearest_spare())
-
-  if @count > 0 {
-    @look_at_frame(stack, memory, @frames(stack.layout).size - 1)
-  }
 }
 
 // Changing the nearest spare disturbs no frame.
