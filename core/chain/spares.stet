@@ -157,6 +157,7 @@ pub inline fn Chain.free_spare(
   proof if is_sound {
     @holding(old memory).free(freed, block, memory)
     @layout.survives(freed, spare.run().header_at(), spare.end, old memory, memory)
+    @layout.can_drop_spare(freed)
   }
 
   @layout = proof_only(@layout.without_run(freed))
@@ -174,6 +175,11 @@ pub inline fn Chain.free_spare(
     } by {
       (old self).look_at(if other < freed { other } else { other + 1 }, old memory)
     }
+
+    // Without these, the search is too long for an importer's plain `stet prove`.
+    prove @layout.has_headers(memory.bytes)
+    prove @layout.is_stored(memory)
+    prove @has_layout()
   }
 
   next

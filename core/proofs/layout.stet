@@ -379,6 +379,18 @@ pub spec fn Layout.without_run(self, level: Int) -> Layout {
   if 0 <= level < @runs.size { @with_runs(@runs.without(level)) } else { self }
 }
 
+// Taking out a spare leaves the segments and their frames as they were.
+pub proof fn Layout.can_drop_spare(self, level: Int) {
+  after = @without_run(level)
+
+  require @is_ordered(), @is_filled(), @count() <= level < @runs.size
+
+  claim after.is_ordered() and after.is_filled()
+  claim every other in -1..@runs.size {
+    after.run(other) == @run(if other < level { other } else { other + 1 })
+  }
+}
+
 pub spec fn Spot.in_run(self, run: Run) -> Spot {
   Spot { ..self, at: run.start + @offset, level: 0 }
 }
