@@ -391,8 +391,6 @@ pub proof fn Chain.survives_sliding(self, layout: Layout, before: Region, now: R
       and frame.end() <= layout.top(frame.level) <= layout.run(frame.level).end
   }
 
-  prove @layout.is_ordered()
-
   frames_survive(@layout.frames, now, layout.frames, before)
   prove every level in 0..layout.runs.size {
     @layout.has_header(level, now.bytes, @layout.runs[level].header_at())
