@@ -60,6 +60,14 @@ pub fn Chain.lower_top(edit self, edit memory: Region, size: Size) {
   spec level = @layout.count() - 2
   proof @look_at(level + 1, memory)
   proof @look_at(level, memory)
+  proof if is_sound {
+    // The frame starts its segment. An importer's plain `stet prove` needs that spelled out.
+    @layout.can_pop()
+    last = @layout.frames[@layout.frames.size - 1]
+    prove @layout.has_place_for(last) and last.size == @top_size(memory)
+    prove last.at == @current.start
+  }
+
   _ = @pop(edit memory)
   spec popped = @holding(memory)
   top = u32(Int(@current.top) + footprint(size))
@@ -67,6 +75,7 @@ pub fn Chain.lower_top(edit self, edit memory: Region, size: Size) {
     prove level >= 0 and @layout.count() == level + 1
     prove @layout.runs[level].is_apart(@layout.runs[level + 1])
     prove top <= @current.end
+    prove @spare.start == old @current.start  // So that's where the frame still is.
   }
 
   memory.copy_words(@spare.start, @current.top, footprint(size))
