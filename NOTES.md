@@ -37,7 +37,7 @@ These are the rules that neither SPEC.md nor README.md gives.
   - If it shares its segment, it moves as for a push, to the nearest spare or to a new segment that replaces that spare.
   - Otherwise it gets a new segment, and its old one is freed. The spares stay at their boundaries, even if it would fit one.
 - A resize's new segment is sized like any later segment at the frame's offset, or gets one and a half times the frame's old footprint if that's more. That room to grow is at most an eighth of the free bytes that would be left, and is halved until there's a free block for it.
-- Once a resize has given a task more room than its frame or a usual segment needs, the task's later resizes give back the unused room of their frame's segment before they reclaim or pack anything, if that segment is larger than a usual one. Pressure doesn't take a running task's room to grow, so any other call can meet pressure that much sooner.
+- Once a resize has given a task more room than its frame or a usual segment needs, the task's later resizes give back the unused room of their frame's segment before they reclaim or pack anything, if that segment is larger than a usual one.
 - A resize counts only the frame's new size toward its task's limit and greatest depth. One that fails reaches no new depth.
 
 ### Learning
